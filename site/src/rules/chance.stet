@@ -1,0 +1,43 @@
+// A chance, kept as an exact fraction, and the way that it's written for people.
+must not panic
+
+// This leaves room to scale a chance to tenths of a percent without overflow.
+pub const max_whole = 1_000_000_000_000
+
+pub data Chance { part: Int, whole: Int } where 0 <= part <= whole and 1 <= whole <= max_whole
+
+pub spec fn is_at_most(a: Chance, b: Chance) -> Bool { a.part * b.whole <= b.part * a.whole }
+pub spec fn is_uncertain(chance: Chance) -> Bool { 0 < chance.part < chance.whole }
+
+// From 0 to 1, for drawing.
+pub fn Chance.fraction(self) -> F64 { F64(@part) / F64(@whole) }
+
+// Rounds to the nearest tenth of a percent, with a half going up.
+fn Chance.tenths(self) -> Int {
+  claim 0 <= result <= 1000
+  claim -@whole < 2 * (result * @whole - 1000 * @part) <= @whole
+
+  (2000 * @part + @whole) / (2 * @whole)
+}
+
+type Reading = near_zero | rounded(tenths: Int) | near_certain
+
+// Rounding alone would show a well searched area as 0.0%, which reads as "certainly empty".
+fn Chance.reading(self) -> Reading {
+  claim (result == :rounded(0)) == (@part == 0)
+  claim (result == :rounded(1000)) == (@part == @whole)
+
+  match @tenths() {
+    0 if @part > 0 => :near_zero
+    1000 if @part < @whole => :near_certain
+    tenths => :rounded(tenths)
+  }
+}
+
+pub fn Chance.percent(self) -> Text {
+  match @reading() {
+    :near_zero => "<0.1%"
+    :near_certain => ">99.9%"
+    :rounded(tenths) => "{tenths / 10}.{tenths % 10}%"
+  }
+}
