@@ -1,0 +1,84 @@
+// Where the walker may be, given the first estimates and the searches that found nothing.
+//
+// This is Bayes' rule without the division. A search shrinks only its own area's weight, and each
+// likelihood is a weight's share of the total. So the others rise by themselves.
+must not panic
+
+import ./area { Area, Estimate, Letter, max_areas }
+import ./chance { Chance, is_at_most, is_uncertain }
+import ./detection { Hours, Rate, Weight, max_weight, unfound }
+
+const weight_per_point = max_weight / 100
+
+pub type Day = Int where 1 <= it <= 99
+
+// A search keeps the rate that it had, so that tomorrow's fog doesn't spoil today's work.
+pub data Search { letter: Letter, day: Day, hours: Hours, rate: Rate } where hours >= 1
+
+// There's a weight for each area, in order, and one for everywhere else.
+pub data Beliefs { weights: List<Weight>, outside: Weight } where weights.size <= max_areas
+
+pub fn Beliefs.new(areas: [Area], outside: Estimate, searches: [Search]) -> Beliefs {
+  proved require areas.size <= max_areas
+
+  Beliefs {
+    weights: areas.map(place => weight_of(place, searches)),
+    outside: outside * weight_per_point,
+  }
+}
+
+pub spec fn weight_left(place: Area, searches: [Search]) -> Weight {
+  last = searches.last() else return place.details.estimate * weight_per_point
+  before = weight_left(place, searches[..searches.size - 1])
+  if last.letter == place.letter { unfound(before, last.rate, last.hours) } else { before }
+}
+
+fn weight_of(place: Area, searches: [Search]) -> Weight {
+  claim result == weight_left(place, searches)
+
+  var weight: Weight = place.details.estimate * weight_per_point
+  for done, search in searches {
+    invariant weight == weight_left(place, searches[..done])
+
+    if search.letter == place.letter {
+      weight = detection.weight_after(weight, search.rate, search.hours)
+    }
+  }
+
+  weight
+}
+
+pub fn Beliefs.total(self) -> Int { @weights.sum() + @outside }
+
+pub fn Beliefs.in_area(self, at: Size) -> Chance {
+  proved require at < @weights.size
+  claim is_uncertain(result)
+
+  Chance { part: @weights[at], whole: @total() }
+}
+
+pub fn Beliefs.outside_all(self) -> Chance {
+  claim result.part > 0
+  claim result.part + @weights.sum() == result.whole
+
+  Chance { part: @outside, whole: @total() }
+}
+
+// What an unsuccessful search of one area may do to the likelihoods.
+pub spec fn is_fair_revision(before: Beliefs, after: Beliefs, searched: Size) -> Bool {
+  searched < before.weights.size
+    and after.weights.size == before.weights.size
+    and is_at_most(after.in_area(searched), before.in_area(searched))
+    and after.in_area(searched).part > 0
+    and is_at_most(before.outside_all(), after.outside_all())
+    and every at in 0..before.weights.size {
+      at == searched or is_at_most(before.in_area(at), after.in_area(at))
+    }
+}
+
+pub proof fn shrinking_is_fair(before: Beliefs, after: Beliefs, searched: Size) {
+  require searched < before.weights.size and searched < after.weights.size
+  require after.weights[searched] <= before.weights[searched] and after.outside == before.outside
+  require after.weights == before.weights.with_item_at(searched, after.weights[searched])
+  claim is_fair_revision(before, after, searched)
+}
