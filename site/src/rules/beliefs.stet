@@ -27,7 +27,7 @@ pub fn Beliefs.new(areas: [Area], outside: Estimate, searches: [Search]) -> Beli
   }
 }
 
-pub spec fn weight_left(place: Area, searches: [Search]) -> Weight {
+spec fn weight_left(place: Area, searches: [Search]) -> Weight {
   last = searches.last() else return place.details.estimate * weight_per_point
   before = weight_left(place, searches[..searches.size - 1])
   if last.letter == place.letter { unfound(before, last.rate, last.hours) } else { before }
@@ -76,9 +76,26 @@ pub spec fn is_fair_revision(before: Beliefs, after: Beliefs, searched: Size) ->
     }
 }
 
-pub proof fn shrinking_is_fair(before: Beliefs, after: Beliefs, searched: Size) {
+proof fn shrinking_is_fair(before: Beliefs, after: Beliefs, searched: Size) {
   require searched < before.weights.size and searched < after.weights.size
   require after.weights[searched] <= before.weights[searched] and after.outside == before.outside
   require after.weights == before.weights.with_item_at(searched, after.weights[searched])
   claim is_fair_revision(before, after, searched)
+}
+
+// The last search changed only its own area's weight, and left it what that search would miss.
+pub proof fn last_search(areas: [Area], outside: Estimate, searches: [Search], searched: Size) {
+  require searched < areas.size <= max_areas and searches.size > 0
+
+  spec search = searches[searches.size - 1]
+
+  require every at, place in areas { (place.letter == search.letter) == (at == searched) }
+
+  spec before = Beliefs(areas, outside, searches[..searches.size - 1])
+  spec after = Beliefs(areas, outside, searches)
+  spec left = unfound(before.weights[searched], search.rate, search.hours)
+  claim after.weights == before.weights.with_item_at(searched, left)
+  claim is_fair_revision(before, after, searched)
+
+  shrinking_is_fair(before, after, searched)
 }

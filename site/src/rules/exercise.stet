@@ -1,0 +1,125 @@
+// One exercise: who is available, where they might look, and where they've looked so far.
+import json { Json }
+import ./area { Area, Details, Estimate, Letter, TeamSize, max_areas }
+import ./beliefs { Beliefs, Day, Search, is_fair_revision }
+import ./detection { Hours, unfound }
+
+pub type Teams = Int where 1 <= it <= 20
+pub type Daylight = Int where 1 <= it <= 16
+
+pub data Resources { teams: Teams = 6, daylight: Daylight = 4, searchers: TeamSize = 4 }
+
+pub fn Resources.team_hours(self) -> Hours { @teams * @daylight }
+
+pub fn hours_on(day: Day, searches: [Search]) -> Int {
+  searches.sum(search => if search.day == day { search.hours } else { 0 })
+}
+
+pub type Exercise {
+  pub readonly resources: Resources,
+  pub readonly areas: List<Area>,
+  pub readonly outside: Estimate,
+  pub readonly searches: List<Search>,
+  pub readonly day: Day,
+} where areas.size <= max_areas
+  // Today's searches never take more hours than today has.
+  claim hours_on(@day, @searches) <= @resources.team_hours()
+  claim every search in @searches { search.day <= @day }
+  // Every search is of exactly one area.
+  // allow(slow-guard): there are at most twelve areas.
+  claim every search in @searches { @areas.any(place => place.letter == search.letter) }
+  // allow(slow-guard): there are at most twelve areas.
+  claim every later in 0..@areas.size {
+    every earlier in 0..later { @areas[earlier].letter != @areas[later].letter }
+  }
+
+pub Exercise is Json
+
+pub type Refusal = no_such_area | too_many_areas | area_was_searched | not_enough_hours | last_day
+
+pub fn Exercise.blank() -> Exercise {
+  Exercise { resources: Resources {}, areas: [], outside: 10, searches: [], day: 1 }
+}
+
+pub fn Exercise.beliefs(self) -> Beliefs { Beliefs(@areas, @outside, @searches) }
+
+pub fn Exercise.hours_spent(self) -> Hours { hours_on(@day, @searches) }
+
+pub fn Exercise.hours_left(self) -> Hours { @resources.team_hours() - @hours_spent() }
+
+pub fn Exercise.position(self, letter: Letter) -> Size? {
+  @areas.find_where(place => place.letter == letter)
+}
+
+pub fn Exercise.was_searched(self, letter: Letter) -> Bool {
+  @searches.any(search => search.letter == letter)
+}
+
+pub fn Exercise.set_resources(edit self, resources: Resources) {
+  claim fails == (resources.team_hours() < old @hours_spent())
+
+  if resources.team_hours() < @hours_spent() { fail Refusal.not_enough_hours }
+  @resources = resources
+}
+
+pub fn Exercise.set_outside(edit self, estimate: Estimate) { @outside = estimate }
+
+pub fn Exercise.add_area(edit self, take details: Details) {
+  if @areas.size == max_areas { fail Refusal.too_many_areas }
+  letter = Letter.all.first_where(free => @position(free) is none) else fail Refusal.too_many_areas
+  @areas.push(Area { letter, details })
+}
+
+pub fn Exercise.change_area(edit self, letter: Letter, take details: Details) {
+  at = @position(letter) else fail Refusal.no_such_area
+  @areas[at].details = details
+}
+
+// An area that was searched has to stay, or the hours that were spent on it would come back.
+pub fn Exercise.remove_area(edit self, letter: Letter) {
+  at = @position(letter) else fail Refusal.no_such_area
+  if @was_searched(letter) { fail Refusal.area_was_searched }
+  _ = @areas.remove(at)
+}
+
+// Records a search that found nothing.
+pub fn Exercise.mark_searched(edit self, letter: Letter, hours: Hours) {
+  require hours >= 1
+  claim succeeds == (old @position(letter) is not none and hours <= old @hours_left())
+  claim if fails { identical(self, old self) } else { @hours_left() == old @hours_left() - hours }
+  claim if succeeds and old @position(letter) is some(searched) {
+    is_fair_revision(old @beliefs(), @beliefs(), searched)
+  }
+
+  claim if succeeds and old @position(letter) is some(searched) {
+    spec weights = old @beliefs().weights
+    spec rate = @areas[searched].details.rate(@resources.searchers)
+    @beliefs().weights == weights.with_item_at(searched, unfound(weights[searched], rate, hours))
+  }
+
+  at = @position(letter) else fail Refusal.no_such_area
+  if hours > @hours_left() { fail Refusal.not_enough_hours }
+  rate = @areas[at].details.rate(@resources.searchers)
+  @searches.push(Search { letter, day: @day, hours, rate })
+  proof beliefs.last_search(@areas, @outside, @searches, at)
+}
+
+// Takes back a search that was recorded by mistake.
+pub fn Exercise.strike_search(edit self, mistake: Search) {
+  at = @searches.find_last_where(search => search == mistake) else return
+  _ = @searches.remove(at)
+}
+
+// Hours that weren't used are lost with the daylight.
+pub fn Exercise.start_next_day(edit self) {
+  claim if succeeds { @hours_left() == @resources.team_hours() }
+  claim @beliefs() == old @beliefs()
+
+  @day = Day.of(@day + 1) else fail Refusal.last_day
+}
+
+// Keeps the teams and the areas, and forgets the searches.
+pub fn Exercise.restart(edit self) {
+  @searches.clear()
+  @day = 1
+}

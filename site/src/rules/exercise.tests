@@ -1,0 +1,58 @@
+import ./example
+
+const slope = Details { name: "Slope", size: 1, estimate: 10, speed: 1, width: 10 }
+
+test "searches use up the day's hours, and the next day brings more" {
+  var exercise = example.lost_walker()
+  exercise.mark_searched(:a, 20)
+  expect exercise.hours_left() == 4
+  expect exercise.mark_searched(:b, 5) fails :not_enough_hours
+  exercise.mark_searched(:b, 4)
+  expect exercise.hours_left() == 0
+  exercise.start_next_day()
+  expect exercise.hours_left() == 24 and exercise.searches.size == 2
+}
+
+test "teams can't be sent home for hours that they've already worked" {
+  var exercise = example.lost_walker()
+  exercise.mark_searched(:a, 20)
+  exercise.set_resources(Resources { teams: 5 })
+  expect exercise.set_resources(Resources { teams: 4 }) fails :not_enough_hours
+}
+
+test "a later change in conditions leaves an earlier search as it was" {
+  var exercise = example.lost_walker()
+  exercise.mark_searched(:a, 5)
+  before = exercise.beliefs()
+  exercise.change_area(:a, Details { ..exercise.areas[0].details, width: 5 })
+  exercise.set_resources(Resources { searchers: 1 })
+  expect exercise.beliefs() == before
+}
+
+test "an area can be removed once its searches are struck out" {
+  var exercise = example.lost_walker()
+  exercise.mark_searched(:b, 3)
+  expect exercise.remove_area(:b) fails :area_was_searched
+  exercise.strike_search(copy exercise.searches[0])
+  expect exercise == example.lost_walker()
+  exercise.remove_area(:b)
+  expect exercise.mark_searched(:b, 1) fails :no_such_area
+}
+
+test "a new area takes the first free letter, until there are none" {
+  var exercise = example.lost_walker()
+  exercise.remove_area(:b)
+  for _ in 0..8 { exercise.add_area(slope) }
+  expect exercise.areas.map(place => place.letter.capital()).join("") == "ACDEBFGHIJKL"
+  expect exercise.add_area(slope) fails :too_many_areas
+}
+
+test "a saved exercise reads back, unless it has been made to break a rule" {
+  var exercise = example.lost_walker()
+  exercise.mark_searched(:a, 24)
+  text = json.encode(exercise)
+  expect json.try_decode<Exercise>(text) == exercise
+  for (from, to) in [(`"teams":6`, `"teams":5`), (`"outside":10`, `"outside":0`), (`"b"`, `"a"`)] {
+    expect json.try_decode<Exercise>(text.replace(from, to)) is none
+  }
+}
