@@ -1,0 +1,12 @@
+.panels {
+  display: grid;
+  grid-template-columns: minmax(0, 1fr);
+  gap: 1rem;
+  max-width: var(--page-width);
+  margin-inline: auto;
+  padding: 1rem var(--gutter) 2rem;
+}
+
+@media (width >= 68rem) {
+  .panels { grid-template-columns: minmax(0, 4fr) minmax(0, 3fr) }
+}

@@ -1,0 +1,46 @@
+.top-bar {
+  position: sticky;
+  top: 0;
+  z-index: 20;
+  background: var(--night);
+  color: #fff;
+}
+
+.contents {
+  display: flex;
+  align-items: center;
+  gap: clamp(0.5rem, 2.5vw, 2rem);
+  max-width: var(--page-width);
+  height: var(--bar-height);
+  margin-inline: auto;
+  padding-inline: var(--gutter);
+}
+
+.title { display: flex; flex: 1; align-items: center; gap: 0.75rem }
+h1 { margin: 0; color: inherit; font-size: 1.4rem; line-height: 1.1 }
+
+dl { display: flex; gap: clamp(0.75rem, 2.5vw, 2rem); margin: 0; white-space: nowrap }
+dt { color: #b9c9d9; font-size: 0.75rem; font-weight: 400 }
+
+dd {
+  margin: 0;
+  font-size: 1.4rem;
+  font-weight: 650;
+  font-variant-numeric: tabular-nums;
+  line-height: 1.2;
+}
+
+dd small { color: #b9c9d9; font-size: 0.8rem; font-weight: 400 }
+.outside dt, .outside dd { color: #ffd479 }
+
+/* On a phone the figures need the whole bar, so the title is left to screen readers. */
+@media (width < 46rem) {
+  .title { position: absolute; width: 1px; height: 1px; overflow: hidden; clip-path: inset(50%) }
+  dl { flex: 1; justify-content: space-between; gap: 0.5rem }
+  dt { font-size: 0.68rem }
+  dd { font-size: 1.2rem }
+}
+
+@media print {
+  .top-bar { position: static; print-color-adjust: exact }
+}
