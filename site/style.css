@@ -10,6 +10,7 @@
   --night: #14283c;
   --paper: light-dark(#f3f5f7, #10161d);
 
+  background: var(--paper);
   scroll-padding-top: calc(var(--bar-height) + 1rem);
 }
 
@@ -29,6 +30,9 @@ body { background: var(--paper) }
 [data-area="k"] { --area: light-dark(#7d5640, #cfa68c) }
 [data-area="l"] { --area: light-dark(#4a6270, #a0b8c6) }
 
+[data-area] { transition: opacity 150ms }
+.dimmed { opacity: 0.25 }
+
 .panel {
   display: flex;
   flex-direction: column;
@@ -38,6 +42,8 @@ body { background: var(--paper) }
   border: 1px solid var(--border);
   border-radius: 0.75rem;
   background: var(--card);
+
+  --background: var(--card);
 }
 
 .panel > header {

@@ -1,5 +1,6 @@
 // A calculator for search exercises. rules/ has the arithmetic and its proofs, session.stet has the
 // state, and views/ has what's drawn.
+import ./views/charts { Charts }
 import ./views/plan_table { PlanTable }
 import ./views/top_bar { TopBar }
 
@@ -9,6 +10,7 @@ view Page() {
     <main>
       <div class="panels">
         <PlanTable/>
+        <Charts/>
       </div>
     </main>
   </div>

@@ -5,6 +5,7 @@ import ../rules/area { Area, Hundredths, Letter }
 import ../rules/plan { Assignment }
 import ../session
 import ./badge { Badge }
+import ./highlight
 
 // These are what the table sorts by. Its cells are drawn from the plan itself.
 data Row { letter: Letter, name: Text, likelihood: Int, hours: Int, find: Int }
@@ -33,13 +34,22 @@ pub view PlanTable() {
   <section class="panel" id="plan">
     <header><h2>"The plan"</h2></header>
     <data_table.Table table={@table} label="The plan" empty="Add an area to get a plan.">
-      view cell(row, field) { <Cell letter={row.letter} field={field}/> }
+      view row(index, row) {
+        <data_table.TableRow
+          table={@table}
+          index={index}
+          row={row}
+          cell={Cell}
+          on.pointerenter={highlight.point_at(row.record.letter)}
+          on.pointerleave={highlight.point_at(none)}
+        />
+      }
     </data_table.Table>
   </section>
 }
 
-view Cell(letter: Letter, field: Str) {
-  at = session.exercise.position(letter) else return
+view Cell(row: Row, field: Text) {
+  at = session.exercise.position(row.letter) else return
   assignment = session.plan.assignments[at]
 
   match field {
