@@ -57,3 +57,14 @@ body { background: var(--paper) }
 .panel h2 { margin: 0; font-size: 1.3rem }
 .panel p { margin: 0 }
 .note { color: var(--muted-foreground); font-size: 0.875rem }
+
+/* Dialogs start below the top bar, so that they never cover the outside chance. */
+dialog { top: var(--bar-height); max-height: calc(100dvh - var(--bar-height) - 1rem) }
+dialog::backdrop { top: var(--bar-height) }
+dialog h2 { display: flex; align-items: center; gap: 0.6rem; overflow-wrap: anywhere }
+
+/* What a form would do if it were sent. */
+.preview { display: grid; gap: 0.4rem; margin: 0; padding: 0.75rem 1rem; border-radius: 0.5rem; background: var(--secondary) }
+.preview > div { display: flex; justify-content: space-between; gap: 1rem }
+.preview dt { color: var(--muted-foreground); font-weight: 400 }
+.preview dd { margin: 0; font-weight: 600; font-variant-numeric: tabular-nums; white-space: nowrap }

@@ -1,6 +1,8 @@
 // A calculator for search exercises. rules/ has the arithmetic and its proofs, session.stet has the
 // state, and views/ has what's drawn.
+import widgets/toasts
 import ./views/charts { Charts }
+import ./views/dialogs { OpenDialog }
 import ./views/plan_table { PlanTable }
 import ./views/top_bar { TopBar }
 
@@ -13,5 +15,7 @@ view Page() {
         <Charts/>
       </div>
     </main>
+    <OpenDialog/>
+    <toasts.ToastList/>
   </div>
 }

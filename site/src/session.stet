@@ -1,9 +1,30 @@
-// The exercise that's open, which is saved in the browser.
+// The exercise that's open, which is saved in the browser, and the ways to change it.
 import storage
+import widgets/toasts
+import ./rules/area { Letter }
+import ./rules/detection { Hours }
 import ./rules/example
+import ./rules/exercise { Exercise, Refusal }
 import ./rules/plan { Plan }
 
 live store = storage.slot("exercise", example.lost_walker())
 
 pub live exercise = @store.value
 pub live plan = Plan(@exercise)
+
+table explain(refusal: Refusal) -> Str {
+  :no_such_area      => "That area has been removed."
+  :too_many_areas    => "There's no room for another area."
+  :area_was_searched => "This area has been searched, so it can't be removed."
+  :not_enough_hours  => "That would use more team hours than today has."
+  :last_day          => "An exercise can't go on any longer."
+}
+
+// The controls only offer what's allowed, but another tab may have changed the exercise since.
+fn change(make_change: pure fn(edit Exercise) fails Refusal) {
+  @store.change(make_change) catch refusal { toasts.show(explain(refusal), kind: :error) }
+}
+
+pub fn mark_searched(letter: Letter, hours: Hours) { change(it => it.mark_searched(letter, hours)) }
+
+pub fn start_next_day() { change(it => it.start_next_day()) }

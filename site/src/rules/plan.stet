@@ -1,6 +1,6 @@
 // The plan for what's left of today, with every figure that the page shows about it.
 import ./allocation { Bid }
-import ./area { Area }
+import ./area { Area, Letter }
 import ./chance { Chance }
 import ./detection { Curve, Hours, unfound }
 import ./exercise { Exercise }
@@ -73,6 +73,10 @@ fn bids_for(exercise: Exercise) -> List<Bid> {
       fixed: place.fixed_hours,
     }
   })
+}
+
+pub fn Plan.assignment_for(self, letter: Letter) -> read Assignment? {
+  @assignments.first_where(assignment => assignment.area.letter == letter)
 }
 
 pub fn Plan.hours(self) -> List<Hours> { @assignments.map(assignment => assignment.hours) }

@@ -1,3 +1,14 @@
 .summary { display: flex; align-items: center; gap: 0.6rem; padding-block: 0.2rem }
 .name { overflow-wrap: anywhere }
 small { display: block; color: var(--muted-foreground); font-size: 0.75rem; white-space: nowrap }
+.actions { display: flex; justify-content: end; gap: 0.25rem }
+#plan:focus { outline: none }
+
+footer {
+  display: flex;
+  flex-wrap: wrap;
+  align-items: center;
+  justify-content: space-between;
+  gap: 0.5rem;
+  margin-top: auto;
+}

@@ -5,6 +5,7 @@ import ../rules/area { Area, Hundredths, Letter }
 import ../rules/plan { Assignment }
 import ../session
 import ./badge { Badge }
+import ./dialogs
 import ./highlight
 
 // These are what the table sorts by. Its cells are drawn from the plan itself.
@@ -27,11 +28,12 @@ pub view PlanTable() {
     data_table.column("likelihood", "Likelihood"),
     data_table.column("hours", "Team hours"),
     data_table.column("find", "Find"),
+    data_table.actions_column("Actions", width: 132),
   ]
   live rows = session.plan.assignments.map(row_for)
   live table = data_table.table(@rows, row => row.letter.name, @columns, is_paged: false)
 
-  <section class="panel" id="plan">
+  <section class="panel" id="plan" tabindex="-1">
     <header><h2>"The plan"</h2></header>
     <data_table.Table table={@table} label="The plan" empty="Add an area to get a plan.">
       view row(index, row) {
@@ -45,18 +47,19 @@ pub view PlanTable() {
         />
       }
     </data_table.Table>
+    <NextDay/>
   </section>
 }
 
 view Cell(row: Row, field: Text) {
-  at = session.exercise.position(row.letter) else return
-  assignment = session.plan.assignments[at]
+  assignment = session.plan.assignment_for(row.letter) else return
 
   match field {
     "name" => <AreaSummary place={assignment.area}/>
     "likelihood" => <span class="likelihood">{assignment.likelihood.percent()}</span>
     "hours" => <span class="hours">"{assignment.hours}"</span>
-    else => <Find assignment={assignment}/>
+    "find" => <Find assignment={assignment}/>
+    else => <Actions place={assignment.area}/>
   }
 }
 
@@ -79,6 +82,39 @@ view Find(assignment: Assignment) {
     <strong class="find">{assignment.find().percent()}</strong>
     <small class="spot">"{assignment.spot_with(assignment.hours).percent()} if there"</small>
   </div>
+}
+
+view Actions(place: Area) {
+  <div class="actions">
+    <button
+      class="small"
+      aria-label="No find in {place.details.name}"
+      disabled={session.plan.available == 0}
+      on.click={dialogs.open(:search(place.letter))}
+    >
+      "No find"
+    </button>
+  </div>
+}
+
+view NextDay() {
+  is_dusk = session.plan.available == 0
+
+  <footer>
+    <p class="note">
+      if is_dusk {
+        "Today's hours are all spent. The likelihoods carry over to tomorrow."
+      } else {
+        "When a team comes back with nothing, press “No find” for its area."
+      }
+    </p>
+    // A day can't be skipped, so a double click starts only one.
+    if session.exercise.hours_spent() > 0 {
+      <button class.primary={is_dusk} on.click={session.start_next_day()}>
+        "Start day {session.exercise.day + 1}"
+      </button>
+    }
+  </footer>
 }
 
 // Leaves off the zeros after the point.

@@ -1,0 +1,84 @@
+// Asks how long an area was searched, and shows what that would do before it's recorded.
+import widgets/dialog
+import ../rules/area { Letter }
+import ../rules/beliefs { Beliefs }
+import ../rules/chance { Chance }
+import ../rules/detection { Hours }
+import ../session
+import ./badge { Badge }
+
+pub view SearchDialog(letter: Letter, on.close) {
+  var typed: Int? = max(1, session.plan.assignment_for(letter)?.hours else 1)
+
+  live hours = @typed.map(number => hours_if_available(number)) else none
+
+  fn submit() {
+    if @hours is some(valid) {
+      session.mark_searched(letter, valid)
+      on.close()
+    }
+  }
+
+  at = session.exercise.position(letter) else return
+  assignment = session.plan.assignments[at]
+
+  <dialog.Dialog aria-labelledby="search-title" on.close={on.close()}>
+    <form on.submit={submit()}>
+      <h2 id="search-title">
+        <Badge letter={letter}/>
+        "Nothing found in {assignment.area.details.name}"
+      </h2>
+      <label>
+        "Team hours spent there"
+        <input
+          type="number"
+          min="1"
+          max={session.plan.available}
+          required
+          autofocus
+          value={edit @typed}
+        />
+      </label>
+      if @hours is some(valid) and beliefs_after(letter, valid) is some(after) {
+        <dl class="preview">
+          <div>
+            <dt>"Chance of spotting a walker who was there"</dt>
+            <dd>{assignment.spot_with(valid).percent()}</dd>
+          </div>
+          <Revision
+            label="Likelihood of this area"
+            from={assignment.likelihood}
+            to={after.in_area(at)}
+          />
+          <Revision
+            label="Outside every area"
+            from={session.plan.outside}
+            to={after.outside_all()}
+          />
+        </dl>
+      } else {
+        <p class="alert warning" role="alert">
+          "Give a whole number of hours. Today has {session.plan.available} left."
+        </p>
+      }
+      <footer>
+        <button type="button" on.click={on.close()}>"Cancel"</button>
+        <button class="primary" disabled={@hours is none}>"Record the search"</button>
+      </footer>
+    </form>
+  </dialog.Dialog>
+}
+
+view Revision(label: Str, from: Chance, to: Chance) {
+  <div><dt>{label}</dt><dd>"{from.percent()} → {to.percent()}"</dd></div>
+}
+
+fn hours_if_available(number: Int) -> Hours? {
+  if 1 <= number <= session.plan.available { number } else { none }
+}
+
+fn beliefs_after(letter: Letter, hours: Hours) -> Beliefs? {
+  var trial = copy session.exercise
+  trial.mark_searched(letter, hours) catch _ { return none }
+  trial.beliefs()
+}
