@@ -1,7 +1,7 @@
 // The exercise that's open, which is saved in the browser, and the ways to change it.
 import storage
 import widgets/toasts
-import ./rules/area { Letter }
+import ./rules/area { Details, Letter }
 import ./rules/detection { Hours }
 import ./rules/example
 import ./rules/exercise { Exercise, Refusal }
@@ -24,6 +24,14 @@ table explain(refusal: Refusal) -> Str {
 fn change(make_change: pure fn(edit Exercise) fails Refusal) {
   @store.change(make_change) catch refusal { toasts.show(explain(refusal), kind: :error) }
 }
+
+pub fn add_area(details: Details) { change(it => it.add_area(details)) }
+
+pub fn change_area(letter: Letter, details: Details) {
+  change(it => it.change_area(letter, details))
+}
+
+pub fn remove_area(letter: Letter) { change(it => it.remove_area(letter)) }
 
 pub fn mark_searched(letter: Letter, hours: Hours) { change(it => it.mark_searched(letter, hours)) }
 

@@ -47,6 +47,10 @@ pub fn Exercise.hours_spent(self) -> Hours { hours_on(@day, @searches) }
 
 pub fn Exercise.hours_left(self) -> Hours { @resources.team_hours() - @hours_spent() }
 
+pub fn Exercise.estimate_total(self) -> Int {
+  @areas.sum(place => place.details.estimate) + @outside
+}
+
 pub fn Exercise.position(self, letter: Letter) -> Size? {
   @areas.find_where(place => place.letter == letter)
 }

@@ -1,19 +1,38 @@
 // Which dialog is open. Several parts of the page can open one.
 import ../rules/area { Letter }
+import ../session
+import ./area_dialog { AreaDialog }
 import ./search_dialog { SearchDialog }
 
-pub type Kind = search(Letter)
+pub type Kind = search(Letter) | change_area(Letter) | new_area
 
 var current: Kind? = none
 
 pub fn open(kind: Kind) { @current = kind }
 
-pub fn close() { @current = none }
+fn close() { @current = none }
+
+// Another tab can remove the area that a dialog is about.
+live has_lost_its_area = match @current {
+  some(:search(letter)) | some(:change_area(letter)) => session.exercise.position(letter) is none
+  else => false
+}
+
+task close_if_area_goes {
+  run while @has_lost_its_area
+
+  close()
+}
 
 pub view OpenDialog() {
   kind = @current else return
 
   match kind {
     :search(letter) => <SearchDialog letter={letter} on.close={close()}/>
+    :change_area(letter) => {
+      assignment = session.plan.assignment_for(letter) else return
+      <AreaDialog place={assignment.area} on.close={close()}/>
+    }
+    :new_area => <AreaDialog place={none} on.close={close()}/>
   }
 }

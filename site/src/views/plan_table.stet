@@ -1,5 +1,6 @@
 // The plan, with a row for each area.
 import fields
+import icons { Icon }
 import extra/data_table
 import ../rules/area { Area, Hundredths, Letter }
 import ../rules/plan { Assignment }
@@ -34,7 +35,17 @@ pub view PlanTable() {
   live table = data_table.table(@rows, row => row.letter.name, @columns, is_paged: false)
 
   <section class="panel" id="plan" tabindex="-1">
-    <header><h2>"The plan"</h2></header>
+    <header>
+      <h2>"The plan"</h2>
+      <button
+        class="small"
+        disabled={@rows.size == area.max_areas}
+        on.click={dialogs.open(:new_area)}
+      >
+        <Icon name={icons.plus}/>
+        "Add area"
+      </button>
+    </header>
     <data_table.Table table={@table} label="The plan" empty="Add an area to get a plan.">
       view row(index, row) {
         <data_table.TableRow
@@ -93,6 +104,13 @@ view Actions(place: Area) {
       on.click={dialogs.open(:search(place.letter))}
     >
       "No find"
+    </button>
+    <button
+      class="small ghost icon"
+      aria-label="Edit {place.details.name}"
+      on.click={dialogs.open(:change_area(place.letter))}
+    >
+      <Icon name={icons.pencil}/>
     </button>
   </div>
 }

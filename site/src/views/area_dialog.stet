@@ -1,0 +1,97 @@
+// Adds an area, or changes or removes one.
+import editing { Draft }
+import widgets/dialog
+import ../rules/area { Area, Details }
+import ../rules/chance { Chance }
+import ../rules/detection
+import ../session
+
+// `place` is none for a new area.
+pub view AreaDialog(place: Area?, on.close) {
+  var draft = Draft.of(place?.details)
+
+  fn save(details: Details) {
+    trimmed = Details { ..details, name: details.name.trim() }
+    match place {
+      some(existing) => session.change_area(existing.letter, trimmed)
+      none => session.add_area(trimmed)
+    }
+
+    on.close()
+  }
+
+  <dialog.Dialog aria-labelledby="area-title" on.close={on.close()}>
+    <form edits={edit @draft} key={place?.letter} on.submit={save(form)}>
+      <h2 id="area-title">
+        if place is some(existing) { "Area {existing.letter.capital()}" } else { "New area" }
+      </h2>
+      <label>"Name" <input value={edit @draft.name} autocomplete="off" required autofocus/></label>
+      <div class="fields">
+        <Field label="Size in km²" hint="1 km² is 100 hectares.">
+          <input inputmode="decimal" value={edit @draft.size} required/>
+        </Field>
+        <Field
+          label="First estimate in %"
+          hint="The likelihood that the walker is here, before any search."
+        >
+          <input inputmode="numeric" value={edit @draft.estimate} required/>
+        </Field>
+        <Field label="Walking speed in km/h" hint="While searching, on this ground.">
+          <input inputmode="decimal" value={edit @draft.speed} required/>
+        </Field>
+        <Field label="Sweep width in m" hint="The width that one searcher effectively covers.">
+          <input inputmode="numeric" value={edit @draft.width} required/>
+        </Field>
+      </div>
+      if @draft.value() is some(details) { <Preview details={details} replaced={place}/> }
+      if place is some(existing) and session.exercise.was_searched(existing.letter) {
+        <p class="note">
+          "This area has been searched, so it can't be removed. "
+          "A new size, speed or width counts only for later searches."
+        </p>
+      }
+      <footer>
+        if place is some(existing) and not session.exercise.was_searched(existing.letter) {
+          <button
+            type="button"
+            class="ghost danger remove"
+            on.click={
+              session.remove_area(existing.letter)
+              on.close()
+            }
+          >
+            "Remove"
+          </button>
+        }
+        <button type="button" on.click={on.close()}>"Cancel"</button>
+        <button class="primary">"Save area"</button>
+      </footer>
+    </form>
+  </dialog.Dialog>
+}
+
+view Field(label: Str, hint: Str, children: view()) {
+  <div>
+    <label>{label} children()</label>
+    <small class="hint">{hint}</small>
+  </div>
+}
+
+view Preview(details: Details, replaced: Area?) {
+  searchers = session.exercise.resources.searchers
+  spot = Chance { part: details.rate(searchers), whole: detection.certain }
+  total = session.exercise.estimate_total() - (replaced?.details.estimate else 0) + details.estimate
+
+  <dl class="preview">
+    <div>
+      <dt>"Chance that one team hour spots a walker here"</dt>
+      <dd>{spot.percent()}</dd>
+    </div>
+    if total != 100 {
+      <div>
+        <dt>"The estimates add up to {total}, so this one counts as"</dt>
+        <dd>{Chance { part: details.estimate, whole: total }.percent()}</dd>
+      </div>
+    }
+  </dl>
+}

@@ -1,0 +1,85 @@
+import test_tabs { BrowserTab, css, open_tab, role }
+import ../helpers { headline, hours, likelihoods, names, search }
+
+with test_tabs
+
+fn describe_lake_shore(tab: BrowserTab) {
+  tab.click("Add area")
+  tab.type("Name", " Lake shore ")
+  tab.type("Size in km²", "0.4")
+  tab.type("First estimate in %", "25")
+  tab.type("Walking speed in km/h", "2.5")
+  tab.type("Sweep width in m", "20")
+}
+
+test "a new area takes its share of the likelihood and of the hours" {
+  tab = open_tab("/")
+  describe_lake_shore(tab)
+  expect tab.texts(css(".preview dd")) == ["39.3%", "20.0%"]
+  expect tab.is_visible("The estimates add up to 125, so this one counts as")
+  tab.double_click("Save area")
+  expect names(tab)[4..] == ["Boulder field", "Lake shore"]
+  expect likelihoods(tab) == ["25.6%", "17.6%", "12.8%", "9.6%", "6.4%", "20.0%"]
+  expect hours(tab) == ["9", "4", "4", "3", "0", "4"]
+  expect headline(tab) == ["24 of 24", "66.5%", "8.0%"]
+}
+
+test "a figure that can't be right is explained, and nothing is saved" {
+  (label, mistake, message) = each(
+    ("Size in km²", "0", "Give a size from 0.01 to 500 km²."),
+    ("First estimate in %", "0", "Give a whole number from 1 to 100."),
+    ("Walking speed in km/h", "-2", "Give a speed from 0.1 to 10 km/h."),
+    ("Sweep width in m", "501", "Give a whole number from 1 to 500."),
+    ("Name", "x".repeat(41)[..], "Give a name of up to 40 characters."),
+  )
+  tab = open_tab("/")
+  describe_lake_shore(tab)
+  tab.type(label, mistake)
+  tab.click("Save area")
+  expect tab.texts(css(".field-error")) == [message]
+  expect names(tab).size == 5
+}
+
+test "a form that's left half filled changes nothing, and starts afresh" {
+  tab = open_tab("/")
+  tab.click("Add area")
+  tab.type("Name", "Hut")
+  tab.click("Save area")
+  expect tab.count(css(".field-error")) == 4
+  tab.click("Cancel")
+  tab.click("Edit Summit trail")
+  expect tab.value("Name") == "Summit trail"
+  tab.type("Sweep width in m", "1")
+  tab.press("escape")
+  expect tab.count(role(:dialog)) == 0 and hours(tab) == ["11", "4", "5", "4", "0"]
+}
+
+test "a wider sweep brings the boulder field into the plan" {
+  tab = open_tab("/")
+  tab.click("Edit Boulder field")
+  tab.type("Sweep width in m", "150")
+  tab.click("Save area")
+  expect hours(tab) == ["10", "4", "5", "3", "2"]
+}
+
+test "only an area that hasn't been searched can be removed" {
+  tab = open_tab("/")
+  search(tab, "Summit trail", 1)
+  tab.click("Edit Summit trail")
+  expect not tab.is_visible("Remove")
+  tab.click("Cancel")
+  tab.click("Edit Larch forest")
+  expect tab.is_visible("Remove")
+  tab.click("Remove")
+  expect names(tab) == ["Summit trail", "Stream gully", "High pasture", "Boulder field"]
+}
+
+test "a dialog closes for good when another tab removes its area" {
+  (first, second) = (open_tab("/"), open_tab("/"))
+  first.click("No find in Larch forest")
+  second.click("Edit Larch forest")
+  second.click("Remove")
+  describe_lake_shore(second)
+  second.click("Save area")
+  expect first.count(role(:dialog)) == 0 and names(first)[4] == "Lake shore"
+}
