@@ -3,6 +3,7 @@
 import widgets/toasts
 import ./views/charts { Charts }
 import ./views/dialogs { OpenDialog }
+import ./views/hero { Hero }
 import ./views/plan_table { PlanTable }
 import ./views/top_bar { TopBar }
 
@@ -10,6 +11,7 @@ view Page() {
   <div>
     <TopBar/>
     <main>
+      <Hero/>
       <div class="panels">
         <PlanTable/>
         <Charts/>

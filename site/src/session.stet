@@ -1,7 +1,7 @@
 // The exercise that's open, which is saved in the browser, and the ways to change it.
 import storage
 import widgets/toasts
-import ./rules/area { Details, Letter }
+import ./rules/area { Details, Estimate, Letter }
 import ./rules/detection { Hours }
 import ./rules/example
 import ./rules/exercise { Exercise, Refusal }
@@ -32,6 +32,13 @@ pub fn change_area(letter: Letter, details: Details) {
 }
 
 pub fn remove_area(letter: Letter) { change(it => it.remove_area(letter)) }
+
+pub fn set_estimates(estimates: [(Letter, Estimate)], outside: Estimate) {
+  change(it => {
+    for (letter, estimate) in estimates { it.set_estimate(letter, estimate) }
+    it.set_outside(outside)
+  })
+}
 
 pub fn mark_searched(letter: Letter, hours: Hours) { change(it => it.mark_searched(letter, hours)) }
 

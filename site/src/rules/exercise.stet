@@ -68,6 +68,10 @@ pub fn Exercise.set_resources(edit self, resources: Resources) {
 
 pub fn Exercise.set_outside(edit self, estimate: Estimate) { @outside = estimate }
 
+pub fn Exercise.set_estimate(edit self, letter: Letter, estimate: Estimate) {
+  if @position(letter) is some(at) { @areas[at].details.estimate = estimate }
+}
+
 pub fn Exercise.add_area(edit self, take details: Details) {
   if @areas.size == max_areas { fail Refusal.too_many_areas }
   letter = Letter.all.first_where(free => @position(free) is none) else fail Refusal.too_many_areas

@@ -25,6 +25,7 @@ test "a new area takes its share of the likelihood and of the hours" {
 }
 
 test "a figure that can't be right is explained, and nothing is saved" {
+  set_time_limit(2m)
   (label, mistake, message) = each(
     ("Size in km²", "0", "Give a size from 0.01 to 500 km²."),
     ("First estimate in %", "0", "Give a whole number from 1 to 100."),

@@ -2,9 +2,10 @@
 import ../rules/area { Letter }
 import ../session
 import ./area_dialog { AreaDialog }
+import ./estimates_dialog { EstimatesDialog }
 import ./search_dialog { SearchDialog }
 
-pub type Kind = search(Letter) | change_area(Letter) | new_area
+pub type Kind = search(Letter) | change_area(Letter) | new_area | estimates
 
 var current: Kind? = none
 
@@ -34,5 +35,6 @@ pub view OpenDialog() {
       <AreaDialog place={assignment.area} on.close={close()}/>
     }
     :new_area => <AreaDialog place={none} on.close={close()}/>
+    :estimates => <EstimatesDialog on.close={close()}/>
   }
 }

@@ -1,0 +1,29 @@
+// The top of the page, which says what it's for and where the walker may be.
+import icons { Icon }
+import ../session
+import ./dialogs
+import ./panorama { Panorama }
+
+pub view Hero() {
+  total = session.exercise.estimate_total()
+
+  <section class="hero">
+    <div class="contents">
+      <div class="intro">
+        <h2>"A walker is missing."</h2>
+        <p>
+          "Each peak is how likely they are to be there. "
+          "The plan below spends every team hour where it adds the most chance of a find."
+        </p>
+        <button class="small" on.click={dialogs.open(:estimates)}>
+          <Icon name={icons.sliders_horizontal}/>
+          "First estimates"
+        </button>
+        if total != 100 and not session.exercise.areas.is_empty() {
+          <small class="scaled">"They add up to {total}, and are scaled to 100."</small>
+        }
+      </div>
+      <Panorama/>
+    </div>
+  </section>
+}
