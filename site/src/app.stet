@@ -5,6 +5,8 @@ import ./views/charts { Charts }
 import ./views/dialogs { OpenDialog }
 import ./views/hero { Hero }
 import ./views/plan_table { PlanTable }
+import ./views/resources { ResourceControls }
+import ./views/teams { Teams }
 import ./views/top_bar { TopBar }
 
 view Page() {
@@ -13,8 +15,10 @@ view Page() {
     <main>
       <Hero/>
       <div class="panels">
+        <div class="toolbar"><ResourceControls/></div>
         <PlanTable/>
         <Charts/>
+        <Teams/>
       </div>
     </main>
     <OpenDialog/>

@@ -4,7 +4,7 @@ import widgets/toasts
 import ./rules/area { Details, Estimate, Letter }
 import ./rules/detection { Hours }
 import ./rules/example
-import ./rules/exercise { Exercise, Refusal }
+import ./rules/exercise { Exercise, Refusal, Resources }
 import ./rules/plan { Plan }
 
 live store = storage.slot("exercise", example.lost_walker())
@@ -24,6 +24,8 @@ table explain(refusal: Refusal) -> Str {
 fn change(make_change: pure fn(edit Exercise) fails Refusal) {
   @store.change(make_change) catch refusal { toasts.show(explain(refusal), kind: :error) }
 }
+
+pub fn set_resources(resources: Resources) { change(it => it.set_resources(resources)) }
 
 pub fn add_area(details: Details) { change(it => it.add_area(details)) }
 

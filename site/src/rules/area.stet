@@ -22,7 +22,9 @@ pub type Meters = Int where 1 <= it <= 500, "Give a whole number from 1 to 500."
 // A first estimate of where the walker is. It can't be 0, since no search could ever revise that.
 pub type Estimate = Int where 1 <= it <= 100, "Give a whole number from 1 to 100."
 
-pub type TeamSize = Int where 1 <= it <= 12
+pub const max_team_size = 12
+
+pub type TeamSize = Int where 1 <= it <= max_team_size
 
 pub data Details { name: Name, size: SquareKm, estimate: Estimate, speed: KmPerHour, width: Meters }
 

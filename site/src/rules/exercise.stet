@@ -4,8 +4,11 @@ import ./area { Area, Details, Estimate, Letter, TeamSize, max_areas }
 import ./beliefs { Beliefs, Day, Search, is_fair_revision }
 import ./detection { Hours, unfound }
 
-pub type Teams = Int where 1 <= it <= 20
-pub type Daylight = Int where 1 <= it <= 16
+pub const max_teams = 20
+pub const max_daylight = 16
+
+pub type Teams = Int where 1 <= it <= max_teams
+pub type Daylight = Int where 1 <= it <= max_daylight
 
 pub data Resources { teams: Teams = 6, daylight: Daylight = 4, searchers: TeamSize = 4 }
 

@@ -1,0 +1,38 @@
+import test_tabs { BrowserTab, css, open_tab }
+import ../helpers { headline, hours, search }
+
+with test_tabs
+
+fn letters(tab: BrowserTab, tiles: Str) -> Text { tab.texts(css("#teams {tiles} b")).join("") }
+
+test "each team has a tile for each hour, and a search ticks its own" {
+  tab = open_tab("/")
+  expect letters(tab, ".tile") == "AAAA" + "AAAA" + "AAAB" + "BBBC" + "CCCC" + "DDDD"
+  expect letters(tab, "li:nth-child(3)") == "AAAB"
+  search(tab, "Summit trail", 4)
+  expect letters(tab, ".tile") == "AAAA" + "AAAA" + "AAAB" + "BBBC" + "CCCC" + "DDDD"
+  expect letters(tab, ".spent") == "BBBB"
+  tab.click("Start day 2")
+  expect letters(tab, ".spent") == ""
+}
+
+test "the plan follows the teams, the daylight and the size of a team" {
+  tab = open_tab("/")
+  tab.click("More teams")
+  expect hours(tab) == ["13", "5", "6", "4", "0"] and tab.count(css("#teams li")) == 7
+  tab.click("Fewer teams")
+  tab.click("More hours of daylight")
+  expect headline(tab) == ["30 of 30", "71.3%", "10.0%"]
+  tab.click("Fewer hours of daylight")
+  tab.double_click("Fewer searchers in a team")
+  expect hours(tab) == ["9", "6", "5", "4", "0"]
+  expect headline(tab) == ["24 of 24", "47.4%", "10.0%"]
+}
+
+test "hours that have been worked can't be taken away" {
+  tab = open_tab("/")
+  search(tab, "Larch forest", 19)
+  expect tab.is_disabled("Fewer hours of daylight")
+  tab.click("Fewer teams")
+  expect tab.is_disabled("Fewer teams") and headline(tab)[0] == "1 of 20"
+}
