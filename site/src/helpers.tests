@@ -2,7 +2,7 @@
 // which tried every split of the hours.
 import test_tabs { BrowserTab, css }
 
-pub fn hours(tab: BrowserTab) -> List<Text> { tab.texts(css("#plan .hours")) }
+pub fn hours(tab: BrowserTab) -> List<Text> { tab.texts(css("#plan .count")) }
 pub fn likelihoods(tab: BrowserTab) -> List<Text> { tab.texts(css("#plan .likelihood")) }
 pub fn names(tab: BrowserTab) -> List<Text> { tab.texts(css("#plan .name")) }
 

@@ -11,6 +11,7 @@ live store = storage.slot("exercise", example.lost_walker())
 
 pub live exercise = @store.value
 pub live plan = Plan(@exercise)
+pub live best_plan = Plan.unfixed(@exercise)
 
 table explain(refusal: Refusal) -> Str {
   :no_such_area      => "That area has been removed."
@@ -41,6 +42,10 @@ pub fn set_estimates(estimates: [(Letter, Estimate)], outside: Estimate) {
     it.set_outside(outside)
   })
 }
+
+pub fn fix_hours(letter: Letter, hours: Hours) { change(it => it.fix_hours(letter, hours)) }
+
+pub fn release_hours() { change(it => it.release_hours()) }
 
 pub fn mark_searched(letter: Letter, hours: Hours) { change(it => it.mark_searched(letter, hours)) }
 

@@ -46,6 +46,8 @@ pub fn Exercise.blank() -> Exercise {
 
 pub fn Exercise.beliefs(self) -> Beliefs { Beliefs(@areas, @outside, @searches) }
 
+pub fn Exercise.first_beliefs(self) -> Beliefs { Beliefs(@areas, @outside, []) }
+
 pub fn Exercise.hours_spent(self) -> Hours { hours_on(@day, @searches) }
 
 pub fn Exercise.hours_left(self) -> Hours { @resources.team_hours() - @hours_spent() }
@@ -86,6 +88,20 @@ pub fn Exercise.change_area(edit self, letter: Letter, take details: Details) {
   @areas[at].details = details
 }
 
+// Overrules the plan for one area, for the rest of today.
+pub fn Exercise.fix_hours(edit self, letter: Letter, hours: Hours) {
+  at = @position(letter) else fail Refusal.no_such_area
+  @areas[at].fixed_hours = hours
+}
+
+pub fn Exercise.release_hours(edit self) {
+  claim @beliefs() == old @beliefs() and not @has_fixed_hours()
+
+  for edit place in @areas { place.fixed_hours = none }
+}
+
+pub fn Exercise.has_fixed_hours(self) -> Bool { @areas.any(place => place.fixed_hours is not none) }
+
 // An area that was searched has to stay, or the hours that were spent on it would come back.
 pub fn Exercise.remove_area(edit self, letter: Letter) {
   at = @position(letter) else fail Refusal.no_such_area
@@ -113,6 +129,7 @@ pub fn Exercise.mark_searched(edit self, letter: Letter, hours: Hours) {
   rate = @areas[at].details.rate(@resources.searchers)
   @searches.push(Search { letter, day: @day, hours, rate })
   proof beliefs.last_search(@areas, @outside, @searches, at)
+  if @areas[at].fixed_hours is some(fixed) { @areas[at].fixed_hours = max(0, fixed - hours) }
 }
 
 // Takes back a search that was recorded by mistake.
@@ -127,10 +144,12 @@ pub fn Exercise.start_next_day(edit self) {
   claim @beliefs() == old @beliefs()
 
   @day = Day.of(@day + 1) else fail Refusal.last_day
+  @release_hours()
 }
 
 // Keeps the teams and the areas, and forgets the searches.
 pub fn Exercise.restart(edit self) {
   @searches.clear()
   @day = 1
+  @release_hours()
 }

@@ -5,7 +5,14 @@ import ./chance { Chance }
 import ./detection { Curve, Hours, unfound }
 import ./exercise { Exercise }
 
-pub data Assignment { area: Area, likelihood: Chance, curve: Curve, hours: Hours }
+// `first_likelihood` is what it was before any search.
+pub data Assignment {
+  area: Area,
+  likelihood: Chance,
+  first_likelihood: Chance,
+  curve: Curve,
+  hours: Hours,
+}
 
 // The chance that the walker is here, and that this many team hours would find them.
 pub fn Assignment.find_with(self, hours: Hours) -> Chance {
@@ -24,7 +31,12 @@ pub fn Assignment.spot_with(self, hours: Hours) -> Chance {
   Chance { part: @curve.found[hours], whole: @likelihood.part }
 }
 
-pub data Plan { assignments: List<Assignment>, outside: Chance, available: Hours }
+pub data Plan {
+  assignments: List<Assignment>,
+  outside: Chance,
+  first_outside: Chance,
+  available: Hours,
+}
 
 pub fn Plan.new(exercise: Exercise) -> Plan {
   spec hours_given = result.assignments.map(assignment => assignment.hours)
@@ -38,18 +50,25 @@ pub fn Plan.new(exercise: Exercise) -> Plan {
 
   claim result.outside == exercise.beliefs().outside_all() and result.outside.part > 0
 
-  beliefs = exercise.beliefs()
+  (now, first) = (exercise.beliefs(), exercise.first_beliefs())
   bids = bids_for(exercise)
   available = exercise.hours_left()
   hours = allocation.allocate(bids, available)
   assignments = List.filled_by(bids.size, at => Assignment {
     area: exercise.areas[at],
-    likelihood: beliefs.in_area(at),
+    likelihood: now.in_area(at),
+    first_likelihood: first.in_area(at),
     curve: bids[at].curve,
     hours: hours[at],
   })
 
-  Plan { assignments, outside: beliefs.outside_all(), available }
+  Plan { assignments, outside: now.outside_all(), first_outside: first.outside_all(), available }
+}
+
+// The plan as it would be if the leader hadn't overruled it.
+pub fn Plan.unfixed(take exercise: Exercise) -> Plan {
+  exercise.release_hours()
+  Plan(exercise)
 }
 
 // The curves run for a whole day, so that there's still something to draw at dusk.
@@ -78,6 +97,14 @@ fn bids_for(exercise: Exercise) -> List<Bid> {
 pub fn Plan.assignment_for(self, letter: Letter) -> read Assignment? {
   @assignments.first_where(assignment => assignment.area.letter == letter)
 }
+
+// The most that one area can be given without taking from another whose hours are fixed.
+pub fn Plan.most_for(self, letter: Letter) -> Int {
+  others = @assignments.filter(it => it.area.letter != letter and it.area.fixed_hours is not none)
+  @available - others.sum(other => other.hours)
+}
+
+pub fn Plan.unassigned(self) -> Int { @available - @hours().sum() }
 
 pub fn Plan.hours(self) -> List<Hours> { @assignments.map(assignment => assignment.hours) }
 

@@ -8,6 +8,7 @@ import ../session
 
 // `place` is none for a new area.
 pub view AreaDialog(place: Area?, on.close) {
+  // allow(unchecked-edit): only the same person can change it, in another tab.
   var draft = Draft.of(place?.details)
 
   fn save(details: Details) {

@@ -1,7 +1,7 @@
 // The likelihoods as a mountain range. A peak sinks when its area is searched, and the rest rise.
 import ../rules/area { Letter }
-import ../rules/beliefs { Beliefs }
 import ../rules/chance { Chance }
+import ../rules/plan { Plan }
 import ../session
 import ./highlight
 
@@ -13,11 +13,10 @@ table Shape | outline: Literal                                    | shade: Liter
 }
 
 pub view Panorama() {
-  live first = Beliefs(session.exercise.areas, session.exercise.outside, [])
-  live tallest = max(highest_share(@first), highest_share(session.exercise.beliefs()))
+  live tallest = highest_share(session.plan)
 
   <ul class="range" aria-label="Where the walker may be">
-    for at, assignment in session.plan.assignments key assignment.area.letter {
+    for assignment in session.plan.assignments key assignment.area.letter {
       letter = assignment.area.letter
       <li
         data-area={letter}
@@ -28,7 +27,7 @@ pub view Panorama() {
         <Peak
           shape={shape_for(letter)}
           now={assignment.likelihood}
-          first={@first.in_area(at)}
+          first={assignment.first_likelihood}
           tallest={@tallest}
         />
         <span class="caption">
@@ -40,7 +39,7 @@ pub view Panorama() {
       <Peak
         shape={:ridge}
         now={session.plan.outside}
-        first={@first.outside_all()}
+        first={session.plan.first_outside}
         tallest={@tallest}
       />
       <span class="caption"><b>"?"</b> <span class="place">" Outside"</span></span>
@@ -72,6 +71,13 @@ view Peak(shape: Shape, now: Chance, first: Chance, tallest: F64) {
 
 fn shape_for(letter: Letter) -> Shape { Shape.all[Int(letter) % Shape.all.size] }
 
-fn highest_share(shares: Beliefs) -> F64 {
-  F64(max(shares.weights.max() else 0, shares.outside)) / F64(shares.total())
+// Peaks and their outlines share one scale, which the highest of them fills.
+fn highest_share(shown: Plan) -> F64 {
+  var highest = max(shown.outside.fraction(), shown.first_outside.fraction())
+  for assignment in shown.assignments {
+    highest =
+      max(highest, max(assignment.likelihood.fraction(), assignment.first_likelihood.fraction()))
+  }
+
+  highest
 }

@@ -12,3 +12,18 @@ footer {
   gap: 0.5rem;
   margin-top: auto;
 }
+
+.hours { display: inline-flex; align-items: center; gap: 0.25rem }
+.pin { display: inline-flex; color: var(--warning) }
+
+.overruled {
+  display: flex;
+  flex-wrap: wrap;
+  align-items: center;
+  gap: 0.5rem 1rem;
+  padding: 0.5rem 0.75rem;
+  border-radius: var(--radius);
+  background: var(--warning-soft);
+}
+
+.overruled p { flex: 1 1 15rem }

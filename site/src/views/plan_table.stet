@@ -8,6 +8,7 @@ import ../session
 import ./badge { Badge }
 import ./dialogs
 import ./highlight
+import ./stepper { Stepper }
 
 // These are what the table sorts by. Its cells are drawn from the plan itself.
 data Row { letter: Letter, name: Text, likelihood: Int, hours: Int, find: Int }
@@ -25,11 +26,11 @@ fn row_for(assignment: Assignment) -> Row {
 
 pub view PlanTable() {
   live columns = [
-    data_table.column("name", "Area", cell_class: "wrap"),
-    data_table.column("likelihood", "Likelihood"),
-    data_table.column("hours", "Team hours"),
-    data_table.column("find", "Find"),
-    data_table.actions_column("Actions", width: 132),
+    data_table.column("name", "Area", width: 204, cell_class: "wrap"),
+    data_table.column("likelihood", "Likelihood", width: 96),
+    data_table.column("hours", "Team hours", width: 128),
+    data_table.column("find", "Find", width: 104),
+    data_table.actions_column("Actions", width: 112),
   ]
   live rows = session.plan.assignments.map(row_for)
   live table = data_table.table(@rows, row => row.letter.name, @columns, is_paged: false)
@@ -58,6 +59,7 @@ pub view PlanTable() {
         />
       }
     </data_table.Table>
+    if session.exercise.has_fixed_hours() { <Overruled/> }
     <NextDay/>
   </section>
 }
@@ -68,7 +70,7 @@ view Cell(row: Row, field: Text) {
   match field {
     "name" => <AreaSummary place={assignment.area}/>
     "likelihood" => <span class="likelihood">{assignment.likelihood.percent()}</span>
-    "hours" => <span class="hours">"{assignment.hours}"</span>
+    "hours" => <AssignedHours assignment={assignment}/>
     "find" => <Find assignment={assignment}/>
     else => <Actions place={assignment.area}/>
   }
@@ -86,6 +88,23 @@ view AreaSummary(place: Area) {
       </small>
     </div>
   </div>
+}
+
+view AssignedHours(assignment: Assignment) {
+  place = assignment.area
+
+  <span class="hours">
+    if place.fixed_hours is not none {
+      <span class="pin" role="img" aria-label="Fixed by you"><Icon name={icons.pin}/></span>
+    }
+    <Stepper
+      noun="hours in {place.details.name}"
+      number={assignment.hours}
+      low={0}
+      high={session.plan.most_for(place.letter)}
+      on.change={session.fix_hours(place.letter, value)}
+    />
+  </span>
 }
 
 view Find(assignment: Assignment) {
@@ -115,6 +134,21 @@ view Actions(place: Area) {
   </div>
 }
 
+view Overruled() {
+  unassigned = session.plan.unassigned()
+
+  <div class="overruled">
+    <p role="status">
+      "With the hours that you've fixed, the chance of a find is {session.plan.find().percent()}. "
+      "The best is {session.best_plan.find().percent()}."
+      if unassigned > 0 {
+        " That leaves {unassigned.with_noun("hour", "hours")} unused."
+      }
+    </p>
+    <button class="small" on.click={session.release_hours()}>"Use the best plan"</button>
+  </div>
+}
+
 view NextDay() {
   is_dusk = session.plan.available == 0
 
@@ -123,7 +157,7 @@ view NextDay() {
       if is_dusk {
         "Today's hours are all spent. The likelihoods carry over to tomorrow."
       } else {
-        "When a team comes back with nothing, press “No find” for its area."
+        "Press “No find” when a team comes back with nothing, or − and + to overrule the plan."
       }
     </p>
     // A day can't be skipped, so a double click starts only one.

@@ -1,5 +1,5 @@
 import test_tabs { css, open_tab }
-import ../helpers { headline, hours, likelihoods, names }
+import ../helpers { headline, hours, likelihoods, names, search }
 
 with test_tabs
 
@@ -18,4 +18,42 @@ test "sorting keeps each area with its own figures" {
   tab.click("Area")
   expect names(tab)[..3] == ["Boulder field", "High pasture", "Larch forest"]
   expect hours(tab) == ["0", "4", "11", "5", "4"]
+}
+
+test "overruling the plan takes the least useful hours, and says what that costs" {
+  tab = open_tab("/")
+  tab.double_click("More hours in Boulder field")
+  expect hours(tab) == ["10", "4", "5", "3", "2"]
+  expect tab.texts(css(".overruled p"))
+    == ["With the hours that you've fixed, the chance of a find is 64.7%. The best is 66.2%."]
+  tab.click("Use the best plan")
+  expect hours(tab) == ["11", "4", "5", "4", "0"] and tab.count(css(".overruled")) == 0
+}
+
+test "fixed hours count down as they're spent, and end with the day" {
+  tab = open_tab("/")
+  tab.click("Fewer hours in Larch forest")
+  search(tab, "Larch forest", 7)
+  expect hours(tab) == ["3", "4", "6", "4", "0"] and tab.count(css(".pin")) == 1
+  tab.click("Start day 2")
+  expect tab.count(css(".pin")) == 0
+}
+
+test "fixed hours never come to more than are left" {
+  tab = open_tab("/")
+  search(tab, "Larch forest", 20)
+  for _ in 0..4 { tab.click("More hours in Boulder field") }
+  expect tab.is_disabled("More hours in Boulder field")
+  expect tab.is_disabled("More hours in Summit trail")
+  search(tab, "Summit trail", 3)
+  expect hours(tab) == ["0", "0", "0", "0", "1"]
+}
+
+test "if every area is fixed, the hours that are over are shown as unused" {
+  tab = open_tab("/")
+  tab.click("More hours in Boulder field")
+  for name in names(tab) { tab.click("Fewer hours in {name}") }
+  unused = 24 - hours(tab).sum(text => text.to_int() else 0)
+  expect unused > 1 and tab.count(css(".tile.free")) == unused
+  expect tab.has_text(css(".overruled"), "That leaves {unused} hours unused.")
 }

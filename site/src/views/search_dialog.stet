@@ -1,9 +1,9 @@
 // Asks how long an area was searched, and shows what that would do before it's recorded.
 import widgets/dialog
 import ../rules/area { Letter }
-import ../rules/beliefs { Beliefs }
 import ../rules/chance { Chance }
 import ../rules/detection { Hours }
+import ../rules/plan { Plan }
 import ../session
 import ./badge { Badge }
 
@@ -19,8 +19,7 @@ pub view SearchDialog(letter: Letter, on.close) {
     }
   }
 
-  at = session.exercise.position(letter) else return
-  assignment = session.plan.assignments[at]
+  assignment = session.plan.assignment_for(letter) else return
 
   <dialog.Dialog aria-labelledby="search-title" on.close={on.close()}>
     <form on.submit={submit()}>
@@ -39,7 +38,9 @@ pub view SearchDialog(letter: Letter, on.close) {
           value={edit @typed}
         />
       </label>
-      if @hours is some(valid) and beliefs_after(letter, valid) is some(after) {
+      if @hours is some(valid)
+          and plan_after(letter, valid) is some(after)
+          and after.assignment_for(letter) is some(revised) {
         <dl class="preview">
           <div>
             <dt>"Chance of spotting a walker who was there"</dt>
@@ -48,13 +49,9 @@ pub view SearchDialog(letter: Letter, on.close) {
           <Revision
             label="Likelihood of this area"
             from={assignment.likelihood}
-            to={after.in_area(at)}
+            to={revised.likelihood}
           />
-          <Revision
-            label="Outside every area"
-            from={session.plan.outside}
-            to={after.outside_all()}
-          />
+          <Revision label="Outside every area" from={session.plan.outside} to={after.outside}/>
         </dl>
       } else {
         <p class="alert warning" role="alert">
@@ -77,8 +74,8 @@ fn hours_if_available(number: Int) -> Hours? {
   if 1 <= number <= session.plan.available { number } else { none }
 }
 
-fn beliefs_after(letter: Letter, hours: Hours) -> Beliefs? {
+fn plan_after(letter: Letter, hours: Hours) -> Plan? {
   var trial = copy session.exercise
   trial.mark_searched(letter, hours) catch _ { return none }
-  trial.beliefs()
+  Plan(trial)
 }
