@@ -2,6 +2,7 @@
 // state, and views/ has what's drawn.
 import widgets/toasts
 import ./views/charts { Charts }
+import ./views/comparison { Comparison }
 import ./views/dialogs { OpenDialog }
 import ./views/hero { Hero }
 import ./views/plan_table { PlanTable }
@@ -19,6 +20,7 @@ view Page() {
         <PlanTable/>
         <Charts/>
         <Teams/>
+        <Comparison/>
       </div>
     </main>
     <OpenDialog/>

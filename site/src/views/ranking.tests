@@ -1,0 +1,18 @@
+import test_tabs { css, open_tab }
+
+with test_tabs
+
+test "hours are ranked by what they add, and the first that's left out is named" {
+  tab = open_tab("/")
+  tab.click("Hour by hour")
+  expect tab.texts(css("#charts .letter")).join("") == "BBDACAABCDAACAADCBAACADACABADCAA"
+  expect tab.count(css("rect.planned")) == 24
+  expect tab.texts(css("#margin")) == [
+    "The plan's last hour adds 1.1% to the chance of a find. "
+      + "The best hour that's left out would add 1.0%, in area C.",
+  ]
+
+  // The trail's first hour adds 22% × (1 − e^−0.6), on an axis that ends at 10%.
+  height = tab.attribute(css("#charts g:first-of-type rect"), "height")?.to_float() else 0.0
+  expect (10.0 * height / (bottom - top)).is_near(9.93, 0.01)
+}
