@@ -2,6 +2,7 @@
 import storage
 import widgets/toasts
 import ./rules/area { Details, Estimate, Letter }
+import ./rules/beliefs { Search }
 import ./rules/detection { Hours }
 import ./rules/example
 import ./rules/exercise { Exercise, Refusal, Resources }
@@ -48,5 +49,7 @@ pub fn fix_hours(letter: Letter, hours: Hours) { change(it => it.fix_hours(lette
 pub fn release_hours() { change(it => it.release_hours()) }
 
 pub fn mark_searched(letter: Letter, hours: Hours) { change(it => it.mark_searched(letter, hours)) }
+
+pub fn strike_search(search: Search) { change(it => it.strike_search(search)) }
 
 pub fn start_next_day() { change(it => it.start_next_day()) }

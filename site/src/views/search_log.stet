@@ -1,0 +1,75 @@
+// The searches that found nothing, newest first.
+import icons { Icon }
+import widgets/dialog
+import ../rules/history { Revision }
+import ../session
+import ./badge { Badge }
+
+pub view SearchLog() {
+  live revisions = history.revisions(session.exercise)
+
+  <section class="panel" id="log" tabindex="-1">
+    <header><h2>"Searched so far"</h2></header>
+    if @revisions.is_empty() {
+      <p class="note">
+        "Nothing has been searched yet. Each search that finds nothing will be listed here, "
+        "with what it did to the likelihoods."
+      </p>
+    } else {
+      <p id="so-far">
+        "By the first estimates, the searching so far had a "
+        <b>{history.chance_so_far(session.exercise).percent()}</b>
+        " chance of a find."
+      </p>
+      <ol reversed>
+        for at, revision in reverse @revisions key at { <Entry revision={revision}/> }
+      </ol>
+    }
+    if is_outside_likeliest() {
+      <p class="alert warning" role="status">
+        "The walker is now more likely to be outside every area than inside them. "
+        "It may be time to add an area."
+      </p>
+    }
+  </section>
+}
+
+fn is_outside_likeliest() -> Bool {
+  not session.exercise.searches.is_empty()
+    and 2 * session.plan.outside.part > session.plan.outside.whole
+}
+
+action strike(revision: Revision) {
+  skip if running
+
+  is_sure = await dialog.confirm(
+    "Strike out this search of {revision.area.details.name}?",
+    detail: "The likelihoods and the hours will be as if it had never been recorded.",
+    accept: "Strike out",
+    is_destructive: true,
+  )
+  if is_sure { session.strike_search(revision.search) }
+}
+
+view Entry(revision: Revision) {
+  (search, name) = (revision.search, revision.area.details.name)
+
+  <li>
+    <Badge letter={search.letter}/>
+    <div class="what">
+      <strong>{name}</strong>
+      <small>"Day {search.day}, {search.hours.with_noun("team hour", "team hours")}"</small>
+    </div>
+    <div class="effect">
+      <span>"{revision.before.percent()} → " <b>{revision.after.percent()}</b></span>
+      <small>"outside {revision.outside.percent()}"</small>
+    </div>
+    <button
+      class="small ghost icon"
+      aria-label="Strike out {search.hours} h in {name} on day {search.day}"
+      on.click={strike(revision)}
+    >
+      <Icon name={icons.x}/>
+    </button>
+  </li>
+}
