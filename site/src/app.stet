@@ -1,10 +1,13 @@
 // A calculator for search exercises. rules/ has the arithmetic and its proofs, session.stet has the
 // state, and views/ has what's drawn.
 import widgets/dialog
+import widgets/shortcuts
 import widgets/toasts
+import ./session
 import ./views/charts { Charts }
 import ./views/comparison { Comparison }
 import ./views/dialogs { OpenDialog }
+import ./views/exercise_menu { ExerciseMenu }
 import ./views/hero { Hero }
 import ./views/method { Method }
 import ./views/plan_table { PlanTable }
@@ -13,13 +16,28 @@ import ./views/search_log { SearchLog }
 import ./views/teams { Teams }
 import ./views/top_bar { TopBar }
 
+type Shortcut = undo | redo
+
+const commands = [
+  shortcuts.Command { id: Shortcut.undo, label: "Undo", keys: "mod+z" },
+  shortcuts.Command { id: Shortcut.redo, label: "Redo", keys: "mod+shift+z" },
+]
+
 view Page() {
-  <div>
+  var listener = shortcuts.Listener()
+
+  <div
+    on.keydown={match @listener.press(event, commands) {
+      some(:undo) => session.undo_change()
+      some(:redo) => session.redo_change()
+      none => {}
+    }}
+  >
     <TopBar/>
     <main>
       <Hero/>
       <div class="panels">
-        <div class="toolbar"><ResourceControls/></div>
+        <div class="toolbar"><ResourceControls/><ExerciseMenu/></div>
         <PlanTable/>
         <Charts/>
         <Teams/>

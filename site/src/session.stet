@@ -1,5 +1,6 @@
 // The exercise that's open, which is saved in the browser, and the ways to change it.
 import storage
+import extra/undo
 import widgets/toasts
 import ./rules/area { Details, Estimate, Letter }
 import ./rules/beliefs { Search }
@@ -8,11 +9,16 @@ import ./rules/example
 import ./rules/exercise { Exercise, Refusal, Resources }
 import ./rules/plan { Plan }
 
-live store = storage.slot("exercise", example.lost_walker())
+var history = undo.History<Exercise>.new()
+
+// Undo would erase what another tab has done, so its changes clear the history.
+live store = storage.slot("exercise", example.lost_walker(), on.outside_change: @history.clear())
 
 pub live exercise = @store.value
 pub live plan = Plan(@exercise)
 pub live best_plan = Plan.unfixed(@exercise)
+pub live can_undo = @history.can_undo()
+pub live can_redo = @history.can_redo()
 
 table explain(refusal: Refusal) -> Str {
   :no_such_area      => "That area has been removed."
@@ -24,8 +30,31 @@ table explain(refusal: Refusal) -> Str {
 
 // The controls only offer what's allowed, but another tab may have changed the exercise since.
 fn change(make_change: pure fn(edit Exercise) fails Refusal) {
-  @store.change(make_change) catch refusal { toasts.show(explain(refusal), kind: :error) }
+  before = @store.change(it => {
+    found = copy it
+    make_change(edit it)
+    found
+  }) catch refusal {
+    toasts.show(explain(refusal), kind: :error)
+    return
+  }
+
+  if @exercise != before { @history.record(before) }
 }
+
+pub fn undo_change() {
+  var earlier = copy @exercise
+  if @history.undo(edit earlier) { @store.set(earlier) }
+}
+
+pub fn redo_change() {
+  var later = copy @exercise
+  if @history.redo(edit later) { @store.set(later) }
+}
+
+pub fn open(other: Exercise) { change(it => it = other) }
+
+pub fn restart() { change(it => it.restart()) }
 
 pub fn set_resources(resources: Resources) { change(it => it.set_resources(resources)) }
 

@@ -3,9 +3,10 @@ import ../rules/area { Letter }
 import ../session
 import ./area_dialog { AreaDialog }
 import ./estimates_dialog { EstimatesDialog }
+import ./file_dialog { FileDialog }
 import ./search_dialog { SearchDialog }
 
-pub type Kind = search(Letter) | change_area(Letter) | new_area | estimates
+pub type Kind = search(Letter) | change_area(Letter) | new_area | estimates | open_file
 
 var current: Kind? = none
 
@@ -35,6 +36,7 @@ pub view OpenDialog() {
       <AreaDialog place={assignment.area} on.close={close()}/>
     }
     :new_area => <AreaDialog place={none} on.close={close()}/>
+    :open_file => <FileDialog on.close={close()}/>
     :estimates => <EstimatesDialog on.close={close()}/>
   }
 }

@@ -1,0 +1,76 @@
+import test_tabs { BrowserTab, css, open_tab, role }
+import ../helpers { headline, hours, names, search }
+
+with test_tabs
+
+fn choose(tab: BrowserTab, item: Str) {
+  tab.click("Exercise")
+  tab.click(item)
+}
+
+test "a search can be undone and redone, and outlasts a reload" {
+  tab = open_tab("/")
+  expect tab.is_disabled("Undo")
+  search(tab, "Larch forest", 11)
+  tab.click("Undo")
+  expect headline(tab) == ["24 of 24", "66.2%", "10.0%"] and tab.is_disabled("Undo")
+  tab.click("Redo")
+  tab.reload()
+  expect headline(tab) == ["13 of 24", "55.1%", "13.3%"]
+}
+
+test "the keys undo and redo, but not from inside a dialog" {
+  tab = open_tab("/")
+  tab.click("More teams")
+  tab.click("Add area")
+  tab.press("control+z")
+  tab.click("Cancel")
+  expect headline(tab)[0] == "28 of 28"
+  tab.press("control+z")
+  expect headline(tab)[0] == "24 of 24"
+  tab.press("control+shift+z")
+  expect headline(tab)[0] == "28 of 28"
+}
+
+test "Undo never erases another tab's work" {
+  (first, second) = (open_tab("/"), open_tab("/"))
+  first.click("More teams")
+  search(second, "Summit trail", 4)
+  expect first.is_disabled("Undo") and headline(first)[0] == "24 of 28"
+}
+
+test "starting again keeps the teams and the areas" {
+  tab = open_tab("/")
+  tab.click("More teams")
+  search(tab, "Larch forest", 11)
+  tab.click("Start day 2")
+  choose(tab, "Start again from day 1")
+  expect tab.is_visible("Hours left, day 1") and hours(tab) == ["13", "5", "6", "4", "0"]
+}
+
+test "a blank exercise has the walker outside, and says what to do" {
+  tab = open_tab("/")
+  choose(tab, "New, with no areas")
+  expect headline(tab) == ["24 of 24", "0.0%", "100.0%"]
+  expect tab.is_visible("Add an area to get a plan.")
+  tab.click("Hour by hour")
+  choose(tab, "Load the example")
+  expect headline(tab) == ["24 of 24", "66.2%", "10.0%"]
+  tab.click("Undo")
+  expect names(tab).is_empty()
+}
+
+test "a saved file opens in another browser, and any other file is refused" {
+  tab = open_tab("/")
+  search(tab, "Larch forest", 11)
+  choose(tab, "Save to a file")
+  other = open_tab("/", browser: "laptop")
+  other.add_file("saved.json", "application/json", tab.downloads()[0].body)
+  other.add_file("shopping.json", "application/json", `["milk"]`.bytes)
+  choose(other, "Open a file…")
+  other.drop_files(css(".drop-zone"), ["shopping.json"])
+  expect other.is_visible("That file isn't an exercise from this page, so nothing has changed.")
+  expect headline(other)[0] == "24 of 24"
+  other.type("Choose a file", "saved.json")
+  expect headline(other) == ["13 of 24", "55.1%", "13.3%"] and other.count(role(:dialog)) == 0
+}
