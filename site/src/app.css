@@ -7,14 +7,19 @@
   padding: 1rem var(--gutter) 2rem;
 }
 
-@media (width >= 68rem) {
+/* In one column, the charts come straight after the plan. */
+.column { display: contents }
+.column > :global(:first-child) { order: -1 }
+.toolbar, .alert { order: -2; grid-column: 1 / -1; margin: 0 }
+
+@media (width >= 76rem) {
   .panels { grid-template-columns: minmax(0, 4fr) minmax(0, 3fr) }
+  .column { display: flex; flex-direction: column; gap: 1rem }
 }
 
 .toolbar {
   display: flex;
   flex-wrap: wrap;
-  grid-column: 1 / -1;
   align-items: center;
   justify-content: space-between;
   gap: 0.5rem 1rem;

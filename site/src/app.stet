@@ -38,12 +38,13 @@ view Page() {
       <Hero/>
       <div class="panels">
         <div class="toolbar"><ResourceControls/><ExerciseMenu/></div>
-        <PlanTable/>
-        <Charts/>
-        <Teams/>
-        <Comparison/>
-        <SearchLog/>
-        <Method/>
+        if session.is_unreadable {
+          <p class="alert warning" role="alert">
+            "The saved exercise couldn't be read, so this is the example."
+          </p>
+        }
+        <div class="column"><PlanTable/><SearchLog/><Teams/></div>
+        <div class="column"><Charts/><Comparison/><Method/></div>
       </div>
     </main>
     <OpenDialog/>

@@ -15,6 +15,7 @@ var history = undo.History<Exercise>.new()
 live store = storage.slot("exercise", example.lost_walker(), on.outside_change: @history.clear())
 
 pub live exercise = @store.value
+pub live is_unreadable = @store.is_unreadable
 pub live plan = Plan(@exercise)
 pub live best_plan = Plan.unfixed(@exercise)
 pub live can_undo = @history.can_undo()

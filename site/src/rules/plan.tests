@@ -8,11 +8,17 @@ test "the example's 24 hours" {
   expect plan.find().percent() == "66.2%"
 }
 
-test "following the plan in one area leaves the other areas their hours" {
-  var exercise = example.lost_walker()
-  before = Plan(exercise).hours()
-  exercise.mark_searched(:a, before[0])
-  expect Plan(exercise).hours() == [0] + before[1..]
+test "following the plan in one area leaves the other areas their hours" (start: Exercise) {
+  for from in [example.lost_walker(), start] {
+    before = Plan.unfixed(from)
+    for at, assignment in before.assignments {
+      if assignment.hours == 0 { continue }
+      var exercise = copy from, expected = before.hours()
+      exercise.mark_searched(assignment.area.letter, assignment.hours)
+      expected[at] = 0
+      expect Plan.unfixed(exercise).hours() == expected
+    }
+  }
 }
 
 test "with no areas, the walker is certainly outside and can't be found" {

@@ -14,7 +14,7 @@ pub data Axes { hours: Int, step: F64, lines: Int }
 
 // `highest` is the largest chance to draw, from 0 to 1.
 pub fn Axes.new(hours: Int, highest: F64) -> Axes {
-  steps = [0.001, 0.002, 0.005, 0.01, 0.02, 0.05, 0.1, 0.2, 0.5, 1.0, 2.0, 5.0, 10.0]
+  steps = [0.01, 0.02, 0.05, 0.1, 0.2, 0.5, 1.0, 2.0, 5.0, 10.0]
   percent = highest * 100.0
   step = steps.first_where(size => percent <= size * 6.0) else 20.0
   Axes { hours, step, lines: (percent / step).ceil().to_int_clamped(1, 6) }
@@ -30,7 +30,7 @@ pub fn Axes.y(self, chance: F64) -> F64 {
 
 pub fn Axes.line_y(self, line: Int) -> F64 { @y(@step * F64(line) / 100.0) }
 
-pub fn Axes.line_label(self, line: Int) -> Text { "{(@step * F64(line)).round_to(3)}%" }
+pub fn Axes.line_label(self, line: Int) -> Text { "{(@step * F64(line)).round_to(2)}%" }
 
 pub fn Axes.hour_ticks(self) -> List<Int> {
   step = [1, 2, 4, 10, 20].first_where(size => @hours <= size * 12) else 40

@@ -1,5 +1,6 @@
 // Two views of the same diminishing returns.
 import widgets/tabs
+import ../session
 import ./curves { Curves }
 import ./ranking { Ranking }
 
@@ -26,6 +27,9 @@ pub view Charts() {
     </header>
     <tabs.Panel id="chart">
       match @chart {
+        _ if session.exercise.areas.is_empty() => <p class="note">
+          "Each area will have its curve here."
+        </p>
         :curves => <Curves/>
         :ranking => <Ranking/>
       }

@@ -5,6 +5,8 @@ import ../session
 import ./highlight
 
 pub view Comparison() {
+  if session.plan.available == 0 or session.plan.assignments.is_empty() { return }
+
   <section class="panel" id="comparison">
     <header><h2>"Against the rules of thumb"</h2></header>
     <ul>

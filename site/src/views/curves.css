@@ -15,6 +15,6 @@ polyline { fill: none; stroke: var(--area); stroke-linecap: round; stroke-linejo
   dominant-baseline: central;
 }
 
-.readout { display: flex; flex-wrap: wrap; align-items: center; gap: 0.25rem 0.6rem; min-height: 2.75rem }
+.readout { display: flex; flex-wrap: wrap; align-items: center; gap: 0.25rem 0.6rem; min-height: 2.75rem; margin-top: 0.75rem }
 .reading { display: inline-flex; align-items: center; gap: 0.25rem; color: var(--foreground) }
 .reading b { font-weight: 500; font-variant-numeric: tabular-nums }

@@ -38,7 +38,7 @@ pub view Curves() {
     } else {
       <p>
         "The chance of a find climbs fast at first, and then flattens. "
-        "Each dot is where the plan stops, since the next hour would do more elsewhere."
+        "Each dot is where the plan stops. Point at the chart to read off any hour."
       </p>
     }
   </div>

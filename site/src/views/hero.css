@@ -20,7 +20,12 @@
 h2 { margin: 0; font-family: var(--font-heading); font-size: 1.9rem; line-height: 1.1 }
 p { margin: 0.5rem 0 0.75rem; line-height: 1.4 }
 button { border: 1px solid var(--input); background: var(--card) }
+.title { margin-bottom: 0.25rem; font-size: 0.75rem; font-weight: 700; letter-spacing: 0.06em; text-transform: uppercase }
 .scaled { display: block; margin-top: 0.25rem }
+
+@media (width >= 46rem) {
+  .title { display: none }
+}
 
 @media (width >= 56rem) {
   .contents { grid-template-columns: 21rem minmax(0, 1fr) }

@@ -10,10 +10,16 @@ pub view Hero() {
   <section class="hero">
     <div class="contents">
       <div class="intro">
+        // On a phone, the top bar has no room for the title.
+        <div class="title" aria-hidden="true">"Where search hours help most"</div>
         <h2>"A walker is missing."</h2>
         <p>
           "Each peak is how likely they are to be there. "
-          "The plan below spends every team hour where it adds the most chance of a find."
+          if session.exercise.searches.is_empty() {
+            "The plan below spends every team hour where it adds the most chance of a find."
+          } else {
+            "A dotted outline is where a peak stood before anyone had searched."
+          }
         </p>
         <button class="small" on.click={dialogs.open(:estimates)}>
           <Icon name={icons.sliders_horizontal}/>

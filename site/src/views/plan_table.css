@@ -1,6 +1,8 @@
 .summary { display: flex; align-items: center; gap: 0.6rem; padding-block: 0.2rem }
 .name { overflow-wrap: anywhere }
-small { display: block; color: var(--muted-foreground); font-size: 0.75rem; white-space: nowrap }
+small { display: block; color: var(--muted-foreground); font-size: 0.75rem; font-weight: 400 }
+.terrain span { white-space: nowrap }
+#plan :global(tr) { --row-background: var(--card) }
 .actions { display: flex; justify-content: end; gap: 0.25rem }
 #plan:focus { outline: none }
 
@@ -26,4 +28,4 @@ footer {
   background: var(--warning-soft);
 }
 
-.overruled p { flex: 1 1 15rem }
+.overruled p, footer p { flex: 1 1 15rem }

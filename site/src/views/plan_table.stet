@@ -26,8 +26,8 @@ fn row_for(assignment: Assignment) -> Row {
 
 pub view PlanTable() {
   live columns = [
-    data_table.column("name", "Area", width: 204, cell_class: "wrap"),
-    data_table.column("likelihood", "Likelihood", width: 96),
+    data_table.column("name", "Area", width: 188, cell_class: "wrap"),
+    data_table.column("likelihood", "Likelihood", width: 112),
     data_table.column("hours", "Team hours", width: 128),
     data_table.column("find", "Find", width: 104),
     data_table.actions_column("Actions", width: 112),
@@ -84,7 +84,9 @@ view AreaSummary(place: Area) {
     <div>
       <strong class="name">{details.name}</strong>
       <small class="terrain">
-        "{plain(details.size)} km² · {plain(details.speed)} km/h · {details.width} m"
+        <span>"{plain(details.size)} km² ·"</span> " "
+        <span>"{plain(details.speed)} km/h ·"</span> " "
+        <span>"{details.width} m"</span>
       </small>
     </div>
   </div>
@@ -110,7 +112,13 @@ view AssignedHours(assignment: Assignment) {
 view Find(assignment: Assignment) {
   <div>
     <strong class="find">{assignment.find().percent()}</strong>
-    <small class="spot">"{assignment.spot_with(assignment.hours).percent()} if there"</small>
+    <small class="spot">
+      if assignment.hours == 0 {
+        "no hours"
+      } else {
+        "{assignment.spot_with(assignment.hours).percent()} if there"
+      }
+    </small>
   </div>
 }
 
@@ -156,7 +164,8 @@ view NextDay() {
     <p class="note">
       if is_dusk {
         "Today's hours are all spent. The likelihoods carry over to tomorrow."
-      } else {
+      } else if not session.exercise.areas.is_empty() {
+        "“Find” is an area's likelihood times the chance of spotting a walker who is there. "
         "Press “No find” when a team comes back with nothing, or − and + to overrule the plan."
       }
     </p>

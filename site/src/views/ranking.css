@@ -4,4 +4,4 @@ rect.planned { opacity: 1 }
 line { stroke: var(--foreground); stroke-dasharray: 4 3 }
 .cutoff { fill: var(--muted-foreground); font-size: 14px }
 .letter { fill: var(--area); font-size: 12px; font-weight: 700; text-anchor: middle }
-.note { min-height: 2.75rem }
+#margin { min-height: 2.75rem; margin-top: 0.75rem }

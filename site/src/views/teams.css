@@ -27,6 +27,6 @@ li { display: flex; align-items: center; gap: 0.3rem; margin: 0 }
   .place { display: none }
 }
 
-@container (width < 2rem) {
+@container (width < 2.75rem) {
   .tile :global(svg) { display: none }
 }
