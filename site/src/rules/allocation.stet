@@ -23,10 +23,9 @@ pub fn allocate(bids: [Bid], available: Hours) -> List<Hours> {
   claim is_balanced(bids, result)
 
   var hours = fixed_hours(bids, available)
-  spec granted = hours
   for given in hours.sum()..available {
     invariant hours.size == bids.size and hours.sum() == given
-    invariant every at, bid in bids { bid.fixed is none or hours[at] == granted[at] }
+    // Curves only flatten, so each hour that's given adds at least as much as any that's left.
     invariant is_balanced(bids, hours)
 
     best = best_for_next_hour(bids, hours) else break

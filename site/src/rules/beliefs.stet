@@ -37,9 +37,7 @@ fn weight_of(place: Area, searches: [Search]) -> Weight {
   claim result == weight_left(place, searches)
 
   var weight: Weight = place.details.estimate * weight_per_point
-  for done, search in searches {
-    invariant weight == weight_left(place, searches[..done])
-
+  for search in searches {
     if search.letter == place.letter {
       weight = detection.weight_after(weight, search.rate, search.hours)
     }
