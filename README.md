@@ -35,7 +35,7 @@ These are proved for every exercise, in [site/src/rules/](site/src/rules/). The 
 | Rule | Where |
 |-|-|
 | Assigned hours are whole, and with those already spent today they never exceed teams × daylight. | `Plan.new`, `Exercise` |
-| All the hours that are left are assigned, unless there's no area whose hours aren't fixed. | `allocate` |
+| All the hours that are left are assigned, as long as some area's hours aren't fixed. | `Plan.new` |
 | No other split of those hours has a better chance of a find, among the splits that give the fixed areas the same. | `no_split_is_better`, `bids_for` |
 | An unsuccessful search never raises that area's likelihood, and never lowers another's or the outside's. It leaves the area just the part that the search could have missed. | `Exercise.mark_searched` |
 | No area's likelihood is ever 0 or 1, and the outside's is never 0. | `Beliefs.in_area`, `Beliefs.outside_all` |

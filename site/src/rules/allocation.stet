@@ -25,6 +25,7 @@ pub fn allocate(bids: [Bid], available: Hours) -> List<Hours> {
   var hours = fixed_hours(bids, available)
   for given in hours.sum()..available {
     invariant hours.size == bids.size and hours.sum() == given
+
     // Curves only flatten, so each hour that's given adds at least as much as any that's left.
     invariant is_balanced(bids, hours)
 

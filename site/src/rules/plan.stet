@@ -42,6 +42,11 @@ pub fn Plan.new(exercise: Exercise) -> Plan {
   spec hours_given = result.assignments.map(assignment => assignment.hours)
   claim hours_given.sum() + exercise.hours_spent()
     <= exercise.resources.teams * exercise.resources.daylight
+  claim if exercise.areas.any(place => place.fixed_hours is none) {
+    hours_given.sum() + exercise.hours_spent()
+      == exercise.resources.teams * exercise.resources.daylight
+  }
+
   claim hours_given == allocation.allocate(bids_for(exercise), exercise.hours_left())
   claim result.assignments.map(assignment => assignment.area) == exercise.areas
   claim every at, assignment in result.assignments {

@@ -59,6 +59,7 @@ test "a wider sweep brings the boulder field into the plan" {
   tab = open_tab("/")
   tab.click("Edit Boulder field")
   tab.type("Sweep width in m", "150")
+  expect tab.texts(css(".preview dd")) == ["39.3%"]
   tab.click("Save area")
   expect hours(tab) == ["10", "4", "5", "3", "2"]
 }

@@ -25,6 +25,10 @@ test "each area's dot is at its planned hours and its chance of a find" {
   // The trail's solid line has a point for each hour, up to 4 of 16 hours and 20.004 of 30%.
   points = tab.attribute(css("[data-area=b] .planned"), "points") else ""
   expect points.words().list().size == 5 and points.ends_with("157,104.6")
+
+  // The boulder field's dashed line goes on to 16 hours, which would find 8% × (1 − e^−0.8).
+  dashes = tab.attribute(css("[data-area=e] .possible"), "points") else ""
+  expect dashes.ends_with(" 484,246.1")
 }
 
 test "pointing at the chart reads off every curve" {

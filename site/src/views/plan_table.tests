@@ -18,6 +18,8 @@ test "sorting keeps each area with its own figures" {
   tab.click("Area")
   expect names(tab)[..3] == ["Boulder field", "High pasture", "Larch forest"]
   expect hours(tab) == ["0", "4", "11", "5", "4"]
+  tab.click("Find")
+  expect tab.texts(css(".find")) == ["0.0%", "9.8%", "11.8%", "20.0%", "24.6%"]
 }
 
 test "overruling the plan takes the least useful hours, and says what that costs" {
