@@ -63,6 +63,12 @@ dialog { top: var(--bar-height); max-height: calc(100dvh - var(--bar-height) - 1
 dialog::backdrop { top: var(--bar-height) }
 dialog h2 { display: flex; align-items: center; gap: 0.6rem; overflow-wrap: anywhere }
 
+/* A pile of notices stops below it too. Their own limit is an inline style. */
+.toasts { max-height: calc(100dvh - var(--bar-height) - 1rem) !important }
+
+/* An open menu follows its button, so scrolling would carry it over the top bar. */
+:root:has([role="menu"]) { overflow: hidden; scrollbar-gutter: stable }
+
 /* What a form would do if it were sent. */
 .preview { display: grid; gap: 0.4rem; margin: 0; padding: 0.75rem 1rem; border-radius: 0.5rem; background: var(--secondary) }
 .preview > div { display: flex; justify-content: space-between; gap: 1rem }

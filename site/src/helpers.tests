@@ -1,6 +1,8 @@
 // What the page tests share. Their figures come from a separate calculation in floating point,
 // which tried every split of the hours.
 import test_tabs { BrowserTab, css }
+import ./rules/area { Details }
+import ./rules/exercise { Exercise, Resources }
 
 pub fn hours(tab: BrowserTab) -> List<Text> { tab.texts(css("#plan .count")) }
 pub fn likelihoods(tab: BrowserTab) -> List<Text> { tab.texts(css("#plan .likelihood")) }
@@ -13,4 +15,19 @@ pub fn search(tab: BrowserTab, name: Str, team_hours: Int) {
   tab.click("No find in {name}")
   tab.type("Team hours spent there", "{team_hours}")
   tab.click("Record the search")
+}
+
+// As many areas, teams and hours as there can be, with the longest names and the most extreme
+// ground.
+pub fn largest_exercise() -> Exercise {
+  var largest = Exercise.blank()
+  largest.set_resources(Resources { teams: 20, daylight: 16, searchers: 12 })
+  vast = Details { name: "W".repeat(40), size: 500, estimate: 100, speed: 0.1, width: 1 }
+  tiny = Details { name: "Hut", size: 0.01, estimate: 1, speed: 10, width: 500 }
+  for _ in 0..6 {
+    largest.add_area(vast)
+    largest.add_area(tiny)
+  }
+
+  largest
 }

@@ -2,12 +2,16 @@
 import browser
 import icons { Icon }
 import json
+import widgets/floating
 import widgets/menus
 import widgets/toasts
 import ../rules/example
 import ../rules/exercise { Exercise }
 import ../session
 import ./dialogs
+
+// In a low window the menu opens upward, and has to stop short of the outside chance.
+const clear_of_top_bar = floating.Placement { window_padding: 64 }
 
 pub view ExerciseMenu() {
   <div class="tools">
@@ -19,7 +23,7 @@ pub view ExerciseMenu() {
       <Icon name={icons.redo_2}/>
       "Redo"
     </button>
-    <menus.Menu>
+    <menus.Menu placement={clear_of_top_bar}>
       view label() { "Exercise" <Icon name={icons.chevron_down}/> }
       <menus.MenuItem on.click={restart()}>"Start again from day 1"</menus.MenuItem>
       <menus.MenuItem on.click={replace_with(Exercise.blank(), "This is a blank exercise.")}>
