@@ -27,6 +27,7 @@ table explain(refusal: Refusal) -> Str {
   :area_was_searched => "This area has been searched, so it can't be removed."
   :not_enough_hours  => "That would use more team hours than today has."
   :last_day          => "An exercise can't go on any longer."
+  :log_has_changed   => "Another tab has changed the exercise, so nothing was struck out."
 }
 
 // The controls only offer what's allowed, but another tab may have changed the exercise since.
@@ -80,6 +81,6 @@ pub fn release_hours() { change(it => it.release_hours()) }
 
 pub fn mark_searched(letter: Letter, hours: Hours) { change(it => it.mark_searched(letter, hours)) }
 
-pub fn strike_search(search: Search) { change(it => it.strike_search(search)) }
+pub fn strike_search(at: Size, seen: [Search]) { change(it => it.strike_search(at, seen)) }
 
 pub fn start_next_day() { change(it => it.start_next_day()) }

@@ -38,7 +38,13 @@ pub type Exercise {
 
 pub Exercise is Json
 
-pub type Refusal = no_such_area | too_many_areas | area_was_searched | not_enough_hours | last_day
+pub type Refusal =
+  | no_such_area
+  | too_many_areas
+  | area_was_searched
+  | not_enough_hours
+  | last_day
+  | log_has_changed
 
 pub fn Exercise.blank() -> Exercise {
   Exercise { resources: Resources {}, areas: [], outside: 10, searches: [], day: 1 }
@@ -132,9 +138,17 @@ pub fn Exercise.mark_searched(edit self, letter: Letter, hours: Hours) {
   if @areas[at].fixed_hours is some(fixed) { @areas[at].fixed_hours = max(0, fixed - hours) }
 }
 
-// Takes back a search that was recorded by mistake.
-pub fn Exercise.strike_search(edit self, mistake: Search) {
-  at = @searches.find_last_where(search => search == mistake) else return
+// Takes back a search that was recorded by mistake. Two searches can be alike, so it's named by its
+// place in the log that the leader saw. That's refused if it may now be another search's place.
+pub fn Exercise.strike_search(edit self, at: Size, seen: [Search]) {
+  claim succeeds == (at < seen.size and (old @searches).starts_with(seen))
+  claim if fails {
+    identical(self, old self)
+  } else {
+    identical(self, Exercise { ..old self, searches: (old @searches).without(at) })
+  }
+
+  if at >= seen.size or not @searches.starts_with(seen) { fail Refusal.log_has_changed }
   _ = @searches.remove(at)
 }
 

@@ -33,7 +33,7 @@ test "an area can be removed once its searches are struck out" {
   var exercise = example.lost_walker()
   exercise.mark_searched(:b, 3)
   expect exercise.remove_area(:b) fails :area_was_searched
-  exercise.strike_search(copy exercise.searches[0])
+  exercise.strike_search(0, copy exercise.searches)
   expect exercise == example.lost_walker()
   exercise.remove_area(:b)
   expect exercise.mark_searched(:b, 1) fails :no_such_area

@@ -22,7 +22,7 @@ pub view SearchLog() {
         " chance of a find."
       </p>
       <ol reversed>
-        for at, revision in reverse @revisions key at { <Entry revision={revision}/> }
+        for at, revision in reverse @revisions key at { <Entry at={at} revision={revision}/> }
       </ol>
     }
     if is_outside_likeliest() {
@@ -39,19 +39,20 @@ fn is_outside_likeliest() -> Bool {
     and 2 * session.plan.outside.part > session.plan.outside.whole
 }
 
-action strike(revision: Revision) {
+action strike(at: Size, name: Text) {
   skip if running
 
+  seen = copy session.exercise.searches
   is_sure = await dialog.confirm(
-    "Strike out this search of {revision.area.details.name}?",
+    "Strike out this search of {name}?",
     detail: "The likelihoods and the hours will be as if it had never been recorded.",
     accept: "Strike out",
     is_destructive: true,
   )
-  if is_sure { session.strike_search(revision.search) }
+  if is_sure { session.strike_search(at, seen) }
 }
 
-view Entry(revision: Revision) {
+view Entry(at: Size, revision: Revision) {
   (search, name) = (revision.search, revision.area.details.name)
 
   <li>
@@ -67,7 +68,7 @@ view Entry(revision: Revision) {
     <button
       class="small ghost icon"
       aria-label="Strike out {search.hours} h in {name} on day {search.day}"
-      on.click={strike(revision)}
+      on.click={strike(at, name)}
     >
       <Icon name={icons.x}/>
     </button>

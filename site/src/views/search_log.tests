@@ -27,6 +27,36 @@ test "striking out a search gives back its hours and its likelihood" {
   expect headline(tab) == ["13 of 24", "55.1%", "13.3%"]
 }
 
+test "of two searches that are alike, the one that was picked is struck out" {
+  tab = open_tab("/")
+  for (name, spent) in [("Larch forest", 1), ("Summit trail", 2), ("Larch forest", 1)] {
+    search(tab, name, spent)
+  }
+
+  tab.click(css("#log li:last-child button"))
+  tab.click("Strike out")
+  expect tab.texts(css("#log strong")) == ["Larch forest", "Summit trail"]
+  expect tab.texts(css("#log .effect span")) == ["37.8% → 34.7%", "22.0% → 7.8%"]
+}
+
+test "two tabs that strike out the same search don't take its twin too" {
+  (first, second) = (open_tab("/"), open_tab("/"))
+  for _ in 0..2 { search(first, "Larch forest", 1) }
+  for tab in [first, second] { tab.click(css("#log li:last-child button")) }
+  for tab in [first, second] { tab.click("Strike out") }
+  expect second.is_visible("Another tab has changed the exercise, so nothing was struck out.")
+  expect headline(first)[0] == "23 of 24"
+}
+
+test "a search can be struck out while another tab records one" {
+  (first, second) = (open_tab("/"), open_tab("/"))
+  search(first, "Larch forest", 1)
+  first.click("Strike out 1 h in Larch forest on day 1")
+  search(second, "Summit trail", 2)
+  first.click("Strike out")
+  expect second.texts(css("#log strong")) == ["Summit trail"]
+}
+
 test "the log speaks up once the walker is probably somewhere else" {
   tab = open_tab("/")
   for day, name in ["Larch forest", "Summit trail", "Stream gully", "High pasture"] {
