@@ -28,6 +28,7 @@ pub type TeamSize = Int where 1 <= it <= max_team_size
 
 pub data Details { name: Name, size: SquareKm, estimate: Estimate, speed: KmPerHour, width: Meters }
 
+// `fixed_hours` is what the leader set, before any of them were spent.
 pub data Area { key letter: Letter, details: Details, fixed_hours: Hours? = none }
 
 // The square kilometers that a team sweeps in an hour, walking side by side.

@@ -13,7 +13,14 @@ const weight_per_point = max_weight / 100
 pub type Day = Int where 1 <= it <= 99
 
 // A search keeps the rate that it had, so that tomorrow's fog doesn't spoil today's work.
-pub data Search { letter: Letter, day: Day, hours: Hours, rate: Rate } where hours >= 1
+// `uses_fixed_hours` is whether it counts against the hours that were last fixed for its area.
+pub data Search {
+  letter: Letter,
+  day: Day,
+  hours: Hours,
+  rate: Rate,
+  uses_fixed_hours: Bool = false,
+} where hours >= 1
 
 // There's a weight for each area, in order, and one for everywhere else.
 pub data Beliefs { weights: List<Weight>, outside: Weight } where weights.size <= max_areas
@@ -96,4 +103,21 @@ pub proof fn last_search(areas: [Area], outside: Estimate, searches: [Search], s
   claim is_fair_revision(before, after, searched)
 
   shrinking_is_fair(before, after, searched)
+}
+
+// Nothing but its first estimate, and each search's area, hours and rate, bears on a weight.
+pub proof fn same_evidence(a: Area, b: Area, searches: [Search], others: [Search]) {
+  require a.letter == b.letter and a.details.estimate == b.details.estimate
+  require others.size == searches.size and every at, search in searches {
+    others[at].letter == search.letter
+      and others[at].hours == search.hours
+      and others[at].rate == search.rate
+  }
+
+  decreases searches.size
+  claim weight_left(a, searches) == weight_left(b, others)
+
+  if searches.size > 0 {
+    same_evidence(a, b, searches[..searches.size - 1], others[..others.size - 1])
+  }
 }

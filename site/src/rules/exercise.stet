@@ -18,6 +18,14 @@ pub fn hours_on(day: Day, searches: [Search]) -> Int {
   searches.sum(search => if search.day == day { search.hours } else { 0 })
 }
 
+fn fixed_hours_used(letter: Letter, searches: [Search]) -> Int {
+  searches.sum(search => if search.letter == letter and search.uses_fixed_hours {
+    search.hours
+  } else {
+    0
+  })
+}
+
 pub type Exercise {
   pub readonly resources: Resources,
   pub readonly areas: List<Area>,
@@ -58,6 +66,14 @@ pub fn Exercise.hours_spent(self) -> Hours { hours_on(@day, @searches) }
 
 pub fn Exercise.hours_left(self) -> Hours { @resources.team_hours() - @hours_spent() }
 
+// This is worked out from the log, and not counted down, so that striking out a search restores it.
+pub fn Exercise.fixed_hours_left(self, at: Size) -> Hours? {
+  require at < @areas.size
+
+  fixed = try @areas[at].fixed_hours
+  Hours(max(0, fixed - fixed_hours_used(@areas[at].letter, @searches)))
+}
+
 pub fn Exercise.estimate_total(self) -> Int {
   @areas.sum(place => place.details.estimate) + @outside
 }
@@ -96,8 +112,24 @@ pub fn Exercise.change_area(edit self, letter: Letter, take details: Details) {
 
 // Overrules the plan for one area, for the rest of today.
 pub fn Exercise.fix_hours(edit self, letter: Letter, hours: Hours) {
+  claim succeeds == (old @position(letter) is not none)
+  claim @beliefs() == old @beliefs() and @hours_left() == old @hours_left()
+  claim every at, place in @areas {
+    @fixed_hours_left(at)
+      == if place.letter == letter { some(hours) } else { (old self).fixed_hours_left(at) }
+  }
+
   at = @position(letter) else fail Refusal.no_such_area
   @areas[at].fixed_hours = hours
+  @searches = @searches.map(search => before_fixing(search, letter))
+  prove every i, place in @areas { @beliefs().weights[i] == old @beliefs().weights[i] } by {
+    beliefs.same_evidence(place, old @areas[i], @searches, old @searches)
+  }
+}
+
+// A search that's already in the log doesn't count against hours that are fixed now.
+fn before_fixing(search: Search, letter: Letter) -> Search {
+  Search { ..search, uses_fixed_hours: search.uses_fixed_hours and search.letter != letter }
 }
 
 pub fn Exercise.release_hours(edit self) {
@@ -130,12 +162,23 @@ pub fn Exercise.mark_searched(edit self, letter: Letter, hours: Hours) {
     @beliefs().weights == weights.with_item_at(searched, unfound(weights[searched], rate, hours))
   }
 
+  // Only this area's fixed hours count down.
+  claim if succeeds {
+    every at, place in @areas {
+      spec spent = if place.letter == letter { hours } else { 0 }
+      match (old self).fixed_hours_left(at) {
+        some(fixed) => @fixed_hours_left(at) == max(0, fixed - spent)
+        none => @fixed_hours_left(at) is none
+      }
+    }
+  }
+
   at = @position(letter) else fail Refusal.no_such_area
   if hours > @hours_left() { fail Refusal.not_enough_hours }
   rate = @areas[at].details.rate(@resources.searchers)
-  @searches.push(Search { letter, day: @day, hours, rate })
+  uses_fixed_hours = @areas[at].fixed_hours is not none
+  @searches.push(Search { letter, day: @day, hours, rate, uses_fixed_hours })
   proof beliefs.last_search(@areas, @outside, @searches, at)
-  if @areas[at].fixed_hours is some(fixed) { @areas[at].fixed_hours = max(0, fixed - hours) }
 }
 
 // Takes back a search that was recorded by mistake. Two searches can be alike, so it's named by its

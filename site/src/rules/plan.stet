@@ -83,7 +83,7 @@ fn bids_for(exercise: Exercise) -> List<Bid> {
   claim every at, place in exercise.areas {
     spec weight = exercise.beliefs().weights[at]
     spec rate = place.details.rate(exercise.resources.searchers)
-    result[at].fixed == place.fixed_hours and every hours in 0..=exercise.hours_left() {
+    result[at].fixed == exercise.fixed_hours_left(at) and every hours in 0..=exercise.hours_left() {
       result[at].curve.found[hours] == weight - unfound(weight, rate, hours)
     }
   }
@@ -94,7 +94,7 @@ fn bids_for(exercise: Exercise) -> List<Bid> {
     rate = place.details.rate(exercise.resources.searchers)
     Bid {
       curve: Curve(weights[at], rate, exercise.resources.team_hours()),
-      fixed: place.fixed_hours,
+      fixed: exercise.fixed_hours_left(at),
     }
   })
 }

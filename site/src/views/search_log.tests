@@ -1,5 +1,5 @@
 import test_tabs { css, open_tab }
-import ../helpers { headline, likelihoods, search }
+import ../helpers { headline, hours, likelihoods, search }
 
 with test_tabs
 
@@ -25,6 +25,18 @@ test "striking out a search gives back its hours and its likelihood" {
   tab.click("Strike out")
   expect likelihoods(tab) == ["9.8%", "29.2%", "21.2%", "15.9%", "10.6%"]
   expect headline(tab) == ["13 of 24", "55.1%", "13.3%"]
+}
+
+test "striking out a search gives back the fixed hours that it used, even after a reload" {
+  tab = open_tab("/")
+  for _ in 0..3 { tab.click("More hours in Boulder field") }
+  expect hours(tab) == ["9", "4", "5", "3", "3"]
+  search(tab, "Boulder field", 3)
+  expect hours(tab) == ["9", "4", "5", "3", "0"]
+  tab.reload()
+  tab.click("Strike out 3 h in Boulder field on day 1")
+  tab.click("Strike out")
+  expect hours(tab) == ["9", "4", "5", "3", "3"] and tab.count(css(".pin")) == 1
 }
 
 test "of two searches that are alike, the one that was picked is struck out" {
