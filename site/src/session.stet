@@ -31,6 +31,7 @@ table explain(refusal: Refusal) -> Str {
 }
 
 // The controls only offer what's allowed, but another tab may have changed the exercise since.
+// A new kind of change also needs a case in rules/striking.stet, or that proof won't cover it.
 fn change(make_change: pure fn(edit Exercise) fails Refusal) {
   before = @store.change(it => {
     found = copy it

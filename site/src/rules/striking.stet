@@ -1,0 +1,86 @@
+// The proof that striking out a search leaves the exercise as if it had never been recorded,
+// whatever the leader has done in between. The page doesn't run any of this.
+import ./area { Details, Estimate, Letter }
+import ./detection { Hours }
+import ./exercise { Exercise, Resources }
+
+// Every change that session.stet makes, apart from those that replace the whole log.
+type Change =
+  | set_resources(Resources)
+  | set_outside(Estimate)
+  | set_estimate(Letter, Estimate)
+  | add_area(Details)
+  | change_area(Letter, Details)
+  | remove_area(Letter)
+  | fix_hours(Letter, Hours)
+  | release_hours
+  | mark_searched(Letter, Hours)
+  | strike_search(Size)
+  | start_next_day
+
+// Returns none if the change is refused.
+fn changed(take exercise: Exercise, change: Change) -> Exercise? {
+  {
+    match change {
+      :set_resources(resources) => exercise.set_resources(resources)
+      :set_outside(estimate) => exercise.set_outside(estimate)
+      :set_estimate(letter, estimate) => exercise.set_estimate(letter, estimate)
+      :add_area(details) => exercise.add_area(details)
+      :change_area(letter, details) => exercise.change_area(letter, details)
+      :remove_area(letter) => exercise.remove_area(letter)
+      :fix_hours(letter, hours) => exercise.fix_hours(letter, hours)
+      :release_hours => exercise.release_hours()
+      :mark_searched(_, 0) => return none
+      :mark_searched(letter, hours) => exercise.mark_searched(letter, hours)
+      :strike_search(at) => exercise.strike_search(at, copy exercise.searches)
+      :start_next_day => exercise.start_next_day()
+    }
+  } catch _ {
+    return none
+  }
+
+  exercise
+}
+
+// Two leaders run the same exercise, and one of them has a search too many at `at` in the log.
+type Twins { mistaken: Exercise, correct: Exercise, at: Size }
+  claim @at < @mistaken.searches.size and @correct.searches == @mistaken.searches.without(@at)
+  claim @correct.resources == @mistaken.resources and @correct.day == @mistaken.day
+  claim @correct.areas == @mistaken.areas and @correct.outside == @mistaken.outside
+
+// If the mistaken leader may make this change, both do. It's none if only the other is refused.
+fn both_changed(take twins: Twins, change: Change) -> Twins? {
+  claim result is not none
+
+  if change == :strike_search(twins.at) { return twins }
+  mistaken = changed(twins.mistaken, change) else return twins
+  match change {
+    :strike_search(other) if other < twins.at => {
+      Twins { mistaken, correct: try changed(twins.correct, change), at: twins.at - 1 }
+    }
+    :strike_search(other) => {
+      Twins {
+        mistaken,
+        correct: try changed(twins.correct, :strike_search(other - 1)),
+        at: twins.at,
+      }
+    }
+    else => Twins { mistaken, correct: try changed(twins.correct, change), at: twins.at }
+  }
+}
+
+// Recording a search, making any later changes and striking it out is the same as making just those
+// changes. The plan is worked out from the exercise alone, so that's the same too.
+pub fn is_as_if_never_recorded(
+  start: Exercise,
+  letter: Letter,
+  hours: Hours,
+  later: [Change],
+) -> Bool {
+  claim result
+
+  mistaken = changed(start, :mark_searched(letter, hours)) else return true
+  var twins = Twins { mistaken, correct: start, at: start.searches.size }
+  for change in later { twins = both_changed(twins, change) else return false }
+  changed(twins.mistaken, :strike_search(twins.at)) == twins.correct
+}
