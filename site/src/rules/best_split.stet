@@ -6,7 +6,7 @@ import ./allocation { Bid, all_reach, allocate, gain, is_balanced }
 import ./detection { Hours }
 
 // The weight that's found in the first `count` areas, if each is searched for its hours.
-spec fn total_found(bids: [Bid], hours: [Hours], count: Int) -> Int {
+pub spec fn total_found(bids: [Bid], hours: [Hours], count: Int) -> Int {
   require hours.size == bids.size and 0 <= count <= bids.size
   require every at, bid in bids { hours[at] < bid.curve.found.size }
   decreases count

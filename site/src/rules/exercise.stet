@@ -134,6 +134,10 @@ fn before_fixing(search: Search, letter: Letter) -> Search {
 
 pub fn Exercise.release_hours(edit self) {
   claim @beliefs() == old @beliefs() and not @has_fixed_hours()
+  claim identical(self, Exercise {
+    ..old self,
+    areas: (old @areas).map(place => Area { ..place, fixed_hours: none }),
+  })
 
   for edit place in @areas { place.fixed_hours = none }
 }

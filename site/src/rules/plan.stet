@@ -6,16 +6,23 @@ import ./detection { Curve, Hours, unfound }
 import ./exercise { Exercise }
 
 // `first_likelihood` is what it was before any search.
-pub data Assignment {
-  area: Area,
-  likelihood: Chance,
-  first_likelihood: Chance,
-  curve: Curve,
-  hours: Hours,
+pub type Assignment {
+  pub readonly area: Area,
+  pub readonly likelihood: Chance,
+  pub readonly first_likelihood: Chance,
+  pub readonly curve: Curve,
+  pub readonly hours: Hours,
 }
+  claim @hours < @curve.found.size
+  // No number of hours is certain to spot the walker.
+  claim every found in @curve.found { found < @likelihood.part }
 
 // The chance that the walker is here, and that this many team hours would find them.
 pub fn Assignment.find_with(self, hours: Hours) -> Chance {
+  require hours < @curve.found.size
+  claim never panics
+  claim result.part == @curve.found[hours] and result.whole == @likelihood.whole
+
   Chance { part: @curve.found[hours], whole: @likelihood.whole }
 }
 
@@ -28,15 +35,21 @@ pub fn Assignment.gain(self, hour: Int) -> Chance {
 
 // The chance that this many team hours would spot a walker who is here.
 pub fn Assignment.spot_with(self, hours: Hours) -> Chance {
+  claim result.part == @find_with(hours).part and result.whole == @likelihood.part
+  claim result.part < result.whole
+
   Chance { part: @curve.found[hours], whole: @likelihood.part }
 }
 
-pub data Plan {
-  assignments: List<Assignment>,
-  outside: Chance,
-  first_outside: Chance,
-  available: Hours,
+pub type Plan {
+  pub readonly assignments: List<Assignment>,
+  pub readonly outside: Chance,
+  pub readonly first_outside: Chance,
+  pub readonly available: Hours,
 }
+  // The likelihoods and the outside chance make exactly 100%.
+  claim every assignment in @assignments { assignment.likelihood.whole == @outside.whole }
+  claim @assignments.sum(assignment => assignment.likelihood.part) + @outside.part == @outside.whole
 
 pub fn Plan.new(exercise: Exercise) -> Plan {
   spec hours_given = result.assignments.map(assignment => assignment.hours)
@@ -53,6 +66,19 @@ pub fn Plan.new(exercise: Exercise) -> Plan {
     assignment.likelihood == exercise.beliefs().in_area(at)
   }
 
+  // The curves that are drawn are the ones that the hours were handed out by.
+  claim result.assignments.map(assignment => assignment.curve)
+    == bids_for(exercise).map(bid => bid.curve)
+  claim every at, assignment in result.assignments {
+    assignment.first_likelihood == exercise.first_beliefs().in_area(at)
+  }
+
+  claim every assignment in result.assignments {
+    exercise.resources.team_hours() < assignment.curve.found.size
+  }
+
+  claim result.first_outside == exercise.first_beliefs().outside_all()
+  claim result.available == exercise.hours_left()
   claim result.outside == exercise.beliefs().outside_all() and result.outside.part > 0
 
   (now, first) = (exercise.beliefs(), exercise.first_beliefs())
@@ -71,21 +97,24 @@ pub fn Plan.new(exercise: Exercise) -> Plan {
 }
 
 // The plan as it would be if the leader hadn't overruled it.
-pub fn Plan.unfixed(take exercise: Exercise) -> Plan {
+pub fn Plan.unfixed(exercise: Exercise) -> Plan { Plan(released(exercise)) }
+
+pub fn released(take exercise: Exercise) -> Exercise {
   exercise.release_hours()
-  Plan(exercise)
+  exercise
 }
 
 // The curves run for a whole day, so that there's still something to draw at dusk.
-fn bids_for(exercise: Exercise) -> List<Bid> {
+pub fn bids_for(exercise: Exercise) -> List<Bid> {
   claim result.size == exercise.areas.size
   claim allocation.all_reach(result, exercise.resources.team_hours())
   claim every at, place in exercise.areas {
     spec weight = exercise.beliefs().weights[at]
     spec rate = place.details.rate(exercise.resources.searchers)
-    result[at].fixed == exercise.fixed_hours_left(at) and every hours in 0..=exercise.hours_left() {
-      result[at].curve.found[hours] == weight - unfound(weight, rate, hours)
-    }
+    result[at].fixed == exercise.fixed_hours_left(at)
+      and every hours in 0..=exercise.resources.team_hours() {
+        result[at].curve.found[hours] == weight - unfound(weight, rate, hours)
+      }
   }
 
   weights = exercise.beliefs().weights
@@ -113,11 +142,36 @@ pub fn Plan.unassigned(self) -> Int { @available - @hours().sum() }
 
 pub fn Plan.hours(self) -> List<Hours> { @assignments.map(assignment => assignment.hours) }
 
+// The weight that's found in the first `count` areas, read off their curves.
+pub spec fn Plan.found_by(self, hours: [Hours], count: Int) -> Int {
+  range_list(0, count).sum(at => @assignments[at].curve.found[hours[at]])
+}
+
 // The chance of a find, if each area were given these hours.
 pub fn Plan.find_with(self, hours: [Hours]) -> Chance {
+  require hours.size == @assignments.size
+  require every at in 0..hours.size { hours[at] < @assignments[at].curve.found.size }
+  claim never panics
+  claim terminates
+  claim result.part == @found_by(hours, @assignments.size) and result.whole == @outside.whole
+
+  // No search can find a walker who is outside every area.
+  claim result.part + @outside.part <= result.whole
+
   var found = 0
-  for at, assignment in @assignments { found += assignment.curve.found[hours[at]] }
+  for at, assignment in @assignments {
+    invariant found == @found_by(hours, at)
+    invariant 0 <= found <= @assignments[..at].sum(other => other.likelihood.part)
+
+    found += assignment.curve.found[hours[at]]
+  }
+
   Chance { part: found, whole: @outside.whole }
 }
 
-pub fn Plan.find(self) -> Chance { @find_with(@hours()) }
+// This is the chance of a find in the top bar.
+pub fn Plan.find(self) -> Chance {
+  claim never panics
+
+  @find_with(@hours())
+}
