@@ -27,6 +27,15 @@ pub data Beliefs { weights: List<Weight>, outside: Weight } where weights.size <
 
 pub fn Beliefs.new(areas: [Area], outside: Estimate, searches: [Search]) -> Beliefs {
   proved require areas.size <= max_areas
+  claim result.weights.size == areas.size and result.outside == outside * weight_per_point
+
+  // An area starts with its first estimate, on the outside's scale, and searches only take from
+  // that.
+  claim every at, place in areas {
+    spec first = place.details.estimate * weight_per_point
+    result.weights[at] <= first
+      and if searches.all(search => search.letter != place.letter) { result.weights[at] == first }
+  }
 
   Beliefs {
     weights: areas.map(place => weight_of(place, searches)),
@@ -35,6 +44,11 @@ pub fn Beliefs.new(areas: [Area], outside: Estimate, searches: [Search]) -> Beli
 }
 
 spec fn weight_left(place: Area, searches: [Search]) -> Weight {
+  claim result <= place.details.estimate * weight_per_point
+  claim if searches.all(search => search.letter != place.letter) {
+    result == place.details.estimate * weight_per_point
+  }
+
   last = searches.last() else return place.details.estimate * weight_per_point
   before = weight_left(place, searches[..searches.size - 1])
   if last.letter == place.letter { unfound(before, last.rate, last.hours) } else { before }
@@ -58,6 +72,7 @@ pub fn Beliefs.total(self) -> Int { @weights.sum() + @outside }
 pub fn Beliefs.in_area(self, at: Size) -> Chance {
   proved require at < @weights.size
   claim is_uncertain(result)
+  claim result.part == @weights[at] and result.whole == @outside_all().whole
 
   Chance { part: @weights[at], whole: @total() }
 }

@@ -34,7 +34,33 @@ fn Chance.reading(self) -> Reading {
   }
 }
 
+// Where a reading stands among the others, in twentieths of a percent.
+spec fn rank(reading: Reading) -> Int {
+  match reading {
+    :near_zero => 1
+    :rounded(tenths) => 2 * tenths
+    :near_certain => 1999
+  }
+}
+
+// Rounding never makes a fall look like a rise.
+pub proof fn rounding_keeps_order(low: Chance, high: Chance) {
+  require is_at_most(low, high)
+  claim rank(low.reading()) <= rank(high.reading())
+
+  spec (down, up) = (2 * low.tenths() - 1, 2 * high.tenths() + 1)
+  prove down * low.whole * high.whole <= 2000 * low.part * high.whole
+  prove 2000 * high.part * low.whole < up * high.whole * low.whole
+  prove down * (low.whole * high.whole) < up * (low.whole * high.whole)
+  prove low.tenths() <= high.tenths()
+  prove if high.part == 0 { low.part == 0 }
+  prove if low.part == low.whole { high.part == high.whole }
+}
+
 pub fn Chance.percent(self) -> Text {
+  claim (result == "0.0%") == (@part == 0)
+  claim (result == "100.0%") == (@part == @whole)
+
   match @reading() {
     :near_zero => "<0.1%"
     :near_certain => ">99.9%"

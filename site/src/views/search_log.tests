@@ -14,6 +14,20 @@ test "the log says what each search did, newest first" {
   expect tab.texts(css("#so-far b")) == ["44.6%"]
 }
 
+test "the log follows the first estimates, and ends at the plan's likelihoods" {
+  tab = open_tab("/")
+  search(tab, "Larch forest", 11)
+  tab.click("Start day 2")
+  search(tab, "Summit trail", 4)
+  tab.click("First estimates")
+  tab.type("Estimate for outside", "60")
+  tab.click("Save estimates")
+  expect tab.texts(css("#log .effect span")) == ["17.5% → 1.9%", "21.3% → 5.9%"]
+  expect tab.texts(css("#log .effect small")) == ["outside 56.9%", "outside 47.9%"]
+  expect likelihoods(tab)[1] == "1.9%" and headline(tab)[2] == "56.9%"
+  expect tab.texts(css("#so-far b")) == ["29.7%"]
+}
+
 test "striking out a search gives back its hours and its likelihood" {
   tab = open_tab("/")
   search(tab, "Summit trail", 4)
