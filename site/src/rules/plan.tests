@@ -1,3 +1,4 @@
+import ./area { Details }
 import ./example
 import ./exercise { Resources }
 
@@ -33,4 +34,50 @@ test "every figure can be worked out, and a find is never certain" (exercise: Ex
     spot = assignment.spot_with(exercise.resources.team_hours())
     expect spot.part < spot.whole
   }
+}
+
+// The claims share the detection formula with the code. This has its own, straight from the README.
+fn chance_of_missing(details: Details, searchers: Int, hours: Int) -> F64 {
+  swept = F64(searchers * hours) * F64(details.speed) * F64(details.width) / 1000.0
+  (-swept / F64(details.size)).exp()
+}
+
+type Step = search(at: u8, hours: u8) | next_day
+
+test "the plan's figures agree with Bayes' rule in floating point" (
+  extra: Details,
+  resources: Resources,
+  steps: List<Step>,
+) {
+  var exercise = example.lost_walker()
+  exercise.add_area(extra)
+  exercise.set_resources(resources)
+  places = exercise.areas.map(place => place.details)
+  var points = places.map(details => F64(details.estimate)), hours_in_all = resources.team_hours()
+  for step in steps {
+    match step {
+      :search(which, length) if exercise.hours_left() > 0 => {
+        (at, hours) = (Int(which) % places.size, 1 + Int(length) % exercise.hours_left())
+        exercise.mark_searched(exercise.areas[at].letter, hours)
+        points[at] *= chance_of_missing(places[at], resources.searchers, hours)
+        hours_in_all += hours
+      }
+      else => if exercise.day < 99 { exercise.start_next_day() }
+    }
+  }
+
+  // Each hour rounds off less than two of the outside's 100 million units.
+  tolerance = 2e-8 * F64(hours_in_all)
+  plan = Plan(exercise)
+  total = points.sum() + 10.0
+  var find = 0.0
+  for at, assignment in plan.assignments {
+    likelihood = points[at] / total
+    expect assignment.likelihood.fraction().is_near(likelihood, tolerance)
+    find += likelihood
+      * (1.0 - chance_of_missing(places[at], resources.searchers, assignment.hours))
+  }
+
+  expect plan.outside.fraction().is_near(10.0 / total, tolerance)
+  expect plan.find().fraction().is_near(find, tolerance)
 }
