@@ -88,6 +88,7 @@ pub fn Exercise.was_searched(self, letter: Letter) -> Bool {
 
 pub fn Exercise.set_resources(edit self, resources: Resources) {
   claim fails == (resources.team_hours() < old @hours_spent())
+  claim @beliefs() == old @beliefs()
 
   if resources.team_hours() < @hours_spent() { fail Refusal.not_enough_hours }
   @resources = resources
@@ -106,6 +107,12 @@ pub fn Exercise.add_area(edit self, take details: Details) {
 }
 
 pub fn Exercise.change_area(edit self, letter: Letter, take details: Details) {
+  // A new size, speed or width counts only for later searches.
+  claim if old @position(letter) is some(at)
+      and old @areas[at].details.estimate == old details.estimate {
+    @beliefs() == old @beliefs()
+  }
+
   at = @position(letter) else fail Refusal.no_such_area
   @areas[at].details = details
 }
@@ -201,7 +208,10 @@ pub fn Exercise.strike_search(edit self, at: Size, seen: [Search]) {
 
 // Hours that weren't used are lost with the daylight.
 pub fn Exercise.start_next_day(edit self) {
-  claim if succeeds { @hours_left() == @resources.team_hours() }
+  claim if succeeds {
+    @hours_left() == @resources.team_hours() and not @has_fixed_hours()
+  }
+
   claim @beliefs() == old @beliefs()
 
   @day = Day.of(@day + 1) else fail Refusal.last_day

@@ -60,6 +60,14 @@ pub fn Plan.new(exercise: Exercise) -> Plan {
       == exercise.resources.teams * exercise.resources.daylight
   }
 
+  // An area whose hours are fixed gets just those, as long as they all fit.
+  claim if range_list(0, exercise.areas.size).sum(at => exercise.fixed_hours_left(at) else 0)
+      <= exercise.hours_left() {
+    every at, given in hours_given {
+      exercise.fixed_hours_left(at) is none or exercise.fixed_hours_left(at) == given
+    }
+  }
+
   claim hours_given == allocation.allocate(bids_for(exercise), exercise.hours_left())
   claim result.assignments.map(assignment => assignment.area) == exercise.areas
   claim every at, assignment in result.assignments {
