@@ -72,7 +72,7 @@ pub fn Beliefs.total(self) -> Int { @weights.sum() + @outside }
 pub fn Beliefs.in_area(self, at: Size) -> Chance {
   proved require at < @weights.size
   claim is_uncertain(result)
-  claim result.part == @weights[at] and result.whole == @outside_all().whole
+  claim result.part == @weights[at] and result.whole == @weights.sum() + @outside
 
   Chance { part: @weights[at], whole: @total() }
 }

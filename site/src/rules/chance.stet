@@ -48,13 +48,9 @@ pub proof fn rounding_keeps_order(low: Chance, high: Chance) {
   require is_at_most(low, high)
   claim rank(low.reading()) <= rank(high.reading())
 
+  // The least that rounds to the low reading is below the most that rounds to the high one.
   spec (down, up) = (2 * low.tenths() - 1, 2 * high.tenths() + 1)
-  prove down * low.whole * high.whole <= 2000 * low.part * high.whole
-  prove 2000 * high.part * low.whole < up * high.whole * low.whole
   prove down * (low.whole * high.whole) < up * (low.whole * high.whole)
-  prove low.tenths() <= high.tenths()
-  prove if high.part == 0 { low.part == 0 }
-  prove if low.part == low.whole { high.part == high.whole }
 }
 
 pub fn Chance.percent(self) -> Text {

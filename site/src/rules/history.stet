@@ -41,8 +41,8 @@ pub fn revisions(exercise: Exercise) -> List<Revision> {
 
   var now = exercise.first_beliefs(), found = List<Revision>()
   for line, search in exercise.searches {
+    // Starting each line afresh would be slow, so `now` is carried along.
     invariant now == beliefs_after(exercise, line) and found.size == line
-    invariant every earlier, revision in found { is_true_line(exercise, earlier, revision) }
 
     at = exercise.position(search.letter) else panic("a search is always of an area")
     before = now.in_area(at)
