@@ -4,6 +4,7 @@ A calculator for tabletop mountain rescue exercises. It divides a day's team hou
 
     stet run --watch    # serves it at http://127.0.0.1:8080
     stet test           # its page tests need Node 22.15 or later, and Chromium
+    stet test --scripts # also checks the built page's pixels
     stet prove
 
 ## Using it
@@ -25,6 +26,7 @@ A team sweeps searchers × speed × width in an hour, and spots a walker who is 
 - Searches are recorded one area at a time. An area's likelihood can rise again when *another* area is searched.
 - A search keeps the size, speed, width and team size that it was recorded with. To correct it, strike it out and record it again. An area can't be removed while it has searches.
 - Hours that the leader has fixed count down as they're spent, and are released at the end of the day. If they no longer fit, the earlier areas are served first.
+- Striking out a search gives back the fixed hours that it used, unless that area's hours have been fixed again or released since. It's refused if another tab has altered the log's lines while the question was open. A search that an earlier version of the page recorded gives back no fixed hours, since that version didn't note them.
 - A tie for an hour goes to the earlier area.
 - There can be up to 12 areas, 20 teams of 12, 16 hours of daylight and 99 days.
 
@@ -36,22 +38,36 @@ These are proved for every exercise, in [site/src/rules/](site/src/rules/). The 
 |-|-|
 | Assigned hours are whole, and with those already spent today they never exceed teams × daylight. | `Plan.new`, `Exercise` |
 | All the hours that are left are assigned, as long as some area's hours aren't fixed. | `Plan.new` |
-| No other split of those hours has a better chance of a find, among the splits that give the fixed areas the same. | `no_split_is_better`, `bids_for` |
+| An area whose hours are fixed gets just those, if they all fit. They count down with its later searches, and end with the day. | `Plan.new`, `Exercise.fix_hours`, `mark_searched`, `start_next_day` |
+| The plan's curves are the ones that the hours were handed out by. Each point is the chance that the walker is there and that those hours would spot them. | `Plan.new`, `each_curve_is_its_areas` |
+| The chance of a find is the sum of the areas' chances at their planned hours, and leaves room for the outside chance. | `find_is_the_sum`, `Plan.find_with` |
+| No other split of the hours that are left has a better chance of a find than that, among the splits that give the fixed areas the same. None at all beats what the page calls the best. | `no_split_beats_the_plan`, `no_split_beats_the_best` |
 | An unsuccessful search never raises that area's likelihood, and never lowers another's or the outside's. It leaves the area just the part that the search could have missed. | `Exercise.mark_searched` |
-| No area's likelihood is ever 0 or 1, and the outside's is never 0. | `Beliefs.in_area`, `Beliefs.outside_all` |
-| Rounding for display never turns a possibility into 0% or 100%. | `Chance.reading` |
+| No area's likelihood is ever 0 or 1, the outside's is never 0, and together they make 100%. | `Beliefs.in_area`, `Beliefs.outside_all`, `Plan` |
+| A new size, speed, width or team size leaves the likelihoods as they were. | `Exercise.change_area`, `set_resources` |
+| Striking out a search removes just the line that was picked. The exercise is then as if that had never been recorded, whatever was changed in between. | `Exercise.strike_search`, `is_as_if_never_recorded` |
+| Each line of the log has the likelihoods that a plan would go by just before and after that search, and the newest has the plan's. None has a rise or an empty area. | `revisions`, `log_ends_at_the_plan`, `Revision` |
+| The chance that the searching so far had agrees with the plan's outside chance by Bayes' rule, and is never 100%. | `chance_so_far` |
+| Rounding for display never turns a possibility into 0% or 100%, or a fall into a rise. | `Chance.percent`, `rounding_keeps_order` |
+
+Where the proofs stop:
+
+- They end at the figures that the views are given. That a view shows the right one, or passes on the line that was clicked, is only tested.
+- They take an hour's chance of spotting as given. The formula that gets it from size, speed and width uses floating point, and is only tested.
+- "Whatever was changed in between" means the kinds of change that are listed in striking.stet, which has to be kept in step with session.stet by hand. A change that was refused, such as a search that there were no hours for, stays unmade.
+- Most claims are about calls that return, so they don't rule out a panic. There's none in handing out the hours, in Bayes' rule, or in adding up a plan's chance of a find.
 
 These are only tested:
 
-- The outside chance stays visible. It's in a bar that sticks to the top of the window, and dialogs open below that.
-- The formula that turns size, speed and width into an hour's chance of spotting, which uses floating point, and that the whole numbers stay close to it.
-- Adding up the chance of a find, the teams' rota, the log and the rules of thumb.
+- The outside chance stays visible. It's in a bar that sticks to the top of the window, and dialogs, the menu and notices stay below that. In three sizes of window, page tests check what's on top of it as the page scrolls, and open every dialog, the menu and a pile of notices. A script compares its pixels in light and dark, when scrolled and beside three of the dialogs. Enlarged text, pinch zoom and print aren't tested.
+- That the whole numbers stay close to Koopman's formula and Bayes' rule in floating point, on generated exercises.
+- The teams' rota, the rules of thumb's splits, and the hour-by-hour ranking.
 - All that's drawn or written on the page, and saving, undo and files. Page tests read the figures back, and compare them with a separate calculation that tried every split. They run in Chromium alone.
 
-A saved exercise is checked against the rules as it's loaded, and is refused if it breaks one.
+These are checked at run time: a saved exercise is checked against the rules as it's loaded, and is refused if it breaks one. `Plan.find_with` checks that the split it's given has hours on each area's curve.
 
 ## The code
 
-site/src/rules/ has no vars or views. site/src/session.stet holds the open exercise, and site/src/views/ draws it. Each file's tests and styles are beside it.
+site/src/rules/ has no vars or views, and its best_split.stet, best_plan.stet and striking.stet are only proofs. site/src/session.stet holds the open exercise, and site/src/views/ draws it. Each file's tests and styles are beside it. proofs/ keeps the proofs that took a long search.
 
 The page uses Stet's look, data table, dialogs, menus, tabs, toasts, shortcuts, uploads, icons and undo. The charts are hand-drawn SVG, since Stet has no part for them. The data table isn't used for the rota, which is a picture of tiles, or for the log, which is a list in a fixed order with nothing to sort or filter.
