@@ -63,3 +63,17 @@ test "two tabs can't spend the same hours" {
   second.reload()
   expect headline(second)[0] == "0 of 24"
 }
+
+test "an area that has been searched for days is as easy to search as ever, and isn't hopeless" {
+  tab = open_tab("/")
+  for day in 2..=3 {
+    search(tab, "Summit trail", 24)
+    tab.click("Start day {day}")
+  }
+
+  // An hour on the trail spots a walker with a chance of 1 − e^−0.6.
+  tab.click("More hours in Summit trail")
+  expect (tab.texts(css(".find"))[1], tab.texts(css(".spot"))[1]) == ("<0.1%", "45.1% if there")
+  tab.click("No find in Summit trail")
+  expect tab.texts(css(".preview dd"))[0] == "45.1%"
+}
