@@ -23,6 +23,9 @@ pub fn Assignment.find_with(self, hours: Hours) -> Chance {
   claim never panics
   claim result.part == @curve.found[hours] and result.whole == @likelihood.whole
 
+  // However well an area has been searched, it's never shown as hopeless.
+  claim (result.part == 0) == (hours == 0)
+
   Chance { part: @curve.found[hours], whole: @likelihood.whole }
 }
 
@@ -30,6 +33,8 @@ pub fn Assignment.find(self) -> Chance { @find_with(@hours) }
 
 // What one hour adds to the chance of a find. The first hour is 1.
 pub fn Assignment.gain(self, hour: Int) -> Chance {
+  claim result.part > 0
+
   Chance { part: @curve.gain(hour), whole: @likelihood.whole }
 }
 
@@ -37,6 +42,7 @@ pub fn Assignment.gain(self, hour: Int) -> Chance {
 pub fn Assignment.spot_with(self, hours: Hours) -> Chance {
   claim result.part == @find_with(hours).part and result.whole == @likelihood.part
   claim result.part < result.whole
+  claim (result.part == 0) == (hours == 0)
 
   Chance { part: @curve.found[hours], whole: @likelihood.part }
 }
@@ -165,6 +171,7 @@ pub fn Plan.find_with(self, hours: [Hours]) -> Chance {
 
   // No search can find a walker who is outside every area.
   claim result.part + @outside.part <= result.whole
+  claim (result.part == 0) == (hours.sum() == 0)
 
   var found = 0
   for at, assignment in @assignments {

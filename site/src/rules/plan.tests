@@ -74,8 +74,9 @@ test "the plan's figures agree with Bayes' rule in floating point" (
   for at, assignment in plan.assignments {
     likelihood = points[at] / total
     expect assignment.likelihood.fraction().is_near(likelihood, tolerance)
-    find += likelihood
-      * (1.0 - chance_of_missing(places[at], resources.searchers, assignment.hours))
+    spot = 1.0 - chance_of_missing(places[at], resources.searchers, assignment.hours)
+    expect assignment.spot_with(assignment.hours).fraction().is_near(spot, 1e-6)
+    find += likelihood * spot
   }
 
   expect plan.outside.fraction().is_near(10.0 / total, tolerance)
