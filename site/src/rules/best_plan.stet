@@ -25,19 +25,24 @@ spec fn fits(exercise: Exercise, hours: [Hours]) -> Bool {
 }
 
 // Each point of a curve is the chance that the walker is there, and that those hours would spot
-// them.
+// them. It's never rounded down to nothing.
 pub proof fn each_curve_is_its_areas(exercise: Exercise, at: Size, hours: Hours) {
   require at < exercise.areas.size and hours <= exercise.resources.team_hours()
 
   spec point = Plan(exercise).assignments[at].find_with(hours)
-  claim point.part == found_in(exercise, at, hours) and point.whole == exercise.beliefs().total()
+  claim point.part == max(found_in(exercise, at, hours), min(1, hours))
+  claim point.whole == exercise.beliefs().total()
 }
 
 // The top bar's chance of a find adds up each curve's point at its planned hours.
 pub proof fn find_is_the_sum(exercise: Exercise) {
   spec plan = Plan(exercise)
-  claim plan.find().part == found_by_split(exercise, plan.hours(), exercise.areas.size)
-  claim plan.find().part == plan.assignments.sum(assignment => assignment.find().part)
+  spec found = found_by_split(exercise, plan.hours(), exercise.areas.size)
+  claim plan.find().part == max(found, min(1, plan.hours().sum()))
+
+  // A row's figure is one unit over if it would otherwise have been nothing.
+  spec rows = plan.assignments.sum(assignment => assignment.find().part)
+  claim found <= rows <= found + exercise.areas.size
   claim plan.find().whole == exercise.beliefs().total()
 
   totals_agree(exercise, plan.hours(), exercise.areas.size)
@@ -93,8 +98,11 @@ proof fn totals_agree(exercise: Exercise, hours: [Hours], count: Int) {
 proof fn rows_add_up(plan: Plan, count: Int) {
   require 0 <= count <= plan.assignments.size
   decreases count
-  claim plan.found_by(plan.hours(), count)
-    == plan.assignments[..count].sum(assignment => assignment.find().part)
+
+  spec found = plan.found_by(plan.hours(), count)
+  claim found
+    <= plan.assignments[..count].sum(assignment => assignment.find().part)
+    <= found + count
 
   if count > 0 { rows_add_up(plan, count - 1) }
 }

@@ -31,6 +31,7 @@ pub fn found_in_an_hour(weight: Weight, rate: Rate) -> Int {
 pub spec fn unfound(weight: Weight, rate: Rate, hours: Int) -> Weight {
   decreases hours
   claim result <= weight
+  claim if hours > 0 and weight * rate >= certain { result < weight }
 
   if hours <= 0 { return weight }
   before = unfound(weight, rate, hours - 1)

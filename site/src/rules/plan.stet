@@ -2,14 +2,21 @@
 import ./allocation { Bid }
 import ./area { Area, Letter }
 import ./chance { Chance }
-import ./detection { Curve, Hours, unfound }
+import ./detection { Curve, Hours, Rate, max_weight, unfound }
 import ./exercise { Exercise }
+
+// Whole weights round a slight enough chance down to nothing, which would read as "certainly
+// empty". So any hours at all are shown as finding one unit of weight or more.
+fn at_least_slight(found: Int, hours: Int) -> Int {
+  if hours > 0 { max(1, found) } else { found }
+}
 
 // `first_likelihood` is what it was before any search.
 pub type Assignment {
   pub readonly area: Area,
   pub readonly likelihood: Chance,
   pub readonly first_likelihood: Chance,
+  pub readonly rate: Rate,
   pub readonly curve: Curve,
   pub readonly hours: Hours,
 }
@@ -21,12 +28,12 @@ pub type Assignment {
 pub fn Assignment.find_with(self, hours: Hours) -> Chance {
   require hours < @curve.found.size
   claim never panics
-  claim result.part == @curve.found[hours] and result.whole == @likelihood.whole
+  claim result.part == max(@curve.found[hours], min(1, hours)) and result.whole == @likelihood.whole
 
   // However well an area has been searched, it's never shown as hopeless.
   claim (result.part == 0) == (hours == 0)
 
-  Chance { part: @curve.found[hours], whole: @likelihood.whole }
+  Chance { part: at_least_slight(@curve.found[hours], hours), whole: @likelihood.whole }
 }
 
 pub fn Assignment.find(self) -> Chance { @find_with(@hours) }
@@ -35,16 +42,18 @@ pub fn Assignment.find(self) -> Chance { @find_with(@hours) }
 pub fn Assignment.gain(self, hour: Int) -> Chance {
   claim result.part > 0
 
-  Chance { part: @curve.gain(hour), whole: @likelihood.whole }
+  Chance { part: at_least_slight(@curve.gain(hour), 1), whole: @likelihood.whole }
 }
 
-// The chance that this many team hours would spot a walker who is here.
+// The chance that this many team hours would spot a walker who is here. Earlier searches don't
+// change that, so it's worked out on the largest weight, and not on what they've left of this one.
 pub fn Assignment.spot_with(self, hours: Hours) -> Chance {
-  claim result.part == @find_with(hours).part and result.whole == @likelihood.part
+  claim result.whole - result.part == unfound(max_weight, @rate, hours)
+    and result.whole == max_weight
   claim result.part < result.whole
   claim (result.part == 0) == (hours == 0)
 
-  Chance { part: @curve.found[hours], whole: @likelihood.part }
+  Chance { part: max_weight - detection.weight_after(max_weight, @rate, hours), whole: max_weight }
 }
 
 pub type Plan {
@@ -78,6 +87,7 @@ pub fn Plan.new(exercise: Exercise) -> Plan {
   claim result.assignments.map(assignment => assignment.area) == exercise.areas
   claim every at, assignment in result.assignments {
     assignment.likelihood == exercise.beliefs().in_area(at)
+      and assignment.rate == exercise.areas[at].details.rate(exercise.resources.searchers)
   }
 
   // The curves that are drawn are the ones that the hours were handed out by.
@@ -103,6 +113,7 @@ pub fn Plan.new(exercise: Exercise) -> Plan {
     area: exercise.areas[at],
     likelihood: now.in_area(at),
     first_likelihood: first.in_area(at),
+    rate: exercise.areas[at].details.rate(exercise.resources.searchers),
     curve: bids[at].curve,
     hours: hours[at],
   })
@@ -167,7 +178,8 @@ pub fn Plan.find_with(self, hours: [Hours]) -> Chance {
   require every at in 0..hours.size { hours[at] < @assignments[at].curve.found.size }
   claim never panics
   claim terminates
-  claim result.part == @found_by(hours, @assignments.size) and result.whole == @outside.whole
+  claim result.part == max(@found_by(hours, @assignments.size), min(1, hours.sum()))
+  claim result.whole == @outside.whole
 
   // No search can find a walker who is outside every area.
   claim result.part + @outside.part <= result.whole
@@ -181,7 +193,7 @@ pub fn Plan.find_with(self, hours: [Hours]) -> Chance {
     found += assignment.curve.found[hours[at]]
   }
 
-  Chance { part: found, whole: @outside.whole }
+  Chance { part: at_least_slight(found, hours.max() else 0), whole: @outside.whole }
 }
 
 // This is the chance of a find in the top bar.
