@@ -82,3 +82,18 @@ test "the plan's figures agree with Bayes' rule in floating point" (
   expect plan.outside.fraction().is_near(10.0 / total, tolerance)
   expect plan.find().fraction().is_near(find, tolerance)
 }
+
+// Five team hours leave less than one unit of a meadow's weight.
+const meadow = Details { name: "Meadow", size: 0.08, estimate: 30, speed: 3, width: 30 }
+
+test "small areas that are alike share the day, and the next goes to the least searched" {
+  var exercise = Exercise.blank()
+  for _ in 0..3 { exercise.add_area(meadow) }
+  expect Plan(exercise).hours() == [8, 8, 8]
+  for (letter, hours) in [(Letter.a, 14), (Letter.b, 5), (Letter.c, 5)] {
+    exercise.mark_searched(letter, hours)
+  }
+
+  exercise.start_next_day()
+  expect Plan(exercise).hours() == [2, 11, 11]
+}
