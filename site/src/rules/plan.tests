@@ -1,4 +1,4 @@
-import ./area { Details }
+import ./area { Details, Estimate }
 import ./example
 import ./exercise { Resources }
 
@@ -96,4 +96,57 @@ test "small areas that are alike share the day, and the next goes to the least s
 
   exercise.start_next_day()
   expect Plan(exercise).hours() == [2, 11, 11]
+}
+
+test "of areas that are alike, each hour goes to one that has had the fewest" (
+  drawn: Details,
+  resources: Resources,
+  searched: [u8; 3],
+) {
+  for details in [drawn, meadow] {
+    var exercise = Exercise.blank()
+    exercise.set_resources(resources)
+    past = searched.map(hours => Int(hours) % (resources.team_hours() + 1))
+    for at, hours in past {
+      exercise.add_area(details)
+      if hours > 0 { exercise.mark_searched(Letter.all[at], hours) }
+      exercise.start_next_day()
+    }
+
+    planned = Plan(exercise).hours()
+    for at, hours in planned {
+      for other in 0..3 {
+        expect hours == 0 or past[at] + hours <= past[other] + planned[other] + 1
+      }
+    }
+  }
+}
+
+test "long-searched areas still get the split that's best by the formula" (
+  grounds: [(Estimate, u8); 3],
+) {
+  var exercise = Exercise.blank()
+  for at, (estimate, width) in grounds {
+    exercise.add_area(Details { ..meadow, estimate, width: 10 + Int(width) % 20 })
+    exercise.mark_searched(Letter.all[at], 24)
+    exercise.start_next_day()
+  }
+
+  planned = Plan(exercise).hours()
+  for first in 0..=24 {
+    for second in 0..=24 - first {
+      other = points_left(exercise, [first, second, 24 - first - second])
+      expect points_left(exercise, planned) <= other * 1.00001
+    }
+  }
+}
+
+// What's left of the first estimates after a day in each area, and then these hours.
+fn points_left(exercise: Exercise, hours: [Hours]) -> F64 {
+  var left = 0.0
+  for at, place in exercise.areas {
+    left += F64(place.details.estimate) * chance_of_missing(place.details, 4, 24 + hours[at])
+  }
+
+  left
 }
