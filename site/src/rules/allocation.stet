@@ -2,9 +2,10 @@
 must not panic
 
 import ./detection { Curve, Hours }
+import ./log_gains { LogGains }
 
 // An area's bid for hours. If the leader has fixed its hours, it gets those and doesn't compete.
-pub data Bid { curve: Curve, fixed: Hours? = none }
+pub data Bid { curve: Curve, log_gains: LogGains = LogGains {}, fixed: Hours? = none }
 
 pub spec fn all_reach(bids: [Bid], hours: Int) -> Bool {
   every bid in bids { hours < bid.curve.found.size }
@@ -59,7 +60,8 @@ fn fixed_hours(bids: [Bid], available: Hours) -> List<Hours> {
   hours
 }
 
-// A tie goes to the earlier area. It's none if every area's hours are fixed.
+// A tie is settled by the logarithms, and then goes to the earlier area. It's none if every area's
+// hours are fixed.
 fn best_for_next_hour(bids: [Bid], hours: [Hours]) -> Size? {
   proved require hours.size == bids.size
   proved require every at, bid in bids { hours[at] + 1 < bid.curve.found.size }
@@ -70,7 +72,7 @@ fn best_for_next_hour(bids: [Bid], hours: [Hours]) -> Size? {
     }
   }
 
-  var best: Size? = none, most = -1
+  var best: Size? = none, most = -1, most_log = 0.0
   for at, bid in bids {
     invariant match best {
       none => most == -1
@@ -82,8 +84,9 @@ fn best_for_next_hour(bids: [Bid], hours: [Hours]) -> Size? {
       bids[seen].fixed is not none or gain(bids[seen], hours[seen] + 1) <= most
     }
 
-    next = bid.curve.gain(hours[at] + 1)
-    if bid.fixed is none and next > most { (best, most) = (at, next) }
+    (next, next_log) = (bid.curve.gain(hours[at] + 1), bid.log_gains.of_hour(hours[at] + 1))
+    is_better = next > most or (next == most and next_log > most_log)
+    if bid.fixed is none and is_better { (best, most, most_log) = (at, next, next_log) }
   }
 
   best

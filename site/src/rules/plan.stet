@@ -4,6 +4,7 @@ import ./area { Area, Letter }
 import ./chance { Chance }
 import ./detection { Curve, Hours, Rate, max_weight, unfound }
 import ./exercise { Exercise }
+import ./log_gains { LogGains }
 
 // Whole weights round a slight enough chance down to nothing, which would read as "certainly
 // empty". So any hours at all are shown as finding one unit of weight or more.
@@ -18,6 +19,7 @@ pub type Assignment {
   pub readonly first_likelihood: Chance,
   pub readonly rate: Rate,
   pub readonly curve: Curve,
+  pub readonly log_gains: LogGains,
   pub readonly hours: Hours,
 }
   claim @hours < @curve.found.size
@@ -115,6 +117,7 @@ pub fn Plan.new(exercise: Exercise) -> Plan {
     first_likelihood: first.in_area(at),
     rate: exercise.areas[at].details.rate(exercise.resources.searchers),
     curve: bids[at].curve,
+    log_gains: bids[at].log_gains,
     hours: hours[at],
   })
 
@@ -148,6 +151,7 @@ pub fn bids_for(exercise: Exercise) -> List<Bid> {
     rate = place.details.rate(exercise.resources.searchers)
     Bid {
       curve: Curve(weights[at], rate, exercise.resources.team_hours()),
+      log_gains: LogGains(place, rate, exercise.searches),
       fixed: exercise.fixed_hours_left(at),
     }
   })

@@ -10,18 +10,25 @@ import ./highlight
 // With more bars than this, their letters don't fit.
 const most_lettered = 36
 
-data Bar { letter: Letter, gain: Chance, is_planned: Bool }
+// `found` and `log_gain` are what the hours were handed out by.
+data Bar { letter: Letter, gain: Chance, found: Int, log_gain: F64, is_planned: Bool }
 
 fn ranked_hours(shown: Plan) -> List<Bar> {
   var bars = List<Bar>()
   for assignment in shown.assignments {
     for hour in 1..assignment.curve.found.size {
       is_planned = hour <= assignment.hours
-      bars.push(Bar { letter: assignment.area.letter, gain: assignment.gain(hour), is_planned })
+      bars.push(Bar {
+        letter: assignment.area.letter,
+        gain: assignment.gain(hour),
+        found: assignment.curve.gain(hour),
+        log_gain: assignment.log_gains.of_hour(hour),
+        is_planned,
+      })
     }
   }
 
-  bars.sort_by(bar => (not bar.is_planned, -bar.gain.part))
+  bars.sort_by(bar => (not bar.is_planned, -bar.found, (-bar.log_gain).ordered_bits()))
   planned = shown.hours().sum()
   bars.truncate(planned + max(8, planned / 4))
   bars
