@@ -16,3 +16,12 @@ test "hours are ranked by what they add, and the first that's left out is named"
   height = tab.attribute(css("#charts g:first-of-type rect"), "height")?.to_float() else 0.0
   expect (10.0 * height / (bottom - top)).is_near(9.93, 0.01)
 }
+
+test "an area that has the whole day can also have the best hour that's left out" {
+  tab = open_tab("/")
+  for _ in 0..5 { tab.click("Fewer teams") }
+  for _ in 0..3 { tab.click("Fewer hours of daylight") }
+  tab.click("Hour by hour")
+  expect tab.has_text(css("#margin"), "The best hour that's left out would add 5.4%, in area B.")
+  expect tab.texts(css("#charts .letter")).join("") == "BBDACAABC"
+}
