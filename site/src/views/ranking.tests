@@ -1,4 +1,5 @@
 import test_tabs { css, open_tab }
+import ../rules/exercise { Exercise, Resources }
 
 with test_tabs
 
@@ -24,4 +25,21 @@ test "an area that has the whole day can also have the best hour that's left out
   tab.click("Hour by hour")
   expect tab.has_text(css("#margin"), "The best hour that's left out would add 5.4%, in area B.")
   expect tab.texts(css("#charts .letter")).join("") == "BBDACAABC"
+}
+
+test "the bars, planned or not, are in the order that a longer day would use them" (
+  start: Exercise,
+  teams: u8,
+) {
+  var exercise = copy start
+  exercise.restart()
+  exercise.set_resources(Resources { teams: 1 + Int(teams) % 12, daylight: 1 })
+  bars = ranked_hours(Plan(exercise))
+  expect bars.size == if start.areas.is_empty() { 0 } else { exercise.resources.teams + 8 }
+  for count in 1..=bars.size {
+    exercise.set_resources(Resources { teams: count, daylight: 1 })
+    for assignment in Plan(exercise).assignments {
+      expect bars[..count].count(bar => bar.letter == assignment.area.letter) == assignment.hours
+    }
+  }
 }
