@@ -62,7 +62,7 @@ pub type Curve { pub readonly found: List<Int> }
     @found[hour] - @found[hour - 1] <= @found[hour - 1] - @found[hour - 2]
   }
 
-pub fn Curve.new(weight: Weight, rate: Rate, hours: Hours) -> Curve {
+pub fn Curve.new(weight: Weight, rate: Rate, hours: u16) -> Curve {
   claim result.found.size == hours + 1
   claim every hour in 0..=hours { result.found[hour] == weight - unfound(weight, rate, hour) }
 

@@ -132,7 +132,11 @@ pub fn released(take exercise: Exercise) -> Exercise {
   exercise
 }
 
-// The curves run for a whole day, so that there's still something to draw at dusk.
+// How many of the hours that a plan leaves out are ranked after its own.
+pub fn hours_to_rank_after(planned: Int) -> Int { max(8, planned / 4) }
+
+// The curves run for a whole day, so that there's still something to draw at dusk. They go on past
+// that, since an area that has every hour may deserve the next ones too.
 pub fn bids_for(exercise: Exercise) -> List<Bid> {
   claim result.size == exercise.areas.size
   claim allocation.all_reach(result, exercise.resources.team_hours())
@@ -145,12 +149,12 @@ pub fn bids_for(exercise: Exercise) -> List<Bid> {
       }
   }
 
-  weights = exercise.beliefs().weights
+  (weights, day) = (exercise.beliefs().weights, exercise.resources.team_hours())
   List.filled_by(weights.size, at => {
     place = exercise.areas[at]
     rate = place.details.rate(exercise.resources.searchers)
     Bid {
-      curve: Curve(weights[at], rate, exercise.resources.team_hours()),
+      curve: Curve(weights[at], rate, u16(day + hours_to_rank_after(day))),
       log_gains: LogGains(place, rate, exercise.searches),
       fixed: exercise.fixed_hours_left(at),
     }

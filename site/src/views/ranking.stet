@@ -1,7 +1,7 @@
 // Every planned hour as a bar, best first, and then the best of those that were left out.
 import ../rules/area { Letter }
 import ../rules/chance { Chance }
-import ../rules/plan { Plan }
+import ../rules/plan { Plan, hours_to_rank_after }
 import ../session
 import ./chart_grid { Grid }
 import ./chart_layout { Axes, bottom, top }
@@ -30,7 +30,7 @@ fn ranked_hours(shown: Plan) -> List<Bar> {
 
   bars.sort_by(bar => (not bar.is_planned, -bar.found, (-bar.log_gain).ordered_bits()))
   planned = shown.hours().sum()
-  bars.truncate(planned + max(8, planned / 4))
+  bars.truncate(planned + hours_to_rank_after(planned))
   bars
 }
 
