@@ -39,6 +39,15 @@ test "Undo never erases another tab's work" {
   expect first.is_disabled("Undo") and headline(first)[0] == "24 of 28"
 }
 
+test "nor does it erase work that this tab hasn't heard of yet" {
+  tab = open_tab("/")
+  tab.click("More teams")
+  saved = tab.stored(:local, "exercise") else ""
+  tab.store(:local, "exercise", saved.replace(`"daylight":4`, `"daylight":5`), is_heard: false)
+  tab.click("Undo")
+  expect headline(tab)[0] == "35 of 35" and tab.is_disabled("Undo")
+}
+
 test "starting again keeps the teams and the areas" {
   tab = open_tab("/")
   tab.click("More teams")
