@@ -45,12 +45,15 @@ fn change(make_change: pure fn(edit Exercise) fails Refusal) {
   if @exercise != before { @history.record(before) }
 }
 
+// These two look first for a change that another tab has saved and this one hasn't heard of.
 pub fn undo_change() {
+  @store.read_again()
   var earlier = copy @exercise
   if @history.undo(edit earlier) { @store.set(earlier) }
 }
 
 pub fn redo_change() {
+  @store.read_again()
   var later = copy @exercise
   if @history.redo(edit later) { @store.set(later) }
 }

@@ -1,49 +1,51 @@
 // Changes all the first estimates together, so that they're easy to bring to 100.
+import editing { Draft }
 import widgets/dialog
 import ../rules/area { Estimate, Letter }
 import ../session
 import ./badge { Badge }
 
-data Entry { key letter: Letter, name: Text, estimate: Estimate? }
+data Entry { key letter: Letter, estimate: Estimate }
+data Estimates { entries: List<Entry>, outside: Estimate }
 
 pub view EstimatesDialog(on.close) {
-  var entries = session.exercise.areas.map(place => Entry {
-    letter: place.letter,
-    name: place.details.name,
-    estimate: place.details.estimate,
-  })
-
-  var outside: Estimate? = session.exercise.outside
-
-  live estimates = @entries.filter_map(entry => entry.estimate.map(value => (entry.letter, value)))
-  live total = if @estimates.size == @entries.size {
-    @outside.map(rest => @estimates.sum(((_, value)) => value) + rest)
-  } else {
-    none
+  live saved = Estimates {
+    entries: session.exercise.areas.map(place => Entry {
+      letter: place.letter,
+      estimate: place.details.estimate,
+    }),
+    outside: session.exercise.outside,
   }
 
-  fn save() {
-    if @total is not none and @outside is some(rest) {
-      session.set_estimates(@estimates, rest)
-      on.close()
-    }
+  // allow(unchecked-edit): the draft follows another tab's changes, except in a field that's typed in.
+  var draft = Draft.of(@saved)
+
+  live total =
+    @draft.value().map(typed => typed.entries.sum(entry => entry.estimate) + typed.outside)
+
+  fn save(typed: Estimates) {
+    session.set_estimates(typed.entries.map(entry => (entry.letter, entry.estimate)), typed.outside)
+    on.close()
   }
 
   <dialog.Dialog aria-labelledby="estimates-title" on.close={on.close()}>
-    <form on.submit={save()}>
+    <form edits={edit @draft} key={1} on.submit={save(form)}>
       <h2 id="estimates-title">"First estimates"</h2>
       <p class="note">"How likely was each place, in percent, before anyone had searched?"</p>
       <div class="entries">
-        for at, entry in @entries {
+        for at, entry in @draft.entries {
+          // The draft loses an area's row one draw after another tab has removed it.
+          place = session.exercise.areas.first_where(it => it.letter == entry.letter.value())
+            else continue
           <label>
-            <Badge letter={entry.letter}/>
-            <span>{entry.name}</span>
+            <Badge letter={place.letter}/>
+            <span>{place.details.name}</span>
             <input
-              aria-label="Estimate for {entry.name}"
+              aria-label="Estimate for {place.details.name}"
               type="number"
               min="1"
               max="100"
-              value={edit @entries[at].estimate}
+              value={edit @draft.entries[at].estimate}
             />
           </label>
         }
@@ -54,7 +56,7 @@ pub view EstimatesDialog(on.close) {
             type="number"
             min="1"
             max="100"
-            value={edit @outside}
+            value={edit @draft.outside}
           />
         </label>
       </div>
