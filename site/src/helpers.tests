@@ -17,6 +17,17 @@ pub fn search(tab: BrowserTab, name: Str, team_hours: Int) {
   tab.click("Record the search")
 }
 
+// While a dialog is open, only a drag can take the pointer out of it.
+pub fn click_beside_dialog(tab: BrowserTab, x: F64, y: F64) {
+  box = tab.bounding_box(css("dialog"))
+  tab.point_at(css("dialog"), 10.0, 10.0)
+  tab.pointer_down()
+  tab.point_at(css("dialog"), x - box.x, y - box.y)
+  tab.pointer_up()
+  tab.pointer_down()
+  tab.pointer_up()
+}
+
 // As many areas, teams and hours as there can be, with the longest names and the most extreme
 // ground.
 pub fn largest_exercise() -> Exercise {

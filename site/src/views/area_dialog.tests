@@ -1,5 +1,5 @@
 import test_tabs { BrowserTab, css, open_tab, role }
-import ../helpers { headline, hours, likelihoods, names, search }
+import ../helpers { click_beside_dialog, headline, hours, likelihoods, names, search }
 
 with test_tabs
 
@@ -53,6 +53,15 @@ test "a form that's left half filled changes nothing, and starts afresh" {
   tab.type("Sweep width in m", "1")
   tab.press("escape")
   expect tab.count(role(:dialog)) == 0 and hours(tab) == ["11", "4", "5", "4", "0"]
+}
+
+test "a click that misses the dialog doesn't throw away a new area" {
+  tab = open_tab("/")
+  describe_lake_shore(tab)
+  click_beside_dialog(tab, 1.0, 300.0)
+  expect tab.is_visible("Save area")
+  tab.click("Save area")
+  expect names(tab).last() == "Lake shore"
 }
 
 test "a wider sweep brings the boulder field into the plan" {

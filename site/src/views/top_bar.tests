@@ -2,7 +2,7 @@
 // tests also ask the browser what's on top there.
 import json
 import test_tabs { BrowserTab, css, open_tab, role }
-import ../helpers { largest_exercise }
+import ../helpers { click_beside_dialog, largest_exercise }
 import ../rules/area { Details }
 import ./dialogs { Kind }
 
@@ -50,17 +50,6 @@ fn expect_on_top(tab: BrowserTab) {
     tab.point_at(css("html"), box.x + share * box.width, scrolled(tab) + box.y + share * box.height)
     expect tab.count(css(".top-bar .outside:hover")) == 1
   }
-}
-
-// While a dialog is open, only a drag can take the pointer out of it.
-fn click_beside_dialog(tab: BrowserTab, x: F64, y: F64) {
-  box = tab.bounding_box(css("dialog"))
-  tab.point_at(css("dialog"), 10.0, 10.0)
-  tab.pointer_down()
-  tab.point_at(css("dialog"), x - box.x, y - box.y)
-  tab.pointer_up()
-  tab.pointer_down()
-  tab.pointer_up()
 }
 
 // A new kind of dialog needs an arm here, and a place in the list below.
