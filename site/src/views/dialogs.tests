@@ -1,0 +1,25 @@
+import test_tabs { open_tab }
+import ../helpers { click_beside_dialog }
+
+with test_tabs
+
+test "what's typed in any dialog outlasts a stray click or reload, and Escape discards it" {
+  set_time_limit(2m)
+  (opener, field) = each(
+    ("Add area", "Name"),
+    ("Edit Larch forest", "Sweep width in m"),
+    ("First estimates", "Estimate for Summit trail"),
+    ("No find in Larch forest", "Team hours spent there"),
+  )
+  tab = open_tab("/")
+  tab.click(opener)
+  tab.type(field, "7")
+  click_beside_dialog(tab, 1.0, 300.0)
+  expect tab.is_visible(field) and tab.value(field) == "7"
+
+  // The browser asks first, and a test's tab answers no.
+  tab.reload()
+  expect tab.is_visible(field) and tab.value(field) == "7"
+  tab.press("escape")
+  expect not tab.is_visible(field) and tab.is_disabled("Undo")
+}
