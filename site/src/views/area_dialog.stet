@@ -1,10 +1,11 @@
 // Adds an area, or changes or removes one.
 import editing { Draft }
-import widgets/dialog
+import form_state
 import ../rules/area { Area, Details }
 import ../rules/chance { Chance }
 import ../rules/detection
 import ../session
+import ./form_dialog { FormDialog }
 
 // `place` is none for a new area.
 pub view AreaDialog(place: Area?, on.close) {
@@ -21,8 +22,12 @@ pub view AreaDialog(place: Area?, on.close) {
     on.close()
   }
 
-  <dialog.Dialog aria-labelledby="area-title" on.close={on.close()}>
-    <form edits={edit @draft} key={place?.letter} on.submit={save(form)}>
+  <FormDialog
+    title_id="area-title"
+    is_changed={form_state.is_dirty("area-form")}
+    on.close={on.close()}
+  >
+    <form id="area-form" edits={edit @draft} key={place?.letter} on.submit={save(form)}>
       <h2 id="area-title">
         if place is some(existing) { "Area {existing.letter.capital()}" } else { "New area" }
       </h2>
@@ -68,7 +73,7 @@ pub view AreaDialog(place: Area?, on.close) {
         <button class="primary">"Save area"</button>
       </footer>
     </form>
-  </dialog.Dialog>
+  </FormDialog>
 }
 
 view Field(label: Str, hint: Str, children: view()) {

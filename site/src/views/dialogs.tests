@@ -3,7 +3,7 @@ import ../helpers { click_beside_dialog }
 
 with test_tabs
 
-test "what's typed in any dialog outlasts a stray click or reload, and Escape discards it" {
+test "what's typed in any dialog is only discarded on purpose" {
   set_time_limit(2m)
   (opener, field) = each(
     ("Add area", "Name"),
@@ -16,10 +16,13 @@ test "what's typed in any dialog outlasts a stray click or reload, and Escape di
   tab.type(field, "7")
   click_beside_dialog(tab, 1.0, 300.0)
   expect tab.is_visible(field) and tab.value(field) == "7"
-
-  // The browser asks first, and a test's tab answers no.
-  tab.reload()
-  expect tab.is_visible(field) and tab.value(field) == "7"
   tab.press("escape")
   expect not tab.is_visible(field) and tab.is_disabled("Undo")
+
+  tab.reload()
+  expect tab.browser_messages().is_empty()
+  tab.click(opener)
+  tab.type(field, "7")
+  tab.reload()
+  expect tab.browser_messages() == ["Leave site?"]
 }

@@ -1,9 +1,10 @@
 // Changes all the first estimates together, so that they're easy to bring to 100.
 import editing { Draft }
-import widgets/dialog
+import form_state
 import ../rules/area { Estimate, Letter }
 import ../session
 import ./badge { Badge }
+import ./form_dialog { FormDialog }
 
 data Entry { key letter: Letter, estimate: Estimate }
 data Estimates { entries: List<Entry>, outside: Estimate }
@@ -28,8 +29,12 @@ pub view EstimatesDialog(on.close) {
     on.close()
   }
 
-  <dialog.Dialog aria-labelledby="estimates-title" on.close={on.close()}>
-    <form edits={edit @draft} key={1} on.submit={save(form)}>
+  <FormDialog
+    title_id="estimates-title"
+    is_changed={form_state.is_dirty("estimates-form")}
+    on.close={on.close()}
+  >
+    <form id="estimates-form" edits={edit @draft} key={1} on.submit={save(form)}>
       <h2 id="estimates-title">"First estimates"</h2>
       <p class="note">"How likely was each place, in percent, before anyone had searched?"</p>
       <div class="entries">
@@ -72,5 +77,5 @@ pub view EstimatesDialog(on.close) {
         <button class="primary" disabled={@total is none}>"Save estimates"</button>
       </footer>
     </form>
-  </dialog.Dialog>
+  </FormDialog>
 }

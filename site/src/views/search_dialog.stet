@@ -1,14 +1,15 @@
 // Asks how long an area was searched, and shows what that would do before it's recorded.
-import widgets/dialog
 import ../rules/area { Letter }
 import ../rules/chance { Chance }
 import ../rules/detection { Hours }
 import ../rules/plan { Plan }
 import ../session
 import ./badge { Badge }
+import ./form_dialog { FormDialog }
 
 pub view SearchDialog(letter: Letter, on.close) {
-  var typed: Int? = max(1, session.plan.assignment_for(letter)?.hours else 1)
+  var suggested = max(1, session.plan.assignment_for(letter)?.hours else 1)
+  var typed: Int? = @suggested
 
   live hours = @typed.map(number => hours_if_available(number)) else none
 
@@ -21,7 +22,7 @@ pub view SearchDialog(letter: Letter, on.close) {
 
   assignment = session.plan.assignment_for(letter) else return
 
-  <dialog.Dialog aria-labelledby="search-title" on.close={on.close()}>
+  <FormDialog title_id="search-title" is_changed={@typed != @suggested} on.close={on.close()}>
     <form on.submit={submit()}>
       <h2 id="search-title">
         <Badge letter={letter}/>
@@ -63,7 +64,7 @@ pub view SearchDialog(letter: Letter, on.close) {
         <button class="primary" disabled={@hours is none}>"Record the search"</button>
       </footer>
     </form>
-  </dialog.Dialog>
+  </FormDialog>
 }
 
 view Revision(label: Str, from: Chance, to: Chance) {
