@@ -1,4 +1,4 @@
-import test_tabs { BrowserTab, css, open_tab }
+import test_tabs { BrowserTab, css, open_tab, role }
 import ./chart_layout { left }
 
 with test_tabs
@@ -36,6 +36,24 @@ test "pointing at the chart reads off every curve" {
   tab.point_at(css("#charts svg"), 160.0, 50.0)
   expect tab.is_visible("With 4 h:")
   expect tab.texts(css(".reading b")) == ["13.2%", "20.0%", "10.5%", "9.8%", "1.5%"]
+}
+
+test "the keys read off every hour that the pointer can" {
+  set_time_limit(2m)
+  tab = open_tab("/")
+  tab.focus(role(:tab, "Curves"))
+  for _ in 0..2 {
+    if tab.count(css("[role=slider]:focus")) == 0 { tab.press("tab") }
+  }
+
+  for _ in 0..4 { tab.press("right") }
+  expect tab.texts(css(".reading b")) == ["13.2%", "20.0%", "10.5%", "9.8%", "1.5%"]
+  for _ in 0..13 { tab.press("right") }
+  expect tab.is_visible("With 16 h:")
+  for _ in 0..16 { tab.press("left") }
+  expect tab.is_visible("With 1 h:")
+  tab.press("shift+tab")
+  expect tab.count(css(".reading")) == 0
 }
 
 test "pointing at an area's row dims the other curves" {
