@@ -7,7 +7,7 @@ import ./chart_layout { Axes, bottom, right, top }
 import ./highlight
 
 pub view Curves() {
-  var pointer_x: F64? = none
+  var chosen_hour: Int? = none
 
   live assignments = session.plan.assignments
   live most_assigned = session.plan.hours().max() else 0
@@ -15,30 +15,49 @@ pub view Curves() {
   live ends = @assignments.map(assignment => assignment.find_with(@hours).fraction())
   live axes = Axes(@hours, @ends.max() else 0.0)
   live label_heights = chart_layout.spread_out(@ends.map(end => @axes.y(end)))
-  live pointed_hour = @pointer_x.map(x => @axes.nearest_hour(x))
 
-  <svg
-    viewBox="0 0 {chart_layout.width} {chart_layout.height}"
-    role="img"
-    aria-label="The chance of a find in each area, against the team hours spent there"
-    on.pointermove={@pointer_x = event.x * chart_layout.width / event.width}
-    on.pointerleave={@pointer_x = none}
+  // A change to the plan can shorten the axis.
+  live pointed_hour = @chosen_hour.map(hour => min(hour, @hours))
+
+  fn move_by(step: Int) {
+    @chosen_hour = ((@pointed_hour else 0) + step).clamp(1, @hours)
+  }
+
+  <div
+    role="slider"
+    tabindex="0"
+    aria-label="Hour to read off"
+    aria-valuemin={1}
+    aria-valuemax={@hours}
+    aria-valuenow={@pointed_hour else 1}
+    on.keydown.left.prevent={move_by(-1)}
+    on.keydown.right.prevent={move_by(1)}
+    on.blur={@chosen_hour = none}
   >
-    <Grid axes={@axes} ticks={@axes.hour_ticks()} title="Team hours in one area"/>
-    if @pointed_hour is some(hour) {
-      <line class="pointer" x1={@axes.x(hour)} x2={@axes.x(hour)} y1={top} y2={bottom}/>
-    }
-    for at, assignment in @assignments key assignment.area.letter {
-      <Curve assignment={assignment} axes={@axes} label_y={@label_heights[at]}/>
-    }
-  </svg>
+    <svg
+      viewBox="0 0 {chart_layout.width} {chart_layout.height}"
+      role="img"
+      aria-label="The chance of a find in each area, against the team hours spent there"
+      on.pointermove={@chosen_hour = @axes.nearest_hour(event.x * chart_layout.width / event.width)}
+      on.pointerleave={@chosen_hour = none}
+    >
+      <Grid axes={@axes} ticks={@axes.hour_ticks()} title="Team hours in one area"/>
+      if @pointed_hour is some(hour) {
+        <line class="pointer" x1={@axes.x(hour)} x2={@axes.x(hour)} y1={top} y2={bottom}/>
+      }
+      for at, assignment in @assignments key assignment.area.letter {
+        <Curve assignment={assignment} axes={@axes} label_y={@label_heights[at]}/>
+      }
+    </svg>
+  </div>
   <div class="readout note">
     if @pointed_hour is some(hour) {
       <Readout hour={hour}/>
     } else {
       <p>
         "The chance of a find climbs fast at first, and then flattens. "
-        "Each dot is where the plan stops. Point at the chart to read off any hour."
+        "Each dot is where the plan stops. "
+        "Point at the chart, or use ← and → on it, to read off any hour."
       </p>
     }
   </div>
