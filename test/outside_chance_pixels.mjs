@@ -76,20 +76,30 @@ async function look() {
   }, data);
 }
 
-async function check(width, height, scheme) {
+async function check(width, height, scheme, textSize = 16) {
+  const where = `at ${width} px, ${scheme}, with ${textSize} px text`;
+  await send("Page.setFontSizes", { fontSizes: { standard: textSize } });
   await send("Emulation.setDeviceMetricsOverride", { width, height, deviceScaleFactor: 1, mobile: false });
   await send("Emulation.setEmulatedMedia", { features: [{ name: "prefers-color-scheme", value: scheme }] });
   await inPage(() => scrollTo(0, 0));
 
+  const isWhole = await inPage(() => {
+    const text = new Range();
+    text.selectNodeContents(document.querySelector(".top-bar .outside"));
+    const { left, right, top, bottom } = text.getBoundingClientRect();
+    return left >= 0 && right <= innerWidth && top >= 0 && bottom <= document.querySelector(".top-bar").offsetHeight;
+  });
+  assert(isWhole, `The figure or its label is cut off ${where}`);
+
   // 4.5 is the least contrast that WCAG allows for text.
   const plain = await look();
   const contrast = (Math.max(...plain) + 0.05) / (Math.min(...plain) + 0.05);
-  assert(contrast >= 4.5, `The figure is too faint at ${width} px, ${scheme}: ${contrast}`);
+  assert(contrast >= 4.5, `The figure is too faint ${where}: ${contrast}`);
 
   // A tall dialog's shadow may just reach the bar.
   async function expectUnchanged(when) {
     const change = Math.max(...(await look()).map((pixel, at) => Math.abs(pixel - plain[at])));
-    assert(change <= 0.05, `The figure is hidden or dimmed ${when}, at ${width} px, ${scheme}: ${change}`);
+    assert(change <= 0.05, `The figure is hidden or dimmed ${when}, ${where}: ${change}`);
   }
 
   for (const panel of ["#plan", "#log"]) {
@@ -117,6 +127,8 @@ try {
     await check(1280, 800, scheme);
     await check(340, 560, scheme);
   }
+
+  await check(390, 700, "light", 32);
 } finally {
   chromium.kill();
   await once(chromium, "exit");
