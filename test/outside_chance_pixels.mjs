@@ -60,6 +60,10 @@ async function click(selector) {
   await inPage((it) => document.querySelector(it).click(), selector);
 }
 
+async function pressEscape() {
+  await send("Input.dispatchKeyEvent", { type: "keyDown", key: "Escape", windowsVirtualKeyCode: 27 });
+}
+
 // The luminance of each pixel in the figure's box, from 0 to 1, once nothing is fading in or out.
 async function look() {
   await inPage(() => document.getAnimations().forEach((animation) => animation.finish()));
@@ -107,11 +111,22 @@ async function check(width, height, scheme, textSize = 16) {
     await expectUnchanged(`with ${panel} scrolled under it`);
   }
 
+  await inPage(() => scrollBy(innerWidth, 0));
+  await expectUnchanged("when the page is scrolled sideways");
+
+  // With its button at the foot of the window, the menu opens upward.
+  await inPage(() => document.querySelector(".tools [aria-haspopup]").scrollIntoView({ block: "end" }));
+  await click(".tools [aria-haspopup]");
+  await waitFor("[role=menu]");
+  await expectUnchanged("by the menu");
+  await pressEscape();
+  await waitFor("body:not(:has([role=menu]))");
+
   for (const opener of [".hero button", "#plan header button", "#log li button"]) {
     await click(opener);
     await waitFor("dialog[open]");
     await expectUnchanged(`by the dialog of ${opener}`);
-    await send("Input.dispatchKeyEvent", { type: "keyDown", key: "Escape", windowsVirtualKeyCode: 27 });
+    await pressEscape();
     await waitFor("body:not(:has(dialog[open]))");
   }
 }
@@ -128,7 +143,11 @@ try {
     await check(340, 560, scheme);
   }
 
-  await check(390, 700, "light", 32);
+  for (const textSize of [32, 24, 20]) {
+    for (const [width, height] of [[1280, 480], [800, 360], [390, 700], [320, 560]]) {
+      await check(width, height, "light", textSize);
+    }
+  }
 } finally {
   chromium.kill();
   await once(chromium, "exit");
