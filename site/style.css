@@ -4,7 +4,8 @@
 
 :root {
   --font-heading: "Iowan Old Style", Charter, Georgia, "Liberation Serif", serif;
-  --bar-height: 4rem;
+  /* It's in pixels because the menu's distance from it is, in exercise_menu.stet. */
+  --bar-height: 64px;
   --page-width: 84rem;
   --gutter: clamp(0.75rem, 2.5vw, 2rem);
   --night: #14283c;

@@ -1,4 +1,4 @@
-.tools { display: flex; gap: 0.25rem; margin-inline-start: auto }
+.tools { display: flex; flex-wrap: wrap; gap: 0.25rem; margin-inline-start: auto }
 
 @media print {
   .tools { display: none }
