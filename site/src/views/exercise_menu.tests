@@ -57,6 +57,15 @@ test "starting again keeps the teams and the areas" {
   expect tab.is_visible("Hours left, day 1") and hours(tab) == ["13", "5", "6", "4", "0"]
 }
 
+test "a notice only offers Undo if there's something for it to bring back" {
+  item = each("Start again from day 1", "New, with no areas", "Load the example")
+  tab = open_tab("/")
+  search(tab, "Larch forest", 11)
+  for _ in 0..2 { choose(tab, item) }
+  notices = tab.texts(css(".toast"))
+  expect notices.size == 2 and notices.count(notice => notice.contains("Undo")) == 1
+}
+
 test "a blank exercise has the walker outside, and says what to do" {
   tab = open_tab("/")
   choose(tab, "New, with no areas")

@@ -1,5 +1,7 @@
+import json
 import test_tabs { css, open_tab }
 import ../helpers { headline, hours, likelihoods, names, search }
+import ../rules/example
 
 with test_tabs
 
@@ -58,4 +60,16 @@ test "if every area is fixed, the hours that are over are shown as unused" {
   unused = 24 - hours(tab).sum(text => text.to_int() else 0)
   expect unused > 1 and tab.count(css(".tile.free")) == unused
   expect tab.has_text(css(".overruled"), "That leaves {unused} hours unused.")
+}
+
+test "the last day doesn't offer another" {
+  var late = example.lost_walker()
+  for _ in 1..98 { late.start_next_day() }
+  tab = open_tab("/")
+  tab.store(:local, "exercise", json.encode(late))
+  search(tab, "Larch forest", 1)
+  tab.click("Start day 99")
+  search(tab, "Larch forest", 24)
+  expect tab.texts(css("#plan footer"))
+    == ["Today's hours are all spent, and this is the last day."]
 }
