@@ -10,7 +10,9 @@ import ./detection { Hours, Rate, Weight, max_weight, unfound }
 
 const weight_per_point = max_weight / 100
 
-pub type Day = Int where 1 <= it <= 99
+pub const last_day = 99
+
+pub type Day = Int where 1 <= it <= last_day
 
 // A search keeps the rate that it had, so that tomorrow's fog doesn't spoil today's work.
 // `uses_fixed_hours` is whether it counts against the hours that were last fixed for its area.

@@ -41,13 +41,19 @@ pub view ExerciseMenu() {
 }
 
 fn restart() {
+  if session.exercise.searches.is_empty() {
+    toasts.show("This is day 1, and there were no searches to clear.")
+  } else {
+    toasts.show("The searches are cleared. Undo brings them back.")
+  }
+
   session.restart()
-  toasts.show("The searches are cleared. Undo brings them back.")
 }
 
 fn replace_with(other: Exercise, notice: Str) {
+  way_back = if other == session.exercise { "" } else { " Undo brings back the one before." }
   session.open(other)
-  toasts.show("{notice} Undo brings back the one before.")
+  toasts.show("{notice}{way_back}")
 }
 
 fn download() {

@@ -3,6 +3,7 @@ import fields
 import icons { Icon }
 import extra/data_table
 import ../rules/area { Area, Hundredths, Letter }
+import ../rules/beliefs { last_day }
 import ../rules/plan { Assignment }
 import ../session
 import ./badge { Badge }
@@ -159,10 +160,13 @@ view Overruled() {
 
 view NextDay() {
   is_dusk = session.plan.available == 0
+  is_last_day = session.exercise.day == last_day
 
   <footer>
     <p class="note">
-      if is_dusk {
+      if is_dusk and is_last_day {
+        "Today's hours are all spent, and this is the last day."
+      } else if is_dusk {
         "Today's hours are all spent. The likelihoods carry over to tomorrow."
       } else if not session.exercise.areas.is_empty() {
         "“Find” is an area's likelihood times the chance of spotting a walker who is there. "
@@ -170,7 +174,7 @@ view NextDay() {
       }
     </p>
     // A day can't be skipped, so a double click starts only one.
-    if session.exercise.hours_spent() > 0 {
+    if session.exercise.hours_spent() > 0 and not is_last_day {
       <button class.primary={is_dusk} on.click={session.start_next_day()}>
         "Start day {session.exercise.day + 1}"
       </button>

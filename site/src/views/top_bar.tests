@@ -128,7 +128,15 @@ test "a pile of notices doesn't cover the outside chance" {
   set_time_limit(2m)
   screen = screens[each(0..screens.size)]
   tab = open_crowded(screen)
-  for _ in 0..16 { tab.press_in("Start day 100", "enter") }
+
+  // Only errors pile up. Each press is refused, since another tab has just started the last day.
+  last_day = tab.stored(:local, "exercise") else panic("it was just stored")
+  for _ in 0..16 {
+    tab.store(:local, "exercise", last_day.replace(`"day":99`, `"day":98`))
+    tab.store(:local, "exercise", last_day, is_heard: false)
+    tab.press_in("Start day 99", "enter")
+  }
+
   expect tab.count(css(".toast")) == 16
   expect_in_place(tab, screen)
 }
