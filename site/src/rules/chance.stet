@@ -56,6 +56,8 @@ pub proof fn rounding_keeps_order(low: Chance, high: Chance) {
 pub fn Chance.percent(self) -> Text {
   claim (result == "0.0%") == (@part == 0)
   claim (result == "100.0%") == (@part == @whole)
+  claim (result == "<0.1%") == (0 < 2000 * @part < @whole)
+  claim (result == ">99.9%") == (0 < 2000 * (@whole - @part) <= @whole)
 
   match @reading() {
     :near_zero => "<0.1%"

@@ -24,6 +24,7 @@ pub fn rate_for(coverage: F64) -> Rate {
 // Rounding down means that some weight is always left.
 pub fn found_in_an_hour(weight: Weight, rate: Rate) -> Int {
   claim 0 <= result < weight
+  claim result * certain <= weight * rate < (result + 1) * certain
 
   weight * rate / certain
 }

@@ -89,24 +89,53 @@ pub fn Exercise.was_searched(self, letter: Letter) -> Bool {
 pub fn Exercise.set_resources(edit self, resources: Resources) {
   claim fails == (resources.team_hours() < old @hours_spent())
   claim @beliefs() == old @beliefs()
+  claim identical(self, if fails { old self } else { Exercise { ..old self, resources } })
 
   if resources.team_hours() < @hours_spent() { fail Refusal.not_enough_hours }
   @resources = resources
 }
 
-pub fn Exercise.set_outside(edit self, estimate: Estimate) { @outside = estimate }
+pub fn Exercise.set_outside(edit self, estimate: Estimate) {
+  claim identical(self, Exercise { ..old self, outside: estimate })
+
+  @outside = estimate
+}
 
 pub fn Exercise.set_estimate(edit self, letter: Letter, estimate: Estimate) {
+  claim identical(self, Exercise { ..old self, areas: @areas })
+  claim @areas == (old @areas).map(place => if place.letter == letter {
+    Area { ..place, details: Details { ..place.details, estimate } }
+  } else {
+    place
+  })
+
   if @position(letter) is some(at) { @areas[at].details.estimate = estimate }
 }
 
 pub fn Exercise.add_area(edit self, take details: Details) {
+  claim succeeds == (old @areas.size < max_areas)
+  claim identical(self, if fails { old self } else { Exercise { ..old self, areas: @areas } })
+  claim if succeeds {
+    @areas.size == old @areas.size + 1
+      and @areas.starts_with(old @areas)
+      and @areas[@areas.size - 1].details == old details
+  }
+
   if @areas.size == max_areas { fail Refusal.too_many_areas }
-  letter = Letter.all.first_where(free => @position(free) is none) else fail Refusal.too_many_areas
+  letter = Letter.all.first_where(free => @position(free) is none)
+    else panic("there's a letter for each area")
   @areas.push(Area { letter, details })
 }
 
 pub fn Exercise.change_area(edit self, letter: Letter, take details: Details) {
+  claim succeeds == (old @position(letter) is not none)
+  claim identical(self, Exercise { ..old self, areas: @areas })
+  claim @areas == (old @areas).map(place => if place.letter == letter {
+    Area { ..place, details: old details }
+  } else {
+    place
+  })
+
   // A new size, speed or width counts only for later searches.
   claim if old @position(letter) is some(at)
       and old @areas[at].details.estimate == old details.estimate {
@@ -153,6 +182,10 @@ pub fn Exercise.has_fixed_hours(self) -> Bool { @areas.any(place => place.fixed_
 
 // An area that was searched has to stay, or the hours that were spent on it would come back.
 pub fn Exercise.remove_area(edit self, letter: Letter) {
+  claim succeeds == (old @position(letter) is not none and not old @was_searched(letter))
+  claim identical(self, if fails { old self } else { Exercise { ..old self, areas: @areas } })
+  claim if succeeds and old @position(letter) is some(at) { @areas == (old @areas).without(at) }
+
   at = @position(letter) else fail Refusal.no_such_area
   if @was_searched(letter) { fail Refusal.area_was_searched }
   _ = @areas.remove(at)
@@ -163,6 +196,8 @@ pub fn Exercise.mark_searched(edit self, letter: Letter, hours: Hours) {
   require hours >= 1
   claim succeeds == (old @position(letter) is not none and hours <= old @hours_left())
   claim if fails { identical(self, old self) } else { @hours_left() == old @hours_left() - hours }
+  claim identical(self, Exercise { ..old self, searches: @searches })
+  claim @searches.starts_with(old @searches)
   claim if succeeds and old @position(letter) is some(searched) {
     is_fair_revision(old @beliefs(), @beliefs(), searched)
   }
@@ -208,6 +243,9 @@ pub fn Exercise.strike_search(edit self, at: Size, seen: [Search]) {
 
 // Hours that weren't used are lost with the daylight.
 pub fn Exercise.start_next_day(edit self) {
+  claim succeeds == (old @day < beliefs.last_day)
+  claim if succeeds { @day == old @day + 1 }
+  claim @searches == old @searches and @resources == old @resources
   claim if succeeds {
     @hours_left() == @resources.team_hours() and not @has_fixed_hours()
   }
