@@ -56,8 +56,7 @@ pub view Curves() {
     } else {
       <p>
         "The chance of a find climbs fast at first, and then flattens. "
-        "Each dot is where the plan stops. "
-        "Point at the chart, or use ← and → on it, to read off any hour."
+        "Each dot is where the plan stops. Point, or use ← and →, to read off any hour."
       </p>
     }
   </div>
