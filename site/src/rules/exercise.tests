@@ -1,4 +1,7 @@
 import ./example
+import ./history
+import ./plan { Plan }
+import ./rota
 
 const slope = Details { name: "Slope", size: 1, estimate: 10, speed: 1, width: 10 }
 
@@ -81,4 +84,26 @@ test "a saved exercise reads back, unless it has been made to break a rule" {
   for (from, to) in [(`"teams":6`, `"teams":5`), (`"outside":10`, `"outside":0`), (`"b"`, `"a"`)] {
     expect json.try_decode<Exercise>(text.replace(from, to)) is none
   }
+}
+
+test "a file with any one character damaged is refused, or else gives a whole plan" {
+  var sample = example.lost_walker()
+  sample.mark_searched(:a, 20)
+  sample.start_next_day()
+  sample.fix_hours(:e, 3)
+  sample.mark_searched(:e, 2)
+  text = json.encode(sample)
+  var accepted = 0
+  for at in 0..text.size {
+    for damage in ["", "0", "9", "999", "-1", "b"] {
+      opened = json.try_decode<Exercise>("{text[..at]}{damage}{text[at + 1..]}") else continue
+      today = Plan(opened)
+      expect today.hours().sum() + opened.hours_spent() == opened.resources.team_hours()
+      expect history.revisions(opened).size == opened.searches.size
+      expect rota.rota(opened, today).size == opened.resources.teams
+      accepted += 1
+    }
+  }
+
+  expect accepted > 0
 }
