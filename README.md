@@ -7,16 +7,24 @@ A calculator for tabletop mountain rescue exercises. It divides a day's team hou
     stet test --scripts # also checks the built page's pixels
     stet prove
 
+## Questions for the owner
+
+- **Should the outside chance stay in view under pinch zoom, and on every printed sheet?** Pinching can push it off the screen, and in print the bar is on the first sheet alone. The bar could follow the zoomed view, and repeat on each sheet.
+- **Should an area that's added partway take its likelihood from the outside?** Today its estimate joins the first ones, so every place gives up the same share. The leader can lower the outside's estimate by hand.
+- **Should the page record which team did a search?** It doesn't, so the rota can tick a team's later hour before an earlier one, and moves its ticks when the plan changes.
+- **Should replacing an exercise ask first?** New, Load the example, Start again and Open a file rely on Undo, so a reload then loses the old one for good.
+- **Should a saved exercise be harder to lose?** One that can't be read is kept in the browser's storage as `exercise.unread`, but the page offers no way to get it. A browser that's killed can lose its last minute of saves.
+
 ## Using it
 
 It opens on a made-up example, with six teams and four hours of daylight.
 
 1. Give each area its size, a first estimate of its likelihood, the walking speed and the sweep width, and set the teams and the daylight.
-2. Read the plan. The curves show each area's diminishing returns, and **Hour by hour** shows the order in which the hours were handed out.
+2. Read the plan. The curves show each area's diminishing returns, which the pointer or the arrow keys read off, and **Hour by hour** shows the order in which the hours were handed out.
 3. Overrule the plan with − and +, and see what that costs.
 4. When a team comes back with nothing, press **No find**. The hours are spent, every likelihood is revised, and the rest of the day is planned again. **Start day 2** brings fresh hours.
 
-The exercise is saved in the browser. Every change can be undone until the page is reloaded, and the **Exercise** menu saves and opens files.
+The exercise is saved in the browser. The last 1,000 changes can be undone, until the page is reloaded or another tab makes one. The **Exercise** menu saves and opens files. A dialog that has been typed in stays open at a click beside it, and the browser asks before the page is left. If two tabs edit the same field, the later save wins.
 
 ## The model, and what the brief left open
 
@@ -27,12 +35,12 @@ A team sweeps searchers × speed × width in an hour, and spots a walker who is 
 - A search keeps the size, speed, width and team size that it was recorded with. To correct it, strike it out and record it again. An area can't be removed while it has searches.
 - Hours that the leader has fixed count down as they're spent, and are released at the end of the day. If they no longer fit, the earlier areas are served first.
 - Striking out a search gives back the fixed hours that it used, unless that area's hours have been fixed again or released since. It's refused if another tab has altered the log's lines while the question was open. A search that an earlier version of the page recorded gives back no fixed hours, since that version didn't note them.
-- A tie for an hour goes to the earlier area.
+- Hours that tie in whole numbers are told apart by logarithms, and a tie there goes to the earlier area.
 - There can be up to 12 areas, 20 teams of 12, 16 hours of daylight and 99 days.
 
 ## The rules that it keeps
 
-These are proved for every exercise, in [site/src/rules/](site/src/rules/). The arithmetic is in whole numbers, with an hour's chance of spotting in billionths.
+These are proved for every exercise, in [site/src/rules/](site/src/rules/). The arithmetic is in whole numbers, with an hour's chance of spotting in billionths, and 10 million units to each point of a first estimate. A chance of a find that would round down to nothing counts as one unit.
 
 | Rule | Where |
 |-|-|
@@ -40,10 +48,12 @@ These are proved for every exercise, in [site/src/rules/](site/src/rules/). The 
 | All the hours that are left are assigned, as long as some area's hours aren't fixed. | `Plan.new` |
 | An area whose hours are fixed gets just those, if they all fit. They count down with its later searches, and end with the day. | `Plan.new`, `Exercise.fix_hours`, `mark_searched`, `start_next_day` |
 | The plan's curves are the ones that the hours were handed out by. Each point is the chance that the walker is there and that those hours would spot them. | `Plan.new`, `each_curve_is_its_areas` |
-| The chance of a find is the sum of the areas' chances at their planned hours, and leaves room for the outside chance. | `find_is_the_sum`, `Plan.find_with` |
+| The chance of a find is the sum of the areas' chances at their planned hours, to within a unit for each area, and leaves room for the outside chance. | `find_is_the_sum`, `Plan.find_with` |
+| Any hours at all have some chance of a find, however well the area has been searched. Their chance of spotting a walker who is there doesn't depend on earlier searches. | `Assignment.find_with`, `gain`, `spot_with`, `Plan.find_with` |
 | No other split of the hours that are left has a better chance of a find than that, among the splits that give the fixed areas the same. None at all beats what the page calls the best. | `no_split_beats_the_plan`, `no_split_beats_the_best` |
 | An unsuccessful search never raises that area's likelihood, and never lowers another's or the outside's. It leaves the area just the part that the search could have missed. | `Exercise.mark_searched` |
-| No area's likelihood is ever 0 or 1, the outside's is never 0, and together they make 100%. | `Beliefs.in_area`, `Beliefs.outside_all`, `Plan` |
+| No area's likelihood is ever 0 or 1, the outside's is never 0, and together they make 100% before they're rounded for display. | `Beliefs.in_area`, `Beliefs.outside_all`, `Plan` |
+| An edit to the teams, an area or an estimate stores what was entered, and changes nothing else. | `Exercise.set_resources`, `add_area`, `change_area`, `remove_area`, `set_estimate`, `set_outside` |
 | A new size, speed, width or team size leaves the likelihoods as they were. | `Exercise.change_area`, `set_resources` |
 | Striking out a search removes just the line that was picked. The exercise is then as if that had never been recorded, whatever was changed in between. | `Exercise.strike_search`, `is_as_if_never_recorded` |
 | Each line of the log has the likelihoods that a plan would go by just before and after that search, and the newest has the plan's. None has a rise or an empty area. | `revisions`, `log_ends_at_the_plan`, `Revision` |
@@ -53,13 +63,15 @@ These are proved for every exercise, in [site/src/rules/](site/src/rules/). The 
 Where the proofs stop:
 
 - They end at the figures that the views are given. That a view shows the right one, or passes on the line that was clicked, is only tested.
+- "Best" is by the whole numbers. The logarithms that settle their ties use floating point, and are only tested.
+- Writing a rounded percentage's digits is only tested, apart from 0.0%, <0.1%, >99.9% and 100.0%.
 - They take an hour's chance of spotting as given. The formula that gets it from size, speed and width uses floating point, and is only tested.
 - "Whatever was changed in between" means the kinds of change that are listed in striking.stet, which has to be kept in step with session.stet by hand. A change that was refused, such as a search that there were no hours for, stays unmade.
 - Most claims are about calls that return, so they don't rule out a panic. There's none in handing out the hours, in Bayes' rule, or in adding up a plan's chance of a find.
 
 These are only tested:
 
-- The outside chance stays visible. It's in a bar that sticks to the top of the window, and dialogs, the menu and notices stay below that. In three sizes of window, page tests check what's on top of it as the page scrolls, and open every dialog, the menu and a pile of notices. A script compares its pixels in light and dark, when scrolled and beside three of the dialogs. Enlarged text, pinch zoom and print aren't tested.
+- The outside chance stays visible. It's in a bar that sticks to the top of the window, and dialogs, the menu and notices stay below that. In three sizes of window, page tests check what's on top of it as the page scrolls, and open every dialog, the menu and a pile of notices. A script compares its pixels in light and dark, and with text enlarged up to 200%, when scrolled and beside the menu and three of the dialogs. The bar's own text grows only as far as it has room. For pinch zoom and print, see the questions above.
 - That the whole numbers stay close to Koopman's formula and Bayes' rule in floating point, on generated exercises.
 - The teams' rota, the rules of thumb's splits, and the hour-by-hour ranking.
 - All that's drawn or written on the page, and saving, undo and files. Page tests read the figures back, and compare them with a separate calculation that tried every split. They run in Chromium alone.
