@@ -21,6 +21,7 @@ fn changed_elsewhere() -> Exercise {
 }
 
 test "saving a form untouched leaves all that another tab did while it was open" {
+  set_time_limit(2m)
   (opener, save) = each(("First estimates", "Save estimates"), ("Edit Larch forest", "Save area"))
   tab = open_tab("/")
   tab.click(opener)

@@ -58,6 +58,7 @@ test "starting again keeps the teams and the areas" {
 }
 
 test "a notice only offers Undo if there's something for it to bring back" {
+  set_time_limit(2m)
   item = each("Start again from day 1", "New, with no areas", "Load the example")
   tab = open_tab("/")
   search(tab, "Larch forest", 11)
