@@ -11,6 +11,20 @@ pub fn names(tab: BrowserTab) -> List<Text> { tab.texts(css("#plan .name")) }
 // The hours that are left, the chance of a find, and the chance of being outside every area.
 pub fn headline(tab: BrowserTab) -> List<Text> { tab.texts(css(".top-bar dd")) }
 
+// The rota's rows from Team 1 on, with a letter for each hour, and a small letter for a tick.
+pub fn rota_rows(tab: BrowserTab) -> Text {
+  rows = List.filled_by(tab.count(css("#teams li")), team => {
+    row = "#teams li:nth-child({team + 1})"
+    List.filled_by(tab.count(css("{row} .tile")), hour => {
+      tile = "{row} .tile:nth-child({hour + 2})"
+      letter = tab.texts(css("{tile} b")).join("")
+      if tab.count(css("{tile}.spent")) == 1 { letter.lower_ascii() } else { letter }
+    }).join("")
+  })
+
+  rows.join(" ")
+}
+
 pub fn search(tab: BrowserTab, name: Str, team_hours: Int) {
   tab.click("No find in {name}")
   tab.type("Team hours spent there", "{team_hours}")

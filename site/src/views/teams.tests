@@ -1,5 +1,5 @@
 import test_tabs { BrowserTab, css, open_tab }
-import ../helpers { headline, hours, search }
+import ../helpers { headline, hours, rota_rows, search }
 
 with test_tabs
 
@@ -14,6 +14,18 @@ test "each team has a tile for each hour, and a search ticks its own" {
   expect letters(tab, ".spent") == "BBBB"
   tab.click("Start day 2")
   expect letters(tab, ".spent") == ""
+}
+
+test "a team that has worked its day keeps its ticks when the plan changes" {
+  tab = open_tab("/")
+  tab.click("No find in High pasture")
+  tab.click("Record the search")
+  for _ in 0..4 { tab.click("More hours in Boulder field") }
+  for _ in 0..2 {
+    expect hours(tab) == ["8", "4", "4", "0", "4"] and headline(tab)[1] == "58.7%"
+    expect rota_rows(tab) == "AAAA AAAA BBBB CCCC EEEE dddd"
+    tab.reload()
+  }
 }
 
 test "the plan follows the teams, the daylight and the size of a team" {
