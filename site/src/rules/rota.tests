@@ -1,0 +1,38 @@
+import ./example
+import ./exercise { Resources }
+
+type Few = Int where 0 <= it <= 4
+
+type Step =
+  | search(at: Few, hours: Few)
+  | fix_hours(at: Few, hours: Few)
+  | release_hours
+  | set_resources(teams: Few, daylight: Few)
+
+// The areas that each team has a tick for. A team that isn't there has none.
+fn ticks_shown(exercise: Exercise) -> List<List<Slot>> {
+  var rows = rota(exercise, Plan(exercise)).map(row => row.filter(slot => slot is :spent(_)))
+  rows.grow_by(8 - rows.size, [])
+  rows
+}
+
+test "no change takes a tick from a team, and only a search gives it one" (steps: List<Step>) {
+  var exercise = example.lost_walker()
+  for step in steps {
+    (before, spent) = (ticks_shown(exercise), exercise.hours_spent())
+    {
+      match step {
+        :search(at, hours) => exercise.mark_searched(Letter.all[at], hours + 1)
+        :fix_hours(at, hours) => exercise.fix_hours(Letter.all[at], hours)
+        :release_hours => exercise.release_hours()
+        :set_resources(teams, daylight) =>
+          exercise.set_resources(Resources { teams: teams + 3, daylight: daylight + 1 })
+      }
+    } catch _ {}
+
+    after = ticks_shown(exercise)
+    for team, ticks in after { expect ticks.starts_with(before[team]) }
+    expect after.sum(ticks => ticks.size) == exercise.hours_spent()
+    expect step is :search(..) or exercise.hours_spent() == spent
+  }
+}
