@@ -1,8 +1,10 @@
 // What the page tests share. Their figures come from a separate calculation in floating point,
 // which tried every split of the hours.
 import test_tabs { BrowserTab, css }
-import ./rules/area { Details }
+import ./rules/area { Details, Letter }
+import ./rules/detection { Hours }
 import ./rules/exercise { Exercise, Resources }
+import ./rules/older
 
 pub fn hours(tab: BrowserTab) -> List<Text> { tab.texts(css("#plan .count")) }
 pub fn likelihoods(tab: BrowserTab) -> List<Text> { tab.texts(css("#plan .likelihood")) }
@@ -15,20 +17,50 @@ pub fn headline(tab: BrowserTab) -> List<Text> { tab.texts(css(".top-bar dd")) }
 pub fn rota_rows(tab: BrowserTab) -> Text {
   rows = List.filled_by(tab.count(css("#teams li")), team => {
     row = "#teams li:nth-child({team + 1})"
-    List.filled_by(tab.count(css("{row} .tile")), hour => {
-      tile = "{row} .tile:nth-child({hour + 2})"
-      letter = tab.texts(css("{tile} b")).join("")
-      if tab.count(css("{tile}.spent")) == 1 { letter.lower_ascii() } else { letter }
-    }).join("")
+    List
+      .filled_by(tab.count(css("{row} .tile")), hour => {
+        tile = "{row} .tile:nth-child({hour + 2})"
+        letter = tab.texts(css("{tile} b")).join("")
+        if tab.count(css("{tile}.spent")) == 1 { letter.lower_ascii() } else { letter }
+      })
+      .join("")
   })
 
   rows.join(" ")
 }
 
-pub fn search(tab: BrowserTab, name: Str, team_hours: Int) {
+// Opens "No find", with no hours for any team and every team's field in view.
+pub fn open_empty_report(tab: BrowserTab, name: Str) {
   tab.click("No find in {name}")
-  tab.type("Team hours spent there", "{team_hours}")
+  tab.click("Clear")
+  if tab.is_visible("Other teams") { tab.click("Other teams") }
+}
+
+// Records a search by the first teams that have hours left, for a test where it doesn't matter who.
+pub fn search(tab: BrowserTab, name: Str, team_hours: Int) {
+  open_empty_report(tab, name)
+  var wanted = team_hours, team = 1
+  while wanted > 0 {
+    (left, _) = tab.texts(css("[aria-label='Hours for Team {team}'] + small"))[0].cut(' ')
+    part = min(wanted, left.to_int() else panic("each field says how many are left"))
+    if part > 0 { tab.type("Hours for Team {team}", "{part}") }
+    (wanted, team) = (wanted - part, team + 1)
+  }
+
   tab.click("Record the search")
+}
+
+pub fn search_as_planned(tab: BrowserTab, name: Str) {
+  tab.click("No find in {name}")
+  tab.click("Record the search")
+}
+
+// This does what `search` does, with no page.
+pub fn mark(edit exercise: Exercise, letter: Letter, team_hours: Hours) {
+  var free = List.filled_by(exercise.resources.teams, team => Hours(exercise.hours_left_for(team)))
+  by_team = older.take_first(edit free, team_hours)
+  expect by_team.sum() == team_hours
+  exercise.mark_searched(letter, by_team)
 }
 
 // While a dialog is open, only a drag can take the pointer out of it.

@@ -25,7 +25,7 @@ table explain(refusal: Refusal) -> Str {
   :no_such_area      => "That area has been removed."
   :too_many_areas    => "There's no room for another area."
   :area_was_searched => "This area has been searched, so it can't be removed."
-  :not_enough_hours  => "That would use more team hours than today has."
+  :not_enough_hours  => "That would give a team more hours than it has today."
   :last_day          => "An exercise can't go on any longer."
   :log_has_changed   => "Another tab has changed the exercise, so nothing was struck out."
 }
@@ -45,15 +45,17 @@ fn change(make_change: pure fn(edit Exercise) fails Refusal) {
   if @exercise != before { @history.record(before) }
 }
 
-// These two look first for a change that another tab has saved and this one hasn't heard of.
+// Looks for a change that another tab has saved and this one hasn't heard of.
+pub fn catch_up() { @store.read_again() }
+
 pub fn undo_change() {
-  @store.read_again()
+  catch_up()
   var earlier = copy @exercise
   if @history.undo(edit earlier) { @store.set(earlier) }
 }
 
 pub fn redo_change() {
-  @store.read_again()
+  catch_up()
   var later = copy @exercise
   if @history.redo(edit later) { @store.set(later) }
 }
@@ -83,7 +85,9 @@ pub fn fix_hours(letter: Letter, hours: Hours) { change(it => it.fix_hours(lette
 
 pub fn release_hours() { change(it => it.release_hours()) }
 
-pub fn mark_searched(letter: Letter, hours: Hours) { change(it => it.mark_searched(letter, hours)) }
+pub fn mark_searched(letter: Letter, by_team: [Hours]) {
+  change(it => it.mark_searched(letter, by_team))
+}
 
 pub fn strike_search(at: Size, seen: [Search]) { change(it => it.strike_search(at, seen)) }
 

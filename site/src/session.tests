@@ -16,7 +16,7 @@ fn changed_elsewhere() -> Exercise {
   other.add_area(Details { name: "Hut", size: 0.1, estimate: 5, speed: 1, width: 9 })
   other.remove_area(:d)
   other.set_outside(25)
-  other.mark_searched(:b, 2)
+  other.mark_searched(:b, [2])
   other
 }
 

@@ -16,13 +16,20 @@ pub type Day = Int where 1 <= it <= last_day
 
 // A search keeps the rate that it had, so that tomorrow's fog doesn't spoil today's work.
 // `uses_fixed_hours` is whether it counts against the hours that were last fixed for its area.
+// `by_team` has each team's part of the hours, from Team 1 on. It's empty if that isn't known.
 pub data Search {
   letter: Letter,
   day: Day,
   hours: Hours,
   rate: Rate,
   uses_fixed_hours: Bool = false,
-} where hours >= 1
+  by_team: List<Hours> = [],
+} where hours >= 1 and (by_team.is_empty() or by_team.sum() == hours)
+
+// Teams are counted from 0, so this is Team 1's hours if `team` is 0.
+pub fn Search.hours_by(self, team: Int) -> Hours {
+  if 0 <= team < @by_team.size { @by_team[team] } else { 0 }
+}
 
 // There's a weight for each area, in order, and one for everywhere else.
 pub data Beliefs { weights: List<Weight>, outside: Weight } where weights.size <= max_areas

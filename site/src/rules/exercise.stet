@@ -3,6 +3,7 @@ import json { Json }
 import ./area { Area, Details, Estimate, Letter, TeamSize, max_areas }
 import ./beliefs { Beliefs, Day, Search, is_fair_revision }
 import ./detection { Hours, unfound }
+import ./older { ExerciseV1 }
 
 pub const max_teams = 20
 pub const max_daylight = 16
@@ -13,6 +14,15 @@ pub type Daylight = Int where 1 <= it <= max_daylight
 pub data Resources { teams: Teams = 6, daylight: Daylight = 4, searchers: TeamSize = 4 }
 
 pub fn Resources.team_hours(self) -> Hours { @teams * @daylight }
+
+// Teams are counted from 0. One that isn't there has no hours.
+pub fn Resources.hours_for(self, team: Int) -> Hours {
+  if team < @teams { @daylight } else { 0 }
+}
+
+pub fn team_hours_on(day: Day, team: Int, searches: [Search]) -> Int {
+  searches.sum(search => if search.day == day { search.hours_by(team) } else { 0 })
+}
 
 pub fn hours_on(day: Day, searches: [Search]) -> Int {
   searches.sum(search => if search.day == day { search.hours } else { 0 })
@@ -35,6 +45,13 @@ pub type Exercise {
 } where areas.size <= max_areas
   // Today's searches never take more hours than today has.
   claim hours_on(@day, @searches) <= @resources.team_hours()
+  // Each of those hours is some team's, and no team has worked for longer than there's daylight.
+  claim every search in @searches {
+    search.by_team.size <= max_teams and (search.day != @day or not search.by_team.is_empty())
+  }
+  claim every team in 0..max_teams {
+    team_hours_on(@day, team, @searches) <= @resources.hours_for(team)
+  }
   claim every search in @searches { search.day <= @day }
   // Every search is of exactly one area.
   // allow(slow-guard): there are at most twelve areas.
@@ -44,7 +61,22 @@ pub type Exercise {
     every earlier in 0..later { @areas[earlier].letter != @areas[later].letter }
   }
 
-pub Exercise is Json
+pub Exercise is Json {
+  is_saved = true
+  version = 2
+
+  fn upgrade(take old: ExerciseV1) -> Exercise {
+    claim never panics
+
+    Exercise {
+      resources: old.resources,
+      areas: old.areas,
+      outside: old.outside,
+      searches: old.searches_with_teams(),
+      day: old.day,
+    }
+  }
+}
 
 pub type Refusal =
   | no_such_area
@@ -65,6 +97,31 @@ pub fn Exercise.first_beliefs(self) -> Beliefs { Beliefs(@areas, @outside, []) }
 pub fn Exercise.hours_spent(self) -> Hours { hours_on(@day, @searches) }
 
 pub fn Exercise.hours_left(self) -> Hours { @resources.team_hours() - @hours_spent() }
+
+pub fn Exercise.hours_spent_by(self, team: Int) -> Int { team_hours_on(@day, team, @searches) }
+
+pub fn Exercise.hours_left_for(self, team: Int) -> Int {
+  @resources.hours_for(team) - @hours_spent_by(team)
+}
+
+// Whether each team has as many hours left today as it's down for here.
+pub fn Exercise.has_hours_for(self, by_team: [Hours]) -> Bool {
+  if by_team.size > max_teams { return false }
+  for team, hours in by_team {
+    if hours > @hours_left_for(team) { return false }
+  }
+
+  true
+}
+
+// Whether these teams and this daylight would leave room for each of today's ticks.
+pub fn Exercise.fits_in(self, resources: Resources) -> Bool {
+  for team in 0..max_teams {
+    if @hours_spent_by(team) > resources.hours_for(team) { return false }
+  }
+
+  true
+}
 
 // This is worked out from the log, and not counted down, so that striking out a search restores it.
 pub fn Exercise.fixed_hours_left(self, at: Size) -> Hours? {
@@ -87,11 +144,14 @@ pub fn Exercise.was_searched(self, letter: Letter) -> Bool {
 }
 
 pub fn Exercise.set_resources(edit self, resources: Resources) {
-  claim fails == (resources.team_hours() < old @hours_spent())
+  claim succeeds == every team in 0..max_teams {
+    old @hours_spent_by(team) <= if team < resources.teams { resources.daylight } else { 0 }
+  }
+
   claim @beliefs() == old @beliefs()
   claim identical(self, if fails { old self } else { Exercise { ..old self, resources } })
 
-  if resources.team_hours() < @hours_spent() { fail Refusal.not_enough_hours }
+  if not @fits_in(resources) { fail Refusal.not_enough_hours }
   @resources = resources
 }
 
@@ -191,13 +251,21 @@ pub fn Exercise.remove_area(edit self, letter: Letter) {
   _ = @areas.remove(at)
 }
 
-// Records a search that found nothing.
-pub fn Exercise.mark_searched(edit self, letter: Letter, hours: Hours) {
-  require hours >= 1
-  claim succeeds == (old @position(letter) is not none and hours <= old @hours_left())
+// Records a search that found nothing. `by_team` has each team's hours, from Team 1 on.
+pub fn Exercise.mark_searched(edit self, letter: Letter, by_team: [Hours]) {
+  spec hours = by_team.sum()
+
+  require by_team.sum() >= 1
+  claim succeeds == (old @position(letter) is not none and old @has_hours_for(by_team))
   claim if fails { identical(self, old self) } else { @hours_left() == old @hours_left() - hours }
   claim identical(self, Exercise { ..old self, searches: @searches })
   claim @searches.starts_with(old @searches)
+  claim if succeeds {
+    spec line = @searches[@searches.size - 1]
+    @searches.size == old @searches.size + 1
+      and (line.letter == letter and line.day == @day and line.by_team == by_team)
+  }
+
   claim if succeeds and old @position(letter) is some(searched) {
     is_fair_revision(old @beliefs(), @beliefs(), searched)
   }
@@ -220,10 +288,18 @@ pub fn Exercise.mark_searched(edit self, letter: Letter, hours: Hours) {
   }
 
   at = @position(letter) else fail Refusal.no_such_area
-  if hours > @hours_left() { fail Refusal.not_enough_hours }
+  if not @has_hours_for(by_team) { fail Refusal.not_enough_hours }
   rate = @areas[at].details.rate(@resources.searchers)
   uses_fixed_hours = @areas[at].fixed_hours is not none
-  @searches.push(Search { letter, day: @day, hours, rate, uses_fixed_hours })
+  @searches.push(Search {
+    letter,
+    day: @day,
+    hours: by_team.sum(),
+    rate,
+    uses_fixed_hours,
+    by_team,
+  })
+
   proof beliefs.last_search(@areas, @outside, @searches, at)
 }
 

@@ -1,3 +1,4 @@
+import ../helpers { mark }
 import ./example
 import ./history
 import ./plan { Plan }
@@ -7,10 +8,10 @@ const slope = Details { name: "Slope", size: 1, estimate: 10, speed: 1, width: 1
 
 test "searches use up the day's hours, and the next day brings more" {
   var exercise = example.lost_walker()
-  exercise.mark_searched(:a, 20)
+  mark(edit exercise, :a, 20)
   expect exercise.hours_left() == 4
-  expect exercise.mark_searched(:b, 5) fails :not_enough_hours
-  exercise.mark_searched(:b, 4)
+  expect exercise.mark_searched(:b, [0, 0, 0, 0, 0, 5]) fails :not_enough_hours
+  mark(edit exercise, :b, 4)
   expect exercise.hours_left() == 0
   exercise.start_next_day()
   expect exercise.hours_left() == 24 and exercise.searches.size == 2
@@ -18,14 +19,14 @@ test "searches use up the day's hours, and the next day brings more" {
 
 test "teams can't be sent home for hours that they've already worked" {
   var exercise = example.lost_walker()
-  exercise.mark_searched(:a, 20)
+  mark(edit exercise, :a, 20)
   exercise.set_resources(Resources { teams: 5 })
   expect exercise.set_resources(Resources { teams: 4 }) fails :not_enough_hours
 }
 
 test "a later change in conditions leaves an earlier search as it was" {
   var exercise = example.lost_walker()
-  exercise.mark_searched(:a, 5)
+  mark(edit exercise, :a, 5)
   before = exercise.beliefs()
   exercise.change_area(:a, Details { ..exercise.areas[0].details, width: 5 })
   exercise.set_resources(Resources { searchers: 1 })
@@ -34,20 +35,20 @@ test "a later change in conditions leaves an earlier search as it was" {
 
 test "an area can be removed once its searches are struck out" {
   var exercise = example.lost_walker()
-  exercise.mark_searched(:b, 3)
+  mark(edit exercise, :b, 3)
   expect exercise.remove_area(:b) fails :area_was_searched
   exercise.strike_search(0, copy exercise.searches)
   expect exercise == example.lost_walker()
   exercise.remove_area(:b)
-  expect exercise.mark_searched(:b, 1) fails :no_such_area
+  expect exercise.mark_searched(:b, [1]) fails :no_such_area
 }
 
 test "fixed hours count only the searches that came after them, and are still in the log" {
   var exercise = example.lost_walker()
-  exercise.mark_searched(:e, 4)
+  mark(edit exercise, :e, 4)
   exercise.fix_hours(:e, 3)
-  exercise.mark_searched(:e, 2)
-  exercise.mark_searched(:e, 2)
+  mark(edit exercise, :e, 2)
+  mark(edit exercise, :e, 2)
   expect exercise.fixed_hours_left(4) == 0
   exercise.strike_search(1, copy exercise.searches)
   expect exercise.fixed_hours_left(4) == 1
@@ -78,7 +79,7 @@ test "a new area takes the first free letter, until there are none" {
 
 test "a saved exercise reads back, unless it has been made to break a rule" {
   var exercise = example.lost_walker()
-  exercise.mark_searched(:a, 24)
+  mark(edit exercise, :a, 24)
   text = json.encode(exercise)
   expect json.try_decode<Exercise>(text) == exercise
   for (from, to) in [(`"teams":6`, `"teams":5`), (`"outside":10`, `"outside":0`), (`"b"`, `"a"`)] {
@@ -88,10 +89,10 @@ test "a saved exercise reads back, unless it has been made to break a rule" {
 
 test "a file with any one character damaged is refused, or else gives a whole plan" {
   var sample = example.lost_walker()
-  sample.mark_searched(:a, 20)
+  mark(edit sample, :a, 20)
   sample.start_next_day()
   sample.fix_hours(:e, 3)
-  sample.mark_searched(:e, 2)
+  mark(edit sample, :e, 2)
   text = json.encode(sample)
   var accepted = 0
   for at in 0..text.size {
@@ -106,4 +107,25 @@ test "a file with any one character damaged is refused, or else gives a whole pl
   }
 
   expect accepted > 0
+}
+
+test "a team can't be given more than its own hours, or be one that isn't there" {
+  var exercise = example.lost_walker()
+  exercise.mark_searched(:e, [0, 2])
+  before = copy exercise
+  expect exercise.mark_searched(:a, [1, 3]) fails :not_enough_hours
+  expect exercise.mark_searched(:a, [0, 0, 0, 0, 0, 0, 1]) fails :not_enough_hours
+  expect exercise == before
+  exercise.mark_searched(:a, [1, 2])
+  expect exercise.hours_left_for(0) == 3 and exercise.hours_left_for(1) == 0
+}
+
+test "a saved exercise is refused if its teams' hours are missing, too many or don't add up" {
+  var exercise = example.lost_walker()
+  exercise.mark_searched(:a, [4, 1])
+  text = json.encode(exercise)
+  expect json.try_decode<Exercise>(text) == exercise
+  for wrong in ["[]", "[5]", "[4,2]", "[4,0,0,0,0,0,1]"] {
+    expect json.try_decode<Exercise>(text.replace("[4,1]", wrong)) is none
+  }
 }

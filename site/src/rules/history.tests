@@ -1,10 +1,13 @@
+import ../helpers { mark }
 import ./area { Letter }
 import ./example
 
 test "the history ends at today's likelihoods" (searches: List<(Letter, u8)>) {
   var exercise = example.lost_walker()
   for (letter, hours) in searches {
-    exercise.mark_searched(letter, Int(hours) % 8 + 1) catch _ { continue }
+    spent = Int(hours) % 8 + 1
+    if spent > exercise.hours_left() { continue }
+    mark(edit exercise, letter, spent) catch _ { continue }
     last = revisions(exercise).last() else panic("a search was just recorded")
     at = exercise.position(letter) else panic("its area is there")
     expect last.after == exercise.beliefs().in_area(at)

@@ -1,3 +1,4 @@
+import ../helpers { mark }
 import ./area { Details, Estimate }
 import ./example
 import ./exercise { Resources }
@@ -15,7 +16,7 @@ test "following the plan in one area leaves the other areas their hours" (start:
     for at, assignment in before.assignments {
       if assignment.hours == 0 { continue }
       var exercise = copy from, expected = before.hours()
-      exercise.mark_searched(assignment.area.letter, assignment.hours)
+      mark(edit exercise, assignment.area.letter, assignment.hours)
       expected[at] = 0
       expect Plan.unfixed(exercise).hours() == expected
     }
@@ -58,7 +59,7 @@ test "the plan's figures agree with Bayes' rule in floating point" (
     match step {
       :search(which, length) if exercise.hours_left() > 0 => {
         (at, hours) = (Int(which) % places.size, 1 + Int(length) % exercise.hours_left())
-        exercise.mark_searched(exercise.areas[at].letter, hours)
+        mark(edit exercise, exercise.areas[at].letter, hours)
         points[at] *= chance_of_missing(places[at], resources.searchers, hours)
         hours_in_all += hours
       }
@@ -91,7 +92,7 @@ test "small areas that are alike share the day, and the next goes to the least s
   for _ in 0..3 { exercise.add_area(meadow) }
   expect Plan(exercise).hours() == [8, 8, 8]
   for (letter, hours) in [(Letter.a, 14), (Letter.b, 5), (Letter.c, 5)] {
-    exercise.mark_searched(letter, hours)
+    mark(edit exercise, letter, hours)
   }
 
   exercise.start_next_day()
@@ -109,7 +110,7 @@ test "of areas that are alike, each hour goes to one that has had the fewest" (
     past = searched.map(hours => Int(hours) % (resources.team_hours() + 1))
     for at, hours in past {
       exercise.add_area(details)
-      if hours > 0 { exercise.mark_searched(Letter.all[at], hours) }
+      if hours > 0 { mark(edit exercise, Letter.all[at], hours) }
       exercise.start_next_day()
     }
 
@@ -128,7 +129,7 @@ test "long-searched areas still get the split that's best by the formula" (
   var exercise = Exercise.blank()
   for at, (estimate, width) in grounds {
     exercise.add_area(Details { ..meadow, estimate, width: 10 + Int(width) % 20 })
-    exercise.mark_searched(Letter.all[at], 24)
+    mark(edit exercise, Letter.all[at], 24)
     exercise.start_next_day()
   }
 

@@ -1,25 +1,43 @@
 // Shares the day's hours out among the teams.
 import ./area { Letter }
-import ./exercise { Exercise, hours_on }
+import ./detection { Hours }
+import ./exercise { Exercise }
 import ./plan { Plan }
 
 pub type Slot = spent(Letter) | planned(Letter) | free
 
-// Returns a row for each team, with a slot for each hour of daylight. An area's hours stay
-// together, so few teams have to move, and recording a search that went as planned shifts nobody
-// else.
+// Returns a row for each team, with a slot for each hour of daylight. A team's ticks come first,
+// and the planned hours fill the slots that are left, from Team 1 on, in the areas' order.
 pub fn rota(exercise: Exercise, plan: Plan) -> List<List<Slot>> {
-  var slots = List<Slot>()
+  var to_come = List<Slot>()
   for assignment in plan.assignments {
-    letter = assignment.area.letter
-    spent = hours_on(exercise.day, exercise.searches.filter(search => search.letter == letter))
-    slots.grow_by(spent, :spent(letter))
-    slots.grow_by(assignment.hours, :planned(letter))
+    to_come.grow_by(assignment.hours, :planned(assignment.area.letter))
   }
 
-  slots.grow_by(exercise.resources.team_hours() - slots.size, :free)
-  daylight = exercise.resources.daylight
-  List.filled_by(exercise.resources.teams, team => slots[team * daylight..(team + 1) * daylight])
+  to_come.grow_by(exercise.hours_left() - to_come.size, :free)
+  var rows = List<List<Slot>>(), dealt = 0
+  for team in 0..exercise.resources.teams {
+    left = exercise.hours_left_for(team)
+    rows.push(ticks(exercise, team) + to_come[dealt..dealt + left])
+    dealt += left
+  }
+
+  rows
+}
+
+// A team's hours of today, in the order that they were recorded.
+pub fn ticks(exercise: Exercise, team: Int) -> List<Slot> {
+  var slots = List<Slot>()
+  for search in exercise.searches {
+    if search.day == exercise.day { slots.grow_by(search.hours_by(team), :spent(search.letter)) }
+  }
+
+  slots
+}
+
+// The hours that the rota plans for each team in one area.
+pub fn planned_in(letter: Letter, exercise: Exercise, plan: Plan) -> List<Hours> {
+  rota(exercise, plan).map(row => row.count(slot => slot == :planned(letter)))
 }
 
 test "the rota holds just the hours that are spent and planned" (exercise: Exercise) {

@@ -4,7 +4,7 @@ import ./exercise { Resources }
 type Few = Int where 0 <= it <= 4
 
 type Step =
-  | search(at: Few, hours: Few)
+  | search(at: Few, team: Few, hours: Few, next_hours: Few)
   | fix_hours(at: Few, hours: Few)
   | release_hours
   | set_resources(teams: Few, daylight: Few)
@@ -22,7 +22,10 @@ test "no change takes a tick from a team, and only a search gives it one" (steps
     (before, spent) = (ticks_shown(exercise), exercise.hours_spent())
     {
       match step {
-        :search(at, hours) => exercise.mark_searched(Letter.all[at], hours + 1)
+        :search(at, team, hours, next_hours) => {
+          by_team: List<Hours> = List.filled(team, Hours(0)) + [hours % 4 + 1, next_hours]
+          exercise.mark_searched(Letter.all[at], by_team)
+        }
         :fix_hours(at, hours) => exercise.fix_hours(Letter.all[at], hours)
         :release_hours => exercise.release_hours()
         :set_resources(teams, daylight) =>

@@ -14,7 +14,7 @@ type Change =
   | remove_area(Letter)
   | fix_hours(Letter, Hours)
   | release_hours
-  | mark_searched(Letter, Hours)
+  | mark_searched(Letter, by_team: List<Hours>)
   | strike_search(Size)
   | start_next_day
 
@@ -30,8 +30,8 @@ fn changed(take exercise: Exercise, change: Change) -> Exercise? {
       :remove_area(letter) => exercise.remove_area(letter)
       :fix_hours(letter, hours) => exercise.fix_hours(letter, hours)
       :release_hours => exercise.release_hours()
-      :mark_searched(_, 0) => return none
-      :mark_searched(letter, hours) => exercise.mark_searched(letter, hours)
+      :mark_searched(_, by_team) if by_team.sum() == 0 => return none
+      :mark_searched(letter, by_team) => exercise.mark_searched(letter, by_team)
       :strike_search(at) => exercise.strike_search(at, copy exercise.searches)
       :start_next_day => exercise.start_next_day()
     }
@@ -74,12 +74,12 @@ fn both_changed(take twins: Twins, change: Change) -> Twins? {
 pub fn is_as_if_never_recorded(
   start: Exercise,
   letter: Letter,
-  hours: Hours,
+  by_team: [Hours],
   later: [Change],
 ) -> Bool {
   claim result
 
-  mistaken = changed(start, :mark_searched(letter, hours)) else return true
+  mistaken = changed(start, :mark_searched(letter, by_team)) else return true
   var twins = Twins { mistaken, correct: start, at: start.searches.size }
   for change in later { twins = both_changed(twins, change) else return false }
   changed(twins.mistaken, :strike_search(twins.at)) == twins.correct

@@ -4,12 +4,15 @@ import ./plan { Plan }
 // The claims would hold if every change were refused, so this follows some that mustn't be.
 test "a mistake is struck out after fixed hours, other searches and another striking" {
   var start = example.lost_walker()
-  start.mark_searched(:b, 2)
+  start.mark_searched(:b, [2])
   start.fix_hours(:e, 3)
-  mistaken = changed(start, :mark_searched(:e, 3)) else panic("there are hours for that")
+  mistaken = changed(start, :mark_searched(:e, [2, 1])) else panic("there are hours for that")
   var twins = Twins { mistaken, correct: start, at: 1 }
   later: List<Change> = [
-    :mark_searched(:a, 1), :mark_searched(:e, 1), :strike_search(0), :strike_search(1),
+    :mark_searched(:a, [0, 1]),
+    :mark_searched(:e, [0, 0, 1]),
+    :strike_search(0),
+    :strike_search(1),
   ]
   for change in later {
     twins = both_changed(twins, change) else panic("both can make it")

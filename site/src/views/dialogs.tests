@@ -9,7 +9,7 @@ test "what's typed in any dialog is only discarded on purpose" {
     ("Add area", "Name"),
     ("Edit Larch forest", "Sweep width in m"),
     ("First estimates", "Estimate for Summit trail"),
-    ("No find in Larch forest", "Team hours spent there"),
+    ("No find in Larch forest", "Hours for Team 1"),
   )
   tab = open_tab("/")
   tab.click(opener)

@@ -6,15 +6,15 @@ import ./stepper { Stepper }
 
 pub view ResourceControls() {
   now = session.exercise.resources
-  spent = session.exercise.hours_spent()
+  spent = List.filled_by(now.teams, team => session.exercise.hours_spent_by(team))
 
-  // Neither teams nor daylight can shrink past the hours that have been worked.
+  // Neither teams nor daylight can shrink past a tick.
   <div class="resources">
     <div>
       <Stepper
         noun="teams"
         number={now.teams}
-        low={max(1, spent.ceil_div(now.daylight))}
+        low={(spent.find_last_where(hours => hours > 0) else 0) + 1}
         high={max_teams}
         on.change={session.set_resources(Resources { ..now, teams: value })}
       />
@@ -24,7 +24,7 @@ pub view ResourceControls() {
       <Stepper
         noun="hours of daylight"
         number={now.daylight}
-        low={max(1, spent.ceil_div(now.teams))}
+        low={max(1, spent.max() else 0)}
         high={max_daylight}
         on.change={session.set_resources(Resources { ..now, daylight: value })}
       />

@@ -1,51 +1,72 @@
-// Asks how long an area was searched, and shows what that would do before it's recorded.
+// Asks how long each team searched an area, and shows what that would do before it's recorded.
 import ../rules/area { Letter }
 import ../rules/chance { Chance }
 import ../rules/detection { Hours }
+import ../rules/exercise { max_teams }
 import ../rules/plan { Plan }
+import ../rules/rota
 import ../session
 import ./badge { Badge }
 import ./form_dialog { FormDialog }
 
-pub view SearchDialog(letter: Letter, on.close) {
-  var suggested = max(1, session.plan.assignment_for(letter)?.hours else 1)
-  var typed: Int? = @suggested
+type Report = ready(by_team: List<Hours>) | wrong(why: Text)
 
-  live hours = @typed.map(number => hours_if_available(number)) else none
+pub view SearchDialog(letter: Letter, on.close) {
+  var planned = rota.planned_in(letter, session.exercise, session.plan)
+  var typed = as_typed(@planned)
+
+  live report = read_report(@typed)
+
+  // If another tab sends a team home, its field stays for as long as it has to be cleared.
+  live teams = List
+    .filled_by(max_teams, team => team)
+    .filter(team => team < session.exercise.resources.teams or @typed[team] != "")
+  live sent = @teams.filter(team => (@planned.get(team) else 0) > 0)
+  live others = @teams.filter(team => not @sent.has(team))
 
   fn submit() {
-    if @hours is some(valid) {
-      session.mark_searched(letter, valid)
+    session.catch_up()
+    if @report is :ready(by_team) {
+      session.mark_searched(letter, by_team)
       on.close()
     }
   }
 
   assignment = session.plan.assignment_for(letter) else return
 
-  <FormDialog title_id="search-title" is_changed={@typed != @suggested} on.close={on.close()}>
+  <FormDialog
+    title_id="search-title"
+    is_changed={@typed != as_typed(@planned)}
+    on.close={on.close()}
+  >
     <form on.submit={submit()}>
       <h2 id="search-title">
         <Badge letter={letter}/>
         "Nothing found in {assignment.area.details.name}"
       </h2>
-      <label>
-        "Team hours spent there"
-        <input
-          type="number"
-          min="1"
-          max={session.plan.available}
-          required
-          autofocus
-          value={edit @typed}
-        />
-      </label>
-      if @hours is some(valid)
-          and plan_after(letter, valid) is some(after)
+      <div class="heading">
+        <b>"Hours spent there"</b>
+        <button type="button" class="small ghost" on.click={@typed = as_typed([])}>"Clear"</button>
+      </div>
+      // The teams that were sent there come first, so that the usual report needs no scrolling.
+      if @sent.is_empty() {
+        <TeamFields teams={@others} typed={edit @typed} takes_focus={true}/>
+      } else {
+        <TeamFields teams={@sent} typed={edit @typed} takes_focus={true}/>
+        if not @others.is_empty() {
+          <details>
+            <summary>"Other teams"</summary>
+            <TeamFields teams={@others} typed={edit @typed} takes_focus={false}/>
+          </details>
+        }
+      }
+      if @report is :ready(by_team)
+          and plan_after(letter, by_team) is some(after)
           and after.assignment_for(letter) is some(revised) {
         <dl class="preview">
           <div>
             <dt>"Chance of spotting a walker who was there"</dt>
-            <dd>{assignment.spot_with(valid).percent()}</dd>
+            <dd>{assignment.spot_with(by_team.sum()).percent()}</dd>
           </div>
           <Revision
             label="Likelihood of this area"
@@ -54,29 +75,67 @@ pub view SearchDialog(letter: Letter, on.close) {
           />
           <Revision label="Outside every area" from={session.plan.outside} to={after.outside}/>
         </dl>
-      } else {
-        <p class="alert warning" role="alert">
-          "Give a whole number of hours. Today has {session.plan.available} left."
-        </p>
       }
       <footer>
+        if @report is :wrong(why) { <p class="alert warning" role="alert">{why}</p> }
         <button type="button" on.click={on.close()}>"Cancel"</button>
-        <button class="primary" disabled={@hours is none}>"Record the search"</button>
+        <button class="primary" disabled={@report is :wrong(_)}>"Record the search"</button>
       </footer>
     </form>
   </FormDialog>
+}
+
+view TeamFields(teams: [Int], edit typed: List<Text>, takes_focus: Bool) {
+  <div class="teams">
+    for team in teams {
+      <label>
+        "Team {team + 1}"
+        <input
+          aria-label="Hours for Team {team + 1}"
+          inputmode="numeric"
+          autocomplete="off"
+          placeholder="0"
+          autofocus={takes_focus and team == teams.first()}
+          value={edit @typed[team]}
+        />
+        <small>"{session.exercise.hours_left_for(team)} left"</small>
+      </label>
+    }
+  </div>
 }
 
 view Revision(label: Str, from: Chance, to: Chance) {
   <div><dt>{label}</dt><dd>"{from.percent()} → {to.percent()}"</dd></div>
 }
 
-fn hours_if_available(number: Int) -> Hours? {
-  if 1 <= number <= session.plan.available { number } else { none }
+// There's a text for every team that there could be, which is empty for no hours.
+fn as_typed(by_team: [Hours]) -> List<Text> {
+  List.filled_by(max_teams, team => match by_team.get(team) {
+    none | some(0) => ""
+    some(hours) => "{hours}"
+  })
 }
 
-fn plan_after(letter: Letter, hours: Hours) -> Plan? {
+fn read_report(typed: [Text]) -> Report {
+  var by_team = List<Hours>()
+  for team, text in typed {
+    (name, left) = ("Team {team + 1}", session.exercise.hours_left_for(team))
+    hours = (if text.is_blank() { 0 } else { text.trim().parse_digits(10) })
+      else return :wrong("Give {name} a whole number of hours, or none.")
+    if hours > left {
+      return :wrong("{name} has {left.with_noun("hour", "hours")} left today.")
+    }
+
+    by_team.push(hours)
+  }
+
+  last = by_team.find_last_where(hours => hours > 0)
+    else return :wrong("Give at least one team an hour.")
+  :ready(by_team[..=last])
+}
+
+fn plan_after(letter: Letter, by_team: [Hours]) -> Plan? {
   var trial = copy session.exercise
-  trial.mark_searched(letter, hours) catch _ { return none }
+  trial.mark_searched(letter, by_team) catch _ { return none }
   Plan(trial)
 }

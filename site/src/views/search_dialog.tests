@@ -1,12 +1,53 @@
-import test_tabs { css, open_tab, role }
-import ../helpers { headline, hours, likelihoods, search }
+import json
+import test_tabs { BrowserTab, css, open_tab, role }
+import ../helpers { headline, hours, likelihoods, open_empty_report, rota_rows, search }
+import ../rules/example
 
 with test_tabs
+
+fn typed_hours(tab: BrowserTab) -> List<Text> {
+  if tab.is_visible("Other teams") { tab.click("Other teams") }
+  List.filled_by(6, team => tab.value("Hours for Team {team + 1}"))
+}
+
+test "a report opens with the hours that the rota plans for that area" {
+  tab = open_tab("/")
+  tab.click("No find in High pasture")
+  expect tab.is_focused("Hours for Team 6") and typed_hours(tab) == ["", "", "", "", "", "4"]
+  tab.click("Cancel")
+  tab.click("No find in Summit trail")
+  expect typed_hours(tab) == ["", "", "1", "3", "", ""]
+}
+
+test "any team can report from any area, for up to its own hours" {
+  set_time_limit(2m)
+  tab = open_tab("/")
+  tab.click("No find in Boulder field")
+  expect typed_hours(tab) == ["", "", "", "", "", ""]
+  tab.press("enter")
+  expect tab.is_visible("Give at least one team an hour.") and tab.is_disabled("Record the search")
+  tab.type("Hours for Team 2", "2")
+  tab.press("enter")
+  expect rota_rows(tab) == "AAAA eeAA AAAA BBBB CCCC CDDD"
+
+  open_empty_report(tab, "Larch forest")
+  tab.type("Hours for Team 2", "3")
+  tab.press("enter")
+  expect tab.is_visible("Team 2 has 2 hours left today.") and headline(tab)[0] == "22 of 24"
+  tab.type("Hours for Team 1", "1")
+  tab.type("Hours for Team 2", "2")
+  tab.click("Record the search")
+  expect rota_rows(tab) == "aAAA eeaa AAAA BBBB CCCC CDDD"
+
+  tab.click("Strike out 2 h in Boulder field on day 1")
+  tab.click("Strike out")
+  expect rota_rows(tab) == "aAAA aaAA AAAB BBBC CCCC DDDD" and headline(tab)[1] == "62.2%"
+}
 
 test "an unsuccessful search revises every likelihood, as its preview said" {
   tab = open_tab("/")
   tab.click("No find in Larch forest")
-  expect tab.value("Team hours spent there") == "11"
+  expect typed_hours(tab) == ["4", "4", "3", "", "", ""]
   expect tab.texts(css(".preview dd")) == ["76.9%", "32.0% → 9.8%", "10.0% → 13.3%"]
   tab.click("Record the search")
   expect likelihoods(tab) == ["9.8%", "29.2%", "21.2%", "15.9%", "10.6%"]
@@ -20,19 +61,44 @@ test "hours spent off the plan come out of the other areas" {
   expect hours(tab) == ["9", "4", "4", "3", "0"]
 }
 
-test "hours that aren't whole, or that today doesn't have, can't be recorded" {
+test "hours that aren't whole, or that the team doesn't have, can't be recorded" {
   tab = open_tab("/")
   search(tab, "Summit trail", 4)
-  tab.click("No find in Larch forest")
-  for mistake in ["21", "0", "-3", "2.5", ""] {
-    tab.type("Team hours spent there", mistake)
-    expect tab.is_visible("Give a whole number of hours. Today has 20 left.")
+  open_empty_report(tab, "Larch forest")
+  for (mistake, why) in [
+    ("5", "Team 2 has 4 hours left today."),
+    ("21", "Team 2 has 4 hours left today."),
+    ("0", "Give at least one team an hour."),
+    ("", "Give at least one team an hour."),
+    ("-3", "Give Team 2 a whole number of hours, or none."),
+    ("2.5", "Give Team 2 a whole number of hours, or none."),
+  ] {
+    tab.type("Hours for Team 2", mistake)
+    expect tab.is_visible(why)
     tab.press("enter")
     expect tab.is_disabled("Record the search")
   }
 
   tab.click("Cancel")
   expect tab.count(role(:dialog)) == 0 and headline(tab)[0] == "20 of 24"
+}
+
+test "with 20 teams on a phone, the usual report needs no scrolling" {
+  var crowd = example.lost_walker()
+  crowd.set_resources(exercise.Resources { teams: 20 })
+  tab = open_tab("/")
+  tab.store(:local, "exercise", json.encode(crowd))
+  tab.resize(340, 560)
+  tab.click("No find in Boulder field")
+  (frame, button) = (tab.bounding_box(css("dialog")), tab.bounding_box("Record the search"))
+  expect button.y + button.height <= frame.y + frame.height <= 560.0
+  for team in 15..=20 {
+    field = tab.bounding_box("Hours for Team {team}")
+    expect frame.y <= field.y and field.y + field.height <= button.y
+  }
+
+  tab.click("Record the search")
+  expect headline(tab)[0] == "57 of 80"
 }
 
 test "a double click records one search" {
@@ -58,10 +124,28 @@ test "two tabs can't spend the same hours" {
   first.click("No find in Larch forest")
   search(second, "Summit trail", 20)
   expect first.is_disabled("Record the search")
-  first.type("Team hours spent there", "4")
+  first.click("Clear")
+  first.click("Other teams")
+  first.type("Hours for Team 6", "4")
   first.click("Record the search")
   second.reload()
   expect headline(second)[0] == "0 of 24"
+}
+
+test "a report stays open if another tab has just used its team's hours, or sent it home" {
+  var other = example.lost_walker()
+  if each(true, false) {
+    other.mark_searched(:a, [0, 0, 0, 0, 0, 4])
+  } else {
+    other.set_resources(exercise.Resources { teams: 5 })
+  }
+
+  tab = open_tab("/")
+  tab.click("No find in High pasture")
+  tab.store(:local, "exercise", json.encode(other), is_heard: false)
+  tab.click("Record the search")
+  expect tab.is_visible("Team 6 has 0 hours left today.") and tab.value("Hours for Team 6") == "4"
+  expect tab.stored(:local, "exercise") == json.encode(other)
 }
 
 test "an area that has been searched for days is as easy to search as ever, and isn't hopeless" {

@@ -1,5 +1,5 @@
 import test_tabs { BrowserTab, css, open_tab }
-import ../helpers { headline, hours, rota_rows, search }
+import ../helpers { headline, hours, rota_rows, search, search_as_planned }
 
 with test_tabs
 
@@ -9,8 +9,8 @@ test "each team has a tile for each hour, and a search ticks its own" {
   tab = open_tab("/")
   expect letters(tab, ".tile") == "AAAA" + "AAAA" + "AAAB" + "BBBC" + "CCCC" + "DDDD"
   expect letters(tab, "li:nth-child(3)") == "AAAB"
-  search(tab, "Summit trail", 4)
-  expect letters(tab, ".tile") == "AAAA" + "AAAA" + "AAAB" + "BBBC" + "CCCC" + "DDDD"
+  search_as_planned(tab, "Summit trail")
+  expect rota_rows(tab) == "AAAA AAAA bAAA bbbC CCCC DDDD"
   expect letters(tab, ".spent") == "BBBB"
   tab.click("Start day 2")
   expect letters(tab, ".spent") == ""
@@ -18,8 +18,7 @@ test "each team has a tile for each hour, and a search ticks its own" {
 
 test "a team that has worked its day keeps its ticks when the plan changes" {
   tab = open_tab("/")
-  tab.click("No find in High pasture")
-  tab.click("Record the search")
+  search_as_planned(tab, "High pasture")
   for _ in 0..4 { tab.click("More hours in Boulder field") }
   for _ in 0..2 {
     expect hours(tab) == ["8", "4", "4", "0", "4"] and headline(tab)[1] == "58.7%"

@@ -23,7 +23,7 @@ fn open_crowded(screen: Screen) -> BrowserTab {
   for _ in 1..99 { crowded.start_next_day() }
   crowded.change_area(:a, Details { ..crowded.areas[0].details, name: "Ridge" })
   crowded.change_area(:b, Details { ..crowded.areas[1].details, name: "Cave" })
-  crowded.mark_searched(:a, 1)
+  crowded.mark_searched(:a, [1])
   tab = open_tab("/")
   tab.store(:local, "exercise", json.encode(crowded))
   tab.resize(screen.width, screen.height)
