@@ -12,4 +12,4 @@ li {
 
 .what { flex: 1; overflow-wrap: anywhere }
 .effect { font-variant-numeric: tabular-nums; text-align: end; white-space: nowrap }
-small { display: block; color: var(--muted-foreground); font-size: 0.75rem }
+small, .who { display: block; color: var(--muted-foreground); font-size: 0.75rem }

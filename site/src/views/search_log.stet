@@ -1,6 +1,7 @@
 // The searches that found nothing, newest first.
 import icons { Icon }
 import widgets/dialog
+import ../rules/beliefs { Search }
 import ../rules/history { Revision }
 import ../session
 import ./badge { Badge }
@@ -52,6 +53,15 @@ action strike(at: Size, name: Text) {
   if is_sure { session.strike_search(at, seen) }
 }
 
+fn teams_of(search: Search) -> Text {
+  var parts = List<Text>()
+  for team, hours in search.by_team {
+    if hours > 0 { parts.push("Team {team + 1}: {hours} h") }
+  }
+
+  parts.join(", ")
+}
+
 view Entry(at: Size, revision: Revision) {
   (search, name) = (revision.search, revision.area.details.name)
 
@@ -60,6 +70,7 @@ view Entry(at: Size, revision: Revision) {
     <div class="what">
       <strong>{name}</strong>
       <small>"Day {search.day}, {search.hours.with_noun("team hour", "team hours")}"</small>
+      if not search.by_team.is_empty() { <span class="who">{teams_of(search)}</span> }
     </div>
     <div class="effect">
       <span>"{revision.before.percent()} → " <b>{revision.after.percent()}</b></span>

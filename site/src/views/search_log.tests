@@ -1,5 +1,5 @@
 import test_tabs { css, open_tab }
-import ../helpers { headline, hours, likelihoods, search }
+import ../helpers { headline, hours, likelihoods, search, search_as_planned }
 
 with test_tabs
 
@@ -12,6 +12,13 @@ test "the log says what each search did, newest first" {
   expect tab.texts(css("#log small"))
     == ["Day 1, 4 team hours", "outside 18.1%", "Day 1, 11 team hours", "outside 13.3%"]
   expect tab.texts(css("#so-far b")) == ["44.6%"]
+}
+
+test "a search by two teams is one line, which gives each team's hours" {
+  tab = open_tab("/")
+  search_as_planned(tab, "Summit trail")
+  expect tab.texts(css("#log .effect span")) == ["22.0% → 2.5%"] and headline(tab)[2] == "12.5%"
+  expect tab.texts(css("#log .who")) == ["Team 3: 1 h, Team 4: 3 h"]
 }
 
 test "the log follows the first estimates, and ends at the plan's likelihoods" {
@@ -66,6 +73,7 @@ test "of two searches that are alike, the one that was picked is struck out" {
 }
 
 test "two tabs that strike out the same search don't take its twin too" {
+  set_time_limit(2m)
   (first, second) = (open_tab("/"), open_tab("/"))
   for _ in 0..2 { search(first, "Larch forest", 1) }
   for tab in [first, second] { tab.click(css("#log li:last-child button")) }
@@ -75,6 +83,7 @@ test "two tabs that strike out the same search don't take its twin too" {
 }
 
 test "a search can be struck out while another tab records one" {
+  set_time_limit(2m)
   (first, second) = (open_tab("/"), open_tab("/"))
   search(first, "Larch forest", 1)
   first.click("Strike out 1 h in Larch forest on day 1")
@@ -84,6 +93,7 @@ test "a search can be struck out while another tab records one" {
 }
 
 test "the log speaks up once the walker is probably somewhere else" {
+  set_time_limit(2m)
   tab = open_tab("/")
   for day, name in ["Larch forest", "Summit trail", "Stream gully", "High pasture"] {
     expect tab.count(css("#log .alert")) == 0

@@ -47,3 +47,55 @@ test "hours that have been worked can't be taken away" {
   tab.click("Fewer teams")
   expect tab.is_disabled("Fewer teams") and headline(tab)[0] == "1 of 20"
 }
+
+test "today's ticks hold up the teams and the daylight, and earlier days' don't" {
+  tab = open_tab("/")
+  search_as_planned(tab, "High pasture")
+  expect headline(tab)[0] == "20 of 24"
+  expect tab.is_disabled("Fewer teams") and tab.is_disabled("Fewer hours of daylight")
+  tab.click("Start day 2")
+  tab.click("Fewer teams")
+  tab.click("Fewer hours of daylight")
+  expect headline(tab)[0] == "15 of 15" and tab.texts(css("#log .who")) == ["Team 6: 4 h"]
+}
+
+// The page wrote this before a search named its teams.
+const older_save = """
+  \{"resources":\{"teams":6,"daylight":4,"searchers":4},"areas":[
+  \{"letter":"a","details":\{"name":"Larch forest","size":1.50,"estimate":32,"speed":2.00,"width":25}},
+  \{"letter":"b","details":\{"name":"Summit trail","size":0.60,"estimate":22,"speed":3.00,"width":30}},
+  \{"letter":"c","details":\{"name":"Stream gully","size":0.30,"estimate":16,"speed":1.00,"width":20}},
+  \{"letter":"d","details":\{"name":"High pasture","size":2.00,"estimate":12,"speed":3.50,"width":60}},
+  \{"letter":"e","details":\{"name":"Boulder field","size":1.20,"estimate":8,"speed":1.00,"width":15}}],
+  "outside":10,"searches":[
+  \{"letter":"d","day":1,"hours":4,"rate":342953180,"uses_fixed_hours":false},
+  \{"letter":"a","day":1,"hours":6,"rate":124826681,"uses_fixed_hours":false}],"day":1}
+  """
+
+test "an older save or file gives today's searches to the first teams, where they stay" {
+  set_time_limit(2m)
+  tab = open_tab("/")
+  if each(true, false) {
+    tab.store(:local, "exercise", older_save)
+    tab.reload()
+  } else {
+    tab.add_file("older.json", "application/json", older_save.bytes)
+    tab.click("Exercise")
+    tab.click("Open a file…")
+    tab.type("Choose a file", "older.json")
+  }
+
+  expect headline(tab) == ["14 of 24", "53.4%", "13.8%"]
+  expect rota_rows(tab) == "dddd aaaa aaAA AAAB BBBC CCCC"
+  tab.click("Strike out 4 h in High pasture on day 1")
+  tab.click("Strike out")
+  tab.reload()
+  expect rota_rows(tab) == "AAAA aaaa aaAB BBBC CCCC DDDD"
+}
+
+test "an older save's earlier days name no team" {
+  tab = open_tab("/")
+  tab.store(:local, "exercise", older_save.replace(`],"day":1}`, `],"day":2}`))
+  expect tab.count(css("#log li")) == 2 and tab.count(css("#log .who")) == 0
+  expect headline(tab)[0] == "24 of 24" and letters(tab, ".spent") == ""
+}
