@@ -4,6 +4,7 @@ import ./area { Area, Details, Estimate, Letter, TeamSize, max_areas }
 import ./beliefs { Beliefs, Day, Search, is_fair_revision }
 import ./detection { Hours, unfound }
 import ./older { ExerciseV1 }
+import ./team_totals
 
 pub const max_teams = 20
 pub const max_daylight = 16
@@ -82,6 +83,7 @@ pub type Refusal =
   | no_such_area
   | too_many_areas
   | area_was_searched
+  | no_hours
   | not_enough_hours
   | last_day
   | log_has_changed
@@ -106,6 +108,11 @@ pub fn Exercise.hours_left_for(self, team: Int) -> Int {
 
 // Whether each team has as many hours left today as it's down for here.
 pub fn Exercise.has_hours_for(self, by_team: [Hours]) -> Bool {
+  claim result
+    == (by_team.size <= max_teams and every team, hours in by_team {
+      @hours_spent_by(team) + hours <= if team < @resources.teams { @resources.daylight } else { 0 }
+    })
+
   if by_team.size > max_teams { return false }
   for team, hours in by_team {
     if hours > @hours_left_for(team) { return false }
@@ -116,6 +123,8 @@ pub fn Exercise.has_hours_for(self, by_team: [Hours]) -> Bool {
 
 // Whether these teams and this daylight would leave room for each of today's ticks.
 pub fn Exercise.fits_in(self, resources: Resources) -> Bool {
+  claim result == every team in 0..max_teams { @hours_spent_by(team) <= resources.hours_for(team) }
+
   for team in 0..max_teams {
     if @hours_spent_by(team) > resources.hours_for(team) { return false }
   }
@@ -152,6 +161,7 @@ pub fn Exercise.set_resources(edit self, resources: Resources) {
   claim identical(self, if fails { old self } else { Exercise { ..old self, resources } })
 
   if not @fits_in(resources) { fail Refusal.not_enough_hours }
+  proof team_totals.day_fits(@day, @searches, resources)
   @resources = resources
 }
 
@@ -218,6 +228,10 @@ pub fn Exercise.fix_hours(edit self, letter: Letter, hours: Hours) {
   at = @position(letter) else fail Refusal.no_such_area
   @areas[at].fixed_hours = hours
   @searches = @searches.map(search => before_fixing(search, letter))
+  prove every team in 0..max_teams {
+    team_hours_on(@day, team, @searches) == team_hours_on(@day, team, old @searches)
+  }
+
   prove every i, place in @areas { @beliefs().weights[i] == old @beliefs().weights[i] } by {
     beliefs.same_evidence(place, old @areas[i], @searches, old @searches)
   }
@@ -254,9 +268,8 @@ pub fn Exercise.remove_area(edit self, letter: Letter) {
 // Records a search that found nothing. `by_team` has each team's hours, from Team 1 on.
 pub fn Exercise.mark_searched(edit self, letter: Letter, by_team: [Hours]) {
   spec hours = by_team.sum()
-
-  require by_team.sum() >= 1
-  claim succeeds == (old @position(letter) is not none and old @has_hours_for(by_team))
+  claim succeeds
+    == (old @position(letter) is not none and hours >= 1 and old @has_hours_for(by_team))
   claim if fails { identical(self, old self) } else { @hours_left() == old @hours_left() - hours }
   claim identical(self, Exercise { ..old self, searches: @searches })
   claim @searches.starts_with(old @searches)
@@ -288,6 +301,7 @@ pub fn Exercise.mark_searched(edit self, letter: Letter, by_team: [Hours]) {
   }
 
   at = @position(letter) else fail Refusal.no_such_area
+  if by_team.sum() == 0 { fail Refusal.no_hours }
   if not @has_hours_for(by_team) { fail Refusal.not_enough_hours }
   rate = @areas[at].details.rate(@resources.searchers)
   uses_fixed_hours = @areas[at].fixed_hours is not none
@@ -300,6 +314,7 @@ pub fn Exercise.mark_searched(edit self, letter: Letter, by_team: [Hours]) {
     by_team,
   })
 
+  proof team_totals.day_fits(@day, @searches, @resources)
   proof beliefs.last_search(@areas, @outside, @searches, at)
 }
 

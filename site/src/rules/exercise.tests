@@ -115,6 +115,7 @@ test "a team can't be given more than its own hours, or be one that isn't there"
   before = copy exercise
   expect exercise.mark_searched(:a, [1, 3]) fails :not_enough_hours
   expect exercise.mark_searched(:a, [0, 0, 0, 0, 0, 0, 1]) fails :not_enough_hours
+  expect exercise.mark_searched(:a, [0, 0]) fails :no_hours
   expect exercise == before
   exercise.mark_searched(:a, [1, 2])
   expect exercise.hours_left_for(0) == 3 and exercise.hours_left_for(1) == 0

@@ -6,17 +6,32 @@ import ./plan { Plan }
 
 pub type Slot = spent(Letter) | planned(Letter) | free
 
+// The team has no more hours than there's daylight, and just its own ticks, whatever the plan is.
+spec fn is_fair_row(exercise: Exercise, team: Int, row: [Slot]) -> Bool {
+  spent = ticks(exercise, team)
+  row.size == exercise.resources.daylight
+    and row.starts_with(spent)
+    and every hour in spent.size..row.size { row[hour] is not :spent(_) }
+}
+
 // Returns a row for each team, with a slot for each hour of daylight. A team's ticks come first,
 // and the planned hours fill the slots that are left, from Team 1 on, in the areas' order.
 pub fn rota(exercise: Exercise, plan: Plan) -> List<List<Slot>> {
+  claim result.size == exercise.resources.teams
+  claim every team, row in result { is_fair_row(exercise, team, row) }
+
   var to_come = List<Slot>()
   for assignment in plan.assignments {
+    invariant every slot in to_come { slot is not :spent(_) }
+
     to_come.grow_by(assignment.hours, :planned(assignment.area.letter))
   }
 
   to_come.grow_by(exercise.hours_left() - to_come.size, :free)
   var rows = List<List<Slot>>(), dealt = 0
   for team in 0..exercise.resources.teams {
+    invariant rows.size == team and every done, row in rows { is_fair_row(exercise, done, row) }
+
     left = exercise.hours_left_for(team)
     rows.push(ticks(exercise, team) + to_come[dealt..dealt + left])
     dealt += left
@@ -27,6 +42,14 @@ pub fn rota(exercise: Exercise, plan: Plan) -> List<List<Slot>> {
 
 // A team's hours of today, in the order that they were recorded.
 pub fn ticks(exercise: Exercise, team: Int) -> List<Slot> {
+  claim result.size == exercise.hours_spent_by(team)
+  claim result == exercise.searches.flat_map(
+    search => List.filled(
+      if search.day == exercise.day { search.hours_by(team) } else { 0 },
+      Slot.spent(search.letter),
+    )
+  )
+
   var slots = List<Slot>()
   for search in exercise.searches {
     if search.day == exercise.day { slots.grow_by(search.hours_by(team), :spent(search.letter)) }

@@ -37,5 +37,11 @@ test "no change takes a tick from a team, and only a search gives it one" (steps
     for team, ticks in after { expect ticks.starts_with(before[team]) }
     expect after.sum(ticks => ticks.size) == exercise.hours_spent()
     expect step is :search(..) or exercise.hours_spent() == spent
+
+    // The tiles that are left have just the planned hours, in the areas' order.
+    today = Plan(exercise)
+    left = rota(exercise, today).flat_map(row => row.filter(slot => slot is not :spent(_)))
+    planned = today.assignments.flat_map(it => List.filled(it.hours, Slot.planned(it.area.letter)))
+    expect left == planned + List.filled(today.unassigned(), Slot.free)
   }
 }

@@ -1,6 +1,7 @@
 // The proof that striking out a search leaves the exercise as if it had never been recorded,
 // whatever the leader has done in between. The page doesn't run any of this.
 import ./area { Details, Estimate, Letter }
+import ./beliefs { Search }
 import ./detection { Hours }
 import ./exercise { Exercise, Resources }
 
@@ -20,6 +21,16 @@ type Change =
 
 // Returns none if the change is refused.
 fn changed(take exercise: Exercise, change: Change) -> Exercise? {
+  // Whatever is changed, each search that's still in the log keeps its day, its area and its teams.
+  claim if result is some(after) {
+    spec before = (old exercise).searches
+    spec kept = if change is :strike_search(struck) { before.without(struck) } else { before }
+    kept.size <= after.searches.size and every at, search in kept {
+      after.searches[at]
+        == Search { ..search, uses_fixed_hours: after.searches[at].uses_fixed_hours }
+    }
+  }
+
   {
     match change {
       :set_resources(resources) => exercise.set_resources(resources)
@@ -30,7 +41,6 @@ fn changed(take exercise: Exercise, change: Change) -> Exercise? {
       :remove_area(letter) => exercise.remove_area(letter)
       :fix_hours(letter, hours) => exercise.fix_hours(letter, hours)
       :release_hours => exercise.release_hours()
-      :mark_searched(_, by_team) if by_team.sum() == 0 => return none
       :mark_searched(letter, by_team) => exercise.mark_searched(letter, by_team)
       :strike_search(at) => exercise.strike_search(at, copy exercise.searches)
       :start_next_day => exercise.start_next_day()
