@@ -48,6 +48,15 @@ test "nor does it erase work that this tab hasn't heard of yet" {
   expect headline(tab)[0] == "35 of 35" and tab.is_disabled("Undo")
 }
 
+test "one slip in the menu, and then a reload, loses no search" {
+  tab = open_tab("/")
+  search(tab, "Summit trail", 4)
+  search(tab, "Larch forest", 2)
+  choose(tab, "Load the example")
+  tab.reload()
+  expect tab.texts(css("#log strong")) == ["Larch forest", "Summit trail"]
+}
+
 test "starting again keeps the teams and the areas" {
   tab = open_tab("/")
   tab.click("More teams")
