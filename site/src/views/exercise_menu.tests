@@ -1,3 +1,4 @@
+import json
 import test_tabs { BrowserTab, css, open_tab, role }
 import ../helpers { headline, hours, names, search }
 
@@ -55,6 +56,28 @@ test "one slip in the menu, and then a reload, loses no search" {
   choose(tab, "Load the example")
   tab.reload()
   expect tab.texts(css("#log strong")) == ["Larch forest", "Summit trail"]
+}
+
+// Any item that's added to the menu is tried too.
+test "nothing in the menu changes a saved exercise at one press, even one that's just been saved" {
+  set_time_limit(2m)
+  var work = example.lost_walker()
+  work.mark_searched(:b, [4])
+  (saved, is_heard) = (json.encode(work), each(true, false))
+  tab = open_tab("/")
+  tab.add_file("blank.json", "application/json", json.encode(Exercise.blank()).bytes)
+  tab.click("Exercise")
+  items = tab.texts(role(:menuitem))
+  for item in items {
+    tab.store(:local, "exercise", json.encode(example.lost_walker()))
+    tab.reload()
+    tab.store(:local, "exercise", saved, is_heard: is_heard)
+    choose(tab, item)
+    if tab.is_visible("Choose a file") { tab.type("Choose a file", "blank.json") }
+    expect (item, tab.stored(:local, "exercise") == saved) == (item, true)
+  }
+
+  expect items.size >= 6
 }
 
 test "starting again keeps the teams and the areas" {
