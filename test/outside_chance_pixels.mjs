@@ -122,7 +122,8 @@ async function check(width, height, scheme, textSize = 16) {
   await pressEscape();
   await waitFor("body:not(:has([role=menu]))");
 
-  for (const opener of [".hero button", "#plan header button", "#log li button"]) {
+  for (const opener of [".hero button", "#plan header button", "#log li button", "[role=menuitem]"]) {
+    if (opener === "[role=menuitem]") await click(".tools [aria-haspopup]");
     await click(opener);
     await waitFor("dialog[open]");
     await expectUnchanged(`by the dialog of ${opener}`);

@@ -29,6 +29,11 @@ pub fn rota_rows(tab: BrowserTab) -> Text {
   rows.join(" ")
 }
 
+pub fn choose(tab: BrowserTab, item: Str) {
+  tab.click("Exercise")
+  tab.click(item)
+}
+
 // Opens "No find", with no hours for any team and every team's field in view.
 pub fn open_empty_report(tab: BrowserTab, name: Str) {
   tab.click("No find in {name}")

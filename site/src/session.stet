@@ -1,4 +1,6 @@
 // The exercise that's open, which is saved in the browser, and the ways to change it.
+import browser
+import json
 import storage
 import extra/undo
 import widgets/toasts
@@ -8,6 +10,7 @@ import ./rules/detection { Hours }
 import ./rules/example
 import ./rules/exercise { Exercise, Refusal, Resources }
 import ./rules/plan { Plan }
+import ./rules/replacing { Replacement }
 
 var history = undo.History<Exercise>.new()
 
@@ -29,21 +32,23 @@ table explain(refusal: Refusal) -> Str {
   :not_enough_hours  => "That would give a team more hours than it has today."
   :last_day          => "An exercise can't go on any longer."
   :log_has_changed   => "Another tab has changed the exercise, so nothing was struck out."
+  :not_given_up => "Another tab has changed the exercise, so nothing was replaced."
 }
 
 // The controls only offer what's allowed, but another tab may have changed the exercise since.
 // A new kind of change also needs a case in rules/striking.stet, or that proof won't cover it.
-fn change(make_change: pure fn(edit Exercise) fails Refusal) {
+fn change(make_change: pure fn(edit Exercise) fails Refusal) -> ignorable Bool {
   before = @store.change(it => {
     found = copy it
     make_change(edit it)
     found
   }) catch refusal {
     toasts.show(explain(refusal), kind: :error)
-    return
+    return false
   }
 
   if @exercise != before { @history.record(before) }
+  true
 }
 
 // Looks for a change that another tab has saved and this one hasn't heard of.
@@ -61,9 +66,12 @@ pub fn redo_change() {
   if @history.redo(edit later) { @store.set(later) }
 }
 
-pub fn open(other: Exercise) { change(it => it = other) }
+// Returns false if it's refused.
+pub fn replace_whole(replacement: Replacement, given_up: Exercise?) -> Bool {
+  change(it => replacing.replace_whole(edit it, replacement, given_up))
+}
 
-pub fn restart() { change(it => it.restart()) }
+pub fn save_to_file() { Files.download(File([json.encode(@exercise)], "search-exercise.json")) }
 
 pub fn set_resources(resources: Resources) { change(it => it.set_resources(resources)) }
 

@@ -11,6 +11,8 @@ const places = [
 ]
 
 pub fn lost_walker() -> Exercise {
+  claim result.searches.is_empty()
+
   var example = Exercise.blank()
   for details in places {
     example.add_area(details) catch _ { panic("the example has too many areas") }

@@ -87,6 +87,7 @@ pub type Refusal =
   | not_enough_hours
   | last_day
   | log_has_changed
+  | not_given_up
 
 pub fn Exercise.blank() -> Exercise {
   Exercise { resources: Resources {}, areas: [], outside: 10, searches: [], day: 1 }

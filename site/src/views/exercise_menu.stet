@@ -1,12 +1,8 @@
 // Undo and redo, and what can be done with the exercise as a whole.
 import browser
 import icons { Icon }
-import json
 import widgets/floating
 import widgets/menus
-import widgets/toasts
-import ../rules/example
-import ../rules/exercise { Exercise }
 import ../session
 import ./dialogs
 
@@ -25,37 +21,19 @@ pub view ExerciseMenu() {
     </button>
     <menus.Menu placement={clear_of_top_bar}>
       view label() { "Exercise" <Icon name={icons.chevron_down}/> }
-      <menus.MenuItem on.click={restart()}>"Start again from day 1"</menus.MenuItem>
-      <menus.MenuItem on.click={replace_with(Exercise.blank(), "This is a blank exercise.")}>
+      <menus.MenuItem on.click={dialogs.ask_to_replace(:restart)}>
+        "Start again from day 1"
+      </menus.MenuItem>
+      <menus.MenuItem on.click={dialogs.ask_to_replace(:blank)}>
         "New, with no areas"
       </menus.MenuItem>
-      <menus.MenuItem on.click={replace_with(example.lost_walker(), "This is the example.")}>
+      <menus.MenuItem on.click={dialogs.ask_to_replace(:example)}>
         "Load the example"
       </menus.MenuItem>
       <hr/>
-      <menus.MenuItem on.click={download()}>"Save to a file"</menus.MenuItem>
+      <menus.MenuItem on.click={session.save_to_file()}>"Save to a file"</menus.MenuItem>
       <menus.MenuItem on.click={dialogs.open(:open_file)}>"Open a file…"</menus.MenuItem>
       <menus.MenuItem on.click={Window.print()}>"Print"</menus.MenuItem>
     </menus.Menu>
   </div>
-}
-
-fn restart() {
-  if session.exercise.searches.is_empty() {
-    toasts.show("This is day 1, and there were no searches to clear.")
-  } else {
-    toasts.show("The searches are cleared. Undo brings them back.")
-  }
-
-  session.restart()
-}
-
-fn replace_with(other: Exercise, notice: Str) {
-  way_back = if other == session.exercise { "" } else { " Undo brings back the one before." }
-  session.open(other)
-  toasts.show("{notice}{way_back}")
-}
-
-fn download() {
-  Files.download(File([json.encode(session.exercise)], "search-exercise.json"))
 }

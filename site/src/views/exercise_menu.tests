@@ -1,13 +1,10 @@
 import json
-import test_tabs { BrowserTab, css, open_tab, role }
-import ../helpers { headline, hours, names, search }
+import test_tabs { css, open_tab, role }
+import ../helpers { choose, headline, hours, names, search }
+import ../rules/example
+import ../rules/exercise { Exercise }
 
 with test_tabs
-
-fn choose(tab: BrowserTab, item: Str) {
-  tab.click("Exercise")
-  tab.click(item)
-}
 
 test "a search can be undone and redone, and outlasts a reload" {
   tab = open_tab("/")
@@ -86,6 +83,7 @@ test "starting again keeps the teams and the areas" {
   search(tab, "Larch forest", 11)
   tab.click("Start day 2")
   choose(tab, "Start again from day 1")
+  tab.click("Start again")
   expect tab.is_visible("Hours left, day 1") and hours(tab) == ["13", "5", "6", "4", "0"]
 }
 
@@ -94,7 +92,9 @@ test "a notice only offers Undo if there's something for it to bring back" {
   item = each("Start again from day 1", "New, with no areas", "Load the example")
   tab = open_tab("/")
   search(tab, "Larch forest", 11)
-  for _ in 0..2 { choose(tab, item) }
+  choose(tab, item)
+  tab.click(css("dialog .danger"))
+  choose(tab, item)
   notices = tab.texts(css(".toast"))
   expect notices.size == 2 and notices.count(notice => notice.contains("Undo")) == 1
 }

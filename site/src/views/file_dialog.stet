@@ -3,9 +3,8 @@ import json
 import uploads
 import widgets/dialog
 import ../rules/exercise { Exercise }
-import ../session
 
-pub view FileDialog(on.close) {
+pub view FileDialog(on.open: Exercise, on.close) {
   var was_refused = false
 
   action open_file(file: File) {
@@ -13,8 +12,7 @@ pub view FileDialog(on.close) {
 
     text = await Files.read_text(file)
     if json.try_decode<Exercise>(text else "") is some(opened) {
-      session.open(opened)
-      on.close()
+      await on.open(opened)
     } else {
       @was_refused = true
     }

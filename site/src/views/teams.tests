@@ -1,5 +1,5 @@
 import test_tabs { BrowserTab, css, open_tab }
-import ../helpers { headline, hours, rota_rows, search, search_as_planned }
+import ../helpers { choose, headline, hours, rota_rows, search, search_as_planned }
 
 with test_tabs
 
@@ -80,8 +80,7 @@ test "an older save or file gives today's searches to the first teams, where the
     tab.reload()
   } else {
     tab.add_file("older.json", "application/json", older_save.bytes)
-    tab.click("Exercise")
-    tab.click("Open a file…")
+    choose(tab, "Open a file…")
     tab.type("Choose a file", "older.json")
   }
 

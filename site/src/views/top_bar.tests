@@ -2,7 +2,7 @@
 // tests also ask the browser what's on top there.
 import json
 import test_tabs { BrowserTab, css, open_tab, role }
-import ../helpers { click_beside_dialog, largest_exercise }
+import ../helpers { choose, click_beside_dialog, largest_exercise }
 import ../rules/area { Details }
 import ./dialogs { Kind }
 
@@ -58,10 +58,8 @@ fn open_dialog(tab: BrowserTab, kind: Kind) {
     :search(_) => tab.click("No find in Ridge")
     :change_area(_) => tab.click("Edit Ridge")
     :estimates => tab.click("First estimates")
-    :open_file => {
-      tab.click("Exercise")
-      tab.click("Open a file…")
-    }
+    :open_file => choose(tab, "Open a file…")
+    :replace(_) => choose(tab, "Load the example")
     :new_area => {
       // This makes room for one.
       tab.click("Edit Cave")
@@ -71,7 +69,7 @@ fn open_dialog(tab: BrowserTab, kind: Kind) {
   }
 }
 
-const kinds: List<Kind> = [:search(:a), :change_area(:a), :estimates, :open_file, :new_area]
+const kinds: List<Kind> = [:search(:a), :change_area(:a), :estimates, :open_file, :replace(:example), :new_area]
 
 test "the outside chance stays on top, all the way down the page" {
   set_time_limit(2m)

@@ -1,0 +1,2 @@
+p { margin: 0 }
+button { flex-basis: auto }
