@@ -24,3 +24,5 @@
   justify-content: space-between;
   gap: 0.5rem 1rem;
 }
+
+.alert p { margin: 0 }

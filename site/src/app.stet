@@ -39,9 +39,15 @@ view Page() {
       <div class="panels">
         <div class="toolbar"><ResourceControls/><ExerciseMenu/></div>
         if session.is_unreadable {
-          <p class="alert warning" role="alert">
-            "The saved exercise couldn't be read, so this is the example."
-          </p>
+          <div class="alert warning" role="alert">
+            <div>
+              <p>"The saved exercise couldn't be read, so this is the example."</p>
+              <p class="offer">
+                <button class="link" on.click={session.download_unreadable()}>"Download it"</button>
+                " before you change anything, if you want to keep it."
+              </p>
+            </div>
+          </div>
         }
         <div class="column"><PlanTable/><SearchLog/><Teams/></div>
         <div class="column"><Charts/><Comparison/><Method/></div>

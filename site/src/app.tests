@@ -26,6 +26,26 @@ test "a saved exercise that overspends its hours is set aside, and the page says
   expect tab.is_visible(notice) and headline(tab) == ["24 of 24", "66.2%", "10.0%"]
 }
 
+test "the warning downloads what couldn't be read, exactly as it was stored" {
+  stored = each(`{"broken":1}`, " Grüße,\r\n\tnot JSON ")
+  tab = open_tab("/")
+  tab.store(:local, "exercise", stored)
+  tab.reload()
+  expect headline(tab) == ["24 of 24", "66.2%", "10.0%"]
+  tab.click("Download it")
+  expect tab.downloads().map(file => file.body) == [stored.bytes]
+  expect tab.stored(:local, "exercise") == stored
+}
+
+test "the warning doesn't download what another tab has just saved in its place" {
+  tab = open_tab("/")
+  tab.store(:local, "exercise", "broken")
+  tab.store(:local, "exercise.unread", "broken", is_heard: false)
+  tab.store(:local, "exercise", json.encode(largest_exercise()), is_heard: false)
+  tab.click("Download it")
+  expect tab.downloads()[0].body == "broken".bytes
+}
+
 test "pressing things at random never breaks the page or its rules" {
   set_time_limit(2m)
   tab = open_tab("/")

@@ -12,10 +12,12 @@ import ./rules/exercise { Exercise, Refusal, Resources }
 import ./rules/plan { Plan }
 import ./rules/replacing { Replacement }
 
+const storage_key = "exercise"
+
 var history = undo.History<Exercise>.new()
 
 // Undo would erase what another tab has done, so its changes clear the history.
-live store = storage.slot("exercise", example.lost_walker(), on.outside_change: @history.clear())
+live store = storage.slot(storage_key, example.lost_walker(), on.outside_change: @history.clear())
 
 pub live exercise = @store.value
 pub live is_unreadable = @store.is_unreadable
@@ -72,6 +74,14 @@ pub fn replace_whole(replacement: Replacement, given_up: Exercise?) -> Bool {
 }
 
 pub fn save_to_file() { Files.download(File([json.encode(@exercise)], "search-exercise.json")) }
+
+// If another tab has just saved over the text, the slot has put it under a second key.
+pub fn download_unreadable() {
+  catch_up()
+  if Storage.get(:local, if @is_unreadable { storage_key } else { "{storage_key}.unread" }) is some(text) {
+    Files.download(File([text], "unreadable-exercise.json"))
+  }
+}
 
 pub fn set_resources(resources: Resources) { change(it => it.set_resources(resources)) }
 
