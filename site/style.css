@@ -75,3 +75,11 @@ dialog h2 { display: flex; align-items: center; gap: 0.6rem; overflow-wrap: anyw
 .preview > div { display: flex; justify-content: space-between; gap: 1rem }
 .preview dt { color: var(--muted-foreground); font-weight: 400 }
 .preview dd { margin: 0; font-weight: 600; font-variant-numeric: tabular-nums; white-space: nowrap }
+
+/* Paper has no use for controls. The plan's headings are buttons too, and keep just their words. */
+@media print {
+  button, dialog, [popover], [role="tablist"] { display: none !important }
+  th button { display: contents !important }
+  th button svg { display: none !important }
+  #charts, .panel li, .panel tr { break-inside: avoid }
+}

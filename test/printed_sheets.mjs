@@ -74,7 +74,7 @@ await withPage(async () => {
 
   await send("Emulation.setEmulatedMedia", { features: [{ name: "prefers-color-scheme", value: "dark" }] });
   await inPage((text) => localStorage.setItem("exercise", text), JSON.stringify(largest));
-  await send("Page.reload");
+  await send("Page.navigate", { url: await inPage(() => location.href) });
   await waitFor("#log li");
 
   // Each area keeps 0.99^120 of its 8 points, beside the outside's 4.

@@ -26,3 +26,12 @@
 }
 
 .alert p { margin: 0 }
+
+/* On paper the page is a table, since a table's heading is repeated on each sheet, with room made for it.
+   These also keep the page on the paper when a dialog is open, where the look would leave it out. */
+@media print {
+  .page { display: table; width: 100%; table-layout: fixed }
+  .page > :global(.top-bar) { display: table-header-group; break-inside: avoid }
+  main { display: table-row-group }
+  .offer { display: none }
+}

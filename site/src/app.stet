@@ -27,6 +27,7 @@ view Page() {
   var listener = shortcuts.Listener()
 
   <div
+    class="page"
     on.keydown={match @listener.press(event, commands) {
       some(:undo) => session.undo_change()
       some(:redo) => session.redo_change()

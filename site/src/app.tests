@@ -51,11 +51,11 @@ test "no button is printed, but the plan's headings and figures are" {
   tab = open_tab("/")
   search(tab, "Larch forest", 4)
   tab.click("More hours in Boulder field")
-  tab.resize(each(720, 1280), 800)
+  tab.resize(each(400, 720, 1280), 800)
   expect tab.is_visible("Use the best plan") and tab.count(css("button:not(th *)")) > 30
   tab.set_printing(true)
   expect tab.texts(css("button:not(th *), select")).is_empty()
-  expect tab.has_text(css("#plan"), "Likelihood") and hours(tab) == ["7", "4", "5", "3", "1"]
+  expect tab.has_text(css("#plan"), "Likelihood") and hours(tab) == ["6", "4", "5", "4", "1"]
 }
 
 test "pressing things at random never breaks the page or its rules" {

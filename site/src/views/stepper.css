@@ -8,7 +8,3 @@
 
 button { touch-action: manipulation }
 .count { min-width: 2.5ch; font-size: 1.05rem; font-variant-numeric: tabular-nums; text-align: center }
-
-@media print {
-  button { display: none }
-}

@@ -45,5 +45,7 @@ dd small { color: #b9c9d9; font-size: min(0.8rem, 3.6vw, 18px); font-weight: 400
 }
 
 @media print {
-  .top-bar { position: static; print-color-adjust: exact }
+  .top-bar { position: static; background: none }
+  .contents { margin-bottom: 0.5rem; border-bottom: 1px solid }
+  .top-bar, dt, dd small, .outside dt, .outside dd { color: #000 }
 }
