@@ -4,16 +4,8 @@ A calculator for tabletop mountain rescue exercises. It divides a day's team hou
 
     stet run --watch    # serves it at http://127.0.0.1:8080
     stet test           # its page tests need Node 22.15 or later, and Chromium
-    stet test --scripts # also checks the built page's pixels
+    stet test --scripts # also checks the built page's pixels and printed sheets
     stet prove
-
-## Questions for the owner
-
-- **Should the outside chance stay in view under pinch zoom, and on every printed sheet?** Pinching can push it off the screen, and in print the bar is on the first sheet alone. The bar could follow the zoomed view, and repeat on each sheet.
-- **Should an area that's added partway take its likelihood from the outside?** Today its estimate joins the first ones, so every place gives up the same share. The leader can lower the outside's estimate by hand.
-- **Should the page record which team did a search?** It doesn't, so the rota can tick a team's later hour before an earlier one, and moves its ticks when the plan changes.
-- **Should replacing an exercise ask first?** New, Load the example, Start again and Open a file rely on Undo, so a reload then loses the old one for good.
-- **Should a saved exercise be harder to lose?** One that can't be read is kept in the browser's storage as `exercise.unread`, but the page offers no way to get it. A browser that's killed can lose its last minute of saves.
 
 ## Using it
 
@@ -22,9 +14,13 @@ It opens on a made-up example, with six teams and four hours of daylight.
 1. Give each area its size, a first estimate of its likelihood, the walking speed and the sweep width, and set the teams and the daylight.
 2. Read the plan. The curves show each area's diminishing returns, which the pointer or the arrow keys read off, and **Hour by hour** shows the order in which the hours were handed out.
 3. Overrule the plan with − and +, and see what that costs.
-4. When a team comes back with nothing, press **No find**. The hours are spent, every likelihood is revised, and the rest of the day is planned again. **Start day 2** brings fresh hours.
+4. When a team comes back with nothing, press **No find**. It opens with the hours that the rota plans for each team there, and any team can be given up to its own hours left. The hours are spent, every likelihood is revised, and the rest of the day is planned again. **Start day 2** brings fresh hours.
 
 The exercise is saved in the browser. The last 1,000 changes can be undone, until the page is reloaded or another tab makes one. The **Exercise** menu saves and opens files. A dialog that has been typed in stays open at a click beside it, and the browser asks before the page is left. If two tabs edit the same field, the later save wins.
+
+New, Load the example and Open a file ask before they replace the exercise, unless it's the untouched example, the untouched blank one, or the same as its replacement. Start again asks if there's a search to clear. **Save to a file first** leaves the question open, since the page can't tell whether the download arrived. If another tab changes the exercise just as the question is answered, nothing is replaced, and the question shows the new figures.
+
+Every printed sheet is headed by the day and the outside chance. Buttons, and any dialog that's open, are left off the paper.
 
 ## The model, and what the brief left open
 
@@ -32,11 +28,20 @@ A team sweeps searchers × speed × width in an hour, and spots a walker who is 
 
 - First estimates are whole numbers from 1 to 100, and the outside has one too. If they don't add up to 100, they're scaled, and the page says so.
 - Searches are recorded one area at a time. An area's likelihood can rise again when *another* area is searched.
+- A search names its teams. A team's row in the rota has its ticks first, in the order recorded, and the planned hours fill the tiles that are left, from Team 1 on, in the areas' order. Teams and daylight can't be lowered past a tick of today's.
 - A search keeps the size, speed, width and team size that it was recorded with. To correct it, strike it out and record it again. An area can't be removed while it has searches.
 - Hours that the leader has fixed count down as they're spent, and are released at the end of the day. If they no longer fit, the earlier areas are served first.
 - Striking out a search gives back the fixed hours that it used, unless that area's hours have been fixed again or released since. It's refused if another tab has altered the log's lines while the question was open. A search that an earlier version of the page recorded gives back no fixed hours, since that version didn't note them.
 - Hours that tie in whole numbers are told apart by logarithms, and a tie there goes to the earlier area.
 - There can be up to 12 areas, 20 teams of 12, 16 hours of daylight and 99 days.
+
+## Limits
+
+- Pinch zoom is the reader's own magnifier, and may push the bar with the outside chance off the screen.
+- A browser that's killed may lose its last saves.
+- An area that's added partway joins the first estimates, so every place gives up the same share. To take it from the outside, lower the outside's estimate by hand.
+- An exercise or a file from before searches named their teams opens with the same figures. Its searches of today go, oldest first, to the lowest-numbered teams with hours free, and stay there. Its earlier days name no team. That older page can't read what this one saves.
+- If the saved exercise can't be read, the warning offers to download it as it was stored. The warning goes at the next change, and the text is then only in the browser's storage, as `exercise.unread`.
 
 ## The rules that it keeps
 
@@ -45,6 +50,12 @@ These are proved for every exercise, in [site/src/rules/](site/src/rules/). The 
 | Rule | Where |
 |-|-|
 | Assigned hours are whole, and with those already spent today they never exceed teams × daylight. | `Plan.new`, `Exercise` |
+| A search is recorded just when it has at least an hour, and each team has its own part left. Teams and daylight can be changed just when every tick of today's still fits. | `Exercise.mark_searched`, `has_hours_for`, `set_resources` |
+| No team has more hours today, spent and planned, than there is daylight. Its row begins with just its own ticks, in the order recorded, whatever the plan is. | `Exercise`, `rota`, `ticks` |
+| A recorded hour never passes to another team. | `changed` in striking.stet |
+| Which teams did a search changes no likelihood, and none of the hours or fixed hours that are left. | `teams_change_no_figure` |
+| An older exercise always opens with its searches as they were, and today's are given to teams that had the hours. | `Exercise.upgrade`, `searches_with_teams` |
+| Replacing the exercise or starting again loses no search, and no area but the untouched example's, unless the leader gave up just that exercise. | `replace_whole` |
 | All the hours that are left are assigned, as long as some area's hours aren't fixed. | `Plan.new` |
 | An area whose hours are fixed gets just those, if they all fit. They count down with its later searches, and end with the day. | `Plan.new`, `Exercise.fix_hours`, `mark_searched`, `start_next_day` |
 | The plan's curves are the ones that the hours were handed out by. Each point is the chance that the walker is there and that those hours would spot them. | `Plan.new`, `each_curve_is_its_areas` |
@@ -66,20 +77,22 @@ Where the proofs stop:
 - "Best" is by the whole numbers. The logarithms that settle their ties use floating point, and are only tested.
 - Writing a rounded percentage's digits is only tested, apart from 0.0%, <0.1%, >99.9% and 100.0%.
 - They take an hour's chance of spotting as given. The formula that gets it from size, speed and width uses floating point, and is only tested.
-- "Whatever was changed in between" means the kinds of change that are listed in striking.stet, which has to be kept in step with session.stet by hand. A change that was refused, such as a search that there were no hours for, stays unmade.
-- Most claims are about calls that return, so they don't rule out a panic. There's none in handing out the hours, in Bayes' rule, or in adding up a plan's chance of a find.
+- "Whatever was changed in between", and that an hour never passes to another team, go by the kinds of change that are listed in striking.stet, which has to be kept in step with session.stet by hand. A change that was refused, such as a search that there were no hours for, stays unmade.
+- Most claims are about calls that return, so they don't rule out a panic. There's none in handing out the hours, in Bayes' rule, in adding up a plan's chance of a find, or in upgrading an older exercise.
 
 These are only tested:
 
-- The outside chance stays visible. It's in a bar that sticks to the top of the window, and dialogs, the menu and notices stay below that. In three sizes of window, page tests check what's on top of it as the page scrolls, and open every dialog, the menu and a pile of notices. A script compares its pixels in light and dark, and with text enlarged up to 200%, when scrolled and beside the menu and three of the dialogs. The bar's own text grows only as far as it has room. For pinch zoom and print, see the questions above.
+- The outside chance stays visible. It's in a bar that sticks to the top of the window, and dialogs, the menu and notices stay below that. In three sizes of window, page tests check what's on top of it as the page scrolls, and open every dialog, the menu and a pile of notices. A script compares its pixels in light and dark, and with text enlarged up to 200%, when scrolled and beside the menu and four of the dialogs. The bar's own text grows only as far as it has room. Another script prints the example and the largest exercise on four kinds of paper, and reads each sheet's heading from the PDF.
 - That the whole numbers stay close to Koopman's formula and Bayes' rule in floating point, on generated exercises.
-- The teams' rota, the rules of thumb's splits, and the hour-by-hour ranking.
+- That the rota's other tiles hold just the planned hours, that which teams did a search changes no area's planned hours, and which teams an older exercise's searches go to.
+- When the page asks before replacing, and that it passes on the answer.
+- The rules of thumb's splits, and the hour-by-hour ranking.
 - All that's drawn or written on the page, and saving, undo and files. Page tests read the figures back, and compare them with a separate calculation that tried every split. They run in Chromium alone.
 
 These are checked at run time: a saved exercise is checked against the rules as it's loaded, and is refused if it breaks one. `Plan.find_with` checks that the split it's given has hours on each area's curve.
 
 ## The code
 
-site/src/rules/ has no vars or views, and its best_split.stet, best_plan.stet and striking.stet are only proofs. site/src/session.stet holds the open exercise, and site/src/views/ draws it. Each file's tests and styles are beside it. proofs/ keeps the proofs that took a long search.
+site/src/rules/ has no vars or views, and its best_split.stet, best_plan.stet, striking.stet, team_totals.stet and any_teams.stet are only proofs. older.stet reads what was saved before searches named their teams. site/src/session.stet holds the open exercise, and site/src/views/ draws it. Each file's tests and styles are beside it. proofs/ keeps the proofs that took a long search.
 
-The page uses Stet's look, data table, dialogs, menus, tabs, toasts, shortcuts, uploads, icons and undo. The charts are hand-drawn SVG, since Stet has no part for them. The data table isn't used for the rota, which is a picture of tiles, or for the log, which is a list in a fixed order with nothing to sort or filter.
+The page uses Stet's look, data table, dialogs, menus, tabs, toasts, shortcuts, uploads, icons and undo. The charts are hand-drawn SVG, since Stet has no part for them. The question before replacing is a dialog of its own, since Stet's `confirm` has only two answers. The data table isn't used for the rota, which is a picture of tiles, or for the log, which is a list in a fixed order with nothing to sort or filter.
