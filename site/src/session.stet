@@ -34,7 +34,7 @@ table explain(refusal: Refusal) -> Str {
   :not_enough_hours  => "That would give a team more hours than it has today."
   :last_day          => "An exercise can't go on any longer."
   :log_has_changed   => "Another tab has changed the exercise, so nothing was struck out."
-  :not_given_up => "Another tab has changed the exercise, so nothing was replaced."
+  :not_given_up      => "Another tab has changed the exercise, so nothing was replaced."
 }
 
 // The controls only offer what's allowed, but another tab may have changed the exercise since.
@@ -73,12 +73,15 @@ pub fn replace_whole(replacement: Replacement, given_up: Exercise?) -> Bool {
   change(it => replacing.replace_whole(edit it, replacement, given_up))
 }
 
-pub fn save_to_file() { Files.download(File([json.encode(@exercise)], "search-exercise.json")) }
+pub fn save_to_file() {
+  Files.download(File([json.encode(@exercise)], "search-exercise.json"))
+}
 
 // If another tab has just saved over the text, the slot has put it under a second key.
 pub fn download_unreadable() {
   catch_up()
-  if Storage.get(:local, if @is_unreadable { storage_key } else { "{storage_key}.unread" }) is some(text) {
+  if Storage.get(:local, if @is_unreadable { storage_key } else { "{storage_key}.unread" })
+      is some(text) {
     Files.download(File([text], "unreadable-exercise.json"))
   }
 }

@@ -80,6 +80,7 @@ fn best_for_next_hour(bids: [Bid], hours: [Hours]) -> Size? {
         lead < at and bids[lead].fixed is none and most == gain(bids[lead], hours[lead] + 1)
     }
 
+    // No area so far would gain more than the lead.
     invariant every seen in 0..at {
       bids[seen].fixed is not none or gain(bids[seen], hours[seen] + 1) <= most
     }

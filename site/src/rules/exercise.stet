@@ -68,6 +68,9 @@ pub Exercise is Json {
 
   fn upgrade(take old: ExerciseV1) -> Exercise {
     claim never panics
+    claim result.resources == old.resources and result.day == old.day
+    claim result.areas == old.areas and result.outside == old.outside
+    claim result.searches == old.searches_with_teams()
 
     Exercise {
       resources: old.resources,

@@ -23,7 +23,6 @@ pub proof fn day_fits(day: Day, searches: [Search], resources: Resources) {
   claim hours_on(day, searches) <= resources.team_hours()
 
   first_teams_fit(max_teams, day, searches, resources)
-  prove hours_on(day, searches) == worked_by_first(max_teams, day, searches)
 }
 
 proof fn first_teams_fit(count: Size, day: Day, searches: [Search], resources: Resources) {

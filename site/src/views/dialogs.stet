@@ -8,7 +8,13 @@ import ./file_dialog { FileDialog }
 import ./replace_dialog { ReplaceDialog }
 import ./search_dialog { SearchDialog }
 
-pub type Kind = search(Letter) | change_area(Letter) | new_area | estimates | open_file | replace(Replacement)
+pub type Kind =
+  | search(Letter)
+  | change_area(Letter)
+  | new_area
+  | estimates
+  | open_file
+  | replace(Replacement)
 
 var current: Kind? = none
 

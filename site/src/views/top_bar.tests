@@ -69,7 +69,9 @@ fn open_dialog(tab: BrowserTab, kind: Kind) {
   }
 }
 
-const kinds: List<Kind> = [:search(:a), :change_area(:a), :estimates, :open_file, :replace(:example), :new_area]
+const kinds: List<Kind> = [
+  :search(:a), :change_area(:a), :estimates, :open_file, :replace(:example), :new_area,
+]
 
 test "the outside chance stays on top, all the way down the page" {
   set_time_limit(2m)
