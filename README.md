@@ -24,19 +24,32 @@ Every printed sheet is headed by the day and the outside chance. Buttons, and an
 
 ## The model, and what the brief left open
 
-A team sweeps searchers × speed × width in an hour, and spots a walker who is there with a chance of 1 − e^(−swept ÷ size). That's Koopman's formula for a random search. The walker stays put, and time to move between areas isn't counted.
+A team sweeps searchers × speed × width in an hour, and spots a walker who is there with a chance of 1 − e^(−swept ÷ size). That's Koopman's formula for a random search. The walker stays put.
 
 - First estimates are whole numbers from 1 to 100, and the outside has one too. If they don't add up to 100, they're scaled, and the page says so.
 - Searches are recorded one area at a time. An area's likelihood can rise again when *another* area is searched.
-- A search names its teams. A team's row in the rota has its ticks first, in the order recorded, and the planned hours fill the tiles that are left, from Team 1 on, in the areas' order. Teams and daylight can't be lowered past a tick of today's.
+- A search names its teams. A team's row in the rota has its ticks first, in the order recorded, and then its orders. Teams and daylight can't be lowered past a tick of today's.
 - A search keeps the size, speed, width and team size that it was recorded with. To correct it, strike it out and record it again. An area can't be removed while it has searches.
-- Hours that the leader has fixed count down as they're spent, and are released at the end of the day. If they no longer fit, the earlier areas are served first.
+- Hours that the leader has fixed count down as they're spent, and are released at the end of the day. If they no longer fit, the earlier areas are served first, and each row says how many it's missing.
 - Striking out a search gives back the fixed hours that it used, unless that area's hours have been fixed again or released since. It's refused if another tab has altered the log's lines while the question was open. A search that an earlier version of the page recorded gives back no fixed hours, since that version didn't note them.
 - Hours that tie in whole numbers are told apart by logarithms, and a tie there goes to the earlier area.
 - There can be up to 12 areas, 20 teams of 12, 16 hours of daylight and 99 days.
 
+### Walks
+
+Each area has a walk of 0 to 8 whole hours, the same from base or from any other area. Teams start each day at base, and then are where their last search of today was. A team walks whenever it goes to an area that it isn't in, which uses its hours and finds nobody.
+
+- With every walk at 0, each hour goes where it adds the most, and the hours fill the rota from Team 1 on, in the areas' order.
+- Otherwise each team gets orders: the area that it's in first, and then its others in the areas' order. No one team could raise the chance of a find by other orders that leave fixed hours as they are, and with up to 8 teams no two could. Before a day's first report, teams take their first areas in order.
+- Reporting the next hours of a team's orders changes nobody's remaining orders. After any other report, orders change only to place fixed hours or to find more.
+- Fixed hours are hours of searching, and are placed first. **Where fixed areas compete, the earlier area is served first:** each in turn gets as many as can be fitted in without taking any from one before it. + stops when another hour wouldn't fit beside the other fixed areas' hours.
+- "No find" takes hours of searching, and adds the walk of each team that isn't there yet. Striking out a search passes its walk to the team's next one, if that's in the same area.
+- A search keeps the walk that its area had. An area's walk can't be changed while it has a search of today's.
+- The rules of thumb are dealt out from Team 1 on, in the areas' order, and each arrival loses its first tiles to the walk.
+
 ## Limits
 
+- The walk home isn't counted, and nor is a walk with no search after it, as when a team turns back.
 - Pinch zoom is the reader's own magnifier, and may push the bar with the outside chance off the screen.
 - A browser that's killed may lose its last saves.
 - An area that's added partway joins the first estimates, so every place gives up the same share. To take it from the outside, lower the outside's estimate by hand.
