@@ -1,4 +1,8 @@
-.fields { display: grid; grid-template-columns: 1fr 1fr; align-items: start; gap: 1rem }
+.fields { display: grid; grid-template-columns: 1fr 1fr; gap: 1rem }
+
+/* Neighbors share their rows, for the words, the box, a mistake and the hint, however those wrap. */
+.field { display: grid; grid-row: span 4; grid-template-rows: subgrid; row-gap: 0 }
+.field label { grid-row: span 2; grid-template-rows: subgrid; align-items: end }
 .fields input { min-width: 0; width: 100% }
 .remove { margin-inline-end: auto }
-.hint { display: block; margin-top: 0.25rem; color: var(--muted-foreground); line-height: 1.3 }
+.hint { grid-row: 4; margin-top: 0.25rem; color: var(--muted-foreground); line-height: 1.3 }

@@ -34,7 +34,16 @@ pub view AreaDialog(place: Area?, on.close) {
       <label>"Name" <input value={edit @draft.name} autocomplete="off" required autofocus/></label>
       <div class="fields">
         <Field label="Size in km²" hint="1 km² is 100 hectares.">
-          <input inputmode="decimal" value={edit @draft.size} required/>
+          <input
+            inputmode="decimal"
+            value={edit @draft.size}
+            on.input={
+              if with_point(@draft.size.text()) is some(plain) {
+                editing.enter(edit @draft.size, plain, shown: copy @draft.size.text())
+              }
+            }
+            required
+          />
         </Field>
         <Field
           label="First estimate in %"
@@ -43,7 +52,16 @@ pub view AreaDialog(place: Area?, on.close) {
           <input inputmode="numeric" value={edit @draft.estimate} required/>
         </Field>
         <Field label="Walking speed in km/h" hint="While searching, on this ground.">
-          <input inputmode="decimal" value={edit @draft.speed} required/>
+          <input
+            inputmode="decimal"
+            value={edit @draft.speed}
+            on.input={
+              if with_point(@draft.speed.text()) is some(plain) {
+                editing.enter(edit @draft.speed, plain, shown: copy @draft.speed.text())
+              }
+            }
+            required
+          />
         </Field>
         <Field label="Sweep width in m" hint="The width that one searcher effectively covers.">
           <input inputmode="numeric" value={edit @draft.width} required/>
@@ -76,8 +94,14 @@ pub view AreaDialog(place: Area?, on.close) {
   </FormDialog>
 }
 
+// By itself, a field takes 1,5 only if that's how the browser's language writes it. This is none if
+// there's no comma.
+fn with_point(typed: Str) -> Text? {
+  if typed.has(',') { typed.trim().replace(",", ".") } else { none }
+}
+
 view Field(label: Str, hint: Str, children: view()) {
-  <div>
+  <div class="field">
     <label>{label} children()</label>
     <small class="hint">{hint}</small>
   </div>

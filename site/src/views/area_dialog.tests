@@ -1,4 +1,4 @@
-import test_tabs { BrowserTab, css, open_tab, role }
+import test_tabs { BrowserTab, css, open_blank_tab, open_tab, role }
 import ../helpers { click_beside_dialog, headline, hours, likelihoods, names, search }
 
 with test_tabs
@@ -93,4 +93,32 @@ test "a dialog closes for good when another tab removes its area" {
   describe_lake_shore(second)
   second.click("Save area")
   expect first.count(role(:dialog)) == 0 and names(first)[4] == "Lake shore"
+}
+
+test "a size or a speed can have a decimal comma, in any language" {
+  set_time_limit(2m)
+  tab = open_blank_tab()
+  tab.set_language(each("en", "de-CH", "fr"))
+  tab.visit("/")
+  describe_lake_shore(tab)
+  tab.type("Size in km²", "1,5,0")
+  tab.type("Walking speed in km/h", "2,25")
+  tab.click("Save area")
+  expect tab.count(css(".field-error")) == 1 and names(tab).size == 5
+  tab.type("Size in km²", "1,5")
+  expect tab.value("Size in km²") == "1,5" and tab.texts(css(".preview dd"))[0] == "11.3%"
+  tab.click("Save area")
+  expect tab.texts(css(".terrain"))[5] == "1.5 km² · 2.25 km/h · 20 m"
+}
+
+test "fields that are side by side line up on a phone, even beside a mistake" {
+  tab = open_tab("/")
+  tab.click("Edit Larch forest")
+  tab.type("Size in km²", "0")
+  tab.click("Save area")
+  for width in [320, 360, 390] {
+    tab.resize(width, 800)
+    expect tab.bounding_box("Size in km²").y == tab.bounding_box("First estimate in %").y
+    expect tab.bounding_box("Walking speed in km/h").y == tab.bounding_box("Sweep width in m").y
+  }
 }
