@@ -1,8 +1,10 @@
 // What the page tests share. Their figures come from a separate calculation in floating point,
 // which tried every split of the hours.
+import json
 import test_tabs { BrowserTab, css }
-import ./rules/area { Details, Letter }
+import ./rules/area { Details, Letter, Walk }
 import ./rules/detection { Hours }
+import ./rules/example
 import ./rules/exercise { Exercise, Resources }
 import ./rules/older
 
@@ -60,12 +62,31 @@ pub fn search_as_planned(tab: BrowserTab, name: Str) {
   tab.click("Record the search")
 }
 
-// This does what `search` does, with no page.
+// This does what `search` does, with no page. It leaves no time for a walk.
 pub fn mark(edit exercise: Exercise, letter: Letter, team_hours: Hours) {
   var free = List.filled_by(exercise.resources.teams, team => Hours(exercise.hours_left_for(team)))
   by_team = older.take_first(edit free, team_hours)
   expect by_team.sum() == team_hours
   exercise.mark_searched(letter, by_team)
+}
+
+pub fn set_walks(edit exercise: Exercise, walks: [Walk]) {
+  for at, place in copy exercise.areas {
+    exercise.change_area(place.letter, Details { ..place.details, walk: walks[at] })
+  }
+}
+
+// The same exercise as a page from before walks would read it.
+pub fn without_walks(exercise: Exercise) -> Exercise {
+  var text = json.encode(exercise)
+  for walk in 1..=8 { text = text.replace(`"walk":` + "{walk}", `"walk":0`) }
+  json.decode<Exercise>(text)
+}
+
+pub fn walked_example() -> Exercise {
+  var walked = example.lost_walker()
+  set_walks(edit walked, [1, 2, 1, 1, 0])
+  walked
 }
 
 // While a dialog is open, only a drag can take the pointer out of it.

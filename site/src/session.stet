@@ -30,6 +30,7 @@ table explain(refusal: Refusal) -> Str {
   :no_such_area      => "That area has been removed."
   :too_many_areas    => "There's no room for another area."
   :area_was_searched => "This area has been searched, so it can't be removed."
+  :searched_today    => "This area has been searched today, so its walk can't be changed."
   :no_hours          => "A search takes at least an hour."
   :not_enough_hours  => "That would give a team more hours than it has today."
   :last_day          => "An exercise can't go on any longer."

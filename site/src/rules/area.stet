@@ -22,11 +22,21 @@ pub type Meters = Int where 1 <= it <= 500, "Give a whole number from 1 to 500."
 // A first estimate of where the walker is. It can't be 0, since no search could ever revise that.
 pub type Estimate = Int where 1 <= it <= 100, "Give a whole number from 1 to 100."
 
+// The hours that it takes to get to an area, from base or from any other.
+pub type Walk = Int where 0 <= it <= 8, "Give a whole number from 0 to 8."
+
 pub const max_team_size = 12
 
 pub type TeamSize = Int where 1 <= it <= max_team_size
 
-pub data Details { name: Name, size: SquareKm, estimate: Estimate, speed: KmPerHour, width: Meters }
+pub data Details {
+  name: Name,
+  size: SquareKm,
+  estimate: Estimate,
+  speed: KmPerHour,
+  width: Meters,
+  walk: Walk = 0,
+}
 
 // `fixed_hours` is what the leader set, before any of them were spent.
 pub data Area { key letter: Letter, details: Details, fixed_hours: Hours? = none }

@@ -4,7 +4,7 @@
 // likelihood is a weight's share of the total. So the others rise by themselves.
 must not panic
 
-import ./area { Area, Estimate, Letter, max_areas }
+import ./area { Area, Estimate, Letter, Walk, max_areas }
 import ./chance { Chance, is_at_most, is_uncertain }
 import ./detection { Hours, Rate, Weight, max_weight, unfound }
 
@@ -17,6 +17,7 @@ pub type Day = Int where 1 <= it <= last_day
 // A search keeps the rate that it had, so that tomorrow's fog doesn't spoil today's work.
 // `uses_fixed_hours` is whether it counts against the hours that were last fixed for its area.
 // `by_team` has each team's part of the hours, from Team 1 on. It's empty if that isn't known.
+// `walk` is what its area's was that day, whether or not any team had to walk it.
 pub data Search {
   letter: Letter,
   day: Day,
@@ -24,6 +25,7 @@ pub data Search {
   rate: Rate,
   uses_fixed_hours: Bool = false,
   by_team: List<Hours> = [],
+  walk: Walk = 0,
 } where hours >= 1 and (by_team.is_empty() or by_team.sum() == hours)
 
 // Teams are counted from 0, so this is Team 1's hours if `team` is 0.

@@ -1,10 +1,11 @@
 // One exercise: who is available, where they might look, and where they've looked so far.
 import json { Json }
-import ./area { Area, Details, Estimate, Letter, TeamSize, max_areas }
+import ./area { Area, Details, Estimate, Letter, TeamSize, Walk, max_areas }
 import ./beliefs { Beliefs, Day, Search, is_fair_revision }
 import ./detection { Hours, unfound }
 import ./older { ExerciseV1 }
 import ./team_totals
+import ./walking { Trail }
 
 pub const max_teams = 20
 pub const max_daylight = 16
@@ -46,14 +47,23 @@ pub type Exercise {
 } where areas.size <= max_areas
   // Today's searches never take more hours than today has.
   claim hours_on(@day, @searches) <= @resources.team_hours()
-  // Each of those hours is some team's, and no team has worked for longer than there's daylight.
+  // Each of those hours is some team's, and no team has walked and searched for longer than there's
+  // daylight.
   claim every search in @searches {
     search.by_team.size <= max_teams and (search.day != @day or not search.by_team.is_empty())
   }
   claim every team in 0..max_teams {
-    team_hours_on(@day, team, @searches) <= @resources.hours_for(team)
+    team_hours_on(@day, team, @searches) + Trail(@day, team, @searches).walked
+      <= @resources.hours_for(team)
   }
   claim every search in @searches { search.day <= @day }
+  // Today's searches have their areas' whole walks.
+  // allow(slow-guard): there are at most twelve areas.
+  claim every search in @searches {
+    every place in @areas {
+      if search.day == @day and search.letter == place.letter { search.walk == place.details.walk }
+    }
+  }
   // Every search is of exactly one area.
   // allow(slow-guard): there are at most twelve areas.
   claim every search in @searches { @areas.any(place => place.letter == search.letter) }
@@ -86,6 +96,7 @@ pub type Refusal =
   | no_such_area
   | too_many_areas
   | area_was_searched
+  | searched_today
   | no_hours
   | not_enough_hours
   | last_day
@@ -100,26 +111,43 @@ pub fn Exercise.beliefs(self) -> Beliefs { Beliefs(@areas, @outside, @searches) 
 
 pub fn Exercise.first_beliefs(self) -> Beliefs { Beliefs(@areas, @outside, []) }
 
-pub fn Exercise.hours_spent(self) -> Hours { hours_on(@day, @searches) }
+// Hours are spent by searching and by walking.
+pub fn Exercise.hours_spent(self) -> Hours {
+  List.filled_by(@resources.teams, team => @hours_spent_by(team)).sum()
+}
 
 pub fn Exercise.hours_left(self) -> Hours { @resources.team_hours() - @hours_spent() }
 
-pub fn Exercise.hours_spent_by(self, team: Int) -> Int { team_hours_on(@day, team, @searches) }
+pub fn Exercise.hours_spent_by(self, team: Int) -> Int {
+  team_hours_on(@day, team, @searches) + Trail(@day, team, @searches).walked
+}
 
 pub fn Exercise.hours_left_for(self, team: Int) -> Int {
   @resources.hours_for(team) - @hours_spent_by(team)
 }
 
-// Whether each team has as many hours left today as it's down for here.
-pub fn Exercise.has_hours_for(self, by_team: [Hours]) -> Bool {
+pub fn Exercise.has_walks(self) -> Bool { @areas.any(place => place.details.walk > 0) }
+
+// It's none while the team is at base.
+pub fn Exercise.place_of(self, team: Int) -> Letter? { Trail(@day, team, @searches).place }
+
+// A team walks whenever it goes to an area that it isn't in.
+pub fn Exercise.walk_for(self, team: Int, place: Area) -> Walk {
+  if @place_of(team) == place.letter { 0 } else { place.details.walk }
+}
+
+// Whether each team has time today to get to this area, and search it for its hours.
+pub fn Exercise.has_hours_for(self, place: Area, by_team: [Hours]) -> Bool {
   claim result
     == (by_team.size <= max_teams and every team, hours in by_team {
-      @hours_spent_by(team) + hours <= if team < @resources.teams { @resources.daylight } else { 0 }
+      spec walk = if hours > 0 and @place_of(team) != place.letter { place.details.walk } else { 0 }
+      @hours_spent_by(team) + walk + hours
+        <= if team < @resources.teams { @resources.daylight } else { 0 }
     })
 
   if by_team.size > max_teams { return false }
   for team, hours in by_team {
-    if hours > @hours_left_for(team) { return false }
+    if hours > 0 and @walk_for(team, place) + hours > @hours_left_for(team) { return false }
   }
 
   true
@@ -154,6 +182,10 @@ pub fn Exercise.position(self, letter: Letter) -> Size? {
 
 pub fn Exercise.was_searched(self, letter: Letter) -> Bool {
   @searches.any(search => search.letter == letter)
+}
+
+pub fn Exercise.was_searched_today(self, letter: Letter) -> Bool {
+  @searches.any(search => search.letter == letter and search.day == @day)
 }
 
 pub fn Exercise.set_resources(edit self, resources: Resources) {
@@ -202,21 +234,29 @@ pub fn Exercise.add_area(edit self, take details: Details) {
 }
 
 pub fn Exercise.change_area(edit self, letter: Letter, take details: Details) {
-  claim succeeds == (old @position(letter) is not none)
-  claim identical(self, Exercise { ..old self, areas: @areas })
-  claim @areas == (old @areas).map(place => if place.letter == letter {
-    Area { ..place, details: old details }
-  } else {
-    place
-  })
+  claim succeeds
+    == (old @position(letter) is some(at)
+      and (old @areas[at].details.walk == old details.walk or not old @was_searched_today(letter)))
+  claim identical(self, if fails { old self } else { Exercise { ..old self, areas: @areas } })
+  claim if succeeds {
+    @areas == (old @areas).map(place => if place.letter == letter {
+      Area { ..place, details: old details }
+    } else {
+      place
+    })
+  }
 
-  // A new size, speed or width counts only for later searches.
+  // A new size, speed, width or walk counts only for later searches.
   claim if old @position(letter) is some(at)
       and old @areas[at].details.estimate == old details.estimate {
     @beliefs() == old @beliefs()
   }
 
   at = @position(letter) else fail Refusal.no_such_area
+  if details.walk != @areas[at].details.walk and @was_searched_today(letter) {
+    fail Refusal.searched_today
+  }
+
   @areas[at].details = details
 }
 
@@ -269,12 +309,26 @@ pub fn Exercise.remove_area(edit self, letter: Letter) {
   _ = @areas.remove(at)
 }
 
-// Records a search that found nothing. `by_team` has each team's hours, from Team 1 on.
+// Records a search that found nothing. `by_team` has each team's hours of searching, from Team 1
+// on.
 pub fn Exercise.mark_searched(edit self, letter: Letter, by_team: [Hours]) {
   spec hours = by_team.sum()
   claim succeeds
-    == (old @position(letter) is not none and hours >= 1 and old @has_hours_for(by_team))
-  claim if fails { identical(self, old self) } else { @hours_left() == old @hours_left() - hours }
+    == (old @position(letter) is some(at)
+      and hours >= 1
+      and old @has_hours_for(@areas[at], by_team))
+  claim if fails { identical(self, old self) }
+
+  // Each team that searched has spent those hours and its whole walk there, and no other has spent
+  // any.
+  claim if succeeds and old @position(letter) is some(at) {
+    every team in 0..max_teams {
+      spec part = by_team.get(team) else 0
+      spec walk = if part > 0 { (old self).walk_for(team, @areas[at]) } else { 0 }
+      @hours_spent_by(team) == (old self).hours_spent_by(team) + walk + part
+    }
+  }
+
   claim identical(self, Exercise { ..old self, searches: @searches })
   claim @searches.starts_with(old @searches)
   claim if succeeds {
@@ -306,7 +360,7 @@ pub fn Exercise.mark_searched(edit self, letter: Letter, by_team: [Hours]) {
 
   at = @position(letter) else fail Refusal.no_such_area
   if by_team.sum() == 0 { fail Refusal.no_hours }
-  if not @has_hours_for(by_team) { fail Refusal.not_enough_hours }
+  if not @has_hours_for(@areas[at], by_team) { fail Refusal.not_enough_hours }
   rate = @areas[at].details.rate(@resources.searchers)
   uses_fixed_hours = @areas[at].fixed_hours is not none
   @searches.push(Search {
@@ -316,6 +370,7 @@ pub fn Exercise.mark_searched(edit self, letter: Letter, by_team: [Hours]) {
     rate,
     uses_fixed_hours,
     by_team,
+    walk: @areas[at].details.walk,
   })
 
   proof team_totals.day_fits(@day, @searches, @resources)

@@ -15,6 +15,9 @@ pub type ExerciseV1 {
 } where areas.size <= max_areas
   claim hours_on(@day, @searches) <= @resources.team_hours()
   claim every search in @searches { search.day <= @day }
+  // There were no walks then.
+  claim every search in @searches { search.walk == 0 }
+  claim every place in @areas { place.details.walk == 0 }
   // allow(slow-guard): there are at most twelve areas.
   claim every search in @searches { @areas.any(place => place.letter == search.letter) }
   // allow(slow-guard): there are at most twelve areas.

@@ -1,7 +1,8 @@
-import ../helpers { mark }
+import ../helpers { mark, without_walks }
 import ./area { Details, Estimate }
 import ./example
 import ./exercise { Resources }
+import ./older
 
 // The figures here come from a separate calculation in floating point, which tried every split.
 test "the example's 24 hours" {
@@ -11,7 +12,7 @@ test "the example's 24 hours" {
 }
 
 test "following the plan in one area leaves the other areas their hours" (start: Exercise) {
-  for from in [example.lost_walker(), start] {
+  for from in [example.lost_walker(), without_walks(start)] {
     before = Plan.unfixed(from)
     for at, assignment in before.assignments {
       if assignment.hours == 0 { continue }
@@ -58,8 +59,16 @@ test "the plan's figures agree with Bayes' rule in floating point" (
   for step in steps {
     match step {
       :search(which, length) if exercise.hours_left() > 0 => {
-        (at, hours) = (Int(which) % places.size, 1 + Int(length) % exercise.hours_left())
-        mark(edit exercise, exercise.areas[at].letter, hours)
+        at = Int(which) % places.size
+        var free = List.filled_by(
+          resources.teams,
+          team => Hours(
+            max(0, exercise.hours_left_for(team) - exercise.walk_for(team, exercise.areas[at]))
+          ),
+        )
+        if free.sum() == 0 { continue }
+        hours = 1 + Int(length) % free.sum()
+        exercise.mark_searched(exercise.areas[at].letter, older.take_first(edit free, hours))
         points[at] *= chance_of_missing(places[at], resources.searchers, hours)
         hours_in_all += hours
       }
@@ -104,7 +113,7 @@ test "of areas that are alike, each hour goes to one that has had the fewest" (
   resources: Resources,
   searched: [u8; 3],
 ) {
-  for details in [drawn, meadow] {
+  for details in [Details { ..drawn, walk: 0 }, meadow] {
     var exercise = Exercise.blank()
     exercise.set_resources(resources)
     past = searched.map(hours => Int(hours) % (resources.team_hours() + 1))

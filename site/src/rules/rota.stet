@@ -1,17 +1,22 @@
 // Shares the day's hours out among the teams.
 import ./area { Letter }
+import ./beliefs { Day, Search }
 import ./detection { Hours }
 import ./exercise { Exercise }
 import ./plan { Plan }
+import ./walking { place_after, walk_before }
 
-pub type Slot = spent(Letter) | planned(Letter) | free
+// `walked` and `spent` are recorded, and are the ticks.
+pub type Slot = walked(to: Letter) | spent(Letter) | planned(Letter) | free
+
+pub fn Slot.is_tick(self) -> Bool { self is :walked(_) | :spent(_) }
 
 // The team has no more hours than there's daylight, and just its own ticks, whatever the plan is.
 spec fn is_fair_row(exercise: Exercise, team: Int, row: [Slot]) -> Bool {
   spent = ticks(exercise, team)
   row.size == exercise.resources.daylight
     and row.starts_with(spent)
-    and every hour in spent.size..row.size { row[hour] is not :spent(_) }
+    and every hour in spent.size..row.size { not row[hour].is_tick() }
 }
 
 // Returns a row for each team, with a slot for each hour of daylight. A team's ticks come first,
@@ -22,7 +27,7 @@ pub fn rota(exercise: Exercise, plan: Plan) -> List<List<Slot>> {
 
   var to_come = List<Slot>()
   for assignment in plan.assignments {
-    invariant every slot in to_come { slot is not :spent(_) }
+    invariant every slot in to_come { not slot.is_tick() }
 
     to_come.grow_by(assignment.hours, :planned(assignment.area.letter))
   }
@@ -40,19 +45,29 @@ pub fn rota(exercise: Exercise, plan: Plan) -> List<List<Slot>> {
   rows
 }
 
+spec fn recorded(day: Day, team: Int, searches: [Search]) -> [Slot] {
+  decreases searches.size
+
+  last = searches.last() else return []
+  earlier = searches[..searches.size - 1]
+  if last.day != day { return recorded(day, team, earlier) }
+  walk = walk_before(last, team, place_after(day, team, earlier))
+  recorded(day, team, earlier)
+    + List.filled(walk, Slot.walked(last.letter))
+    + List.filled(last.hours_by(team), Slot.spent(last.letter))
+}
+
 // A team's hours of today, in the order that they were recorded.
 pub fn ticks(exercise: Exercise, team: Int) -> List<Slot> {
   claim result.size == exercise.hours_spent_by(team)
-  claim result == exercise.searches.flat_map(
-    search => List.filled(
-      if search.day == exercise.day { search.hours_by(team) } else { 0 },
-      Slot.spent(search.letter),
-    )
-  )
+  claim result == recorded(exercise.day, team, exercise.searches)
 
-  var slots = List<Slot>()
+  var slots = List<Slot>(), place: Letter? = none
   for search in exercise.searches {
-    if search.day == exercise.day { slots.grow_by(search.hours_by(team), :spent(search.letter)) }
+    if search.day != exercise.day or search.hours_by(team) == 0 { continue }
+    slots.grow_by(walk_before(search, team, place), :walked(search.letter))
+    slots.grow_by(search.hours_by(team), :spent(search.letter))
+    place = search.letter
   }
 
   slots
@@ -67,7 +82,7 @@ test "the rota holds just the hours that are spent and planned" (exercise: Exerc
   plan = Plan(exercise)
   slots = rota(exercise, plan).flat_map(row => row)
   expect slots.size == exercise.resources.team_hours()
-  expect slots.count(slot => slot is :spent(_)) == exercise.hours_spent()
+  expect slots.count(slot => slot.is_tick()) == exercise.hours_spent()
   for assignment in plan.assignments {
     expect slots.count(slot => slot == :planned(assignment.area.letter)) == assignment.hours
   }

@@ -16,7 +16,7 @@ pub view Teams() {
           <span class="team">"Team {team + 1}"</span>
           for hour, slot in slots key hour {
             match slot {
-              :spent(letter) => <Tile letter={letter} is_spent={true}/>
+              :walked(letter) | :spent(letter) => <Tile letter={letter} is_spent={true}/>
               :planned(letter) => <Tile letter={letter} is_spent={false}/>
               :free => <span class="tile free"><span class="sr-only">"Free"</span></span>
             }

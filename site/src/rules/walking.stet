@@ -1,0 +1,46 @@
+// Who walked where. It's worked out from the log and never stored, so that striking out a search
+// passes its walk to the team's next one.
+import ./area { Letter, Walk }
+import ./beliefs { Day, Search }
+
+// Where a team is, which is none at base, and how many hours it has walked that day.
+pub data Trail { place: Letter? = none, walked: Int = 0 }
+
+// What a team that was at `place` had to walk for its part in this search.
+pub fn walk_before(search: Search, team: Int, place: Letter?) -> Walk {
+  if search.hours_by(team) > 0 and place != search.letter { search.walk } else { 0 }
+}
+
+// A team starts each day at base, and then is where its last search of that day was.
+pub spec fn place_after(day: Day, team: Int, searches: [Search]) -> Letter? {
+  decreases searches.size
+
+  last = searches.last() else return none
+  if last.day == day and last.hours_by(team) > 0 { return last.letter }
+  place_after(day, team, searches[..searches.size - 1])
+}
+
+pub spec fn walked_in(day: Day, team: Int, searches: [Search]) -> Int {
+  decreases searches.size
+  claim result >= 0
+
+  last = searches.last() else return 0
+  earlier = searches[..searches.size - 1]
+  walked_in(day, team, earlier)
+    + if last.day == day { walk_before(last, team, place_after(day, team, earlier)) } else { 0 }
+}
+
+pub fn Trail.new(day: Day, team: Int, searches: [Search]) -> Trail {
+  claim result.place == place_after(day, team, searches)
+  claim result.walked == walked_in(day, team, searches)
+
+  var place: Letter? = none, walked = 0
+  for search in searches {
+    if search.day == day and search.hours_by(team) > 0 {
+      walked += walk_before(search, team, place)
+      place = search.letter
+    }
+  }
+
+  Trail { place, walked }
+}
