@@ -1,0 +1,39 @@
+// What each team is to do with the rest of its day.
+import ./area { Area, Letter, Walk }
+import ./detection { Hours }
+
+// Where a team is, which is none at base, and what's left of its day.
+pub data Team { place: Letter?, hours_left: Hours }
+
+// A team walks whenever it goes to an area that it isn't in.
+pub fn Team.walk_to(self, place: Area) -> Walk {
+  if @place == place.letter { 0 } else { place.details.walk }
+}
+
+// There's no walk without a search after it.
+pub fn Team.walk_for(self, place: Area, hours: Int) -> Walk {
+  if hours > 0 { @walk_to(place) } else { 0 }
+}
+
+pub fn Team.most_hours_in(self, place: Area) -> Hours { max(0, @hours_left - @walk_to(place)) }
+
+// `orders[at][team]` is how long a team is to search the area at that position. A team takes the
+// area that it's in first, so that's the one area that it needn't walk to.
+pub type Orders = List<List<Hours>>
+
+// The areas and the teams that orders are about.
+pub data Field { areas: List<Area>, teams: List<Team> }
+
+pub fn Field.no_orders(self) -> Orders {
+  List.filled(@areas.size, List.filled(@teams.size, Hours(0)))
+}
+
+// Whether a team can do all its walking and searching in what's left of its day.
+pub fn Field.has_time(self, team: Size, orders: Orders) -> Bool {
+  var needed = 0
+  for at, place in @areas {
+    needed += @teams[team].walk_for(place, orders[at][team]) + orders[at][team]
+  }
+
+  needed <= @teams[team].hours_left
+}
