@@ -21,8 +21,14 @@ pub fn Team.most_hours_in(self, place: Area) -> Hours { max(0, @hours_left - @wa
 // area that it's in first, so that's the one area that it needn't walk to.
 pub type Orders = List<List<Hours>>
 
+pub fn totals(orders: Orders) -> List<Hours> { orders.map(by_team => by_team.sum()) }
+
 // The areas and the teams that orders are about.
 pub data Field { areas: List<Area>, teams: List<Team> }
+
+pub fn Field.hours_left(self) -> Int { @teams.sum(team => team.hours_left) }
+
+pub fn Field.everyone(self) -> List<Int> { List.filled_by(@teams.size, team => team) }
 
 pub fn Field.no_orders(self) -> Orders {
   List.filled(@areas.size, List.filled(@teams.size, Hours(0)))

@@ -15,6 +15,11 @@ pub data Goal { worth: List<List<F64>>, walking_cost: F64 = 0.0 }
 // The worth of hours that an area mustn't be given.
 pub const ruled_out = -F64.infinity()
 
+// An area's worth when it has to keep just the hours that it has.
+pub fn held_at(hours: Int, field: Field) -> List<F64> {
+  List.filled_by(field.hours_left() + 1, other => if other == hours { 0.0 } else { ruled_out })
+}
+
 // A team by itself is paired with this.
 const nobody = Team { place: none, hours_left: 0 }
 
@@ -28,8 +33,27 @@ fn Choice.walking(self, first_hours: Int, second_hours: Int) -> Int {
 // The two teams' hours in the areas so far, and what they have left.
 data Way { hours: List<(Hours, Hours)>, first_left: Int, second_left: Int, worth: F64 }
 
+// Lets each team improve its own orders. If none can, tries each pair that has one of `movers` in it.
+// Returns false if nothing has changed.
+pub fn improve_any(edit orders: Orders, field: Field, goal: Goal, movers: [Int]) -> Bool {
+  var has_changed = false
+  for team in 0..field.teams.size {
+    if improve(edit orders, field, goal, team, none) { has_changed = true }
+  }
+
+  if has_changed { return true }
+  for first in 0..field.teams.size {
+    for second in first + 1..field.teams.size {
+      if not movers.has(first) and not movers.has(second) { continue }
+      if improve(edit orders, field, goal, first, second) { has_changed = true }
+    }
+  }
+
+  has_changed
+}
+
 // Returns false, and changes nothing, unless there are better orders than they have.
-pub fn improve(edit orders: Orders, field: Field, goal: Goal, first: Size, second: Size?) -> Bool {
+fn improve(edit orders: Orders, field: Field, goal: Goal, first: Size, second: Size?) -> Bool {
   (one, other) = (field.teams[first], second.map(team => field.teams[team]) else nobody)
   var choices = List<Choice>(), present = 0.0
   for at, place in field.areas {
