@@ -38,6 +38,12 @@ fn fixed_hours_used(letter: Letter, searches: [Search]) -> Int {
   })
 }
 
+// This is worked out from the log, and not counted down, so that striking out a search restores it.
+pub fn fixed_hours_after(place: Area, searches: [Search]) -> Hours? {
+  fixed = try place.fixed_hours
+  Hours(max(0, fixed - fixed_hours_used(place.letter, searches)))
+}
+
 pub type Exercise {
   pub readonly resources: Resources,
   pub readonly areas: List<Area>,
@@ -164,12 +170,10 @@ pub fn Exercise.fits_in(self, resources: Resources) -> Bool {
   true
 }
 
-// This is worked out from the log, and not counted down, so that striking out a search restores it.
 pub fn Exercise.fixed_hours_left(self, at: Size) -> Hours? {
   require at < @areas.size
 
-  fixed = try @areas[at].fixed_hours
-  Hours(max(0, fixed - fixed_hours_used(@areas[at].letter, @searches)))
+  fixed_hours_after(@areas[at], @searches)
 }
 
 pub fn Exercise.estimate_total(self) -> Int {

@@ -8,12 +8,19 @@ import ./detection { Rate, certain }
 pub data LogGains { first: F64 = 0.0, per_hour: F64 = 0.0 }
 
 pub fn LogGains.new(place: Area, rate: Rate, searches: [Search]) -> LogGains {
-  var first = log_of(place.details.estimate, 100) + log_of(rate, certain)
+  var gains = LogGains {
+    first: log_of(place.details.estimate, 100) + log_of(rate, certain),
+    per_hour: log_of_missing(rate),
+  }
   for search in searches {
-    if search.letter == place.letter { first += F64(search.hours) * log_of_missing(search.rate) }
+    if search.letter == place.letter { gains.count_in(search) }
   }
 
-  LogGains { first, per_hour: log_of_missing(rate) }
+  gains
+}
+
+pub fn LogGains.count_in(edit self, search: Search) {
+  @first += F64(search.hours) * log_of_missing(search.rate)
 }
 
 // The first hour is 1.

@@ -1,0 +1,138 @@
+// Gives each team its orders, when there are walks.
+//
+// Orders aren't saved. They're made for the day's start, and then today's reports are gone through
+// in turn. So a report that follows them leaves the rest as they were, and one that's struck out
+// leaves no trace.
+import ./beliefs { Beliefs, Search }
+import ./detection { Curve, Hours, Rate, Weight }
+import ./exercise { Exercise, fixed_hours_after }
+import ./fixed_hours
+import ./log_gains { LogGains }
+import ./orders { Field, Orders, Team }
+import ./pair_search { Goal, held_at, improve_any }
+
+// With more teams than this, a report only has pairs tried that include a team that made it. Trying
+// them all for each report would hold up the page.
+const most_teams_all_paired = 8
+
+// One unit of weight outweighs the tie breaks of all of two teams' 32 hours.
+const worth_of_a_unit = 524_288.0
+const largest_tie_break = 16_000.0
+
+// An area as the searches so far have left it.
+data Ground { weight: Weight, rate: Rate, log_gains: LogGains }
+
+// What each number of hours is worth: the weight that they'd find, and then their logarithms. So
+// even an hour that finds less than a unit is better than none.
+fn Ground.worth(self, most_hours: Int) -> List<F64> {
+  var tie_break = 0.0, worth = List<F64>()
+  for hours, found in Curve(@weight, @rate, u16(most_hours)).found {
+    worth.push(worth_of_a_unit * F64(found) + tie_break)
+    tie_break += max(1.0, largest_tie_break + (@log_gains.of_hour(hours + 1) / 1e8).floor())
+  }
+
+  worth
+}
+
+// The day so far. `worth` has each ground's, since working that out is slow.
+data Dispatch {
+  field: Field,
+  grounds: List<Ground>,
+  worth: List<List<F64>>,
+  fixed: List<Hours?>,
+  orders: Orders,
+}
+
+pub fn orders_for(exercise: Exercise) -> Orders {
+  first_of_today =
+    exercise.searches.find_where(search => search.day == exercise.day) else exercise.searches.size
+  var today = at_dawn(exercise, exercise.searches[..first_of_today])
+  for search in exercise.searches[first_of_today..] {
+    at = exercise.position(search.letter) else panic("a search is always of an area")
+
+    // Only a file that was put together by hand has an earlier day's search among today's.
+    today.report(at, search, if search.day == exercise.day { search.by_team[..] } else { [] })
+  }
+
+  today.orders
+}
+
+fn at_dawn(exercise: Exercise, earlier: [Search]) -> Dispatch {
+  (areas, resources) = (exercise.areas, exercise.resources)
+  field = Field {
+    areas,
+    teams: List.filled(resources.teams, Team { place: none, hours_left: resources.daylight }),
+  }
+
+  weights = Beliefs(areas, exercise.outside, earlier).weights
+  grounds = List.filled_by(areas.size, at => {
+    rate = areas[at].details.rate(resources.searchers)
+    Ground { weight: weights[at], rate, log_gains: LogGains(areas[at], rate, earlier) }
+  })
+
+  var dawn = Dispatch {
+    field,
+    grounds,
+    worth: grounds.map(ground => ground.worth(field.hours_left())),
+    fixed: areas.map(place => fixed_hours_after(place, earlier)),
+    orders: field.no_orders(),
+  }
+
+  dawn.plan_again(field.everyone())
+
+  // The teams are all alike at dawn, so they can take their first areas in order.
+  turns = field.everyone().sorted_by(team => dawn.orders.map(by_team => -by_team[team]))
+  dawn.orders = dawn.orders.map(by_team => turns.map(team => by_team[team]))
+  dawn
+}
+
+fn Dispatch.report(edit self, at: Size, search: Search, by_team: [Hours]) {
+  var is_as_ordered = not by_team.is_empty() and search.rate == @grounds[at].rate
+  var reporters = List<Int>()
+  for team, hours in by_team {
+    if hours == 0 { continue }
+    reporters.push(team)
+    before = @field.teams[team]
+    hours_left = before.hours_left - before.walk_to(@field.areas[at]) - hours
+    @field.teams[team] = Team { place: search.letter, hours_left }
+    if hours > @orders[at][team] { is_as_ordered = false }
+    @orders[at][team] = max(0, @orders[at][team] - hours)
+    if not @field.has_time(team, @orders) {
+      is_as_ordered = false
+      for edit others in @orders { others[team] = 0 }
+    }
+  }
+
+  if @fixed[at] is some(fixed) {
+    if search.uses_fixed_hours {
+      @fixed[at] = Hours(max(0, fixed - search.hours))
+    } else {
+      is_as_ordered = false
+    }
+  }
+
+  edit ground = @grounds[at]
+  ground.weight = detection.weight_after(ground.weight, search.rate, search.hours)
+  ground.log_gains.count_in(search)
+  @worth[at] = ground.worth(@field.hours_left())
+
+  // What's left of orders that couldn't be bettered can't be bettered either.
+  if is_as_ordered { return }
+  @plan_again(
+    if @field.teams.size <= most_teams_all_paired { @field.everyone() } else { reporters }
+  )
+}
+
+// Starts from the orders that the teams have, and changes them only for something better.
+fn Dispatch.plan_again(edit self, movers: [Int]) {
+  fixed_hours.place(edit @orders, @field, @fixed)
+  goal = Goal {
+    worth: List.filled_by(@worth.size, at => if @fixed[at] is none {
+      @worth[at]
+    } else {
+      held_at(@orders[at].sum(), @field)
+    }),
+  }
+
+  while improve_any(edit @orders, @field, goal, movers) {}
+}

@@ -1,0 +1,176 @@
+import ../helpers { walked_example }
+import ./area { Details, Estimate, Letter }
+import ./exercise { Resources }
+import ./orders { totals }
+import ./plan
+
+type Few = Int where 0 <= it <= 3
+
+type Step =
+  | search(at: Few, team: u8, hours: Few)
+  | follow(team: u8, hours: Few)
+  | fix_hours(at: Few, hours: u8)
+  | strike(line: u8)
+  | more_searchers
+  | next_day
+
+type Steps = List<Step> where it.size <= 8
+
+data Slope { estimate: Estimate, width: u8, walk: Few }
+
+// It's small enough to try all of two teams' orders, and has from 1 to 10 teams.
+fn small_exercise(slopes: [Slope], teams: u8, daylight: Few) -> Exercise {
+  var exercise = Exercise.blank()
+  exercise.set_resources(Resources { teams: 1 + Int(teams) % 10, daylight: daylight + 3 })
+  for slope in slopes {
+    (estimate, width, walk) = (slope.estimate, 5 + Int(slope.width), slope.walk)
+    exercise.add_area(Details { name: "Slope", size: 1, estimate, speed: 2, width, walk })
+  }
+
+  exercise
+}
+
+fn only(team: Int, hours: Hours) -> List<Hours> { List.filled(team, Hours(0)) + [hours] }
+
+// A team takes the area that it's in first, and then its others in the areas' order.
+fn next_area(exercise: Exercise, orders: Orders, team: Int) -> Size? {
+  if exercise.place_of(team) is some(letter)
+      and exercise.position(letter) is some(at)
+      and orders[at][team] > 0 {
+    return at
+  }
+
+  orders.find_where(by_team => by_team[team] > 0)
+}
+
+// If the step follows a team's orders, this also expects everyone's others to stay as they were.
+fn take_step(edit exercise: Exercise, step: Step) {
+  now = exercise.resources
+  {
+    match step {
+      :search(at, team, hours) =>
+        exercise.mark_searched(Letter.all[at], only(Int(team) % now.teams, hours))
+      :follow(which, length) => {
+        var expected = orders_for(exercise)
+        team = Int(which) % now.teams
+        at = next_area(exercise, expected, team) else return
+        hours = min(length + 1, expected[at][team])
+        expect exercise.mark_searched(Letter.all[at], only(team, hours)) succeeds
+        expected[at][team] -= hours
+        expect orders_for(exercise) == expected
+      }
+      :fix_hours(at, hours) => exercise.fix_hours(Letter.all[at], hours % 16)
+      :strike(line) => exercise.strike_search(line % 4, copy exercise.searches)
+      :more_searchers => exercise.set_resources(Resources { ..now, searchers: now.searchers + 1 })
+      :next_day => exercise.start_next_day()
+    }
+  } catch _ {}
+}
+
+// Every split of searching that a team has time for, from the ticket's words alone.
+fn possible_rows(exercise: Exercise, team: Int) -> List<List<Hours>> {
+  var ways: List<(List<Hours>, Int)> = [([], exercise.hours_left_for(team))]
+  for place in exercise.areas {
+    walk = if exercise.place_of(team) == place.letter { 0 } else { place.details.walk }
+    ways = ways.flat_map(
+      ((row, left)) => List.filled_by(
+        max(0, left - walk) + 1,
+        hours => (row + [Hours(hours)], if hours == 0 { left } else { left - walk - hours }),
+      )
+    )
+  }
+
+  ways.map(way => way.0)
+}
+
+fn curves_of(exercise: Exercise) -> List<List<Int>> {
+  plan.bids_for(exercise).map(bid => bid.curve.found)
+}
+
+fn expect_no_better_orders(exercise: Exercise) {
+  (orders, curves, teams) = (orders_for(exercise), curves_of(exercise), exercise.resources.teams)
+  planned = totals(orders)
+  found = List.filled_by(curves.size, at => curves[at][planned[at]]).sum()
+  options = List.filled_by(teams, team => possible_rows(exercise, team))
+  for at, hours in planned { expect hours <= (exercise.fixed_hours_left(at) else hours) }
+  for first in 0..teams {
+    expect options[first].has(orders.map(by_team => by_team[first]))
+
+    // A team that's paired with itself is tried alone.
+    for second in first..if teams <= 8 { teams } else { first + 1 } {
+      partner = if second == first {
+        [List.filled(curves.size, Hours(0))][..]
+      } else {
+        options[second]
+      }
+
+      for one in options[first] {
+        for other in partner {
+          var instead = 0, keeps_fixed_hours = true
+          for at, by_team in orders {
+            theirs = by_team[first] + if second == first { 0 } else { by_team[second] }
+            hours = planned[at] - theirs + one[at] + other[at]
+            instead += curves[at][hours]
+            if exercise.areas[at].fixed_hours is not none and hours != planned[at] {
+              keeps_fixed_hours = false
+            }
+          }
+
+          expect instead <= found or not keeps_fixed_hours
+        }
+      }
+    }
+  }
+}
+
+test "no team has better orders, nor any two of up to eight, and following them moves nobody" (
+  slopes: [Slope; 4],
+  teams: u8,
+  daylight: Few,
+  steps: Steps,
+) {
+  var exercise = small_exercise(slopes, teams, daylight)
+  for step in steps { take_step(edit exercise, step) }
+  expect_no_better_orders(exercise)
+  for team in 0..exercise.resources.teams { take_step(edit exercise, :follow(u8(team), 1)) }
+}
+
+test "before a day's first report, teams take their first areas in order" (
+  slopes: [Slope; 4],
+  teams: u8,
+  daylight: Few,
+) {
+  exercise = small_exercise(slopes, teams, daylight)
+  orders = orders_for(exercise)
+  firsts =
+    List.filled_by(exercise.resources.teams, team => next_area(exercise, orders, team) else 4)
+  expect firsts == firsts.sorted()
+}
+
+test "with walks, the example's teams each go to one area" {
+  expect orders_for(walked_example()) == [
+    [3, 3, 3, 0, 0, 0],
+    [0, 0, 0, 2, 0, 0],
+    [0, 0, 0, 0, 3, 0],
+    [0, 0, 0, 0, 0, 3],
+    [0, 0, 0, 0, 0, 0],
+  ]
+}
+
+// Five team hours leave less than one unit of a meadow's weight.
+test "small areas that are alike share the teams, even once whole weights can't tell hours apart" {
+  var exercise = Exercise.blank()
+  exercise.set_resources(Resources { teams: 12 })
+  for _ in 0..3 {
+    exercise.add_area(Details {
+      name: "Meadow",
+      size: 0.08,
+      estimate: 30,
+      speed: 3,
+      width: 30,
+      walk: 1,
+    })
+  }
+
+  expect totals(orders_for(exercise)) == [12, 12, 12]
+}
