@@ -49,9 +49,10 @@ pub proof fn find_is_the_sum(exercise: Exercise) {
   rows_add_up(plan, exercise.areas.size)
 }
 
-// No split that gives the fixed areas the same hours would find more than the top bar says.
+// With no walks, no split that gives the fixed areas the same hours would find more than the top
+// bar says.
 pub proof fn no_split_beats_the_plan(exercise: Exercise, other: [Hours]) {
-  require fits(exercise, other)
+  require not exercise.has_walks() and fits(exercise, other)
 
   spec plan = Plan(exercise)
 
@@ -68,9 +69,9 @@ pub proof fn no_split_beats_the_plan(exercise: Exercise, other: [Hours]) {
 }
 
 // What the page calls "the best" is at least what it shows for the leader's own split, or any
-// other.
+// other. It calls nothing that when there are walks.
 pub proof fn no_split_beats_the_best(exercise: Exercise, other: [Hours]) {
-  require fits(exercise, other)
+  require not exercise.has_walks() and fits(exercise, other)
   claim is_at_most(Plan(exercise).find_with(other), Plan.unfixed(exercise).find())
 
   prove every given in other { given <= exercise.resources.team_hours() }

@@ -1,9 +1,10 @@
 // One exercise: who is available, where they might look, and where they've looked so far.
 import json { Json }
-import ./area { Area, Details, Estimate, Letter, TeamSize, Walk, max_areas }
+import ./area { Area, Details, Estimate, Letter, TeamSize, max_areas }
 import ./beliefs { Beliefs, Day, Search, is_fair_revision }
 import ./detection { Hours, unfound }
 import ./older { ExerciseV1 }
+import ./orders { Field, Team }
 import ./team_totals
 import ./walking { Trail }
 
@@ -137,9 +138,12 @@ pub fn Exercise.has_walks(self) -> Bool { @areas.any(place => place.details.walk
 // It's none while the team is at base.
 pub fn Exercise.place_of(self, team: Int) -> Letter? { Trail(@day, team, @searches).place }
 
-// A team walks whenever it goes to an area that it isn't in.
-pub fn Exercise.walk_for(self, team: Int, place: Area) -> Walk {
-  if @place_of(team) == place.letter { 0 } else { place.details.walk }
+pub fn Exercise.team(self, team: Int) -> Team {
+  Team { place: @place_of(team), hours_left: @hours_left_for(team) }
+}
+
+pub fn Exercise.field(self) -> Field {
+  Field { areas: @areas, teams: List.filled_by(@resources.teams, team => @team(team)) }
 }
 
 // Whether each team has time today to get to this area, and search it for its hours.
@@ -153,7 +157,7 @@ pub fn Exercise.has_hours_for(self, place: Area, by_team: [Hours]) -> Bool {
 
   if by_team.size > max_teams { return false }
   for team, hours in by_team {
-    if hours > 0 and @walk_for(team, place) + hours > @hours_left_for(team) { return false }
+    if hours > @team(team).most_hours_in(place) { return false }
   }
 
   true
@@ -328,7 +332,12 @@ pub fn Exercise.mark_searched(edit self, letter: Letter, by_team: [Hours]) {
   claim if succeeds and old @position(letter) is some(at) {
     every team in 0..max_teams {
       spec part = by_team.get(team) else 0
-      spec walk = if part > 0 { (old self).walk_for(team, @areas[at]) } else { 0 }
+      spec walk = if part > 0 and (old self).place_of(team) != letter {
+        @areas[at].details.walk
+      } else {
+        0
+      }
+
       @hours_spent_by(team) == (old self).hours_spent_by(team) + walk + part
     }
   }

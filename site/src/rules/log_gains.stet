@@ -12,6 +12,7 @@ pub fn LogGains.new(place: Area, rate: Rate, searches: [Search]) -> LogGains {
     first: log_of(place.details.estimate, 100) + log_of(rate, certain),
     per_hour: log_of_missing(rate),
   }
+
   for search in searches {
     if search.letter == place.letter { gains.count_in(search) }
   }

@@ -1,6 +1,7 @@
 // What each team is to do with the rest of its day.
 import ./area { Area, Letter, Walk }
 import ./detection { Hours }
+import ./older { take_first }
 
 // Where a team is, which is none at base, and what's left of its day.
 pub data Team { place: Letter?, hours_left: Hours }
@@ -32,6 +33,28 @@ pub fn Field.everyone(self) -> List<Int> { List.filled_by(@teams.size, team => t
 
 pub fn Field.no_orders(self) -> Orders {
   List.filled(@areas.size, List.filled(@teams.size, Hours(0)))
+}
+
+// Fills the teams' hours with these, from Team 1 on, in the areas' order. It leaves no time to
+// walk.
+pub fn Field.dealt(self, hours: [Hours]) -> Orders {
+  claim result.size == hours.size and every by_team in result { by_team.size == @teams.size }
+  claim if hours.sum() <= @hours_left() { totals(result) == hours }
+
+  var free = @teams.map(team => team.hours_left), orders = List<List<Hours>>()
+  for wanted in hours { orders.push(take_first(edit free, wanted)) }
+  orders
+}
+
+// The hours that all the teams walk, to search an area for these.
+pub fn Field.walking_to(self, place: Area, by_team: [Hours]) -> Int {
+  List.filled_by(by_team.size, team => @teams[team].walk_for(place, by_team[team])).sum()
+}
+
+pub fn Field.can_carry_out(self, orders: Orders) -> Bool {
+  orders.size == @areas.size
+    and orders.all(by_team => by_team.size == @teams.size)
+    and @everyone().all(team => @has_time(team, orders))
 }
 
 // Whether a team can do all its walking and searching in what's left of its day.

@@ -33,8 +33,8 @@ fn Choice.walking(self, first_hours: Int, second_hours: Int) -> Int {
 // The two teams' hours in the areas so far, and what they have left.
 data Way { hours: List<(Hours, Hours)>, first_left: Int, second_left: Int, worth: F64 }
 
-// Lets each team improve its own orders. If none can, tries each pair that has one of `movers` in it.
-// Returns false if nothing has changed.
+// Lets each team improve its own orders. If none can, tries each pair that has one of `movers` in
+// it. Returns false if nothing has changed.
 pub fn improve_any(edit orders: Orders, field: Field, goal: Goal, movers: [Int]) -> Bool {
   var has_changed = false
   for team in 0..field.teams.size {

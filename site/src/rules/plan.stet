@@ -3,8 +3,11 @@ import ./allocation { Bid }
 import ./area { Area, Letter }
 import ./chance { Chance }
 import ./detection { Curve, Hours, Rate, max_weight, unfound }
+import ./dispatch
 import ./exercise { Exercise }
+import ./fixed_hours
 import ./log_gains { LogGains }
+import ./orders { Field, Orders, totals }
 
 // Whole weights round a slight enough chance down to nothing, which would read as "certainly
 // empty". So any hours at all are shown as finding one unit of weight or more.
@@ -12,7 +15,8 @@ fn at_least_slight(found: Int, hours: Int) -> Int {
   if hours > 0 { max(1, found) } else { found }
 }
 
-// `first_likelihood` is what it was before any search.
+// `first_likelihood` is what it was before any search. `hours` are of searching, and `walking` is
+// what the teams spend on getting there. `fixed` is what's left of the hours that the leader fixed.
 pub type Assignment {
   pub readonly area: Area,
   pub readonly likelihood: Chance,
@@ -21,6 +25,8 @@ pub type Assignment {
   pub readonly curve: Curve,
   pub readonly log_gains: LogGains,
   pub readonly hours: Hours,
+  pub readonly walking: Int,
+  pub readonly fixed: Hours?,
 }
   claim @hours < @curve.found.size
   // No number of hours is certain to spot the walker.
@@ -39,6 +45,9 @@ pub fn Assignment.find_with(self, hours: Hours) -> Chance {
 }
 
 pub fn Assignment.find(self) -> Chance { @find_with(@hours) }
+
+// The fixed hours that don't fit.
+pub fn Assignment.missing(self) -> Int { (@fixed else @hours) - @hours }
 
 // What one hour adds to the chance of a find. The first hour is 1.
 pub fn Assignment.gain(self, hour: Int) -> Chance {
@@ -63,7 +72,13 @@ pub type Plan {
   pub readonly outside: Chance,
   pub readonly first_outside: Chance,
   pub readonly available: Hours,
+  pub readonly field: Field,
+  pub readonly orders: Orders,
 }
+  // Each team has time for its orders, and the areas' hours are just what those come to.
+  claim @field.can_carry_out(@orders)
+  claim @field.areas == @assignments.map(assignment => assignment.area)
+  claim totals(@orders) == @assignments.map(assignment => assignment.hours)
   // The likelihoods and the outside chance make exactly 100%.
   claim every assignment in @assignments { assignment.likelihood.whole == @outside.whole }
   claim @assignments.sum(assignment => assignment.likelihood.part) + @outside.part == @outside.whole
@@ -72,20 +87,25 @@ pub fn Plan.new(exercise: Exercise) -> Plan {
   spec hours_given = result.assignments.map(assignment => assignment.hours)
   claim hours_given.sum() + exercise.hours_spent()
     <= exercise.resources.teams * exercise.resources.daylight
-  claim if exercise.areas.any(place => place.fixed_hours is none) {
+  claim result.field == exercise.field()
+  claim if not exercise.has_walks() and exercise.areas.any(place => place.fixed_hours is none) {
     hours_given.sum() + exercise.hours_spent()
       == exercise.resources.teams * exercise.resources.daylight
   }
 
   // An area whose hours are fixed gets just those, as long as they all fit.
-  claim if range_list(0, exercise.areas.size).sum(at => exercise.fixed_hours_left(at) else 0)
-      <= exercise.hours_left() {
+  claim if not exercise.has_walks()
+      and range_list(0, exercise.areas.size).sum(at => exercise.fixed_hours_left(at) else 0)
+        <= exercise.hours_left() {
     every at, given in hours_given {
       exercise.fixed_hours_left(at) is none or exercise.fixed_hours_left(at) == given
     }
   }
 
-  claim hours_given == allocation.allocate(bids_for(exercise), exercise.hours_left())
+  claim if not exercise.has_walks() {
+    hours_given == allocation.allocate(bids_for(exercise), exercise.hours_left())
+  }
+
   claim result.assignments.map(assignment => assignment.area) == exercise.areas
   claim every at, assignment in result.assignments {
     assignment.likelihood == exercise.beliefs().in_area(at)
@@ -109,8 +129,15 @@ pub fn Plan.new(exercise: Exercise) -> Plan {
 
   (now, first) = (exercise.beliefs(), exercise.first_beliefs())
   bids = bids_for(exercise)
-  available = exercise.hours_left()
-  hours = allocation.allocate(bids, available)
+  (available, field) = (exercise.hours_left(), exercise.field())
+  orders = if exercise.has_walks() {
+    dispatch.orders_for(exercise)
+  } else {
+    field.dealt(allocation.allocate(bids, available))
+  }
+
+  if not field.can_carry_out(orders) { panic("each team has time for its orders") }
+  hours = totals(orders)
   assignments = List.filled_by(bids.size, at => Assignment {
     area: exercise.areas[at],
     likelihood: now.in_area(at),
@@ -119,9 +146,18 @@ pub fn Plan.new(exercise: Exercise) -> Plan {
     curve: bids[at].curve,
     log_gains: bids[at].log_gains,
     hours: hours[at],
+    walking: field.walking_to(exercise.areas[at], orders[at]),
+    fixed: bids[at].fixed,
   })
 
-  Plan { assignments, outside: now.outside_all(), first_outside: first.outside_all(), available }
+  Plan {
+    assignments,
+    outside: now.outside_all(),
+    first_outside: first.outside_all(),
+    available,
+    field,
+    orders,
+  }
 }
 
 // The plan as it would be if the leader hadn't overruled it.
@@ -165,13 +201,27 @@ pub fn Plan.assignment_for(self, letter: Letter) -> read Assignment? {
   @assignments.first_where(assignment => assignment.area.letter == letter)
 }
 
-// The most that one area can be given without taking from another whose hours are fixed.
-pub fn Plan.most_for(self, letter: Letter) -> Int {
-  others = @assignments.filter(it => it.area.letter != letter and it.area.fixed_hours is not none)
-  @available - others.sum(other => other.hours)
+// Whether an area could be fixed at an hour more, without taking from another whose hours are
+// fixed.
+pub fn Plan.has_room_in(self, letter: Letter) -> Bool {
+  raised = @assignments.find_where(it => it.area.letter == letter) else return false
+  var least = @assignments.map(it => if it.fixed is none { 0 } else { it.hours })
+  if least.sum() - least[raised] + @assignments[raised].hours >= @available { return false }
+  if @field.areas.all(place => place.details.walk == 0) { return true }
+
+  least[raised] = @assignments[raised].hours + 1
+  var wanted = @assignments.map(it => it.fixed)
+  wanted[raised] = least[raised]
+  placed = totals(fixed_hours.placed_afresh(@field, wanted))
+  List.filled_by(least.size, at => placed[at] >= least[at]).all(is_enough => is_enough)
 }
 
-pub fn Plan.unassigned(self) -> Int { @available - @hours().sum() }
+// Whether no team has time to get there and search.
+pub fn Plan.is_out_of_reach(self, place: Area) -> Bool {
+  @field.teams.all(team => team.most_hours_in(place) == 0)
+}
+
+pub fn Plan.unassigned(self) -> Int { @available - @assignments.sum(it => it.hours + it.walking) }
 
 pub fn Plan.hours(self) -> List<Hours> { @assignments.map(assignment => assignment.hours) }
 

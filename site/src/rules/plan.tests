@@ -1,5 +1,5 @@
-import ../helpers { mark, without_walks }
-import ./area { Details, Estimate }
+import ../helpers { mark, set_walks, walked_example, without_walks }
+import ./area { Details, Estimate, Walk }
 import ./example
 import ./exercise { Resources }
 import ./older
@@ -60,12 +60,7 @@ test "the plan's figures agree with Bayes' rule in floating point" (
     match step {
       :search(which, length) if exercise.hours_left() > 0 => {
         at = Int(which) % places.size
-        var free = List.filled_by(
-          resources.teams,
-          team => Hours(
-            max(0, exercise.hours_left_for(team) - exercise.walk_for(team, exercise.areas[at]))
-          ),
-        )
+        var free = exercise.field().teams.map(team => team.most_hours_in(exercise.areas[at]))
         if free.sum() == 0 { continue }
         hours = 1 + Int(length) % free.sum()
         exercise.mark_searched(exercise.areas[at].letter, older.take_first(edit free, hours))
@@ -159,4 +154,38 @@ fn points_left(exercise: Exercise, hours: [Hours]) -> F64 {
   }
 
   left
+}
+
+type Few = Int where 0 <= it <= 4
+
+test "with walks, an hour that there's said to be room for is placed, and takes none that's fixed" (
+  walks: [Few; 5],
+  presses: List<(Few, Bool)>,
+) {
+  var exercise = example.lost_walker()
+  set_walks(edit exercise, walks.map(walk => Walk(walk)))
+  for (at, is_report) in presses {
+    (letter, before) = (Letter.all[at], Plan(exercise))
+    if is_report {
+      exercise.mark_searched(letter, List.filled(at, Hours(0)) + [1]) catch _ {}
+    } else if before.has_room_in(letter) {
+      exercise.fix_hours(letter, before.hours()[at] + 1)
+      for other, now in Plan(exercise).assignments {
+        if now.fixed is none { continue }
+        expect now.hours >= before.hours()[other] + if other == at { 1 } else { 0 }
+      }
+    }
+  }
+}
+
+test "with walks, one area can be fixed at all that the teams could search there, and no more" {
+  var exercise = walked_example()
+  (letter, most) = each((Letter.a, 18), (Letter.b, 12), (Letter.e, 24))
+  for hours in 0..=most + 1 {
+    exercise.fix_hours(letter, hours)
+    plan = Plan(exercise)
+    expect plan.hours()[Int(letter)] == min(hours, most)
+    expect plan.assignments[Int(letter)].missing() == max(0, hours - most)
+    expect plan.has_room_in(letter) == (hours < most)
+  }
 }

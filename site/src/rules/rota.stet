@@ -7,7 +7,7 @@ import ./plan { Plan }
 import ./walking { place_after, walk_before }
 
 // `walked` and `spent` are recorded, and are the ticks.
-pub type Slot = walked(to: Letter) | spent(Letter) | planned(Letter) | free
+pub type Slot = walked(to: Letter) | spent(Letter) | walking(to: Letter) | planned(Letter) | free
 
 pub fn Slot.is_tick(self) -> Bool { self is :walked(_) | :spent(_) }
 
@@ -19,30 +19,35 @@ spec fn is_fair_row(exercise: Exercise, team: Int, row: [Slot]) -> Bool {
     and every hour in spent.size..row.size { not row[hour].is_tick() }
 }
 
-// Returns a row for each team, with a slot for each hour of daylight. A team's ticks come first,
-// and the planned hours fill the slots that are left, from Team 1 on, in the areas' order.
+// Returns a row for each team, with a slot for each hour of daylight.
 pub fn rota(exercise: Exercise, plan: Plan) -> List<List<Slot>> {
+  require plan.field == exercise.field()
   claim result.size == exercise.resources.teams
   claim every team, row in result { is_fair_row(exercise, team, row) }
 
-  var to_come = List<Slot>()
-  for assignment in plan.assignments {
-    invariant every slot in to_come { not slot.is_tick() }
+  List.filled_by(exercise.resources.teams, team => {
+    var row = ticks(exercise, team) + to_come(plan, team, exercise.has_walks())
+    row.grow_by(exercise.resources.daylight - row.size, :free)
+    row
+  })
+}
 
-    to_come.grow_by(assignment.hours, :planned(assignment.area.letter))
+// A team takes the area that it's in first, unless there are no walks to save. Then it takes its
+// others in the areas' order.
+fn to_come(plan: Plan, team: Size, has_walks: Bool) -> List<Slot> {
+  standing = plan.field.teams[team]
+  var here = List<Slot>(), elsewhere = List<Slot>()
+  for at, place in plan.field.areas {
+    hours = plan.orders[at][team]
+    if has_walks and standing.place == place.letter {
+      here.grow_by(hours, :planned(place.letter))
+    } else {
+      elsewhere.grow_by(standing.walk_for(place, hours), :walking(place.letter))
+      elsewhere.grow_by(hours, :planned(place.letter))
+    }
   }
 
-  to_come.grow_by(exercise.hours_left() - to_come.size, :free)
-  var rows = List<List<Slot>>(), dealt = 0
-  for team in 0..exercise.resources.teams {
-    invariant rows.size == team and every done, row in rows { is_fair_row(exercise, done, row) }
-
-    left = exercise.hours_left_for(team)
-    rows.push(ticks(exercise, team) + to_come[dealt..dealt + left])
-    dealt += left
-  }
-
-  rows
+  here + elsewhere
 }
 
 spec fn recorded(day: Day, team: Int, searches: [Search]) -> [Slot] {
@@ -85,5 +90,6 @@ test "the rota holds just the hours that are spent and planned" (exercise: Exerc
   expect slots.count(slot => slot.is_tick()) == exercise.hours_spent()
   for assignment in plan.assignments {
     expect slots.count(slot => slot == :planned(assignment.area.letter)) == assignment.hours
+    expect slots.count(slot => slot == :walking(assignment.area.letter)) == assignment.walking
   }
 }

@@ -26,6 +26,25 @@ pub fn RuleOfThumb.split(self, plan: Plan) -> List<Hours> {
   shares.map(share => Hours(share.units))
 }
 
+// The hours of searching that the split comes to. It's dealt out from Team 1 on, in the areas'
+// order, and each arrival loses its first hours to the walk.
+pub fn RuleOfThumb.searching(self, plan: Plan) -> List<Hours> {
+  var teams = plan.field.teams, searching = List<Hours>()
+  for at, by_team in plan.field.dealt(@split(plan)) {
+    place = plan.field.areas[at]
+    var total = 0
+    for team, hours in by_team {
+      if hours == 0 { continue }
+      total += max(0, hours - teams[team].walk_to(place))
+      teams[team].place = place.letter
+    }
+
+    searching.push(total)
+  }
+
+  searching
+}
+
 fn only_the_largest(numbers: [Int]) -> List<Int> {
   largest = numbers.find_where(number => number == numbers.max())
   List.filled_by(numbers.size, at => if at == largest { 1 } else { 0 })

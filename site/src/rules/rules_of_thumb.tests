@@ -1,3 +1,4 @@
+import ../helpers { walked_example, without_walks }
 import ./example
 import ./exercise { Exercise }
 
@@ -9,11 +10,24 @@ test "each rule splits the example's 24 hours" {
   expect RuleOfThumb.likeliest.split(plan) == [24, 0, 0, 0, 0]
 }
 
-test "no rule of thumb beats the plan, or uses more hours" (exercise: Exercise) {
-  plan = Plan.unfixed(exercise)
+test "each arrival loses its first hours to the walk" {
+  var exercise = walked_example()
+  plan = Plan(exercise)
+  expect RuleOfThumb.by_likelihood.searching(plan) == [6, 2, 2, 1, 2]
+  expect RuleOfThumb.all.map(rule => plan.find_with(rule.searching(plan)).percent())
+    == ["44.5%", "39.3%", "26.0%", "29.1%"]
+
+  // Team 1 is there already, and Team 2 has to come from elsewhere.
+  exercise.mark_searched(:a, [1])
+  exercise.mark_searched(:e, [0, 1])
+  expect RuleOfThumb.likeliest.searching(Plan(exercise)) == [2 + 2 + 4 * 3, 0, 0, 0, 0]
+}
+
+test "with no walks, no rule of thumb beats the plan, or uses more hours" (exercise: Exercise) {
+  plan = Plan.unfixed(without_walks(exercise))
   for rule in RuleOfThumb.all {
     hours = rule.split(plan)
-    expect hours.sum() == plan.hours().sum()
+    expect hours.sum() == plan.hours().sum() and rule.searching(plan) == hours
     expect plan.find_with(hours).part <= plan.find().part
   }
 }

@@ -15,7 +15,7 @@ pub view Comparison() {
         <Split label="With the hours that you've fixed" hours={session.plan.hours()}/>
       }
       for rule in RuleOfThumb.all {
-        <Split label={rule.label} hours={rule.split(session.plan)}/>
+        <Split label={rule.label} hours={rule.searching(session.plan)}/>
       }
     </ul>
     <p class="note">

@@ -104,7 +104,7 @@ view AssignedHours(assignment: Assignment) {
       noun="hours in {place.details.name}"
       number={assignment.hours}
       low={0}
-      high={session.plan.most_for(place.letter)}
+      high={assignment.hours + if session.plan.has_room_in(place.letter) { 1 } else { 0 }}
       on.change={session.fix_hours(place.letter, value)}
     />
   </span>

@@ -1,4 +1,5 @@
 import test_tabs { css, open_tab }
+import ../helpers { without_walks }
 import ../rules/exercise { Exercise, Resources }
 
 with test_tabs
@@ -27,11 +28,11 @@ test "an area that has the whole day can also have the best hour that's left out
   expect tab.texts(css("#charts .letter")).join("") == "BBDACAABC"
 }
 
-test "the bars, planned or not, are in the order that a longer day would use them" (
+test "with no walks, the bars are in the order that a longer day would use them" (
   start: Exercise,
   teams: u8,
 ) {
-  var exercise = copy start
+  var exercise = without_walks(start)
   exercise.restart()
   exercise.set_resources(Resources { teams: 1 + Int(teams) % 12, daylight: 1 })
   bars = ranked_hours(Plan(exercise))

@@ -17,7 +17,7 @@ pub view Teams() {
           for hour, slot in slots key hour {
             match slot {
               :walked(letter) | :spent(letter) => <Tile letter={letter} is_spent={true}/>
-              :planned(letter) => <Tile letter={letter} is_spent={false}/>
+              :walking(letter) | :planned(letter) => <Tile letter={letter} is_spent={false}/>
               :free => <span class="tile free"><span class="sr-only">"Free"</span></span>
             }
           }
