@@ -1,7 +1,7 @@
 // What the page tests share. Their figures come from a separate calculation in floating point,
 // which tried every split of the hours.
 import json
-import test_tabs { BrowserTab, css }
+import test_tabs { BrowserTab, css, open_tab }
 import ./rules/area { Details, Letter, Walk }
 import ./rules/detection { Hours }
 import ./rules/example
@@ -15,7 +15,8 @@ pub fn names(tab: BrowserTab) -> List<Text> { tab.texts(css("#plan .name")) }
 // The hours that are left, the chance of a find, and the chance of being outside every area.
 pub fn headline(tab: BrowserTab) -> List<Text> { tab.texts(css(".top-bar dd")) }
 
-// The rota's rows from Team 1 on, with a letter for each hour, and a small letter for a tick.
+// The rota's rows from Team 1 on, with a letter for each hour, and a small letter for a tick. An hour
+// of walking is - if it's planned, and = if it's recorded.
 pub fn rota_rows(tab: BrowserTab) -> Text {
   rows = List.filled_by(tab.count(css("#teams li")), team => {
     row = "#teams li:nth-child({team + 1})"
@@ -23,12 +24,29 @@ pub fn rota_rows(tab: BrowserTab) -> Text {
       .filled_by(tab.count(css("{row} .tile")), hour => {
         tile = "{row} .tile:nth-child({hour + 2})"
         letter = tab.texts(css("{tile} b")).join("")
-        if tab.count(css("{tile}.spent")) == 1 { letter.lower_ascii() } else { letter }
+        match (tab.count(css("{tile}.walk")) == 1, tab.count(css("{tile}.spent")) == 1) {
+          (true, true) => "="
+          (true, false) => "-"
+          (false, true) => letter.lower_ascii()
+          (false, false) => letter
+        }
       })
       .join("")
   })
 
   rows.join(" ")
+}
+
+pub fn open_with(exercise: Exercise) -> BrowserTab {
+  tab = open_tab("/")
+  tab.store(:local, "exercise", json.encode(exercise))
+  tab
+}
+
+pub fn set_walk(tab: BrowserTab, name: Str, walk: Int) {
+  tab.click("Edit {name}")
+  tab.type("Walk there in hours", "{walk}")
+  tab.click("Save area")
 }
 
 pub fn choose(tab: BrowserTab, item: Str) {

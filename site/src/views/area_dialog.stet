@@ -12,6 +12,16 @@ pub view AreaDialog(place: Area?, on.close) {
   // allow(unchecked-edit): only the same person can change it, in another tab.
   var draft = Draft.of(place?.details)
 
+  live is_walk_locked = place is some(it) and session.exercise.was_searched_today(it.letter)
+
+  // Another tab can record a search here after a new walk has been typed.
+  task put_back_locked_walk {
+    run while @is_walk_locked
+    restart on place?.letter, place?.details.walk
+
+    if place is some(existing) { @draft.walk.set(existing.details.walk) }
+  }
+
   fn save(details: Details) {
     trimmed = Details { ..details, name: details.name.trim() }
     match place {
@@ -65,6 +75,18 @@ pub view AreaDialog(place: Area?, on.close) {
         </Field>
         <Field label="Sweep width in m" hint="The width that one searcher effectively covers.">
           <input inputmode="numeric" value={edit @draft.width} required/>
+        </Field>
+        <Field
+          label="Walk there in hours"
+          hint={
+            if @is_walk_locked {
+              "This area has been searched today, so its walk can't be changed until tomorrow."
+            } else {
+              "From base, or from any other area."
+            }
+          }
+        >
+          <input inputmode="numeric" value={edit @draft.walk} disabled={@is_walk_locked} required/>
         </Field>
       </div>
       if @draft.value() is some(details) { <Preview details={details} replaced={place}/> }

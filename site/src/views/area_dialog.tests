@@ -1,5 +1,8 @@
+import json
 import test_tabs { BrowserTab, css, open_blank_tab, open_tab, role }
-import ../helpers { click_beside_dialog, headline, hours, likelihoods, names, search }
+import ../helpers {
+  click_beside_dialog, headline, hours, likelihoods, names, open_with, search, walked_example,
+}
 
 with test_tabs
 
@@ -19,6 +22,7 @@ test "a new area takes its share of the likelihood and of the hours" {
   expect tab.is_visible("The estimates add up to 125, so this one counts as")
   tab.double_click("Save area")
   expect names(tab)[4..] == ["Boulder field", "Lake shore"]
+  expect tab.texts(css("#plan .walk"))[5] == "No walk"
   expect likelihoods(tab) == ["25.6%", "17.6%", "12.8%", "9.6%", "6.4%", "20.0%"]
   expect hours(tab) == ["9", "4", "4", "3", "0", "4"]
   expect headline(tab) == ["24 of 24", "66.5%", "8.0%"]
@@ -31,6 +35,9 @@ test "a figure that can't be right is explained, and nothing is saved" {
     ("First estimate in %", "0", "Give a whole number from 1 to 100."),
     ("Walking speed in km/h", "-2", "Give a speed from 0.1 to 10 km/h."),
     ("Sweep width in m", "501", "Give a whole number from 1 to 500."),
+    ("Walk there in hours", "9", "Give a whole number from 0 to 8."),
+    ("Walk there in hours", "-1", "Give a whole number from 0 to 8."),
+    ("Walk there in hours", "1.5", "Enter a whole number."),
     ("Name", "x".repeat(41)[..], "Give a name of up to 40 characters."),
   )
   tab = open_tab("/")
@@ -121,4 +128,20 @@ test "fields that are side by side line up on a phone, even beside a mistake" {
     expect tab.bounding_box("Size in km²").y == tab.bounding_box("First estimate in %").y
     expect tab.bounding_box("Walking speed in km/h").y == tab.bounding_box("Sweep width in m").y
   }
+}
+
+test "a walk that's typed is put back if another tab searches the area, and the rest is saved" {
+  why = "This area has been searched today, so its walk can't be changed until tomorrow."
+  var other = walked_example()
+  tab = open_with(other)
+  tab.click("Edit Summit trail")
+  tab.type("Name", "Ridge")
+  tab.type("Walk there in hours", "1")
+  expect not tab.is_visible(why)
+  other.mark_searched(:b, [1])
+  tab.store(:local, "exercise", json.encode(other))
+  expect tab.is_visible(why) and tab.is_disabled("Walk there in hours")
+  expect tab.value("Walk there in hours") == "2"
+  tab.click("Save area")
+  expect names(tab)[1] == "Ridge" and tab.texts(css("#plan .walk"))[1] == "Walk of 2 h"
 }

@@ -1,6 +1,7 @@
 .summary { display: flex; align-items: center; gap: 0.6rem; padding-block: 0.2rem }
 .name { overflow-wrap: anywhere }
 small { display: block; color: var(--muted-foreground); font-size: 0.75rem; font-weight: 400 }
+.problem { color: var(--warning); font-weight: 600 }
 .terrain span { white-space: nowrap }
 #plan :global(tr) { --row-background: var(--card) }
 .actions { display: flex; justify-content: end; gap: 0.25rem }

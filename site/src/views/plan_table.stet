@@ -26,10 +26,11 @@ fn row_for(assignment: Assignment) -> Row {
 }
 
 pub view PlanTable() {
+  live hours_heading = if session.exercise.has_walks() { "Searching" } else { "Team hours" }
   live columns = [
     data_table.column("name", "Area", width: 188, cell_class: "wrap"),
     data_table.column("likelihood", "Likelihood", width: 112),
-    data_table.column("hours", "Team hours", width: 128),
+    data_table.column("hours", @hours_heading, width: 128, cell_class: "wrap"),
     data_table.column("find", "Find", width: 104),
     data_table.actions_column("Actions", width: 112),
   ]
@@ -89,6 +90,13 @@ view AreaSummary(place: Area) {
         <span>"{plain(details.speed)} km/h ·"</span> " "
         <span>"{details.width} m"</span>
       </small>
+      <small class="walk">
+        if details.walk == 0 { "No walk" } else { "Walk of {details.walk} h" }
+      </small>
+      // At dusk that's true of every area, and the plan's foot says so.
+      if session.plan.available > 0 and session.plan.is_out_of_reach(place) {
+        <small class="problem out-of-reach">"Out of reach today"</small>
+      }
     </div>
   </div>
 }
@@ -96,18 +104,28 @@ view AreaSummary(place: Area) {
 view AssignedHours(assignment: Assignment) {
   place = assignment.area
 
-  <span class="hours">
-    if place.fixed_hours is not none {
-      <span class="pin" role="img" aria-label="Fixed by you"><Icon name={icons.pin}/></span>
+  <div>
+    <span class="hours">
+      if place.fixed_hours is not none {
+        <span class="pin" role="img" aria-label="Fixed by you"><Icon name={icons.pin}/></span>
+      }
+      <Stepper
+        noun="hours in {place.details.name}"
+        number={assignment.hours}
+        low={0}
+        high={assignment.hours + if session.plan.has_room_in(place.letter) { 1 } else { 0 }}
+        on.change={session.fix_hours(place.letter, value)}
+      />
+    </span>
+    if session.exercise.has_walks() {
+      <small class="walking">"and {assignment.walking} h walking"</small>
     }
-    <Stepper
-      noun="hours in {place.details.name}"
-      number={assignment.hours}
-      low={0}
-      high={assignment.hours + if session.plan.has_room_in(place.letter) { 1 } else { 0 }}
-      on.change={session.fix_hours(place.letter, value)}
-    />
-  </span>
+    if assignment.missing() > 0 {
+      <small class="problem missing">
+        "{assignment.missing().with_noun("fixed hour is", "fixed hours are")} missing"
+      </small>
+    }
+  </div>
 }
 
 view Find(assignment: Assignment) {
@@ -128,7 +146,7 @@ view Actions(place: Area) {
     <button
       class="small"
       aria-label="No find in {place.details.name}"
-      disabled={session.plan.available == 0}
+      disabled={session.plan.is_out_of_reach(place)}
       on.click={dialogs.open(:search(place.letter))}
     >
       "No find"

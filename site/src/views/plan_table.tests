@@ -1,6 +1,8 @@
 import json
 import test_tabs { css, open_tab }
-import ../helpers { headline, hours, likelihoods, names, search }
+import ../helpers {
+  headline, hours, likelihoods, names, open_with, rota_rows, search, set_walk, walked_example,
+}
 import ../rules/example
 
 with test_tabs
@@ -72,4 +74,52 @@ test "the last day doesn't offer another" {
   search(tab, "Larch forest", 24)
   expect tab.texts(css("#plan footer"))
     == ["Today's hours are all spent, and this is the last day."]
+}
+
+test "with walks, each row has its walk, and its hours of searching and of walking" {
+  set_time_limit(2m)
+  tab = open_tab("/")
+  expect tab.texts(css("#plan .walk")) == List.filled(5, "No walk")
+  for at, walk in [1, 2, 1, 1] { set_walk(tab, names(tab)[at], walk) }
+  expect tab.texts(css("#plan .walk"))
+    == ["Walk of 1 h", "Walk of 2 h", "Walk of 1 h", "Walk of 1 h", "No walk"]
+  for _ in 0..2 {
+    expect hours(tab) == ["9", "2", "3", "3", "0"]
+      and headline(tab) == ["24 of 24", "55.1%", "10.0%"]
+    expect tab.texts(css("#plan .walking")) == [3, 2, 1, 1, 0].map(count => "and {count} h walking")
+    expect rota_rows(tab) == "-AAA -AAA -AAA --BB -CCC -DDD"
+    expect tab.texts(css("#comparison b")) == ["55.1%", "44.5%", "39.3%", "26.0%", "29.1%"]
+    tab.reload()
+  }
+
+  for name in names(tab)[..4] { set_walk(tab, name, 0) }
+  expect hours(tab) == ["11", "4", "5", "4", "0"] and headline(tab)[1] == "66.2%"
+}
+
+test "+ fixes hours of searching until no more fit, and the row says how many are missing" {
+  set_time_limit(2m)
+  tab = open_with(walked_example())
+  tab.click("More hours in Summit trail")
+  expect hours(tab) == ["6", "3", "3", "3", "1"] and headline(tab)[1] == "53.8%"
+  expect rota_rows(tab) == "-AAA -AAA --BB --BE -CCC -DDD"
+  for _ in 3..12 { tab.click("More hours in Summit trail") }
+  expect tab.is_disabled("More hours in Summit trail") and headline(tab)[1] == "22.0%"
+  expect rota_rows(tab) == "--BB --BB --BB --BB --BB --BB" and tab.count(css(".missing")) == 0
+  tab.click("Fewer hours of daylight")
+  expect hours(tab) == ["0", "6", "0", "0", "0"]
+  expect tab.texts(css(".missing")) == ["6 fixed hours are missing"]
+}
+
+test "an area that's out of reach says so, keeps its likelihood and takes no report" {
+  set_time_limit(2m)
+  tab = open_with(walked_example())
+  expect tab.count(css(".out-of-reach")) == 0
+  set_walk(tab, "Summit trail", 4)
+  expect tab.texts(css("#plan tr:has(.out-of-reach) .name")) == ["Summit trail"]
+  expect tab.is_visible("Out of reach today") and likelihoods(tab)[1] == "22.0%"
+  expect tab.is_disabled("No find in Summit trail")
+    and tab.is_disabled("More hours in Summit trail")
+  expect hours(tab) == ["9", "0", "6", "3", "0"] and headline(tab)[1] == "43.7%"
+  for name in names(tab) { set_walk(tab, name, 4) }
+  expect tab.count(css(".tile.free")) == 24 and headline(tab) == ["24 of 24", "0.0%", "10.0%"]
 }

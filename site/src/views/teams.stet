@@ -16,8 +16,12 @@ pub view Teams() {
           <span class="team">"Team {team + 1}"</span>
           for hour, slot in slots key hour {
             match slot {
-              :walked(letter) | :spent(letter) => <Tile letter={letter} is_spent={true}/>
-              :walking(letter) | :planned(letter) => <Tile letter={letter} is_spent={false}/>
+              :walked(letter) | :walking(letter) => {
+                <Tile letter={letter} is_walk={true} is_spent={slot.is_tick()}/>
+              }
+              :spent(letter) | :planned(letter) => {
+                <Tile letter={letter} is_walk={false} is_spent={slot.is_tick()}/>
+              }
               :free => <span class="tile free"><span class="sr-only">"Free"</span></span>
             }
           }
@@ -26,21 +30,34 @@ pub view Teams() {
     </ol>
     <p class="note">
       "This is one way to share out the day. A tile is a team hour, and is ticked once it's spent. "
-      "Time to walk between areas isn't counted."
+      if session.exercise.has_walks() {
+        "An outlined tile with an arrow is an hour of walking to that area. "
+        "The walk home isn't counted."
+      } else {
+        "No area has a walk, so no time is counted for getting there. Edit an area to give it one."
+      }
     </p>
   </section>
 }
 
-view Tile(letter: Letter, is_spent: Bool) {
+view Tile(letter: Letter, is_walk: Bool, is_spent: Bool) {
   assignment = session.plan.assignment_for(letter) else return
 
   <span
     class="tile"
+    class.walk={is_walk}
     class.spent={is_spent}
     class.dimmed={highlight.is_dimmed(letter)}
     data-area={letter}
   >
-    if is_spent { <Icon name={icons.check} aria-label="Spent in"/> }
+    if is_spent {
+      <span class="tick">
+        <Icon name={icons.check} aria-label={if is_walk { "Spent" } else { "Spent in" }}/>
+      </span>
+    }
+    if is_walk {
+      <span class="arrow"><Icon name={icons.arrow_right} aria-label="Walking to"/></span>
+    }
     <b>{letter.capital()}</b>
     <span class="place">{assignment.area.details.name}</span>
   </span>

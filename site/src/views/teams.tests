@@ -1,5 +1,7 @@
 import test_tabs { BrowserTab, css, open_tab }
-import ../helpers { choose, headline, hours, rota_rows, search, search_as_planned }
+import ../helpers {
+  choose, headline, hours, open_with, rota_rows, search, search_as_planned, walked_example,
+}
 
 with test_tabs
 
@@ -97,4 +99,11 @@ test "an older save's earlier days name no team" {
   tab.store(:local, "exercise", older_save.replace(`],"day":1}`, `],"day":2}`))
   expect tab.count(css("#log li")) == 2 and tab.count(css("#log .who")) == 0
   expect headline(tab)[0] == "24 of 24" and letters(tab, ".spent") == ""
+}
+
+test "a walking tile says where it leads" {
+  tab = open_with(walked_example())
+  expect letters(tab, ".walk") == "AAABBCD"
+  expect tab.texts(css("#teams li:nth-child(5) .walk .place")) == ["Stream gully"]
+  expect tab.count(css("#teams .walk [aria-label='Walking to']")) == 7
 }
