@@ -15,8 +15,8 @@ pub fn names(tab: BrowserTab) -> List<Text> { tab.texts(css("#plan .name")) }
 // The hours that are left, the chance of a find, and the chance of being outside every area.
 pub fn headline(tab: BrowserTab) -> List<Text> { tab.texts(css(".top-bar dd")) }
 
-// The rota's rows from Team 1 on, with a letter for each hour, and a small letter for a tick. An hour
-// of walking is - if it's planned, and = if it's recorded.
+// The rota's rows from Team 1 on, with a letter for each hour, and a small letter for a tick. An
+// hour of walking is - if it's planned, and = if it's recorded.
 pub fn rota_rows(tab: BrowserTab) -> Text {
   rows = List.filled_by(tab.count(css("#teams li")), team => {
     row = "#teams li:nth-child({team + 1})"

@@ -1,7 +1,8 @@
 // Who walked where. It's worked out from the log and never stored, so that striking out a search
 // passes its walk to the team's next one.
 import ./area { Letter, Walk }
-import ./beliefs { Day, Search }
+import ./beliefs { Day, Search, last_day }
+import ./exercise { max_teams }
 
 // Where a team is, which is none at base, and how many hours it has walked that day.
 pub data Trail { place: Letter? = none, walked: Int = 0 }
@@ -43,4 +44,28 @@ pub fn Trail.new(day: Day, team: Int, searches: [Search]) -> Trail {
   }
 
   Trail { place, walked }
+}
+
+// What each team walked for each line of the log.
+pub fn walks_in(searches: [Search]) -> List<List<Walk>> {
+  require every search in searches { search.by_team.size <= max_teams }
+  claim result.size == searches.size and every line, search in searches {
+    result[line].size == search.by_team.size and every team, walk in result[line] {
+      walk == walk_before(search, team, place_after(search.day, team, searches[..line]))
+    }
+  }
+
+  at_base: List<Letter?> = List.filled(max_teams, none)
+  var places = List.filled(last_day + 1, at_base), walks = List<List<Walk>>()
+  for search in searches {
+    before = places[search.day]
+    walks.push(List.filled_by(search.by_team.size, team => walk_before(search, team, before[team])))
+    places[search.day] = List.filled_by(max_teams, team => if search.hours_by(team) > 0 {
+      some(search.letter)
+    } else {
+      before[team]
+    })
+  }
+
+  walks
 }

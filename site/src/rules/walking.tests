@@ -59,3 +59,15 @@ test "a file is refused if a team's day is too long, or a walk is cut short or o
     expect text.contains(from) and json.try_decode<Exercise>(text.replace(from, to)) is none
   }
 }
+
+test "each line has the walks of its own day, and they pass on there too" {
+  var exercise = walked_example()
+  exercise.mark_searched(:b, [1])
+  exercise.mark_searched(:b, [1, 1])
+  exercise.start_next_day()
+  set_walks(edit exercise, [1, 3, 1, 1, 0])
+  exercise.mark_searched(:b, [0, 1])
+  expect walks_in(exercise.searches) == [[2], [0, 2], [0, 3]]
+  exercise.strike_search(0, copy exercise.searches)
+  expect walks_in(exercise.searches) == [[2, 2], [0, 3]]
+}

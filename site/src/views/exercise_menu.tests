@@ -1,6 +1,6 @@
 import json
 import test_tabs { css, open_tab, role }
-import ../helpers { choose, headline, hours, names, search }
+import ../helpers { choose, headline, hours, names, open_with, rota_rows, search, walked_example }
 import ../rules/example
 import ../rules/exercise { Exercise }
 
@@ -124,4 +124,21 @@ test "a saved file opens in another browser, and any other file is refused" {
   expect headline(other)[0] == "24 of 24"
   other.type("Choose a file", "saved.json")
   expect headline(other) == ["13 of 24", "55.1%", "13.3%"] and other.count(role(:dialog)) == 0
+}
+
+test "a file keeps its walks and its orders, and is refused if a team's day has 5 hours of 4" {
+  var walked = walked_example()
+  walked.mark_searched(:b, [2])
+  tab = open_with(walked)
+  choose(tab, "Save to a file")
+  saved = tab.downloads()[0].body
+  other = open_tab("/", browser: "laptop")
+  other.add_file("saved.json", "application/json", saved)
+  other.add_file("long.json", "application/json", saved.replace(`"walk":2`, `"walk":3`))
+  choose(other, "Open a file…")
+  other.drop_files(css(".drop-zone"), ["long.json"])
+  expect other.is_visible("That file isn't an exercise from this page, so nothing has changed.")
+  other.type("Choose a file", "saved.json")
+  expect headline(other) == headline(tab) and headline(tab)[0] == "20 of 24"
+  expect rota_rows(other) == rota_rows(tab) and rota_rows(tab).starts_with("==bb")
 }

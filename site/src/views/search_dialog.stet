@@ -1,9 +1,9 @@
 // Asks how long each team searched an area, and shows what that would do before it's recorded.
-import ../rules/area { Letter }
+import ../rules/area { Area, Letter }
+import ../rules/beliefs { Beliefs }
 import ../rules/chance { Chance }
 import ../rules/detection { Hours }
 import ../rules/exercise { max_teams }
-import ../rules/plan { Plan }
 import ../rules/rota
 import ../session
 import ./badge { Badge }
@@ -15,7 +15,7 @@ pub view SearchDialog(letter: Letter, on.close) {
   var planned = rota.planned_in(letter, session.exercise, session.plan)
   var typed = as_typed(@planned)
 
-  live report = read_report(@typed)
+  live report = read_report(letter, @typed)
 
   // If another tab sends a team home, its field stays for as long as it has to be cleared.
   live teams = List
@@ -32,7 +32,9 @@ pub view SearchDialog(letter: Letter, on.close) {
     }
   }
 
-  assignment = session.plan.assignment_for(letter) else return
+  at = session.exercise.position(letter) else return
+  assignment = session.plan.assignments[at]
+  place = assignment.area
 
   <FormDialog
     title_id="search-title"
@@ -42,28 +44,32 @@ pub view SearchDialog(letter: Letter, on.close) {
     <form on.submit={submit()}>
       <h2 id="search-title">
         <Badge letter={letter}/>
-        "Nothing found in {assignment.area.details.name}"
+        "Nothing found in {place.details.name}"
       </h2>
       <div class="heading">
-        <b>"Hours spent there"</b>
+        <b>"Hours spent searching there"</b>
         <button type="button" class="small ghost" on.click={@typed = as_typed([])}>"Clear"</button>
       </div>
       // The teams that were sent there come first, so that the usual report needs no scrolling.
       if @sent.is_empty() {
-        <TeamFields teams={@others} typed={edit @typed} takes_focus={true}/>
+        <TeamFields place={place} teams={@others} typed={edit @typed} takes_focus={true}/>
       } else {
-        <TeamFields teams={@sent} typed={edit @typed} takes_focus={true}/>
+        <TeamFields place={place} teams={@sent} typed={edit @typed} takes_focus={true}/>
         if not @others.is_empty() {
           <details>
             <summary>"Other teams"</summary>
-            <TeamFields teams={@others} typed={edit @typed} takes_focus={false}/>
+            <TeamFields place={place} teams={@others} typed={edit @typed} takes_focus={false}/>
           </details>
         }
       }
-      if @report is :ready(by_team)
-          and plan_after(letter, by_team) is some(after)
-          and after.assignment_for(letter) is some(revised) {
+      if @report is :ready(by_team) and beliefs_after(letter, by_team) is some(after) {
         <dl class="preview">
+          if place.details.walk > 0 {
+            <div>
+              <dt>"Walking there, which is spent too"</dt>
+              <dd>{session.plan.field.walking_to(place, by_team).with_noun("hour", "hours")}</dd>
+            </div>
+          }
           <div>
             <dt>"Chance of spotting a walker who was there"</dt>
             <dd>{assignment.spot_with(by_team.sum()).percent()}</dd>
@@ -71,9 +77,13 @@ pub view SearchDialog(letter: Letter, on.close) {
           <Revision
             label="Likelihood of this area"
             from={assignment.likelihood}
-            to={revised.likelihood}
+            to={after.in_area(at)}
           />
-          <Revision label="Outside every area" from={session.plan.outside} to={after.outside}/>
+          <Revision
+            label="Outside every area"
+            from={session.plan.outside}
+            to={after.outside_all()}
+          />
         </dl>
       }
       <footer>
@@ -85,9 +95,10 @@ pub view SearchDialog(letter: Letter, on.close) {
   </FormDialog>
 }
 
-view TeamFields(teams: [Int], edit typed: List<Text>, takes_focus: Bool) {
+view TeamFields(place: Area, teams: [Int], edit typed: List<Text>, takes_focus: Bool) {
   <div class="teams">
     for team in teams {
+      standing = session.exercise.team(team)
       <label>
         "Team {team + 1}"
         <input
@@ -98,7 +109,10 @@ view TeamFields(teams: [Int], edit typed: List<Text>, takes_focus: Bool) {
           autofocus={takes_focus and team == teams.first()}
           value={edit @typed[team]}
         />
-        <small>"{session.exercise.hours_left_for(team)} left"</small>
+        <small>"{standing.hours_left} left"</small>
+        if standing.walk_to(place) > 0 {
+          <small class="walk">"{standing.walk_to(place)} h walk"</small>
+        }
       </label>
     }
   </div>
@@ -116,14 +130,23 @@ fn as_typed(by_team: [Hours]) -> List<Text> {
   })
 }
 
-fn read_report(typed: [Text]) -> Report {
+fn read_report(letter: Letter, typed: [Text]) -> Report {
+  place =
+    session.plan.assignment_for(letter)?.area else return :wrong("That area has been removed.")
   var by_team = List<Hours>()
   for team, text in typed {
-    (name, left) = ("Team {team + 1}", session.exercise.hours_left_for(team))
+    (name, standing) = ("Team {team + 1}", session.exercise.team(team))
     hours = (if text.is_blank() { 0 } else { text.trim().parse_digits(10) })
       else return :wrong("Give {name} a whole number of hours, or none.")
-    if hours > left {
-      return :wrong("{name} has {left.with_noun("hour", "hours")} left today.")
+    if hours > standing.most_hours_in(place) {
+      (left, walk) = (standing.hours_left.with_noun("hour", "hours"), standing.walk_to(place))
+      needs = if walk > 0 and standing.hours_left > 0 {
+        ", and needs {walk} to walk there"
+      } else {
+        ""
+      }
+
+      return :wrong("{name} has {left} left today{needs}.")
     }
 
     by_team.push(hours)
@@ -134,8 +157,8 @@ fn read_report(typed: [Text]) -> Report {
   :ready(by_team[..=last])
 }
 
-fn plan_after(letter: Letter, by_team: [Hours]) -> Plan? {
+fn beliefs_after(letter: Letter, by_team: [Hours]) -> Beliefs? {
   var trial = copy session.exercise
   trial.mark_searched(letter, by_team) catch _ { return none }
-  Plan(trial)
+  trial.beliefs()
 }

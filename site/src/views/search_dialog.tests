@@ -1,6 +1,9 @@
 import json
 import test_tabs { BrowserTab, css, open_tab, role }
-import ../helpers { headline, hours, likelihoods, open_empty_report, rota_rows, search }
+import ../helpers {
+  headline, hours, likelihoods, open_empty_report, open_with, rota_rows, search, search_as_planned,
+  set_walk, walked_example,
+}
 import ../rules/example
 
 with test_tabs
@@ -160,4 +163,79 @@ test "an area that has been searched for days is as easy to search as ever, and 
   expect (tab.texts(css(".find"))[1], tab.texts(css(".spot"))[1]) == ("<0.1%", "45.1% if there")
   tab.click("No find in Summit trail")
   expect tab.texts(css(".preview dd"))[0] == "45.1%"
+}
+
+fn report(tab: BrowserTab, name: Str, team: Int, team_hours: Int) {
+  open_empty_report(tab, name)
+  tab.type("Hours for Team {team}", "{team_hours}")
+  tab.click("Record the search")
+}
+
+test "a report adds the walk once, and striking it out passes the walk to the next" {
+  set_time_limit(2m)
+  tab = open_with(walked_example())
+  tab.click("No find in Summit trail")
+  expect tab.texts(css("dialog .walk")) == ["2 h walk"]
+    and tab.texts(css(".preview dd"))[0] == "2 hours"
+  expect typed_hours(tab) == ["", "", "", "2", "", ""]
+  tab.type("Hours for Team 4", "3")
+  expect tab.is_visible("Team 4 has 4 hours left today, and needs 2 to walk there.")
+  expect tab.is_disabled("Record the search")
+  tab.type("Hours for Team 4", "1")
+  tab.click("Record the search")
+  expect_one_hour_on_the_trail(tab)
+
+  tab.click("No find in Summit trail")
+  expect tab.texts(css("dialog .walk")).is_empty() and tab.texts(css(".preview dd"))[0] == "0 hours"
+  tab.click("Record the search")
+  expect likelihoods(tab)[1] == "7.8%" and headline(tab) == ["20 of 24", "47.0%", "11.8%"]
+  expect rota_rows(tab) == "-AAA -AAA -AAA ==bb -CCC -DDD"
+  expect tab.texts(css("#log .who")) == ["Team 4: 1 h", "Team 4: 1 h after 2 h walking"]
+
+  tab.click(css("#log li:last-child button"))
+  tab.click("Strike out")
+  expect_one_hour_on_the_trail(tab)
+}
+
+fn expect_one_hour_on_the_trail(tab: BrowserTab) {
+  expect likelihoods(tab)[1] == "13.4%" and headline(tab) == ["21 of 24", "50.2%", "11.1%"]
+  expect rota_rows(tab) == "-AAA -AAA -AAA ==bB -CCC -DDD"
+  expect tab.texts(css("#log .who")) == ["Team 4: 1 h after 2 h walking"]
+}
+
+test "teams that report against their orders don't trade places" {
+  set_time_limit(2m)
+  tab = open_with(walked_example())
+  report(tab, "High pasture", 1, 1)
+  report(tab, "Larch forest", 6, 1)
+  rows = rota_rows(tab).split(' ').list()
+  expect (rows[0], rows[5]) == ("=dDD", "=aAA")
+  expect rows[1..5].sorted() == ["--BB", "-AAA", "-AAA", "-CCC"]
+  expect hours(tab) == ["8", "2", "3", "2", "0"] and headline(tab) == ["20 of 24", "51.2%", "10.9%"]
+}
+
+test "on a long day teams go on to a second area, and reporting the first moves no other tile" {
+  var pair = walked_example()
+  pair.set_resources(exercise.Resources { teams: 2, daylight: 8 })
+  tab = open_with(pair)
+  expect hours(tab) == ["4", "3", "2", "2", "0"] and headline(tab)[1] == "45.0%"
+  planned = rota_rows(tab)
+  expect ["-AAAA-CC --BBB-DD", "-AAAA-DD --BBB-CC"].has(planned)
+  search_as_planned(tab, "Larch forest")
+  expect rota_rows(tab) == "=aaaa{planned[5..]}"
+}
+
+test "today's search holds its walk and the daylight, and its line keeps the walk tomorrow" {
+  set_time_limit(2m)
+  tab = open_with(walked_example())
+  search_as_planned(tab, "Summit trail")
+  tab.click("Edit Summit trail")
+  expect tab.is_disabled("Walk there in hours")
+  tab.click("Cancel")
+  expect tab.is_disabled("Fewer hours of daylight")
+  tab.click("Start day 2")
+  set_walk(tab, "Summit trail", 1)
+  expect hours(tab) == ["9", "3", "3", "3", "0"] and headline(tab)[1] == "53.5%"
+  expect rota_rows(tab) == "-AAA -AAA -AAA -BBB -CCC -DDD"
+  expect tab.texts(css("#log .what small")) == ["Day 1, 2 team hours of searching and 2 of walking"]
 }

@@ -1,13 +1,16 @@
 // The searches that found nothing, newest first.
 import icons { Icon }
 import widgets/dialog
+import ../rules/area { Walk }
 import ../rules/beliefs { Search }
 import ../rules/history { Revision }
+import ../rules/walking
 import ../session
 import ./badge { Badge }
 
 pub view SearchLog() {
   live revisions = history.revisions(session.exercise)
+  live walks = walking.walks_in(session.exercise.searches)
 
   <section class="panel" id="log" tabindex="-1">
     <header><h2>"Searched so far"</h2></header>
@@ -23,7 +26,9 @@ pub view SearchLog() {
         " chance of a find."
       </p>
       <ol reversed>
-        for at, revision in reverse @revisions key at { <Entry at={at} revision={revision}/> }
+        for at, revision in reverse @revisions key at {
+          <Entry at={at} revision={revision} walks={@walks[at]}/>
+        }
       </ol>
     }
     if is_outside_likeliest() {
@@ -53,24 +58,29 @@ action strike(at: Size, name: Text) {
   if is_sure { session.strike_search(at, seen) }
 }
 
-fn teams_of(search: Search) -> Text {
+fn teams_of(search: Search, walks: [Walk]) -> Text {
   var parts = List<Text>()
   for team, hours in search.by_team {
-    if hours > 0 { parts.push("Team {team + 1}: {hours} h") }
+    walk = if walks[team] > 0 { " after {walks[team]} h walking" } else { "" }
+    if hours > 0 { parts.push("Team {team + 1}: {hours} h{walk}") }
   }
 
   parts.join(", ")
 }
 
-view Entry(at: Size, revision: Revision) {
+view Entry(at: Size, revision: Revision, walks: [Walk]) {
   (search, name) = (revision.search, revision.area.details.name)
+  walked = walks.sum(walk => Int(walk))
 
   <li>
     <Badge letter={search.letter}/>
     <div class="what">
       <strong>{name}</strong>
-      <small>"Day {search.day}, {search.hours.with_noun("team hour", "team hours")}"</small>
-      if not search.by_team.is_empty() { <span class="who">{teams_of(search)}</span> }
+      <small>
+        "Day {search.day}, {search.hours.with_noun("team hour", "team hours")}"
+        if walked > 0 { " of searching and {walked} of walking" }
+      </small>
+      if not search.by_team.is_empty() { <span class="who">{teams_of(search, walks)}</span> }
     </div>
     <div class="effect">
       <span>"{revision.before.percent()} → " <b>{revision.after.percent()}</b></span>

@@ -107,3 +107,15 @@ test "a walking tile says where it leads" {
   expect tab.texts(css("#teams li:nth-child(5) .walk .place")) == ["Stream gully"]
   expect tab.count(css("#teams .walk [aria-label='Walking to']")) == 7
 }
+
+test "a save from just before walks opens with none, and with its figures and rota" {
+  before_walks = older_save
+    .replace(`{"resources"`, `{"stet_version":2,"resources"`)
+    .replace(`342953180,`, `342953180,"by_team":[0,0,0,0,1,3],`)
+    .replace(`124826681,`, `124826681,"by_team":[2,2,2],`)
+  tab = open_tab("/")
+  tab.store(:local, "exercise", before_walks)
+  expect headline(tab) == ["14 of 24", "53.4%", "13.8%"]
+  expect rota_rows(tab) == "aaAA aaAA aaAB BBBC dCCC dddC"
+  expect tab.texts(css("#plan .walk")) == List.filled(5, "No walk")
+}
