@@ -22,7 +22,7 @@ live store = storage.slot(storage_key, example.lost_walker(), on.outside_change:
 pub live exercise = @store.value
 pub live is_unreadable = @store.is_unreadable
 pub live plan = Plan(@exercise)
-pub live best_plan = Plan.unfixed(@exercise)
+pub live unfixed_plan = if @exercise.has_fixed_hours() { Plan.unfixed(@exercise) } else { @plan }
 pub live can_undo = @history.can_undo()
 pub live can_redo = @history.can_redo()
 

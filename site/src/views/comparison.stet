@@ -7,10 +7,15 @@ import ./highlight
 pub view Comparison() {
   if session.plan.available == 0 or session.plan.assignments.is_empty() { return }
 
+  has_walks = session.exercise.has_walks()
+
   <section class="panel" id="comparison">
     <header><h2>"Against the rules of thumb"</h2></header>
     <ul>
-      <Split label="Where each hour adds most" hours={session.best_plan.hours()}/>
+      <Split
+        label={if has_walks { "The page's own plan" } else { "Where each hour adds most" }}
+        hours={session.unfixed_plan.hours()}
+      />
       if session.exercise.has_fixed_hours() {
         <Split label="With the hours that you've fixed" hours={session.plan.hours()}/>
       }
@@ -20,6 +25,9 @@ pub view Comparison() {
     </ul>
     <p class="note">
       "Each bar is the chance of a find with the hours that are left. "
+      if has_walks {
+        "A rule's hours are dealt out from Team 1 on, and lose what's walked. "
+      }
       "None can reach the striped end, where the walker is outside every area."
     </p>
   </section>

@@ -37,11 +37,11 @@ pub view Curves() {
     <svg
       viewBox="0 0 {chart_layout.width} {chart_layout.height}"
       role="img"
-      aria-label="The chance of a find in each area, against the team hours spent there"
+      aria-label="The chance of a find in each area, against the team hours spent searching there"
       on.pointermove={@chosen_hour = @axes.nearest_hour(event.x * chart_layout.width / event.width)}
       on.pointerleave={@chosen_hour = none}
     >
-      <Grid axes={@axes} ticks={@axes.hour_ticks()} title="Team hours in one area"/>
+      <Grid axes={@axes} ticks={@axes.hour_ticks()} title="Team hours of searching in one area"/>
       if @pointed_hour is some(hour) {
         <line class="pointer" x1={@axes.x(hour)} x2={@axes.x(hour)} y1={top} y2={bottom}/>
       }

@@ -15,10 +15,12 @@ pub view Hero() {
         <h2>"A walker is missing."</h2>
         <p>
           "Each peak is how likely they are to be there. "
-          if session.exercise.searches.is_empty() {
-            "The plan below spends every team hour where it adds the most chance of a find."
-          } else {
+          if not session.exercise.searches.is_empty() {
             "A dotted outline is where a peak stood before anyone had searched."
+          } else if session.exercise.has_walks() {
+            "The plan below weighs what each area's searching adds against the walk to get there."
+          } else {
+            "The plan below spends every team hour where it adds the most chance of a find."
           }
         </p>
         <button class="small" on.click={dialogs.open(:estimates)}>

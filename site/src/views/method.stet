@@ -11,13 +11,19 @@ pub view Method() {
     <p>
       <b>"Planning. "</b>
       "The chance of a find is that times the area's likelihood. "
-      "Each hour in turn goes where it adds the most, which can leave an area with none."
+      "With no walks, each hour in turn goes where it adds the most, which can leave an area with none."
+    </p>
+    <p>
+      <b>"Walking. "</b>
+      "A team walks whenever it goes to an area that it isn't in, which uses its hours and finds nobody. "
+      "Orders are then improved until no one team could do better, nor any two if there are up to eight. "
+      "That can fall a little short of the best."
     </p>
     <p>
       <b>"Finding nothing. "</b>
       "The area keeps the part of its likelihood that the search could have missed, "
       "and then all are scaled to make 100% again. "
-      "If the search went as planned, the other areas keep their hours, as the plan allowed for that."
+      "If the search was next in the teams' orders, the rest of the plan stands, as it allowed for that."
     </p>
     <p class="note">
       "This is for exercises, and not for real searches. It takes the walker to be staying put, "

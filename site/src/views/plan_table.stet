@@ -162,17 +162,22 @@ view Actions(place: Area) {
 }
 
 view Overruled() {
-  unassigned = session.plan.unassigned()
+  (unassigned, unfixed) = (session.plan.unassigned(), session.unfixed_plan.find().percent())
+
+  // With walks the page's own plan isn't sure to be the best, or even as good as the leader's.
+  is_best = not session.exercise.has_walks()
 
   <div class="overruled">
     <p role="status">
       "With the hours that you've fixed, the chance of a find is {session.plan.find().percent()}. "
-      "The best is {session.best_plan.find().percent()}."
+      if is_best { "The best is {unfixed}." } else { "Without them it's {unfixed}." }
       if unassigned > 0 {
         " That leaves {unassigned.with_noun("hour", "hours")} unused."
       }
     </p>
-    <button class="small" on.click={session.release_hours()}>"Use the best plan"</button>
+    <button class="small" on.click={session.release_hours()}>
+      if is_best { "Use the best plan" } else { "Release the fixed hours" }
+    </button>
   </div>
 }
 

@@ -1,4 +1,5 @@
-// Every planned hour as a bar, best first, and then the best of those that were left out.
+// Every planned hour of searching as a bar, best first, and then the best of those that were left
+// out.
 import ../rules/area { Letter }
 import ../rules/chance { Chance }
 import ../rules/plan { Plan, hours_to_rank_after }
@@ -39,15 +40,17 @@ pub view Ranking() {
   live planned = session.plan.hours().sum()
   live axes = Axes(max(1, @bars.size), @bars.map(bar => bar.gain.fraction()).max() else 0.0)
 
+  has_walks = session.exercise.has_walks()
+
   <svg
     viewBox="0 0 {chart_layout.width} {chart_layout.height}"
     role="img"
-    aria-label="What each team hour adds to the chance of a find, best first"
+    aria-label="What each team hour of searching adds to the chance of a find, best first"
   >
     <Grid
       axes={@axes}
       ticks={if @bars.size > most_lettered { @axes.hour_ticks() } else { [] }}
-      title="Team hours, best first"
+      title="Team hours of searching, best first"
     />
     for at, bar in @bars key at { <HourBar bar={bar} at={at} axes={@axes}/> }
     <line x1={@axes.x(@planned)} x2={@axes.x(@planned)} y1={top} y2={bottom}/>
@@ -55,10 +58,13 @@ pub view Ranking() {
   </svg>
   <p class="note" id="margin">
     if @planned > 0 and @bars.get(@planned - 1) is some(last) {
-      "The plan's last hour adds {last.gain.percent()} to the chance of a find. "
+      "The plan's {if has_walks { "least useful" } else { "last" }} hour adds {last.gain.percent()} to the chance of a find. "
     }
     if @bars.get(@planned) is some(next) {
       "The best hour that's left out would add {next.gain.percent()}, in area {next.letter.capital()}."
+    }
+    if has_walks {
+      " Walking isn't shown, and an hour can be left out for the walk that it would take."
     }
   </p>
 }

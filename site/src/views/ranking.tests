@@ -1,5 +1,5 @@
 import test_tabs { css, open_tab }
-import ../helpers { without_walks }
+import ../helpers { open_with, walked_example, without_walks }
 import ../rules/exercise { Exercise, Resources }
 
 with test_tabs
@@ -43,4 +43,18 @@ test "with no walks, the bars are in the order that a longer day would use them"
       expect bars[..count].count(bar => bar.letter == assignment.area.letter) == assignment.hours
     }
   }
+}
+
+test "with walks, the bars and the curves count searching only" {
+  tab = open_with(walked_example())
+  expect tab.attribute(css("[data-area=b] .planned"), "points")?.count(",") == 1 + 2
+  tab.click("Hour by hour")
+  expect tab.count(css("rect.planned")) == 17
+
+  // The forest's ninth hour is planned, and the trail's third would take another team's walk.
+  expect tab.texts(css("#margin")) == [
+    "The plan's least useful hour adds 1.4% to the chance of a find. "
+      + "The best hour that's left out would add 3.0%, in area B. "
+      + "Walking isn't shown, and an hour can be left out for the walk that it would take.",
+  ]
 }
