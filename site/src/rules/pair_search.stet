@@ -3,8 +3,9 @@
 // It goes through the areas in order, and keeps the best way to reach each pair of hours left. A
 // way is dropped as soon as it couldn't beat the present orders even if the two could pool their
 // hours, which leaves very few.
-import ./area { Area }
+import ./area { Walk, max_areas }
 import ./detection { Hours }
+import ./exercise { max_daylight }
 import ./orders { Field, Orders, Team }
 
 // `worth[at][hours]` is what all the teams' hours in an area are worth together. These are whole
@@ -20,18 +21,22 @@ pub fn held_at(hours: Int, field: Field) -> List<F64> {
   List.filled_by(field.hours_left() + 1, other => if other == hours { 0.0 } else { ruled_out })
 }
 
+// Ranges keep a page's arithmetic in plain numbers, which is much faster.
+type Position = Int where 0 <= it <= max_areas
+type Pool = Int where 0 <= it <= 2 * max_daylight
+
 // A team by itself is paired with this.
 const nobody = Team { place: none, hours_left: 0 }
 
 // What the two teams can do in one area. `worth` goes by their own hours.
-data Choice { worth: [F64], first_walk: Int, second_walk: Int }
+data Choice { worth: [F64], first_walk: Walk, second_walk: Walk }
 
 fn Choice.walking(self, first_hours: Int, second_hours: Int) -> Int {
   (if first_hours > 0 { @first_walk } else { 0 }) + if second_hours > 0 { @second_walk } else { 0 }
 }
 
 // The two teams' hours in the areas so far, and what they have left.
-data Way { hours: List<(Hours, Hours)>, first_left: Int, second_left: Int, worth: F64 }
+data Way { hours: List<(Hours, Hours)>, first_left: Hours, second_left: Hours, worth: F64 }
 
 // Lets each team improve its own orders. If none can, tries each pair that has one of `movers` in
 // it. Returns false if nothing has changed.
@@ -81,7 +86,7 @@ fn improve(edit orders: Orders, field: Field, goal: Goal, first: Size, second: S
 
 fn best_way(take start: Way, choices: [Choice], walking_cost: F64, to_beat: F64) -> Way? {
   bounds = pooled_bounds(start, choices, walking_cost)
-  if bounds[0][start.first_left + start.second_left] <= to_beat { return none }
+  if bounds[cell(0, start.first_left + start.second_left)] <= to_beat { return none }
   var ways: List<Way> = [start]
   for at, choice in choices {
     var next = Map<(Int, Int), Way>()
@@ -93,7 +98,7 @@ fn best_way(take start: Way, choices: [Choice], walking_cost: F64, to_beat: F64)
           worth = way.worth
             + choice.worth[first_hours + second_hours]
             - walking_cost * F64(choice.walking(first_hours, second_hours))
-          if worth + bounds[at + 1][first_left + second_left] <= to_beat { continue }
+          if worth + bounds[cell(at + 1, first_left + second_left)] <= to_beat { continue }
           if next.get((first_left, second_left)) is some(known) and known.worth >= worth {
             continue
           }
@@ -110,15 +115,18 @@ fn best_way(take start: Way, choices: [Choice], walking_cost: F64, to_beat: F64)
   ways.max_by(way => way.worth.ordered_bits())
 }
 
-// `result[at][hours]` is the most that the areas from `at` on could be worth, if the two teams
+// The bounds are one list, since making a list for each area is slow in a page.
+fn cell(at: Position, pool: Pool) -> Int { at * (2 * max_daylight + 1) + pool }
+
+// `result[cell(at, pool)]` is the most that the areas from `at` on could be worth, if the two teams
 // could share that many hours between them as they liked.
-fn pooled_bounds(start: Way, choices: [Choice], walking_cost: F64) -> List<List<F64>> {
+fn pooled_bounds(start: Way, choices: [Choice], walking_cost: F64) -> List<F64> {
   pool = start.first_left + start.second_left
-  var bounds = List.filled(choices.size + 1, List<F64>()), later = List.filled(pool + 1, 0.0)
+  var bounds = List.filled(cell(choices.size, pool) + 1, ruled_out)
+  bounds[cell(choices.size, 0)..].fill(0.0)
   for at, choice in reverse choices {
     first_most = max(0, start.first_left - choice.first_walk)
     second_most = max(0, start.second_left - choice.second_walk)
-    var bound = List.filled(pool + 1, ruled_out)
     for hours in 0..=first_most + second_most {
       if choice.worth[hours] == ruled_out { continue }
 
@@ -126,12 +134,12 @@ fn pooled_bounds(start: Way, choices: [Choice], walking_cost: F64) -> List<List<
       walking =
         min(choice.walking(hours, hours - first_most), choice.walking(hours - second_most, hours))
       (used, worth) = (hours + walking, choice.worth[hours] - walking_cost * F64(walking))
-      for left in used..=pool { bound[left] = max(bound[left], worth + later[left - used]) }
+      for left in used..=pool {
+        most = worth + bounds[cell(at + 1, left - used)]
+        if most > bounds[cell(at, left)] { bounds[cell(at, left)] = most }
+      }
     }
-
-    bounds[at + 1] = replace(edit later, bound)
   }
 
-  bounds[0] = later
   bounds
 }

@@ -1,4 +1,4 @@
-import ./area { Details, Letter }
+import ./area { Area, Details, Letter }
 
 type Few = Int where 0 <= it <= 4
 
