@@ -1,3 +1,4 @@
+import random
 import ../helpers { walked_example }
 import ./area { Details, Estimate, Letter }
 import ./exercise { Resources }
@@ -173,4 +174,81 @@ test "small areas that are alike share the teams, even once whole weights can't 
   }
 
   expect totals(orders_for(exercise)) == [12, 12, 12]
+}
+
+// The most weight that any orders at all could find. It takes each area and then each team in turn,
+// and keeps the best for each way that the teams could stand: their hours left, and the area still
+// to come that they're in, if any.
+fn true_best(exercise: Exercise) -> Int {
+  start = List.filled_by(
+    exercise.resources.teams,
+    team => (
+      Int(exercise.hours_left_for(team)),
+      exercise.place_of(team).map(letter => Int(letter)) else -1,
+    ),
+  )
+  var best = Map.of([start], teams => (teams, 0))
+  for at, curve in curves_of(exercise) {
+    var ways = Map.of(best.keys(), teams => ((teams, 0), best.get(teams) else 0))
+    for team in 0..start.size {
+      var next = Map<(List<(Int, Int)>, Int), Int>()
+      for (teams, searched), found in ways {
+        (left, place) = teams[team]
+        walk = if place == at { 0 } else { exercise.areas[at].details.walk }
+        for hours in 0..=max(0, left - walk) {
+          var after = copy teams
+          after[team] = (
+            if hours == 0 { left } else { left - walk - hours },
+            if place > at { place } else { -1 },
+          )
+          after[..=team].sort()
+          edit most = next.get_or_insert((after, searched + hours), 0)
+          most = max(most, found)
+        }
+      }
+
+      ways = next
+    }
+
+    best = Map()
+    for (teams, searched), found in ways {
+      edit most = best.get_or_insert(teams, 0)
+      most = max(most, found + curve[searched])
+    }
+  }
+
+  best.values().max() else 0
+}
+
+// How many percentage points each plan falls short by, for random exercises of this size. Every
+// other one has had some reports that took no notice of its orders.
+fn shortfalls(count: Int, resources: Resources, areas: Int) -> List<F64> {
+  var draw = random.new(1), short = List<F64>()
+  for round in 0..count {
+    var exercise = Exercise.blank()
+    exercise.set_resources(resources)
+    for _ in 0..areas {
+      (estimate, width) = (1 + draw.below(40), 3 + draw.below(10) * draw.below(10))
+      walk = draw.below(resources.daylight / 2 + 1)
+      exercise.add_area(Details { name: "Slope", size: 1, estimate, speed: 2, width, walk })
+    }
+
+    for _ in 0..round % 2 * draw.below(resources.teams + 1) {
+      by_team = only(draw.below(resources.teams), 1)
+      exercise.mark_searched(Letter.all[draw.below(areas)], by_team) catch _ {}
+    }
+
+    (curves, planned) = (curves_of(exercise), totals(orders_for(exercise)))
+    found = List.filled_by(areas, at => curves[at][planned[at]]).sum()
+    short.push(100.0 * F64(true_best(exercise) - found) / F64(exercise.beliefs().total()))
+  }
+
+  short
+}
+
+// README.md's figures come from this, with larger counts and more sizes.
+test "at the example's size, the plan is seldom short of the true best, and not by much" {
+  set_time_limit(2m)
+  short = shortfalls(100, Resources {}, 5)
+  expect short.all(points => 0.0 <= points < 1.0) and short.count(points => points > 0.0) <= 5
 }
