@@ -66,7 +66,7 @@ pub view SearchDialog(letter: Letter, on.close) {
         <dl class="preview">
           if place.details.walk > 0 {
             <div>
-              <dt>"Walking there, which is spent too"</dt>
+              <dt>"Walking that's added"</dt>
               <dd>{session.plan.field.walking_to(place, by_team).with_noun("hour", "hours")}</dd>
             </div>
           }

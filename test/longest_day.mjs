@@ -1,0 +1,73 @@
+#!/usr/bin/env node
+// Opens the built page on a day with every area, team and hour, and 40 reports that took no notice
+// of their orders. It times presses, and reads the rota on a phone and on paper.
+import assert from "node:assert/strict";
+import { inPage, send, waitFor, withPage } from "./chromium.mjs";
+import { readSheets } from "./pdf.mjs";
+
+// A press takes about 200 ms. This leaves room for a slow machine that's running other scripts too.
+const longestWait = 2000;
+
+const areas = [..."abcdefghijkl"].map((letter, at) => ({
+  letter,
+  details: { name: `Slope ${letter}`, size: 1 + (at % 4), estimate: 3 + at, speed: 2, width: 20 + 5 * at, walk: at % 6 },
+}));
+const searches = Array.from({ length: 40 }, (_, at) => {
+  const { letter, details } = areas[(at * 7) % 12];
+  return { letter, day: 1, hours: 1, rate: 100_000_000, by_team: [...Array(at % 20).fill(0), 1], walk: details.walk };
+});
+const resources = { teams: 20, daylight: 16, searchers: 4 };
+const exercise = { stet_version: 2, resources, areas, outside: 4, searches, day: 1 };
+
+async function timePress(selector) {
+  await waitFor(selector);
+  const wait = await inPage(async (it) => {
+    const start = performance.now();
+    document.querySelector(it).click();
+    await new Promise((resolve) => requestAnimationFrame(() => setTimeout(resolve)));
+    return performance.now() - start;
+  }, selector);
+  assert(wait < longestWait, `${selector} took ${Math.round(wait)} ms`);
+}
+
+// Each tile's letter is large enough to read, and it and its marks are shown inside the tile.
+function isLegible(tile) {
+  const frame = tile.getBoundingClientRect();
+  const marks = [...tile.querySelectorAll("svg")].map((mark) => mark.getBoundingClientRect());
+  const letter = document.createRange();
+  letter.selectNodeContents(tile.querySelector("b"));
+  const boxes = [...marks, letter.getBoundingClientRect()];
+  return parseFloat(getComputedStyle(tile).fontSize) >= 12
+    && marks.length === tile.matches(".walk") + tile.matches(".spent")
+    && boxes.every((box) => box.width > 0 && box.left > frame.left - 0.5 && box.right < frame.right + 0.5)
+    && boxes.every((box) => box.top > frame.top - 2 && box.bottom < frame.bottom + 2);
+}
+
+await withPage(async () => {
+  await inPage((text) => localStorage.setItem("exercise", text), JSON.stringify(exercise));
+  await send("Page.navigate", { url: await inPage(() => location.href) });
+  await waitFor("#log li");
+  await timePress("[aria-label='More searchers in a team']");
+  await timePress("[aria-label='More hours in Slope f']");
+  await timePress("[aria-label='Fewer hours in Slope g']");
+  await timePress("[aria-label='No find in Slope g']");
+  await timePress("dialog .primary");
+  assert.equal(await inPage(() => document.querySelectorAll("#log li").length), 41);
+
+  for (const width of [360, 800, 1280]) {
+    await send("Emulation.setDeviceMetricsOverride", { width, height: 800, deviceScaleFactor: 1, mobile: false });
+    const tiles = await inPage(`() => [...document.querySelectorAll("#teams .tile:not(.free)")].map(${isLegible})`);
+    assert(tiles.length > 300 && tiles.every(Boolean), `Some tiles aren't legible in a window of ${width}`);
+  }
+
+  const rows = await inPage(() =>
+    [...document.querySelectorAll("#teams li")].map((row) => [...row.querySelectorAll("b")].map((it) => it.textContent).join("")));
+  for (const paper of [{ paperWidth: 8.27, paperHeight: 11.69 }, { paperWidth: 5.83, paperHeight: 8.27 }]) {
+    const { data } = await send("Page.printToPDF", { ...paper, printBackground: false });
+    const letters = readSheets(Buffer.from(data, "base64")).flat().filter((letter) => letter.size >= 7);
+    const text = letters.map((letter) => letter.text).join("").replace(/\s/g, "");
+    for (const [team, row] of rows.entries()) {
+      assert(text.includes(`Team${team + 1}${row}`), `Team ${team + 1}'s row is missing on paper ${paper.paperWidth} in wide`);
+    }
+  }
+});
