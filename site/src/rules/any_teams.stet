@@ -1,9 +1,10 @@
-// The proof that it makes no difference to the likelihoods or the hours that are left which teams
-// did a search. Nothing here runs.
+// The proof that it makes no difference to the likelihoods which teams did a search, or how far
+// they walked. With no walks, it makes none to the hours that are left either. Nothing here runs.
 import ./beliefs { Search }
 import ./exercise { Exercise }
+import ./team_totals
 
-spec fn differ_only_in_teams(searches: [Search], others: [Search]) -> Bool {
+spec fn differ_only_in_teams_and_walks(searches: [Search], others: [Search]) -> Bool {
   others.size == searches.size and every at, search in searches {
     others[at].letter == search.letter
       and others[at].day == search.day
@@ -16,10 +17,28 @@ spec fn differ_only_in_teams(searches: [Search], others: [Search]) -> Bool {
 pub proof fn teams_change_no_figure(one: Exercise, other: Exercise) {
   require one.resources == other.resources and one.day == other.day
   require one.areas == other.areas and one.outside == other.outside
-  require differ_only_in_teams(one.searches, other.searches)
+  require differ_only_in_teams_and_walks(one.searches, other.searches)
   claim one.beliefs() == other.beliefs()
-  claim one.hours_left() == other.hours_left()
+  claim if not one.has_walks() { one.hours_left() == other.hours_left() }
   claim every at in 0..one.areas.size { one.fixed_hours_left(at) == other.fixed_hours_left(at) }
+
+  walks_change_no_likelihood(one, other)
+  if not one.has_walks() {
+    team_totals.only_searching_is_spent(one)
+    team_totals.only_searching_is_spent(other)
+  }
+}
+
+// Neither the areas' walks nor the searches' need be the same.
+pub proof fn walks_change_no_likelihood(one: Exercise, other: Exercise) {
+  require one.outside == other.outside
+    and differ_only_in_teams_and_walks(one.searches, other.searches)
+  require one.areas.size == other.areas.size and every at, place in one.areas {
+    other.areas[at].letter == place.letter
+      and other.areas[at].details.estimate == place.details.estimate
+  }
+
+  claim one.beliefs() == other.beliefs()
 
   prove every at, place in one.areas {
     one.beliefs().weights[at] == other.beliefs().weights[at]

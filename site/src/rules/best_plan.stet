@@ -27,6 +27,7 @@ spec fn fits(exercise: Exercise, hours: [Hours]) -> Bool {
 // Each point of a curve is the chance that the walker is there, and that those hours would spot
 // them. It's never rounded down to nothing.
 pub proof fn each_curve_is_its_areas(exercise: Exercise, at: Size, hours: Hours) {
+  require Plan(exercise) returns _
   require at < exercise.areas.size and hours <= exercise.resources.team_hours()
 
   spec point = Plan(exercise).assignments[at].find_with(hours)
@@ -36,6 +37,8 @@ pub proof fn each_curve_is_its_areas(exercise: Exercise, at: Size, hours: Hours)
 
 // The top bar's chance of a find adds up each curve's point at its planned hours.
 pub proof fn find_is_the_sum(exercise: Exercise) {
+  require Plan(exercise) returns _
+
   spec plan = Plan(exercise)
   spec found = found_by_split(exercise, plan.hours(), exercise.areas.size)
   claim plan.find().part == max(found, min(1, plan.hours().sum()))
@@ -53,6 +56,7 @@ pub proof fn find_is_the_sum(exercise: Exercise) {
 // bar says.
 pub proof fn no_split_beats_the_plan(exercise: Exercise, other: [Hours]) {
   require not exercise.has_walks() and fits(exercise, other)
+  require Plan(exercise) returns _
 
   spec plan = Plan(exercise)
 
@@ -72,6 +76,7 @@ pub proof fn no_split_beats_the_plan(exercise: Exercise, other: [Hours]) {
 // other. It calls nothing that when there are walks.
 pub proof fn no_split_beats_the_best(exercise: Exercise, other: [Hours]) {
   require not exercise.has_walks() and fits(exercise, other)
+  require Plan(exercise) returns _ and Plan.unfixed(exercise) returns _
   claim is_at_most(Plan(exercise).find_with(other), Plan.unfixed(exercise).find())
 
   prove every given in other { given <= exercise.resources.team_hours() }
@@ -89,11 +94,19 @@ pub proof fn no_split_beats_the_best(exercise: Exercise, other: [Hours]) {
 // The plan's curves, the bids and the exercise itself all give a split the same total.
 proof fn totals_agree(exercise: Exercise, hours: [Hours], count: Int) {
   require fits(exercise, hours) and 0 <= count <= hours.size
+  require Plan(exercise) returns _
   decreases count
   claim Plan(exercise).found_by(hours, count) == found_by_split(exercise, hours, count)
   claim total_found(bids_for(exercise), hours, count) == found_by_split(exercise, hours, count)
 
-  if count > 0 { totals_agree(exercise, hours, count - 1) }
+  prove every given in hours { given <= exercise.resources.team_hours() }
+
+  if count > 0 {
+    totals_agree(exercise, hours, count - 1)
+    spec at = count - 1
+    prove Plan(exercise).assignments[at].curve == bids_for(exercise)[at].curve
+    prove bids_for(exercise)[at].curve.found[hours[at]] == found_in(exercise, at, hours[at])
+  }
 }
 
 proof fn rows_add_up(plan: Plan, count: Int) {

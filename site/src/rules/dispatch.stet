@@ -43,7 +43,10 @@ data Dispatch {
   orders: Orders,
 }
 
+// The search for orders isn't proved, so what it comes up with is checked.
 pub fn orders_for(exercise: Exercise) -> Orders {
+  claim exercise.field().can_carry_out(result)
+
   first_of_today =
     exercise.searches.find_where(search => search.day == exercise.day) else exercise.searches.size
   var today = at_dawn(exercise, exercise.searches[..first_of_today])
@@ -54,7 +57,7 @@ pub fn orders_for(exercise: Exercise) -> Orders {
     today.report(at, search, if search.day == exercise.day { search.by_team[..] } else { [] })
   }
 
-  today.orders
+  exercise.field().checked(today.orders)
 }
 
 fn at_dawn(exercise: Exercise, earlier: [Search]) -> Dispatch {

@@ -120,12 +120,26 @@ pub fn Exercise.first_beliefs(self) -> Beliefs { Beliefs(@areas, @outside, []) }
 
 // Hours are spent by searching and by walking.
 pub fn Exercise.hours_spent(self) -> Hours {
-  List.filled_by(@resources.teams, team => @hours_spent_by(team)).sum()
+  claim never panics
+  claim result == range_list(0, @resources.teams).sum(team => @hours_spent_by(team))
+  claim result <= @resources.team_hours()
+
+  var spent = 0
+  for team in 0..@resources.teams {
+    invariant spent == range_list(0, team).sum(other => @hours_spent_by(other))
+    invariant 0 <= spent <= team * @resources.daylight
+
+    spent += @hours_spent_by(team)
+  }
+
+  spent
 }
 
 pub fn Exercise.hours_left(self) -> Hours { @resources.team_hours() - @hours_spent() }
 
 pub fn Exercise.hours_spent_by(self, team: Int) -> Int {
+  claim never panics
+
   team_hours_on(@day, team, @searches) + Trail(@day, team, @searches).walked
 }
 
@@ -143,6 +157,8 @@ pub fn Exercise.team(self, team: Int) -> Team {
 }
 
 pub fn Exercise.field(self) -> Field {
+  claim result.hours_left() == @hours_left()
+
   Field { areas: @areas, teams: List.filled_by(@resources.teams, team => @team(team)) }
 }
 
@@ -284,6 +300,12 @@ pub fn Exercise.fix_hours(edit self, letter: Letter, hours: Hours) {
     team_hours_on(@day, team, @searches) == team_hours_on(@day, team, old @searches)
   }
 
+  prove every team in 0..max_teams {
+    walking.walked_in(@day, team, @searches) == walking.walked_in(@day, team, old @searches)
+  } by {
+    walking.same_trail(@day, team, old @searches, @searches)
+  }
+
   prove every i, place in @areas { @beliefs().weights[i] == old @beliefs().weights[i] } by {
     beliefs.same_evidence(place, old @areas[i], @searches, old @searches)
   }
@@ -401,6 +423,12 @@ pub fn Exercise.strike_search(edit self, at: Size, seen: [Search]) {
   }
 
   if at >= seen.size or not @searches.starts_with(seen) { fail Refusal.log_has_changed }
+  prove every team in 0..max_teams {
+    walking.walked_in(@day, team, @searches.without(at)) <= walking.walked_in(@day, team, @searches)
+  } by {
+    walking.striking_adds_no_walking(@day, team, @searches, at)
+  }
+
   _ = @searches.remove(at)
 }
 

@@ -48,7 +48,7 @@ fn serve_in_turn(edit orders: Orders, field: Field, wanted: [Hours?]) {
   }
 }
 
-fn goal_of_serving(served: Int, hours: Int, had: [Hours], field: Field, wanted: [Hours?]) -> Goal {
+fn goal_of_serving(served: Int, hours: Int, had: [Int], field: Field, wanted: [Hours?]) -> Goal {
   worth = List.filled_by(had.size, at => if at == served {
     rising_to(hours, worth_of_placing, field)
   } else if at < served and wanted[at] is not none {

@@ -61,10 +61,10 @@ pub proof fn log_ends_at_the_plan(exercise: Exercise) {
   require exercise.searches.size > 0
 
   spec newest = revisions(exercise)[exercise.searches.size - 1]
-  spec today = Plan(exercise)
-  claim newest.outside == today.outside
-  claim every assignment in today.assignments {
-    if assignment.area.letter == newest.search.letter { assignment.likelihood == newest.after }
+  claim if Plan(exercise) returns today {
+    newest.outside == today.outside and every assignment in today.assignments {
+      if assignment.area.letter == newest.search.letter { assignment.likelihood == newest.after }
+    }
   }
 }
 
@@ -76,9 +76,10 @@ pub fn chance_so_far(exercise: Exercise) -> Chance {
 
   // This is Bayes' rule for the outside, where no search can find anyone: its first chance is the
   // plan's, times the chance that the searches would have found nothing.
-  spec today = Plan(exercise)
-  claim today.first_outside.part * today.outside.whole * result.whole
-    == today.outside.part * (result.whole - result.part) * today.first_outside.whole
+  claim if Plan(exercise) returns today {
+    today.first_outside.part * today.outside.whole * result.whole
+      == today.outside.part * (result.whole - result.part) * today.first_outside.whole
+  }
 
   whole = exercise.first_beliefs().total()
   Chance { part: whole - exercise.beliefs().total(), whole }

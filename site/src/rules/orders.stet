@@ -22,7 +22,11 @@ pub fn Team.most_hours_in(self, place: Area) -> Hours { max(0, @hours_left - @wa
 // area that it's in first, so that's the one area that it needn't walk to.
 pub type Orders = List<List<Hours>>
 
-pub fn totals(orders: Orders) -> List<Hours> { orders.map(by_team => by_team.sum()) }
+pub fn totals(orders: Orders) -> List<Int> {
+  claim result.size == orders.size and every at, by_team in orders { result[at] == by_team.sum() }
+
+  orders.map(by_team => by_team.sum())
+}
 
 // The areas and the teams that orders are about.
 pub data Field { areas: List<Area>, teams: List<Team> }
@@ -40,9 +44,35 @@ pub fn Field.no_orders(self) -> Orders {
 pub fn Field.dealt(self, hours: [Hours]) -> Orders {
   claim result.size == hours.size and every by_team in result { by_team.size == @teams.size }
   claim if hours.sum() <= @hours_left() { totals(result) == hours }
+  claim if hours.size == @areas.size
+      and hours.sum() <= @hours_left()
+      and @areas.all(place => place.details.walk == 0) {
+    @can_carry_out(result)
+  }
 
   var free = @teams.map(team => team.hours_left), orders = List<List<Hours>>()
-  for wanted in hours { orders.push(take_first(edit free, wanted)) }
+  for done, wanted in hours {
+    invariant orders.size == done and free.size == @teams.size
+    invariant free.sum() == max(0, @hours_left() - hours[..done].sum())
+    invariant every team, standing in @teams {
+      free[team] + orders.sum(by_team => by_team.get(team) else 0) == standing.hours_left
+    }
+
+    invariant every at, by_team in orders {
+      by_team.size == @teams.size and if hours.sum() <= @hours_left() { by_team.sum() == hours[at] }
+    }
+
+    orders.push(take_first(edit free, wanted))
+  }
+
+  proof if hours.size == @areas.size and @areas.all(place => place.details.walk == 0) {
+    prove every team in 0..@teams.size {
+      @time_needed(team, orders, @areas.size) == orders.sum(by_team => by_team.get(team) else 0)
+    } by {
+      only_searching(self, team, orders, @areas.size)
+    }
+  }
+
   orders
 }
 
@@ -51,18 +81,58 @@ pub fn Field.walking_to(self, place: Area, by_team: [Hours]) -> Int {
   List.filled_by(by_team.size, team => @teams[team].walk_for(place, by_team[team])).sum()
 }
 
-pub fn Field.can_carry_out(self, orders: Orders) -> Bool {
-  orders.size == @areas.size
-    and orders.all(by_team => by_team.size == @teams.size)
+pub spec fn Field.can_carry_out(self, orders: Orders) -> Bool {
+  @is_shape_of(orders)
+    and orders.sum(by_team => by_team.sum()) <= @teams.sum(team => team.hours_left)
+    and every team in 0..@teams.size {
+      @time_needed(team, orders, @areas.size) <= @teams[team].hours_left
+    }
+}
+
+// Panics unless the teams could carry these orders out.
+pub fn Field.checked(self, take orders: Orders) -> Orders {
+  claim result == old orders and @can_carry_out(result)
+
+  is_sound = @is_shape_of(orders)
+    and orders.sum(by_team => by_team.sum()) <= @hours_left()
     and @everyone().all(team => @has_time(team, orders))
+  if not is_sound { panic("each team has time for its orders") }
+  orders
+}
+
+// A team's hours of walking and searching in the first `count` areas.
+pub spec fn Field.time_needed(self, team: Size, orders: Orders, count: Int) -> Int {
+  require team < @teams.size and 0 <= count <= @areas.size and @is_shape_of(orders)
+
+  range_list(0, count)
+    .sum(at => @teams[team].walk_for(@areas[at], orders[at][team]) + orders[at][team])
+}
+
+fn Field.is_shape_of(self, orders: Orders) -> Bool {
+  orders.size == @areas.size and orders.all(by_team => by_team.size == @teams.size)
 }
 
 // Whether a team can do all its walking and searching in what's left of its day.
 pub fn Field.has_time(self, team: Size, orders: Orders) -> Bool {
+  require team < @teams.size and @is_shape_of(orders)
+  claim result == (@time_needed(team, orders, @areas.size) <= @teams[team].hours_left)
+
   var needed = 0
   for at, place in @areas {
+    invariant needed == @time_needed(team, orders, at)
+
     needed += @teams[team].walk_for(place, orders[at][team]) + orders[at][team]
   }
 
   needed <= @teams[team].hours_left
+}
+
+proof fn only_searching(field: Field, team: Size, orders: Orders, count: Size) {
+  require team < field.teams.size and count <= field.areas.size and field.is_shape_of(orders)
+  require field.areas.all(place => place.details.walk == 0)
+  decreases count
+  claim field.time_needed(team, orders, count)
+    == orders[..count].sum(by_team => by_team.get(team) else 0)
+
+  if count > 0 { only_searching(field, team, orders, count - 1) }
 }

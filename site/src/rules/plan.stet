@@ -130,13 +130,7 @@ pub fn Plan.new(exercise: Exercise) -> Plan {
   (now, first) = (exercise.beliefs(), exercise.first_beliefs())
   bids = bids_for(exercise)
   (available, field) = (exercise.hours_left(), exercise.field())
-  orders = if exercise.has_walks() {
-    dispatch.orders_for(exercise)
-  } else {
-    field.dealt(allocation.allocate(bids, available))
-  }
-
-  if not field.can_carry_out(orders) { panic("each team has time for its orders") }
+  orders = orders_for(exercise, bids)
   hours = totals(orders)
   assignments = List.filled_by(bids.size, at => Assignment {
     area: exercise.areas[at],
@@ -158,6 +152,21 @@ pub fn Plan.new(exercise: Exercise) -> Plan {
     field,
     orders,
   }
+}
+
+fn orders_for(exercise: Exercise, bids: [Bid]) -> Orders {
+  proved require bids.size == exercise.areas.size
+    and allocation.all_reach(bids, exercise.hours_left())
+  claim exercise.field().can_carry_out(result)
+  claim result.size == exercise.areas.size and totals(result).sum() <= exercise.hours_left()
+  claim if not exercise.has_walks() {
+    totals(result) == allocation.allocate(bids, exercise.hours_left())
+  }
+
+  field = exercise.field()
+  prove field.hours_left() == exercise.hours_left()
+  if exercise.has_walks() { return dispatch.orders_for(exercise) }
+  field.dealt(allocation.allocate(bids, exercise.hours_left()))
 }
 
 // The plan as it would be if the leader hadn't overruled it.

@@ -1,7 +1,7 @@
 // The proof that if each team's hours fit its day, then all of them together fit. Nothing here
 // runs.
 import ./beliefs { Day, Search }
-import ./exercise { Resources, hours_on, max_teams, team_hours_on }
+import ./exercise { Exercise, Resources, hours_on, max_teams, team_hours_on }
 
 spec fn worked_by_first(count: Int, day: Day, searches: [Search]) -> Int {
   searches.sum(search => if search.day == day {
@@ -45,4 +45,28 @@ proof fn one_more_team(team: Size, day: Day, searches: [Search]) {
     == worked_by_first(team, day, searches) + team_hours_on(day, team, searches)
 
   if searches.size > 0 { one_more_team(team, day, searches[..searches.size - 1]) }
+}
+
+// With no walks, the hours that are spent are just those of today's searches.
+pub proof fn only_searching_is_spent(exercise: Exercise) {
+  require not exercise.has_walks()
+  claim exercise.hours_spent() == hours_on(exercise.day, exercise.searches)
+
+  prove exercise.searches.all(search => search.day != exercise.day or search.walk == 0)
+
+  first_teams_add_up(exercise, max_teams)
+}
+
+proof fn first_teams_add_up(exercise: Exercise, count: Size) {
+  require count <= max_teams
+  require exercise.searches.all(search => search.day != exercise.day or search.walk == 0)
+  decreases count
+  claim worked_by_first(count, exercise.day, exercise.searches)
+    == range_list(0, min(count, exercise.resources.teams))
+      .sum(team => exercise.hours_spent_by(team))
+
+  if count > 0 {
+    first_teams_add_up(exercise, count - 1)
+    one_more_team(count - 1, exercise.day, exercise.searches)
+  }
 }

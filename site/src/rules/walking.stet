@@ -23,7 +23,8 @@ pub spec fn place_after(day: Day, team: Int, searches: [Search]) -> Letter? {
 
 pub spec fn walked_in(day: Day, team: Int, searches: [Search]) -> Int {
   decreases searches.size
-  claim result >= 0
+  claim 0 <= result <= 8 * searches.size
+  claim if searches.all(search => search.day != day or search.walk == 0) { result == 0 }
 
   last = searches.last() else return 0
   earlier = searches[..searches.size - 1]
@@ -32,6 +33,7 @@ pub spec fn walked_in(day: Day, team: Int, searches: [Search]) -> Int {
 }
 
 pub fn Trail.new(day: Day, team: Int, searches: [Search]) -> Trail {
+  claim never panics
   claim result.place == place_after(day, team, searches)
   claim result.walked == walked_in(day, team, searches)
 
@@ -57,7 +59,13 @@ pub fn walks_in(searches: [Search]) -> List<List<Walk>> {
 
   at_base: List<Letter?> = List.filled(max_teams, none)
   var places = List.filled(last_day + 1, at_base), walks = List<List<Walk>>()
-  for search in searches {
+  for line, search in searches {
+    invariant places.size == last_day + 1 and every day in 1..=last_day {
+      places[day].size == max_teams and every team in 0..max_teams {
+        places[day][team] == place_after(day, team, searches[..line])
+      }
+    }
+
     before = places[search.day]
     walks.push(List.filled_by(search.by_team.size, team => walk_before(search, team, before[team])))
     places[search.day] = List.filled_by(max_teams, team => if search.hours_by(team) > 0 {
@@ -68,4 +76,53 @@ pub fn walks_in(searches: [Search]) -> List<List<Walk>> {
   }
 
   walks
+}
+
+// Nothing but each search's day, area, teams and walk bears on where a team has been.
+pub proof fn same_trail(day: Day, team: Int, searches: [Search], others: [Search]) {
+  require others.size == searches.size and every at, search in searches {
+    others[at].letter == search.letter
+      and others[at].day == search.day
+      and others[at].by_team == search.by_team
+      and others[at].walk == search.walk
+  }
+
+  decreases searches.size
+  claim place_after(day, team, others) == place_after(day, team, searches)
+  claim walked_in(day, team, others) == walked_in(day, team, searches)
+
+  if searches.size > 0 {
+    same_trail(day, team, searches[..searches.size - 1], others[..others.size - 1])
+  }
+}
+
+// Without one of its searches, a team has walked no more. If that leaves it somewhere else, it has
+// saved enough to walk to where it was.
+pub proof fn striking_adds_no_walking(day: Day, team: Int, searches: [Search], at: Size) {
+  require at < searches.size
+
+  spec (struck, rest) = (searches[at], searches.without(at))
+
+  require every search in searches {
+    if search.day == day and struck.day == day and search.letter == struck.letter {
+      search.walk == struck.walk
+    }
+  }
+
+  decreases searches.size
+
+  claim walked_in(day, team, rest) <= walked_in(day, team, searches)
+  claim if place_after(day, team, rest) != place_after(day, team, searches) {
+    struck.day == day
+      and place_after(day, team, searches) == struck.letter
+      and walked_in(day, team, rest) + struck.walk <= walked_in(day, team, searches)
+  }
+
+  spec earlier = searches[..searches.size - 1]
+  if at < earlier.size {
+    striking_adds_no_walking(day, team, earlier, at)
+    prove rest[..rest.size - 1] == earlier.without(at)
+  } else {
+    prove rest == earlier
+  }
 }

@@ -1,6 +1,5 @@
 // Asks how long each team searched an area, and shows what that would do before it's recorded.
 import ../rules/area { Area, Letter }
-import ../rules/beliefs { Beliefs }
 import ../rules/chance { Chance }
 import ../rules/detection { Hours }
 import ../rules/exercise { max_teams }
@@ -32,8 +31,7 @@ pub view SearchDialog(letter: Letter, on.close) {
     }
   }
 
-  at = session.exercise.position(letter) else return
-  assignment = session.plan.assignments[at]
+  assignment = session.plan.assignment_for(letter) else return
   place = assignment.area
 
   <FormDialog
@@ -62,7 +60,7 @@ pub view SearchDialog(letter: Letter, on.close) {
           </details>
         }
       }
-      if @report is :ready(by_team) and beliefs_after(letter, by_team) is some(after) {
+      if @report is :ready(by_team) and chances_after(letter, by_team) is some((revised, outside)) {
         <dl class="preview">
           if place.details.walk > 0 {
             <div>
@@ -74,16 +72,8 @@ pub view SearchDialog(letter: Letter, on.close) {
             <dt>"Chance of spotting a walker who was there"</dt>
             <dd>{assignment.spot_with(by_team.sum()).percent()}</dd>
           </div>
-          <Revision
-            label="Likelihood of this area"
-            from={assignment.likelihood}
-            to={after.in_area(at)}
-          />
-          <Revision
-            label="Outside every area"
-            from={session.plan.outside}
-            to={after.outside_all()}
-          />
+          <Revision label="Likelihood of this area" from={assignment.likelihood} to={revised}/>
+          <Revision label="Outside every area" from={session.plan.outside} to={outside}/>
         </dl>
       }
       <footer>
@@ -157,8 +147,10 @@ fn read_report(letter: Letter, typed: [Text]) -> Report {
   :ready(by_team[..=last])
 }
 
-fn beliefs_after(letter: Letter, by_team: [Hours]) -> Beliefs? {
+// The area's likelihood and the outside's. A whole plan would be too slow to make at each key.
+fn chances_after(letter: Letter, by_team: [Hours]) -> (Chance, Chance)? {
   var trial = copy session.exercise
   trial.mark_searched(letter, by_team) catch _ { return none }
-  trial.beliefs()
+  after = trial.beliefs()
+  (after.in_area(try trial.position(letter)), after.outside_all())
 }
