@@ -23,6 +23,8 @@ pub proof fn teams_change_no_figure(one: Exercise, other: Exercise) {
   claim every at in 0..one.areas.size { one.fixed_hours_left(at) == other.fixed_hours_left(at) }
 
   walks_change_no_likelihood(one, other)
+
+  // Each has then spent just its searches' hours, and those are the same.
   if not one.has_walks() {
     team_totals.only_searching_is_spent(one)
     team_totals.only_searching_is_spent(other)

@@ -65,14 +65,6 @@ pub fn Field.dealt(self, hours: [Hours]) -> Orders {
     orders.push(take_first(edit free, wanted))
   }
 
-  proof if hours.size == @areas.size and @areas.all(place => place.details.walk == 0) {
-    prove every team in 0..@teams.size {
-      @time_needed(team, orders, @areas.size) == orders.sum(by_team => by_team.get(team) else 0)
-    } by {
-      only_searching(self, team, orders, @areas.size)
-    }
-  }
-
   orders
 }
 
@@ -119,20 +111,8 @@ pub fn Field.has_time(self, team: Size, orders: Orders) -> Bool {
 
   var needed = 0
   for at, place in @areas {
-    invariant needed == @time_needed(team, orders, at)
-
     needed += @teams[team].walk_for(place, orders[at][team]) + orders[at][team]
   }
 
   needed <= @teams[team].hours_left
-}
-
-proof fn only_searching(field: Field, team: Size, orders: Orders, count: Size) {
-  require team < field.teams.size and count <= field.areas.size and field.is_shape_of(orders)
-  require field.areas.all(place => place.details.walk == 0)
-  decreases count
-  claim field.time_needed(team, orders, count)
-    == orders[..count].sum(by_team => by_team.get(team) else 0)
-
-  if count > 0 { only_searching(field, team, orders, count - 1) }
 }

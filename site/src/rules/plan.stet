@@ -164,7 +164,6 @@ fn orders_for(exercise: Exercise, bids: [Bid]) -> Orders {
   }
 
   field = exercise.field()
-  prove field.hours_left() == exercise.hours_left()
   if exercise.has_walks() { return dispatch.orders_for(exercise) }
   field.dealt(allocation.allocate(bids, exercise.hours_left()))
 }

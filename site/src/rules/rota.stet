@@ -74,7 +74,6 @@ fn row_for(exercise: Exercise, plan: Plan, team: Size) -> List<Slot> {
     has_whole_walk(place, spent + here + elsewhere + free)
   } by {
     joined(place, spent + here, elsewhere)
-    joined(place, spent + here + elsewhere, free)
   }
 
   spent + here + elsewhere + free

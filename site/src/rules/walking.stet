@@ -119,10 +119,5 @@ pub proof fn striking_adds_no_walking(day: Day, team: Int, searches: [Search], a
   }
 
   spec earlier = searches[..searches.size - 1]
-  if at < earlier.size {
-    striking_adds_no_walking(day, team, earlier, at)
-    prove rest[..rest.size - 1] == earlier.without(at)
-  } else {
-    prove rest == earlier
-  }
+  if at < earlier.size { striking_adds_no_walking(day, team, earlier, at) }
 }
