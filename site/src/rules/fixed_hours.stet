@@ -31,6 +31,13 @@ pub fn place(edit orders: Orders, field: Field, wanted: [Hours?]) {
   if missing(orders, wanted).sum() == 0 { return }
   fresh = placed_afresh(field, wanted)
   if missing(fresh, wanted) < missing(orders, wanted) { orders = fresh }
+  if missing(orders, wanted).sum() == 0 { return }
+  if wanted.sum(hours => hours else 0) > field.hours_left() { return }
+
+  // Teams are only tried two at a time, which can miss a tight fit that another order finds.
+  reversed = Field { ..field, areas: field.areas.reversed() }
+  backward = placed_afresh(reversed, wanted.reversed()).reversed()
+  if missing(backward, wanted).sum() == 0 { orders = backward }
 }
 
 fn missing(orders: Orders, wanted: [Hours?]) -> List<Int> {

@@ -23,6 +23,13 @@ test "an earlier area's hours move to another team, if that makes room for a lat
   expect placed_afresh(field, [1, 2, none, none, none])[..2] == [[0, 1], [2, 0]]
 }
 
+test "fixed hours that only just fit are all placed, even if the areas' own order doesn't find how" {
+  field = at_base(3, 5)
+  var orders = field.no_orders()
+  place(edit orders, field, [2, 1, 3, 2, 1])
+  expect totals(orders) == [2, 1, 3, 2, 1]
+}
+
 test "orders that already hold the fixed hours are left alone" {
   kept: Orders = [[3, 0, 0], [0, 0, 2], [0, 0, 0], [0, 3, 0], [0, 0, 0]]
   var orders = copy kept
