@@ -6,7 +6,7 @@ import ./rules/area { Details, Letter, Walk }
 import ./rules/detection { Hours }
 import ./rules/example
 import ./rules/exercise { Exercise, Resources }
-import ./rules/older
+import ./rules/orders
 
 pub fn hours(tab: BrowserTab) -> List<Text> { tab.texts(css("#plan .count")) }
 pub fn likelihoods(tab: BrowserTab) -> List<Text> { tab.texts(css("#plan .likelihood")) }
@@ -83,7 +83,7 @@ pub fn search_as_planned(tab: BrowserTab, name: Str) {
 // This does what `search` does, with no page. It leaves no time for a walk.
 pub fn mark(edit exercise: Exercise, letter: Letter, team_hours: Hours) {
   var free = List.filled_by(exercise.resources.teams, team => Hours(exercise.hours_left_for(team)))
-  by_team = older.take_first(edit free, team_hours)
+  by_team = orders.take_first(edit free, team_hours)
   expect by_team.sum() == team_hours
   exercise.mark_searched(letter, by_team)
 }

@@ -2,7 +2,7 @@ import ../helpers { mark }
 import ./area { Letter }
 import ./detection { Hours }
 import ./example
-import ./older
+import ./orders
 import ./plan { Plan }
 
 // The proof stops short of the planned hours, since their ties are settled in floating point.
@@ -17,7 +17,7 @@ test "the plan is the same whether the first teams or the last did each search" 
     if first.hours_left() == 0 { break }
     (letter, hours) = (Letter.all[at % 5], 1 + Int(length) % first.hours_left())
     mark(edit first, letter, hours)
-    last.mark_searched(letter, older.take_first(edit free, hours).reversed())
+    last.mark_searched(letter, orders.take_first(edit free, hours).reversed())
     expect Plan(first).hours() == Plan(last).hours()
   }
 }

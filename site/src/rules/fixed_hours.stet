@@ -1,8 +1,7 @@
 // Finds teams for the hours that the leader has fixed, when there are walks. The earlier areas are
 // served first: each in turn gets all that can be fitted in without taking any from one before it.
 import ./detection { Hours }
-import ./older { take_first }
-import ./orders { Field, Orders, totals }
+import ./orders { Field, Orders, take_first, totals }
 import ./pair_search { Goal, held_at, improve_any, ruled_out }
 
 // One more fixed hour outweighs all the other hours that two teams could keep, and keeping one of

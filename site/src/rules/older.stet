@@ -4,6 +4,7 @@ import ./area { Area, Estimate, max_areas }
 import ./beliefs { Day, Search }
 import ./detection { Hours }
 import ./exercise { Resources, hours_on, max_teams, team_hours_on }
+import ./orders { take_first }
 
 // This is Exercise as it was then.
 pub type ExerciseV1 {
@@ -56,24 +57,4 @@ pub fn ExerciseV1.searches_with_teams(self) -> List<Search> {
   }
 
   named
-}
-
-// Takes these hours from the first teams that have any free, and returns each team's part.
-pub fn take_first(edit free: List<Hours>, hours: Hours) -> List<Hours> {
-  claim never panics
-  claim result.size == free.size and free.size == old free.size
-  claim result.sum() == min(hours, old free.sum()) and free.sum() + result.sum() == old free.sum()
-  claim every team, part in result { free[team] + part == old free[team] }
-
-  var parts = List<Hours>(), wanted = hours
-  for team in 0..free.size {
-    invariant wanted == max(0, hours - (old free)[..team].sum()) and parts.sum() + wanted == hours
-
-    part = min(free[team], wanted)
-    parts.push(part)
-    free[team] -= part
-    wanted -= part
-  }
-
-  parts
 }

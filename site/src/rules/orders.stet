@@ -1,7 +1,6 @@
 // What each team is to do with the rest of its day.
 import ./area { Area, Letter, Walk }
 import ./detection { Hours }
-import ./older { take_first }
 
 // Where a team is, which is none at base, and what's left of its day.
 pub data Team { place: Letter?, hours_left: Hours }
@@ -66,6 +65,26 @@ pub fn Field.dealt(self, hours: [Hours]) -> Orders {
   }
 
   orders
+}
+
+// Takes these hours from the first teams that have any free, and returns each team's part.
+pub fn take_first(edit free: List<Hours>, hours: Hours) -> List<Hours> {
+  claim never panics
+  claim result.size == free.size and free.size == old free.size
+  claim result.sum() == min(hours, old free.sum()) and free.sum() + result.sum() == old free.sum()
+  claim every team, part in result { free[team] + part == old free[team] }
+
+  var parts = List<Hours>(), wanted = hours
+  for team in 0..free.size {
+    invariant wanted == max(0, hours - (old free)[..team].sum()) and parts.sum() + wanted == hours
+
+    part = min(free[team], wanted)
+    parts.push(part)
+    free[team] -= part
+    wanted -= part
+  }
+
+  parts
 }
 
 // The hours that all the teams walk, to search an area for these.

@@ -2,7 +2,7 @@ import ../helpers { mark, set_walks, walked_example, without_walks }
 import ./area { Details, Estimate, Walk }
 import ./example
 import ./exercise { Resources }
-import ./older
+import ./orders
 
 // The figures here come from a separate calculation in floating point, which tried every split.
 test "the example's 24 hours" {
@@ -63,7 +63,7 @@ test "the plan's figures agree with Bayes' rule in floating point" (
         var free = exercise.field().teams.map(team => team.most_hours_in(exercise.areas[at]))
         if free.sum() == 0 { continue }
         hours = 1 + Int(length) % free.sum()
-        exercise.mark_searched(exercise.areas[at].letter, older.take_first(edit free, hours))
+        exercise.mark_searched(exercise.areas[at].letter, orders.take_first(edit free, hours))
         points[at] *= chance_of_missing(places[at], resources.searchers, hours)
         hours_in_all += hours
       }
