@@ -4,17 +4,17 @@ A calculator for tabletop mountain rescue exercises. It divides a day's team hou
 
     stet run --watch    # serves it at http://127.0.0.1:8080
     stet test           # its page tests need Node 22.15 or later, and Chromium
-    stet test --scripts # also checks the built page's pixels and printed sheets
+    stet test --scripts # also checks the built page's pixels, printed sheets and speed
     stet prove
 
 ## Using it
 
 It opens on a made-up example, with six teams and four hours of daylight.
 
-1. Give each area its size, a first estimate of its likelihood, the walking speed and the sweep width, and set the teams and the daylight.
-2. Read the plan. The curves show each area's diminishing returns, which the pointer or the arrow keys read off, and **Hour by hour** shows the order in which the hours were handed out.
+1. Give each area its size, a first estimate of its likelihood, the walking speed, the sweep width and the walk to get there, and set the teams and the daylight.
+2. Read the plan. The curves show each area's diminishing returns, which the pointer or the arrow keys read off, and **Hour by hour** ranks the hours by what they add. Both count searching only. **Who goes where** has each team's orders.
 3. Overrule the plan with − and +, and see what that costs.
-4. When a team comes back with nothing, press **No find**. It opens with the hours that the rota plans for each team there, and any team can be given up to its own hours left. The hours are spent, every likelihood is revised, and the rest of the day is planned again. **Start day 2** brings fresh hours.
+4. When a team comes back with nothing, press **No find**. It opens with the hours that the rota plans for each team there, and any team can be given up to its own hours left, less any walk. The hours and the walk are spent, every likelihood is revised, and the plan follows. **Start day 2** brings fresh hours.
 
 The exercise is saved in the browser. The last 1,000 changes can be undone, until the page is reloaded or another tab makes one. The **Exercise** menu saves and opens files. A dialog that has been typed in stays open at a click beside it, and the browser asks before the page is left. If two tabs edit the same field, the later save wins.
 
@@ -27,6 +27,7 @@ Every printed sheet is headed by the day and the outside chance. Buttons, and an
 A team sweeps searchers × speed × width in an hour, and spots a walker who is there with a chance of 1 − e^(−swept ÷ size). That's Koopman's formula for a random search. The walker stays put.
 
 - First estimates are whole numbers from 1 to 100, and the outside has one too. If they don't add up to 100, they're scaled, and the page says so.
+- A size or a speed can have a decimal comma.
 - Searches are recorded one area at a time. An area's likelihood can rise again when *another* area is searched.
 - A search names its teams. A team's row in the rota has its ticks first, in the order recorded, and then its orders. Teams and daylight can't be lowered past a tick of today's.
 - A search keeps the size, speed, width and team size that it was recorded with. To correct it, strike it out and record it again. An area can't be removed while it has searches.
@@ -41,15 +42,22 @@ Each area has a walk of 0 to 8 whole hours, the same from base or from any other
 
 - With every walk at 0, each hour goes where it adds the most, and the hours fill the rota from Team 1 on, in the areas' order.
 - Otherwise each team gets orders: the area that it's in first, and then its others in the areas' order. No one team could raise the chance of a find by other orders that leave fixed hours as they are, and with up to 8 teams no two could. Before a day's first report, teams take their first areas in order.
-- Reporting the next hours of a team's orders changes nobody's remaining orders. After any other report, orders change only to place fixed hours or to find more.
-- Fixed hours are hours of searching, and are placed first. **Where fixed areas compete, the earlier area is served first:** each in turn gets as many as can be fitted in without taking any from one before it. + stops when another hour wouldn't fit beside the other fixed areas' hours.
+- Reporting the next hours of a team's orders changes nobody's remaining orders. After any other report the plan starts from the orders that the teams had, and changes them to fit the hours left, to place fixed hours or to find more.
+- Orders aren't saved. They're made for the day's start and carried through today's reports, so a reload gives the same ones. A change to the areas, the teams or the fixed hours makes them all again, and may move any team.
+- Fixed hours are hours of searching, and are placed first. **Where fixed areas compete, the earlier area is served first:** each in turn gets as many as the page can fit in without taking any from one before it. + stops when another hour wouldn't fit beside the other fixed areas' hours.
 - "No find" takes hours of searching, and adds the walk of each team that isn't there yet. Striking out a search passes its walk to the team's next one, if that's in the same area.
 - A search keeps the walk that its area had. An area's walk can't be changed while it has a search of today's.
-- The rules of thumb are dealt out from Team 1 on, in the areas' order, and each arrival loses its first tiles to the walk.
+- The rules of thumb are dealt out from Team 1 on, in the areas' order, and each arrival loses its first tiles to the walk. That includes a team's return to the area that it was in.
+- An area is out of reach if no team has time for its walk and an hour's search. Its row says so, and its "No find" is off.
+
+**With walks the plan isn't always the best, and the page never calls it that.** It was compared with the true best on 7,300 random exercises, from 3 teams with 16 hours and 12 areas to 20 teams with 3 hours and 4 areas, half of them with reports made at random. It fell short in 89, by **1.1 points at the most**. At the example's size that was 14 of 3,000, by 0.7 points at the most. The true best is too slow to work out for 20 teams, 16 hours and 12 areas. On four such days with 40 reports, the plan was within 0.8 points of a ceiling that no orders can pass.
 
 ## Limits
 
 - The walk home isn't counted, and nor is a walk with no search after it, as when a team turns back.
+- With walks and several fixed areas, a very tight fit can be missed. Then + stops early, or a row says that an hour is missing which other orders would hold. A press of − or + led to that message 3 times in 60,000 random ones. One fixed area by itself always gets all that fits.
+- With 12 areas, 20 teams, 16 hours and 40 reports against orders, a press took 0.1 to 0.3 s on the machine that this was written on, and up to 1 s if every area was fixed at more than fits.
+- The page from before walks opens what this one saves, but drops the walks. Reload any tab that was open before the change.
 - Pinch zoom is the reader's own magnifier, and may push the bar with the outside chance off the screen.
 - A browser that's killed may lose its last saves.
 - An area that's added partway joins the first estimates, so every place gives up the same share. To take it from the outside, lower the outside's estimate by hand.
@@ -62,23 +70,27 @@ These are proved for every exercise, in [site/src/rules/](site/src/rules/). The 
 
 | Rule | Where |
 |-|-|
-| Assigned hours are whole, and with those already spent today they never exceed teams × daylight. | `Plan.new`, `Exercise` |
-| A search is recorded just when it has at least an hour, and each team has its own part left. Teams and daylight can be changed just when every tick of today's still fits. | `Exercise.mark_searched`, `has_hours_for`, `set_resources` |
-| No team has more hours today, spent and planned, than there is daylight. Its row begins with just its own ticks, in the order recorded, whatever the plan is. | `Exercise`, `rota`, `ticks` |
-| A recorded hour never passes to another team. | `changed` in striking.stet |
-| Which teams did a search changes no likelihood, and none of the hours or fixed hours that are left. | `teams_change_no_figure` |
+| Assigned hours are whole, and with those already spent today they never exceed teams × daylight. † | `Plan.new`, `Exercise` |
+| A search is recorded just when it has at least an hour, and each team has time for its own part and its walk there. It spends just those. Teams and daylight can be changed just when every tick of today's still fits. | `Exercise.mark_searched`, `has_hours_for`, `set_resources` |
+| No team has more hours today, walking and searching, spent and planned, than there is daylight. † Its row begins with just its own ticks, in the order recorded, whatever the plan is. | `Exercise`, `rota`, `ticks` |
+| No team searches an area, planned or recorded, without its whole walk there. | `rota`, `has_whole_walk` |
+| Each area's planned hours are just what the teams' orders come to, and each team's row plans just its orders. So the chance of a find is what the rota's searching gives. | `Plan`, `rota`, `find_is_the_sum` |
+| Walking never changes a likelihood. | `walks_change_no_likelihood` |
+| Each line of the log has the walk of just the teams that weren't there yet that day. An area's walk can be changed just when it has no search of today's. | `walks_in`, `Exercise.change_area` |
+| A recorded hour of searching never passes to another team. | `changed` in striking.stet |
+| Which teams did a search changes no likelihood and no fixed hours that are left. With no walks, it changes none of the hours that are left. | `teams_change_no_figure` |
 | An older exercise always opens with its searches as they were, and today's are given to teams that had the hours. | `Exercise.upgrade`, `searches_with_teams` |
 | Replacing the exercise or starting again loses no search, and no area but the untouched example's, unless the leader gave up just that exercise. | `replace_whole` |
-| All the hours that are left are assigned, as long as some area's hours aren't fixed. | `Plan.new` |
-| An area whose hours are fixed gets just those, if they all fit. They count down with its later searches, and end with the day. | `Plan.new`, `Exercise.fix_hours`, `mark_searched`, `start_next_day` |
-| The plan's curves are the ones that the hours were handed out by. Each point is the chance that the walker is there and that those hours would spot them. | `Plan.new`, `each_curve_is_its_areas` |
+| With no walks, all the hours that are left are assigned, as long as some area's hours aren't fixed. | `Plan.new` |
+| With no walks, an area whose hours are fixed gets just those, if they all fit. With or without, they count down with its later searches, and end with the day. | `Plan.new`, `Exercise.fix_hours`, `mark_searched`, `start_next_day` |
+| With no walks, the plan's curves are the ones that the hours were handed out by. With or without, each point is the chance that the walker is there and that those hours would spot them. | `Plan.new`, `each_curve_is_its_areas` |
 | The chance of a find is the sum of the areas' chances at their planned hours, to within a unit for each area, and leaves room for the outside chance. | `find_is_the_sum`, `Plan.find_with` |
 | Any hours at all have some chance of a find, however well the area has been searched. Their chance of spotting a walker who is there doesn't depend on earlier searches. | `Assignment.find_with`, `gain`, `spot_with`, `Plan.find_with` |
-| No other split of the hours that are left has a better chance of a find than that, among the splits that give the fixed areas the same. None at all beats what the page calls the best. | `no_split_beats_the_plan`, `no_split_beats_the_best` |
+| With no walks, no other split of the hours that are left has a better chance of a find than that, among the splits that give the fixed areas the same. None at all beats what the page calls the best. | `no_split_beats_the_plan`, `no_split_beats_the_best` |
 | An unsuccessful search never raises that area's likelihood, and never lowers another's or the outside's. It leaves the area just the part that the search could have missed. | `Exercise.mark_searched` |
 | No area's likelihood is ever 0 or 1, the outside's is never 0, and together they make 100% before they're rounded for display. | `Beliefs.in_area`, `Beliefs.outside_all`, `Plan` |
 | An edit to the teams, an area or an estimate stores what was entered, and changes nothing else. | `Exercise.set_resources`, `add_area`, `change_area`, `remove_area`, `set_estimate`, `set_outside` |
-| A new size, speed, width or team size leaves the likelihoods as they were. | `Exercise.change_area`, `set_resources` |
+| A new size, speed, width, walk or team size leaves the likelihoods as they were. | `Exercise.change_area`, `set_resources` |
 | Striking out a search removes just the line that was picked. The exercise is then as if that had never been recorded, whatever was changed in between. | `Exercise.strike_search`, `is_as_if_never_recorded` |
 | Each line of the log has the likelihoods that a plan would go by just before and after that search, and the newest has the plan's. None has a rise or an empty area. | `revisions`, `log_ends_at_the_plan`, `Revision` |
 | The chance that the searching so far had agrees with the plan's outside chance by Bayes' rule, and is never 100%. | `chance_so_far` |
@@ -86,6 +98,7 @@ These are proved for every exercise, in [site/src/rules/](site/src/rules/). The 
 
 Where the proofs stop:
 
+- † With walks, that the planned hours fit each team's day is checked on every call, since the search for orders isn't proved. If that check ever failed, the page would stop and not show the plan. With no walks it's proved outright.
 - They end at the figures that the views are given. That a view shows the right one, or passes on the line that was clicked, is only tested.
 - "Best" is by the whole numbers. The logarithms that settle their ties use floating point, and are only tested.
 - Writing a rounded percentage's digits is only tested, apart from 0.0%, <0.1%, >99.9% and 100.0%.
@@ -97,15 +110,17 @@ These are only tested:
 
 - The outside chance stays visible. It's in a bar that sticks to the top of the window, and dialogs, the menu and notices stay below that. In three sizes of window, page tests check what's on top of it as the page scrolls, and open every dialog, the menu and a pile of notices. A script compares its pixels in light and dark, and with text enlarged up to 200%, when scrolled and beside the menu and four of the dialogs. The bar's own text grows only as far as it has room. Another script prints the example and the largest exercise on four kinds of paper, and reads each sheet's heading from the PDF.
 - That the whole numbers stay close to Koopman's formula and Bayes' rule in floating point, on generated exercises.
-- That the rota's other tiles hold just the planned hours, that which teams did a search changes no area's planned hours, and which teams an older exercise's searches go to.
+- With walks: that no one team, or two, could do better, which is compared with trying all their orders on small exercises. Also that following orders moves nobody, the order of a team's areas, that no walk is planned without a search, and where fixed hours go.
+- That with no walks the rota is filled from Team 1 on, and which teams did a search changes no area's planned hours. Which teams an older exercise's searches go to.
+- That a press is answered in time on the longest day, and that its rota can be read on a phone and on paper.
 - When the page asks before replacing, and that it passes on the answer.
-- The rules of thumb's splits, and the hour-by-hour ranking.
+- The rules of thumb's splits and what they lose to walks, and the hour-by-hour ranking.
 - All that's drawn or written on the page, and saving, undo and files. Page tests read the figures back, and compare them with a separate calculation that tried every split. They run in Chromium alone.
 
-These are checked at run time: a saved exercise is checked against the rules as it's loaded, and is refused if it breaks one. `Plan.find_with` checks that the split it's given has hours on each area's curve.
+These are checked at run time: a saved exercise is checked against the rules as it's loaded, and is refused if it breaks one. `Plan.find_with` checks that the split it's given has hours on each area's curve, and `rota` that its plan is for its exercise's teams and areas.
 
 ## The code
 
-site/src/rules/ has no vars or views, and its best_split.stet, best_plan.stet, striking.stet, team_totals.stet and any_teams.stet are only proofs. older.stet reads what was saved before searches named their teams. site/src/session.stet holds the open exercise, and site/src/views/ draws it. Each file's tests and styles are beside it. proofs/ keeps the proofs that took a long search.
+site/src/rules/ has no vars or views, and its best_split.stet, best_plan.stet, striking.stet, team_totals.stet and any_teams.stet are only proofs. With no walks allocation.stet hands out the hours. With walks dispatch.stet makes the orders, by fixed_hours.stet and pair_search.stet. older.stet reads what was saved before searches named their teams. site/src/session.stet holds the open exercise, and site/src/views/ draws it. Each file's tests and styles are beside it. proofs/ keeps the proofs that took a long search.
 
 The page uses Stet's look, data table, dialogs, menus, tabs, toasts, shortcuts, uploads, icons and undo. The charts are hand-drawn SVG, since Stet has no part for them. The question before replacing is a dialog of its own, since Stet's `confirm` has only two answers. The data table isn't used for the rota, which is a picture of tiles, or for the log, which is a list in a fixed order with nothing to sort or filter.

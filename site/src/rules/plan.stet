@@ -112,7 +112,8 @@ pub fn Plan.new(exercise: Exercise) -> Plan {
       and assignment.rate == exercise.areas[at].details.rate(exercise.resources.searchers)
   }
 
-  // The curves that are drawn are the ones that the hours were handed out by.
+  // The curves that are drawn are the ones that the hours were handed out by, if there are no
+  // walks.
   claim result.assignments.map(assignment => assignment.curve)
     == bids_for(exercise).map(bid => bid.curve)
   claim every at, assignment in result.assignments {
