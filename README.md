@@ -55,7 +55,7 @@ Each area has a walk of 0 to 8 whole hours, the same from base or from any other
 ## Limits
 
 - The walk home isn't counted, and nor is a walk with no search after it, as when a team turns back.
-- With walks and several fixed areas, a very tight fit can be missed. Then + stops early, or a row says that an hour is missing which other orders would hold. A press of − or + led to that message 3 times in 60,000 random ones. One fixed area by itself always gets all that fits.
+- With walks and several fixed areas, a very tight fit can be missed. Then + stops early, or a row says that an hour is missing which other orders would hold. A press of − led to that message twice in 30,000 random ones, and + never does. One fixed area by itself always gets all that fits.
 - With 12 areas, 20 teams, 16 hours and 40 reports against orders, a press took 0.1 to 0.3 s on the machine that this was written on, and up to 1 s if every area was fixed at more than fits.
 - The page from before walks opens what this one saves, but drops the walks. Reload any tab that was open before the change.
 - Pinch zoom is the reader's own magnifier, and may push the bar with the outside chance off the screen.

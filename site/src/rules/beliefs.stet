@@ -4,6 +4,7 @@
 // likelihood is a weight's share of the total. So the others rise by themselves.
 must not panic
 
+import json { Json }
 import ./area { Area, Estimate, Letter, Walk, max_areas }
 import ./chance { Chance, is_at_most, is_uncertain }
 import ./detection { Hours, Rate, Weight, max_weight, unfound }
@@ -18,6 +19,7 @@ pub type Day = Int where 1 <= it <= last_day
 // `uses_fixed_hours` is whether it counts against the hours that were last fixed for its area.
 // `by_team` has each team's part of the hours, from Team 1 on. It's empty if that isn't known.
 // `walk` is what its area's was that day, whether or not any team had to walk it.
+// `is_before_fixing` is whether the leader fixed any area's hours later that day.
 pub data Search {
   letter: Letter,
   day: Day,
@@ -26,7 +28,11 @@ pub data Search {
   uses_fixed_hours: Bool = false,
   by_team: List<Hours> = [],
   walk: Walk = 0,
+  is_before_fixing: Bool = false,
 } where hours >= 1 and (by_team.is_empty() or by_team.sum() == hours)
+
+// This keeps the longest log within the browser's storage.
+pub Search is Json { omits_defaults = true }
 
 // Teams are counted from 0, so this is Team 1's hours if `team` is 0.
 pub fn Search.hours_by(self, team: Int) -> Hours {

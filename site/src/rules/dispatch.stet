@@ -114,6 +114,10 @@ fn Dispatch.report(edit self, at: Size, search: Search, by_team: [Hours]) {
     }
   }
 
+  // No team was following these orders before the hours were fixed, so it's no reshuffle to look
+  // again for those that are missing.
+  if search.is_before_fixing and fixed_hours.is_short(@orders, @fixed) { is_as_ordered = false }
+
   edit ground = @grounds[at]
   ground.weight = detection.weight_after(ground.weight, search.rate, search.hours)
   ground.log_gains.count_in(search)

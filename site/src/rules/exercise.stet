@@ -295,7 +295,7 @@ pub fn Exercise.fix_hours(edit self, letter: Letter, hours: Hours) {
 
   at = @position(letter) else fail Refusal.no_such_area
   @areas[at].fixed_hours = hours
-  @searches = @searches.map(search => before_fixing(search, letter))
+  @searches = @searches.map(search => before_fixing(search, letter, @day))
   prove every team in 0..max_teams {
     team_hours_on(@day, team, @searches) == team_hours_on(@day, team, old @searches)
   }
@@ -312,8 +312,12 @@ pub fn Exercise.fix_hours(edit self, letter: Letter, hours: Hours) {
 }
 
 // A search that's already in the log doesn't count against hours that are fixed now.
-fn before_fixing(search: Search, letter: Letter) -> Search {
-  Search { ..search, uses_fixed_hours: search.uses_fixed_hours and search.letter != letter }
+fn before_fixing(search: Search, letter: Letter, today: Day) -> Search {
+  Search {
+    ..search,
+    uses_fixed_hours: search.uses_fixed_hours and search.letter != letter,
+    is_before_fixing: search.is_before_fixing or search.day == today,
+  }
 }
 
 pub fn Exercise.release_hours(edit self) {

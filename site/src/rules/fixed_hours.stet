@@ -17,8 +17,8 @@ pub fn placed_afresh(field: Field, wanted: [Hours?]) -> Orders {
   orders
 }
 
-// Adds to the orders and takes from them, unless starting afresh would serve the fixed areas
-// better.
+// Adds to the orders and takes from them. If the fixed hours don't all fit, each area ends up with
+// what `placed_afresh` gives it, which is what + goes by.
 pub fn place(edit orders: Orders, field: Field, wanted: [Hours?]) {
   for at, fixed in wanted {
     if fixed is some(hours) {
@@ -27,17 +27,19 @@ pub fn place(edit orders: Orders, field: Field, wanted: [Hours?]) {
   }
 
   serve_in_turn(edit orders, field, wanted)
-  if missing(orders, wanted).sum() == 0 { return }
+  if not is_short(orders, wanted) { return }
   fresh = placed_afresh(field, wanted)
-  if missing(fresh, wanted) < missing(orders, wanted) { orders = fresh }
-  if missing(orders, wanted).sum() == 0 { return }
+  if missing(fresh, wanted) != missing(orders, wanted) { orders = fresh }
+  if not is_short(orders, wanted) { return }
   if wanted.sum(hours => hours else 0) > field.hours_left() { return }
 
   // Teams are only tried two at a time, which can miss a tight fit that another order finds.
   reversed = Field { ..field, areas: field.areas.reversed() }
   backward = placed_afresh(reversed, wanted.reversed()).reversed()
-  if missing(backward, wanted).sum() == 0 { orders = backward }
+  if not is_short(backward, wanted) { orders = backward }
 }
+
+pub fn is_short(orders: Orders, wanted: [Hours?]) -> Bool { missing(orders, wanted).sum() > 0 }
 
 fn missing(orders: Orders, wanted: [Hours?]) -> List<Int> {
   List.filled_by(wanted.size, at => wanted[at].map(hours => hours - orders[at].sum()) else 0)

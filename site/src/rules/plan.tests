@@ -162,6 +162,17 @@ test "with walks, an hour that there's said to be room for is placed, and takes 
   walks: [Few; 5],
   presses: List<(Few, Bool)>,
 ) {
+  press_and_report(walks, presses)
+}
+
+test "+ takes no fixed hours even if earlier reports happen to follow the orders that it makes" {
+  press_and_report(
+    [1, 1, 2, 1, 0],
+    [(2, false), (1, true), (0, false), (1, false), (3, true), (0, false), (1, true), (0, false)],
+  )
+}
+
+fn press_and_report(walks: [Few], presses: [(Few, Bool)]) {
   var exercise = example.lost_walker()
   set_walks(edit exercise, walks.map(walk => Walk(walk)))
   for (at, is_report) in presses {

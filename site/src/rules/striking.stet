@@ -50,8 +50,11 @@ fn changed(take exercise: Exercise, change: Change) -> Exercise? {
     spec before = (old exercise).searches
     spec kept = if change is :strike_search(struck) { before.without(struck) } else { before }
     kept.size <= after.searches.size and every at, search in kept {
-      after.searches[at]
-        == Search { ..search, uses_fixed_hours: after.searches[at].uses_fixed_hours }
+      after.searches[at] == Search {
+        ..search,
+        uses_fixed_hours: after.searches[at].uses_fixed_hours,
+        is_before_fixing: after.searches[at].is_before_fixing,
+      }
     }
   }
 
