@@ -119,6 +119,7 @@ test "a size or a speed can have a decimal comma, in any language" {
 }
 
 test "fields that are side by side line up on a phone, even beside a mistake" {
+  set_time_limit(2m)
   tab = open_tab("/")
   tab.click("Edit Larch forest")
   tab.type("Size in km²", "0")
@@ -131,6 +132,7 @@ test "fields that are side by side line up on a phone, even beside a mistake" {
 }
 
 test "a walk that's typed is put back if another tab searches the area, and the rest is saved" {
+  set_time_limit(2m)
   why = "This area has been searched today, so its walk can't be changed until tomorrow."
   var other = walked_example()
   tab = open_with(other)

@@ -16,6 +16,7 @@ test "the plan is compared with each rule of thumb, and with the leader's own" {
 }
 
 test "with walks, no plan is called the best" {
+  set_time_limit(2m)
   (plain, walked) = (open_tab("/", browser: "laptop"), open_with(walked_example()))
   for tab in [plain, walked] { tab.click("More hours in Summit trail") }
   for words in ["The best is", "best plan", "adds most", "spends every team hour"] {

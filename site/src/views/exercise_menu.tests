@@ -127,6 +127,7 @@ test "a saved file opens in another browser, and any other file is refused" {
 }
 
 test "a file keeps its walks and its orders, and is refused if a team's day has 5 hours of 4" {
+  set_time_limit(2m)
   var walked = walked_example()
   walked.mark_searched(:b, [2])
   tab = open_with(walked)

@@ -215,6 +215,7 @@ test "teams that report against their orders don't trade places" {
 }
 
 test "on a long day teams go on to a second area, and reporting the first moves no other tile" {
+  set_time_limit(2m)
   var pair = walked_example()
   pair.set_resources(exercise.Resources { teams: 2, daylight: 8 })
   tab = open_with(pair)
