@@ -36,6 +36,15 @@ A team sweeps searchers × speed × width in an hour, and spots a walker who is 
 - Hours that tie in whole numbers are told apart by logarithms, and a tie there goes to the earlier area.
 - There can be up to 12 areas, 20 teams of 12, 16 hours of daylight and 99 days.
 
+### Taking an area from the outside
+
+The dialog for a new area has a box, **Take it from the outside**, which starts ticked if the exercise has any search. Ticked, the area's first estimate is subtracted from the outside's. Unticked, it joins the first estimates, so every place gives up the same share. **Return to the outside**, beside Remove, removes an area that hasn't been searched and adds its first estimate to the outside's.
+
+- Taking or returning is one change for Undo, and gives just what entering those first estimates by hand would. No other area's likelihood changes, and in the log only the outside's figures do.
+- **The outside keeps a first estimate of at least 1,** since it can never be ruled out. So an area that would take all of it, or more, can't be saved while the box is ticked, and the dialog says how much there is to take.
+- An area can't be returned if the outside's first estimate would pass 100, and its dialog says so. What's returned is the area's saved estimate, whatever has been typed over it.
+- Ticked or not, the dialog shows the likelihood that the area will have in the plan, and the outside chance before and after. If another tab changes those figures just as the area is saved, nothing is added, and the dialog shows the new ones.
+
 ### Walks
 
 Each area has a walk of 0 to 8 whole hours, the same from base or from any other area. Teams start each day at base, and then are where their last search of today was. A team walks whenever it goes to an area that it isn't in, which uses its hours and finds nobody.
@@ -60,7 +69,6 @@ Each area has a walk of 0 to 8 whole hours, the same from base or from any other
 - The page from before walks opens what this one saves, but drops the walks. Reload any tab that was open before the change.
 - Pinch zoom is the reader's own magnifier, and may push the bar with the outside chance off the screen.
 - A browser that's killed may lose its last saves.
-- An area that's added partway joins the first estimates, so every place gives up the same share. To take it from the outside, lower the outside's estimate by hand.
 - An exercise or a file from before searches named their teams opens with the same figures. Its searches of today go, oldest first, to the lowest-numbered teams with hours free, and stay there. Its earlier days name no team. That older page can't read what this one saves.
 - If the saved exercise can't be read, the warning offers to download it as it was stored. The warning goes at the next change, and the text is then only in the browser's storage, as `exercise.unread`.
 
