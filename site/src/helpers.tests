@@ -107,6 +107,16 @@ pub fn walked_example() -> Exercise {
   walked
 }
 
+pub const hut = Details { name: "Alpine hut", size: 0.2, estimate: 6, speed: 2, width: 30 }
+
+// The example, once its first day's plan has been carried out and found nobody.
+pub fn second_day() -> Exercise {
+  var exercise = example.lost_walker()
+  for at, team_hours in [11, 4, 5, 4] { mark(edit exercise, Letter.all[at], team_hours) }
+  exercise.start_next_day()
+  exercise
+}
+
 // While a dialog is open, only a drag can take the pointer out of it.
 pub fn click_beside_dialog(tab: BrowserTab, x: F64, y: F64) {
   box = tab.bounding_box(css("dialog"))

@@ -30,6 +30,8 @@ table explain(refusal: Refusal) -> Str {
   :no_such_area      => "That area has been removed."
   :too_many_areas    => "There's no room for another area."
   :area_was_searched => "This area has been searched, so it can't be removed."
+  :outside_too_low   => "The outside has to keep a first estimate of at least 1."
+  :outside_too_high  => "The outside's first estimate would pass 100, so nothing was returned."
   :searched_today    => "This area has been searched today, so its walk can't be changed."
   :no_hours          => "A search takes at least an hour."
   :not_enough_hours  => "That would give a team more hours than it has today."

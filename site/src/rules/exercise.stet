@@ -103,6 +103,8 @@ pub type Refusal =
   | no_such_area
   | too_many_areas
   | area_was_searched
+  | outside_too_low
+  | outside_too_high
   | searched_today
   | no_hours
   | not_enough_hours
@@ -257,6 +259,24 @@ pub fn Exercise.add_area(edit self, take details: Details) {
   @areas.push(Area { letter, details })
 }
 
+// Adds an area on ground that was outside until now. The outside can never be ruled out, so it has
+// to keep something.
+pub fn Exercise.take_area(edit self, take details: Details) {
+  claim succeeds == (old @areas.size < max_areas and old details.estimate < old @outside)
+  claim if fails { identical(self, old self) }
+  claim if succeeds {
+    identical(self, Exercise { ..old self, areas: @areas, outside: @outside })
+      and @outside == old @outside - old details.estimate
+      and @areas.size == old @areas.size + 1
+      and @areas.starts_with(old @areas)
+      and @areas[@areas.size - 1].details == old details
+  }
+
+  outside = Estimate.of(@outside - details.estimate) else fail Refusal.outside_too_low
+  @add_area(details)
+  @set_outside(outside)
+}
+
 pub fn Exercise.change_area(edit self, letter: Letter, take details: Details) {
   claim succeeds
     == (old @position(letter) is some(at)
@@ -341,6 +361,30 @@ pub fn Exercise.remove_area(edit self, letter: Letter) {
   at = @position(letter) else fail Refusal.no_such_area
   if @was_searched(letter) { fail Refusal.area_was_searched }
   _ = @areas.remove(at)
+}
+
+// The outside's first estimate if this area were returned to it. It's none if that would pass 100.
+pub fn Exercise.outside_with(self, place: Area) -> Estimate? {
+  Estimate.of(@outside + place.details.estimate)
+}
+
+// Removes an area, and counts its ground as outside again.
+pub fn Exercise.return_area(edit self, letter: Letter) {
+  claim succeeds
+    == (old @position(letter) is some(at)
+      and not old @was_searched(letter)
+      and old @outside + old @areas[at].details.estimate <= 100)
+  claim if fails { identical(self, old self) }
+  claim if succeeds and old @position(letter) is some(at) {
+    identical(self, Exercise { ..old self, areas: @areas, outside: @outside })
+      and @outside == old @outside + old @areas[at].details.estimate
+      and @areas == (old @areas).without(at)
+  }
+
+  at = @position(letter) else fail Refusal.no_such_area
+  outside = @outside_with(@areas[at]) else fail Refusal.outside_too_high
+  @remove_area(letter)
+  @set_outside(outside)
 }
 
 // Records a search that found nothing. `by_team` has each team's hours of searching, from Team 1

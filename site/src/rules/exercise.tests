@@ -1,4 +1,4 @@
-import ../helpers { mark }
+import ../helpers { hut, mark, second_day }
 import ./example
 import ./history
 import ./plan { Plan }
@@ -75,6 +75,54 @@ test "a new area takes the first free letter, until there are none" {
   for _ in 0..8 { exercise.add_area(slope) }
   expect exercise.areas.map(place => place.letter.capital()).join("") == "ACDEBFGHIJKL"
   expect exercise.add_area(slope) fails :too_many_areas
+}
+
+test "an area can take all but 1 of the outside's estimate, and only if there's room for it" {
+  var exercise = second_day()
+  for estimate in [10, 11, 100] {
+    expect exercise.take_area(Details { ..hut, estimate }) fails :outside_too_low
+  }
+
+  expect exercise == second_day()
+  exercise.take_area(Details { ..hut, estimate: 9 })
+  expect exercise.outside == 1 and exercise.estimate_total() == 100
+
+  exercise.set_outside(50)
+  for _ in 0..6 { exercise.take_area(hut) }
+  expect exercise.take_area(hut) fails :too_many_areas
+  expect exercise.outside == 14
+}
+
+test "an area that wasn't searched can be returned, until the outside would pass 100" {
+  var exercise = second_day()
+  expect exercise.return_area(:a) fails :area_was_searched
+  expect exercise.return_area(:f) fails :no_such_area
+  expect exercise == second_day()
+  exercise.set_outside(93)
+  expect exercise.return_area(:e) fails :outside_too_high
+  exercise.set_outside(92)
+  exercise.return_area(:e)
+  expect exercise.outside == 100 and exercise.position(:e) is none
+}
+
+test "taking an area is the same as typing its figures in, and returning it takes that back" (
+  drawn: Details,
+  outside: Estimate,
+) {
+  var start = second_day()
+  start.set_outside(outside)
+  var taken = copy start, by_hand = copy start
+  if drawn.estimate >= outside {
+    expect taken.take_area(drawn) fails :outside_too_low
+    return
+  }
+
+  taken.take_area(drawn)
+  by_hand.add_area(drawn)
+  by_hand.set_outside(outside - drawn.estimate)
+  expect taken == by_hand
+  taken.return_area(:f)
+  expect taken == start
 }
 
 test "a saved exercise reads back, unless it has been made to break a rule" {

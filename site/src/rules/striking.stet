@@ -12,8 +12,10 @@ type Change =
   | set_outside(Estimate)
   | set_estimate(Letter, Estimate)
   | add_area(Details)
+  | take_area(Details)
   | change_area(Letter, Details)
   | remove_area(Letter)
+  | return_area(Letter)
   | fix_hours(Letter, Hours)
   | release_hours
   | mark_searched(Letter, by_team: List<Hours>)
@@ -26,11 +28,15 @@ spec fn is_allowed(exercise: Exercise, change: Change) -> Bool {
       exercise.hours_spent_by(team) <= resources.hours_for(team)
     }
     :add_area(_) => exercise.areas.size < max_areas
+    :take_area(details) => exercise.areas.size < max_areas and details.estimate < exercise.outside
     :change_area(letter, details) => exercise.position(letter) is some(at)
       and (exercise.areas[at].details.walk == details.walk
         or not exercise.was_searched_today(letter))
     :remove_area(letter) =>
       exercise.position(letter) is not none and not exercise.was_searched(letter)
+    :return_area(letter) => exercise.position(letter) is some(at)
+      and not exercise.was_searched(letter)
+      and exercise.outside + exercise.areas[at].details.estimate <= 100
     :fix_hours(letter, _) => exercise.position(letter) is not none
     :mark_searched(letter, by_team) => exercise.position(letter) is some(at)
       and by_team.sum() >= 1
@@ -64,8 +70,10 @@ fn changed(take exercise: Exercise, change: Change) -> Exercise? {
       :set_outside(estimate) => exercise.set_outside(estimate)
       :set_estimate(letter, estimate) => exercise.set_estimate(letter, estimate)
       :add_area(details) => exercise.add_area(details)
+      :take_area(details) => exercise.take_area(details)
       :change_area(letter, details) => exercise.change_area(letter, details)
       :remove_area(letter) => exercise.remove_area(letter)
+      :return_area(letter) => exercise.return_area(letter)
       :fix_hours(letter, hours) => exercise.fix_hours(letter, hours)
       :release_hours => exercise.release_hours()
       :mark_searched(letter, by_team) => exercise.mark_searched(letter, by_team)
