@@ -99,6 +99,8 @@ pub fn change_area(letter: Letter, details: Details) {
 
 pub fn remove_area(letter: Letter) { change(it => it.remove_area(letter)) }
 
+pub fn return_area(letter: Letter) { change(it => it.return_area(letter)) }
+
 pub fn set_estimates(estimates: [(Letter, Estimate)], outside: Estimate) {
   change(it => {
     for (letter, estimate) in estimates { it.set_estimate(letter, estimate) }

@@ -1,4 +1,4 @@
-// Adds an area, or changes or removes one.
+// Adds an area, or changes, removes or returns one.
 import editing { Draft }
 import form_state
 import ../rules/area { Area, Details }
@@ -92,28 +92,52 @@ pub view AreaDialog(place: Area?, on.close) {
       if @draft.value() is some(details) { <Preview details={details} replaced={place}/> }
       if place is some(existing) and session.exercise.was_searched(existing.letter) {
         <p class="note">
-          "This area has been searched, so it can't be removed. "
+          "This area has been searched, so it can't be removed or returned to the outside. "
           "A new size, speed or width counts only for later searches."
         </p>
+      } else if place is some(existing) {
+        <RemoveOrReturn place={existing} on.done={on.close()}/>
       }
       <footer>
-        if place is some(existing) and not session.exercise.was_searched(existing.letter) {
-          <button
-            type="button"
-            class="ghost danger remove"
-            on.click={
-              session.remove_area(existing.letter)
-              on.close()
-            }
-          >
-            "Remove"
-          </button>
-        }
         <button type="button" on.click={on.close()}>"Cancel"</button>
         <button class="primary">"Save area"</button>
       </footer>
     </form>
   </FormDialog>
+}
+
+view RemoveOrReturn(place: Area, on.done) {
+  can_return = session.exercise.outside_with(place) is not none
+
+  <div class="row">
+    <button
+      type="button"
+      class="ghost danger"
+      on.click={
+        session.remove_area(place.letter)
+        on.done()
+      }
+    >
+      "Remove"
+    </button>
+    <button
+      type="button"
+      disabled={not can_return}
+      aria-describedby={if can_return { none } else { "why-not-returned" }}
+      on.click={
+        session.return_area(place.letter)
+        on.done()
+      }
+    >
+      "Return to the outside"
+    </button>
+    if not can_return {
+      <p class="note" id="why-not-returned">
+        "This area can't be returned, since its {place.details.estimate} and the outside's "
+        "{session.exercise.outside} would make a first estimate of more than 100."
+      </p>
+    }
+  </div>
 }
 
 // By itself, a field takes 1,5 only if that's how the browser's language writes it. This is none if

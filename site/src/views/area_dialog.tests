@@ -1,7 +1,9 @@
 import json
 import test_tabs { BrowserTab, css, open_blank_tab, open_tab, role }
+import ../rules/example
 import ../helpers {
-  click_beside_dialog, headline, hours, likelihoods, names, open_with, search, walked_example,
+  click_beside_dialog, headline, hours, likelihoods, names, open_with, search, second_day,
+  walked_example,
 }
 
 with test_tabs
@@ -146,4 +148,75 @@ test "a walk that's typed is put back if another tab searches the area, and the 
   expect tab.value("Walk there in hours") == "2"
   tab.click("Save area")
   expect names(tab)[1] == "Ridge" and tab.texts(css("#plan .walk"))[1] == "Walk of 2 h"
+}
+
+fn set_outside(tab: BrowserTab, estimate: Int) {
+  tab.click("First estimates")
+  tab.type("Estimate for outside", "{estimate}")
+  tab.click("Save estimates")
+}
+
+// The areas' in order, and then the outside's.
+fn first_estimates(tab: BrowserTab) -> Text {
+  places = names(tab) + ["outside"]
+  tab.click("First estimates")
+  estimates = places.map(name => tab.value("Estimate for {name}"))
+  tab.click("Cancel")
+  estimates.join(" ")
+}
+
+test "returning an area leaves the others' likelihoods as they were, and removing it doesn't" {
+  set_time_limit(2m)
+  tab = open_with(second_day())
+  expect likelihoods(tab) == ["21.8%", "5.9%", "12.5%", "6.6%", "23.6%"]
+  logged = tab.texts(css("#log .effect span, #so-far b"))
+  tab.click("Edit Boulder field")
+
+  // It's the saved estimate that goes back.
+  tab.type("First estimate in %", "50")
+  tab.click("Return to the outside")
+  expect likelihoods(tab) == ["21.8%", "5.9%", "12.5%", "6.6%"]
+  expect hours(tab) == ["11", "3", "6", "4"] and headline(tab) == ["24 of 24", "37.0%", "53.2%"]
+  expect first_estimates(tab) == "32 22 16 12 18"
+  expect logged.size == 5 and tab.texts(css("#log .effect span, #so-far b")) == logged
+
+  tab.click("Undo")
+  expect tab.is_disabled("Undo") and first_estimates(tab) == "32 22 16 12 8 10"
+  tab.click("Edit Boulder field")
+  tab.click("Remove")
+  expect likelihoods(tab)[0] == "28.6%" and headline(tab)[2] == "38.7%"
+  tab.click("Edit Larch forest")
+  expect not tab.is_visible("Return to the outside")
+  expect tab.has_text(css("dialog"), "so it can't be removed or returned to the outside.")
+}
+
+test "an area can't be returned if the outside would pass 100, though it can be removed" {
+  set_time_limit(2m)
+  why = "This area can't be returned, since its 8 and the outside's 93 would make a first estimate of more than 100."
+  tab = open_tab("/")
+  set_outside(tab, 93)
+  tab.click("Edit Boulder field")
+  expect tab.is_disabled("Return to the outside") and tab.texts(css("dialog .note")) == [why]
+  tab.click("Remove")
+  expect first_estimates(tab) == "32 22 16 12 93"
+
+  tab.click("Undo")
+  set_outside(tab, 92)
+  expect likelihoods(tab)[0] == "17.6%"
+  tab.click("Edit Boulder field")
+  expect tab.texts(css("dialog .note")).is_empty()
+  tab.click("Return to the outside")
+  expect likelihoods(tab)[0] == "17.6%" and headline(tab)[2] == "54.9%"
+  expect first_estimates(tab) == "32 22 16 12 100"
+}
+
+test "an area isn't returned if another tab has only just searched it, or raised the outside" {
+  set_time_limit(2m)
+  var other = example.lost_walker()
+  if each(true, false) { other.mark_searched(:e, [1]) } else { other.set_outside(93) }
+  tab = open_tab("/")
+  tab.click("Edit Boulder field")
+  tab.store(:local, "exercise", json.encode(other), is_heard: false)
+  tab.click("Return to the outside")
+  expect tab.stored(:local, "exercise") == json.encode(other) and tab.count(css(".toast")) == 1
 }
