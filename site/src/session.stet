@@ -9,6 +9,7 @@ import ./rules/beliefs { Search }
 import ./rules/detection { Hours }
 import ./rules/example
 import ./rules/exercise { Exercise, Refusal, Resources }
+import ./rules/new_area { Forecast, NewArea }
 import ./rules/plan { Plan }
 import ./rules/replacing { Replacement }
 
@@ -26,18 +27,19 @@ pub live unfixed_plan = if @exercise.has_fixed_hours() { Plan.unfixed(@exercise)
 pub live can_undo = @history.can_undo()
 pub live can_redo = @history.can_redo()
 
-table explain(refusal: Refusal) -> Str {
-  :no_such_area      => "That area has been removed."
-  :too_many_areas    => "There's no room for another area."
-  :area_was_searched => "This area has been searched, so it can't be removed."
-  :outside_too_low   => "The outside has to keep a first estimate of at least 1."
-  :outside_too_high  => "The outside's first estimate would pass 100, so nothing was returned."
-  :searched_today    => "This area has been searched today, so its walk can't be changed."
-  :no_hours          => "A search takes at least an hour."
-  :not_enough_hours  => "That would give a team more hours than it has today."
-  :last_day          => "An exercise can't go on any longer."
-  :log_has_changed   => "Another tab has changed the exercise, so nothing was struck out."
-  :not_given_up      => "Another tab has changed the exercise, so nothing was replaced."
+pub table explain(refusal: Refusal) -> Str {
+  :no_such_area         => "That area has been removed."
+  :too_many_areas       => "There's no room for another area."
+  :area_was_searched    => "This area has been searched, so it can't be removed."
+  :outside_too_low      => "The outside has to keep a first estimate of at least 1."
+  :outside_too_high     => "The outside's first estimate would pass 100, so nothing was returned."
+  :searched_today       => "This area has been searched today, so its walk can't be changed."
+  :no_hours             => "A search takes at least an hour."
+  :not_enough_hours     => "That would give a team more hours than it has today."
+  :last_day             => "An exercise can't go on any longer."
+  :log_has_changed      => "Another tab has changed the exercise, so nothing was struck out."
+  :figures_have_changed => "Another tab has changed the figures, so the area wasn't added."
+  :not_given_up         => "Another tab has changed the exercise, so nothing was replaced."
 }
 
 // The controls only offer what's allowed, but another tab may have changed the exercise since.
@@ -91,7 +93,10 @@ pub fn download_unreadable() {
 
 pub fn set_resources(resources: Resources) { change(it => it.set_resources(resources)) }
 
-pub fn add_area(details: Details) { change(it => it.add_area(details)) }
+// Returns false if it's refused.
+pub fn add_area(new: NewArea, shown: Forecast) -> Bool {
+  change(it => new_area.add_as_shown(edit it, new, shown))
+}
 
 pub fn change_area(letter: Letter, details: Details) {
   change(it => it.change_area(letter, details))

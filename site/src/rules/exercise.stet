@@ -110,6 +110,7 @@ pub type Refusal =
   | not_enough_hours
   | last_day
   | log_has_changed
+  | figures_have_changed
   | not_given_up
 
 pub fn Exercise.blank() -> Exercise {

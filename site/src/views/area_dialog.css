@@ -7,6 +7,7 @@
 .field label { grid-row: span 2; grid-template-rows: subgrid; align-items: end }
 .field :global(.field-error) { margin-top: 0.25rem }
 .fields input { min-width: 0; width: 100% }
+.alert { margin: 0 }
 .row { justify-content: space-between }
 .row .note { flex: 1 0 100%; margin: 0 }
 .hint { grid-row: 4; margin-top: 0.25rem; color: var(--muted-foreground); line-height: 1.3 }

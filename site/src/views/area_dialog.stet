@@ -4,13 +4,24 @@ import form_state
 import ../rules/area { Area, Details }
 import ../rules/chance { Chance }
 import ../rules/detection
+import ../rules/new_area { Forecast, NewArea }
 import ../session
 import ./form_dialog { FormDialog }
+
+type Addition = ready(NewArea, Forecast) | wrong(why: Text)
 
 // `place` is none for a new area.
 pub view AreaDialog(place: Area?, on.close) {
   // allow(unchecked-edit): only the same person can change it, in another tab.
   var draft = Draft.of(place?.details)
+  var starts_ticked = not session.exercise.searches.is_empty()
+  var is_from_outside = @starts_ticked
+
+  live addition = if place is none and @draft.value() is some(details) {
+    some(try_adding(NewArea { details: trimmed(details), is_from_outside: @is_from_outside }))
+  } else {
+    none
+  }
 
   live is_walk_locked = place is some(it) and session.exercise.was_searched_today(it.letter)
 
@@ -23,18 +34,17 @@ pub view AreaDialog(place: Area?, on.close) {
   }
 
   fn save(details: Details) {
-    trimmed = Details { ..details, name: details.name.trim() }
-    match place {
-      some(existing) => session.change_area(existing.letter, trimmed)
-      none => session.add_area(trimmed)
+    if place is some(existing) {
+      session.change_area(existing.letter, trimmed(details))
+      on.close()
+    } else if @addition is some(:ready(new, shown)) and session.add_area(new, shown) {
+      on.close()
     }
-
-    on.close()
   }
 
   <FormDialog
     title_id="area-title"
-    is_changed={form_state.is_dirty("area-form")}
+    is_changed={form_state.is_dirty("area-form") or @is_from_outside != @starts_ticked}
     on.close={on.close()}
   >
     <form id="area-form" edits={edit @draft} key={place?.letter} on.submit={save(form)}>
@@ -89,7 +99,26 @@ pub view AreaDialog(place: Area?, on.close) {
           <input inputmode="numeric" value={edit @draft.walk} disabled={@is_walk_locked} required/>
         </Field>
       </div>
-      if @draft.value() is some(details) { <Preview details={details} replaced={place}/> }
+      if place is none {
+        <label>
+          <input type="checkbox" checked={edit @is_from_outside}/>
+          "Take it from the outside"
+        </label>
+        <small>
+          if @is_from_outside {
+            "Its first estimate comes off the outside's {session.exercise.outside}, so no other area's likelihood changes."
+          } else {
+            "It joins the first estimates, so every place gives up the same share."
+          }
+        </small>
+      }
+      if @draft.value() is some(details) {
+        <Preview details={details}>
+          if place is some(existing) { <ScaledEstimate details={details} replaced={existing}/> }
+          if @addition is some(:ready(_, forecast)) { <NewFigures forecast={forecast}/> }
+        </Preview>
+      }
+      if @addition is some(:wrong(why)) { <p class="alert warning" role="alert">{why}</p> }
       if place is some(existing) and session.exercise.was_searched(existing.letter) {
         <p class="note">
           "This area has been searched, so it can't be removed or returned to the outside. "
@@ -100,10 +129,24 @@ pub view AreaDialog(place: Area?, on.close) {
       }
       <footer>
         <button type="button" on.click={on.close()}>"Cancel"</button>
-        <button class="primary">"Save area"</button>
+        <button class="primary" disabled={@addition is some(:wrong(_))}>"Save area"</button>
       </footer>
     </form>
   </FormDialog>
+}
+
+fn trimmed(details: Details) -> Details { Details { ..details, name: details.name.trim() } }
+
+fn try_adding(new: NewArea) -> Addition {
+  forecast = new_area.forecast(session.exercise, new) catch refusal {
+    why = session.explain(refusal)
+    if refusal != :outside_too_low { return :wrong(why) }
+    spare = session.exercise.outside - 1
+    advice = if spare > 0 { "Give this area at most {spare}" } else { "Raise it first" }
+    return :wrong("{why} {advice}, or untick the box.")
+  }
+
+  :ready(new, forecast)
 }
 
 view RemoveOrReturn(place: Area, on.done) {
@@ -153,21 +196,34 @@ view Field(label: Str, hint: Str, children: view()) {
   </div>
 }
 
-view Preview(details: Details, replaced: Area?) {
+view Preview(details: Details, children: view()) {
   searchers = session.exercise.resources.searchers
   spot = Chance { part: details.rate(searchers), whole: detection.certain }
-  total = session.exercise.estimate_total() - (replaced?.details.estimate else 0) + details.estimate
 
   <dl class="preview">
     <div>
       <dt>"Chance that one team hour spots a walker here"</dt>
       <dd>{spot.percent()}</dd>
     </div>
-    if total != 100 {
-      <div>
-        <dt>"The estimates add up to {total}, so this one counts as"</dt>
-        <dd>{Chance { part: details.estimate, whole: total }.percent()}</dd>
-      </div>
-    }
+    children()
   </dl>
+}
+
+view ScaledEstimate(details: Details, replaced: Area) {
+  total = session.exercise.estimate_total() - replaced.details.estimate + details.estimate
+
+  if total != 100 {
+    <div>
+      <dt>"The estimates add up to {total}, so this one counts as"</dt>
+      <dd>{Chance { part: details.estimate, whole: total }.percent()}</dd>
+    </div>
+  }
+}
+
+view NewFigures(forecast: Forecast) {
+  <div><dt>"Its likelihood in the plan"</dt><dd>{forecast.likelihood.percent()}</dd></div>
+  <div>
+    <dt>"Outside every area"</dt>
+    <dd>"{forecast.outside_before.percent()} → {forecast.outside_after.percent()}"</dd>
+  </div>
 }

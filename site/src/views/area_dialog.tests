@@ -2,11 +2,13 @@ import json
 import test_tabs { BrowserTab, css, open_blank_tab, open_tab, role }
 import ../rules/example
 import ../helpers {
-  click_beside_dialog, headline, hours, likelihoods, names, open_with, search, second_day,
-  walked_example,
+  click_beside_dialog, headline, hours, likelihoods, names, open_with, rota_rows, search,
+  search_as_planned, largest_exercise, second_day, walked_example,
 }
 
 with test_tabs
+
+const take_box = "Take it from the outside"
 
 fn describe_lake_shore(tab: BrowserTab) {
   tab.click("Add area")
@@ -20,8 +22,7 @@ fn describe_lake_shore(tab: BrowserTab) {
 test "a new area takes its share of the likelihood and of the hours" {
   tab = open_tab("/")
   describe_lake_shore(tab)
-  expect tab.texts(css(".preview dd")) == ["39.3%", "20.0%"]
-  expect tab.is_visible("The estimates add up to 125, so this one counts as")
+  expect tab.texts(css(".preview dd")) == ["39.3%", "20.0%", "10.0% → 8.0%"]
   tab.double_click("Save area")
   expect names(tab)[4..] == ["Boulder field", "Lake shore"]
   expect tab.texts(css("#plan .walk"))[5] == "No walk"
@@ -80,6 +81,15 @@ test "a wider sweep brings the boulder field into the plan" {
   expect tab.texts(css(".preview dd")) == ["39.3%"]
   tab.click("Save area")
   expect hours(tab) == ["10", "4", "5", "3", "2"]
+}
+
+test "an estimate that's changed is shown as it will be scaled, and has no box to tick" {
+  tab = open_tab("/")
+  tab.click("Edit Boulder field")
+  tab.type("First estimate in %", "33")
+  expect tab.texts(css(".preview dd")) == ["4.9%", "26.4%"]
+  expect tab.is_visible("The estimates add up to 125, so this one counts as")
+  expect not tab.is_visible(take_box)
 }
 
 test "only an area that hasn't been searched can be removed" {
@@ -219,4 +229,193 @@ test "an area isn't returned if another tab has only just searched it, or raised
   tab.store(:local, "exercise", json.encode(other), is_heard: false)
   tab.click("Return to the outside")
   expect tab.stored(:local, "exercise") == json.encode(other) and tab.count(css(".toast")) == 1
+}
+
+fn describe_hut(tab: BrowserTab, estimate: Int = 6) {
+  tab.click("Add area")
+  tab.type("Name", "Alpine hut")
+  tab.type("Size in km²", "0.2")
+  tab.type("First estimate in %", "{estimate}")
+  tab.type("Walking speed in km/h", "2")
+  tab.type("Sweep width in m", "30")
+}
+
+// The new area's likelihood, and the outside's before and after.
+fn shown_figures(tab: BrowserTab) -> List<Text> { tab.texts(css(".preview dd"))[1..] }
+
+test "an area that's taken from the outside costs no other area anything, even in the log" {
+  set_time_limit(2m)
+  tab = open_tab("/")
+  for name in names(tab)[..4] { search_as_planned(tab, name) }
+  tab.click("Start day 2")
+  (before, logged) = (likelihoods(tab), tab.texts(css("#log .effect span")))
+  expect before == ["21.8%", "5.9%", "12.5%", "6.6%", "23.6%"] and logged[3] == "32.0% → 9.8%"
+  describe_hut(tab)
+  expect tab.is_checked(take_box) and shown_figures(tab) == ["17.7%", "29.6% → 11.8%"]
+  tab.double_click("Save area")
+  for _ in 0..2 {
+    expect likelihoods(tab) == before + ["17.7%"] and hours(tab) == ["8", "2", "5", "2", "4", "3"]
+    expect headline(tab) == ["24 of 24", "52.9%", "11.8%"]
+    expect first_estimates(tab) == "32 22 16 12 8 6 4"
+    expect tab.texts(css("#so-far b")) == ["66.2%"]
+      and tab.texts(css("#log .effect span")) == logged
+    expect tab.texts(css("#log .effect small"))[0] == "outside 11.8%"
+    tab.reload()
+  }
+}
+
+test "with the box unticked, every place pays for a new area, as its dialog said" {
+  set_time_limit(2m)
+  tab = open_with(second_day())
+  describe_hut(tab)
+  tab.click(take_box)
+  expect shown_figures(tab) == ["15.1%", "29.6% → 25.1%"]
+  tab.click("Save area")
+  expect likelihoods(tab)[0] == "18.5%" and likelihoods(tab)[5] == "15.1%"
+  expect headline(tab) == ["24 of 24", "44.9%", "25.1%"]
+  expect first_estimates(tab) == "32 22 16 12 8 6 10"
+  tab.click("Add area")
+  expect tab.is_checked(take_box)
+}
+
+test "one Undo takes back an area from the outside, and so does returning it" {
+  set_time_limit(2m)
+  tab = open_with(second_day())
+  describe_hut(tab)
+  tab.click("Save area")
+  tab.click("Undo")
+  expect tab.stored(:local, "exercise") == json.encode(second_day())
+  expect names(tab).size == 5 and headline(tab)[2] == "29.6%"
+  tab.click("Redo")
+  expect headline(tab)[2] == "11.8%"
+  tab.click("Edit Alpine hut")
+  tab.click("Return to the outside")
+  expect tab.stored(:local, "exercise") == json.encode(second_day())
+  expect names(tab).size == 5 and headline(tab)[2] == "29.6%"
+}
+
+test "an area from the outside stays when an earlier search is struck out" {
+  set_time_limit(2m)
+  tab = open_with(second_day())
+  describe_hut(tab)
+  tab.click("Save area")
+  tab.click("Strike out 11 h in Larch forest on day 1")
+  tab.click("Strike out")
+  expect names(tab)[5] == "Alpine hut" and likelihoods(tab)[5] == "10.3%"
+  expect likelihoods(tab)[0] == "54.7%" and headline(tab)[2] == "6.8%"
+}
+
+test "before any search the box starts unticked, and works on estimates that are scaled" {
+  set_time_limit(2m)
+  tab = open_tab("/")
+  tab.click("Add area")
+  expect not tab.is_checked(take_box)
+  tab.click("Cancel")
+  set_outside(tab, 30)
+  expect likelihoods(tab)[0] == "26.7%"
+  describe_hut(tab, estimate: 12)
+  tab.click(take_box)
+  expect shown_figures(tab) == ["10.0%", "25.0% → 15.0%"]
+  tab.click("Save area")
+  expect likelihoods(tab)[0] == "26.7%" and likelihoods(tab)[5] == "10.0%"
+  expect headline(tab)[2] == "15.0%"
+}
+
+// Each one can be scrolled to, and is then wholly in the window and below the top bar.
+fn expect_in_reach(tab: BrowserTab, controls: [Str], width: Int, height: Int) {
+  expect not tab.overflows_horizontally(css("dialog"))
+  for control in controls {
+    tab.hover(control)
+    box = tab.bounding_box(control)
+    expect 0.0 <= box.x and box.x + box.width <= F64(width)
+    expect 64.0 <= box.y and box.y + box.height <= F64(height)
+  }
+
+  for button in ["Cancel", "Save area"] { expect tab.bounding_box(button).height >= 30.0 }
+}
+
+test "on a phone, an area is taken from the outside partway through a day with walks" {
+  set_time_limit(2m)
+  (width, height) = each((320, 560), (390, 800))
+  var walked = walked_example()
+  walked.mark_searched(:b, [0, 0, 0, 2])
+  tab = open_with(walked)
+  tab.resize(width, height)
+  expect likelihoods(tab)[0] == "37.8%"
+  describe_hut(tab)
+  tab.type("Walk there in hours", "1")
+  expect shown_figures(tab) == ["7.1%", "11.8% → 4.7%"]
+  fields = [
+    "Name",
+    "Size in km²",
+    "First estimate in %",
+    "Walking speed in km/h",
+    "Sweep width in m",
+    "Walk there in hours",
+  ]
+  expect_in_reach(tab, fields + [take_box, "Cancel", "Save area"], width, height)
+  tab.click("Save area")
+  expect likelihoods(tab)[0] == "37.8%" and likelihoods(tab)[5] == "7.1%"
+  expect headline(tab)[0] == "20 of 24" and headline(tab)[2] == "4.7%"
+  expect rota_rows(tab).split(' ').list()[3] == "==bb"
+  tab.click("Edit Alpine hut")
+  expect_in_reach(tab, ["Remove", "Return to the outside", "Cancel", "Save area"], width, height)
+}
+
+test "an area can't take all that the outside has, and its dialog says what to do" {
+  set_time_limit(2m)
+  why = "The outside has to keep a first estimate of at least 1."
+  tab = open_with(second_day())
+  describe_hut(tab, estimate: 10)
+  expect tab.texts(css("dialog .alert")) == ["{why} Give this area at most 9, or untick the box."]
+  expect tab.is_disabled("Save area") and shown_figures(tab).is_empty()
+  tab.press_in("Name", "enter")
+  tab.type("First estimate in %", "9")
+  expect tab.count(css("dialog .alert")) == 0
+  tab.click("Save area")
+  expect first_estimates(tab) == "32 22 16 12 8 9 1"
+
+  describe_hut(tab, estimate: 1)
+  expect tab.texts(css("dialog .alert")) == ["{why} Raise it first, or untick the box."]
+  tab.click(take_box)
+  tab.click("Save area")
+  expect names(tab).size == 7 and tab.count(role(:dialog)) == 0
+}
+
+test "a new area isn't saved on figures that another tab has only just changed" {
+  set_time_limit(2m)
+  (is_ticked, likelihood, outside) = each((true, "10.3%", "6.8%"), (false, "9.3%", "15.5%"))
+  var other = second_day()
+  tab = open_with(other)
+  describe_hut(tab)
+  if not is_ticked { tab.click(take_box) }
+  other.strike_search(0, copy other.searches)
+  tab.store(:local, "exercise", json.encode(other), is_heard: false)
+  tab.click("Save area")
+  expect tab.stored(:local, "exercise") == json.encode(other)
+  expect tab.is_visible("Another tab has changed the figures, so the area wasn't added.")
+  expect shown_figures(tab) == [likelihood, "17.1% → {outside}"]
+  tab.click("Save area")
+  expect likelihoods(tab)[5] == likelihood and headline(tab)[2] == outside
+}
+
+test "two tabs can't both take the same part of the outside, or the last place for an area" {
+  set_time_limit(2m)
+  first = open_with(second_day())
+  second = open_tab("/")
+  describe_hut(first)
+  describe_hut(second)
+  first.click("Save area")
+  expect second.is_disabled("Save area") and second.has_text(css("dialog .alert"), "at most 3,")
+  second.store(:local, "exercise", json.encode(largest_exercise()))
+  expect second.is_disabled("Save area")
+  expect second.texts(css("dialog .alert")) == ["There's no room for another area."]
+}
+
+test "a click that misses the dialog doesn't throw away a tick" {
+  tab = open_tab("/")
+  tab.click("Add area")
+  tab.click(take_box)
+  click_beside_dialog(tab, 1.0, 300.0)
+  expect tab.is_visible(take_box)
 }
