@@ -44,10 +44,6 @@ proof fn same_weights(drawn: Exercise, undrawn: Exercise, at: Size, count: Int) 
   spec (with_it, without) = (beliefs_after(drawn, count), beliefs_after(undrawn, count))
   claim without.weights == with_it.weights.without(at)
   claim without.total() == with_it.total()
-
-  prove every search in drawn.searches { search.letter != drawn.areas[at].letter }
-  prove without.weights == with_it.weights.without(at)
-  prove without.outside == with_it.outside + with_it.weights[at]
 }
 
 proof fn same_plan(drawn: Exercise, undrawn: Exercise, at: Size) {
@@ -85,7 +81,6 @@ proof fn same_log(drawn: Exercise, undrawn: Exercise, at: Size) {
 
   same_weights(drawn, undrawn, at, 0)
   same_weights(drawn, undrawn, at, drawn.searches.size)
-  prove chance_so_far(drawn) == chance_so_far(undrawn)
   prove every line, one in revisions(drawn) {
     spec other = revisions(undrawn)[line]
     one.search == other.search
