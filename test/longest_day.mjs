@@ -43,10 +43,37 @@ function isLegible(tile) {
     && boxes.every((box) => box.top > frame.top - 2 && box.bottom < frame.bottom + 2);
 }
 
-await withPage(async () => {
-  await inPage((text) => localStorage.setItem("exercise", text), JSON.stringify(exercise));
+async function open(saved) {
+  await inPage((text) => localStorage.setItem("exercise", text), JSON.stringify(saved));
   await send("Page.navigate", { url: await inPage(() => location.href) });
   await waitFor("#log li");
+}
+
+const texts = (selector) => inPage((it) => [...document.querySelectorAll(it)].map((each) => each.textContent), selector);
+
+// Returns the last area to the outside and takes it again, on a day when nobody has searched it.
+async function returnAndTakeAgain() {
+  await open({ ...exercise, searches: searches.map((it) => (it.letter === "l" ? { ...it, letter: "f" } : it)) });
+  const figures = "#plan .likelihood, #log .effect span";
+  const before = await texts(figures);
+  await timePress("[aria-label='Edit Slope l']");
+  await timePress("dialog .row button:not(.danger)");
+  assert.deepEqual(await texts(figures), before.toSpliced(11, 1));
+
+  await timePress("#plan header button");
+  const { name, size, estimate, speed, width, walk } = areas[11].details;
+  for (const [at, typed] of [name, size, estimate, speed, width, walk].entries()) {
+    await inPage((it) => document.querySelectorAll("dialog input")[it].select(), at);
+    await send("Input.insertText", { text: `${typed}` });
+  }
+
+  await timePress("dialog .primary");
+  assert.deepEqual(await texts(figures), before);
+}
+
+await withPage(async () => {
+  await returnAndTakeAgain();
+  await open(exercise);
   await timePress("[aria-label='More searchers in a team']");
   await timePress("[aria-label='More hours in Slope f']");
   await timePress("[aria-label='Fewer hours in Slope g']");
