@@ -15,6 +15,7 @@ It opens on a made-up example, with six teams and four hours of daylight.
 2. Read the plan. The curves show each area's diminishing returns, which the pointer or the arrow keys read off, and **Hour by hour** ranks the hours by what they add. Both count searching only. **Who goes where** has each team's orders.
 3. Overrule the plan with − and +, and see what that costs.
 4. When a team comes back with nothing, press **No find**. It opens with the hours that the rota plans for each team there, and any team can be given up to its own hours left, less any walk. The hours and the walk are spent, every likelihood is revised, and the plan follows. **Start day 2** brings fresh hours.
+5. When the outside chance has grown, press **Add area**, and take the new area from the outside.
 
 The exercise is saved in the browser. The last 1,000 changes can be undone, until the page is reloaded or another tab makes one. The **Exercise** menu saves and opens files. A dialog that has been typed in stays open at a click beside it, and the browser asks before the page is left. If two tabs edit the same field, the later save wins.
 
@@ -67,6 +68,7 @@ Each area has a walk of 0 to 8 whole hours, the same from base or from any other
 - With walks and several fixed areas, a very tight fit can be missed. Then + stops early, or a row says that an hour is missing which other orders would hold. A press of − led to that message twice in 30,000 random ones, and + never does. One fixed area by itself always gets all that fits.
 - With 12 areas, 20 teams, 16 hours and 40 reports against orders, a press took 0.1 to 0.3 s on the machine that this was written on, and up to 1 s if every area was fixed at more than fits.
 - The page from before walks opens what this one saves, but drops the walks. Reload any tab that was open before the change.
+- An area is taken from the outside in whole points of first estimate. After much searching one point can be a large likelihood, and an outside that's down to 1 has none to give, however likely it has become.
 - Pinch zoom is the reader's own magnifier, and may push the bar with the outside chance off the screen.
 - A browser that's killed may lose its last saves.
 - An exercise or a file from before searches named their teams opens with the same figures. Its searches of today go, oldest first, to the lowest-numbered teams with hours free, and stay there. Its earlier days name no team. That older page can't read what this one saves.
@@ -98,6 +100,9 @@ These are proved for every exercise, in [site/src/rules/](site/src/rules/). The 
 | An unsuccessful search never raises that area's likelihood, and never lowers another's or the outside's. It leaves the area just the part that the search could have missed. | `Exercise.mark_searched` |
 | No area's likelihood is ever 0 or 1, the outside's is never 0, and together they make 100% before they're rounded for display. | `Beliefs.in_area`, `Beliefs.outside_all`, `Plan` |
 | An edit to the teams, an area or an estimate stores what was entered, and changes nothing else. | `Exercise.set_resources`, `add_area`, `change_area`, `remove_area`, `set_estimate`, `set_outside` |
+| An area can be taken from the outside just when there's room for one and the outside would keep at least 1. It can be returned just when it hasn't been searched and the outside wouldn't pass 100. Either moves just that area's first estimate from or to the outside's, and changes nothing else. | `Exercise.take_area`, `return_area` |
+| Taking or returning an area changes no other area's likelihood in the plan. In the log it changes only the outside's figures, and not the chance that the searching so far had. | `taking_costs_no_area`, `returning_costs_no_area` |
+| A new area is added just when it's allowed and the figures that were shown for it still hold. The plan then has that likelihood and that outside chance, with the box ticked or not. | `forecast`, `add_as_shown` |
 | A new size, speed, width, walk or team size leaves the likelihoods as they were. | `Exercise.change_area`, `set_resources` |
 | Striking out a search removes just the line that was picked. The exercise is then as if that had never been recorded, whatever was changed in between. | `Exercise.strike_search`, `is_as_if_never_recorded` |
 | Each line of the log has the likelihoods that a plan would go by just before and after that search, and the newest has the plan's. None has a rise or an empty area. | `revisions`, `log_ends_at_the_plan`, `Revision` |
@@ -122,6 +127,7 @@ These are only tested:
 - That with no walks the rota is filled from Team 1 on, and which teams did a search changes no area's planned hours. Which teams an older exercise's searches go to.
 - That a press is answered in time on the longest day, and that its rota can be read on a phone and on paper.
 - When the page asks before replacing, and that it passes on the answer.
+- When "Take it from the outside" starts ticked, and that the dialog passes on the tick and the figures that it showed.
 - The rules of thumb's splits and what they lose to walks, and the hour-by-hour ranking.
 - All that's drawn or written on the page, and saving, undo and files. Page tests read the figures back, and compare them with a separate calculation that tried every split. They run in Chromium alone.
 
@@ -129,6 +135,6 @@ These are checked at run time: a saved exercise is checked against the rules as 
 
 ## The code
 
-site/src/rules/ has no vars or views, and its best_split.stet, best_plan.stet, striking.stet, team_totals.stet and any_teams.stet are only proofs. With no walks allocation.stet hands out the hours. With walks dispatch.stet makes the orders, by fixed_hours.stet and pair_search.stet. older.stet reads what was saved before searches named their teams. site/src/session.stet holds the open exercise, and site/src/views/ draws it. Each file's tests and styles are beside it. proofs/ keeps the proofs that took a long search.
+site/src/rules/ has no vars or views, and its best_split.stet, best_plan.stet, striking.stet, outside.stet, team_totals.stet and any_teams.stet are only proofs. With no walks allocation.stet hands out the hours. With walks dispatch.stet makes the orders, by fixed_hours.stet and pair_search.stet. new_area.stet works out what the dialog shows for a new area. older.stet reads what was saved before searches named their teams. site/src/session.stet holds the open exercise, and site/src/views/ draws it. Each file's tests and styles are beside it. proofs/ keeps the proofs that took a long search.
 
 The page uses Stet's look, data table, dialogs, menus, tabs, toasts, shortcuts, uploads, icons and undo. The charts are hand-drawn SVG, since Stet has no part for them. The question before replacing is a dialog of its own, since Stet's `confirm` has only two answers. The data table isn't used for the rota, which is a picture of tiles, or for the log, which is a list in a fixed order with nothing to sort or filter.
