@@ -81,43 +81,45 @@ These are proved for every exercise, in [site/src/rules/](site/src/rules/). The 
 | Rule | Where |
 |-|-|
 | Assigned hours are whole, and with those already spent today they never exceed teams × daylight. † | `Plan.new`, `Exercise` |
-| A search is recorded just when it has at least an hour, and each team has time for its own part and its walk there. It spends just those. Teams and daylight can be changed just when every tick of today's still fits. | `Exercise.mark_searched`, `has_hours_for`, `set_resources` |
+| A search is recorded if it has at least an hour and each team has time for its part and its walk there, and is refused otherwise. It spends just those hours. Teams and daylight can be changed unless an hour that's been spent today would no longer fit. | `Exercise.mark_searched`, `has_hours_for`, `set_resources` |
 | No team has more hours today, walking and searching, spent and planned, than there is daylight. † Its row begins with just its own ticks, in the order recorded, whatever the plan is. | `Exercise`, `rota`, `ticks` |
 | No team searches an area, planned or recorded, without its whole walk there. | `rota`, `has_whole_walk` |
 | Each area's planned hours are just what the teams' orders come to, and each team's row plans just its orders. So the chance of a find is what the rota's searching gives. | `Plan`, `rota`, `find_is_the_sum` |
 | Walking never changes a likelihood. | `walks_change_no_likelihood` |
-| Each line of the log has the walk of just the teams that weren't there yet that day. An area's walk can be changed just when it has no search of today's. | `walks_in`, `Exercise.change_area` |
+| Each line of the log has the walk of just the teams that weren't there yet that day. An area's walk can be changed unless it has been searched today. | `walks_in`, `Exercise.change_area` |
 | A recorded hour of searching never passes to another team. | `changed` in striking.stet |
-| Which teams did a search changes no likelihood and no fixed hours that are left. With no walks, it changes none of the hours that are left. | `teams_change_no_figure` |
-| An older exercise always opens with its searches as they were, and today's are given to teams that had the hours. | `Exercise.upgrade`, `searches_with_teams` |
-| Replacing the exercise or starting again loses no search, and no area but the untouched example's, unless the leader gave up just that exercise. | `replace_whole` |
+| The likelihoods and the fixed hours that are left are the same whichever teams did a search. With no walks, so is the number of hours left today. | `teams_change_no_figure` |
+| An exercise from before searches named their teams keeps its searches as they were, and today's are given to teams that had the hours. | `Exercise.upgrade`, `searches_with_teams` |
+| Replacing the exercise or starting again loses no search, and no area but the untouched example's, unless the leader agreed to give up the exercise as it then stood. | `replace_whole` |
 | With no walks, all the hours that are left are assigned, as long as some area's hours aren't fixed. | `Plan.new` |
-| With no walks, an area whose hours are fixed gets just those, if they all fit. With or without, they count down with its later searches, and end with the day. | `Plan.new`, `Exercise.fix_hours`, `mark_searched`, `start_next_day` |
-| With no walks, the plan's curves are the ones that the hours were handed out by. With or without, each point is the chance that the walker is there and that those hours would spot them. | `Plan.new`, `each_curve_is_its_areas` |
+| With no walks, an area whose hours are fixed gets just those, if they all fit. With or without walks, fixed hours count down with the area's later searches, and end with the day. | `Plan.new`, `Exercise.fix_hours`, `mark_searched`, `start_next_day` |
+| Each point on an area's curve is the chance that the walker is there and that those hours would spot them. With no walks, the hours are handed out by those same curves. | `Plan.new`, `each_curve_is_its_areas` |
 | The chance of a find is the sum of the areas' chances at their planned hours, to within a unit for each area, and leaves room for the outside chance. | `find_is_the_sum`, `Plan.find_with` |
 | Any hours at all have some chance of a find, however well the area has been searched. Their chance of spotting a walker who is there doesn't depend on earlier searches. | `Assignment.find_with`, `gain`, `spot_with`, `Plan.find_with` |
-| With no walks, no other split of the hours that are left has a better chance of a find than that, among the splits that give the fixed areas the same. None at all beats what the page calls the best. | `no_split_beats_the_plan`, `no_split_beats_the_best` |
+| With no walks, no split of the hours that are left beats what the page calls the best. If some hours are fixed, no split that gives those areas the same hours beats the plan. | `no_split_beats_the_plan`, `no_split_beats_the_best` |
 | An unsuccessful search never raises that area's likelihood, and never lowers another's or the outside's. It leaves the area just the part that the search could have missed. | `Exercise.mark_searched` |
 | No area's likelihood is ever 0 or 1, the outside's is never 0, and together they make 100% before they're rounded for display. | `Beliefs.in_area`, `Beliefs.outside_all`, `Plan` |
-| An edit to the teams, an area or an estimate stores what was entered, and changes nothing else. | `Exercise.set_resources`, `add_area`, `change_area`, `remove_area`, `set_estimate`, `set_outside` |
-| An area can be taken from the outside just when there's room for one and the outside would keep at least 1. It can be returned just when it hasn't been searched and the outside wouldn't pass 100. Either moves just that area's first estimate from or to the outside's, and changes nothing else. | `Exercise.take_area`, `return_area` |
+| An edit to the teams, an area or an estimate stores its new figures, and changes nothing else that's saved. ‡ | `Exercise.set_resources`, `add_area`, `change_area`, `remove_area`, `set_estimate`, `set_outside` |
+| An area can be taken from the outside unless there are 12 already, or the outside's first estimate would fall below 1. It can be returned unless it has been searched, or that estimate would pass 100. Either moves the area's first estimate from or to the outside's, and changes nothing else that's saved. ‡ | `Exercise.take_area`, `return_area` |
 | Taking or returning an area changes no other area's likelihood in the plan. In the log it changes only the outside's figures, and not the chance that the searching so far had. | `taking_costs_no_area`, `returning_costs_no_area` |
-| A new area is added just when it's allowed and the figures that were shown for it still hold. The plan then has that likelihood and that outside chance, with the box ticked or not. | `forecast`, `add_as_shown` |
+| A new area gets the likelihood that was worked out for its dialog, and so does the outside, with the box ticked or not. An area that's allowed is added unless those figures no longer hold. | `forecast`, `add_as_shown` |
 | A new size, speed, width, walk or team size leaves the likelihoods as they were. | `Exercise.change_area`, `set_resources` |
 | Striking out a search removes just the line that was picked. The exercise is then as if that had never been recorded, whatever was changed in between. | `Exercise.strike_search`, `is_as_if_never_recorded` |
-| Each line of the log has the likelihoods that a plan would go by just before and after that search, and the newest has the plan's. None has a rise or an empty area. | `revisions`, `log_ends_at_the_plan`, `Revision` |
+| Each line of the log has its area's likelihood just before and after that search, by the first estimates as they are now. The newest agrees with the plan, and none shows a rise or an empty area. | `revisions`, `log_ends_at_the_plan`, `Revision` |
 | The chance that the searching so far had agrees with the plan's outside chance by Bayes' rule, and is never 100%. | `chance_so_far` |
 | Rounding for display never turns a possibility into 0% or 100%, or a fall into a rise. | `Chance.percent`, `rounding_keeps_order` |
 
 Where the proofs stop:
 
 - † With walks, that the planned hours fit each team's day is checked on every call, since the search for orders isn't proved. If that check ever failed, the page would stop and not show the plan. With no walks it's proved outright.
-- They end at the figures that the views are given. That a view shows the right one, or passes on the line that was clicked, is only tested.
+- With walks, they don't say that the plan is a good one, or that it holds the fixed hours. A plan with no hours in it would meet them.
+- ‡ The likelihoods, the log's figures and the orders aren't saved, but worked out afresh. So a new first estimate, Remove, or an area that's added unticked can change every likelihood, in the log's old lines too. With walks, an edit, or taking or returning an area, may move any team.
+- They begin after a dialog or a file has been read, and end before anything is drawn. Reading what's typed, passing it on for the right area or line of the log, and showing the right figure are only tested. With two tabs, what's typed can reach the wrong area, as [REVIEWS.md](REVIEWS.md) shows.
 - "Best" is by the whole numbers. The logarithms that settle their ties use floating point, and are only tested.
 - Writing a rounded percentage's digits is only tested, apart from 0.0%, <0.1%, >99.9% and 100.0%.
 - They take an hour's chance of spotting as given. The formula that gets it from size, speed and width uses floating point, and is only tested.
 - "Whatever was changed in between", and that an hour never passes to another team, go by the kinds of change that are listed in striking.stet, which has to be kept in step with session.stet by hand. A change that was refused, such as a search that there were no hours for, stays unmade.
-- Most claims are about calls that return, so they don't rule out a panic. There's none in handing out the hours, in Bayes' rule, in adding up a plan's chance of a find, or in upgrading an older exercise.
+- Most claims are about calls that return, so they don't rule out a panic. There's none in handing out the hours with no walks, in Bayes' rule, in adding up a plan's chance of a find, or in upgrading an older exercise.
 
 These are only tested:
 
@@ -125,6 +127,7 @@ These are only tested:
 - That the whole numbers stay close to Koopman's formula and Bayes' rule in floating point, on generated exercises.
 - With walks: that no one team, or two, could do better, which is compared with trying all their orders on small exercises. Also that following orders moves nobody, the order of a team's areas, that no walk is planned without a search, and where fixed hours go.
 - That with no walks the rota is filled from Team 1 on, and which teams did a search changes no area's planned hours. Which teams an older exercise's searches go to.
+- When + stops, with or without walks.
 - That a press is answered in time on the longest day, and that its rota can be read on a phone and on paper.
 - When the page asks before replacing, and that it passes on the answer.
 - When "Take it from the outside" starts ticked, and that the dialog passes on the tick and the figures that it showed.
