@@ -38,3 +38,36 @@ These follow the tickets or README.md, or neither rules them out, but each could
 5. **In a table that's sorted by hours, + can fix the wrong area.** Sort the example by Team hours, most first, and press High pasture's + four times without moving the pointer. The rows move under it, so High pasture is fixed at 6 and not 8, and Summit trail and Stream gully at 5 each.
 6. **A row can say that an hour is missing when it fits.** Open a file of the example with the walks above, 6 hours of daylight, and fixed hours of 6, 5, 8, 7 and 0. High pasture gets 6, and "1 fixed hour is missing". Yet `-AAAAA --BBBB -CCCCC -DDDDD -A-CCC --B-DD` holds them all. That was 1 of the 2,600 tried.
 7. **One press takes away the offer to download an unreadable save.** With a save that's cut short, press + for teams, and then Undo and reload. The warning is gone, and the page gives no way to get the old text out of the browser's storage.
+
+## 2027-01-09, a second review, at 4207737
+
+There's one more small bug, on paper. No figure was wrong, and nothing was lost. The code is as it was for the review above, so its bug and its cases still stand.
+
+### What was tried
+
+This looked where the first review didn't. It was all on the built page, in Chromium alone.
+
+- About 10,100 states of 724 random exercises, with the other figures compared with a separate calculation: the rules of thumb, each curve's points, "Hour by hour", the peaks, each row's "Find", the log's lines, and the unused hours. Also that "No find" previews what it then does, that − and + move an area by just one hour, and that releasing fixed hours gives the figure that was promised. Fixed hours beat the page's own plan with walks in 6 states, by 0.1 or 0.2 points in the 5 that were read, which README.md allows.
+- Saves made by the builds from before teams (ce23136) and before walks (27f9a71), opened from storage and as files, saved again, replaced and brought back. A tab of either build that was left open didn't overwrite the new page's exercise.
+- Files with a byte order mark, a later version, the same text twice, or the log in reverse.
+- Pressing + by the keyboard in a sorted table, a held Enter, Undo's keys on a Swiss keyboard and behind four dialogs, and 1,000 changes undone and redone.
+- Fractions, commas and other odd text in the whole-number fields, double taps, a frozen tab, Back to a cached page, high-contrast colours, and a window 256 px high.
+- 99 days with 1,980 searches, where the slowest press took 0.5 s, and with 9,900, where it took 2.1 s.
+
+### Bug: the rota prints washed out if the pointer rests on an area
+
+1. In the example, press Boulder field's + with the mouse, and leave the pointer there.
+2. Print without moving it, as Ctrl+P does. This was seen in Chromium's print to PDF, on A4.
+
+**The right answer:** every team's orders are as legible as on any other printout. The sheets are handed round, and where the pointer lay means nothing on paper.
+
+**What the page did:** it printed every other area at a quarter of its strength. In "Who goes where", 23 of the 24 tiles were white text on a pale tint, with a contrast of about 1.4 to 1, where it's otherwise 4.5 or more. Only Team 6's hour in Boulder field was clear, so the rest look cancelled. The other areas' curves, peaks and names under the peaks were faded too. **Print** in the Exercise menu didn't fade them.
+
+### For the owner to decide
+
+Nothing rules these out, but each could hurt a leader. The worst is first. Rotas are written as above, with `=` and a small letter for recorded hours.
+
+1. **With walks, a change during the day swaps teams for no gain.** README.md says that it "may move any team". Give the example walks of 1, 2, 1, 1 and 0, and record 1 hour for Team 1 in Larch forest, so that two hours have passed. The rota is `=aAA -AAA -AAA --BB -CCC -DDD`. Press Larch forest's +, and it's `=aAA -AAA -AAA -A-D --BB -CCC`. Teams 4, 5 and 6 have all set out, and are all sent elsewhere, though giving `-A-D` to Team 6 alone would find as much. Adding a seventh team likewise moves Teams 5 and 6, and not just the new one. The page doesn't say that any orders have changed.
+2. **A team that turns back keeps hours that it no longer has.** This is README.md's "walk with no search". With the same walks, Team 4 walks 2 hours to Summit trail and finds it closed. "No find" refuses 0 hours, so the page goes on planning all 4 of its hours. The only way to spend the walk is to record a search that didn't happen.
+3. **"Start day 2" moves under the pointer, and doesn't ask.** In the example, record Larch forest's 11 hours, and press Boulder field's +. In a window 1,400 px wide, press **Use the best plan** right of its middle, and press again 0.7 s later. The second press ends day 1 with 13 hours unspent, and only the figures and the rota show it. A true double click is ignored.
+4. **The built page doesn't open from a folder.** Its index.html says "This page doesn't run from a file. Put it on a web server." That matters if SPEC.md's "with no server" means a copy on a laptop with no network.
