@@ -5,6 +5,7 @@ import ../helpers {
   set_walk, walked_example,
 }
 import ../rules/example
+import ../rules/exercise
 
 with test_tabs
 

@@ -1,0 +1,105 @@
+// A form with a field for each team's hours of searching in one area.
+import ../rules/area { Letter }
+import ../rules/chance { Chance }
+import ../rules/detection { Hours }
+import ../rules/exercise { max_teams }
+import ../session
+import ./badge { Badge }
+import ./form_dialog { FormDialog }
+
+pub type Report = ready(by_team: List<Hours>) | wrong(why: Text)
+
+// `first` has the hours that it opened with. `hint` draws what's under a team's field.
+pub view HoursForm(
+  letter: Letter,
+  title: Str,
+  accept: Str,
+  first: [Hours],
+  edit typed: List<Text>,
+  report: Report,
+  hint: view(Int),
+  preview: view(),
+  on.submit,
+  on.close,
+) {
+  // A team that has been sent home keeps its field for as long as that has something in it.
+  live teams = List
+    .filled_by(max_teams, team => team)
+    .filter(team => team < session.exercise.resources.teams or @typed[team] != "")
+  live sent = @teams.filter(team => (first.get(team) else 0) > 0)
+  live others = @teams.filter(team => not @sent.has(team))
+
+  <FormDialog title_id="hours-title" is_changed={@typed != as_typed(first)} on.close={on.close()}>
+    <form on.submit={on.submit()}>
+      <h2 id="hours-title"><Badge letter={letter}/>{title}</h2>
+      <div class="heading">
+        <b>"Hours spent searching there"</b>
+        <button type="button" class="small ghost" on.click={@typed = as_typed([])}>"Clear"</button>
+      </div>
+      // The teams that were sent there come first, so that the usual report needs no scrolling.
+      if @sent.is_empty() {
+        <TeamFields teams={@others} typed={edit @typed} hint={hint} takes_focus={true}/>
+      } else {
+        <TeamFields teams={@sent} typed={edit @typed} hint={hint} takes_focus={true}/>
+        if not @others.is_empty() {
+          <details>
+            <summary>"Other teams"</summary>
+            <TeamFields teams={@others} typed={edit @typed} hint={hint} takes_focus={false}/>
+          </details>
+        }
+      }
+      preview()
+      <footer>
+        if report is :wrong(why) { <p class="alert warning" role="alert">{why}</p> }
+        <button type="button" on.click={on.close()}>"Cancel"</button>
+        <button class="primary" disabled={report is :wrong(_)}>{accept}</button>
+      </footer>
+    </form>
+  </FormDialog>
+}
+
+view TeamFields(teams: [Int], edit typed: List<Text>, hint: view(Int), takes_focus: Bool) {
+  <div class="teams">
+    for team in teams {
+      <label>
+        "Team {team + 1}"
+        <input
+          aria-label="Hours for Team {team + 1}"
+          inputmode="numeric"
+          autocomplete="off"
+          placeholder="0"
+          autofocus={takes_focus and team == teams.first()}
+          value={edit @typed[team]}
+        />
+        hint(team)
+      </label>
+    }
+  </div>
+}
+
+pub view Revision(label: Str, from: Chance, to: Chance) {
+  <div><dt>{label}</dt><dd>"{from.percent()} → {to.percent()}"</dd></div>
+}
+
+// There's a text for every team that there could be, which is empty for no hours.
+pub fn as_typed(by_team: [Hours]) -> List<Text> {
+  List.filled_by(max_teams, team => match by_team.get(team) {
+    none | some(0) => ""
+    some(hours) => "{hours}"
+  })
+}
+
+// `why_not` says why a team can't have that many hours. It has to refuse more than an `Hours` holds.
+pub fn read_report(typed: [Text], why_not: fn(Int, Int) -> Text?) -> Report {
+  var by_team = List<Hours>()
+  for team, text in typed {
+    hours = (if text.is_blank() { 0 } else { text.trim().parse_digits(10) })
+      else return :wrong("Give Team {team + 1} a whole number of hours, or none.")
+    if why_not(team, hours) is some(why) { return :wrong(why) }
+    by_team.push(hours)
+  }
+
+  last = by_team.find_last_where(hours => hours > 0)
+    else return :wrong("Give at least one team an hour.")
+  :ready(by_team[..=last])
+}
