@@ -7,7 +7,7 @@ import ./exercise { Exercise, Resources, max_teams }
 import ./walking
 
 // Every change that session.stet makes, apart from those that replace the whole log.
-type Change =
+pub type Change =
   | set_resources(Resources)
   | set_outside(Estimate)
   | set_estimate(Letter, Estimate)
@@ -48,7 +48,7 @@ spec fn is_allowed(exercise: Exercise, change: Change) -> Bool {
 }
 
 // Returns none if the change is refused.
-fn changed(take exercise: Exercise, change: Change) -> Exercise? {
+pub fn changed(take exercise: Exercise, change: Change) -> Exercise? {
   claim (result is not none) == is_allowed(old exercise, change)
 
   // Whatever is changed, each search that's still in the log keeps its day, its area and its teams.

@@ -89,7 +89,8 @@ pub fn as_typed(by_team: [Hours]) -> List<Text> {
   })
 }
 
-// `why_not` says why a team can't have that many hours. It has to refuse more than an `Hours` holds.
+// `why_not` says why a team can't have that many hours. It has to refuse more than an `Hours`
+// holds.
 pub fn read_report(typed: [Text], why_not: fn(Int, Int) -> Text?) -> Report {
   var by_team = List<Hours>()
   for team, text in typed {
