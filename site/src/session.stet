@@ -38,6 +38,9 @@ pub table explain(refusal: Refusal) -> Str {
   :not_enough_hours     => "That would give a team more hours than it has today."
   :last_day             => "An exercise can't go on any longer."
   :log_has_changed      => "Another tab has changed the exercise, so nothing was struck out."
+  :stale_correction     => "Another tab has changed the exercise, so nothing was corrected."
+  :names_no_team        => "That search names no team, so it can only be struck out."
+  :day_too_long(_)      => "A team's searches and walks wouldn't fit in its day."
   :figures_have_changed => "Another tab has changed the figures, so the area wasn't added."
   :not_given_up         => "Another tab has changed the exercise, so nothing was replaced."
 }

@@ -29,12 +29,6 @@ fn both_changed(take twins: Twins, change: Change) -> Twins {
   Twins { mistaken, correct, at }
 }
 
-// This is the way that README.md gives.
-fn corrected(exercise: Exercise, at: Size, by_team: [Hours]) -> Exercise? {
-  letter = exercise.searches[at].letter
-  changed(try changed(exercise, :strike_search(at)), :mark_searched(letter, by_team))
-}
-
 // Recording the wrong hours, making any later changes and correcting the hours is the same as
 // recording the right ones and making those changes. That's never refused on the same day.
 pub fn is_as_if_recorded_so(
@@ -51,6 +45,7 @@ pub fn is_as_if_recorded_so(
   var twins = Twins { mistaken, correct, at: start.searches.size }
   for change in later { twins = both_changed(twins, change) }
   line = twins.correct.searches[twins.at]
-  after = corrected(twins.mistaken, twins.at, line.by_team) else return line.day < twins.correct.day
+  after = changed(twins.mistaken, :correct_search(twins.at, line.by_team))
+    else return line.day < twins.correct.day
   after == twins.correct
 }

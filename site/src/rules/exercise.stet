@@ -2,7 +2,7 @@
 import json { Json }
 import ./area { Area, Details, Estimate, Letter, TeamSize, max_areas }
 import ./beliefs { Beliefs, Day, Search, is_fair_revision }
-import ./detection { Hours, unfound }
+import ./detection { Hours, max_hours, unfound }
 import ./older { ExerciseV1 }
 import ./orders { Field, Team }
 import ./team_totals
@@ -110,6 +110,9 @@ pub type Refusal =
   | not_enough_hours
   | last_day
   | log_has_changed
+  | stale_correction
+  | names_no_team
+  | day_too_long(team: Int)
   | figures_have_changed
   | not_given_up
 
@@ -479,6 +482,58 @@ pub fn Exercise.strike_search(edit self, at: Size, seen: [Search]) {
   }
 
   _ = @searches.remove(at)
+}
+
+// A team's hours in a line can always be lowered. They can be raised if all its searches and walks
+// of that day would then fit today's teams and daylight, since an earlier day's aren't kept.
+pub spec fn Exercise.can_correct(self, at: Size, by_team: [Hours]) -> Bool {
+  was = @searches.get(at) else return false
+  if was.by_team.is_empty() or by_team.size > max_teams { return false }
+  if not (1 <= by_team.sum() <= max_hours) { return false }
+  log = @searches.with_item_at(at, Search { ..was, hours: by_team.sum(), by_team })
+  every team in 0..max_teams {
+    log[at].hours_by(team) <= was.hours_by(team)
+      or team_hours_on(was.day, team, log) + walking.walked_in(was.day, team, log)
+        <= if team < @resources.teams { @resources.daylight } else { 0 }
+  }
+}
+
+// Gives each team's hours in a line of the log again. The line is named as for striking it out.
+pub fn Exercise.correct_search(edit self, at: Size, seen: [Search], by_team: [Hours]) {
+  claim succeeds
+    == (at < seen.size and (old @searches).starts_with(seen) and old @can_correct(at, by_team))
+  claim if fails { identical(self, old self) }
+
+  // Nothing changes but that line's hours.
+  claim if succeeds {
+    spec line = Search { ..old @searches[at], hours: by_team.sum(), by_team }
+    identical(self, Exercise { ..old self, searches: (old @searches).with_item_at(at, line) })
+  }
+
+  if at >= seen.size or not @searches.starts_with(seen) { fail Refusal.stale_correction }
+  was = @searches[at]
+  if was.by_team.is_empty() { fail Refusal.names_no_team }
+  if by_team.sum() == 0 { fail Refusal.no_hours }
+  if by_team.size > max_teams or by_team.sum() > max_hours { fail Refusal.not_enough_hours }
+  var log = copy @searches
+  log[at] = Search { ..was, hours: by_team.sum(), by_team }
+  for team, hours in by_team {
+    if hours <= was.hours_by(team) { continue }
+    needed = team_hours_on(was.day, team, log) + Trail(was.day, team, log).walked
+    if needed > @resources.hours_for(team) { fail Refusal.day_too_long(team) }
+  }
+
+  prove every team in 0..max_teams {
+    team_hours_on(@day, team, log) + walking.walked_in(@day, team, log)
+      <= @resources.hours_for(team)
+  } by {
+    if was.day != @day or log[at].hours_by(team) <= was.hours_by(team) {
+      walking.lowering_adds_no_walking(@day, team, @searches, at, log[at])
+    }
+  }
+
+  proof team_totals.day_fits(@day, log, @resources)
+  @searches = log
 }
 
 // Hours that weren't used are lost with the daylight.

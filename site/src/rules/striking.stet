@@ -20,6 +20,7 @@ pub type Change =
   | release_hours
   | mark_searched(Letter, by_team: List<Hours>)
   | strike_search(Size)
+  | correct_search(Size, by_team: List<Hours>)
   | start_next_day
 
 spec fn is_allowed(exercise: Exercise, change: Change) -> Bool {
@@ -42,6 +43,7 @@ spec fn is_allowed(exercise: Exercise, change: Change) -> Bool {
       and by_team.sum() >= 1
       and exercise.has_hours_for(exercise.areas[at], by_team)
     :strike_search(at) => at < exercise.searches.size
+    :correct_search(at, by_team) => exercise.can_correct(at, by_team)
     :start_next_day => exercise.day < last_day
     :set_outside(_) | :set_estimate(_, _) | :release_hours => true
   }
@@ -51,13 +53,17 @@ spec fn is_allowed(exercise: Exercise, change: Change) -> Bool {
 pub fn changed(take exercise: Exercise, change: Change) -> Exercise? {
   claim (result is not none) == is_allowed(old exercise, change)
 
-  // Whatever is changed, each search that's still in the log keeps its day, its area and its teams.
+  // Whatever is changed, each search that's still in the log keeps its day and its area. It keeps
+  // its teams' hours too, unless it's the one that's corrected.
   claim if result is some(after) {
     spec before = (old exercise).searches
     spec kept = if change is :strike_search(struck) { before.without(struck) } else { before }
     kept.size <= after.searches.size and every at, search in kept {
+      spec is_corrected = change is :correct_search(line, _) and line == at
       after.searches[at] == Search {
         ..search,
+        hours: if is_corrected { after.searches[at].hours } else { search.hours },
+        by_team: if is_corrected { after.searches[at].by_team } else { search.by_team },
         uses_fixed_hours: after.searches[at].uses_fixed_hours,
         is_before_fixing: after.searches[at].is_before_fixing,
       }
@@ -78,6 +84,7 @@ pub fn changed(take exercise: Exercise, change: Change) -> Exercise? {
       :release_hours => exercise.release_hours()
       :mark_searched(letter, by_team) => exercise.mark_searched(letter, by_team)
       :strike_search(at) => exercise.strike_search(at, copy exercise.searches)
+      :correct_search(at, by_team) => exercise.correct_search(at, copy exercise.searches, by_team)
       :start_next_day => exercise.start_next_day()
     }
   } catch _ {
@@ -92,10 +99,16 @@ type Twins { mistaken: Exercise, correct: Exercise, at: Size }
   claim @at < @mistaken.searches.size and @correct.searches == @mistaken.searches.without(@at)
   claim @correct.resources == @mistaken.resources and @correct.day == @mistaken.day
   claim @correct.areas == @mistaken.areas and @correct.outside == @mistaken.outside
+  // Its area had just one walk that day.
+  claim every search in @mistaken.searches {
+    spec extra = @mistaken.searches[@at]
+    if search.day == extra.day and search.letter == extra.letter { search.walk == extra.walk }
+  }
 
 // The search too many never leaves a team more time, even to get to its next area.
 proof fn correct_twin_is_allowed(twins: Twins, change: Change) {
-  require is_allowed(twins.mistaken, change) and change is not :strike_search(_)
+  require is_allowed(twins.mistaken, change)
+    and change is not :strike_search(_) | :correct_search(_, _)
   claim is_allowed(twins.correct, change)
 
   prove every team in 0..max_teams {
@@ -108,13 +121,29 @@ proof fn correct_twin_is_allowed(twins: Twins, change: Change) {
   }
 }
 
+// Nor does it leave a team more time in another line, which is at `line` in the correct log.
+proof fn correct_twin_can_correct(twins: Twins, other: Size, line: Size, by_team: [Hours]) {
+  require twins.mistaken.can_correct(other, by_team) and other != twins.at
+  require line == if other < twins.at { other } else { other - 1 }
+  claim twins.correct.can_correct(line, by_team)
+
+  spec was = twins.mistaken.searches[other]
+  spec corrected = Search { ..was, hours: by_team.sum(), by_team }
+  spec log = twins.mistaken.searches.with_item_at(other, corrected)
+  prove twins.correct.searches.with_item_at(line, corrected) == log.without(twins.at)
+  prove every team in 0..max_teams {
+    walking.walked_in(was.day, team, log.without(twins.at)) <= walking.walked_in(was.day, team, log)
+  } by {
+    walking.striking_adds_no_walking(was.day, team, log, twins.at)
+  }
+}
+
 // If the mistaken leader may make this change, both do. It's none if only the other is refused.
 fn both_changed(take twins: Twins, change: Change) -> Twins? {
   claim result is not none
 
   if change == :strike_search(twins.at) { return twins }
   mistaken = changed(twins.mistaken, change) else return twins
-  proof if change is not :strike_search(_) { correct_twin_is_allowed(twins, change) }
   match change {
     :strike_search(other) if other < twins.at => {
       Twins { mistaken, correct: try changed(twins.correct, change), at: twins.at - 1 }
@@ -126,7 +155,15 @@ fn both_changed(take twins: Twins, change: Change) -> Twins? {
         at: twins.at,
       }
     }
+    :correct_search(other, _) if other == twins.at => Twins { ..twins, mistaken }
+    :correct_search(other, by_team) => {
+      line = if other < twins.at { other } else { other - 1 }
+      proof correct_twin_can_correct(twins, other, line, by_team)
+      correct = try changed(twins.correct, :correct_search(line, by_team))
+      Twins { mistaken, correct, at: twins.at }
+    }
     else => {
+      proof correct_twin_is_allowed(twins, change)
       at = twins.at
       correct = try changed(twins.correct, change)
       prove correct.searches == mistaken.searches.without(at) by { cases change }

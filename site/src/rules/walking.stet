@@ -121,3 +121,37 @@ pub proof fn striking_adds_no_walking(day: Day, team: Int, searches: [Search], a
   spec earlier = searches[..searches.size - 1]
   if at < earlier.size { striking_adds_no_walking(day, team, earlier, at) }
 }
+
+// The same goes for a search that's replaced by `line`, if that gives the team no more hours that
+// day.
+pub proof fn lowering_adds_no_walking(
+  day: Day,
+  team: Int,
+  searches: [Search],
+  at: Size,
+  line: Search,
+) {
+  require at < searches.size
+
+  spec (was, lowered) = (searches[at], searches.with_item_at(at, line))
+
+  require line.day == was.day and line.letter == was.letter and line.walk == was.walk
+  require was.day != day or line.hours_by(team) <= was.hours_by(team)
+  require every search in searches {
+    if search.day == day and was.day == day and search.letter == was.letter {
+      search.walk == was.walk
+    }
+  }
+
+  decreases searches.size
+
+  claim walked_in(day, team, lowered) <= walked_in(day, team, searches)
+  claim if place_after(day, team, lowered) != place_after(day, team, searches) {
+    was.day == day
+      and place_after(day, team, searches) == was.letter
+      and walked_in(day, team, lowered) + was.walk <= walked_in(day, team, searches)
+  }
+
+  spec earlier = searches[..searches.size - 1]
+  if at < earlier.size { lowering_adds_no_walking(day, team, earlier, at, line) }
+}
