@@ -15,7 +15,8 @@ It opens on a made-up example, with six teams and four hours of daylight.
 2. Read the plan. The curves show each area's diminishing returns, which the pointer or the arrow keys read off, and **Hour by hour** ranks the hours by what they add. Both count searching only. **Who goes where** has each team's orders.
 3. Overrule the plan with − and +, and see what that costs.
 4. When a team comes back with nothing, press **No find**. It opens with the hours that the rota plans for each team there, and any team can be given up to its own hours left, less any walk. The hours and the walk are spent, every likelihood is revised, and the plan follows. **Start day 2** brings fresh hours.
-5. When the outside chance has grown, press **Add area**, and take the new area from the outside.
+5. If a report was wrong, press the pencil on its line of the log to correct its hours, or × to strike it out.
+6. When the outside chance has grown, press **Add area**, and take the new area from the outside.
 
 The exercise is saved in the browser. The last 1,000 changes can be undone, until the page is reloaded or another tab makes one. The **Exercise** menu saves and opens files. A dialog that has been typed in stays open at a click beside it, and the browser asks before the page is left. If two tabs edit the same field, the later save wins.
 
@@ -31,11 +32,20 @@ A team sweeps searchers × speed × width in an hour, and spots a walker who is 
 - A size or a speed can have a decimal comma.
 - Searches are recorded one area at a time. An area's likelihood can rise again when *another* area is searched.
 - A search names its teams. A team's row in the rota has its ticks first, in the order recorded, and then its orders. Teams and daylight can't be lowered past a tick of today's.
-- A search keeps the size, speed, width and team size that it was recorded with. To correct it, strike it out and record it again. An area can't be removed while it has searches.
+- A search keeps the size, speed, width and team size that it was recorded with. An area can't be removed while it has searches.
 - Hours that the leader has fixed count down as they're spent, and are released at the end of the day. If they no longer fit, the earlier areas are served first, and each row says how many it's missing.
 - Striking out a search gives back the fixed hours that it used, unless that area's hours have been fixed again or released since. It's refused if another tab has altered the log's lines while the question was open. A search that an earlier version of the page recorded gives back no fixed hours, since that version didn't note them.
 - Hours that tie in whole numbers are told apart by logarithms, and a tie there goes to the earlier area.
 - There can be up to 12 areas, 20 teams of 12, 16 hours of daylight and 99 days.
+
+### Correcting a search
+
+A correction gives each team's hours in a line again. The line keeps its day, its place in the log, its area, and the size, speed, width, team size and walk that it was recorded with. The exercise is then as if the search had been recorded so in the first place, with its walks and fixed hours. It's one change for Undo.
+
+- It's refused, with the reason, if no hour is left in it, or if a team's day would no longer fit with its other searches and walks.
+- **An earlier day's teams and daylight aren't kept.** So there a team's hours can always be lowered, and can be raised only if its day would fit today's teams and daylight.
+- **A line that names no team can only be struck out.** Those are the earlier days of an exercise from before searches named their teams.
+- As with striking out, it's refused if another tab has altered the log's lines while its dialog was open. Another tab may record more searches meanwhile.
 
 ### Taking an area from the outside
 
@@ -87,7 +97,7 @@ These are proved for every exercise, in [site/src/rules/](site/src/rules/). The 
 | Each area's planned hours are just what the teams' orders come to, and each team's row plans just its orders. So the chance of a find is what the rota's searching gives. | `Plan`, `rota`, `find_is_the_sum` |
 | Walking never changes a likelihood. | `walks_change_no_likelihood` |
 | Each line of the log has the walk of just the teams that weren't there yet that day. An area's walk can be changed unless it has been searched today. | `walks_in`, `Exercise.change_area` |
-| A recorded hour of searching never passes to another team. | `changed` in striking.stet |
+| Only a correction can pass a recorded hour of searching to another team, and only in the line that it names. | `changed` in striking.stet |
 | The likelihoods and the fixed hours that are left are the same whichever teams did a search. With no walks, so is the number of hours left today. | `teams_change_no_figure` |
 | An exercise from before searches named their teams keeps its searches as they were, and today's are given to teams that had the hours. | `Exercise.upgrade`, `searches_with_teams` |
 | Replacing the exercise or starting again loses no search, and no area but the untouched example's, unless the leader agreed to give up the exercise as it then stood. | `replace_whole` |
@@ -105,6 +115,8 @@ These are proved for every exercise, in [site/src/rules/](site/src/rules/). The 
 | A new area gets the likelihood that was worked out for its dialog, and so does the outside, with the box ticked or not. An area that's allowed is added unless those figures no longer hold. | `forecast`, `add_as_shown` |
 | A new size, speed, width, walk or team size leaves the likelihoods as they were. | `Exercise.change_area`, `set_resources` |
 | Striking out a search removes just the line that was picked. The exercise is then as if that had never been recorded, whatever was changed in between. | `Exercise.strike_search`, `is_as_if_never_recorded` |
+| A line can be corrected if it names its teams, keeps from 1 to 320 hours, and each team whose hours are raised has a day that fits today's teams and daylight. It's refused otherwise, or if the log's lines have been altered. Nothing that's saved changes but that line's hours. | `Exercise.correct_search`, `can_correct` |
+| After a correction the exercise is as if the search had been recorded so, whatever was changed in between. Hours that could have been recorded, with those same changes after them, are never refused on the same day. | `is_as_if_recorded_so` |
 | Each line of the log has its area's likelihood just before and after that search, by the first estimates as they are now. The newest agrees with the plan, and none shows a rise or an empty area. | `revisions`, `log_ends_at_the_plan`, `Revision` |
 | The chance that the searching so far had agrees with the plan's outside chance by Bayes' rule, and is never 100%. | `chance_so_far` |
 | Rounding for display never turns a possibility into 0% or 100%, or a fall into a rise. | `Chance.percent`, `rounding_keeps_order` |
@@ -118,12 +130,12 @@ Where the proofs stop:
 - "Best" is by the whole numbers. The logarithms that settle their ties use floating point, and are only tested.
 - Writing a rounded percentage's digits is only tested, apart from 0.0%, <0.1%, >99.9% and 100.0%.
 - They take an hour's chance of spotting as given. The formula that gets it from size, speed and width uses floating point, and is only tested.
-- "Whatever was changed in between", and that an hour never passes to another team, go by the kinds of change that are listed in striking.stet, which has to be kept in step with session.stet by hand. A change that was refused, such as a search that there were no hours for, stays unmade.
+- "Whatever was changed in between", and that only a correction passes an hour to another team, go by the kinds of change that are listed in striking.stet, which has to be kept in step with session.stet by hand. A change that was refused, such as a search that there were no hours for, stays unmade. For a correction, only changes that both the wrong and the right hours allow are covered.
 - Most claims are about calls that return, so they don't rule out a panic. There's none in handing out the hours with no walks, in Bayes' rule, in adding up a plan's chance of a find, or in upgrading an older exercise.
 
 These are only tested:
 
-- The outside chance stays visible. It's in a bar that sticks to the top of the window, and dialogs, the menu and notices stay below that. In three sizes of window, page tests check what's on top of it as the page scrolls, and open every dialog, the menu and a pile of notices. A script compares its pixels in light and dark, and with text enlarged up to 200%, when scrolled and beside the menu and four of the dialogs. The bar's own text grows only as far as it has room. Another script prints the example and the largest exercise on four kinds of paper, and reads each sheet's heading from the PDF.
+- The outside chance stays visible. It's in a bar that sticks to the top of the window, and dialogs, the menu and notices stay below that. In three sizes of window, page tests check what's on top of it as the page scrolls, and open every dialog, the menu and a pile of notices. A script compares its pixels in light and dark, and with text enlarged up to 200%, when scrolled and beside the menu and five of the dialogs. The bar's own text grows only as far as it has room. Another script prints the example and the largest exercise on four kinds of paper, and reads each sheet's heading from the PDF.
 - That the whole numbers stay close to Koopman's formula and Bayes' rule in floating point, on generated exercises.
 - With walks: that no one team, or two, could do better, which is compared with trying all their orders on small exercises. Also that following orders moves nobody, the order of a team's areas, that no walk is planned without a search, and where fixed hours go.
 - That with no walks the rota is filled from Team 1 on, and which teams did a search changes no area's planned hours. Which teams an older exercise's searches go to.
@@ -138,6 +150,6 @@ These are checked at run time: a saved exercise is checked against the rules as 
 
 ## The code
 
-site/src/rules/ has no vars or views, and its best_split.stet, best_plan.stet, striking.stet, outside.stet, team_totals.stet and any_teams.stet are only proofs. With no walks allocation.stet hands out the hours. With walks dispatch.stet makes the orders, by fixed_hours.stet and pair_search.stet. new_area.stet works out what the dialog shows for a new area. older.stet reads what was saved before searches named their teams. site/src/session.stet holds the open exercise, and site/src/views/ draws it. Each file's tests and styles are beside it. proofs/ keeps the proofs that took a long search.
+site/src/rules/ has no vars or views, and its best_split.stet, best_plan.stet, striking.stet, correcting.stet, outside.stet, team_totals.stet and any_teams.stet are only proofs. With no walks allocation.stet hands out the hours. With walks dispatch.stet makes the orders, by fixed_hours.stet and pair_search.stet. new_area.stet works out what the dialog shows for a new area. older.stet reads what was saved before searches named their teams. site/src/session.stet holds the open exercise, and site/src/views/ draws it. Each file's tests and styles are beside it. proofs/ keeps the proofs that took a long search.
 
 The page uses Stet's look, data table, dialogs, menus, tabs, toasts, shortcuts, uploads, icons and undo. The charts are hand-drawn SVG, since Stet has no part for them. The question before replacing is a dialog of its own, since Stet's `confirm` has only two answers. The data table isn't used for the rota, which is a picture of tiles, or for the log, which is a list in a fixed order with nothing to sort or filter.

@@ -62,7 +62,7 @@ async function check(width, height, scheme, textSize = 16) {
   await pressEscape();
   await waitFor("body:not(:has([role=menu]))");
 
-  for (const opener of [".hero button", "#plan header button", "#log li button", "[role=menuitem]"]) {
+  for (const opener of [".hero button", "#plan header button", "#log li button", "#log li button:last-child", "[role=menuitem]"]) {
     if (opener === "[role=menuitem]") await click(".tools [aria-haspopup]");
     await click(opener);
     await waitFor("dialog[open]");

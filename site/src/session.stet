@@ -126,4 +126,8 @@ pub fn mark_searched(letter: Letter, by_team: [Hours]) {
 
 pub fn strike_search(at: Size, seen: [Search]) { change(it => it.strike_search(at, seen)) }
 
+pub fn correct_search(at: Size, seen: [Search], by_team: [Hours]) {
+  change(it => it.correct_search(at, seen, by_team))
+}
+
 pub fn start_next_day() { change(it => it.start_next_day()) }

@@ -1,8 +1,10 @@
 // Which dialog is open. Several parts of the page can open one.
 import ../rules/area { Letter }
+import ../rules/beliefs { Search }
 import ../rules/replacing { Replacement }
 import ../session
 import ./area_dialog { AreaDialog }
+import ./correction_dialog { CorrectionDialog }
 import ./estimates_dialog { EstimatesDialog }
 import ./file_dialog { FileDialog }
 import ./replace_dialog { ReplaceDialog }
@@ -10,6 +12,7 @@ import ./search_dialog { SearchDialog }
 
 pub type Kind =
   | search(Letter)
+  | correct(Letter, at: Size, seen: List<Search>)
   | change_area(Letter)
   | new_area
   | estimates
@@ -34,7 +37,8 @@ pub fn ask_to_replace(replacement: Replacement) {
 
 // Another tab can remove the area that a dialog is about.
 live has_lost_its_area = match @current {
-  some(:search(letter)) | some(:change_area(letter)) => session.exercise.position(letter) is none
+  some(:search(letter)) | some(:correct(letter, _, _)) | some(:change_area(letter)) =>
+    session.exercise.position(letter) is none
   else => false
 }
 
@@ -49,6 +53,7 @@ pub view OpenDialog() {
 
   match kind {
     :search(letter) => <SearchDialog letter={letter} on.close={close()}/>
+    :correct(_, at, seen) => <CorrectionDialog at={at} seen={seen} on.close={close()}/>
     :change_area(letter) => {
       assignment = session.plan.assignment_for(letter) else return
       <AreaDialog place={assignment.area} on.close={close()}/>

@@ -1,5 +1,5 @@
-import test_tabs { open_tab }
-import ../helpers { click_beside_dialog }
+import test_tabs
+import ../helpers { click_beside_dialog, open_with, second_day }
 
 with test_tabs
 
@@ -10,8 +10,9 @@ test "what's typed in any dialog is only discarded on purpose" {
     ("Edit Larch forest", "Sweep width in m"),
     ("First estimates", "Estimate for Summit trail"),
     ("No find in Larch forest", "Hours for Team 1"),
+    ("Correct 4 h in High pasture on day 1", "Hours for Team 6"),
   )
-  tab = open_tab("/")
+  tab = open_with(second_day())
   tab.click(opener)
   tab.type(field, "7")
   click_beside_dialog(tab, 1.0, 300.0)

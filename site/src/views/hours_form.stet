@@ -22,12 +22,13 @@ pub view HoursForm(
   on.submit,
   on.close,
 ) {
-  // A team that has been sent home keeps its field for as long as that has something in it.
-  live teams = List
-    .filled_by(max_teams, team => team)
+  live everyone = List.filled_by(max_teams, team => team)
+  live sent = @everyone.filter(team => (first.get(team) else 0) > 0)
+
+  // If another tab sends a team home, its field stays for as long as it has to be cleared.
+  live others = @everyone
     .filter(team => team < session.exercise.resources.teams or @typed[team] != "")
-  live sent = @teams.filter(team => (first.get(team) else 0) > 0)
-  live others = @teams.filter(team => not @sent.has(team))
+    .filter(team => not @sent.has(team))
 
   <FormDialog title_id="hours-title" is_changed={@typed != as_typed(first)} on.close={on.close()}>
     <form on.submit={on.submit()}>

@@ -193,7 +193,7 @@ test "a report adds the walk once, and striking it out passes the walk to the ne
   expect rota_rows(tab) == "-AAA -AAA -AAA ==bb -CCC -DDD"
   expect tab.texts(css("#log .who")) == ["Team 4: 1 h", "Team 4: 1 h after 2 h walking"]
 
-  tab.click(css("#log li:last-child button"))
+  tab.click(css("#log li:last-child button:last-child"))
   tab.click("Strike out")
   expect_one_hour_on_the_trail(tab)
 }

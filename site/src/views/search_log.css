@@ -13,3 +13,8 @@ li {
 .what { flex: 1; overflow-wrap: anywhere }
 .effect { font-variant-numeric: tabular-nums; text-align: end; white-space: nowrap }
 small, .who { display: block; color: var(--muted-foreground); font-size: 0.75rem }
+.actions { display: flex; gap: 0.25rem }
+
+@media (width < 30rem) {
+  .actions { flex-direction: column }
+}

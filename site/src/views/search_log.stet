@@ -7,6 +7,7 @@ import ../rules/history { Revision }
 import ../rules/walking
 import ../session
 import ./badge { Badge }
+import ./dialogs
 
 pub view SearchLog() {
   live revisions = history.revisions(session.exercise)
@@ -86,12 +87,22 @@ view Entry(at: Size, revision: Revision, walks: [Walk]) {
       <span>"{revision.before.percent()} → " <b>{revision.after.percent()}</b></span>
       <small>"outside {revision.outside.percent()}"</small>
     </div>
-    <button
-      class="small ghost icon"
-      aria-label="Strike out {search.hours} h in {name} on day {search.day}"
-      on.click={strike(at, name)}
-    >
-      <Icon name={icons.x}/>
-    </button>
+    <div class="actions">
+      <button
+        class="small ghost icon"
+        aria-label="Correct {search.hours} h in {name} on day {search.day}"
+        disabled={search.by_team.is_empty()}
+        on.click={dialogs.open(:correct(search.letter, at, session.exercise.searches))}
+      >
+        <Icon name={icons.pencil}/>
+      </button>
+      <button
+        class="small ghost icon"
+        aria-label="Strike out {search.hours} h in {name} on day {search.day}"
+        on.click={strike(at, name)}
+      >
+        <Icon name={icons.x}/>
+      </button>
+    </div>
   </li>
 }

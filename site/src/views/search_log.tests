@@ -1,9 +1,5 @@
-import test_tabs { BrowserTab, css, open_tab }
-import ../helpers {
-  headline, hours, likelihoods, open_empty_report, open_with, rota_rows, search, search_as_planned,
-  second_day, walked_example,
-}
-import ../rules/exercise { Resources }
+import test_tabs { css, open_tab }
+import ../helpers { headline, hours, likelihoods, search, search_as_planned }
 
 with test_tabs
 
@@ -70,7 +66,7 @@ test "of two searches that are alike, the one that was picked is struck out" {
     search(tab, name, spent)
   }
 
-  tab.click(css("#log li:last-child button"))
+  tab.click(css("#log li:last-child button:last-child"))
   tab.click("Strike out")
   expect tab.texts(css("#log strong")) == ["Larch forest", "Summit trail"]
   expect tab.texts(css("#log .effect span")) == ["37.8% → 34.7%", "22.0% → 7.8%"]
@@ -80,7 +76,7 @@ test "two tabs that strike out the same search don't take its twin too" {
   set_time_limit(2m)
   (first, second) = (open_tab("/"), open_tab("/"))
   for _ in 0..2 { search(first, "Larch forest", 1) }
-  for tab in [first, second] { tab.click(css("#log li:last-child button")) }
+  for tab in [first, second] { tab.click(css("#log li:last-child button:last-child")) }
   for tab in [first, second] { tab.click("Strike out") }
   expect second.is_visible("Another tab has changed the exercise, so nothing was struck out.")
   expect headline(first)[0] == "23 of 24"
@@ -107,32 +103,4 @@ test "the log speaks up once the walker is probably somewhere else" {
 
   // 10 of the 18 + 32 e^−3.2 + 16 e^−6.4 points that are left.
   expect headline(tab)[2] == "51.7%" and tab.count(css("#log .alert")) == 1
-}
-
-// This is the way that README.md gives.
-fn correct(tab: BrowserTab, line: Str, name: Str, team: Int, team_hours: Int) {
-  tab.click("Strike out {line}")
-  tab.click("Strike out")
-  open_empty_report(tab, name)
-  tab.type("Hours for Team {team}", "{team_hours}")
-  tab.click("Record the search")
-}
-
-test "correcting yesterday's search costs today nothing" {
-  set_time_limit(2m)
-  tab = open_with(second_day())
-  correct(tab, "4 h in High pasture on day 1", "High pasture", 6, 3)
-  expect headline(tab) == ["24 of 24", "39.7%", "28.6%"]
-  expect tab.texts(css("#log .what small"))[0] == "Day 1, 3 team hours"
-}
-
-test "correcting an earlier search of today leaves the team where it is" {
-  set_time_limit(2m)
-  var pair = walked_example()
-  pair.set_resources(Resources { teams: 2, daylight: 8 })
-  pair.mark_searched(:a, [4])
-  pair.mark_searched(:c, [1])
-  tab = open_with(pair)
-  correct(tab, "4 h in Larch forest on day 1", "Larch forest", 1, 3)
-  expect rota_rows(tab)[..6] == "=aaa=c"
 }

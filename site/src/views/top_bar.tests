@@ -56,6 +56,7 @@ fn expect_on_top(tab: BrowserTab) {
 fn open_dialog(tab: BrowserTab, kind: Kind) {
   match kind {
     :search(_) => tab.click("No find in Ridge")
+    :correct(_, _, _) => tab.click("Correct 1 h in Ridge on day 99")
     :change_area(_) => tab.click("Edit Ridge")
     :estimates => tab.click("First estimates")
     :open_file => choose(tab, "Open a file…")
@@ -70,7 +71,7 @@ fn open_dialog(tab: BrowserTab, kind: Kind) {
 }
 
 const kinds: List<Kind> = [
-  :search(:a), :change_area(:a), :estimates, :open_file, :replace(:example), :new_area,
+  :search(:a), :correct(:a, 0, []), :change_area(:a), :estimates, :open_file, :replace(:example), :new_area,
 ]
 
 test "the outside chance stays on top, all the way down the page" {

@@ -1,0 +1,85 @@
+// Asks for each team's hours in a line of the log again, and shows what that would do.
+import ../rules/beliefs { Beliefs, Search }
+import ../rules/detection { Hours, max_hours }
+import ../session
+import ./hours_form { HoursForm, Report, Revision }
+
+type Trial = corrected(Beliefs) | refused(why: Text)
+
+// `seen` is the log as it was when the line at `at` was picked.
+pub view CorrectionDialog(at: Size, seen: [Search], on.close) {
+  var typed = hours_form.as_typed(seen[at].by_team)
+
+  live hours = hours_form.read_report(@typed, (team, hours) => if hours > max_hours {
+    some(too_long(seen[at], team))
+  } else {
+    none
+  })
+
+  live trial = if @hours is :ready(by_team) { some(try_out(at, seen, by_team)) } else { none }
+  live report = if @trial is some(:refused(why)) { Report.wrong(why) } else { @hours }
+
+  fn submit() {
+    session.catch_up()
+    if @report is :ready(by_team) {
+      session.correct_search(at, seen, by_team)
+      on.close()
+    }
+  }
+
+  line = seen[at]
+  position = session.exercise.position(line.letter) else return
+  assignment = session.plan.assignments[position]
+
+  <HoursForm
+    letter={line.letter}
+    title="Correct day {line.day}'s search of {assignment.area.details.name}"
+    accept="Save the correction"
+    first={line.by_team}
+    typed={edit @typed}
+    report={@report}
+    on.submit={submit()}
+    on.close={on.close()}
+  >
+    view hint(team) {
+      if line.hours_by(team) > 0 { <small>"was {line.hours_by(team)}"</small> }
+    }
+    view preview() {
+      if @trial is some(:corrected(after)) {
+        <dl class="preview">
+          <Revision
+            label="Its likelihood in the plan"
+            from={assignment.likelihood}
+            to={after.in_area(position)}
+          />
+          <Revision
+            label="Outside every area"
+            from={session.plan.outside}
+            to={after.outside_all()}
+          />
+        </dl>
+      }
+    }
+  </HoursForm>
+}
+
+// A whole plan would be too slow to make at each key.
+fn try_out(at: Size, seen: [Search], by_team: [Hours]) -> Trial {
+  var trial = copy session.exercise
+  trial.correct_search(at, seen, by_team) catch refusal {
+    if refusal is :day_too_long(team) { return :refused(too_long(seen[at], team)) }
+    return :refused(session.explain(refusal))
+  }
+
+  :corrected(trial.beliefs())
+}
+
+fn too_long(line: Search, team: Int) -> Text {
+  (name, today) = ("Team {team + 1}", session.exercise.resources)
+  if team >= today.teams {
+    return "There's no {name} today, so its hours can't be raised."
+  }
+
+  daylight = today.daylight.with_noun("hour", "hours")
+  "{name}'s searches and walks on day {line.day} wouldn't fit in today's {daylight} of daylight."
+}
