@@ -2,7 +2,7 @@ import json
 import test_tabs { BrowserTab, css, open_blank_tab, open_tab, role }
 import ../rules/example
 import ../helpers {
-  click_beside_dialog, headline, hours, likelihoods, names, open_with, rota_rows, search,
+  click_beside_dialog, headline, hours, hut, likelihoods, names, open_with, rota_rows, search,
   search_as_planned, largest_exercise, second_day, walked_example,
 }
 
@@ -240,7 +240,7 @@ fn describe_hut(tab: BrowserTab, estimate: Int = 6) {
   tab.type("Sweep width in m", "30")
 }
 
-// The new area's likelihood, and the outside's before and after.
+// The area's likelihood, and the outside's before and after.
 fn shown_figures(tab: BrowserTab) -> List<Text> { tab.texts(css(".preview dd"))[1..] }
 
 test "an area that's taken from the outside costs no other area anything, even in the log" {
@@ -418,4 +418,18 @@ test "a click that misses the dialog doesn't throw away a tick" {
   tab.click(take_box)
   click_beside_dialog(tab, 1.0, 300.0)
   expect tab.is_visible(take_box)
+}
+
+test "editing an estimate shows the figures that the page has once it's saved" {
+  set_time_limit(2m)
+  (at, estimate, likelihood, before, after) =
+    each((0, 40, "25.9%", "29.6%", "28.0%"), (5, 7, "20.1%", "11.8%", "11.5%"))
+  var exercise = second_day()
+  if at == 5 { exercise.take_area(hut) }
+  tab = open_with(exercise)
+  tab.click("Edit {names(tab)[at]}")
+  tab.type("First estimate in %", "{estimate}")
+  expect shown_figures(tab) == [likelihood, "{before} → {after}"]
+  tab.click("Save area")
+  expect likelihoods(tab)[at] == likelihood and headline(tab)[2] == after
 }
