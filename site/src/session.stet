@@ -4,12 +4,12 @@ import json
 import storage
 import extra/undo
 import widgets/toasts
-import ./rules/area { Details, Estimate, Letter }
+import ./rules/area { Estimate, Letter }
+import ./rules/area_saving { Forecast, Saving }
 import ./rules/beliefs { Search }
 import ./rules/detection { Hours }
 import ./rules/example
 import ./rules/exercise { Exercise, Refusal, Resources }
-import ./rules/new_area { Forecast, NewArea }
 import ./rules/plan { Plan }
 import ./rules/replacing { Replacement }
 
@@ -42,6 +42,7 @@ pub table explain(refusal: Refusal) -> Str {
   :names_no_team        => "That search names no team, so it can only be struck out."
   :day_too_long(_)      => "A team's searches and walks wouldn't fit in its day."
   :figures_have_changed => "Another tab has changed the figures, so the area wasn't added."
+  :stale_edit           => "Another tab has changed the figures, so the area wasn't saved."
   :not_given_up         => "Another tab has changed the exercise, so nothing was replaced."
 }
 
@@ -97,12 +98,8 @@ pub fn download_unreadable() {
 pub fn set_resources(resources: Resources) { change(it => it.set_resources(resources)) }
 
 // Returns false if it's refused.
-pub fn add_area(new: NewArea, shown: Forecast) -> Bool {
-  change(it => new_area.add_as_shown(edit it, new, shown))
-}
-
-pub fn change_area(letter: Letter, details: Details) {
-  change(it => it.change_area(letter, details))
+pub fn save_area(saving: Saving, shown: Forecast) -> Bool {
+  change(it => area_saving.save_as_shown(edit it, saving, shown))
 }
 
 pub fn remove_area(letter: Letter) { change(it => it.remove_area(letter)) }

@@ -1,6 +1,7 @@
 // No change in one tab may erase a different change from another.
 import json
 import test_tabs { BrowserTab, open_tab }
+import ./rules/area { Details }
 
 with test_tabs
 

@@ -114,6 +114,7 @@ pub type Refusal =
   | names_no_team
   | day_too_long(team: Int)
   | figures_have_changed
+  | stale_edit
   | not_given_up
 
 pub fn Exercise.blank() -> Exercise {

@@ -2,13 +2,13 @@
 import editing { Draft }
 import form_state
 import ../rules/area { Area, Details }
+import ../rules/area_saving { Forecast, Saving }
 import ../rules/chance { Chance }
 import ../rules/detection
-import ../rules/new_area { Forecast, NewArea }
 import ../session
 import ./form_dialog { FormDialog }
 
-type Addition = ready(NewArea, Forecast) | wrong(why: Text)
+type Trial = ready(Forecast) | wrong(why: Text)
 
 // `place` is none for a new area.
 pub view AreaDialog(place: Area?, on.close) {
@@ -17,12 +17,14 @@ pub view AreaDialog(place: Area?, on.close) {
   var starts_ticked = not session.exercise.searches.is_empty()
   var is_from_outside = @starts_ticked
 
-  live addition = if place is none and @draft.value() is some(details) {
-    some(try_adding(NewArea { details: trimmed(details), is_from_outside: @is_from_outside }))
-  } else {
-    none
+  fn as_saving(details: Details) -> Saving {
+    match place {
+      none => :new(trimmed(details), @is_from_outside)
+      some(existing) => :edited(existing.letter, trimmed(details))
+    }
   }
 
+  live trial = @draft.value().map(details => try_saving(as_saving(details)))
   live is_walk_locked = place is some(it) and session.exercise.was_searched_today(it.letter)
 
   // Another tab can record a search here after a new walk has been typed.
@@ -34,12 +36,7 @@ pub view AreaDialog(place: Area?, on.close) {
   }
 
   fn save(details: Details) {
-    if place is some(existing) {
-      session.change_area(existing.letter, trimmed(details))
-      on.close()
-    } else if @addition is some(:ready(new, shown)) and session.add_area(new, shown) {
-      on.close()
-    }
+    if @trial is some(:ready(shown)) and session.save_area(as_saving(details), shown) { on.close() }
   }
 
   <FormDialog
@@ -114,11 +111,16 @@ pub view AreaDialog(place: Area?, on.close) {
       }
       if @draft.value() is some(details) {
         <Preview details={details}>
-          if place is some(existing) { <ScaledEstimate details={details} replaced={existing}/> }
-          if @addition is some(:ready(_, forecast)) { <NewFigures forecast={forecast}/> }
+          if @trial is some(:ready(forecast)) {
+            if place is none {
+              <NewFigures forecast={forecast}/>
+            } else {
+              <ScaledEstimate share={forecast.likelihood}/>
+            }
+          }
         </Preview>
       }
-      if @addition is some(:wrong(why)) { <p class="alert warning" role="alert">{why}</p> }
+      if @trial is some(:wrong(why)) { <p class="alert warning" role="alert">{why}</p> }
       if place is some(existing) and session.exercise.was_searched(existing.letter) {
         <p class="note">
           "This area has been searched, so it can't be removed or returned to the outside. "
@@ -129,7 +131,7 @@ pub view AreaDialog(place: Area?, on.close) {
       }
       <footer>
         <button type="button" on.click={on.close()}>"Cancel"</button>
-        <button class="primary" disabled={@addition is some(:wrong(_))}>"Save area"</button>
+        <button class="primary" disabled={@trial is some(:wrong(_))}>"Save area"</button>
       </footer>
     </form>
   </FormDialog>
@@ -137,8 +139,8 @@ pub view AreaDialog(place: Area?, on.close) {
 
 fn trimmed(details: Details) -> Details { Details { ..details, name: details.name.trim() } }
 
-fn try_adding(new: NewArea) -> Addition {
-  forecast = new_area.forecast(session.exercise, new) catch refusal {
+fn try_saving(saving: Saving) -> Trial {
+  forecast = area_saving.forecast(session.exercise, saving) catch refusal {
     why = session.explain(refusal)
     if refusal != :outside_too_low { return :wrong(why) }
     spare = session.exercise.outside - 1
@@ -146,7 +148,7 @@ fn try_adding(new: NewArea) -> Addition {
     return :wrong("{why} {advice}, or untick the box.")
   }
 
-  :ready(new, forecast)
+  :ready(forecast)
 }
 
 view RemoveOrReturn(place: Area, on.done) {
@@ -209,13 +211,11 @@ view Preview(details: Details, children: view()) {
   </dl>
 }
 
-view ScaledEstimate(details: Details, replaced: Area) {
-  total = session.exercise.estimate_total() - replaced.details.estimate + details.estimate
-
-  if total != 100 {
+view ScaledEstimate(share: Chance) {
+  if share.whole != 100 {
     <div>
-      <dt>"The estimates add up to {total}, so this one counts as"</dt>
-      <dd>{Chance { part: details.estimate, whole: total }.percent()}</dd>
+      <dt>"The estimates add up to {share.whole}, so this one counts as"</dt>
+      <dd>{share.percent()}</dd>
     </div>
   }
 }

@@ -71,7 +71,13 @@ fn open_dialog(tab: BrowserTab, kind: Kind) {
 }
 
 const kinds: List<Kind> = [
-  :search(:a), :correct(:a, 0, []), :change_area(:a), :estimates, :open_file, :replace(:example), :new_area,
+  :search(:a),
+  :correct(:a, 0, []),
+  :change_area(:a),
+  :estimates,
+  :open_file,
+  :replace(:example),
+  :new_area,
 ]
 
 test "the outside chance stays on top, all the way down the page" {
