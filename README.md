@@ -30,6 +30,7 @@ A team sweeps searchers × speed × width in an hour, and spots a walker who is 
 
 - First estimates are whole numbers from 1 to 100, and the outside has one too. If they don't add up to 100, they're scaled, and the page says so.
 - A size or a speed can have a decimal comma.
+- An area's dialog, for a new area or an edit, shows the likelihood that it will have in the plan, and the outside chance before and after. If another tab changes those figures just as the area is saved, nothing is saved, and the dialog shows the new ones.
 - Searches are recorded one area at a time. An area's likelihood can rise again when *another* area is searched.
 - A search names its teams. A team's row in the rota has its ticks first, in the order recorded, and then its orders. Teams and daylight can't be lowered past a tick of today's.
 - A search keeps the size, speed, width and team size that it was recorded with. An area can't be removed while it has searches.
@@ -54,7 +55,7 @@ The dialog for a new area has a box, **Take it from the outside**, which starts 
 - Taking or returning is one change for Undo, and gives just what entering those first estimates by hand would. No other area's likelihood changes, and in the log only the outside's figures do.
 - **The outside keeps a first estimate of at least 1,** since it can never be ruled out. So an area that would take all of it, or more, can't be saved while the box is ticked, and the dialog says how much there is to take.
 - An area can't be returned if the outside's first estimate would pass 100, and its dialog says so. What's returned is the area's saved estimate, whatever has been typed over it.
-- Ticked or not, the dialog shows the likelihood that the area will have in the plan, and the outside chance before and after. If another tab changes those figures just as the area is saved, nothing is added, and the dialog shows the new ones.
+- Editing an area's first estimate takes nothing from the outside's, even if the area came from there.
 
 ### Walks
 
@@ -112,7 +113,7 @@ These are proved for every exercise, in [site/src/rules/](site/src/rules/). The 
 | An edit to the teams, an area or an estimate stores its new figures, and changes nothing else that's saved. ‡ | `Exercise.set_resources`, `add_area`, `change_area`, `remove_area`, `set_estimate`, `set_outside` |
 | An area can be taken from the outside unless there are 12 already, or the outside's first estimate would fall below 1. It can be returned unless it has been searched, or that estimate would pass 100. Either moves the area's first estimate from or to the outside's, and changes nothing else that's saved. ‡ | `Exercise.take_area`, `return_area` |
 | Taking or returning an area changes no other area's likelihood in the plan. In the log it changes only the outside's figures, and not the chance that the searching so far had. | `taking_costs_no_area`, `returning_costs_no_area` |
-| A new area gets the likelihood that was worked out for its dialog, and so does the outside, with the box ticked or not. An area that's allowed is added unless those figures no longer hold. | `forecast`, `add_as_shown` |
+| A new or an edited area gets the likelihood that was worked out for its dialog, and so does the outside, with the box ticked or not. An area that's allowed is saved unless those figures no longer hold. | `forecast`, `save_as_shown` |
 | A new size, speed, width, walk or team size leaves the likelihoods as they were. | `Exercise.change_area`, `set_resources` |
 | Striking out a search removes just the line that was picked. The exercise is then as if that had never been recorded, whatever was changed in between. | `Exercise.strike_search`, `is_as_if_never_recorded` |
 | A line can be corrected if it names its teams, keeps from 1 to 320 hours, and each team whose hours are raised has a day that fits today's teams and daylight. It's refused otherwise, or if the log's lines have been altered. Nothing that's saved changes but that line's hours. | `Exercise.correct_search`, `can_correct` |
@@ -150,6 +151,6 @@ These are checked at run time: a saved exercise is checked against the rules as 
 
 ## The code
 
-site/src/rules/ has no vars or views, and its best_split.stet, best_plan.stet, striking.stet, correcting.stet, outside.stet, team_totals.stet and any_teams.stet are only proofs. With no walks allocation.stet hands out the hours. With walks dispatch.stet makes the orders, by fixed_hours.stet and pair_search.stet. new_area.stet works out what the dialog shows for a new area. older.stet reads what was saved before searches named their teams. site/src/session.stet holds the open exercise, and site/src/views/ draws it. Each file's tests and styles are beside it. proofs/ keeps the proofs that took a long search.
+site/src/rules/ has no vars or views, and its best_split.stet, best_plan.stet, striking.stet, correcting.stet, outside.stet, team_totals.stet and any_teams.stet are only proofs. With no walks allocation.stet hands out the hours. With walks dispatch.stet makes the orders, by fixed_hours.stet and pair_search.stet. area_saving.stet works out what an area's dialog shows. older.stet reads what was saved before searches named their teams. site/src/session.stet holds the open exercise, and site/src/views/ draws it. Each file's tests and styles are beside it. proofs/ keeps the proofs that took a long search.
 
 The page uses Stet's look, data table, dialogs, menus, tabs, toasts, shortcuts, uploads, icons and undo. The charts are hand-drawn SVG, since Stet has no part for them. The question before replacing is a dialog of its own, since Stet's `confirm` has only two answers. The data table isn't used for the rota, which is a picture of tiles, or for the log, which is a list in a fixed order with nothing to sort or filter.

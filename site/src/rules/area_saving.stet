@@ -44,10 +44,7 @@ pub fn forecast(exercise: Exercise, saving: Saving) -> Forecast {
   at = save(edit trial, saving)
   after = trial.beliefs()
   Forecast {
-    likelihood: match saving {
-      :new(_, _) => after.in_area(at)
-      :edited(_, details) => Chance { part: details.estimate, whole: trial.estimate_total() }
-    },
+    likelihood: after.in_area(at),
     outside_before: exercise.beliefs().outside_all(),
     outside_after: after.outside_all(),
   }

@@ -111,13 +111,7 @@ pub view AreaDialog(place: Area?, on.close) {
       }
       if @draft.value() is some(details) {
         <Preview details={details}>
-          if @trial is some(:ready(forecast)) {
-            if place is none {
-              <NewFigures forecast={forecast}/>
-            } else {
-              <ScaledEstimate share={forecast.likelihood}/>
-            }
-          }
+          if @trial is some(:ready(forecast)) { <Figures forecast={forecast}/> }
         </Preview>
       }
       if @trial is some(:wrong(why)) { <p class="alert warning" role="alert">{why}</p> }
@@ -211,16 +205,7 @@ view Preview(details: Details, children: view()) {
   </dl>
 }
 
-view ScaledEstimate(share: Chance) {
-  if share.whole != 100 {
-    <div>
-      <dt>"The estimates add up to {share.whole}, so this one counts as"</dt>
-      <dd>{share.percent()}</dd>
-    </div>
-  }
-}
-
-view NewFigures(forecast: Forecast) {
+view Figures(forecast: Forecast) {
   <div><dt>"Its likelihood in the plan"</dt><dd>{forecast.likelihood.percent()}</dd></div>
   <div>
     <dt>"Outside every area"</dt>

@@ -78,7 +78,7 @@ test "a wider sweep brings the boulder field into the plan" {
   tab = open_tab("/")
   tab.click("Edit Boulder field")
   tab.type("Sweep width in m", "150")
-  expect tab.texts(css(".preview dd")) == ["39.3%"]
+  expect tab.texts(css(".preview dd")) == ["39.3%", "8.0%", "10.0% → 10.0%"]
   tab.click("Save area")
   expect hours(tab) == ["10", "4", "5", "3", "2"]
 }
@@ -87,8 +87,8 @@ test "an estimate that's changed is shown as it will be scaled, and has no box t
   tab = open_tab("/")
   tab.click("Edit Boulder field")
   tab.type("First estimate in %", "33")
-  expect tab.texts(css(".preview dd")) == ["4.9%", "26.4%"]
-  expect tab.is_visible("The estimates add up to 125, so this one counts as")
+  expect tab.texts(css(".preview dd")) == ["4.9%", "26.4%", "10.0% → 8.0%"]
+  expect tab.is_visible("Its likelihood in the plan")
   expect not tab.is_visible(take_box)
 }
 
@@ -432,4 +432,20 @@ test "editing an estimate shows the figures that the page has once it's saved" {
   expect shown_figures(tab) == [likelihood, "{before} → {after}"]
   tab.click("Save area")
   expect likelihoods(tab)[at] == likelihood and headline(tab)[2] == after
+}
+
+test "an edit isn't saved on figures that another tab has only just changed" {
+  set_time_limit(2m)
+  var other = second_day()
+  tab = open_with(other)
+  tab.click("Edit Larch forest")
+  tab.type("First estimate in %", "40")
+  other.strike_search(0, copy other.searches)
+  tab.store(:local, "exercise", json.encode(other), is_heard: false)
+  tab.click("Save area")
+  expect tab.stored(:local, "exercise") == json.encode(other)
+  expect tab.is_visible("Another tab has changed the figures, so the area wasn't saved.")
+  expect shown_figures(tab) == ["60.2%", "17.1% → 15.0%"]
+  tab.click("Save area")
+  expect likelihoods(tab)[0] == "60.2%" and headline(tab)[2] == "15.0%"
 }
