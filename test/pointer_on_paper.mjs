@@ -1,0 +1,52 @@
+#!/usr/bin/env node
+// Where the pointer rests changes nothing on paper. This prints the built page as Ctrl+P does, and
+// compares the whole PDF with one that was printed with the pointer off the page.
+import assert from "node:assert/strict";
+import { inPage, send, withPage } from "./chromium.mjs";
+
+// Returns the PDF, without the time that it was printed at.
+async function print() {
+  const { data } = await send("Page.printToPDF", { printBackground: true, generateTaggedPDF: false });
+  return Buffer.from(data, "base64").toString("latin1").replace(/\(D:\d+.*?\)/g, "");
+}
+
+// It waits until the page has been drawn, and nothing is fading in or out.
+async function moveTo(point) {
+  await send("Input.dispatchMouseEvent", { type: "mouseMoved", ...point });
+  await inPage(async () => {
+    await new Promise((resolve) => requestAnimationFrame(() => setTimeout(resolve)));
+    document.getAnimations().forEach((animation) => animation.finish());
+  });
+}
+
+const offThePage = { x: -1, y: -1 };
+
+function middleOf(selector) {
+  return inPage((it) => {
+    const element = document.querySelector(it);
+    element.scrollIntoView({ block: "center" });
+    const { x, y, width, height } = element.getBoundingClientRect();
+    return { x: x + width / 2, y: y + height / 2 };
+  }, selector);
+}
+
+async function press(selector) {
+  const point = await middleOf(selector);
+  await moveTo(point);
+  for (const type of ["mousePressed", "mouseReleased"]) {
+    await send("Input.dispatchMouseEvent", { type, ...point, button: "left", clickCount: 1 });
+  }
+
+  await moveTo(point);
+}
+
+const opacitiesOf = (selector) => inPage((it) => [...document.querySelectorAll(it)].map((each) => getComputedStyle(each).opacity), selector);
+
+await withPage(async () => {
+  await send("Emulation.setDeviceMetricsOverride", { width: 1280, height: 800, deviceScaleFactor: 1, mobile: false });
+  await press("[aria-label='More hours in Boulder field']");
+  assert.deepEqual(await opacitiesOf("#teams .tile"), [...Array(23).fill("0.25"), "1"], "Boulder field doesn't stand out on the screen");
+  const pointedAt = await print();
+  await moveTo(offThePage);
+  assert(pointedAt === (await print()), "The sheets differ while the pointer is on Boulder field's +");
+});
