@@ -42,6 +42,35 @@ async function press(selector) {
 
 const opacitiesOf = (selector) => inPage((it) => [...document.querySelectorAll(it)].map((each) => getComputedStyle(each).opacity), selector);
 
+// Returns a selector for the first element of each kind that's shown. A kind is a tag and its
+// classes, in a parent of one tag.
+function oneOfEachKind(within) {
+  return inPage((it) => {
+    const step = (element) => `:nth-child(${[...element.parentElement.children].indexOf(element) + 1})`;
+    const pathTo = (element) => (element === document.body ? "body" : `${pathTo(element.parentElement)} > ${step(element)}`);
+    const kinds = new Map();
+    for (const element of document.querySelectorAll(`${it} *:not(svg *, .sr-only)`)) {
+      const kind = `${element.parentElement.localName} > ${[element.localName, ...element.classList].join(".")}`;
+      if (element.getBoundingClientRect().height > 0 && !kinds.has(kind)) kinds.set(kind, pathTo(element));
+    }
+
+    return [...kinds];
+  }, within);
+}
+
+async function tryEverywhere(within) {
+  await moveTo(offThePage);
+  const plain = await print(), kinds = await oneOfEachKind(within), differing = [];
+  for (const [kind, selector] of kinds) {
+    await moveTo(await middleOf(selector));
+    if ((await print()) !== plain) differing.push(kind);
+    await moveTo(offThePage);
+  }
+
+  assert(kinds.length > 5, `There's little to point at in ${within}`);
+  assert(differing.length === 0, `The sheets differ with the pointer on ${differing.length} of ${kinds.length}: ${differing.join(", ")}`);
+}
+
 await withPage(async () => {
   await send("Emulation.setDeviceMetricsOverride", { width: 1280, height: 800, deviceScaleFactor: 1, mobile: false });
   await press("[aria-label='More hours in Boulder field']");
@@ -49,4 +78,11 @@ await withPage(async () => {
   const pointedAt = await print();
   await moveTo(offThePage);
   assert(pointedAt === (await print()), "The sheets differ while the pointer is on Boulder field's +");
+
+  await press("[aria-label='No find in Larch forest']");
+  await press("dialog .primary");
+  await press("#plan th button");
+  await tryEverywhere("body");
+  await press("#charts [role=tab]:last-of-type");
+  await tryEverywhere("#charts");
 });
