@@ -22,7 +22,7 @@ The exercise is saved in the browser. The last 1,000 changes can be undone, unti
 
 New, Load the example and Open a file ask before they replace the exercise, unless it's the untouched example, the untouched blank one, or the same as its replacement. Start again asks if there's a search to clear. **Save to a file first** leaves the question open, since the page can't tell whether the download arrived. If another tab changes the exercise just as the question is answered, nothing is replaced, and the question shows the new figures.
 
-Every printed sheet is headed by the day and the outside chance. Buttons, and any dialog that's open, are left off the paper.
+Every printed sheet is headed by the day and the outside chance. Buttons, and any dialog that's open, are left off the paper. Where the pointer rests changes nothing there, so no area is faded, and no hour is read off the curves.
 
 ## The model, and what the brief left open
 
@@ -137,6 +137,7 @@ Where the proofs stop:
 These are only tested:
 
 - The outside chance stays visible. It's in a bar that sticks to the top of the window, and dialogs, the menu and notices stay below that. In three sizes of window, page tests check what's on top of it as the page scrolls, and open every dialog, the menu and a pile of notices. A script compares its pixels in light and dark, and with text enlarged up to 200%, when scrolled and beside the menu and five of the dialogs. The bar's own text grows only as far as it has room. Another script prints the example and the largest exercise on four kinds of paper, and reads each sheet's heading from the PDF.
+- That the pointer changes nothing on paper. A script prints with it on each kind of element, and compares the whole PDF.
 - That the whole numbers stay close to Koopman's formula and Bayes' rule in floating point, on generated exercises.
 - With walks: that no one team, or two, could do better, which is compared with trying all their orders on small exercises. Also that following orders moves nobody, the order of a team's areas, that no walk is planned without a search, and where fixed hours go.
 - That with no walks the rota is filled from Team 1 on, and which teams did a search changes no area's planned hours. Which teams an older exercise's searches go to.

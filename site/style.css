@@ -32,7 +32,11 @@ body { background: var(--paper) }
 [data-area="l"] { --area: light-dark(#4a6270, #a0b8c6) }
 
 [data-area] { transition: opacity 150ms }
-.dimmed { opacity: 0.25 }
+
+/* Where the pointer rests changes nothing on paper. */
+@media screen {
+  .dimmed { opacity: 0.25 }
+}
 
 .panel {
   display: flex;

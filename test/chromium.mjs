@@ -19,6 +19,9 @@ await once(server, "listening");
 // Chromium is driven by its DevTools protocol, over a pipe. It ends when that's closed.
 const profile = await mkdtemp(join(tmpdir(), "pixels-"));
 const flags = ["--headless", "--remote-debugging-pipe", "--hide-scrollbars", `--user-data-dir=${profile}`];
+
+// Without a window it would say that it has no mouse, and leave out the styles for one.
+flags.push("--blink-settings=primaryHoverType=2,availableHoverTypes=2,primaryPointerType=4,availablePointerTypes=4");
 if (process.getuid() === 0) flags.push("--no-sandbox");
 const chromium = spawn(process.env.CHROME_PATH ?? process.env.CHROME ?? "chromium", flags, {
   stdio: ["ignore", "ignore", "ignore", "pipe", "pipe"],

@@ -81,7 +81,7 @@ await withPage(async () => {
 
   await press("[aria-label='No find in Larch forest']");
   await press("dialog .primary");
-  await press("#plan th button");
+  await press("#plan th:nth-child(2) button");
   await tryEverywhere("body");
   await press("#charts [role=tab]:last-of-type");
   await tryEverywhere("#charts");

@@ -18,3 +18,12 @@ polyline { fill: none; stroke: var(--area); stroke-linecap: round; stroke-linejo
 .readout { display: flex; flex-wrap: wrap; align-items: center; gap: 0.25rem 0.6rem; min-height: 2.75rem; margin-top: 0.75rem }
 .reading { display: inline-flex; align-items: center; gap: 0.25rem; color: var(--foreground) }
 .reading b { font-weight: 500; font-variant-numeric: tabular-nums }
+
+/* An hour is read off only on the screen, where that takes the note's place. */
+@media screen {
+  .gives-way { display: none }
+}
+
+@media print {
+  .pointer, .readout > span { display: none }
+}

@@ -51,14 +51,11 @@ pub view Curves() {
     </svg>
   </div>
   <div class="readout note">
-    if @pointed_hour is some(hour) {
-      <Readout hour={hour}/>
-    } else {
-      <p>
-        "The chance of a find climbs fast at first, and then flattens. "
-        "Each dot is where the plan stops. Point, or use ← and →, to read off any hour."
-      </p>
-    }
+    if @pointed_hour is some(hour) { <Readout hour={hour}/> }
+    <p class.gives-way={@pointed_hour is not none}>
+      "The chance of a find climbs fast at first, and then flattens. "
+      "Each dot is where the plan stops. Point, or use ← and →, to read off any hour."
+    </p>
   </div>
 }
 
