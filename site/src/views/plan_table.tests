@@ -1,5 +1,5 @@
 import json
-import test_tabs { css, open_tab }
+import test_tabs { css, open_tab, wait }
 import ../helpers {
   headline, hours, likelihoods, names, open_with, rota_rows, search, set_walk, walked_example,
 }
@@ -122,4 +122,23 @@ test "an area that's out of reach says so, keeps its likelihood and takes no rep
   expect hours(tab) == ["9", "0", "6", "3", "0"] and headline(tab)[1] == "43.7%"
   for name in names(tab) { set_walk(tab, name, 4) }
   expect tab.count(css(".tile.free")) == 24 and headline(tab) == ["24 of 24", "0.0%", "10.0%"]
+}
+
+test "in a sorted table, four presses at one spot go to one area" {
+  set_time_limit(2m)
+  tab = open_tab("/")
+  for _ in 0..2 { tab.click("Team hours") }
+  sorted: List<Text> = [
+    "Larch forest", "Stream gully", "Summit trail", "High pasture", "Boulder field",
+  ]
+  expect names(tab) == sorted
+  tab.hover("More hours in High pasture")
+  for _ in 0..4 {
+    tab.pointer_down()
+    tab.pointer_up()
+    wait(1s)
+  }
+
+  expect hours(tab) == ["8", "4", "4", "8", "0"] and headline(tab)[1] == "63.1%"
+  expect names(tab) == sorted and tab.texts(css("#plan tr:has(.pin) .name")) == ["High pasture"]
 }
