@@ -1,5 +1,5 @@
 import json
-import test_tabs { css, open_tab, wait }
+import test_tabs { BrowserTab, css, open_tab, wait }
 import ../helpers {
   headline, hours, likelihoods, names, open_with, rota_rows, search, set_walk, walked_example,
 }
@@ -141,4 +141,47 @@ test "in a sorted table, four presses at one spot go to one area" {
 
   expect hours(tab) == ["8", "4", "4", "8", "0"] and headline(tab)[1] == "63.1%"
   expect names(tab) == sorted and tab.texts(css("#plan tr:has(.pin) .name")) == ["High pasture"]
+}
+
+fn area_under_pointer(tab: BrowserTab) -> List<Text> { tab.texts(css("#plan tr:hover .name")) }
+
+test "however the table is sorted, − and + leave every row in its place" {
+  set_time_limit(2m)
+  (heading, has_walks) = each(
+    ("Area", false),
+    ("Likelihood", false),
+    ("Team hours", false),
+    ("Find", false),
+    ("Searching", true),
+  )
+  tab = open_with(if has_walks { walked_example() } else { example.lost_walker() })
+  for _ in 0..2 {
+    tab.click(heading)
+    order = names(tab)
+    for name in order {
+      for button in ["More", "More", "Fewer", "Fewer"] {
+        tab.click("{button} hours in {name}")
+        expect names(tab) == order and area_under_pointer(tab) == [name]
+      }
+
+      tab.click(css(".overruled button"))
+    }
+  }
+}
+
+test "the rows are sorted again when a heading is pressed, or anything else changes the plan" {
+  set_time_limit(2m)
+  tab = open_tab("/")
+  for _ in 0..2 { tab.click("Team hours") }
+  for _ in 0..4 { tab.click("More hours in High pasture") }
+  expect hours(tab) == ["8", "4", "4", "8", "0"]
+  match each("heading", "undo and redo", "teams", "another tab") {
+    "heading" => for _ in 0..3 { tab.click("Team hours") }
+    "undo and redo" => for button in ["Undo", "Redo"] { tab.click(button) }
+    "teams" => tab.click("More teams")
+    else => open_tab("/").click("More teams")
+  }
+
+  counts = hours(tab).map(text => text.to_int() else panic("hours have to be whole"))
+  expect counts == counts.sorted().reversed() and names(tab)[1] == "High pasture"
 }
