@@ -13,7 +13,7 @@ It opens on a made-up example, with six teams and four hours of daylight.
 
 1. Give each area its size, a first estimate of its likelihood, the walking speed, the sweep width and the walk to get there, and set the teams and the daylight.
 2. Read the plan. The curves show each area's diminishing returns, which the pointer or the arrow keys read off, and **Hour by hour** ranks the hours by what they add. Both count searching only. **Who goes where** has each team's orders.
-3. Overrule the plan with − and +, and see what that costs.
+3. Overrule the plan with − and +, and see what that costs. In a sorted table the rows keep their order meanwhile. They're sorted again when a heading is pressed, or anything else changes the plan.
 4. When a team comes back with nothing, press **No find**. It opens with the hours that the rota plans for each team there, and any team can be given up to its own hours left, less any walk. The hours and the walk are spent, every likelihood is revised, and the plan follows. **Start day 2** brings fresh hours.
 5. If a report was wrong, press the pencil on its line of the log to correct its hours, or × to strike it out.
 6. When the outside chance has grown, press **Add area**, and take the new area from the outside.
@@ -141,7 +141,7 @@ These are only tested:
 - That the whole numbers stay close to Koopman's formula and Bayes' rule in floating point, on generated exercises.
 - With walks: that no one team, or two, could do better, which is compared with trying all their orders on small exercises. Also that following orders moves nobody, the order of a team's areas, that no walk is planned without a search, and where fixed hours go.
 - That with no walks the rota is filled from Team 1 on, and which teams did a search changes no area's planned hours. Which teams an older exercise's searches go to.
-- When + stops, with or without walks.
+- When + stops, with or without walks, and that − and + move no row.
 - That a press is answered in time on the longest day, and that its rota can be read on a phone and on paper.
 - When the page asks before replacing, and that it passes on the answer.
 - When "Take it from the outside" starts ticked, and that the dialog passes on the tick and the figures that it showed.

@@ -4,7 +4,8 @@ import icons { Icon }
 import extra/data_table
 import ../rules/area { Area, Hundredths, Letter }
 import ../rules/beliefs { last_day }
-import ../rules/plan { Assignment }
+import ../rules/detection { Hours }
+import ../rules/plan { Assignment, Plan }
 import ../session
 import ./badge { Badge }
 import ./dialogs
@@ -25,6 +26,34 @@ fn row_for(assignment: Assignment) -> Row {
   }
 }
 
+// Rows mustn't move from under the pointer at − or +. So the table goes on sorting by the figures
+// from before the press, for as long as the plan is the one that it led to.
+data Held { rows: List<Row>, plan: Plan }
+
+var held: Held? = none
+
+live is_held = @held is some(it) and it.plan == session.plan
+
+live rows = if @is_held and @held is some(it) {
+  it.rows
+} else {
+  session.plan.assignments.map(row_for)
+}
+
+// Otherwise Undo and Redo would bring the old order back.
+task let_go {
+  run while not @is_held
+
+  @held = none
+}
+
+fn fix_hours(letter: Letter, hours: Hours) {
+  session.catch_up()
+  before = copy @rows
+  session.fix_hours(letter, hours)
+  @held = Held { rows: before, plan: session.plan }
+}
+
 pub view PlanTable() {
   live hours_heading = if session.exercise.has_walks() { "Searching" } else { "Team hours" }
   live columns = [
@@ -34,8 +63,13 @@ pub view PlanTable() {
     data_table.column("find", "Find", width: 104),
     data_table.actions_column("Actions", width: 112),
   ]
-  live rows = session.plan.assignments.map(row_for)
-  live table = data_table.table(@rows, row => row.letter.name, @columns, is_paged: false)
+  live table = data_table.table(
+    @rows,
+    row => row.letter.name,
+    @columns,
+    is_paged: false,
+    on.query: @held = none,
+  )
 
   <section class="panel" id="plan" tabindex="-1">
     <header>
@@ -114,7 +148,7 @@ view AssignedHours(assignment: Assignment) {
         number={assignment.hours}
         low={0}
         high={assignment.hours + if session.plan.has_room_in(place.letter) { 1 } else { 0 }}
-        on.change={session.fix_hours(place.letter, value)}
+        on.change={fix_hours(place.letter, value)}
       />
     </span>
     if session.exercise.has_walks() {
