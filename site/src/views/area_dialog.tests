@@ -2,8 +2,8 @@ import json
 import test_tabs { BrowserTab, css, open_blank_tab, open_tab, role }
 import ../rules/example
 import ../helpers {
-  click_beside_dialog, headline, hours, hut, likelihoods, names, open_with, rota_rows, search,
-  search_as_planned, largest_exercise, second_day, walked_example,
+  choose, click_beside_dialog, headline, hours, hut, likelihoods, names, open_with, rota_rows,
+  search, search_as_planned, largest_exercise, second_day, walked_example,
 }
 
 with test_tabs
@@ -448,4 +448,28 @@ test "an edit isn't saved on figures that another tab has only just changed" {
   expect shown_figures(tab) == ["60.2%", "17.1% → 15.0%"]
   tab.click("Save area")
   expect likelihoods(tab)[0] == "60.2%" and headline(tab)[2] == "15.0%"
+}
+
+test "a size that's typed for the hut isn't saved to the example's area with its letter" {
+  set_time_limit(2m)
+  var with_hut = example.lost_walker()
+  with_hut.remove_area(:e)
+  with_hut.add_area(hut)
+  (first, second) = (open_with(with_hut), open_tab("/"))
+  first.click("Edit Alpine hut")
+  first.type("Size in km²", "0.05")
+  choose(second, "Load the example")
+  second.click("Replace")
+  if first.is_visible("Save area") { first.click("Save area") }
+  expect first.texts(css(".terrain"))[4] == "1.2 km² · 1 km/h · 15 m"
+}
+
+test "two tabs that edit different figures of one area keep both" {
+  set_time_limit(2m)
+  (first, second) = (open_tab("/"), open_tab("/"))
+  for tab in [first, second] { tab.click("Edit Larch forest") }
+  first.type("Size in km²", "1")
+  second.type("Walking speed in km/h", "3")
+  for tab in [second, first] { tab.click("Save area") }
+  expect second.texts(css(".terrain"))[0] == "1 km² · 3 km/h · 25 m"
 }

@@ -1,5 +1,7 @@
+import json
 import test_tabs { open_tab }
-import ../helpers { likelihoods }
+import ../helpers { hut, likelihoods }
+import ../rules/example
 
 with test_tabs
 
@@ -10,4 +12,18 @@ test "saving the first estimates keeps one that another tab has changed" {
   second.type("Estimate for Summit trail", "50")
   for tab in [second, first] { tab.click("Save estimates") }
   expect likelihoods(first) == ["4.0%", "50.0%", "16.0%", "12.0%", "8.0%"]
+}
+
+test "an estimate that's typed for an area isn't saved to the one that gets its letter" {
+  set_time_limit(2m)
+  var other = example.lost_walker()
+  tab = open_tab("/")
+  tab.click("First estimates")
+  tab.type("Estimate for Boulder field", "40")
+  other.return_area(:e)
+  tab.store(:local, "exercise", json.encode(other))
+  other.take_area(hut)
+  tab.store(:local, "exercise", json.encode(other))
+  tab.click("Save estimates")
+  expect likelihoods(tab) == ["32.0%", "22.0%", "16.0%", "12.0%", "6.0%"]
 }
