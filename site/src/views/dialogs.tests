@@ -1,5 +1,7 @@
+import json
 import test_tabs
 import ../helpers { click_beside_dialog, open_with, second_day }
+import ../rules/example
 
 with test_tabs
 
@@ -26,4 +28,27 @@ test "what's typed in any dialog is only discarded on purpose" {
   tab.type(field, "7")
   tab.reload()
   expect tab.browser_messages() == ["Leave site?"]
+}
+
+// The other areas differ only in their names, so that there's no other reason to refuse anything.
+test "no button in any dialog acts on an area that has taken its own one's letter" {
+  set_time_limit(2m)
+  (opener, field, button) = each(
+    ("Edit Boulder field", "Sweep width in m", "Save area"),
+    ("Edit Boulder field", "Sweep width in m", "Remove"),
+    ("Edit Boulder field", "Sweep width in m", "Return to the outside"),
+    ("First estimates", "Estimate for Boulder field", "Save estimates"),
+    ("No find in Boulder field", "Hours for Team 6", "Record the search"),
+    ("Correct 1 h in Larch forest on day 1", "Hours for Team 1", "Save the correction"),
+  )
+  var start = example.lost_walker()
+  start.mark_searched(:a, [1])
+  other = json.encode(start).replace("Larch forest", "Lake").replace("Boulder field", "Hut")
+  tab = open_with(start)
+  tab.click(opener)
+  tab.type(field, "2")
+  expect not tab.is_disabled(button)
+  tab.store(:local, "exercise", other, is_heard: each(true, false))
+  if tab.is_visible(button) { tab.click(button) }
+  expect tab.stored(:local, "exercise") == other and not tab.is_visible(button)
 }

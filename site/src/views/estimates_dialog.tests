@@ -1,5 +1,5 @@
 import json
-import test_tabs { open_tab }
+import test_tabs { css, open_tab }
 import ../helpers { hut, likelihoods }
 import ../rules/example
 
@@ -26,4 +26,21 @@ test "an estimate that's typed for an area isn't saved to the one that gets its 
   tab.store(:local, "exercise", json.encode(other))
   tab.click("Save estimates")
   expect likelihoods(tab) == ["32.0%", "22.0%", "16.0%", "12.0%", "6.0%"]
+}
+
+test "what's typed for an area goes with it for good, and the rest stays" {
+  set_time_limit(2m)
+  var other = example.lost_walker()
+  tab = open_tab("/")
+  tab.click("First estimates")
+  tab.type("Estimate for Larch forest", "30")
+  tab.type("Estimate for Boulder field", each("40", "0"))
+  other.remove_area(:e)
+  tab.store(:local, "exercise", json.encode(other))
+  expect tab.texts(css("dialog .alert"))
+    == ["These add up to 90, so each will be scaled to make 100."]
+  tab.store(:local, "exercise", json.encode(example.lost_walker()))
+  expect tab.value("Estimate for Boulder field") == "8"
+  tab.click("Save estimates")
+  expect likelihoods(tab) == ["30.6%", "22.4%", "16.3%", "12.2%", "8.2%"]
 }
