@@ -20,6 +20,8 @@ It opens on a made-up example, with six teams and four hours of daylight.
 
 The exercise is saved in the browser. The last 1,000 changes can be undone, until the page is reloaded or another tab makes one. The **Exercise** menu saves and opens files. A dialog that has been typed in stays open at a click beside it, and the browser asks before the page is left. If two tabs edit the same field, the later save wins.
 
+**An area is the same one for as long as it keeps both its letter and its name.** So one that another tab removes, replaces or renames has gone, and what was typed for it is dropped. A dialog that's about it closes, with a notice, and **First estimates** loses just what was typed in its row.
+
 New, Load the example and Open a file ask before they replace the exercise, unless it's the untouched example, the untouched blank one, or the same as its replacement. Start again asks if there's a search to clear. **Save to a file first** leaves the question open, since the page can't tell whether the download arrived. If another tab changes the exercise just as the question is answered, nothing is replaced, and the question shows the new figures.
 
 Every printed sheet is headed by the day and the outside chance. Buttons, and any dialog that's open, are left off the paper. Where the pointer rests changes nothing there, so no area is faded, and no hour is read off the curves.
@@ -113,7 +115,7 @@ These are proved for every exercise, in [site/src/rules/](site/src/rules/). The 
 | An edit to the teams, an area or an estimate stores its new figures, and changes nothing else that's saved. ‡ | `Exercise.set_resources`, `add_area`, `change_area`, `remove_area`, `set_estimate`, `set_outside` |
 | An area can be taken from the outside unless there are 12 already, or the outside's first estimate would fall below 1. It can be returned unless it has been searched, or that estimate would pass 100. Either moves the area's first estimate from or to the outside's, and changes nothing else that's saved. ‡ | `Exercise.take_area`, `return_area` |
 | Taking or returning an area changes no other area's likelihood in the plan. In the log it changes only the outside's figures, and not the chance that the searching so far had. | `taking_costs_no_area`, `returning_costs_no_area` |
-| A new or an edited area gets the likelihood that was worked out for its dialog, and so does the outside, with the box ticked or not. An area that's allowed is saved unless those figures no longer hold. | `forecast`, `save_as_shown` |
+| A new or an edited area gets the likelihood that was worked out for its dialog, and so does the outside, with the box ticked or not. An area that's allowed is saved unless those figures no longer hold. An edit goes only to the area with the letter and the name that it was made for. | `forecast`, `save_as_shown` |
 | A new size, speed, width, walk or team size leaves the likelihoods as they were. | `Exercise.change_area`, `set_resources` |
 | Striking out a search removes just the line that was picked. The exercise is then as if that had never been recorded, whatever was changed in between. | `Exercise.strike_search`, `is_as_if_never_recorded` |
 | A line can be corrected if it names its teams, keeps from 1 to 320 hours, and each team whose hours are raised has a day that fits today's teams and daylight. It's refused otherwise, or if the log's lines have been altered. Nothing that's saved changes but that line's hours. | `Exercise.correct_search`, `can_correct` |
@@ -127,7 +129,7 @@ Where the proofs stop:
 - † With walks, that the planned hours fit each team's day is checked on every call, since the search for orders isn't proved. If that check ever failed, the page would stop and not show the plan. With no walks it's proved outright.
 - With walks, they don't say that the plan is a good one, or that it holds the fixed hours. A plan with no hours in it would meet them.
 - ‡ The likelihoods, the log's figures and the orders aren't saved, but worked out afresh. So a new first estimate, Remove, or an area that's added unticked can change every likelihood, in the log's old lines too. With walks, an edit, or taking or returning an area, may move any team.
-- They begin after a dialog or a file has been read, and end before anything is drawn. Reading what's typed, passing it on for the right area or line of the log, and showing the right figure are only tested. With two tabs, what's typed can reach the wrong area, as [REVIEWS.md](REVIEWS.md) shows.
+- They begin after a dialog or a file has been read, and end before anything is drawn. Reading what's typed, passing it on for the right area or line of the log, and showing the right figure are only tested.
 - "Best" is by the whole numbers. The logarithms that settle their ties use floating point, and are only tested.
 - Writing a rounded percentage's digits is only tested, apart from 0.0%, <0.1%, >99.9% and 100.0%.
 - They take an hour's chance of spotting as given. The formula that gets it from size, speed and width uses floating point, and is only tested.
@@ -143,6 +145,7 @@ These are only tested:
 - That with no walks the rota is filled from Team 1 on, and which teams did a search changes no area's planned hours. Which teams an older exercise's searches go to.
 - When + stops, with or without walks, and that − and + move no row.
 - That a press is answered in time on the longest day, and that its rota can be read on a phone and on paper.
+- That every other dialog drops what was typed for an area that has gone, whether or not its tab has heard of that.
 - When the page asks before replacing, and that it passes on the answer.
 - When "Take it from the outside" starts ticked, and that the dialog passes on the tick and the figures that it showed.
 - The rules of thumb's splits and what they lose to walks, and the hour-by-hour ranking.

@@ -4,7 +4,7 @@ import json
 import storage
 import extra/undo
 import widgets/toasts
-import ./rules/area { Estimate, Letter }
+import ./rules/area { Estimate, Identity }
 import ./rules/area_saving { Forecast, Saving }
 import ./rules/beliefs { Search }
 import ./rules/detection { Hours }
@@ -28,7 +28,7 @@ pub live can_undo = @history.can_undo()
 pub live can_redo = @history.can_redo()
 
 pub table explain(refusal: Refusal) -> Str {
-  :no_such_area         => "That area has been removed."
+  :no_such_area         => "That area has been removed or renamed."
   :too_many_areas       => "There's no room for another area."
   :area_was_searched    => "This area has been searched, so it can't be removed."
   :outside_too_low      => "The outside has to keep a first estimate of at least 1."
@@ -47,6 +47,7 @@ pub table explain(refusal: Refusal) -> Str {
 }
 
 // The controls only offer what's allowed, but another tab may have changed the exercise since.
+// That's why a change names its area by an Identity, and never by its letter alone.
 // A new kind of change also needs a case in rules/striking.stet, or that proof won't cover it.
 fn change(make_change: pure fn(edit Exercise) fails Refusal) -> ignorable Bool {
   before = @store.change(it => {
@@ -102,29 +103,38 @@ pub fn save_area(saving: Saving, shown: Forecast) -> Bool {
   change(it => area_saving.save_as_shown(edit it, saving, shown))
 }
 
-pub fn remove_area(letter: Letter) { change(it => it.remove_area(letter)) }
+pub fn remove_area(which: Identity) { change(it => it.remove_area(it.letter_of(which))) }
 
-pub fn return_area(letter: Letter) { change(it => it.return_area(letter)) }
+pub fn return_area(which: Identity) { change(it => it.return_area(it.letter_of(which))) }
 
-pub fn set_estimates(estimates: [(Letter, Estimate)], outside: Estimate) {
+// An estimate for an area that has gone is dropped.
+pub fn set_estimates(estimates: [(Identity, Estimate)], outside: Estimate?) {
   change(it => {
-    for (letter, estimate) in estimates { it.set_estimate(letter, estimate) }
-    it.set_outside(outside)
+    for (which, estimate) in estimates {
+      if it.has_area(which) { it.set_estimate(which.letter, estimate) }
+    }
+
+    if outside is some(estimate) { it.set_outside(estimate) }
   })
 }
 
-pub fn fix_hours(letter: Letter, hours: Hours) { change(it => it.fix_hours(letter, hours)) }
+pub fn fix_hours(which: Identity, hours: Hours) {
+  change(it => it.fix_hours(it.letter_of(which), hours))
+}
 
 pub fn release_hours() { change(it => it.release_hours()) }
 
-pub fn mark_searched(letter: Letter, by_team: [Hours]) {
-  change(it => it.mark_searched(letter, by_team))
+pub fn mark_searched(which: Identity, by_team: [Hours]) {
+  change(it => it.mark_searched(it.letter_of(which), by_team))
 }
 
 pub fn strike_search(at: Size, seen: [Search]) { change(it => it.strike_search(at, seen)) }
 
-pub fn correct_search(at: Size, seen: [Search], by_team: [Hours]) {
-  change(it => it.correct_search(at, seen, by_team))
+pub fn correct_search(which: Identity, at: Size, seen: [Search], by_team: [Hours]) {
+  change(it => {
+    if not it.has_area(which) { fail Refusal.no_such_area }
+    it.correct_search(at, seen, by_team)
+  })
 }
 
 pub fn start_next_day() { change(it => it.start_next_day()) }

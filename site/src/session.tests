@@ -9,10 +9,11 @@ fn saved(tab: BrowserTab) -> Exercise {
   json.decode<Exercise>(tab.stored(:local, "exercise") else panic("nothing is saved"))
 }
 
-// This differs from the example in each part that a form or Undo could put back.
+// This differs from the example in each part that a form or Undo could put back. The forest keeps
+// its name, since a new one would close its dialog.
 fn changed_elsewhere() -> Exercise {
   var other = example.lost_walker()
-  other.change_area(:a, Details { name: "Woods", size: 3, estimate: 40, speed: 1, width: 9 })
+  other.change_area(:a, Details { name: "Larch forest", size: 3, estimate: 40, speed: 1, width: 9 })
   other.remove_area(:c)
   other.add_area(Details { name: "Hut", size: 0.1, estimate: 5, speed: 1, width: 9 })
   other.remove_area(:d)

@@ -41,6 +41,12 @@ pub data Details {
 // `fixed_hours` is what the leader set, before any of them were spent.
 pub data Area { key letter: Letter, details: Details, fixed_hours: Hours? = none }
 
+// How a dialog knows its area again, after another tab's changes. A letter alone won't do, since it
+// passes to a later area. So one that has been renamed counts as another.
+pub data Identity { letter: Letter, name: Name }
+
+pub fn Area.identity(self) -> Identity { Identity { letter: @letter, name: @details.name } }
+
 // The square kilometers that a team sweeps in an hour, walking side by side.
 pub fn Details.swept(self, searchers: TeamSize) -> F64 {
   F64(searchers) * F64(@speed) * F64(@width) / 1000.0

@@ -1,10 +1,10 @@
 // Saving a new or an edited area, and the figures that its dialog shows beforehand.
-import ./area { Area, Details, Letter, max_areas }
+import ./area { Area, Details, Identity, max_areas }
 import ./chance { Chance }
 import ./exercise { Exercise, Refusal }
 import ./plan { Plan }
 
-pub type Saving = new(Details, is_from_outside: Bool) | edited(Letter, Details)
+pub type Saving = new(Details, is_from_outside: Bool) | edited(Identity, Details)
 
 // The likelihood that the area would have in the plan, and what saving it would do to the
 // outside's.
@@ -14,9 +14,10 @@ spec fn is_allowed(exercise: Exercise, saving: Saving) -> Bool {
   match saving {
     :new(details, is_from_outside) => exercise.areas.size < max_areas
       and (not is_from_outside or details.estimate < exercise.outside)
-    :edited(letter, details) => exercise.position(letter) is some(at)
+    :edited(which, details) => exercise.position(which.letter) is some(at)
+      and exercise.areas[at].details.name == which.name
       and (exercise.areas[at].details.walk == details.walk
-        or not exercise.was_searched_today(letter))
+        or not exercise.was_searched_today(which.letter))
   }
 }
 
@@ -27,10 +28,9 @@ fn save(edit exercise: Exercise, saving: Saving) -> Size {
       if is_from_outside { exercise.take_area(details) } else { exercise.add_area(details) }
       exercise.areas.size - 1
     }
-    :edited(letter, details) => {
-      at = exercise.position(letter) else fail Refusal.no_such_area
-      exercise.change_area(letter, details)
-      at
+    :edited(which, details) => {
+      exercise.change_area(exercise.letter_of(which), details)
+      exercise.position(which.letter) else panic("an area keeps its letter")
     }
   }
 }
@@ -55,7 +55,7 @@ pub fn save_as_shown(edit exercise: Exercise, saving: Saving, shown: Forecast) {
   spec start = old exercise
   spec at = match saving {
     :new(_, _) => start.areas.size
-    :edited(letter, _) => start.position(letter) else 0
+    :edited(which, _) => start.position(which.letter) else 0
   }
 
   claim succeeds == (forecast(start, saving) returns figures and figures == shown)
@@ -70,8 +70,9 @@ pub fn save_as_shown(edit exercise: Exercise, saving: Saving, shown: Forecast) {
       and exercise.areas[at].details == details
   }
 
-  claim if succeeds and saving is :edited(_, details) {
-    exercise.outside == start.outside
+  claim if succeeds and saving is :edited(which, details) {
+    start.areas[at].identity() == which
+      and exercise.outside == start.outside
       and exercise.areas == start.areas.with_item_at(at, Area { ..start.areas[at], details })
   }
 

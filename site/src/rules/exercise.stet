@@ -1,6 +1,6 @@
 // One exercise: who is available, where they might look, and where they've looked so far.
 import json { Json }
-import ./area { Area, Details, Estimate, Letter, TeamSize, max_areas }
+import ./area { Area, Details, Estimate, Identity, Letter, TeamSize, max_areas }
 import ./beliefs { Beliefs, Day, Search, is_fair_revision }
 import ./detection { Hours, max_hours, unfound }
 import ./older { ExerciseV1 }
@@ -209,6 +209,18 @@ pub fn Exercise.estimate_total(self) -> Int {
 
 pub fn Exercise.position(self, letter: Letter) -> Size? {
   @areas.find_where(place => place.letter == letter)
+}
+
+pub fn Exercise.has_area(self, which: Identity) -> Bool {
+  claim result == (@position(which.letter) is some(at) and @areas[at].details.name == which.name)
+
+  @areas.any(place => place.identity() == which)
+}
+
+// It's refused if that area has gone, even if another now has its letter.
+pub fn Exercise.letter_of(self, which: Identity) -> Letter {
+  if not @has_area(which) { fail Refusal.no_such_area }
+  which.letter
 }
 
 pub fn Exercise.was_searched(self, letter: Letter) -> Bool {

@@ -20,7 +20,7 @@ pub view AreaDialog(place: Area?, on.close) {
   fn as_saving(details: Details) -> Saving {
     match place {
       none => :new(trimmed(details), @is_from_outside)
-      some(existing) => :edited(existing.letter, trimmed(details))
+      some(existing) => :edited(existing.identity(), trimmed(details))
     }
   }
 
@@ -153,7 +153,7 @@ view RemoveOrReturn(place: Area, on.done) {
       type="button"
       class="ghost danger"
       on.click={
-        session.remove_area(place.letter)
+        session.remove_area(place.identity())
         on.done()
       }
     >
@@ -164,7 +164,7 @@ view RemoveOrReturn(place: Area, on.done) {
       disabled={not can_return}
       aria-describedby={if can_return { none } else { "why-not-returned" }}
       on.click={
-        session.return_area(place.letter)
+        session.return_area(place.identity())
         on.done()
       }
     >

@@ -460,7 +460,10 @@ test "a size that's typed for the hut isn't saved to the example's area with its
   first.type("Size in km²", "0.05")
   choose(second, "Load the example")
   second.click("Replace")
-  if first.is_visible("Save area") { first.click("Save area") }
+  expect first.count(role(:dialog)) == 0
+  expect first.is_visible(
+    "Another tab has removed or renamed Alpine hut, so its dialog was closed."
+  )
   expect first.texts(css(".terrain"))[4] == "1.2 km² · 1 km/h · 15 m"
 }
 
@@ -472,4 +475,12 @@ test "two tabs that edit different figures of one area keep both" {
   second.type("Walking speed in km/h", "3")
   for tab in [second, first] { tab.click("Save area") }
   expect second.texts(css(".terrain"))[0] == "1 km² · 3 km/h · 25 m"
+}
+
+test "renaming an area in its own dialog isn't taken for another tab's doing" {
+  tab = open_tab("/")
+  tab.click("Edit Larch forest")
+  tab.type("Name", "Woods")
+  tab.click("Save area")
+  expect names(tab)[0] == "Woods" and tab.count(css(".toast")) == 0
 }

@@ -1,4 +1,5 @@
 // Asks for each team's hours in a line of the log again, and shows what that would do.
+import ../rules/area { Identity }
 import ../rules/beliefs { Beliefs, Search }
 import ../rules/detection { Hours, max_hours }
 import ../session
@@ -7,7 +8,7 @@ import ./hours_form { HoursForm, Report, Revision }
 type Trial = corrected(Beliefs) | refused(why: Text)
 
 // `seen` is the log as it was when the line at `at` was picked.
-pub view CorrectionDialog(at: Size, seen: [Search], on.close) {
+pub view CorrectionDialog(which: Identity, at: Size, seen: [Search], on.close) {
   var typed = hours_form.as_typed(seen[at].by_team)
 
   live hours = hours_form.read_report(@typed, (team, hours) => if hours > max_hours {
@@ -22,7 +23,7 @@ pub view CorrectionDialog(at: Size, seen: [Search], on.close) {
   fn submit() {
     session.catch_up()
     if @report is :ready(by_team) {
-      session.correct_search(at, seen, by_team)
+      session.correct_search(which, at, seen, by_team)
       on.close()
     }
   }
@@ -33,7 +34,7 @@ pub view CorrectionDialog(at: Size, seen: [Search], on.close) {
 
   <HoursForm
     letter={line.letter}
-    title="Correct day {line.day}'s search of {assignment.area.details.name}"
+    title="Correct day {line.day}'s search of {which.name}"
     accept="Save the correction"
     first={line.by_team}
     typed={edit @typed}

@@ -1,5 +1,6 @@
 // Which dialog is open. Several parts of the page can open one.
-import ../rules/area { Letter }
+import widgets/toasts
+import ../rules/area { Identity }
 import ../rules/beliefs { Search }
 import ../rules/replacing { Replacement }
 import ../session
@@ -11,9 +12,9 @@ import ./replace_dialog { ReplaceDialog }
 import ./search_dialog { SearchDialog }
 
 pub type Kind =
-  | search(Letter)
-  | correct(Letter, at: Size, seen: List<Search>)
-  | change_area(Letter)
+  | search(Identity)
+  | correct(Identity, at: Size, seen: List<Search>)
+  | change_area(Identity)
   | new_area
   | estimates
   | open_file
@@ -35,27 +36,33 @@ pub fn ask_to_replace(replacement: Replacement) {
   }
 }
 
-// Another tab can remove the area that a dialog is about.
-live has_lost_its_area = match @current {
-  some(:search(letter)) | some(:correct(letter, _, _)) | some(:change_area(letter)) =>
-    session.exercise.position(letter) is none
-  else => false
+// Another tab can remove the area that a dialog is about, or give its letter to another.
+live lost_area = match @current {
+  some(:search(which)) | some(:correct(which, _, _)) | some(:change_area(which))
+    if not session.exercise.has_area(which) => some(which.name)
+  else => none
 }
 
 task close_if_area_goes {
-  run while @has_lost_its_area
+  run while @lost_area is not none
 
+  name = copy @lost_area else return
   close()
+  toasts.show("Another tab has removed or renamed {name}, so its dialog was closed.")
 }
 
 pub view OpenDialog() {
   kind = @current else return
 
+  if @lost_area is not none { return }
+
   match kind {
-    :search(letter) => <SearchDialog letter={letter} on.close={close()}/>
-    :correct(_, at, seen) => <CorrectionDialog at={at} seen={seen} on.close={close()}/>
-    :change_area(letter) => {
-      assignment = session.plan.assignment_for(letter) else return
+    :search(which) => <SearchDialog which={which} on.close={close()}/>
+    :correct(which, at, seen) => {
+      <CorrectionDialog which={which} at={at} seen={seen} on.close={close()}/>
+    }
+    :change_area(which) => {
+      assignment = session.plan.assignment_for(which.letter) else return
       <AreaDialog place={assignment.area} on.close={close()}/>
     }
     :new_area => <AreaDialog place={none} on.close={close()}/>

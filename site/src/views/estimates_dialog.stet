@@ -1,18 +1,18 @@
 // Changes all the first estimates together, so that they're easy to bring to 100.
 import editing { Draft }
 import form_state
-import ../rules/area { Estimate, Letter }
+import ../rules/area { Estimate, Identity }
 import ../session
 import ./badge { Badge }
 import ./form_dialog { FormDialog }
 
-data Entry { key letter: Letter, estimate: Estimate }
+data Entry { key which: Identity, estimate: Estimate }
 data Estimates { entries: List<Entry>, outside: Estimate }
 
 pub view EstimatesDialog(on.close) {
   live saved = Estimates {
     entries: session.exercise.areas.map(place => Entry {
-      letter: place.letter,
+      which: place.identity(),
       estimate: place.details.estimate,
     }),
     outside: session.exercise.outside,
@@ -24,8 +24,23 @@ pub view EstimatesDialog(on.close) {
   live total =
     @draft.value().map(typed => typed.entries.sum(entry => entry.estimate) + typed.outside)
 
+  // By itself, the draft would keep the row of an area that has gone, if that was typed in.
+  live has_lost_row = @draft.entries.any(entry => not is_here(entry.which.value()))
+
+  task drop_lost_rows {
+    run while @has_lost_row
+
+    @draft.entries.retain(entry => is_here(entry.which.value()))
+  }
+
+  // Only what was changed here is sent, so that the rest stays as another tab may just have left
+  // it.
   fn save(typed: Estimates) {
-    session.set_estimates(typed.entries.map(entry => (entry.letter, entry.estimate)), typed.outside)
+    changed = typed.entries.filter(entry => not @saved.entries.has(entry))
+    session.set_estimates(
+      changed.map(entry => (entry.which, entry.estimate)),
+      if typed.outside == @saved.outside { none } else { some(typed.outside) },
+    )
     on.close()
   }
 
@@ -40,7 +55,7 @@ pub view EstimatesDialog(on.close) {
       <div class="entries">
         for at, entry in @draft.entries {
           // The draft loses an area's row one draw after another tab has removed it.
-          place = session.exercise.areas.first_where(it => it.letter == entry.letter.value())
+          place = session.exercise.areas.first_where(it => it.identity() == entry.which.value())
             else continue
           <label>
             <Badge letter={place.letter}/>
@@ -79,3 +94,5 @@ pub view EstimatesDialog(on.close) {
     </form>
   </FormDialog>
 }
+
+fn is_here(which: Identity?) -> Bool { which is some(it) and session.exercise.has_area(it) }

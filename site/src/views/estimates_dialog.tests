@@ -20,10 +20,12 @@ test "an estimate that's typed for an area isn't saved to the one that gets its 
   tab = open_tab("/")
   tab.click("First estimates")
   tab.type("Estimate for Boulder field", "40")
+  is_heard = each(true, false)
   other.return_area(:e)
-  tab.store(:local, "exercise", json.encode(other))
+  tab.store(:local, "exercise", json.encode(other), is_heard: is_heard)
   other.take_area(hut)
-  tab.store(:local, "exercise", json.encode(other))
+  tab.store(:local, "exercise", json.encode(other), is_heard: is_heard)
+  if is_heard { expect tab.value("Estimate for Alpine hut") == "6" }
   tab.click("Save estimates")
   expect likelihoods(tab) == ["32.0%", "22.0%", "16.0%", "12.0%", "6.0%"]
 }

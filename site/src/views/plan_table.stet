@@ -2,7 +2,7 @@
 import fields
 import icons { Icon }
 import extra/data_table
-import ../rules/area { Area, Hundredths, Letter }
+import ../rules/area { Area, Hundredths, Identity, Letter }
 import ../rules/beliefs { last_day }
 import ../rules/detection { Hours }
 import ../rules/plan { Assignment, Plan }
@@ -47,10 +47,10 @@ task let_go {
   @held = none
 }
 
-fn fix_hours(letter: Letter, hours: Hours) {
+fn fix_hours(which: Identity, hours: Hours) {
   session.catch_up()
   before = copy @rows
-  session.fix_hours(letter, hours)
+  session.fix_hours(which, hours)
   @held = Held { rows: before, plan: session.plan }
 }
 
@@ -148,7 +148,7 @@ view AssignedHours(assignment: Assignment) {
         number={assignment.hours}
         low={0}
         high={assignment.hours + if session.plan.has_room_in(place.letter) { 1 } else { 0 }}
-        on.change={fix_hours(place.letter, value)}
+        on.change={fix_hours(place.identity(), value)}
       />
     </span>
     if session.exercise.has_walks() {
@@ -181,14 +181,14 @@ view Actions(place: Area) {
       class="small"
       aria-label="No find in {place.details.name}"
       disabled={session.plan.is_out_of_reach(place)}
-      on.click={dialogs.open(:search(place.letter))}
+      on.click={dialogs.open(:search(place.identity()))}
     >
       "No find"
     </button>
     <button
       class="small ghost icon"
       aria-label="Edit {place.details.name}"
-      on.click={dialogs.open(:change_area(place.letter))}
+      on.click={dialogs.open(:change_area(place.identity()))}
     >
       <Icon name={icons.pencil}/>
     </button>

@@ -1,30 +1,30 @@
 // Asks how long each team searched an area, and shows what that would do before it's recorded.
-import ../rules/area { Area, Letter }
+import ../rules/area { Area, Identity, Letter }
 import ../rules/chance { Chance }
 import ../rules/detection { Hours }
 import ../rules/rota
 import ../session
 import ./hours_form { HoursForm, Report, Revision }
 
-pub view SearchDialog(letter: Letter, on.close) {
-  var planned = rota.planned_in(letter, session.exercise, session.plan)
+pub view SearchDialog(which: Identity, on.close) {
+  var planned = rota.planned_in(which.letter, session.exercise, session.plan)
   var typed = hours_form.as_typed(@planned)
 
-  live report = read_search(letter, @typed)
+  live report = read_search(which.letter, @typed)
 
   fn submit() {
     session.catch_up()
     if @report is :ready(by_team) {
-      session.mark_searched(letter, by_team)
+      session.mark_searched(which, by_team)
       on.close()
     }
   }
 
-  assignment = session.plan.assignment_for(letter) else return
+  assignment = session.plan.assignment_for(which.letter) else return
   place = assignment.area
 
   <HoursForm
-    letter={letter}
+    letter={which.letter}
     title="Nothing found in {place.details.name}"
     accept="Record the search"
     first={@planned}
@@ -41,7 +41,8 @@ pub view SearchDialog(letter: Letter, on.close) {
       }
     }
     view preview() {
-      if @report is :ready(by_team) and chances_after(letter, by_team) is some((revised, outside)) {
+      if @report is :ready(by_team)
+          and chances_after(which.letter, by_team) is some((revised, outside)) {
         <dl class="preview">
           if place.details.walk > 0 {
             <div>

@@ -92,7 +92,7 @@ view Entry(at: Size, revision: Revision, walks: [Walk]) {
         class="small ghost icon"
         aria-label="Correct {search.hours} h in {name} on day {search.day}"
         disabled={search.by_team.is_empty()}
-        on.click={dialogs.open(:correct(search.letter, at, session.exercise.searches))}
+        on.click={dialogs.open(:correct(revision.area.identity(), at, session.exercise.searches))}
       >
         <Icon name={icons.pencil}/>
       </button>

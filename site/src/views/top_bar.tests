@@ -3,7 +3,7 @@
 import json
 import test_tabs { BrowserTab, css, open_tab, role }
 import ../helpers { choose, click_beside_dialog, largest_exercise }
-import ../rules/area { Details }
+import ../rules/area { Details, Identity }
 import ./dialogs { Kind }
 
 with test_tabs
@@ -70,10 +70,12 @@ fn open_dialog(tab: BrowserTab, kind: Kind) {
   }
 }
 
+const ridge = Identity { letter: :a, name: "Ridge" }
+
 const kinds: List<Kind> = [
-  :search(:a),
-  :correct(:a, 0, []),
-  :change_area(:a),
+  :search(ridge),
+  :correct(ridge, 0, []),
+  :change_area(ridge),
   :estimates,
   :open_file,
   :replace(:example),
