@@ -71,8 +71,29 @@ async function returnAndTakeAgain() {
   assert.deepEqual(await texts(figures), before);
 }
 
+async function typeOver(selector, text) {
+  await inPage((it) => document.querySelector(it).select(), selector);
+  await send("Input.insertText", { text });
+}
+
+// Corrects the day's first report, which every later order follows from, and edits an estimate.
+async function correctAndEdit() {
+  await open(exercise);
+  await timePress("#log li:last-child button");
+  await typeOver("[aria-label='Hours for Team 1']", "2");
+  await timePress("dialog .primary");
+  assert.equal((await texts("#log .who")).at(-1), "Team 1: 2 h");
+
+  await timePress("[aria-label='Edit Slope a']");
+  await typeOver("dialog input[inputmode=numeric]", "40");
+  const [, likelihood, outside] = await texts(".preview dd");
+  await timePress("dialog .primary");
+  assert.deepEqual([(await texts("#plan .likelihood"))[0], ...(await texts("#outside"))], [likelihood, outside.split(" → ")[1]]);
+}
+
 await withPage(async () => {
   await returnAndTakeAgain();
+  await correctAndEdit();
   await open(exercise);
   await timePress("[aria-label='More searchers in a team']");
   await timePress("[aria-label='More hours in Slope f']");
