@@ -1,11 +1,12 @@
 // Asks for each team's hours in a line of the log again, and shows what that would do.
 import ../rules/area { Identity }
-import ../rules/beliefs { Beliefs, Search }
+import ../rules/beliefs { Search }
+import ../rules/chance { Chance }
 import ../rules/detection { Hours, max_hours }
 import ../session
 import ./hours_form { HoursForm, Report, Revision }
 
-type Trial = corrected(Beliefs) | refused(why: Text)
+type Trial = corrected(likelihood: Chance, outside: Chance) | refused(why: Text)
 
 // `seen` is the log as it was when the line at `at` was picked.
 pub view CorrectionDialog(which: Identity, at: Size, seen: [Search], on.close) {
@@ -29,8 +30,7 @@ pub view CorrectionDialog(which: Identity, at: Size, seen: [Search], on.close) {
   }
 
   line = seen[at]
-  position = session.exercise.position(line.letter) else return
-  assignment = session.plan.assignments[position]
+  assignment = session.plan.assignment_for(line.letter) else return
 
   <HoursForm
     letter={line.letter}
@@ -46,18 +46,14 @@ pub view CorrectionDialog(which: Identity, at: Size, seen: [Search], on.close) {
       if line.hours_by(team) > 0 { <small>"was {line.hours_by(team)}"</small> }
     }
     view preview() {
-      if @trial is some(:corrected(after)) {
+      if @trial is some(:corrected(likelihood, outside)) {
         <dl class="preview">
           <Revision
             label="Its likelihood in the plan"
             from={assignment.likelihood}
-            to={after.in_area(position)}
+            to={likelihood}
           />
-          <Revision
-            label="Outside every area"
-            from={session.plan.outside}
-            to={after.outside_all()}
-          />
+          <Revision label="Outside every area" from={session.plan.outside} to={outside}/>
         </dl>
       }
     }
@@ -72,7 +68,9 @@ fn try_out(at: Size, seen: [Search], by_team: [Hours]) -> Trial {
     return :refused(session.explain(refusal))
   }
 
-  :corrected(trial.beliefs())
+  position = trial.position(seen[at].letter) else panic("a search is always of an area")
+  after = trial.beliefs()
+  :corrected(after.in_area(position), after.outside_all())
 }
 
 fn too_long(line: Search, team: Int) -> Text {
