@@ -20,7 +20,7 @@ It opens on a made-up example, with six teams and four hours of daylight.
 
 The exercise is saved in the browser. The last 1,000 changes can be undone, until the page is reloaded or another tab makes one. The **Exercise** menu saves and opens files. A dialog that has been typed in stays open at a click beside it, and the browser asks before the page is left. If two tabs edit the same field, the later save wins.
 
-**An area is the same one for as long as it keeps both its letter and its name.** So one that another tab removes, replaces or renames has gone, and what was typed for it is dropped. A dialog that's about it closes, with a notice, and **First estimates** loses just what was typed in its row.
+**An area is the same one for as long as it keeps both its letter and its name.** So one that another tab removes or renames has gone, and what was typed for it is dropped. If another tab replaces the whole exercise, an area stays only where the new one has that letter and that name. A dialog whose area has gone closes, with a notice, and **First estimates** loses just that area's row.
 
 New, Load the example and Open a file ask before they replace the exercise, unless it's the untouched example, the untouched blank one, or the same as its replacement. Start again asks if there's a search to clear. **Save to a file first** leaves the question open, since the page can't tell whether the download arrived. If another tab changes the exercise just as the question is answered, nothing is replaced, and the question shows the new figures.
 
