@@ -77,6 +77,9 @@ Each area has a walk of 0 to 8 whole hours, the same from base or from any other
 
 ## Limits
 
+- The built page needs a web server for its files, and doesn't open from a folder.
+- "Start day 2" doesn't ask, and can move under the pointer. Undo takes it back.
+- If another tab saves the same area just before this one hears of it, this one's save can overwrite a different figure too.
 - The walk home isn't counted, and nor is a walk with no search after it, as when a team turns back.
 - With walks and several fixed areas, a very tight fit can be missed. Then + stops early, or a row says that an hour is missing which other orders would hold. A press of − led to that message twice in 30,000 random ones, and + never does. One fixed area by itself always gets all that fits.
 - With 12 areas, 20 teams, 16 hours and 40 reports against orders, a press took 0.1 to 0.3 s on the machine that this was written on, and up to 1 s if every area was fixed at more than fits.
