@@ -1,8 +1,8 @@
 import json
 import test_tabs { BrowserTab, css, open_tab, role }
 import ../helpers {
-  headline, hours, likelihoods, open_empty_report, open_with, rota_rows, search, second_day,
-  walked_example,
+  headline, hours, likelihoods, open_empty_report, open_with, rota_rows, search, search_as_planned,
+  second_day, walked_example,
 }
 import ../rules/example
 import ../rules/exercise { Resources }
@@ -52,6 +52,17 @@ test "correcting yesterday's search costs today nothing, and is one change" {
   tab.click("Redo")
   tab.reload()
   expect_three_hours_in_the_pasture(tab)
+}
+
+test "a correction that's saved untouched is no change" {
+  set_time_limit(2m)
+  tab = open_tab("/")
+  search_as_planned(tab, "Summit trail")
+  tab.reload()
+  tab.click("Correct 4 h in Summit trail on day 1")
+  tab.click(save)
+  expect tab.count(role(:dialog)) == 0 and tab.count(css(".toast")) == 0
+  expect tab.is_disabled("Undo") and headline(tab) == ["20 of 24", "57.7%", "12.5%"]
 }
 
 test "a corrected search keeps the width that it was recorded with" {
@@ -125,6 +136,22 @@ fn ticks(tab: BrowserTab) -> Text {
   rota_rows(tab).bytes.filter(tile => tile is 'a'..='l' | '=' | ' ').utf8_lossy()
 }
 
+test "a line that's corrected to another team passes the first one's walk to its next search" {
+  set_time_limit(2m)
+  var walked = walked_example()
+  for _ in 0..2 { walked.mark_searched(:b, [0, 0, 0, 1]) }
+  tab = open_with(walked)
+  tab.click(css("#log li:last-child [aria-label^='Correct']"))
+  tab.click("Clear")
+  tab.click("Other teams")
+  tab.type("Hours for Team 1", "1")
+  tab.click(save)
+  expect tab.texts(css("#log .who"))
+    == ["Team 4: 1 h after 2 h walking", "Team 1: 1 h after 2 h walking"]
+  expect rota_rows(tab) == "==bB -AAA -AAA ==bB -CCC -DDD"
+  expect headline(tab) == ["18 of 24", "46.9%", "11.8%"]
+}
+
 test "a correction gives back the fixed hours that the search didn't use" {
   set_time_limit(2m)
   var fixed = example.lost_walker()
@@ -134,6 +161,19 @@ test "a correction gives back the fixed hours that the search didn't use" {
   correct(tab, "2 h in Boulder field on day 1", 1, 1)
   expect hours(tab) == ["9", "4", "5", "3", "2"] and tab.count(css(".pin")) == 1
   expect headline(tab)[..2] == ["23 of 24", "63.7%"]
+}
+
+test "a correction to more than an area's fixed hours leaves it fixed at none" {
+  set_time_limit(2m)
+  var fixed = example.lost_walker()
+  fixed.fix_hours(:e, 3)
+  fixed.mark_searched(:e, [2])
+  tab = open_with(fixed)
+  correct(tab, "2 h in Boulder field on day 1", 1, 4)
+  expect tab.texts(css("#plan tr:has(.pin) .name")) == ["Boulder field"]
+  expect hours(tab)[4] == "0" and tab.count(css(".missing")) == 0
+  expect rota_rows(tab) == "eeee AAAA AAAA ABBB BCCC CDDD"
+  expect headline(tab) == ["20 of 24", "62.4%", "10.1%"]
 }
 
 test "a line that names no team can only be struck out" {

@@ -1,5 +1,5 @@
 import json
-import test_tabs
+import test_tabs { css }
 import ../helpers { click_beside_dialog, open_with, second_day }
 import ../rules/example
 
@@ -51,4 +51,28 @@ test "no button in any dialog acts on an area that has taken its own one's lette
   tab.store(:local, "exercise", other, is_heard: each(true, false))
   if tab.is_visible(button) { tab.click(button) }
   expect tab.stored(:local, "exercise") == other and not tab.is_visible(button)
+}
+
+test "each dialog shows what its change would do, and Cancel changes nothing" {
+  set_time_limit(2m)
+  tab = open_with(second_day())
+  tab.click("No find in Boulder field")
+  expect tab.texts(css(".preview div > *"))[2..]
+    == ["Likelihood of this area", "23.6% → 19.4%", "Outside every area", "29.6% → 31.2%"]
+  tab.click("Cancel")
+
+  tab.click("Correct 5 h in Stream gully on day 1")
+  tab.type("Hours for Team 5", "2")
+  expect tab.texts(css(".preview div > *"))
+    == ["Its likelihood in the plan", "12.5% → 19.5%", "Outside every area", "29.6% → 27.2%"]
+  expect tab.texts(css("[aria-label='Hours for Team 4'] + small")) == ["was 1"]
+  expect tab.texts(css("[aria-label='Hours for Team 5'] + small")) == ["was 4"]
+  tab.click("Cancel")
+
+  tab.click("Edit Boulder field")
+  tab.type("First estimate in %", "12")
+  expect tab.texts(css(".preview div > *"))[2..]
+    == ["Its likelihood in the plan", "31.7%", "Outside every area", "29.6% → 26.4%"]
+  tab.click("Cancel")
+  expect tab.stored(:local, "exercise") == json.encode(second_day()) and tab.is_disabled("Undo")
 }

@@ -87,6 +87,13 @@ test "starting again keeps the teams and the areas" {
   expect tab.is_visible("Hours left, day 1") and hours(tab) == ["13", "5", "6", "4", "0"]
 }
 
+test "starting the untouched example again asks nothing, and is no change" {
+  tab = open_tab("/")
+  choose(tab, "Start again from day 1")
+  expect tab.count(role(:dialog)) == 0 and tab.is_disabled("Undo")
+  expect tab.is_visible("This is day 1, and there were no searches to clear.")
+}
+
 test "a notice only offers Undo if there's something for it to bring back" {
   set_time_limit(2m)
   item = each("Start again from day 1", "New, with no areas", "Load the example")
@@ -104,6 +111,8 @@ test "a blank exercise has the walker outside, and says what to do" {
   choose(tab, "New, with no areas")
   expect headline(tab) == ["24 of 24", "0.0%", "100.0%"]
   expect tab.is_visible("Add an area to get a plan.")
+  expect tab.is_visible("Each area will have its curve here.")
+    and tab.count(css("#comparison")) == 0
   tab.click("Hour by hour")
   choose(tab, "Load the example")
   expect headline(tab) == ["24 of 24", "66.2%", "10.0%"]

@@ -55,6 +55,21 @@ test "fixed hours never come to more than are left" {
   expect hours(tab) == ["0", "0", "0", "0", "1"]
 }
 
+test "a fixed hour that's spent elsewhere is missing, and at dusk no area is called out of reach" {
+  set_time_limit(2m)
+  tab = open_tab("/")
+  search(tab, "Larch forest", 20)
+  for _ in 0..4 { tab.click("More hours in Boulder field") }
+  search(tab, "Summit trail", 1)
+  expect hours(tab)[4] == "3" and tab.texts(css(".missing")) == ["1 fixed hour is missing"]
+  expect tab.count(css("#comparison")) == 1
+  search(tab, "Boulder field", 3)
+  expect headline(tab) == ["0 of 24", "0.0%", "16.9%"]
+  expect tab.texts(css("#plan footer .note"))
+    == ["Today's hours are all spent. The likelihoods carry over to tomorrow."]
+  expect tab.count(css(".out-of-reach")) == 0 and tab.count(css("#comparison")) == 0
+}
+
 test "if every area is fixed, the hours that are over are shown as unused" {
   tab = open_tab("/")
   tab.click("More hours in Boulder field")
@@ -141,6 +156,19 @@ test "in a sorted table, four presses at one spot go to one area" {
 
   expect hours(tab) == ["8", "4", "4", "8", "0"] and headline(tab)[1] == "63.1%"
   expect names(tab) == sorted and tab.texts(css("#plan tr:has(.pin) .name")) == ["High pasture"]
+}
+
+test "on a phone too, the rows keep their order at +, until another order is chosen" {
+  set_time_limit(2m)
+  tab = open_tab("/")
+  tab.resize(375, 800)
+  tab.type("Sort by", "Team hours, descending")
+  for _ in 0..4 { tab.click("More hours in High pasture") }
+  expect names(tab)
+    == ["Larch forest", "Stream gully", "Summit trail", "High pasture", "Boulder field"]
+  expect hours(tab) == ["8", "4", "4", "8", "0"]
+  tab.type("Sort by", "Team hours, ascending")
+  expect hours(tab) == ["0", "4", "4", "8", "8"]
 }
 
 fn area_under_pointer(tab: BrowserTab) -> List<Text> { tab.texts(css("#plan tr:hover .name")) }

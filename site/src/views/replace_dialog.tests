@@ -45,6 +45,19 @@ test "Escape and Enter change nothing, and saving first leaves the question open
   expect names(tab).is_empty()
 }
 
+test "the question says that a file has been saved, until another tab changes the exercise" {
+  set_time_limit(2m)
+  (first, second) = (open_tab("/"), open_tab("/"))
+  search_as_planned(first, "Summit trail")
+  choose(first, "Load the example")
+  first.click("Save to a file first")
+  expect first.texts(css("dialog .note"))
+    == ["The file has gone to your downloads. Check that it's there before you go on."]
+  second.click("More teams")
+  expect first.texts(css("dialog .note"))
+    == ["Undo can take this back, but only until the page is reloaded."]
+}
+
 test "a file is asked about, unless it's refused or is the same as what's open" {
   set_time_limit(2m)
   tab = open_tab("/")
