@@ -5,8 +5,9 @@ import test_tabs { BrowserTab, css, open_tab }
 import ./rules/area { Details, Letter, Walk }
 import ./rules/detection { Hours }
 import ./rules/example
-import ./rules/exercise { Exercise, Resources }
+import ./rules/exercise { Exercise }
 import ./rules/orders
+import ./rules/resources { Resources }
 
 pub fn hours(tab: BrowserTab) -> List<Text> { tab.texts(css("#plan .count")) }
 pub fn likelihoods(tab: BrowserTab) -> List<Text> { tab.texts(css("#plan .likelihood")) }

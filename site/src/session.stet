@@ -9,9 +9,11 @@ import ./rules/area_saving { Forecast, Saving }
 import ./rules/beliefs { Search }
 import ./rules/detection { Hours }
 import ./rules/example
-import ./rules/exercise { Exercise, Refusal, Resources }
+import ./rules/exercise { Exercise }
 import ./rules/plan { Plan }
+import ./rules/refusal { Refusal }
 import ./rules/replacing { Replacement }
+import ./rules/resources { Resources }
 
 const storage_key = "exercise"
 

@@ -4,10 +4,11 @@ import ./detection { Hours }
 import ./example
 import ./orders
 import ./plan { Plan }
+import ./resources { Resources }
 
 // The proof stops short of the planned hours, since their ties are settled in floating point.
 test "the plan is the same whether the first teams or the last did each search" (
-  resources: exercise.Resources,
+  resources: Resources,
   searches: List<(u8, u8)>,
 ) {
   var first = example.lost_walker()

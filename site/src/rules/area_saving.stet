@@ -1,8 +1,9 @@
 // Saving a new or an edited area, and the figures that its dialog shows beforehand.
 import ./area { Area, Details, Identity, max_areas }
 import ./chance { Chance }
-import ./exercise { Exercise, Refusal }
+import ./exercise { Exercise }
 import ./plan { Plan }
+import ./refusal { Refusal }
 
 pub type Saving = new(Details, is_from_outside: Bool) | edited(Identity, Details)
 

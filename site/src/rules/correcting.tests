@@ -2,7 +2,7 @@ import json
 import ../helpers { second_day, walked_example }
 import ./area { Details }
 import ./example
-import ./exercise { Resources }
+import ./resources { Resources }
 import ./walking
 
 fn correct(edit exercise: Exercise, at: Size, by_team: [Hours]) {

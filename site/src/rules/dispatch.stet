@@ -5,8 +5,9 @@
 // leaves no trace.
 import ./beliefs { Beliefs, Search }
 import ./detection { Curve, Hours, Rate, Weight }
-import ./exercise { Exercise, fixed_hours_after }
+import ./exercise { Exercise }
 import ./fixed_hours
+import ./hours_used { fixed_hours_after }
 import ./log_gains { LogGains }
 import ./orders { Field, Orders, Team }
 import ./pair_search { Goal, held_at, improve_any }

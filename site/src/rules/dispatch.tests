@@ -1,9 +1,9 @@
 import random
 import ../helpers { walked_example }
 import ./area { Details, Estimate, Letter }
-import ./exercise { Resources }
 import ./orders { totals }
 import ./plan
+import ./resources { Resources }
 
 type Few = Int where 0 <= it <= 3
 

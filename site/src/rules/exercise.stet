@@ -1,49 +1,15 @@
 // One exercise: who is available, where they might look, and where they've looked so far.
 import json { Json }
-import ./area { Area, Details, Estimate, Identity, Letter, TeamSize, max_areas }
+import ./area { Area, Details, Estimate, Identity, Letter, max_areas }
 import ./beliefs { Beliefs, Day, Search, is_fair_revision }
 import ./detection { Hours, max_hours, unfound }
+import ./hours_used { fixed_hours_after, hours_on, team_hours_on }
 import ./older { ExerciseV1 }
 import ./orders { Field, Team }
+import ./refusal { Refusal }
+import ./resources { Resources, max_teams }
 import ./team_totals
 import ./walking { Trail }
-
-pub const max_teams = 20
-pub const max_daylight = 16
-
-pub type Teams = Int where 1 <= it <= max_teams
-pub type Daylight = Int where 1 <= it <= max_daylight
-
-pub data Resources { teams: Teams = 6, daylight: Daylight = 4, searchers: TeamSize = 4 }
-
-pub fn Resources.team_hours(self) -> Hours { @teams * @daylight }
-
-// Teams are counted from 0. One that isn't there has no hours.
-pub fn Resources.hours_for(self, team: Int) -> Hours {
-  if team < @teams { @daylight } else { 0 }
-}
-
-pub fn team_hours_on(day: Day, team: Int, searches: [Search]) -> Int {
-  searches.sum(search => if search.day == day { search.hours_by(team) } else { 0 })
-}
-
-pub fn hours_on(day: Day, searches: [Search]) -> Int {
-  searches.sum(search => if search.day == day { search.hours } else { 0 })
-}
-
-fn fixed_hours_used(letter: Letter, searches: [Search]) -> Int {
-  searches.sum(search => if search.letter == letter and search.uses_fixed_hours {
-    search.hours
-  } else {
-    0
-  })
-}
-
-// This is worked out from the log, and not counted down, so that striking out a search restores it.
-pub fn fixed_hours_after(place: Area, searches: [Search]) -> Hours? {
-  fixed = try place.fixed_hours
-  Hours(max(0, fixed - fixed_hours_used(place.letter, searches)))
-}
 
 pub type Exercise {
   pub readonly resources: Resources,
@@ -98,24 +64,6 @@ pub Exercise is Json {
     }
   }
 }
-
-pub type Refusal =
-  | no_such_area
-  | too_many_areas
-  | area_was_searched
-  | outside_too_low
-  | outside_too_high
-  | searched_today
-  | no_hours
-  | not_enough_hours
-  | last_day
-  | log_has_changed
-  | stale_correction
-  | names_no_team
-  | day_too_long(team: Int)
-  | figures_have_changed
-  | stale_edit
-  | not_given_up
 
 pub fn Exercise.blank() -> Exercise {
   Exercise { resources: Resources {}, areas: [], outside: 10, searches: [], day: 1 }

@@ -3,8 +3,9 @@ import json { Json }
 import ./area { Area, Estimate, max_areas }
 import ./beliefs { Day, Search }
 import ./detection { Hours }
-import ./exercise { Resources, hours_on, max_teams, team_hours_on }
+import ./hours_used { hours_on, team_hours_on }
 import ./orders { take_first }
+import ./resources { Resources, max_teams }
 
 // This is Exercise as it was then.
 pub type ExerciseV1 {

@@ -5,8 +5,8 @@
 // hours, which leaves very few.
 import ./area { Walk, max_areas }
 import ./detection { Hours }
-import ./exercise { max_daylight }
 import ./orders { Field, Orders, Team }
+import ./resources { max_daylight }
 
 // `worth[at][hours]` is what all the teams' hours in an area are worth together. These are whole
 // numbers whose sums stay under 2^53, so they're exact, and no run of improvements goes in a

@@ -1,8 +1,8 @@
 import ../helpers { mark, set_walks, walked_example, without_walks }
 import ./area { Details, Estimate, Walk }
 import ./example
-import ./exercise { Resources }
 import ./orders
+import ./resources { Resources }
 
 // The figures here come from a separate calculation in floating point, which tried every split.
 test "the example's 24 hours" {

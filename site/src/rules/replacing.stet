@@ -1,7 +1,8 @@
 // Replacing the whole exercise or its log. Undo can't take that back after a reload, so the leader
 // has to agree to it if there's any work to lose.
 import ./example
-import ./exercise { Exercise, Refusal }
+import ./exercise { Exercise }
+import ./refusal { Refusal }
 
 pub type Replacement = restart | blank | example | file(Exercise)
 

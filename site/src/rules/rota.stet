@@ -2,7 +2,8 @@
 import ./area { Area, Letter }
 import ./beliefs { Day, Search }
 import ./detection { Hours }
-import ./exercise { Exercise, team_hours_on }
+import ./exercise { Exercise }
+import ./hours_used { team_hours_on }
 import ./orders { Field, Orders }
 import ./plan { Plan }
 import ./walking { place_after, walk_before, walked_in }

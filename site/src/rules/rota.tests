@@ -1,7 +1,7 @@
 import ../helpers { set_walks }
 import ./area { Walk }
 import ./example
-import ./exercise { Resources }
+import ./resources { Resources }
 
 type Few = Int where 0 <= it <= 4
 

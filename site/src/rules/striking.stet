@@ -3,7 +3,8 @@
 import ./area { Details, Estimate, Letter, max_areas }
 import ./beliefs { Search, last_day }
 import ./detection { Hours }
-import ./exercise { Exercise, Resources, max_teams }
+import ./exercise { Exercise }
+import ./resources { Resources, max_teams }
 import ./walking
 
 // Every change that session.stet makes, apart from those that replace the whole log.

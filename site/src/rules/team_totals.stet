@@ -1,7 +1,9 @@
 // The proof that if each team's hours fit its day, then all of them together fit. Nothing here
 // runs.
 import ./beliefs { Day, Search }
-import ./exercise { Exercise, Resources, hours_on, max_teams, team_hours_on }
+import ./exercise { Exercise }
+import ./hours_used { hours_on, team_hours_on }
+import ./resources { Resources, max_teams }
 
 spec fn worked_by_first(count: Int, day: Day, searches: [Search]) -> Int {
   searches.sum(search => if search.day == day {

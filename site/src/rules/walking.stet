@@ -2,7 +2,7 @@
 // passes its walk to the team's next one.
 import ./area { Letter, Walk }
 import ./beliefs { Day, Search, last_day }
-import ./exercise { max_teams }
+import ./resources { max_teams }
 
 // Where a team is, which is none at base, and how many hours it has walked that day.
 pub data Trail { place: Letter? = none, walked: Int = 0 }

@@ -1,6 +1,7 @@
 import json
 import ../helpers { set_walks, walked_example }
-import ./exercise { Exercise, Resources }
+import ./exercise { Exercise }
+import ./resources { Resources }
 
 test "a team walks to an area that it isn't in, even one that it has left" {
   var exercise = walked_example()

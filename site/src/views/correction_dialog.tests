@@ -5,7 +5,7 @@ import ../helpers {
   second_day, walked_example,
 }
 import ../rules/example
-import ../rules/exercise { Resources }
+import ../rules/resources { Resources }
 
 with test_tabs
 

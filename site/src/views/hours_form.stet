@@ -2,7 +2,7 @@
 import ../rules/area { Letter }
 import ../rules/chance { Chance }
 import ../rules/detection { Hours }
-import ../rules/exercise { max_teams }
+import ../rules/resources { max_teams }
 import ../session
 import ./badge { Badge }
 import ./form_dialog { FormDialog }

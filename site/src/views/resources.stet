@@ -1,6 +1,6 @@
 // Who is available today, and for how long.
 import ../rules/area { max_team_size }
-import ../rules/exercise { Resources, max_daylight, max_teams }
+import ../rules/resources { Resources, max_daylight, max_teams }
 import ../session
 import ./stepper { Stepper }
 

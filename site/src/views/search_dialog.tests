@@ -5,7 +5,7 @@ import ../helpers {
   set_walk, walked_example,
 }
 import ../rules/example
-import ../rules/exercise
+import ../rules/resources { Resources }
 
 with test_tabs
 
@@ -89,7 +89,7 @@ test "hours that aren't whole, or that the team doesn't have, can't be recorded"
 
 test "with 20 teams on a phone, the usual report needs no scrolling" {
   var crowd = example.lost_walker()
-  crowd.set_resources(exercise.Resources { teams: 20 })
+  crowd.set_resources(Resources { teams: 20 })
   tab = open_tab("/")
   tab.store(:local, "exercise", json.encode(crowd))
   tab.resize(340, 560)
@@ -141,7 +141,7 @@ test "a report stays open if another tab has just used its team's hours, or sent
   if each(true, false) {
     other.mark_searched(:a, [0, 0, 0, 0, 0, 4])
   } else {
-    other.set_resources(exercise.Resources { teams: 5 })
+    other.set_resources(Resources { teams: 5 })
   }
 
   tab = open_tab("/")
@@ -218,7 +218,7 @@ test "teams that report against their orders don't trade places" {
 test "on a long day teams go on to a second area, and reporting the first moves no other tile" {
   set_time_limit(2m)
   var pair = walked_example()
-  pair.set_resources(exercise.Resources { teams: 2, daylight: 8 })
+  pair.set_resources(Resources { teams: 2, daylight: 8 })
   tab = open_with(pair)
   expect hours(tab) == ["4", "3", "2", "2", "0"] and headline(tab)[1] == "45.0%"
   planned = rota_rows(tab)
