@@ -7,9 +7,9 @@ import ./detection { Hours, max_hours, unfound }
 import ./hours_used { fixed_hours_after, hours_on, team_hours_on }
 import ./older { ExerciseV1 }
 import ./orders { Field, Team }
+import ./proofs/team_totals
 import ./refusal { Refusal }
 import ./resources { Resources, max_teams }
-import ./team_totals
 import ./walking { Trail }
 
 part exercise/areas, exercise/fixing, exercise/log, exercise/today

@@ -1,9 +1,9 @@
 // The proof that taking an area from the outside, or returning one, costs no other area anything.
 // The page doesn't run any of this.
-import ./area { Details, Letter }
-import ./exercise { Exercise }
-import ./history { Revision, beliefs_after, chance_so_far, is_true_line, revisions }
-import ./plan { Plan }
+import ../area { Details, Letter }
+import ../exercise { Exercise }
+import ../history { Revision, beliefs_after, chance_so_far, is_true_line, revisions }
+import ../plan { Plan }
 
 // Each area that's in both plans has the same likelihood in them.
 spec fn is_same_in_plan(a: Exercise, b: Exercise) -> Bool {

@@ -1,8 +1,10 @@
 // The proof that it makes no difference to the likelihoods which teams did a search, or how far
 // they walked. With no walks, it makes none to the hours that are left either. Nothing here runs.
-import ./beliefs { Search }
-import ./exercise { Exercise }
-import ./team_totals
+import ../beliefs { Search }
+import ../exercise { Exercise }
+import ../hours_used { hours_on }
+import ../resources { max_teams }
+import ./team_totals { one_more_team, worked_by_first }
 
 spec fn differ_only_in_teams_and_walks(searches: [Search], others: [Search]) -> Bool {
   others.size == searches.size and every at, search in searches {
@@ -26,8 +28,8 @@ pub proof fn teams_change_no_figure(one: Exercise, other: Exercise) {
 
   // Each has then spent just its searches' hours, and those are the same.
   if not one.has_walks() {
-    team_totals.only_searching_is_spent(one)
-    team_totals.only_searching_is_spent(other)
+    only_searching_is_spent(one)
+    only_searching_is_spent(other)
   }
 }
 
@@ -46,5 +48,29 @@ pub proof fn walks_change_no_likelihood(one: Exercise, other: Exercise) {
     one.beliefs().weights[at] == other.beliefs().weights[at]
   } by {
     beliefs.same_evidence(place, other.areas[at], one.searches, other.searches)
+  }
+}
+
+// With no walks, the hours that are spent are just those of today's searches.
+proof fn only_searching_is_spent(exercise: Exercise) {
+  require not exercise.has_walks()
+  claim exercise.hours_spent() == hours_on(exercise.day, exercise.searches)
+
+  prove exercise.searches.all(search => search.day != exercise.day or search.walk == 0)
+
+  first_teams_add_up(exercise, max_teams)
+}
+
+proof fn first_teams_add_up(exercise: Exercise, count: Size) {
+  require count <= max_teams
+  require exercise.searches.all(search => search.day != exercise.day or search.walk == 0)
+  decreases count
+  claim worked_by_first(count, exercise.day, exercise.searches)
+    == range_list(0, min(count, exercise.resources.teams))
+      .sum(team => exercise.hours_spent_by(team))
+
+  if count > 0 {
+    first_teams_add_up(exercise, count - 1)
+    one_more_team(count - 1, exercise.day, exercise.searches)
   }
 }

@@ -1,9 +1,9 @@
 import json
-import ../helpers { second_day, walked_example }
-import ./area { Details }
-import ./example
-import ./resources { Resources }
-import ./walking
+import ../../helpers { second_day, walked_example }
+import ../area { Details }
+import ../example
+import ../resources { Resources }
+import ../walking
 
 fn correct(edit exercise: Exercise, at: Size, by_team: [Hours]) {
   exercise.correct_search(at, copy exercise.searches, by_team)

@@ -2,8 +2,8 @@
 //
 // Put a price on an hour: the most that one more would add anywhere. Every hour in the plan adds at
 // least that, and every other hour at most that, so no exchange of hours can come out ahead.
-import ./allocation { Bid, all_reach, allocate, gain, is_balanced }
-import ./detection { Hours }
+import ../allocation { Bid, all_reach, allocate, gain, is_balanced }
+import ../detection { Hours }
 
 // The weight that's found in the first `count` areas, if each is searched for its hours.
 pub spec fn total_found(bids: [Bid], hours: [Hours], count: Int) -> Int {

@@ -1,10 +1,10 @@
 // Carries the proof in best_split.stet from the bids to the figures that the page shows. Nothing
 // here runs.
+import ../chance { is_at_most }
+import ../detection { Hours, unfound }
+import ../exercise { Exercise }
+import ../plan { Plan, bids_for, released }
 import ./best_split { total_found }
-import ./chance { is_at_most }
-import ./detection { Hours, unfound }
-import ./exercise { Exercise }
-import ./plan { Plan, bids_for, released }
 
 // The weight that some hours in one area would find, from the exercise alone.
 spec fn found_in(exercise: Exercise, at: Int, hours: Int) -> Int {

@@ -1,9 +1,9 @@
 // The proof that correcting a search leaves the exercise as if it had been recorded so in the first
 // place, whatever the leader has done in between. The page doesn't run any of this.
-import ./area { Letter }
-import ./beliefs { Search }
-import ./detection { Hours }
-import ./exercise { Exercise }
+import ../area { Letter }
+import ../beliefs { Search }
+import ../detection { Hours }
+import ../exercise { Exercise }
 import ./striking { Change, changed }
 
 // Two leaders run the same exercise, and one of them has the wrong hours at `at` in the log.

@@ -1,10 +1,10 @@
-import ../helpers { mark }
-import ./area { Letter }
-import ./detection { Hours }
-import ./example
-import ./orders
-import ./plan { Plan }
-import ./resources { Resources }
+import ../../helpers { mark }
+import ../area { Letter }
+import ../detection { Hours }
+import ../example
+import ../orders
+import ../plan { Plan }
+import ../resources { Resources }
 
 // The proof stops short of the planned hours, since their ties are settled in floating point.
 test "the plan is the same whether the first teams or the last did each search" (

@@ -1,6 +1,6 @@
-import ../helpers { hut }
-import ./example
-import ./plan { Plan }
+import ../../helpers { hut }
+import ../example
+import ../plan { Plan }
 
 // The claims would hold if every change were refused, so this follows some that mustn't be.
 test "a mistake is struck out after fixed hours, other searches and another striking" {

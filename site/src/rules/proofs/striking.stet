@@ -1,11 +1,11 @@
 // The proof that striking out a search leaves the exercise as if it had never been recorded,
 // whatever the leader has done in between. The page doesn't run any of this.
-import ./area { Details, Estimate, Letter, max_areas }
-import ./beliefs { Search, last_day }
-import ./detection { Hours }
-import ./exercise { Exercise }
-import ./resources { Resources, max_teams }
-import ./walking
+import ../area { Details, Estimate, Letter, max_areas }
+import ../beliefs { Search, last_day }
+import ../detection { Hours }
+import ../exercise { Exercise }
+import ../resources { Resources, max_teams }
+import ../walking
 
 // Every change that session.stet makes, apart from those that replace the whole log.
 pub type Change =

@@ -1,11 +1,10 @@
 // The proof that if each team's hours fit its day, then all of them together fit. Nothing here
 // runs.
-import ./beliefs { Day, Search }
-import ./exercise { Exercise }
-import ./hours_used { hours_on, team_hours_on }
-import ./resources { Resources, max_teams }
+import ../beliefs { Day, Search }
+import ../hours_used { hours_on, team_hours_on }
+import ../resources { Resources, max_teams }
 
-spec fn worked_by_first(count: Int, day: Day, searches: [Search]) -> Int {
+pub spec fn worked_by_first(count: Int, day: Day, searches: [Search]) -> Int {
   searches.sum(search => if search.day == day {
     search.by_team[..min(max(0, count), search.by_team.size)].sum()
   } else {
@@ -41,34 +40,10 @@ proof fn first_teams_fit(count: Size, day: Day, searches: [Search], resources: R
   }
 }
 
-proof fn one_more_team(team: Size, day: Day, searches: [Search]) {
+pub proof fn one_more_team(team: Size, day: Day, searches: [Search]) {
   decreases searches.size
   claim worked_by_first(team + 1, day, searches)
     == worked_by_first(team, day, searches) + team_hours_on(day, team, searches)
 
   if searches.size > 0 { one_more_team(team, day, searches[..searches.size - 1]) }
-}
-
-// With no walks, the hours that are spent are just those of today's searches.
-pub proof fn only_searching_is_spent(exercise: Exercise) {
-  require not exercise.has_walks()
-  claim exercise.hours_spent() == hours_on(exercise.day, exercise.searches)
-
-  prove exercise.searches.all(search => search.day != exercise.day or search.walk == 0)
-
-  first_teams_add_up(exercise, max_teams)
-}
-
-proof fn first_teams_add_up(exercise: Exercise, count: Size) {
-  require count <= max_teams
-  require exercise.searches.all(search => search.day != exercise.day or search.walk == 0)
-  decreases count
-  claim worked_by_first(count, exercise.day, exercise.searches)
-    == range_list(0, min(count, exercise.resources.teams))
-      .sum(team => exercise.hours_spent_by(team))
-
-  if count > 0 {
-    first_teams_add_up(exercise, count - 1)
-    one_more_team(count - 1, exercise.day, exercise.searches)
-  }
 }
