@@ -96,47 +96,29 @@ pub proof fn same_trail(day: Day, team: Int, searches: [Search], others: [Search
   }
 }
 
-// Without one of its searches, a team has walked no more. If that leaves it somewhere else, it has
-// saved enough to walk to where it was.
-pub proof fn striking_adds_no_walking(day: Day, team: Int, searches: [Search], at: Size) {
-  require at < searches.size
-
-  spec (struck, rest) = (searches[at], searches.without(at))
-
-  require every search in searches {
-    if search.day == day and struck.day == day and search.letter == struck.letter {
-      search.walk == struck.walk
-    }
-  }
-
-  decreases searches.size
-
-  claim walked_in(day, team, rest) <= walked_in(day, team, searches)
-  claim if place_after(day, team, rest) != place_after(day, team, searches) {
-    struck.day == day
-      and place_after(day, team, searches) == struck.letter
-      and walked_in(day, team, rest) + struck.walk <= walked_in(day, team, searches)
-  }
-
-  spec earlier = searches[..searches.size - 1]
-  if at < earlier.size { striking_adds_no_walking(day, team, earlier, at) }
-}
-
-// The same goes for a search that's replaced by `line`, if that gives the team no more hours that
-// day.
-pub proof fn lowering_adds_no_walking(
+// A team has walked no more if the search at `at` is struck out, or is replaced by one that gives
+// it no more hours that day. If that leaves it somewhere else, it has saved enough to walk to where
+// it was.
+pub proof fn less_searching_adds_no_walking(
   day: Day,
   team: Int,
   searches: [Search],
   at: Size,
-  line: Search,
+  replacement: Search?,
 ) {
   require at < searches.size
 
-  spec (was, lowered) = (searches[at], searches.with_item_at(at, line))
+  spec was = searches[at]
+  spec less = match replacement {
+    none => searches.without(at)
+    some(line) => searches.with_item_at(at, line)
+  }
 
-  require line.day == was.day and line.letter == was.letter and line.walk == was.walk
-  require was.day != day or line.hours_by(team) <= was.hours_by(team)
+  require if replacement is some(line) {
+    (line.day == was.day and line.letter == was.letter and line.walk == was.walk)
+      and (was.day != day or line.hours_by(team) <= was.hours_by(team))
+  }
+
   require every search in searches {
     if search.day == day and was.day == day and search.letter == was.letter {
       search.walk == was.walk
@@ -145,13 +127,15 @@ pub proof fn lowering_adds_no_walking(
 
   decreases searches.size
 
-  claim walked_in(day, team, lowered) <= walked_in(day, team, searches)
-  claim if place_after(day, team, lowered) != place_after(day, team, searches) {
+  claim walked_in(day, team, less) <= walked_in(day, team, searches)
+  claim if place_after(day, team, less) != place_after(day, team, searches) {
     was.day == day
       and place_after(day, team, searches) == was.letter
-      and walked_in(day, team, lowered) + was.walk <= walked_in(day, team, searches)
+      and walked_in(day, team, less) + was.walk <= walked_in(day, team, searches)
   }
 
   spec earlier = searches[..searches.size - 1]
-  if at < earlier.size { lowering_adds_no_walking(day, team, earlier, at, line) }
+  if at < earlier.size {
+    less_searching_adds_no_walking(day, team, earlier, at, replacement)
+  }
 }

@@ -88,7 +88,7 @@ pub fn Exercise.strike_search(edit self, at: Size, seen: [Search]) {
   prove every team in 0..max_teams {
     walking.walked_in(@day, team, @searches.without(at)) <= walking.walked_in(@day, team, @searches)
   } by {
-    walking.striking_adds_no_walking(@day, team, @searches, at)
+    walking.less_searching_adds_no_walking(@day, team, @searches, at, none)
   }
 
   _ = @searches.remove(at)
@@ -138,7 +138,7 @@ pub fn Exercise.correct_search(edit self, at: Size, seen: [Search], by_team: [Ho
       <= @resources.hours_for(team)
   } by {
     if was.day != @day or log[at].hours_by(team) <= was.hours_by(team) {
-      walking.lowering_adds_no_walking(@day, team, @searches, at, log[at])
+      walking.less_searching_adds_no_walking(@day, team, @searches, at, log[at])
     }
   }
 

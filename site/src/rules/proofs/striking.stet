@@ -118,7 +118,9 @@ proof fn correct_twin_is_allowed(twins: Twins, change: Change) {
       with_it.most_hours_in(place) <= without.most_hours_in(place)
     }
   } by {
-    walking.striking_adds_no_walking(twins.mistaken.day, team, twins.mistaken.searches, twins.at)
+    walking.less_searching_adds_no_walking(
+      twins.mistaken.day, team, twins.mistaken.searches, twins.at, none,
+    )
   }
 }
 
@@ -135,7 +137,7 @@ proof fn correct_twin_can_correct(twins: Twins, other: Size, line: Size, by_team
   prove every team in 0..max_teams {
     walking.walked_in(was.day, team, log.without(twins.at)) <= walking.walked_in(was.day, team, log)
   } by {
-    walking.striking_adds_no_walking(was.day, team, log, twins.at)
+    walking.less_searching_adds_no_walking(was.day, team, log, twins.at, none)
   }
 }
 
