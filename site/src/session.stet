@@ -50,7 +50,7 @@ pub table explain(refusal: Refusal) -> Str {
 
 // The controls only offer what's allowed, but another tab may have changed the exercise since.
 // That's why a change names its area by an Identity, and never by its letter alone.
-// A new kind of change also needs a case in rules/striking.stet, or that proof won't cover it.
+// A new kind of change also needs a case in rules/changes.stet, or the proofs won't cover it.
 fn change(make_change: pure fn(edit Exercise) fails Refusal) -> ignorable Bool {
   before = @store.change(it => {
     found = copy it

@@ -2,9 +2,9 @@
 // place, whatever the leader has done in between. The page doesn't run any of this.
 import ../area { Letter }
 import ../beliefs { Search }
+import ../changes { Change, changed }
 import ../detection { Hours }
 import ../exercise { Exercise }
-import ./striking { Change, changed }
 
 // Two leaders run the same exercise, and one of them has the wrong hours at `at` in the log.
 type Twins { mistaken: Exercise, correct: Exercise, at: Size }
