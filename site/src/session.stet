@@ -6,10 +6,11 @@ import extra/undo
 import widgets/toasts
 import ./rules/area { Estimate, Identity }
 import ./rules/area_saving { Forecast, Saving }
-import ./rules/beliefs { Search }
+import ./rules/changes
 import ./rules/detection { Hours }
 import ./rules/example
 import ./rules/exercise { Exercise }
+import ./rules/picked_line { PickedLine }
 import ./rules/plan { Plan }
 import ./rules/refusal { Refusal }
 import ./rules/replacing { Replacement }
@@ -30,22 +31,23 @@ pub live can_undo = @history.can_undo()
 pub live can_redo = @history.can_redo()
 
 pub table explain(refusal: Refusal) -> Str {
-  :no_such_area         => "That area has been removed or renamed."
-  :too_many_areas       => "There's no room for another area."
-  :area_was_searched    => "This area has been searched, so it can't be removed."
-  :outside_too_low      => "The outside has to keep a first estimate of at least 1."
-  :outside_too_high     => "The outside's first estimate would pass 100, so nothing was returned."
-  :searched_today       => "This area has been searched today, so its walk can't be changed."
-  :no_hours             => "A search takes at least an hour."
-  :not_enough_hours     => "That would give a team more hours than it has today."
-  :last_day             => "An exercise can't go on any longer."
-  :log_has_changed      => "Another tab has changed the exercise, so nothing was struck out."
-  :stale_correction     => "Another tab has changed the exercise, so nothing was corrected."
-  :names_no_team        => "That search names no team, so it can only be struck out."
-  :day_too_long(_)      => "A team's searches and walks wouldn't fit in its day."
-  :figures_have_changed => "Another tab has changed the figures, so the area wasn't added."
-  :stale_edit           => "Another tab has changed the figures, so the area wasn't saved."
-  :not_given_up         => "Another tab has changed the exercise, so nothing was replaced."
+  :no_such_area        => "That area has been removed or renamed."
+  :too_many_areas      => "There's no room for another area."
+  :area_was_searched   => "This area has been searched, so it can't be removed."
+  :outside_too_low     => "The outside has to keep a first estimate of at least 1."
+  :outside_too_high    => "The outside's first estimate would pass 100, so nothing was returned."
+  :searched_today      => "This area has been searched today, so its walk can't be changed."
+  :no_hours            => "A search takes at least an hour."
+  :not_enough_hours    => "That would give a team more hours than it has today."
+  :last_day            => "An exercise can't go on any longer."
+  :no_such_line        => "That search is no longer in the log."
+  :names_no_team       => "That search names no team, so it can only be struck out."
+  :day_too_long(_)     => "A team's searches and walks wouldn't fit in its day."
+  :outdated_strike_out => "Another tab has changed the exercise, so nothing was struck out."
+  :outdated_correction => "Another tab has changed the exercise, so nothing was corrected."
+  :outdated_new_area   => "Another tab has changed the figures, so the area wasn't added."
+  :outdated_area_edit  => "Another tab has changed the figures, so the area wasn't saved."
+  :not_given_up        => "Another tab has changed the exercise, so nothing was replaced."
 }
 
 // The controls only offer what's allowed, but another tab may have changed the exercise since.
@@ -130,12 +132,12 @@ pub fn mark_searched(which: Identity, by_team: [Hours]) {
   change(it => it.mark_searched(it.letter_of(which), by_team))
 }
 
-pub fn strike_search(at: Size, seen: [Search]) { change(it => it.strike_search(at, seen)) }
+pub fn strike_search(line: PickedLine) { change(it => changes.apply(edit it, line.striking(it))) }
 
-pub fn correct_search(which: Identity, at: Size, seen: [Search], by_team: [Hours]) {
+pub fn correct_search(which: Identity, line: PickedLine, by_team: [Hours]) {
   change(it => {
     if not it.has_area(which) { fail Refusal.no_such_area }
-    it.correct_search(at, seen, by_team)
+    changes.apply(edit it, line.correcting(it, by_team))
   })
 }
 

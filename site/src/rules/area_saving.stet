@@ -84,7 +84,7 @@ pub fn save_as_shown(edit exercise: Exercise, saving: Saving, shown: Forecast) {
   }
 
   if forecast(exercise, saving) != shown {
-    fail if saving is :new(_, _) { Refusal.figures_have_changed } else { Refusal.stale_edit }
+    fail if saving is :new(_, _) { Refusal.outdated_new_area } else { Refusal.outdated_area_edit }
   }
 
   _ = save(edit exercise, saving)

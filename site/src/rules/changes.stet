@@ -79,8 +79,8 @@ pub fn apply(edit exercise: Exercise, change: Change) {
     :fix_hours(letter, hours) => exercise.fix_hours(letter, hours)
     :release_hours => exercise.release_hours()
     :mark_searched(letter, by_team) => exercise.mark_searched(letter, by_team)
-    :strike_search(at) => exercise.strike_search(at, copy exercise.searches)
-    :correct_search(at, by_team) => exercise.correct_search(at, copy exercise.searches, by_team)
+    :strike_search(at) => exercise.strike_search(at)
+    :correct_search(at, by_team) => exercise.correct_search(at, by_team)
     :start_next_day => exercise.start_next_day()
   }
 }

@@ -61,7 +61,7 @@ fn take_step(edit exercise: Exercise, step: Step) {
         expect orders_for(exercise) == expected
       }
       :fix_hours(at, hours) => exercise.fix_hours(Letter.all[at], hours % 16)
-      :strike(line) => exercise.strike_search(line % 4, copy exercise.searches)
+      :strike(line) => exercise.strike_search(line % 4)
       :more_searchers => exercise.set_resources(Resources { ..now, searchers: now.searchers + 1 })
       :next_day => exercise.start_next_day()
     }

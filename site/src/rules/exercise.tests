@@ -37,7 +37,7 @@ test "an area can be removed once its searches are struck out" {
   var exercise = example.lost_walker()
   mark(edit exercise, :b, 3)
   expect exercise.remove_area(:b) fails :area_was_searched
-  exercise.strike_search(0, copy exercise.searches)
+  exercise.strike_search(0)
   expect exercise == example.lost_walker()
   exercise.remove_area(:b)
   expect exercise.mark_searched(:b, [1]) fails :no_such_area
@@ -50,12 +50,12 @@ test "fixed hours count only the searches that came after them, and are still in
   mark(edit exercise, :e, 2)
   mark(edit exercise, :e, 2)
   expect exercise.fixed_hours_left(4) == 0
-  exercise.strike_search(1, copy exercise.searches)
+  exercise.strike_search(1)
   expect exercise.fixed_hours_left(4) == 1
-  exercise.strike_search(0, copy exercise.searches)
+  exercise.strike_search(0)
   expect exercise.fixed_hours_left(4) == 1
   exercise.fix_hours(:e, 5)
-  exercise.strike_search(0, copy exercise.searches)
+  exercise.strike_search(0)
   expect exercise.fixed_hours_left(4) == 5
 }
 

@@ -31,7 +31,7 @@ test "an older exercise keeps its figures, and today's hours fill the teams in t
   // Once it has been saved again, striking out a search moves no other.
   var later = json.decode<Exercise>(json.encode(opened))
   if not later.searches.is_empty() {
-    later.strike_search(0, opened.searches)
+    later.strike_search(0)
     expect json.decode<Exercise>(json.encode(later)).searches == opened.searches[1..]
   }
 }

@@ -9,10 +9,12 @@ pub type Refusal =
   | no_hours
   | not_enough_hours
   | last_day
-  | log_has_changed
-  | stale_correction
+  | no_such_line
   | names_no_team
   | day_too_long(team: Int)
-  | figures_have_changed
-  | stale_edit
+  // Another tab has changed what the leader was shown for one of these actions.
+  | outdated_strike_out
+  | outdated_correction
+  | outdated_new_area
+  | outdated_area_edit
   | not_given_up

@@ -31,7 +31,7 @@ test "striking out a search passes its walk to the next" {
   exercise.mark_searched(:b, [1])
   once = copy exercise
   exercise.mark_searched(:b, [1])
-  exercise.strike_search(0, copy exercise.searches)
+  exercise.strike_search(0)
   expect exercise == once and exercise.hours_spent() == 3
 }
 
@@ -69,6 +69,6 @@ test "each line has the walks of its own day, and they pass on there too" {
   set_walks(edit exercise, [1, 3, 1, 1, 0])
   exercise.mark_searched(:b, [0, 1])
   expect walks_in(exercise.searches) == [[2], [0, 2], [0, 3]]
-  exercise.strike_search(0, copy exercise.searches)
+  exercise.strike_search(0)
   expect walks_in(exercise.searches) == [[2, 2], [0, 3]]
 }

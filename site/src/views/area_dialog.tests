@@ -389,7 +389,7 @@ test "a new area isn't saved on figures that another tab has only just changed" 
   tab = open_with(other)
   describe_hut(tab)
   if not is_ticked { tab.click(take_box) }
-  other.strike_search(0, copy other.searches)
+  other.strike_search(0)
   tab.store(:local, "exercise", json.encode(other), is_heard: false)
   tab.click("Save area")
   expect tab.stored(:local, "exercise") == json.encode(other)
@@ -440,7 +440,7 @@ test "an edit isn't saved on figures that another tab has only just changed" {
   tab = open_with(other)
   tab.click("Edit Larch forest")
   tab.type("First estimate in %", "40")
-  other.strike_search(0, copy other.searches)
+  other.strike_search(0)
   tab.store(:local, "exercise", json.encode(other), is_heard: false)
   tab.click("Save area")
   expect tab.stored(:local, "exercise") == json.encode(other)

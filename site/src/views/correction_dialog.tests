@@ -189,7 +189,7 @@ test "nothing is corrected once another tab has altered the log's lines, heard o
   tab = open_with(other)
   tab.click("Correct 4 h in Summit trail on day 1")
   tab.type("Hours for Team 4", "2")
-  other.strike_search(0, copy other.searches)
+  other.strike_search(0)
   tab.store(:local, "exercise", json.encode(other), is_heard: each(true, false))
   tab.press("enter")
   expect tab.is_visible("Another tab has changed the exercise, so nothing was corrected.")

@@ -1,7 +1,7 @@
 // Which dialog is open. Several parts of the page can open one.
 import widgets/toasts
 import ../rules/area { Identity }
-import ../rules/beliefs { Search }
+import ../rules/picked_line { PickedLine }
 import ../rules/replacing { Replacement }
 import ../session
 import ./area_dialog { AreaDialog }
@@ -13,7 +13,7 @@ import ./search_dialog { SearchDialog }
 
 pub type Kind =
   | search(Identity)
-  | correct(Identity, at: Size, seen: List<Search>)
+  | correct(Identity, PickedLine)
   | change_area(Identity)
   | new_area
   | estimates
@@ -38,7 +38,7 @@ pub fn ask_to_replace(replacement: Replacement) {
 
 // Another tab can remove the area that a dialog is about, or give its letter to another.
 live lost_area = match @current {
-  some(:search(which)) | some(:correct(which, _, _)) | some(:change_area(which))
+  some(:search(which)) | some(:correct(which, _)) | some(:change_area(which))
     if not session.exercise.has_area(which) => some(which.name)
   else => none
 }
@@ -58,9 +58,7 @@ pub view OpenDialog() {
 
   match kind {
     :search(which) => <SearchDialog which={which} on.close={close()}/>
-    :correct(which, at, seen) => {
-      <CorrectionDialog which={which} at={at} seen={seen} on.close={close()}/>
-    }
+    :correct(which, line) => <CorrectionDialog which={which} line={line} on.close={close()}/>
     :change_area(which) => {
       assignment = session.plan.assignment_for(which.letter) else return
       <AreaDialog place={assignment.area} on.close={close()}/>

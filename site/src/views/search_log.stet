@@ -4,6 +4,7 @@ import widgets/dialog
 import ../rules/area { Walk }
 import ../rules/beliefs { Search }
 import ../rules/history { Revision }
+import ../rules/picked_line { PickedLine }
 import ../rules/walking
 import ../session
 import ./badge { Badge }
@@ -46,17 +47,19 @@ fn is_outside_likeliest() -> Bool {
     and 2 * session.plan.outside.part > session.plan.outside.whole
 }
 
+fn pick(at: Size) -> PickedLine { PickedLine { at, seen: session.exercise.searches } }
+
 action strike(at: Size, name: Text) {
   skip if running
 
-  seen = copy session.exercise.searches
+  line = pick(at)
   is_sure = await dialog.confirm(
     "Strike out this search of {name}?",
     detail: "The likelihoods and the hours will be as if it had never been recorded.",
     accept: "Strike out",
     is_destructive: true,
   )
-  if is_sure { session.strike_search(at, seen) }
+  if is_sure { session.strike_search(line) }
 }
 
 fn teams_of(search: Search, walks: [Walk]) -> Text {
@@ -92,7 +95,7 @@ view Entry(at: Size, revision: Revision, walks: [Walk]) {
         class="small ghost icon"
         aria-label="Correct {search.hours} h in {name} on day {search.day}"
         disabled={search.by_team.is_empty()}
-        on.click={dialogs.open(:correct(revision.area.identity(), at, session.exercise.searches))}
+        on.click={dialogs.open(:correct(revision.area.identity(), pick(at)))}
       >
         <Icon name={icons.pencil}/>
       </button>

@@ -4,6 +4,7 @@ import json
 import test_tabs { BrowserTab, css, open_tab, role }
 import ../helpers { choose, click_beside_dialog, largest_exercise }
 import ../rules/area { Details, Identity }
+import ../rules/picked_line { PickedLine }
 import ./dialogs { Kind }
 
 with test_tabs
@@ -56,7 +57,7 @@ fn expect_on_top(tab: BrowserTab) {
 fn open_dialog(tab: BrowserTab, kind: Kind) {
   match kind {
     :search(_) => tab.click("No find in Ridge")
-    :correct(_, _, _) => tab.click("Correct 1 h in Ridge on day 99")
+    :correct(_, _) => tab.click("Correct 1 h in Ridge on day 99")
     :change_area(_) => tab.click("Edit Ridge")
     :estimates => tab.click("First estimates")
     :open_file => choose(tab, "Open a file…")
@@ -74,7 +75,7 @@ const ridge = Identity { letter: :a, name: "Ridge" }
 
 const kinds: List<Kind> = [
   :search(ridge),
-  :correct(ridge, 0, []),
+  :correct(ridge, PickedLine { at: 0, seen: [] }),
   :change_area(ridge),
   :estimates,
   :open_file,

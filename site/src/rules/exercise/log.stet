@@ -74,17 +74,16 @@ pub fn Exercise.mark_searched(edit self, letter: Letter, by_team: [Hours]) {
   proof beliefs.last_search(@areas, @outside, @searches, at)
 }
 
-// Takes back a search that was recorded by mistake. Two searches can be alike, so it's named by its
-// place in the log that the leader saw. That's refused if it may now be another search's place.
-pub fn Exercise.strike_search(edit self, at: Size, seen: [Search]) {
-  claim succeeds == (at < seen.size and (old @searches).starts_with(seen))
+// Takes back a search that was recorded by mistake. `at` is its position in the log.
+pub fn Exercise.strike_search(edit self, at: Size) {
+  claim succeeds == (at < old @searches.size)
   claim if fails {
     identical(self, old self)
   } else {
     identical(self, Exercise { ..old self, searches: (old @searches).without(at) })
   }
 
-  if at >= seen.size or not @searches.starts_with(seen) { fail Refusal.log_has_changed }
+  if at >= @searches.size { fail Refusal.no_such_line }
   prove every team in 0..max_teams {
     walking.walked_in(@day, team, @searches.without(at)) <= walking.walked_in(@day, team, @searches)
   } by {
@@ -108,10 +107,9 @@ pub spec fn Exercise.can_correct(self, at: Size, by_team: [Hours]) -> Bool {
   }
 }
 
-// Gives each team's hours in a line of the log again. The line is named as for striking it out.
-pub fn Exercise.correct_search(edit self, at: Size, seen: [Search], by_team: [Hours]) {
-  claim succeeds
-    == (at < seen.size and (old @searches).starts_with(seen) and old @can_correct(at, by_team))
+// Gives each team's hours in a line of the log again.
+pub fn Exercise.correct_search(edit self, at: Size, by_team: [Hours]) {
+  claim succeeds == old @can_correct(at, by_team)
   claim if fails { identical(self, old self) }
 
   // Nothing changes but that line's hours.
@@ -120,7 +118,7 @@ pub fn Exercise.correct_search(edit self, at: Size, seen: [Search], by_team: [Ho
     identical(self, Exercise { ..old self, searches: (old @searches).with_item_at(at, line) })
   }
 
-  if at >= seen.size or not @searches.starts_with(seen) { fail Refusal.stale_correction }
+  if at >= @searches.size { fail Refusal.no_such_line }
   was = @searches[at]
   if was.by_team.is_empty() { fail Refusal.names_no_team }
   if by_team.sum() == 0 { fail Refusal.no_hours }

@@ -5,10 +5,6 @@ import ../example
 import ../resources { Resources }
 import ../walking
 
-fn correct(edit exercise: Exercise, at: Size, by_team: [Hours]) {
-  exercise.correct_search(at, copy exercise.searches, by_team)
-}
-
 // The claim would hold if every change were refused, so this follows some that mustn't be.
 test "a line is corrected after new ground, other teams, fixed hours, a striking and a new day" {
   var start = walked_example()
@@ -43,26 +39,26 @@ test "a correction is refused if a team's other searches and walks leave no room
   exercise.mark_searched(:c, [1, 3])
   if each(true, false) { exercise.start_next_day() }
   before = copy exercise
-  expect correct(edit exercise, 1, [6]) fails :day_too_long(0)
-  expect correct(edit exercise, 1, [0, 0]) fails :no_hours
-  expect correct(edit exercise, 1, [4, 0, 1]) fails :day_too_long(2)
+  expect exercise.correct_search(1, [6]) fails :day_too_long(0)
+  expect exercise.correct_search(1, [0, 0]) fails :no_hours
+  expect exercise.correct_search(1, [4, 0, 1]) fails :day_too_long(2)
 
   // Team 2 would have to walk to the forest, and back to the gully too.
-  expect correct(edit exercise, 1, [4, 2]) fails :day_too_long(1)
+  expect exercise.correct_search(1, [4, 2]) fails :day_too_long(1)
   expect exercise == before
-  correct(edit exercise, 1, [5, 1])
+  exercise.correct_search(1, [5, 1])
   expect walking.walks_in(exercise.searches) == [[0, 1], [1, 1], [1, 1]]
 }
 
 test "on an earlier day hours can always be lowered, and are raised only within today's limits" {
   var exercise = second_day()
   exercise.set_resources(Resources { teams: 2, daylight: 2 })
-  correct(edit exercise, 0, [3, 4, 1])
-  correct(edit exercise, 3, [0, 0, 0, 0, 0, 3])
-  expect correct(edit exercise, 0, [4, 4, 1]) fails :day_too_long(0)
-  expect correct(edit exercise, 0, [3, 4, 2]) fails :day_too_long(2)
+  exercise.correct_search(0, [3, 4, 1])
+  exercise.correct_search(3, [0, 0, 0, 0, 0, 3])
+  expect exercise.correct_search(0, [4, 4, 1]) fails :day_too_long(0)
+  expect exercise.correct_search(0, [3, 4, 2]) fails :day_too_long(2)
   exercise.set_resources(Resources { teams: 7, daylight: 16 })
-  correct(edit exercise, 0, [16, 0, 0, 0, 0, 0, 1])
+  exercise.correct_search(0, [16, 0, 0, 0, 0, 0, 1])
   expect exercise.searches[0].hours == 17 and exercise.hours_left() == 112
 }
 
@@ -72,8 +68,8 @@ test "a line that names no team isn't corrected, and nor is one past the most ho
   exercise.start_next_day()
   text = json.encode(exercise)
   var older = json.decode<Exercise>(text.replace("[4]", "[]"))
-  expect correct(edit older, 0, [3]) fails :names_no_team
+  expect older.correct_search(0, [3]) fails :names_no_team
   var by_hand =
     json.decode<Exercise>(text.replace("[4]", "[320]").replace(`"hours":4`, `"hours":320`))
-  expect correct(edit by_hand, 0, [320, 1]) fails :not_enough_hours
+  expect by_hand.correct_search(0, [320, 1]) fails :not_enough_hours
 }
