@@ -16,6 +16,10 @@ import ./views/search_log { SearchLog }
 import ./views/teams { Teams }
 import ./views/top_bar { TopBar }
 
+// The page edits the exercise only by a `Change`, unless it replaces the whole. So no edit is left
+// out of the proofs that go through every kind of `Change`.
+claim never uses session.save except [session.make, session.replace_whole]
+
 type Shortcut = undo | redo
 
 const commands = [

@@ -6,7 +6,7 @@ import extra/undo
 import widgets/toasts
 import ./rules/area { Estimate, Identity }
 import ./rules/area_saving { Forecast, Saving }
-import ./rules/changes
+import ./rules/changes { Change }
 import ./rules/detection { Hours }
 import ./rules/example
 import ./rules/exercise { Exercise }
@@ -50,10 +50,17 @@ pub table explain(refusal: Refusal) -> Str {
   :not_given_up        => "Another tab has changed the exercise, so nothing was replaced."
 }
 
-// The controls only offer what's allowed, but another tab may have changed the exercise since.
-// That's why a change names its area by an Identity, and never by its letter alone.
-// A new kind of change also needs a case in rules/changes.stet, or the proofs won't cover it.
-fn change(make_change: pure fn(edit Exercise) fails Refusal) -> ignorable Bool {
+// The controls only offer what's allowed, but another tab may have changed the exercise since. So
+// `changes_for` is given the exercise as it's saved, and looks there for what the leader meant.
+// That's why an area is named by an Identity, and never by its letter alone.
+fn make(changes_for: pure fn(Exercise) -> List<Change> fails Refusal) -> ignorable Bool {
+  save(it => {
+    for change in changes_for(it) { changes.apply(edit it, change) }
+  })
+}
+
+// Returns false, and says why, if it's refused.
+fn save(make_change: pure fn(edit Exercise) fails Refusal) -> Bool {
   before = @store.change(it => {
     found = copy it
     make_change(edit it)
@@ -84,7 +91,7 @@ pub fn redo_change() {
 
 // Returns false if it's refused.
 pub fn replace_whole(replacement: Replacement, given_up: Exercise?) -> Bool {
-  change(it => replacing.replace_whole(edit it, replacement, given_up))
+  save(it => replacing.replace_whole(edit it, replacement, given_up))
 }
 
 pub fn save_to_file() {
@@ -100,45 +107,47 @@ pub fn download_unreadable() {
   }
 }
 
-pub fn set_resources(resources: Resources) { change(it => it.set_resources(resources)) }
+pub fn set_resources(resources: Resources) { make(_ => [:set_resources(resources)]) }
 
 // Returns false if it's refused.
 pub fn save_area(saving: Saving, shown: Forecast) -> Bool {
-  change(it => area_saving.save_as_shown(edit it, saving, shown))
+  make(it => [area_saving.change_as_shown(it, saving, shown)])
 }
 
-pub fn remove_area(which: Identity) { change(it => it.remove_area(it.letter_of(which))) }
+pub fn remove_area(which: Identity) { make(it => [:remove_area(it.letter_of(which))]) }
 
-pub fn return_area(which: Identity) { change(it => it.return_area(it.letter_of(which))) }
+pub fn return_area(which: Identity) { make(it => [:return_area(it.letter_of(which))]) }
 
 // An estimate for an area that has gone is dropped.
 pub fn set_estimates(estimates: [(Identity, Estimate)], outside: Estimate?) {
-  change(it => {
+  make(it => {
+    var wanted = List<Change>()
     for (which, estimate) in estimates {
-      if it.has_area(which) { it.set_estimate(which.letter, estimate) }
+      if it.has_area(which) { wanted.push(:set_estimate(which.letter, estimate)) }
     }
 
-    if outside is some(estimate) { it.set_outside(estimate) }
+    if outside is some(estimate) { wanted.push(:set_outside(estimate)) }
+    wanted
   })
 }
 
 pub fn fix_hours(which: Identity, hours: Hours) {
-  change(it => it.fix_hours(it.letter_of(which), hours))
+  make(it => [:fix_hours(it.letter_of(which), hours)])
 }
 
-pub fn release_hours() { change(it => it.release_hours()) }
+pub fn release_hours() { make(_ => [:release_hours]) }
 
 pub fn mark_searched(which: Identity, by_team: [Hours]) {
-  change(it => it.mark_searched(it.letter_of(which), by_team))
+  make(it => [:mark_searched(it.letter_of(which), by_team)])
 }
 
-pub fn strike_search(line: PickedLine) { change(it => changes.apply(edit it, line.striking(it))) }
+pub fn strike_search(line: PickedLine) { make(it => [line.striking(it)]) }
 
 pub fn correct_search(which: Identity, line: PickedLine, by_team: [Hours]) {
-  change(it => {
+  make(it => {
     if not it.has_area(which) { fail Refusal.no_such_area }
-    changes.apply(edit it, line.correcting(it, by_team))
+    [line.correcting(it, by_team)]
   })
 }
 
-pub fn start_next_day() { change(it => it.start_next_day()) }
+pub fn start_next_day() { make(_ => [:start_next_day]) }

@@ -1,6 +1,7 @@
 // Saving a new or an edited area, and the figures that its dialog shows beforehand.
 import ./area { Area, Details, Identity, max_areas }
 import ./chance { Chance }
+import ./changes { Change, changed }
 import ./exercise { Exercise }
 import ./plan { Plan }
 import ./refusal { Refusal }
@@ -22,17 +23,12 @@ spec fn is_allowed(exercise: Exercise, saving: Saving) -> Bool {
   }
 }
 
-// Returns the area's position.
-fn save(edit exercise: Exercise, saving: Saving) -> Size {
-  match saving {
-    :new(details, is_from_outside) => {
-      if is_from_outside { exercise.take_area(details) } else { exercise.add_area(details) }
-      exercise.areas.size - 1
-    }
-    :edited(which, details) => {
-      exercise.change_area(exercise.letter_of(which), details)
-      exercise.position(which.letter) else panic("an area keeps its letter")
-    }
+// It's refused if the area that was edited has gone.
+fn Saving.as_change(self, exercise: Exercise) -> Change {
+  match self {
+    :new(details, true) => :take_area(details)
+    :new(details, false) => :add_area(details)
+    :edited(which, details) => :change_area(exercise.letter_of(which), details)
   }
 }
 
@@ -42,7 +38,12 @@ pub fn forecast(exercise: Exercise, saving: Saving) -> Forecast {
   claim succeeds == is_allowed(exercise, saving)
 
   var trial = copy exercise
-  at = save(edit trial, saving)
+  changes.apply(edit trial, saving.as_change(exercise))
+  at = match saving {
+    :new(_, _) => exercise.areas.size
+    :edited(which, _) => trial.position(which.letter) else panic("an area keeps its letter")
+  }
+
   after = trial.beliefs()
   Forecast {
     likelihood: after.in_area(at),
@@ -51,41 +52,48 @@ pub fn forecast(exercise: Exercise, saving: Saving) -> Forecast {
   }
 }
 
-// `shown` is what the leader saw. Another tab may have changed the figures since.
-pub fn save_as_shown(edit exercise: Exercise, saving: Saving, shown: Forecast) {
-  spec start = old exercise
+// The change that saves the area. `shown` is what the leader saw, and another tab may have changed
+// the figures since.
+pub fn change_as_shown(start: Exercise, saving: Saving, shown: Forecast) -> Change {
   spec at = match saving {
     :new(_, _) => start.areas.size
     :edited(which, _) => start.position(which.letter) else 0
   }
 
   claim succeeds == (forecast(start, saving) returns figures and figures == shown)
-  claim if fails { identical(exercise, start) }
-  claim exercise.searches == start.searches
-    and (exercise.resources == start.resources and exercise.day == start.day)
-  claim if succeeds and saving is :new(details, is_from_outside) {
+  claim if succeeds {
+    changed(start, result) is some(saved)
+      and saved.searches == start.searches
+      and (saved.resources == start.resources and saved.day == start.day)
+  }
+
+  claim if succeeds
+      and changed(start, result) is some(saved)
+      and saving is :new(details, is_from_outside) {
     spec taken = if is_from_outside { details.estimate } else { 0 }
-    exercise.outside == start.outside - taken
-      and exercise.areas.size == start.areas.size + 1
-      and exercise.areas.starts_with(start.areas)
-      and exercise.areas[at].details == details
+    saved.outside == start.outside - taken
+      and saved.areas.size == start.areas.size + 1
+      and saved.areas.starts_with(start.areas)
+      and saved.areas[at].details == details
   }
 
-  claim if succeeds and saving is :edited(which, details) {
+  claim if succeeds
+      and changed(start, result) is some(saved)
+      and saving is :edited(which, details) {
     start.areas[at].identity() == which
-      and exercise.outside == start.outside
-      and exercise.areas == start.areas.with_item_at(at, Area { ..start.areas[at], details })
+      and saved.outside == start.outside
+      and saved.areas == start.areas.with_item_at(at, Area { ..start.areas[at], details })
   }
 
-  // What was shown is what the plan had before, and has now.
+  // What was shown is what the plan has before the change, and after it.
   claim if succeeds and Plan(start) returns before { before.outside == shown.outside_before }
-  claim if succeeds and Plan(exercise) returns after {
+  claim if succeeds and changed(start, result) is some(saved) and Plan(saved) returns after {
     after.outside == shown.outside_after and after.assignments[at].likelihood == shown.likelihood
   }
 
-  if forecast(exercise, saving) != shown {
+  if forecast(start, saving) != shown {
     fail if saving is :new(_, _) { Refusal.outdated_new_area } else { Refusal.outdated_area_edit }
   }
 
-  _ = save(edit exercise, saving)
+  saving.as_change(start)
 }

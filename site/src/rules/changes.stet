@@ -1,4 +1,5 @@
 // Every change that the leader can make, apart from those that replace the whole log.
+// session.stet makes no other, so a claim about each `Change` covers all that the page can do.
 import ./area { Details, Estimate, Letter, max_areas }
 import ./beliefs { Search, last_day }
 import ./detection { Hours }
@@ -49,6 +50,7 @@ pub spec fn is_allowed(exercise: Exercise, change: Change) -> Bool {
 
 pub fn apply(edit exercise: Exercise, change: Change) {
   claim succeeds == is_allowed(old exercise, change)
+  claim if fails { identical(exercise, old exercise) }
 
   // Whatever is changed, each search that's still in the log keeps its day and its area. It keeps
   // its teams' hours too, unless it's the one that's corrected.
