@@ -5,11 +5,13 @@ import storage
 import extra/undo
 import widgets/toasts
 import ./rules/area { Estimate, Identity }
-import ./rules/area_saving { Forecast, Saving }
+import ./rules/area_saving { Saving }
+import ./rules/chance { Chance }
 import ./rules/changes { Change }
 import ./rules/detection { Hours }
 import ./rules/example
 import ./rules/exercise { Exercise }
+import ./rules/forecast { Forecast }
 import ./rules/picked_line { PickedLine }
 import ./rules/plan { Plan }
 import ./rules/refusal { Refusal }
@@ -110,8 +112,8 @@ pub fn download_unreadable() {
 pub fn set_resources(resources: Resources) { make(_ => [:set_resources(resources)]) }
 
 // Returns false if it's refused.
-pub fn save_area(saving: Saving, shown: Forecast) -> Bool {
-  make(it => [area_saving.change_as_shown(it, saving, shown)])
+pub fn save_area(saving: Saving, outside_before: Chance, shown: Forecast) -> Bool {
+  make(it => [area_saving.change_as_shown(it, saving, outside_before, shown)])
 }
 
 pub fn remove_area(which: Identity) { make(it => [:remove_area(it.letter_of(which))]) }

@@ -1,16 +1,13 @@
-// Saving a new or an edited area, and the figures that its dialog shows beforehand.
+// Saving a new or an edited area, but only on the figures that its dialog showed.
 import ./area { Area, Details, Identity, max_areas }
 import ./chance { Chance }
 import ./changes { Change, changed }
 import ./exercise { Exercise }
+import ./forecast { Forecast }
 import ./plan { Plan }
 import ./refusal { Refusal }
 
 pub type Saving = new(Details, is_from_outside: Bool) | edited(Identity, Details)
-
-// The likelihood that the area would have in the plan, and what saving it would do to the
-// outside's.
-pub data Forecast { likelihood: Chance, outside_before: Chance, outside_after: Chance }
 
 spec fn is_allowed(exercise: Exercise, saving: Saving) -> Bool {
   match saving {
@@ -24,7 +21,9 @@ spec fn is_allowed(exercise: Exercise, saving: Saving) -> Bool {
 }
 
 // It's refused if the area that was edited has gone.
-fn Saving.as_change(self, exercise: Exercise) -> Change {
+pub fn Saving.as_change(self, exercise: Exercise) -> Change {
+  claim is_allowed(exercise, self) == (succeeds and changes.is_allowed(exercise, result))
+
   match self {
     :new(details, true) => :take_area(details)
     :new(details, false) => :add_area(details)
@@ -32,35 +31,24 @@ fn Saving.as_change(self, exercise: Exercise) -> Change {
   }
 }
 
-// It's refused just as saving the area would be. A whole plan would be too slow to make at each
-// key.
-pub fn forecast(exercise: Exercise, saving: Saving) -> Forecast {
-  claim succeeds == is_allowed(exercise, saving)
-
-  var trial = copy exercise
-  changes.apply(edit trial, saving.as_change(exercise))
-  at = match saving {
-    :new(_, _) => exercise.areas.size
-    :edited(which, _) => trial.position(which.letter) else panic("an area keeps its letter")
-  }
-
-  after = trial.beliefs()
-  Forecast {
-    likelihood: after.in_area(at),
-    outside_before: exercise.beliefs().outside_all(),
-    outside_after: after.outside_all(),
-  }
-}
-
-// The change that saves the area. `shown` is what the leader saw, and another tab may have changed
-// the figures since.
-pub fn change_as_shown(start: Exercise, saving: Saving, shown: Forecast) -> Change {
+// The change that saves the area. The leader saw `outside_before` and `shown`, and another tab may
+// have changed those figures since.
+pub fn change_as_shown(
+  start: Exercise,
+  saving: Saving,
+  outside_before: Chance,
+  shown: Forecast,
+) -> Change {
   spec at = match saving {
     :new(_, _) => start.areas.size
     :edited(which, _) => start.position(which.letter) else 0
   }
 
-  claim succeeds == (forecast(start, saving) returns figures and figures == shown)
+  claim succeeds
+    == (saving.as_change(start) returns change
+      and Forecast(start, change) returns figures
+      and figures == shown
+      and start.beliefs().outside_all() == outside_before)
   claim if succeeds {
     changed(start, result) is some(saved)
       and saved.searches == start.searches
@@ -86,14 +74,15 @@ pub fn change_as_shown(start: Exercise, saving: Saving, shown: Forecast) -> Chan
   }
 
   // What was shown is what the plan has before the change, and after it.
-  claim if succeeds and Plan(start) returns before { before.outside == shown.outside_before }
+  claim if succeeds and Plan(start) returns before { before.outside == outside_before }
   claim if succeeds and changed(start, result) is some(saved) and Plan(saved) returns after {
-    after.outside == shown.outside_after and after.assignments[at].likelihood == shown.likelihood
+    after.outside == shown.outside and after.assignments[at].likelihood == shown.likelihood
   }
 
-  if forecast(start, saving) != shown {
+  change = saving.as_change(start)
+  if Forecast(start, change) != shown or start.beliefs().outside_all() != outside_before {
     fail if saving is :new(_, _) { Refusal.outdated_new_area } else { Refusal.outdated_area_edit }
   }
 
-  saving.as_change(start)
+  change
 }

@@ -2,13 +2,13 @@
 import editing { Draft }
 import form_state
 import ../rules/area { Area, Details }
-import ../rules/area_saving { Forecast, Saving }
+import ../rules/area_saving { Saving }
 import ../rules/chance { Chance }
 import ../rules/detection
+import ../rules/refusal { Refusal }
 import ../session
 import ./form_dialog { FormDialog }
-
-type Trial = ready(Forecast) | wrong(why: Text)
+import ./trial { ForecastRows, try_out }
 
 // `place` is none for a new area.
 pub view AreaDialog(place: Area?, on.close) {
@@ -24,7 +24,8 @@ pub view AreaDialog(place: Area?, on.close) {
     }
   }
 
-  live trial = @draft.value().map(details => try_saving(as_saving(details)))
+  live trial =
+    @draft.value().map(details => try_out(it => as_saving(details).as_change(it), why_refused))
   live is_walk_locked = place is some(it) and session.exercise.was_searched_today(it.letter)
 
   // Another tab can record a search here after a new walk has been typed.
@@ -36,7 +37,8 @@ pub view AreaDialog(place: Area?, on.close) {
   }
 
   fn save(details: Details) {
-    if @trial is some(:ready(shown)) and session.save_area(as_saving(details), shown) { on.close() }
+    some(:ready(shown)) = @trial else return
+    if session.save_area(as_saving(details), session.plan.outside, shown) { on.close() }
   }
 
   <FormDialog
@@ -111,7 +113,9 @@ pub view AreaDialog(place: Area?, on.close) {
       }
       if @draft.value() is some(details) {
         <Preview details={details}>
-          if @trial is some(:ready(forecast)) { <Figures forecast={forecast}/> }
+          if @trial is some(:ready(forecast)) {
+            <ForecastRows forecast={forecast} label="Its likelihood in the plan"/>
+          }
         </Preview>
       }
       if @trial is some(:wrong(why)) { <p class="alert warning" role="alert">{why}</p> }
@@ -133,16 +137,12 @@ pub view AreaDialog(place: Area?, on.close) {
 
 fn trimmed(details: Details) -> Details { Details { ..details, name: details.name.trim() } }
 
-fn try_saving(saving: Saving) -> Trial {
-  forecast = area_saving.forecast(session.exercise, saving) catch refusal {
-    why = session.explain(refusal)
-    if refusal != :outside_too_low { return :wrong(why) }
-    spare = session.exercise.outside - 1
-    advice = if spare > 0 { "Give this area at most {spare}" } else { "Raise it first" }
-    return :wrong("{why} {advice}, or untick the box.")
-  }
-
-  :ready(forecast)
+fn why_refused(refusal: Refusal) -> Text {
+  why = session.explain(refusal)
+  if refusal != :outside_too_low { return why }
+  spare = session.exercise.outside - 1
+  advice = if spare > 0 { "Give this area at most {spare}" } else { "Raise it first" }
+  "{why} {advice}, or untick the box."
 }
 
 view RemoveOrReturn(place: Area, on.done) {
@@ -203,12 +203,4 @@ view Preview(details: Details, children: view()) {
     </div>
     children()
   </dl>
-}
-
-view Figures(forecast: Forecast) {
-  <div><dt>"Its likelihood in the plan"</dt><dd>{forecast.likelihood.percent()}</dd></div>
-  <div>
-    <dt>"Outside every area"</dt>
-    <dd>"{forecast.outside_before.percent()} → {forecast.outside_after.percent()}"</dd>
-  </div>
 }

@@ -450,6 +450,19 @@ test "an edit isn't saved on figures that another tab has only just changed" {
   expect likelihoods(tab)[0] == "60.2%" and headline(tab)[2] == "15.0%"
 }
 
+test "an edit is refused too if just the outside chance before it has changed" {
+  set_time_limit(2m)
+  var other = example.lost_walker()
+  tab = open_tab("/")
+  tab.click("Edit Boulder field")
+  tab.type("First estimate in %", "33")
+  other.set_estimate(:e, 18)
+  tab.store(:local, "exercise", json.encode(other), is_heard: false)
+  tab.click("Save area")
+  expect tab.stored(:local, "exercise") == json.encode(other)
+  expect shown_figures(tab) == ["26.4%", "9.1% → 8.0%"]
+}
+
 test "a size that's typed for the hut isn't saved to the example's area with its letter" {
   set_time_limit(2m)
   var with_hut = example.lost_walker()

@@ -1,30 +1,32 @@
 // Asks for each team's hours in a line of the log again, and shows what that would do.
 import ../rules/area { Identity }
 import ../rules/beliefs { Search }
-import ../rules/chance { Chance }
-import ../rules/changes
-import ../rules/detection { Hours, max_hours }
+import ../rules/detection { max_hours }
+import ../rules/forecast { Forecast }
 import ../rules/picked_line { PickedLine }
+import ../rules/refusal { Refusal }
 import ../session
-import ./hours_form { HoursForm, Report, Revision }
-
-type Trial = corrected(likelihood: Chance, outside: Chance) | refused(why: Text)
+import ./hours_form { HoursForm }
+import ./trial { Checked, ForecastRows, try_out }
 
 pub view CorrectionDialog(which: Identity, line: PickedLine, on.close) {
   var typed = hours_form.as_typed(line.search().by_team)
 
-  live hours = hours_form.read_report(@typed, (team, hours) => if hours > max_hours {
+  live hours = hours_form.read_hours(@typed, (team, hours) => if hours > max_hours {
     some(too_long(line.search(), team))
   } else {
     none
   })
 
-  live trial = if @hours is :ready(by_team) { some(try_out(line, by_team)) } else { none }
-  live report = if @trial is some(:refused(why)) { Report.wrong(why) } else { @hours }
+  live trial: Checked<Forecast> = match @hours {
+    :ready(by_team) =>
+      try_out(it => line.correcting(it, by_team), refusal => why_refused(line.search(), refusal))
+    :wrong(why) => :wrong(why)
+  }
 
   fn submit() {
     session.catch_up()
-    if @report is :ready(by_team) {
+    if @hours is :ready(by_team) and @trial is :ready(_) {
       session.correct_search(which, line, by_team)
       on.close()
     }
@@ -39,7 +41,7 @@ pub view CorrectionDialog(which: Identity, line: PickedLine, on.close) {
     accept="Save the correction"
     first={search.by_team}
     typed={edit @typed}
-    report={@report}
+    trial={@trial}
     on.submit={submit()}
     on.close={on.close()}
   >
@@ -47,31 +49,21 @@ pub view CorrectionDialog(which: Identity, line: PickedLine, on.close) {
       if search.hours_by(team) > 0 { <small>"was {search.hours_by(team)}"</small> }
     }
     view preview() {
-      if @trial is some(:corrected(likelihood, outside)) {
+      if @trial is :ready(forecast) {
         <dl class="preview">
-          <Revision
+          <ForecastRows
+            forecast={forecast}
             label="Its likelihood in the plan"
-            from={assignment.likelihood}
-            to={likelihood}
+            before={assignment.likelihood}
           />
-          <Revision label="Outside every area" from={session.plan.outside} to={outside}/>
         </dl>
       }
     }
   </HoursForm>
 }
 
-// A whole plan would be too slow to make at each key.
-fn try_out(line: PickedLine, by_team: [Hours]) -> Trial {
-  var trial = copy session.exercise
-  changes.apply(edit trial, line.correcting(session.exercise, by_team)) catch refusal {
-    if refusal is :day_too_long(team) { return :refused(too_long(line.search(), team)) }
-    return :refused(session.explain(refusal))
-  }
-
-  position = trial.position(line.search().letter) else panic("a search is always of an area")
-  after = trial.beliefs()
-  :corrected(after.in_area(position), after.outside_all())
+fn why_refused(search: Search, refusal: Refusal) -> Text {
+  if refusal is :day_too_long(team) { too_long(search, team) } else { session.explain(refusal) }
 }
 
 fn too_long(search: Search, team: Int) -> Text {

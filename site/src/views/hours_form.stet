@@ -1,13 +1,12 @@
 // A form with a field for each team's hours of searching in one area.
 import ../rules/area { Letter }
-import ../rules/chance { Chance }
 import ../rules/detection { Hours }
+import ../rules/forecast { Forecast }
 import ../rules/resources { max_teams }
 import ../session
 import ./badge { Badge }
 import ./form_dialog { FormDialog }
-
-pub type Report = ready(by_team: List<Hours>) | wrong(why: Text)
+import ./trial { Checked }
 
 // `first` has the hours that it opened with. `hint` draws what's under a team's field.
 pub view HoursForm(
@@ -16,7 +15,7 @@ pub view HoursForm(
   accept: Str,
   first: [Hours],
   edit typed: List<Text>,
-  report: Report,
+  trial: Checked<Forecast>,
   hint: view(Int),
   preview: view(),
   on.submit,
@@ -51,9 +50,9 @@ pub view HoursForm(
       }
       preview()
       <footer>
-        if report is :wrong(why) { <p class="alert warning" role="alert">{why}</p> }
+        if trial is :wrong(why) { <p class="alert warning" role="alert">{why}</p> }
         <button type="button" on.click={on.close()}>"Cancel"</button>
-        <button class="primary" disabled={report is :wrong(_)}>{accept}</button>
+        <button class="primary" disabled={trial is :wrong(_)}>{accept}</button>
       </footer>
     </form>
   </FormDialog>
@@ -78,10 +77,6 @@ view TeamFields(teams: [Int], edit typed: List<Text>, hint: view(Int), takes_foc
   </div>
 }
 
-pub view Revision(label: Str, from: Chance, to: Chance) {
-  <div><dt>{label}</dt><dd>"{from.percent()} → {to.percent()}"</dd></div>
-}
-
 // There's a text for every team that there could be, which is empty for no hours.
 pub fn as_typed(by_team: [Hours]) -> List<Text> {
   List.filled_by(max_teams, team => match by_team.get(team) {
@@ -92,7 +87,7 @@ pub fn as_typed(by_team: [Hours]) -> List<Text> {
 
 // `why_not` says why a team can't have that many hours. It has to refuse more than an `Hours`
 // holds.
-pub fn read_report(typed: [Text], why_not: fn(Int, Int) -> Text?) -> Report {
+pub fn read_hours(typed: [Text], why_not: fn(Int, Int) -> Text?) -> Checked<List<Hours>> {
   var by_team = List<Hours>()
   for team, text in typed {
     hours = (if text.is_blank() { 0 } else { text.trim().parse_digits(10) })

@@ -1,20 +1,26 @@
 // Asks how long each team searched an area, and shows what that would do before it's recorded.
 import ../rules/area { Area, Identity, Letter }
-import ../rules/chance { Chance }
 import ../rules/detection { Hours }
+import ../rules/forecast { Forecast }
 import ../rules/rota
 import ../session
-import ./hours_form { HoursForm, Report, Revision }
+import ./hours_form { HoursForm }
+import ./trial { Checked, ForecastRows, try_out }
 
 pub view SearchDialog(which: Identity, on.close) {
   var planned = rota.planned_in(which.letter, session.exercise, session.plan)
   var typed = hours_form.as_typed(@planned)
 
-  live report = read_search(which.letter, @typed)
+  live hours = read_search(which.letter, @typed)
+  live trial: Checked<Forecast> = match @hours {
+    :ready(by_team) =>
+      try_out(_ => :mark_searched(which.letter, by_team), refusal => session.explain(refusal))
+    :wrong(why) => :wrong(why)
+  }
 
   fn submit() {
     session.catch_up()
-    if @report is :ready(by_team) {
+    if @hours is :ready(by_team) {
       session.mark_searched(which, by_team)
       on.close()
     }
@@ -29,7 +35,7 @@ pub view SearchDialog(which: Identity, on.close) {
     accept="Record the search"
     first={@planned}
     typed={edit @typed}
-    report={@report}
+    trial={@trial}
     on.submit={submit()}
     on.close={on.close()}
   >
@@ -41,8 +47,7 @@ pub view SearchDialog(which: Identity, on.close) {
       }
     }
     view preview() {
-      if @report is :ready(by_team)
-          and chances_after(which.letter, by_team) is some((revised, outside)) {
+      if @hours is :ready(by_team) and @trial is :ready(forecast) {
         <dl class="preview">
           if place.details.walk > 0 {
             <div>
@@ -54,18 +59,21 @@ pub view SearchDialog(which: Identity, on.close) {
             <dt>"Chance of spotting a walker who was there"</dt>
             <dd>{assignment.spot_with(by_team.sum()).percent()}</dd>
           </div>
-          <Revision label="Likelihood of this area" from={assignment.likelihood} to={revised}/>
-          <Revision label="Outside every area" from={session.plan.outside} to={outside}/>
+          <ForecastRows
+            forecast={forecast}
+            label="Likelihood of this area"
+            before={assignment.likelihood}
+          />
         </dl>
       }
     }
   </HoursForm>
 }
 
-fn read_search(letter: Letter, typed: [Text]) -> Report {
+fn read_search(letter: Letter, typed: [Text]) -> Checked<List<Hours>> {
   place =
     session.plan.assignment_for(letter)?.area else return :wrong("That area has been removed.")
-  hours_form.read_report(typed, (team, hours) => why_not(place, team, hours))
+  hours_form.read_hours(typed, (team, hours) => why_not(place, team, hours))
 }
 
 fn why_not(place: Area, team: Int, hours: Int) -> Text? {
@@ -74,12 +82,4 @@ fn why_not(place: Area, team: Int, hours: Int) -> Text? {
   (left, walk) = (standing.hours_left.with_noun("hour", "hours"), standing.walk_to(place))
   needs = if walk > 0 and standing.hours_left > 0 { ", and needs {walk} to walk there" } else { "" }
   "Team {team + 1} has {left} left today{needs}."
-}
-
-// The area's likelihood and the outside's. A whole plan would be too slow to make at each key.
-fn chances_after(letter: Letter, by_team: [Hours]) -> (Chance, Chance)? {
-  var trial = copy session.exercise
-  trial.mark_searched(letter, by_team) catch _ { return none }
-  after = trial.beliefs()
-  (after.in_area(try trial.position(letter)), after.outside_all())
 }
