@@ -23,7 +23,7 @@ pub fn allocate(bids: [Bid], available: Hours) -> List<Hours> {
 
   claim is_balanced(bids, result)
 
-  var hours = fixed_hours(bids, available)
+  var hours = grant_fixed(bids, available)
   for given in hours.sum()..available {
     invariant hours.size == bids.size and hours.sum() == given
 
@@ -38,7 +38,7 @@ pub fn allocate(bids: [Bid], available: Hours) -> List<Hours> {
 }
 
 // If too many hours are fixed, the earlier areas are served first.
-fn fixed_hours(bids: [Bid], available: Hours) -> List<Hours> {
+fn grant_fixed(bids: [Bid], available: Hours) -> List<Hours> {
   claim result.size == bids.size and result.sum() <= available
   claim every at, bid in bids { result[at] <= (bid.fixed else 0) }
   claim if bids.sum(bid => bid.fixed else 0) <= available {

@@ -6,7 +6,7 @@
 import ./beliefs { Beliefs, Search }
 import ./detection { Curve, Hours, Rate, Weight }
 import ./exercise { Exercise }
-import ./fixed_hours
+import ./fixed_orders
 import ./hours_used { fixed_hours_after }
 import ./log_gains { LogGains }
 import ./orders { Field, Orders, Team }
@@ -117,7 +117,7 @@ fn Dispatch.report(edit self, at: Size, search: Search, by_team: [Hours]) {
 
   // No team was following these orders before the hours were fixed, so it's no reshuffle to look
   // again for those that are missing.
-  if search.is_before_fixing and fixed_hours.is_short(@orders, @fixed) { is_as_ordered = false }
+  if search.is_before_fixing and fixed_orders.is_short(@orders, @fixed) { is_as_ordered = false }
 
   edit ground = @grounds[at]
   ground.weight = detection.weight_after(ground.weight, search.rate, search.hours)
@@ -133,7 +133,7 @@ fn Dispatch.report(edit self, at: Size, search: Search, by_team: [Hours]) {
 
 // Starts from the orders that the teams have, and changes them only for something better.
 fn Dispatch.plan_again(edit self, movers: [Int]) {
-  fixed_hours.place(edit @orders, @field, @fixed)
+  fixed_orders.fit_in(edit @orders, @field, @fixed)
   goal = Goal {
     worth: List.filled_by(@worth.size, at => if @fixed[at] is none {
       @worth[at]

@@ -5,7 +5,7 @@ import ./chance { Chance }
 import ./detection { Curve, Hours, Rate, max_weight, unfound }
 import ./dispatch
 import ./exercise { Exercise }
-import ./fixed_hours
+import ./fixed_orders
 import ./log_gains { LogGains }
 import ./orders { Field, Orders, totals }
 
@@ -221,8 +221,8 @@ pub fn Plan.has_room_in(self, letter: Letter) -> Bool {
   least[raised] = @assignments[raised].hours + 1
   var wanted = @assignments.map(it => it.fixed)
   wanted[raised] = least[raised]
-  placed = totals(fixed_hours.placed_afresh(@field, wanted))
-  List.filled_by(least.size, at => placed[at] >= least[at]).all(is_enough => is_enough)
+  fitted = totals(fixed_orders.fitted_afresh(@field, wanted))
+  List.filled_by(least.size, at => fitted[at] >= least[at]).all(is_enough => is_enough)
 }
 
 // Whether no team has time to get there and search.

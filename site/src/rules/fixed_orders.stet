@@ -6,20 +6,20 @@ import ./pair_search { Goal, held_at, improve_any, ruled_out }
 
 // One more fixed hour outweighs all the other hours that two teams could keep, and keeping one of
 // those outweighs any walk. Saving a walk still counts, since it makes room for the later areas.
-const worth_of_placing = 1000.0
+const worth_of_fitting = 1000.0
 const worth_of_keeping = 20.0
 
 // The fixed hours that each area would get if no team had orders yet. `wanted` is none for an area
 // whose hours aren't fixed.
-pub fn placed_afresh(field: Field, wanted: [Hours?]) -> Orders {
+pub fn fitted_afresh(field: Field, wanted: [Hours?]) -> Orders {
   var orders = field.no_orders()
   serve_in_turn(edit orders, field, wanted)
   orders
 }
 
 // Adds to the orders and takes from them. If the fixed hours don't all fit, each area ends up with
-// what `placed_afresh` gives it, which is what + goes by.
-pub fn place(edit orders: Orders, field: Field, wanted: [Hours?]) {
+// what `fitted_afresh` gives it, which is what + goes by.
+pub fn fit_in(edit orders: Orders, field: Field, wanted: [Hours?]) {
   for at, fixed in wanted {
     if fixed is some(hours) {
       _ = take_first(edit orders[at], max(0, orders[at].sum() - hours))
@@ -28,14 +28,14 @@ pub fn place(edit orders: Orders, field: Field, wanted: [Hours?]) {
 
   serve_in_turn(edit orders, field, wanted)
   if not is_short(orders, wanted) { return }
-  fresh = placed_afresh(field, wanted)
+  fresh = fitted_afresh(field, wanted)
   if missing(fresh, wanted) != missing(orders, wanted) { orders = fresh }
   if not is_short(orders, wanted) { return }
   if wanted.sum(hours => hours else 0) > field.hours_left() { return }
 
   // Teams are only tried two at a time, which can miss a tight fit that another order finds.
   reversed = Field { ..field, areas: field.areas.reversed() }
-  backward = placed_afresh(reversed, wanted.reversed()).reversed()
+  backward = fitted_afresh(reversed, wanted.reversed()).reversed()
   if not is_short(backward, wanted) { orders = backward }
 }
 
@@ -58,7 +58,7 @@ fn serve_in_turn(edit orders: Orders, field: Field, wanted: [Hours?]) {
 
 fn goal_of_serving(served: Int, hours: Int, had: [Int], field: Field, wanted: [Hours?]) -> Goal {
   worth = List.filled_by(had.size, at => if at == served {
-    rising_to(hours, worth_of_placing, field)
+    rising_to(hours, worth_of_fitting, field)
   } else if at < served and wanted[at] is not none {
     held_at(had[at], field)
   } else {
