@@ -90,8 +90,8 @@ pub fn mark(edit exercise: Exercise, letter: Letter, team_hours: Hours) {
 }
 
 pub fn set_walks(edit exercise: Exercise, walks: [Walk]) {
-  for at, place in copy exercise.areas {
-    exercise.change_area(place.letter, Details { ..place.details, walk: walks[at] })
+  for at, area in copy exercise.areas {
+    exercise.change_area(area.letter, Details { ..area.details, walk: walks[at] })
   }
 }
 

@@ -48,35 +48,35 @@ pub fn Beliefs.new(areas: [Area], outside: Estimate, searches: [Search]) -> Beli
 
   // An area starts with its first estimate, on the outside's scale, and searches only take from
   // that.
-  claim every at, place in areas {
-    spec first = place.details.estimate * weight_per_point
+  claim every at, area in areas {
+    spec first = area.details.estimate * weight_per_point
     result.weights[at] <= first
-      and if searches.all(search => search.letter != place.letter) { result.weights[at] == first }
+      and if searches.all(search => search.letter != area.letter) { result.weights[at] == first }
   }
 
   Beliefs {
-    weights: areas.map(place => weight_of(place, searches)),
+    weights: areas.map(area => weight_of(area, searches)),
     outside: outside * weight_per_point,
   }
 }
 
-spec fn weight_left(place: Area, searches: [Search]) -> Weight {
-  claim result <= place.details.estimate * weight_per_point
-  claim if searches.all(search => search.letter != place.letter) {
-    result == place.details.estimate * weight_per_point
+spec fn weight_left(area: Area, searches: [Search]) -> Weight {
+  claim result <= area.details.estimate * weight_per_point
+  claim if searches.all(search => search.letter != area.letter) {
+    result == area.details.estimate * weight_per_point
   }
 
-  last = searches.last() else return place.details.estimate * weight_per_point
-  before = weight_left(place, searches[..searches.size - 1])
-  if last.letter == place.letter { unfound(before, last.rate, last.hours) } else { before }
+  last = searches.last() else return area.details.estimate * weight_per_point
+  before = weight_left(area, searches[..searches.size - 1])
+  if last.letter == area.letter { unfound(before, last.rate, last.hours) } else { before }
 }
 
-fn weight_of(place: Area, searches: [Search]) -> Weight {
-  claim result == weight_left(place, searches)
+fn weight_of(area: Area, searches: [Search]) -> Weight {
+  claim result == weight_left(area, searches)
 
-  var weight: Weight = place.details.estimate * weight_per_point
+  var weight: Weight = area.details.estimate * weight_per_point
   for search in searches {
-    if search.letter == place.letter {
+    if search.letter == area.letter {
       weight = detection.weight_after(weight, search.rate, search.hours)
     }
   }
@@ -126,7 +126,7 @@ pub proof fn last_search(areas: [Area], outside: Estimate, searches: [Search], s
 
   spec search = searches[searches.size - 1]
 
-  require every at, place in areas { (place.letter == search.letter) == (at == searched) }
+  require every at, area in areas { (area.letter == search.letter) == (at == searched) }
 
   spec before = Beliefs(areas, outside, searches[..searches.size - 1])
   spec after = Beliefs(areas, outside, searches)

@@ -1,7 +1,7 @@
 import ./area { Details }
 import ./detection { certain }
 
-fn place(letter: Letter, estimate: Estimate) -> Area {
+fn slope(letter: Letter, estimate: Estimate) -> Area {
   Area { letter, details: Details { name: "Slope", size: 1, estimate, speed: 1, width: 10 } }
 }
 
@@ -15,7 +15,7 @@ fn percents(beliefs: Beliefs) -> List<Text> {
   inside + [beliefs.outside_all().percent()]
 }
 
-const areas = [place(:a, 60), place(:b, 30)]
+const areas = [slope(:a, 60), slope(:b, 30)]
 
 test "first estimates are scaled to make 100%" {
   expect percents(Beliefs(areas, 10, [])) == ["60.0%", "30.0%", "10.0%"]

@@ -78,7 +78,7 @@ fn at_dawn(exercise: Exercise, earlier: [Search]) -> Dispatch {
     field,
     grounds,
     worth: grounds.map(ground => ground.worth(field.hours_left())),
-    fixed: areas.map(place => fixed_hours_after(place, earlier)),
+    fixed: areas.map(area => fixed_hours_after(area, earlier)),
     orders: field.no_orders(),
   }
 

@@ -71,8 +71,8 @@ fn take_step(edit exercise: Exercise, step: Step) {
 // Every split of searching that a team has time for, from the ticket's words alone.
 fn possible_rows(exercise: Exercise, team: Int) -> List<List<Hours>> {
   var ways: List<(List<Hours>, Int)> = [([], exercise.hours_left_for(team))]
-  for place in exercise.areas {
-    walk = if exercise.place_of(team) == place.letter { 0 } else { place.details.walk }
+  for area in exercise.areas {
+    walk = if exercise.place_of(team) == area.letter { 0 } else { area.details.walk }
     ways = ways.flat_map(
       ((row, left)) => List.filled_by(
         max(0, left - walk) + 1,

@@ -2,7 +2,7 @@
 import ./area { Details }
 import ./exercise { Exercise }
 
-const places = [
+const areas = [
   Details { name: "Larch forest", size: 1.5, estimate: 32, speed: 2, width: 25 },
   Details { name: "Summit trail", size: 0.6, estimate: 22, speed: 3, width: 30 },
   Details { name: "Stream gully", size: 0.3, estimate: 16, speed: 1, width: 20 },
@@ -14,7 +14,7 @@ pub fn lost_walker() -> Exercise {
   claim result.searches.is_empty()
 
   var example = Exercise.blank()
-  for details in places {
+  for details in areas {
     example.add_area(details) catch _ { panic("the example has too many areas") }
   }
 

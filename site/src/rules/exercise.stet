@@ -36,13 +36,13 @@ pub type Exercise {
   // Today's searches have their areas' whole walks.
   // allow(slow-guard): there are at most twelve areas.
   claim every search in @searches {
-    every place in @areas {
-      if search.day == @day and search.letter == place.letter { search.walk == place.details.walk }
+    every area in @areas {
+      if search.day == @day and search.letter == area.letter { search.walk == area.details.walk }
     }
   }
   // Every search is of exactly one area.
   // allow(slow-guard): there are at most twelve areas.
-  claim every search in @searches { @areas.any(place => place.letter == search.letter) }
+  claim every search in @searches { @areas.any(area => area.letter == search.letter) }
   // allow(slow-guard): there are at most twelve areas.
   claim every later in 0..@areas.size {
     every earlier in 0..later { @areas[earlier].letter != @areas[later].letter }
@@ -76,18 +76,16 @@ pub fn Exercise.beliefs(self) -> Beliefs { Beliefs(@areas, @outside, @searches) 
 
 pub fn Exercise.first_beliefs(self) -> Beliefs { Beliefs(@areas, @outside, []) }
 
-pub fn Exercise.estimate_total(self) -> Int {
-  @areas.sum(place => place.details.estimate) + @outside
-}
+pub fn Exercise.estimate_total(self) -> Int { @areas.sum(area => area.details.estimate) + @outside }
 
 pub fn Exercise.position(self, letter: Letter) -> Size? {
-  @areas.find_where(place => place.letter == letter)
+  @areas.find_where(area => area.letter == letter)
 }
 
 pub fn Exercise.has_area(self, which: Identity) -> Bool {
   claim result == (@position(which.letter) is some(at) and @areas[at].details.name == which.name)
 
-  @areas.any(place => place.identity() == which)
+  @areas.any(area => area.identity() == which)
 }
 
 // It's refused if that area has gone, even if another now has its letter.

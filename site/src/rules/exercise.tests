@@ -73,7 +73,7 @@ test "a new area takes the first free letter, until there are none" {
   var exercise = example.lost_walker()
   exercise.remove_area(:b)
   for _ in 0..8 { exercise.add_area(slope) }
-  expect exercise.areas.map(place => place.letter.capital()).join("") == "ACDEBFGHIJKL"
+  expect exercise.areas.map(area => area.letter.capital()).join("") == "ACDEBFGHIJKL"
   expect exercise.add_area(slope) fails :too_many_areas
 }
 

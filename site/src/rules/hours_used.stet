@@ -20,7 +20,7 @@ fn fixed_hours_used(letter: Letter, searches: [Search]) -> Int {
 }
 
 // This is worked out from the log, and not counted down, so that striking out a search restores it.
-pub fn fixed_hours_after(place: Area, searches: [Search]) -> Hours? {
-  fixed = try place.fixed_hours
-  Hours(max(0, fixed - fixed_hours_used(place.letter, searches)))
+pub fn fixed_hours_after(area: Area, searches: [Search]) -> Hours? {
+  fixed = try area.fixed_hours
+  Hours(max(0, fixed - fixed_hours_used(area.letter, searches)))
 }

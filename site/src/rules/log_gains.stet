@@ -7,14 +7,14 @@ import ./detection { Rate, certain }
 // The logarithm of what an area's next hour would find, and how that changes with each one after.
 pub data LogGains { first: F64 = 0.0, per_hour: F64 = 0.0 }
 
-pub fn LogGains.new(place: Area, rate: Rate, searches: [Search]) -> LogGains {
+pub fn LogGains.new(area: Area, rate: Rate, searches: [Search]) -> LogGains {
   var gains = LogGains {
-    first: log_of(place.details.estimate, 100) + log_of(rate, certain),
+    first: log_of(area.details.estimate, 100) + log_of(rate, certain),
     per_hour: log_of_missing(rate),
   }
 
   for search in searches {
-    if search.letter == place.letter { gains.count_in(search) }
+    if search.letter == area.letter { gains.count_in(search) }
   }
 
   gains

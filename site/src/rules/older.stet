@@ -19,9 +19,9 @@ pub type ExerciseV1 {
   claim every search in @searches { search.day <= @day }
   // There were no walks then.
   claim every search in @searches { search.walk == 0 }
-  claim every place in @areas { place.details.walk == 0 }
+  claim every area in @areas { area.details.walk == 0 }
   // allow(slow-guard): there are at most twelve areas.
-  claim every search in @searches { @areas.any(place => place.letter == search.letter) }
+  claim every search in @searches { @areas.any(area => area.letter == search.letter) }
   // allow(slow-guard): there are at most twelve areas.
   claim every later in 0..@areas.size {
     every earlier in 0..later { @areas[earlier].letter != @areas[later].letter }

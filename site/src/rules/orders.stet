@@ -2,20 +2,20 @@
 import ./area { Area, Letter, Walk }
 import ./detection { Hours }
 
-// Where a team is, which is none at base, and what's left of its day.
+// `place` is where a team is, which is none at base. `hours_left` is what's left of its day.
 pub data Team { place: Letter?, hours_left: Hours }
 
 // A team walks whenever it goes to an area that it isn't in.
-pub fn Team.walk_to(self, place: Area) -> Walk {
-  if @place == place.letter { 0 } else { place.details.walk }
+pub fn Team.walk_to(self, area: Area) -> Walk {
+  if @place == area.letter { 0 } else { area.details.walk }
 }
 
 // There's no walk without a search after it.
-pub fn Team.walk_for(self, place: Area, hours: Int) -> Walk {
-  if hours > 0 { @walk_to(place) } else { 0 }
+pub fn Team.walk_for(self, area: Area, hours: Int) -> Walk {
+  if hours > 0 { @walk_to(area) } else { 0 }
 }
 
-pub fn Team.most_hours_in(self, place: Area) -> Hours { max(0, @hours_left - @walk_to(place)) }
+pub fn Team.most_hours_in(self, area: Area) -> Hours { max(0, @hours_left - @walk_to(area)) }
 
 // `orders[at][team]` is how long a team is to search the area at that position. A team takes the
 // area that it's in first, so that's the one area that it needn't walk to.
@@ -45,7 +45,7 @@ pub fn Field.dealt(self, hours: [Hours]) -> Orders {
   claim if hours.sum() <= @hours_left() { totals(result) == hours }
   claim if hours.size == @areas.size
       and hours.sum() <= @hours_left()
-      and @areas.all(place => place.details.walk == 0) {
+      and @areas.all(area => area.details.walk == 0) {
     @can_carry_out(result)
   }
 
@@ -88,8 +88,8 @@ pub fn take_first(edit free: List<Hours>, hours: Hours) -> List<Hours> {
 }
 
 // The hours that all the teams walk, to search an area for these.
-pub fn Field.walking_to(self, place: Area, by_team: [Hours]) -> Int {
-  List.filled_by(by_team.size, team => @teams[team].walk_for(place, by_team[team])).sum()
+pub fn Field.walking_to(self, area: Area, by_team: [Hours]) -> Int {
+  List.filled_by(by_team.size, team => @teams[team].walk_for(area, by_team[team])).sum()
 }
 
 pub spec fn Field.can_carry_out(self, orders: Orders) -> Bool {
@@ -129,8 +129,8 @@ pub fn Field.has_time(self, team: Size, orders: Orders) -> Bool {
   claim result == (@time_needed(team, orders, @areas.size) <= @teams[team].hours_left)
 
   var needed = 0
-  for at, place in @areas {
-    needed += @teams[team].walk_for(place, orders[at][team]) + orders[at][team]
+  for at, area in @areas {
+    needed += @teams[team].walk_for(area, orders[at][team]) + orders[at][team]
   }
 
   needed <= @teams[team].hours_left

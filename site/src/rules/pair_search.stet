@@ -61,12 +61,12 @@ pub fn improve_any(edit orders: Orders, field: Field, goal: Goal, movers: [Int])
 fn improve(edit orders: Orders, field: Field, goal: Goal, first: Size, second: Size?) -> Bool {
   (one, other) = (field.teams[first], second.map(team => field.teams[team]) else nobody)
   var choices = List<Choice>(), present = 0.0
-  for at, place in field.areas {
+  for at, area in field.areas {
     (first_hours, second_hours) = (orders[at][first], second.map(team => orders[at][team]) else 0)
     choice = Choice {
       worth: goal.worth[at][orders[at].sum() - first_hours - second_hours..],
-      first_walk: one.walk_to(place),
-      second_walk: other.walk_to(place),
+      first_walk: one.walk_to(area),
+      second_walk: other.walk_to(area),
     }
 
     present += choice.worth[first_hours + second_hours]

@@ -88,7 +88,7 @@ pub fn Plan.new(exercise: Exercise) -> Plan {
   claim hours_given.sum() + exercise.hours_spent()
     <= exercise.resources.teams * exercise.resources.daylight
   claim result.field == exercise.field()
-  claim if not exercise.has_walks() and exercise.areas.any(place => place.fixed_hours is none) {
+  claim if not exercise.has_walks() and exercise.areas.any(area => area.fixed_hours is none) {
     hours_given.sum() + exercise.hours_spent()
       == exercise.resources.teams * exercise.resources.daylight
   }
@@ -185,9 +185,9 @@ pub fn hours_to_rank_after(planned: Int) -> Int { max(8, planned / 4) }
 pub fn bids_for(exercise: Exercise) -> List<Bid> {
   claim result.size == exercise.areas.size
   claim allocation.all_reach(result, exercise.resources.team_hours())
-  claim every at, place in exercise.areas {
+  claim every at, area in exercise.areas {
     spec weight = exercise.beliefs().weights[at]
-    spec rate = place.details.rate(exercise.resources.searchers)
+    spec rate = area.details.rate(exercise.resources.searchers)
     result[at].fixed == exercise.fixed_hours_left(at)
       and every hours in 0..=exercise.resources.team_hours() {
         result[at].curve.found[hours] == weight - unfound(weight, rate, hours)
@@ -196,11 +196,11 @@ pub fn bids_for(exercise: Exercise) -> List<Bid> {
 
   (weights, day) = (exercise.beliefs().weights, exercise.resources.team_hours())
   List.filled_by(weights.size, at => {
-    place = exercise.areas[at]
-    rate = place.details.rate(exercise.resources.searchers)
+    area = exercise.areas[at]
+    rate = area.details.rate(exercise.resources.searchers)
     Bid {
       curve: Curve(weights[at], rate, u16(day + hours_to_rank_after(day))),
-      log_gains: LogGains(place, rate, exercise.searches),
+      log_gains: LogGains(area, rate, exercise.searches),
       fixed: exercise.fixed_hours_left(at),
     }
   })
@@ -216,7 +216,7 @@ pub fn Plan.has_room_in(self, letter: Letter) -> Bool {
   raised = @assignments.find_where(it => it.area.letter == letter) else return false
   var least = @assignments.map(it => if it.fixed is none { 0 } else { it.hours })
   if least.sum() - least[raised] + @assignments[raised].hours >= @available { return false }
-  if @field.areas.all(place => place.details.walk == 0) { return true }
+  if @field.areas.all(area => area.details.walk == 0) { return true }
 
   least[raised] = @assignments[raised].hours + 1
   var wanted = @assignments.map(it => it.fixed)
@@ -226,8 +226,8 @@ pub fn Plan.has_room_in(self, letter: Letter) -> Bool {
 }
 
 // Whether no team has time to get there and search.
-pub fn Plan.is_out_of_reach(self, place: Area) -> Bool {
-  @field.teams.all(team => team.most_hours_in(place) == 0)
+pub fn Plan.is_out_of_reach(self, area: Area) -> Bool {
+  @field.teams.all(team => team.most_hours_in(area) == 0)
 }
 
 pub fn Plan.unassigned(self) -> Int { @available - @assignments.sum(it => it.hours + it.walking) }

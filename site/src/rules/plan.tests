@@ -54,17 +54,18 @@ test "the plan's figures agree with Bayes' rule in floating point" (
   var exercise = example.lost_walker()
   exercise.add_area(extra)
   exercise.set_resources(resources)
-  places = exercise.areas.map(place => place.details)
-  var points = places.map(details => F64(details.estimate)), hours_in_all = resources.team_hours()
+  described = exercise.areas.map(area => area.details)
+  var points = described.map(details => F64(details.estimate))
+  var hours_in_all = resources.team_hours()
   for step in steps {
     match step {
       :search(which, length) if exercise.hours_left() > 0 => {
-        at = Int(which) % places.size
+        at = Int(which) % described.size
         var free = exercise.field().teams.map(team => team.most_hours_in(exercise.areas[at]))
         if free.sum() == 0 { continue }
         hours = 1 + Int(length) % free.sum()
         exercise.mark_searched(exercise.areas[at].letter, orders.take_first(edit free, hours))
-        points[at] *= chance_of_missing(places[at], resources.searchers, hours)
+        points[at] *= chance_of_missing(described[at], resources.searchers, hours)
         hours_in_all += hours
       }
       else => if exercise.day < 99 { exercise.start_next_day() }
@@ -79,7 +80,7 @@ test "the plan's figures agree with Bayes' rule in floating point" (
   for at, assignment in plan.assignments {
     likelihood = points[at] / total
     expect assignment.likelihood.fraction().is_near(likelihood, tolerance)
-    spot = 1.0 - chance_of_missing(places[at], resources.searchers, assignment.hours)
+    spot = 1.0 - chance_of_missing(described[at], resources.searchers, assignment.hours)
     expect assignment.spot_with(assignment.hours).fraction().is_near(spot, 1e-6)
     find += likelihood * spot
   }
@@ -149,8 +150,8 @@ test "long-searched areas still get the split that's best by the formula" (
 // What's left of the first estimates after a day in each area, and then these hours.
 fn points_left(exercise: Exercise, hours: [Hours]) -> F64 {
   var left = 0.0
-  for at, place in exercise.areas {
-    left += F64(place.details.estimate) * chance_of_missing(place.details, 4, 24 + hours[at])
+  for at, area in exercise.areas {
+    left += F64(area.details.estimate) * chance_of_missing(area.details, 4, 24 + hours[at])
   }
 
   left

@@ -33,7 +33,7 @@ pub fn replace_whole(edit open: Exercise, replacement: Replacement, given_up: Ex
     open.searches.starts_with(old open.searches)
       and (old open == example.lost_walker()
         or old open.areas.size == 0
-        or open.areas.map(place => place.details) == (old open.areas).map(place => place.details))
+        or open.areas.map(area => area.details) == (old open.areas).map(area => area.details))
   }
 
   if given_up != open and has_to_ask(open, replacement) { fail Refusal.not_given_up }

@@ -22,13 +22,13 @@ spec fn is_fair_row(exercise: Exercise, team: Int, row: [Slot]) -> Bool {
 }
 
 // Each hour of searching this area follows another there, or else the whole walk to it.
-spec fn has_whole_walk(place: Area, row: [Slot]) -> Bool {
-  spec walk = place.details.walk
+spec fn has_whole_walk(area: Area, row: [Slot]) -> Bool {
+  spec walk = area.details.walk
   every hour, slot in row {
-    if is_search_of(place.letter, slot) {
-      (hour > 0 and is_search_of(place.letter, row[hour - 1]))
+    if is_search_of(area.letter, slot) {
+      (hour > 0 and is_search_of(area.letter, row[hour - 1]))
         or (hour >= walk
-          and every before in hour - walk..hour { is_walk_to(place.letter, row[before]) })
+          and every before in hour - walk..hour { is_walk_to(area.letter, row[before]) })
     }
   }
 }
@@ -45,7 +45,7 @@ spec fn is_walk_to(letter: Letter, slot: Slot) -> Bool {
 spec fn has_orders(plan: Plan, team: Size, row: [Slot]) -> Bool {
   require team < plan.field.teams.size
 
-  every at, place in plan.field.areas { planned(place.letter, row) == plan.orders[at][team] }
+  every at, area in plan.field.areas { planned(area.letter, row) == plan.orders[at][team] }
 }
 
 // Returns a row for each team, with a slot for each hour of daylight.
@@ -55,7 +55,7 @@ pub fn rota(exercise: Exercise, plan: Plan) -> List<List<Slot>> {
   claim every team, row in result { is_fair_row(exercise, team, row) }
   claim every team, row in result { has_orders(plan, team, row) }
   claim every row in result {
-    every place in exercise.areas { has_whole_walk(place, row) }
+    every area in exercise.areas { has_whole_walk(area, row) }
   }
 
   List.filled_by(exercise.resources.teams, team => row_for(exercise, plan, team))
@@ -65,16 +65,14 @@ fn row_for(exercise: Exercise, plan: Plan, team: Size) -> List<Slot> {
   proved require plan.field == exercise.field() and team < exercise.resources.teams
   claim is_fair_row(exercise, team, result)
   claim has_orders(plan, team, result)
-  claim every place in exercise.areas { has_whole_walk(place, result) }
+  claim every area in exercise.areas { has_whole_walk(area, result) }
 
   spent = ticks(exercise, team)
   (here, elsewhere) = to_come(plan.field, plan.orders, team, exercise.has_walks())
   free = List.filled(exercise.hours_left_for(team) - here.size - elsewhere.size, Slot.free)
-  prove every place in exercise.areas { has_whole_walk(place, spent + here) }
-  prove every place in exercise.areas {
-    has_whole_walk(place, spent + here + elsewhere + free)
-  } by {
-    joined(place, spent + here, elsewhere)
+  prove every area in exercise.areas { has_whole_walk(area, spent + here) }
+  prove every area in exercise.areas { has_whole_walk(area, spent + here + elsewhere + free) } by {
+    joined(area, spent + here, elsewhere)
   }
 
   spent + here + elsewhere + free
@@ -84,7 +82,7 @@ fn row_for(exercise: Exercise, plan: Plan, team: Size) -> List<Slot> {
 // others in the areas' order. Returns those two parts.
 fn to_come(field: Field, orders: Orders, team: Size, has_walks: Bool) -> (List<Slot>, List<Slot>) {
   proved require field.can_carry_out(orders) and team < field.teams.size
-  proved require has_walks or every place in field.areas { place.details.walk == 0 }
+  proved require has_walks or every area in field.areas { area.details.walk == 0 }
   proved require every later in 0..field.areas.size {
     every earlier in 0..later { field.areas[earlier].letter != field.areas[later].letter }
   }
@@ -95,14 +93,14 @@ fn to_come(field: Field, orders: Orders, team: Size, has_walks: Bool) -> (List<S
   }
 
   claim every slot in result.1 { not slot.is_tick() }
-  claim every place in field.areas { has_whole_walk(place, result.1) }
-  claim every at, place in field.areas {
-    planned(place.letter, result.0) + planned(place.letter, result.1) == orders[at][team]
+  claim every area in field.areas { has_whole_walk(area, result.1) }
+  claim every at, area in field.areas {
+    planned(area.letter, result.0) + planned(area.letter, result.1) == orders[at][team]
   }
 
   standing = field.teams[team]
   var here = List<Slot>(), elsewhere = List<Slot>()
-  for done, place in field.areas {
+  for done, area in field.areas {
     invariant here.size + elsewhere.size == field.time_needed(team, orders, done)
     invariant every slot in here { slot is :planned(letter) and standing.place == letter }
     invariant every slot in elsewhere { not slot.is_tick() }
@@ -113,9 +111,9 @@ fn to_come(field: Field, orders: Orders, team: Size, has_walks: Bool) -> (List<S
     }
 
     hours = orders[done][team]
-    visit = List.filled(standing.walk_for(place, hours), Slot.walking(place.letter))
-      + List.filled(hours, Slot.planned(place.letter))
-    if has_walks and standing.place == place.letter {
+    visit = List.filled(standing.walk_for(area, hours), Slot.walking(area.letter))
+      + List.filled(hours, Slot.planned(area.letter))
+    if has_walks and standing.place == area.letter {
       here += visit
     } else {
       prove every other in field.areas { has_whole_walk(other, elsewhere + visit) } by {
@@ -131,9 +129,9 @@ fn to_come(field: Field, orders: Orders, team: Size, has_walks: Bool) -> (List<S
 
 spec fn planned(letter: Letter, row: [Slot]) -> Int { row.count(slot => slot == :planned(letter)) }
 
-proof fn joined(place: Area, first: [Slot], second: [Slot]) {
-  require has_whole_walk(place, first) and has_whole_walk(place, second)
-  claim has_whole_walk(place, first + second)
+proof fn joined(area: Area, first: [Slot], second: [Slot]) {
+  require has_whole_walk(area, first) and has_whole_walk(area, second)
+  claim has_whole_walk(area, first + second)
 }
 
 spec fn recorded(day: Day, team: Int, searches: [Search]) -> [Slot] {

@@ -31,12 +31,12 @@ pub fn RuleOfThumb.split(self, plan: Plan) -> List<Hours> {
 pub fn RuleOfThumb.searching(self, plan: Plan) -> List<Hours> {
   var teams = plan.field.teams, searching = List<Hours>()
   for at, by_team in plan.field.dealt(@split(plan)) {
-    place = plan.field.areas[at]
+    area = plan.field.areas[at]
     var total = 0
     for team, hours in by_team {
       if hours == 0 { continue }
-      total += max(0, hours - teams[team].walk_to(place))
-      teams[team].place = place.letter
+      total += max(0, hours - teams[team].walk_to(area))
+      teams[team].place = area.letter
     }
 
     searching.push(total)

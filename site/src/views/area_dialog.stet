@@ -10,15 +10,15 @@ import ../session
 import ./form_dialog { FormDialog }
 import ./trial { ForecastRows, try_out }
 
-// `place` is none for a new area.
-pub view AreaDialog(place: Area?, on.close) {
+// `area` is none for a new area.
+pub view AreaDialog(area: Area?, on.close) {
   // allow(unchecked-edit): only the same person can change it, in another tab.
-  var draft = Draft.of(place?.details)
+  var draft = Draft.of(area?.details)
   var starts_ticked = not session.exercise.searches.is_empty()
   var is_from_outside = @starts_ticked
 
   fn as_saving(details: Details) -> Saving {
-    match place {
+    match area {
       none => :new(trimmed(details), @is_from_outside)
       some(existing) => :edited(existing.identity(), trimmed(details))
     }
@@ -26,14 +26,14 @@ pub view AreaDialog(place: Area?, on.close) {
 
   live trial =
     @draft.value().map(details => try_out(it => as_saving(details).as_change(it), why_refused))
-  live is_walk_locked = place is some(it) and session.exercise.was_searched_today(it.letter)
+  live is_walk_locked = area is some(it) and session.exercise.was_searched_today(it.letter)
 
   // Another tab can record a search here after a new walk has been typed.
   task put_back_locked_walk {
     run while @is_walk_locked
-    restart on place?.letter, place?.details.walk
+    restart on area?.letter, area?.details.walk
 
-    if place is some(existing) { @draft.walk.set(existing.details.walk) }
+    if area is some(existing) { @draft.walk.set(existing.details.walk) }
   }
 
   fn save(details: Details) {
@@ -46,9 +46,9 @@ pub view AreaDialog(place: Area?, on.close) {
     is_changed={form_state.is_dirty("area-form") or @is_from_outside != @starts_ticked}
     on.close={on.close()}
   >
-    <form id="area-form" edits={edit @draft} key={place?.letter} on.submit={save(form)}>
+    <form id="area-form" edits={edit @draft} key={area?.letter} on.submit={save(form)}>
       <h2 id="area-title">
-        if place is some(existing) { "Area {existing.letter.capital()}" } else { "New area" }
+        if area is some(existing) { "Area {existing.letter.capital()}" } else { "New area" }
       </h2>
       <label>"Name" <input value={edit @draft.name} autocomplete="off" required autofocus/></label>
       <div class="fields">
@@ -98,7 +98,7 @@ pub view AreaDialog(place: Area?, on.close) {
           <input inputmode="numeric" value={edit @draft.walk} disabled={@is_walk_locked} required/>
         </Field>
       </div>
-      if place is none {
+      if area is none {
         <label>
           <input type="checkbox" checked={edit @is_from_outside}/>
           "Take it from the outside"
@@ -119,13 +119,13 @@ pub view AreaDialog(place: Area?, on.close) {
         </Preview>
       }
       if @trial is some(:wrong(why)) { <p class="alert warning" role="alert">{why}</p> }
-      if place is some(existing) and session.exercise.was_searched(existing.letter) {
+      if area is some(existing) and session.exercise.was_searched(existing.letter) {
         <p class="note">
           "This area has been searched, so it can't be removed or returned to the outside. "
           "A new size, speed or width counts only for later searches."
         </p>
-      } else if place is some(existing) {
-        <RemoveOrReturn place={existing} on.done={on.close()}/>
+      } else if area is some(existing) {
+        <RemoveOrReturn area={existing} on.done={on.close()}/>
       }
       <footer>
         <button type="button" on.click={on.close()}>"Cancel"</button>
@@ -145,15 +145,15 @@ fn why_refused(refusal: Refusal) -> Text {
   "{why} {advice}, or untick the box."
 }
 
-view RemoveOrReturn(place: Area, on.done) {
-  can_return = session.exercise.outside_with(place) is not none
+view RemoveOrReturn(area: Area, on.done) {
+  can_return = session.exercise.outside_with(area) is not none
 
   <div class="row">
     <button
       type="button"
       class="ghost danger"
       on.click={
-        session.remove_area(place.identity())
+        session.remove_area(area.identity())
         on.done()
       }
     >
@@ -164,7 +164,7 @@ view RemoveOrReturn(place: Area, on.done) {
       disabled={not can_return}
       aria-describedby={if can_return { none } else { "why-not-returned" }}
       on.click={
-        session.return_area(place.identity())
+        session.return_area(area.identity())
         on.done()
       }
     >
@@ -172,7 +172,7 @@ view RemoveOrReturn(place: Area, on.done) {
     </button>
     if not can_return {
       <p class="note" id="why-not-returned">
-        "This area can't be returned, since its {place.details.estimate} and the outside's "
+        "This area can't be returned, since its {area.details.estimate} and the outside's "
         "{session.exercise.outside} would make a first estimate of more than 100."
       </p>
     }

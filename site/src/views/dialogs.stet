@@ -61,9 +61,9 @@ pub view OpenDialog() {
     :correct(which, line) => <CorrectionDialog which={which} line={line} on.close={close()}/>
     :change_area(which) => {
       assignment = session.plan.assignment_for(which.letter) else return
-      <AreaDialog place={assignment.area} on.close={close()}/>
+      <AreaDialog area={assignment.area} on.close={close()}/>
     }
-    :new_area => <AreaDialog place={none} on.close={close()}/>
+    :new_area => <AreaDialog area={none} on.close={close()}/>
     :open_file => <FileDialog on.open={ask_to_replace(:file(value))} on.close={close()}/>
     :replace(replacement) => <ReplaceDialog replacement={replacement} on.close={close()}/>
     :estimates => <EstimatesDialog on.close={close()}/>

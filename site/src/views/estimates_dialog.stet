@@ -11,9 +11,9 @@ data Estimates { entries: List<Entry>, outside: Estimate }
 
 pub view EstimatesDialog(on.close) {
   live saved = Estimates {
-    entries: session.exercise.areas.map(place => Entry {
-      which: place.identity(),
-      estimate: place.details.estimate,
+    entries: session.exercise.areas.map(area => Entry {
+      which: area.identity(),
+      estimate: area.details.estimate,
     }),
     outside: session.exercise.outside,
   }
@@ -55,13 +55,13 @@ pub view EstimatesDialog(on.close) {
       <div class="entries">
         for at, entry in @draft.entries {
           // The draft loses an area's row one draw after another tab has removed it.
-          place = session.exercise.areas.first_where(it => it.identity() == entry.which.value())
+          area = session.exercise.areas.first_where(it => it.identity() == entry.which.value())
             else continue
           <label>
-            <Badge letter={place.letter}/>
-            <span>{place.details.name}</span>
+            <Badge letter={area.letter}/>
+            <span>{area.details.name}</span>
             <input
-              aria-label="Estimate for {place.details.name}"
+              aria-label="Estimate for {area.details.name}"
               type="number"
               min="1"
               max="100"

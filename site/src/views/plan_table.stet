@@ -104,19 +104,19 @@ view Cell(row: Row, field: Text) {
   assignment = session.plan.assignment_for(row.letter) else return
 
   match field {
-    "name" => <AreaSummary place={assignment.area}/>
+    "name" => <AreaSummary area={assignment.area}/>
     "likelihood" => <span class="likelihood">{assignment.likelihood.percent()}</span>
     "hours" => <AssignedHours assignment={assignment}/>
     "find" => <Find assignment={assignment}/>
-    else => <Actions place={assignment.area}/>
+    else => <Actions area={assignment.area}/>
   }
 }
 
-view AreaSummary(place: Area) {
-  details = place.details
+view AreaSummary(area: Area) {
+  details = area.details
 
   <div class="summary">
-    <Badge letter={place.letter}/>
+    <Badge letter={area.letter}/>
     <div>
       <strong class="name">{details.name}</strong>
       <small class="terrain">
@@ -128,7 +128,7 @@ view AreaSummary(place: Area) {
         if details.walk == 0 { "No walk" } else { "Walk of {details.walk} h" }
       </small>
       // At dusk that's true of every area, and the plan's foot says so.
-      if session.plan.available > 0 and session.plan.is_out_of_reach(place) {
+      if session.plan.available > 0 and session.plan.is_out_of_reach(area) {
         <small class="problem out-of-reach">"Out of reach today"</small>
       }
     </div>
@@ -136,19 +136,19 @@ view AreaSummary(place: Area) {
 }
 
 view AssignedHours(assignment: Assignment) {
-  place = assignment.area
+  area = assignment.area
 
   <div>
     <span class="hours">
-      if place.fixed_hours is not none {
+      if area.fixed_hours is not none {
         <span class="pin" role="img" aria-label="Fixed by you"><Icon name={icons.pin}/></span>
       }
       <Stepper
-        noun="hours in {place.details.name}"
+        noun="hours in {area.details.name}"
         number={assignment.hours}
         low={0}
-        high={assignment.hours + if session.plan.has_room_in(place.letter) { 1 } else { 0 }}
-        on.change={fix_hours(place.identity(), value)}
+        high={assignment.hours + if session.plan.has_room_in(area.letter) { 1 } else { 0 }}
+        on.change={fix_hours(area.identity(), value)}
       />
     </span>
     if session.exercise.has_walks() {
@@ -175,20 +175,20 @@ view Find(assignment: Assignment) {
   </div>
 }
 
-view Actions(place: Area) {
+view Actions(area: Area) {
   <div class="actions">
     <button
       class="small"
-      aria-label="No find in {place.details.name}"
-      disabled={session.plan.is_out_of_reach(place)}
-      on.click={dialogs.open(:search(place.identity()))}
+      aria-label="No find in {area.details.name}"
+      disabled={session.plan.is_out_of_reach(area)}
+      on.click={dialogs.open(:search(area.identity()))}
     >
       "No find"
     </button>
     <button
       class="small ghost icon"
-      aria-label="Edit {place.details.name}"
-      on.click={dialogs.open(:change_area(place.identity()))}
+      aria-label="Edit {area.details.name}"
+      on.click={dialogs.open(:change_area(area.identity()))}
     >
       <Icon name={icons.pencil}/>
     </button>

@@ -27,11 +27,11 @@ pub view SearchDialog(which: Identity, on.close) {
   }
 
   assignment = session.plan.assignment_for(which.letter) else return
-  place = assignment.area
+  area = assignment.area
 
   <HoursForm
     letter={which.letter}
-    title="Nothing found in {place.details.name}"
+    title="Nothing found in {area.details.name}"
     accept="Record the search"
     first={@planned}
     typed={edit @typed}
@@ -42,17 +42,17 @@ pub view SearchDialog(which: Identity, on.close) {
     view hint(team) {
       standing = session.exercise.team(team)
       <small>"{standing.hours_left} left"</small>
-      if standing.walk_to(place) > 0 {
-        <small class="walk">"{standing.walk_to(place)} h walk"</small>
+      if standing.walk_to(area) > 0 {
+        <small class="walk">"{standing.walk_to(area)} h walk"</small>
       }
     }
     view preview() {
       if @hours is :ready(by_team) and @trial is :ready(forecast) {
         <dl class="preview">
-          if place.details.walk > 0 {
+          if area.details.walk > 0 {
             <div>
               <dt>"Walking that's added"</dt>
-              <dd>{session.plan.field.walking_to(place, by_team).with_noun("hour", "hours")}</dd>
+              <dd>{session.plan.field.walking_to(area, by_team).with_noun("hour", "hours")}</dd>
             </div>
           }
           <div>
@@ -71,15 +71,14 @@ pub view SearchDialog(which: Identity, on.close) {
 }
 
 fn read_search(letter: Letter, typed: [Text]) -> Checked<List<Hours>> {
-  place =
-    session.plan.assignment_for(letter)?.area else return :wrong("That area has been removed.")
-  hours_form.read_hours(typed, (team, hours) => why_not(place, team, hours))
+  area = session.plan.assignment_for(letter)?.area else return :wrong("That area has been removed.")
+  hours_form.read_hours(typed, (team, hours) => why_not(area, team, hours))
 }
 
-fn why_not(place: Area, team: Int, hours: Int) -> Text? {
+fn why_not(area: Area, team: Int, hours: Int) -> Text? {
   standing = session.exercise.team(team)
-  if hours <= standing.most_hours_in(place) { return none }
-  (left, walk) = (standing.hours_left.with_noun("hour", "hours"), standing.walk_to(place))
+  if hours <= standing.most_hours_in(area) { return none }
+  (left, walk) = (standing.hours_left.with_noun("hour", "hours"), standing.walk_to(area))
   needs = if walk > 0 and standing.hours_left > 0 { ", and needs {walk} to walk there" } else { "" }
   "Team {team + 1} has {left} left today{needs}."
 }

@@ -9,10 +9,10 @@ pub fn Exercise.set_outside(edit self, estimate: Estimate) {
 
 pub fn Exercise.set_estimate(edit self, letter: Letter, estimate: Estimate) {
   claim identical(self, Exercise { ..old self, areas: @areas })
-  claim @areas == (old @areas).map(place => if place.letter == letter {
-    Area { ..place, details: Details { ..place.details, estimate } }
+  claim @areas == (old @areas).map(area => if area.letter == letter {
+    Area { ..area, details: Details { ..area.details, estimate } }
   } else {
-    place
+    area
   })
 
   if @position(letter) is some(at) { @areas[at].details.estimate = estimate }
@@ -57,10 +57,10 @@ pub fn Exercise.change_area(edit self, letter: Letter, take details: Details) {
       and (old @areas[at].details.walk == old details.walk or not old @was_searched_today(letter)))
   claim identical(self, if fails { old self } else { Exercise { ..old self, areas: @areas } })
   claim if succeeds {
-    @areas == (old @areas).map(place => if place.letter == letter {
-      Area { ..place, details: old details }
+    @areas == (old @areas).map(area => if area.letter == letter {
+      Area { ..area, details: old details }
     } else {
-      place
+      area
     })
   }
 
@@ -90,8 +90,8 @@ pub fn Exercise.remove_area(edit self, letter: Letter) {
 }
 
 // The outside's first estimate if this area were returned to it. It's none if that would pass 100.
-pub fn Exercise.outside_with(self, place: Area) -> Estimate? {
-  Estimate.of(@outside + place.details.estimate)
+pub fn Exercise.outside_with(self, area: Area) -> Estimate? {
+  Estimate.of(@outside + area.details.estimate)
 }
 
 // Removes an area, and counts its ground as outside again.

@@ -11,9 +11,9 @@ pub fn Exercise.fixed_hours_left(self, at: Size) -> Hours? {
 pub fn Exercise.fix_hours(edit self, letter: Letter, hours: Hours) {
   claim succeeds == (old @position(letter) is not none)
   claim @beliefs() == old @beliefs() and @hours_left() == old @hours_left()
-  claim every at, place in @areas {
+  claim every at, area in @areas {
     @fixed_hours_left(at)
-      == if place.letter == letter { some(hours) } else { (old self).fixed_hours_left(at) }
+      == if area.letter == letter { some(hours) } else { (old self).fixed_hours_left(at) }
   }
 
   at = @position(letter) else fail Refusal.no_such_area
@@ -29,8 +29,8 @@ pub fn Exercise.fix_hours(edit self, letter: Letter, hours: Hours) {
     walking.same_trail(@day, team, old @searches, @searches)
   }
 
-  prove every i, place in @areas { @beliefs().weights[i] == old @beliefs().weights[i] } by {
-    beliefs.same_evidence(place, old @areas[i], @searches, old @searches)
+  prove every i, area in @areas { @beliefs().weights[i] == old @beliefs().weights[i] } by {
+    beliefs.same_evidence(area, old @areas[i], @searches, old @searches)
   }
 }
 
@@ -47,10 +47,10 @@ pub fn Exercise.release_hours(edit self) {
   claim @beliefs() == old @beliefs() and not @has_fixed_hours()
   claim identical(self, Exercise {
     ..old self,
-    areas: (old @areas).map(place => Area { ..place, fixed_hours: none }),
+    areas: (old @areas).map(area => Area { ..area, fixed_hours: none }),
   })
 
-  for edit place in @areas { place.fixed_hours = none }
+  for edit area in @areas { area.fixed_hours = none }
 }
 
-pub fn Exercise.has_fixed_hours(self) -> Bool { @areas.any(place => place.fixed_hours is not none) }
+pub fn Exercise.has_fixed_hours(self) -> Bool { @areas.any(area => area.fixed_hours is not none) }

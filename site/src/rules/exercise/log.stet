@@ -46,8 +46,8 @@ pub fn Exercise.mark_searched(edit self, letter: Letter, by_team: [Hours]) {
 
   // Only this area's fixed hours count down.
   claim if succeeds {
-    every at, place in @areas {
-      spec spent = if place.letter == letter { hours } else { 0 }
+    every at, area in @areas {
+      spec spent = if area.letter == letter { hours } else { 0 }
       match (old self).fixed_hours_left(at) {
         some(fixed) => @fixed_hours_left(at) == max(0, fixed - spent)
         none => @fixed_hours_left(at) is none

@@ -30,7 +30,7 @@ pub fn Exercise.hours_left_for(self, team: Int) -> Int {
   @resources.hours_for(team) - @hours_spent_by(team)
 }
 
-pub fn Exercise.has_walks(self) -> Bool { @areas.any(place => place.details.walk > 0) }
+pub fn Exercise.has_walks(self) -> Bool { @areas.any(area => area.details.walk > 0) }
 
 // It's none while the team is at base.
 pub fn Exercise.place_of(self, team: Int) -> Letter? { Trail(@day, team, @searches).place }
@@ -46,17 +46,17 @@ pub fn Exercise.field(self) -> Field {
 }
 
 // Whether each team has time today to get to this area, and search it for its hours.
-pub fn Exercise.has_hours_for(self, place: Area, by_team: [Hours]) -> Bool {
+pub fn Exercise.has_hours_for(self, area: Area, by_team: [Hours]) -> Bool {
   claim result
     == (by_team.size <= max_teams and every team, hours in by_team {
-      spec walk = if hours > 0 and @place_of(team) != place.letter { place.details.walk } else { 0 }
+      spec walk = if hours > 0 and @place_of(team) != area.letter { area.details.walk } else { 0 }
       @hours_spent_by(team) + walk + hours
         <= if team < @resources.teams { @resources.daylight } else { 0 }
     })
 
   if by_team.size > max_teams { return false }
   for team, hours in by_team {
-    if hours > @team(team).most_hours_in(place) { return false }
+    if hours > @team(team).most_hours_in(area) { return false }
   }
 
   true

@@ -37,17 +37,17 @@ pub proof fn teams_change_no_figure(one: Exercise, other: Exercise) {
 pub proof fn walks_change_no_likelihood(one: Exercise, other: Exercise) {
   require one.outside == other.outside
     and differ_only_in_teams_and_walks(one.searches, other.searches)
-  require one.areas.size == other.areas.size and every at, place in one.areas {
-    other.areas[at].letter == place.letter
-      and other.areas[at].details.estimate == place.details.estimate
+  require one.areas.size == other.areas.size and every at, area in one.areas {
+    other.areas[at].letter == area.letter
+      and other.areas[at].details.estimate == area.details.estimate
   }
 
   claim one.beliefs() == other.beliefs()
 
-  prove every at, place in one.areas {
+  prove every at, area in one.areas {
     one.beliefs().weights[at] == other.beliefs().weights[at]
   } by {
-    beliefs.same_evidence(place, other.areas[at], one.searches, other.searches)
+    beliefs.same_evidence(area, other.areas[at], one.searches, other.searches)
   }
 }
 

@@ -60,8 +60,8 @@ pub proof fn no_split_beats_the_plan(exercise: Exercise, other: [Hours]) {
 
   spec plan = Plan(exercise)
 
-  require every at, place in exercise.areas {
-    place.fixed_hours is none or other[at] == plan.hours()[at]
+  require every at, area in exercise.areas {
+    area.fixed_hours is none or other[at] == plan.hours()[at]
   }
 
   claim found_by_split(exercise, other, other.size) <= plan.find().part

@@ -27,8 +27,8 @@ proof fn correct_twin_is_allowed(twins: Twins, change: Change) {
 
   prove every team in 0..max_teams {
     spec (with_it, without) = (twins.mistaken.team(team), twins.correct.team(team))
-    with_it.hours_left <= without.hours_left and every place in twins.correct.areas {
-      with_it.most_hours_in(place) <= without.most_hours_in(place)
+    with_it.hours_left <= without.hours_left and every area in twins.correct.areas {
+      with_it.most_hours_in(area) <= without.most_hours_in(area)
     }
   } by {
     walking.less_searching_adds_no_walking(
