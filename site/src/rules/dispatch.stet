@@ -16,9 +16,17 @@ import ./pair_search { Goal, held_at, improve_any }
 // them all for each report would hold up the page.
 const most_teams_all_paired = 8
 
-// One unit of weight outweighs the tie breaks of all of two teams' 32 hours.
+// This is 2^19. At that, all twelve areas' weights are still worth less than 2^53, so sums are
+// exact.
 const worth_of_a_unit = 524_288.0
+
+// It's a little under a 32nd of that, so that one unit of weight outweighs the tie breaks of all of
+// two teams' 32 hours.
 const largest_tie_break = 16_000.0
+
+// The logarithms are in billionths, and a tie break counts them in tenths. So it tells apart hours
+// whose gains differ by about a tenth, and doesn't run out until a gain is down to e^−1600.
+const billionths_in_a_tenth = 1e8
 
 // An area as the searches so far have left it.
 data Ground { weight: Weight, rate: Rate, log_gains: LogGains }
@@ -29,7 +37,10 @@ fn Ground.worth(self, most_hours: Int) -> List<F64> {
   var tie_break = 0.0, worth = List<F64>()
   for hours, found in Curve(@weight, @rate, u16(most_hours)).found {
     worth.push(worth_of_a_unit * F64(found) + tie_break)
-    tie_break += max(1.0, largest_tie_break + (@log_gains.of_hour(hours + 1) / 1e8).floor())
+
+    // A gain is less than 1, so its logarithm is negative, and a slighter one takes more off.
+    tenths = (@log_gains.of_hour(hours + 1) / billionths_in_a_tenth).floor()
+    tie_break += max(1.0, largest_tie_break + tenths)
   }
 
   worth
@@ -90,45 +101,63 @@ fn at_dawn(exercise: Exercise, earlier: [Search]) -> Dispatch {
   dawn
 }
 
+// Takes in a search of the area at `at`, and plans again unless it left the orders standing.
 fn Dispatch.report(edit self, at: Size, search: Search, by_team: [Hours]) {
-  var is_as_ordered = not by_team.is_empty() and search.rate == @grounds[at].rate
-  var reporters = List<Int>()
-  for team, hours in by_team {
-    if hours == 0 { continue }
-    reporters.push(team)
-    before = @field.teams[team]
-    hours_left = before.hours_left - before.walk_to(@field.areas[at]) - hours
-    @field.teams[team] = Team { place: search.letter, hours_left }
-    if hours > @orders[at][team] { is_as_ordered = false }
-    @orders[at][team] = max(0, @orders[at][team] - hours)
-    if not @field.has_time(team, @orders) {
-      is_as_ordered = false
-      for edit others in @orders { others[team] = 0 }
-    }
-  }
-
-  if @fixed[at] is some(fixed) {
-    if search.uses_fixed_hours {
-      @fixed[at] = Hours(max(0, fixed - search.hours))
-    } else {
-      is_as_ordered = false
-    }
-  }
+  reporters = List.filled_by(by_team.size, team => team).filter(team => by_team[team] > 0)
+  was_ordered = @was_ordered(at, search, by_team)
+  for team in reporters { @move_team(team, at, by_team[team]) }
+  out_of_time = reporters.filter(team => not @field.has_time(team, @orders))
+  for team in out_of_time { @cancel_orders(team) }
+  @count_down_fixed(at, search)
+  @revise_ground(at, search)
 
   // No team was following these orders before the hours were fixed, so it's no reshuffle to look
   // again for those that are missing.
-  if search.is_before_fixing and fixed_orders.is_short(@orders, @fixed) { is_as_ordered = false }
+  may_fit_more = search.is_before_fixing and fixed_orders.is_short(@orders, @fixed)
 
+  // What's left of orders that couldn't be bettered can't be bettered either.
+  if was_ordered and out_of_time.is_empty() and not may_fit_more { return }
+  @plan_again(
+    if @field.teams.size <= most_teams_all_paired { @field.everyone() } else { reporters }
+  )
+}
+
+// Whether the orders allowed for this search: it has the rate that they went by, it counts against
+// any hours that are fixed there, and no team searched for longer than it was to.
+fn Dispatch.was_ordered(self, at: Size, search: Search, by_team: [Hours]) -> Bool {
+  if by_team.is_empty() or search.rate != @grounds[at].rate { return false }
+  if @fixed[at] is not none and not search.uses_fixed_hours { return false }
+  for team, hours in by_team {
+    // A search can list more teams than there are now, with no hours for those.
+    if hours > 0 and hours > @orders[at][team] { return false }
+  }
+
+  true
+}
+
+// The team walks to the area if it isn't there, and its hours come off its day and its orders.
+fn Dispatch.move_team(edit self, team: Size, at: Size, hours: Hours) {
+  (before, area) = (@field.teams[team], @field.areas[at])
+  hours_left = before.hours_left - before.walk_to(area) - hours
+  @field.teams[team] = Team { place: area.letter, hours_left }
+  @orders[at][team] = max(0, @orders[at][team] - hours)
+}
+
+fn Dispatch.cancel_orders(edit self, team: Size) {
+  for edit by_team in @orders { by_team[team] = 0 }
+}
+
+fn Dispatch.count_down_fixed(edit self, at: Size, search: Search) {
+  if search.uses_fixed_hours and @fixed[at] is some(fixed) {
+    @fixed[at] = Hours(max(0, fixed - search.hours))
+  }
+}
+
+fn Dispatch.revise_ground(edit self, at: Size, search: Search) {
   edit ground = @grounds[at]
   ground.weight = detection.weight_after(ground.weight, search.rate, search.hours)
   ground.log_gains.count_in(search)
   @worth[at] = ground.worth(@field.hours_left())
-
-  // What's left of orders that couldn't be bettered can't be bettered either.
-  if is_as_ordered { return }
-  @plan_again(
-    if @field.teams.size <= most_teams_all_paired { @field.everyone() } else { reporters }
-  )
 }
 
 // Starts from the orders that the teams have, and changes them only for something better.

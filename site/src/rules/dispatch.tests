@@ -68,7 +68,8 @@ fn take_step(edit exercise: Exercise, step: Step) {
   } catch _ {}
 }
 
-// Every split of searching that a team has time for, from the ticket's words alone.
+// Every split of searching that a team has time for. It counts the walks itself, so that it shares
+// no mistake with the code that makes the orders.
 fn possible_rows(exercise: Exercise, team: Int) -> List<List<Hours>> {
   var ways: List<(List<Hours>, Int)> = [([], exercise.hours_left_for(team))]
   for area in exercise.areas {

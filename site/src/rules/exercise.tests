@@ -59,16 +59,6 @@ test "fixed hours count only the searches that came after them, and are still in
   expect exercise.fixed_hours_left(4) == 5
 }
 
-test "fixed hours that the last release counted down aren't counted down again" {
-  exercise = json.decode<Exercise>("""
-    \{"resources":\{"teams":6,"daylight":4,"searchers":4},"outside":10,"day":1,
-    "areas":[\{"letter":"a","fixed_hours":3,
-    "details":\{"name":"Slope","size":1,"estimate":10,"speed":1,"width":10}}],
-    "searches":[\{"letter":"a","day":1,"hours":2,"rate":39210561}]}
-    """)
-  expect exercise.fixed_hours_left(0) == 3
-}
-
 test "a new area takes the first free letter, until there are none" {
   var exercise = example.lost_walker()
   exercise.remove_area(:b)

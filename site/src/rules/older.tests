@@ -35,3 +35,14 @@ test "an older exercise keeps its figures, and today's hours fill the teams in t
     expect json.decode<Exercise>(json.encode(later)).searches == opened.searches[1..]
   }
 }
+
+// An older save has what's left of an area's fixed hours, and doesn't say which searches used any.
+test "an older save's fixed hours aren't counted down again by its searches" {
+  exercise = json.decode<Exercise>("""
+    \{"resources":\{"teams":6,"daylight":4,"searchers":4},"outside":10,"day":1,
+    "areas":[\{"letter":"a","fixed_hours":3,
+    "details":\{"name":"Slope","size":1,"estimate":10,"speed":1,"width":10}}],
+    "searches":[\{"letter":"a","day":1,"hours":2,"rate":39210561}]}
+    """)
+  expect exercise.fixed_hours_left(0) == 3
+}
