@@ -1,6 +1,7 @@
 import json
 import test_tabs { css, open_tab }
-import ./helpers { headline, hours, largest_exercise, search }
+import ./helpers { headline, hours, search }
+import ./rules/fixtures { largest_exercise }
 
 with test_tabs
 

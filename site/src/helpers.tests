@@ -2,12 +2,7 @@
 // which tried every split of the hours.
 import json
 import test_tabs { BrowserTab, css, open_tab }
-import ./rules/area { Details, Letter, Walk }
-import ./rules/detection { Hours }
-import ./rules/example
 import ./rules/exercise { Exercise }
-import ./rules/orders
-import ./rules/resources { Resources }
 
 pub fn hours(tab: BrowserTab) -> List<Text> { tab.texts(css("#plan .count")) }
 pub fn likelihoods(tab: BrowserTab) -> List<Text> { tab.texts(css("#plan .likelihood")) }
@@ -81,43 +76,6 @@ pub fn search_as_planned(tab: BrowserTab, name: Str) {
   tab.click("Record the search")
 }
 
-// This does what `search` does, with no page. It leaves no time for a walk.
-pub fn mark(edit exercise: Exercise, letter: Letter, team_hours: Hours) {
-  var free = List.filled_by(exercise.resources.teams, team => Hours(exercise.hours_left_for(team)))
-  by_team = orders.take_first(edit free, team_hours)
-  expect by_team.sum() == team_hours
-  exercise.mark_searched(letter, by_team)
-}
-
-pub fn set_walks(edit exercise: Exercise, walks: [Walk]) {
-  for at, area in copy exercise.areas {
-    exercise.change_area(area.letter, Details { ..area.details, walk: walks[at] })
-  }
-}
-
-// The same exercise as a page from before walks would read it.
-pub fn without_walks(exercise: Exercise) -> Exercise {
-  var text = json.encode(exercise)
-  for walk in 1..=8 { text = text.replace(`"walk":` + "{walk}", `"walk":0`) }
-  json.decode<Exercise>(text)
-}
-
-pub fn walked_example() -> Exercise {
-  var walked = example.lost_walker()
-  set_walks(edit walked, [1, 2, 1, 1, 0])
-  walked
-}
-
-pub const hut = Details { name: "Alpine hut", size: 0.2, estimate: 6, speed: 2, width: 30 }
-
-// The example, once its first day's plan has been carried out and found nobody.
-pub fn second_day() -> Exercise {
-  var exercise = example.lost_walker()
-  for at, team_hours in [11, 4, 5, 4] { mark(edit exercise, Letter.all[at], team_hours) }
-  exercise.start_next_day()
-  exercise
-}
-
 // While a dialog is open, only a drag can take the pointer out of it.
 pub fn click_beside_dialog(tab: BrowserTab, x: F64, y: F64) {
   box = tab.bounding_box(css("dialog"))
@@ -127,19 +85,4 @@ pub fn click_beside_dialog(tab: BrowserTab, x: F64, y: F64) {
   tab.pointer_up()
   tab.pointer_down()
   tab.pointer_up()
-}
-
-// As many areas, teams and hours as there can be, with the longest names and the most extreme
-// ground.
-pub fn largest_exercise() -> Exercise {
-  var largest = Exercise.blank()
-  largest.set_resources(Resources { teams: 20, daylight: 16, searchers: 12 })
-  vast = Details { name: "W".repeat(40), size: 500, estimate: 100, speed: 0.1, width: 1 }
-  tiny = Details { name: "Hut", size: 0.01, estimate: 1, speed: 10, width: 500 }
-  for _ in 0..6 {
-    largest.add_area(vast)
-    largest.add_area(tiny)
-  }
-
-  largest
 }

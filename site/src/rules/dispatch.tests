@@ -1,26 +1,24 @@
 import random
-import ../helpers { walked_example }
 import ./area { Details, Estimate, Letter }
+import ./fixtures { UpToThree, walked_example }
 import ./orders { totals }
 import ./plan
 import ./resources { Resources }
 
-type Few = Int where 0 <= it <= 3
-
 type Step =
-  | search(at: Few, team: u8, hours: Few)
-  | follow(team: u8, hours: Few)
-  | fix_hours(at: Few, hours: u8)
+  | search(at: UpToThree, team: u8, hours: UpToThree)
+  | follow(team: u8, hours: UpToThree)
+  | fix_hours(at: UpToThree, hours: u8)
   | strike(line: u8)
   | more_searchers
   | next_day
 
 type Steps = List<Step> where it.size <= 8
 
-data Slope { estimate: Estimate, width: u8, walk: Few }
+data Slope { estimate: Estimate, width: u8, walk: UpToThree }
 
 // It's small enough to try all of two teams' orders, and has from 1 to 10 teams.
-fn small_exercise(slopes: [Slope], teams: u8, daylight: Few) -> Exercise {
+fn small_exercise(slopes: [Slope], teams: u8, daylight: UpToThree) -> Exercise {
   var exercise = Exercise.blank()
   exercise.set_resources(Resources { teams: 1 + Int(teams) % 10, daylight: daylight + 3 })
   for slope in slopes {
@@ -128,7 +126,7 @@ fn expect_no_better_orders(exercise: Exercise) {
 test "no team has better orders, nor any two of up to eight, and following them moves nobody" (
   slopes: [Slope; 4],
   teams: u8,
-  daylight: Few,
+  daylight: UpToThree,
   steps: Steps,
 ) {
   var exercise = small_exercise(slopes, teams, daylight)
@@ -140,7 +138,7 @@ test "no team has better orders, nor any two of up to eight, and following them 
 test "before a day's first report, teams take their first areas in order" (
   slopes: [Slope; 4],
   teams: u8,
-  daylight: Few,
+  daylight: UpToThree,
 ) {
   exercise = small_exercise(slopes, teams, daylight)
   orders = orders_for(exercise)

@@ -1,5 +1,5 @@
-import ../helpers { hut, mark, second_day }
 import ./example
+import ./fixtures { hut, mark, second_day }
 import ./history
 import ./plan { Plan }
 import ./rota

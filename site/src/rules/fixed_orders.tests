@@ -1,8 +1,6 @@
-import ../helpers { walked_example }
 import ./area { Area, Details, Letter }
+import ./fixtures { UpToFour, walked_example }
 import ./orders { Team }
-
-type Few = Int where 0 <= it <= 4
 
 // The example's areas have walks of 1, 2, 1, 1 and 0.
 fn at_base(teams: Int, hours_left: Hours) -> Field {
@@ -38,10 +36,10 @@ test "orders that already hold the fixed hours are left alone" {
 }
 
 test "the first fixed area gets all that fits, none gets too many, and no day is too long" (
-  walks: [Few; 3],
-  standing: [(Few, Few); 4],
+  walks: [UpToFour; 3],
+  standing: [(UpToFour, UpToFour); 4],
   before: [u8; 2],
-  wanted: [Few?; 3],
+  wanted: [UpToFour?; 3],
 ) {
   field = Field {
     areas: List.filled_by(3, at => Area {

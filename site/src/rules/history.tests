@@ -1,6 +1,6 @@
-import ../helpers { mark }
 import ./area { Letter }
 import ./example
+import ./fixtures { mark }
 
 test "the history ends at today's likelihoods" (searches: List<(Letter, u8)>) {
   var exercise = example.lost_walker()

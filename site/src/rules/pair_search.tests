@@ -1,9 +1,8 @@
 import ./area { Area, Details, Letter }
-
-type Few = Int where 0 <= it <= 4
+import ./fixtures { UpToFour }
 
 // Worth needn't rise or flatten here, and a 0 past the first hour rules that many hours out.
-data Ground { walk: Few, worth: [u8; 9] }
+data Ground { walk: UpToFour, worth: [u8; 9] }
 
 // Every way to give each of three areas up to four hours.
 fn all_rows() -> List<List<Hours>> {
@@ -21,8 +20,8 @@ fn walking_in(row: [Hours], team: Team, grounds: [Ground]) -> Int {
 
 test "trying all of two teams' orders finds none that are better" (
   grounds: [Ground; 3],
-  standing: [(Few, Few); 2],
-  walking_cost: Few,
+  standing: [(UpToFour, UpToFour); 2],
+  walking_cost: UpToFour,
 ) {
   details = Details { name: "Slope", size: 1, estimate: 10, speed: 1, width: 10 }
   field = Field {

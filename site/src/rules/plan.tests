@@ -1,6 +1,6 @@
-import ../helpers { mark, set_walks, walked_example, without_walks }
 import ./area { Details, Estimate, Walk }
 import ./example
+import ./fixtures { UpToFour, mark, set_walks, walked_example, without_walks }
 import ./orders
 import ./resources { Resources }
 
@@ -157,11 +157,9 @@ fn points_left(exercise: Exercise, hours: [Hours]) -> F64 {
   left
 }
 
-type Few = Int where 0 <= it <= 4
-
 test "with walks, an hour that there's said to be room for is placed, and takes none that's fixed" (
-  walks: [Few; 5],
-  presses: List<(Few, Bool)>,
+  walks: [UpToFour; 5],
+  presses: List<(UpToFour, Bool)>,
 ) {
   press_and_report(walks, presses)
 }
@@ -173,7 +171,7 @@ test "+ takes no fixed hours even if earlier reports happen to follow the orders
   )
 }
 
-fn press_and_report(walks: [Few], presses: [(Few, Bool)]) {
+fn press_and_report(walks: [UpToFour], presses: [(UpToFour, Bool)]) {
   var exercise = example.lost_walker()
   set_walks(edit exercise, walks.map(walk => Walk(walk)))
   for (at, is_report) in presses {

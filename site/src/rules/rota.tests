@@ -1,15 +1,13 @@
-import ../helpers { set_walks }
 import ./area { Walk }
 import ./example
+import ./fixtures { UpToFour, set_walks }
 import ./resources { Resources }
 
-type Few = Int where 0 <= it <= 4
-
 type Step =
-  | search(at: Few, team: Few, hours: Few, next_hours: Few)
-  | fix_hours(at: Few, hours: Few)
+  | search(at: UpToFour, team: UpToFour, hours: UpToFour, next_hours: UpToFour)
+  | fix_hours(at: UpToFour, hours: UpToFour)
   | release_hours
-  | set_resources(teams: Few, daylight: Few)
+  | set_resources(teams: UpToFour, daylight: UpToFour)
 
 fn take_step(edit exercise: Exercise, step: Step) {
   {
@@ -52,7 +50,7 @@ test "no change takes a tick from a team, and only a search gives it one" (steps
 }
 
 test "with walks, each tile of searching has its whole walk before it, and they make the plan" (
-  walks: [Few; 5],
+  walks: [UpToFour; 5],
   steps: List<Step>,
 ) {
   var exercise = example.lost_walker()

@@ -1,6 +1,6 @@
-import ../helpers { walked_example, without_walks }
 import ./example
 import ./exercise { Exercise }
+import ./fixtures { walked_example, without_walks }
 
 test "each rule splits the example's 24 hours" {
   plan = Plan(example.lost_walker())

@@ -1,6 +1,6 @@
 import json
-import ../helpers { set_walks, walked_example }
 import ./exercise { Exercise }
+import ./fixtures { set_walks, walked_example }
 import ./resources { Resources }
 
 test "a team walks to an area that it isn't in, even one that it has left" {

@@ -2,9 +2,10 @@ import json
 import test_tabs { BrowserTab, css, open_blank_tab, open_tab, role }
 import ../rules/example
 import ../helpers {
-  choose, click_beside_dialog, headline, hours, hut, likelihoods, names, open_with, rota_rows,
-  search, search_as_planned, largest_exercise, second_day, walked_example,
+  choose, click_beside_dialog, headline, hours, likelihoods, names, open_with, rota_rows, search,
+  search_as_planned,
 }
+import ../rules/fixtures { hut, largest_exercise, second_day, walked_example }
 
 with test_tabs
 

@@ -1,5 +1,6 @@
 import test_tabs { css, open_tab }
-import ../helpers { open_with, rota_rows, walked_example }
+import ../helpers { open_with, rota_rows }
+import ../rules/fixtures { walked_example }
 
 with test_tabs
 

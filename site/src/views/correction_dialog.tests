@@ -2,9 +2,9 @@ import json
 import test_tabs { BrowserTab, css, open_tab, role }
 import ../helpers {
   headline, hours, likelihoods, open_empty_report, open_with, rota_rows, search, search_as_planned,
-  second_day, walked_example,
 }
 import ../rules/example
+import ../rules/fixtures { second_day, walked_example }
 import ../rules/resources { Resources }
 
 with test_tabs

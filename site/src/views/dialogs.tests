@@ -1,7 +1,8 @@
 import json
 import test_tabs { css }
-import ../helpers { click_beside_dialog, open_with, second_day }
+import ../helpers { click_beside_dialog, open_with }
 import ../rules/example
+import ../rules/fixtures { second_day }
 
 with test_tabs
 

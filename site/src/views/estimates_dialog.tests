@@ -1,7 +1,8 @@
 import json
 import test_tabs { css, open_tab }
-import ../helpers { hut, likelihoods }
+import ../helpers { likelihoods }
 import ../rules/example
+import ../rules/fixtures { hut }
 
 with test_tabs
 

@@ -1,8 +1,9 @@
 import json
 import test_tabs { css, open_tab, role }
-import ../helpers { choose, headline, hours, names, open_with, rota_rows, search, walked_example }
+import ../helpers { choose, headline, hours, names, open_with, rota_rows, search }
 import ../rules/example
 import ../rules/exercise { Exercise }
+import ../rules/fixtures { walked_example }
 
 with test_tabs
 

@@ -1,9 +1,8 @@
 import json
 import test_tabs { BrowserTab, css, open_tab, wait }
-import ../helpers {
-  headline, hours, likelihoods, names, open_with, rota_rows, search, set_walk, walked_example,
-}
+import ../helpers { headline, hours, likelihoods, names, open_with, rota_rows, search, set_walk }
 import ../rules/example
+import ../rules/fixtures { walked_example }
 
 with test_tabs
 

@@ -1,6 +1,7 @@
 import test_tabs { css, open_tab }
-import ../helpers { open_with, walked_example, without_walks }
+import ../helpers { open_with }
 import ../rules/exercise { Exercise }
+import ../rules/fixtures { walked_example, without_walks }
 import ../rules/resources { Resources }
 
 with test_tabs

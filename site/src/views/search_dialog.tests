@@ -2,9 +2,10 @@ import json
 import test_tabs { BrowserTab, css, open_tab, role }
 import ../helpers {
   headline, hours, likelihoods, open_empty_report, open_with, rota_rows, search, search_as_planned,
-  set_walk, walked_example,
+  set_walk,
 }
 import ../rules/example
+import ../rules/fixtures { walked_example }
 import ../rules/resources { Resources }
 
 with test_tabs

@@ -1,7 +1,6 @@
 import test_tabs { BrowserTab, css, open_tab }
-import ../helpers {
-  choose, headline, hours, open_with, rota_rows, search, search_as_planned, walked_example,
-}
+import ../helpers { choose, headline, hours, open_with, rota_rows, search, search_as_planned }
+import ../rules/fixtures { walked_example }
 
 with test_tabs
 

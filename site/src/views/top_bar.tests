@@ -2,8 +2,9 @@
 // tests also ask the browser what's on top there.
 import json
 import test_tabs { BrowserTab, css, open_tab, role }
-import ../helpers { choose, click_beside_dialog, largest_exercise }
+import ../helpers { choose, click_beside_dialog }
 import ../rules/area { Details, Identity }
+import ../rules/fixtures { largest_exercise }
 import ../rules/picked_line { PickedLine }
 import ./dialogs { Kind }
 

@@ -1,7 +1,7 @@
-import ../../helpers { mark }
 import ../area { Letter }
 import ../detection { Hours }
 import ../example
+import ../fixtures { mark }
 import ../orders
 import ../plan { Plan }
 import ../resources { Resources }

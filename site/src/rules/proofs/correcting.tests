@@ -1,7 +1,7 @@
 import json
-import ../../helpers { second_day, walked_example }
 import ../area { Details }
 import ../example
+import ../fixtures { second_day, walked_example }
 import ../resources { Resources }
 import ../walking
 

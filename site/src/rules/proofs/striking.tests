@@ -1,5 +1,5 @@
-import ../../helpers { hut }
 import ../example
+import ../fixtures { hut }
 import ../plan { Plan }
 
 // The claims would hold if every change were refused, so this follows some that mustn't be.
