@@ -1,13 +1,14 @@
-import json
 import test_tabs { css, open_tab }
-import ./helpers { headline, hours, search }
+import ./helpers {
+  headline, hours, open_with, open_with_text, save_elsewhere, save_text_elsewhere, saved_text,
+  search,
+}
 import ./rules/fixtures { largest_exercise }
 
 with test_tabs
 
 test "the largest exercise hands out all its hours, and fits any screen" {
-  tab = open_tab("/")
-  tab.store(:local, "exercise", json.encode(largest_exercise()))
+  tab = open_with(largest_exercise())
   expect hours(tab).sum(text => text.to_int() else 0) == 320
   expect tab.is_disabled("Add area") and tab.is_disabled("More teams")
   for width in [340, 800, 1220] {
@@ -21,28 +22,26 @@ test "a saved exercise that overspends its hours is set aside, and the page says
   tab = open_tab("/")
   search(tab, "Larch forest", 24)
   expect not tab.is_visible(notice)
-  saved = tab.stored(:local, "exercise") else ""
-  tab.store(:local, "exercise", saved.replace(`"hours":24`, `"hours":25`))
+  saved = saved_text(tab)
+  save_text_elsewhere(tab, saved.replace(`"hours":24`, `"hours":25`))
   tab.reload()
   expect tab.is_visible(notice) and headline(tab) == ["24 of 24", "66.2%", "10.0%"]
 }
 
 test "the warning downloads what couldn't be read, exactly as it was stored" {
   stored = each(`{"broken":1}`, " Grüße,\r\n\tnot JSON ")
-  tab = open_tab("/")
-  tab.store(:local, "exercise", stored)
+  tab = open_with_text(stored)
   tab.reload()
   expect headline(tab) == ["24 of 24", "66.2%", "10.0%"]
   tab.click("Download it")
   expect tab.downloads().map(file => file.body) == [stored.bytes]
-  expect tab.stored(:local, "exercise") == stored
+  expect saved_text(tab) == stored
 }
 
 test "the warning doesn't download what another tab has just saved in its place" {
-  tab = open_tab("/")
-  tab.store(:local, "exercise", "broken")
+  tab = open_with_text("broken")
   tab.store(:local, "exercise.unread", "broken", is_heard: false)
-  tab.store(:local, "exercise", json.encode(largest_exercise()), is_heard: false)
+  save_elsewhere(tab, largest_exercise(), is_heard: false)
   tab.click("Download it")
   expect tab.downloads()[0].body == "broken".bytes
 }

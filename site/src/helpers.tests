@@ -33,9 +33,25 @@ pub fn rota_rows(tab: BrowserTab) -> Text {
   rows.join(" ")
 }
 
-pub fn open_with(exercise: Exercise) -> BrowserTab {
+// What's in the browser's storage.
+pub fn saved_text(tab: BrowserTab) -> Text {
+  tab.stored(:local, "exercise") else panic("nothing is saved")
+}
+
+// Saves as another tab would. Unless it `is_heard`, this tab only finds out when it next looks.
+pub fn save_elsewhere(tab: BrowserTab, exercise: Exercise, is_heard: Bool = true) {
+  save_text_elsewhere(tab, json.encode(exercise), is_heard: is_heard)
+}
+
+pub fn save_text_elsewhere(tab: BrowserTab, text: Str, is_heard: Bool = true) {
+  tab.store(:local, "exercise", text, is_heard: is_heard)
+}
+
+pub fn open_with(exercise: Exercise) -> BrowserTab { open_with_text(json.encode(exercise)) }
+
+pub fn open_with_text(text: Str) -> BrowserTab {
   tab = open_tab("/")
-  tab.store(:local, "exercise", json.encode(exercise))
+  save_text_elsewhere(tab, text)
   tab
 }
 

@@ -1,13 +1,12 @@
 // No change in one tab may erase a different change from another.
 import json
 import test_tabs { BrowserTab, open_tab }
+import ./helpers { save_elsewhere, saved_text }
 import ./rules/area { Details }
 
 with test_tabs
 
-fn saved(tab: BrowserTab) -> Exercise {
-  json.decode<Exercise>(tab.stored(:local, "exercise") else panic("nothing is saved"))
-}
+fn saved(tab: BrowserTab) -> Exercise { json.decode<Exercise>(saved_text(tab)) }
 
 // This differs from the example in each part that a form or Undo could put back. The forest keeps
 // its name, since a new one would close its dialog.
@@ -27,7 +26,7 @@ test "saving a form untouched leaves all that another tab did while it was open"
   (opener, save) = each(("First estimates", "Save estimates"), ("Edit Larch forest", "Save area"))
   tab = open_tab("/")
   tab.click(opener)
-  tab.store(:local, "exercise", json.encode(changed_elsewhere()))
+  save_elsewhere(tab, changed_elsewhere())
   tab.click(save)
   expect not tab.is_visible(save) and saved(tab) == changed_elsewhere()
 }
@@ -38,12 +37,12 @@ test "no run of Undo and Redo erases what another tab did, whether or not that w
   tab = open_tab("/")
   for _ in 0..2 { tab.click("More teams") }
   tab.click("Undo")
-  tab.store(:local, "exercise", json.encode(changed_elsewhere()), is_heard: is_heard)
+  save_elsewhere(tab, changed_elsewhere(), is_heard: is_heard)
   tab.press(key)
   expect saved(tab) == changed_elsewhere()
 
   tab.click("More hours in Boulder field")
-  tab.store(:local, "exercise", json.encode(example.lost_walker()), is_heard: is_heard)
+  save_elsewhere(tab, example.lost_walker(), is_heard: is_heard)
   tab.click("More hours in Summit trail")
   for _ in 0..2 { tab.press("control+z") }
   expect saved(tab) == example.lost_walker()

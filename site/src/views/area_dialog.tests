@@ -2,8 +2,8 @@ import json
 import test_tabs { BrowserTab, css, open_blank_tab, open_tab, role }
 import ../rules/example
 import ../helpers {
-  choose, click_beside_dialog, headline, hours, likelihoods, names, open_with, rota_rows, search,
-  search_as_planned,
+  choose, click_beside_dialog, headline, hours, likelihoods, names, open_with, rota_rows,
+  save_elsewhere, saved_text, search, search_as_planned,
 }
 import ../rules/fixtures { hut, largest_exercise, second_day, walked_example }
 
@@ -11,18 +11,22 @@ with test_tabs
 
 const take_box = "Take it from the outside"
 
-fn describe_lake_shore(tab: BrowserTab) {
+// Its name has spaces round it, for the dialog to trim.
+const lake_shore = Details { name: " Lake shore ", size: 0.4, estimate: 25, speed: 2.5, width: 20 }
+
+// Fills in the dialog for a new area, and leaves it open.
+fn describe(tab: BrowserTab, details: Details) {
   tab.click("Add area")
-  tab.type("Name", " Lake shore ")
-  tab.type("Size in km²", "0.4")
-  tab.type("First estimate in %", "25")
-  tab.type("Walking speed in km/h", "2.5")
-  tab.type("Sweep width in m", "20")
+  tab.type("Name", details.name)
+  tab.type("Size in km²", "{F64(details.size)}")
+  tab.type("First estimate in %", "{details.estimate}")
+  tab.type("Walking speed in km/h", "{F64(details.speed)}")
+  tab.type("Sweep width in m", "{details.width}")
 }
 
 test "a new area takes its share of the likelihood and of the hours" {
   tab = open_tab("/")
-  describe_lake_shore(tab)
+  describe(tab, lake_shore)
   expect tab.texts(css(".preview dd")) == ["39.3%", "20.0%", "10.0% → 8.0%"]
   tab.double_click("Save area")
   expect names(tab)[4..] == ["Boulder field", "Lake shore"]
@@ -45,7 +49,7 @@ test "a figure that can't be right is explained, and nothing is saved" {
     ("Name", "x".repeat(41)[..], "Give a name of up to 40 characters."),
   )
   tab = open_tab("/")
-  describe_lake_shore(tab)
+  describe(tab, lake_shore)
   tab.type(label, mistake)
   tab.click("Save area")
   expect tab.texts(css(".field-error")) == [message]
@@ -68,7 +72,7 @@ test "a form that's left half filled changes nothing, and starts afresh" {
 
 test "a click that misses the dialog doesn't throw away a new area" {
   tab = open_tab("/")
-  describe_lake_shore(tab)
+  describe(tab, lake_shore)
   click_beside_dialog(tab, 1.0, 300.0)
   expect tab.is_visible("Save area")
   tab.click("Save area")
@@ -110,7 +114,7 @@ test "a dialog closes for good when another tab removes its area" {
   first.click("No find in Larch forest")
   second.click("Edit Larch forest")
   second.click("Remove")
-  describe_lake_shore(second)
+  describe(second, lake_shore)
   second.click("Save area")
   expect first.count(role(:dialog)) == 0 and names(first)[4] == "Lake shore"
 }
@@ -120,7 +124,7 @@ test "a size or a speed can have a decimal comma, in any language" {
   tab = open_blank_tab()
   tab.set_language(each("en", "de-CH", "fr"))
   tab.visit("/")
-  describe_lake_shore(tab)
+  describe(tab, lake_shore)
   tab.type("Size in km²", "1,5,0")
   tab.type("Walking speed in km/h", "2,25")
   tab.click("Save area")
@@ -154,7 +158,7 @@ test "a walk that's typed is put back if another tab searches the area, and the 
   tab.type("Walk there in hours", "1")
   expect not tab.is_visible(why)
   other.mark_searched(:b, [1])
-  tab.store(:local, "exercise", json.encode(other))
+  save_elsewhere(tab, other)
   expect tab.is_visible(why) and tab.is_disabled("Walk there in hours")
   expect tab.value("Walk there in hours") == "2"
   tab.click("Save area")
@@ -227,18 +231,9 @@ test "an area isn't returned if another tab has only just searched it, or raised
   if each(true, false) { other.mark_searched(:e, [1]) } else { other.set_outside(93) }
   tab = open_tab("/")
   tab.click("Edit Boulder field")
-  tab.store(:local, "exercise", json.encode(other), is_heard: false)
+  save_elsewhere(tab, other, is_heard: false)
   tab.click("Return to the outside")
-  expect tab.stored(:local, "exercise") == json.encode(other) and tab.count(css(".toast")) == 1
-}
-
-fn describe_hut(tab: BrowserTab, estimate: Int = 6) {
-  tab.click("Add area")
-  tab.type("Name", "Alpine hut")
-  tab.type("Size in km²", "0.2")
-  tab.type("First estimate in %", "{estimate}")
-  tab.type("Walking speed in km/h", "2")
-  tab.type("Sweep width in m", "30")
+  expect saved_text(tab) == json.encode(other) and tab.count(css(".toast")) == 1
 }
 
 // The area's likelihood, and the outside's before and after.
@@ -251,7 +246,7 @@ test "an area that's taken from the outside costs no other area anything, even i
   tab.click("Start day 2")
   (before, logged) = (likelihoods(tab), tab.texts(css("#log .effect span")))
   expect before == ["21.8%", "5.9%", "12.5%", "6.6%", "23.6%"] and logged[3] == "32.0% → 9.8%"
-  describe_hut(tab)
+  describe(tab, hut)
   expect tab.is_checked(take_box) and shown_figures(tab) == ["17.7%", "29.6% → 11.8%"]
   tab.double_click("Save area")
   for _ in 0..2 {
@@ -268,7 +263,7 @@ test "an area that's taken from the outside costs no other area anything, even i
 test "with the box unticked, every place pays for a new area, as its dialog said" {
   set_time_limit(2m)
   tab = open_with(second_day())
-  describe_hut(tab)
+  describe(tab, hut)
   tab.click(take_box)
   expect shown_figures(tab) == ["15.1%", "29.6% → 25.1%"]
   tab.click("Save area")
@@ -282,23 +277,23 @@ test "with the box unticked, every place pays for a new area, as its dialog said
 test "one Undo takes back an area from the outside, and so does returning it" {
   set_time_limit(2m)
   tab = open_with(second_day())
-  describe_hut(tab)
+  describe(tab, hut)
   tab.click("Save area")
   tab.click("Undo")
-  expect tab.stored(:local, "exercise") == json.encode(second_day())
+  expect saved_text(tab) == json.encode(second_day())
   expect names(tab).size == 5 and headline(tab)[2] == "29.6%"
   tab.click("Redo")
   expect headline(tab)[2] == "11.8%"
   tab.click("Edit Alpine hut")
   tab.click("Return to the outside")
-  expect tab.stored(:local, "exercise") == json.encode(second_day())
+  expect saved_text(tab) == json.encode(second_day())
   expect names(tab).size == 5 and headline(tab)[2] == "29.6%"
 }
 
 test "an area from the outside stays when an earlier search is struck out" {
   set_time_limit(2m)
   tab = open_with(second_day())
-  describe_hut(tab)
+  describe(tab, hut)
   tab.click("Save area")
   tab.click("Strike out 11 h in Larch forest on day 1")
   tab.click("Strike out")
@@ -314,7 +309,7 @@ test "before any search the box starts unticked, and works on estimates that are
   tab.click("Cancel")
   set_outside(tab, 30)
   expect likelihoods(tab)[0] == "26.7%"
-  describe_hut(tab, estimate: 12)
+  describe(tab, Details { ..hut, estimate: 12 })
   tab.click(take_box)
   expect shown_figures(tab) == ["10.0%", "25.0% → 15.0%"]
   tab.click("Save area")
@@ -343,7 +338,7 @@ test "on a phone, an area is taken from the outside partway through a day with w
   tab = open_with(walked)
   tab.resize(width, height)
   expect likelihoods(tab)[0] == "37.8%"
-  describe_hut(tab)
+  describe(tab, hut)
   tab.type("Walk there in hours", "1")
   expect shown_figures(tab) == ["7.1%", "11.8% → 4.7%"]
   fields = [
@@ -367,7 +362,7 @@ test "an area can't take all that the outside has, and its dialog says what to d
   set_time_limit(2m)
   why = "The outside has to keep a first estimate of at least 1."
   tab = open_with(second_day())
-  describe_hut(tab, estimate: 10)
+  describe(tab, Details { ..hut, estimate: 10 })
   expect tab.texts(css("dialog .alert")) == ["{why} Give this area at most 9, or untick the box."]
   expect tab.is_disabled("Save area") and shown_figures(tab).is_empty()
   tab.press_in("Name", "enter")
@@ -376,7 +371,7 @@ test "an area can't take all that the outside has, and its dialog says what to d
   tab.click("Save area")
   expect first_estimates(tab) == "32 22 16 12 8 9 1"
 
-  describe_hut(tab, estimate: 1)
+  describe(tab, Details { ..hut, estimate: 1 })
   expect tab.texts(css("dialog .alert")) == ["{why} Raise it first, or untick the box."]
   tab.click(take_box)
   tab.click("Save area")
@@ -388,12 +383,12 @@ test "a new area isn't saved on figures that another tab has only just changed" 
   (is_ticked, likelihood, outside) = each((true, "10.3%", "6.8%"), (false, "9.3%", "15.5%"))
   var other = second_day()
   tab = open_with(other)
-  describe_hut(tab)
+  describe(tab, hut)
   if not is_ticked { tab.click(take_box) }
   other.strike_search(0)
-  tab.store(:local, "exercise", json.encode(other), is_heard: false)
+  save_elsewhere(tab, other, is_heard: false)
   tab.click("Save area")
-  expect tab.stored(:local, "exercise") == json.encode(other)
+  expect saved_text(tab) == json.encode(other)
   expect tab.is_visible("Another tab has changed the figures, so the area wasn't added.")
   expect shown_figures(tab) == [likelihood, "17.1% → {outside}"]
   tab.click("Save area")
@@ -404,11 +399,11 @@ test "two tabs can't both take the same part of the outside, or the last place f
   set_time_limit(2m)
   first = open_with(second_day())
   second = open_tab("/")
-  describe_hut(first)
-  describe_hut(second)
+  describe(first, hut)
+  describe(second, hut)
   first.click("Save area")
   expect second.is_disabled("Save area") and second.has_text(css("dialog .alert"), "at most 3,")
-  second.store(:local, "exercise", json.encode(largest_exercise()))
+  save_elsewhere(second, largest_exercise())
   expect second.is_disabled("Save area")
   expect second.texts(css("dialog .alert")) == ["There's no room for another area."]
 }
@@ -442,9 +437,9 @@ test "an edit isn't saved on figures that another tab has only just changed" {
   tab.click("Edit Larch forest")
   tab.type("First estimate in %", "40")
   other.strike_search(0)
-  tab.store(:local, "exercise", json.encode(other), is_heard: false)
+  save_elsewhere(tab, other, is_heard: false)
   tab.click("Save area")
-  expect tab.stored(:local, "exercise") == json.encode(other)
+  expect saved_text(tab) == json.encode(other)
   expect tab.is_visible("Another tab has changed the figures, so the area wasn't saved.")
   expect shown_figures(tab) == ["60.2%", "17.1% → 15.0%"]
   tab.click("Save area")
@@ -458,9 +453,9 @@ test "an edit is refused too if just the outside chance before it has changed" {
   tab.click("Edit Boulder field")
   tab.type("First estimate in %", "33")
   other.set_estimate(:e, 18)
-  tab.store(:local, "exercise", json.encode(other), is_heard: false)
+  save_elsewhere(tab, other, is_heard: false)
   tab.click("Save area")
-  expect tab.stored(:local, "exercise") == json.encode(other)
+  expect saved_text(tab) == json.encode(other)
   expect shown_figures(tab) == ["26.4%", "9.1% → 8.0%"]
 }
 

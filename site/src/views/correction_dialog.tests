@@ -1,7 +1,8 @@
 import json
 import test_tabs { BrowserTab, css, open_tab, role }
 import ../helpers {
-  headline, hours, likelihoods, open_empty_report, open_with, rota_rows, search, search_as_planned,
+  headline, hours, likelihoods, open_empty_report, open_with, open_with_text, rota_rows,
+  save_elsewhere, saved_text, search, search_as_planned,
 }
 import ../rules/example
 import ../rules/fixtures { second_day, walked_example }
@@ -48,7 +49,7 @@ test "correcting yesterday's search costs today nothing, and is one change" {
   tab.double_click(save)
   expect_three_hours_in_the_pasture(tab)
   tab.click("Undo")
-  expect tab.stored(:local, "exercise") == json.encode(second_day()) and tab.is_disabled("Undo")
+  expect saved_text(tab) == json.encode(second_day()) and tab.is_disabled("Undo")
   tab.click("Redo")
   tab.reload()
   expect_three_hours_in_the_pasture(tab)
@@ -177,8 +178,7 @@ test "a correction to more than an area's fixed hours leaves it fixed at none" {
 }
 
 test "a line that names no team can only be struck out" {
-  tab = open_tab("/")
-  tab.store(:local, "exercise", json.encode(second_day()).replace("[0,0,0,0,0,4]", "[]"))
+  tab = open_with_text(json.encode(second_day()).replace("[0,0,0,0,0,4]", "[]"))
   expect tab.is_disabled("Correct {pasture}") and not tab.is_disabled("Strike out {pasture}")
   expect not tab.is_disabled("Correct 11 h in Larch forest on day 1")
 }
@@ -190,10 +190,10 @@ test "nothing is corrected once another tab has altered the log's lines, heard o
   tab.click("Correct 4 h in Summit trail on day 1")
   tab.type("Hours for Team 4", "2")
   other.strike_search(0)
-  tab.store(:local, "exercise", json.encode(other), is_heard: each(true, false))
+  save_elsewhere(tab, other, is_heard: each(true, false))
   tab.press("enter")
   expect tab.is_visible("Another tab has changed the exercise, so nothing was corrected.")
-  expect tab.stored(:local, "exercise") == json.encode(other)
+  expect saved_text(tab) == json.encode(other)
 }
 
 test "a search can be corrected while another tab records one, within the hours that leaves" {

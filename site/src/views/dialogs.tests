@@ -1,6 +1,6 @@
 import json
 import test_tabs { css }
-import ../helpers { click_beside_dialog, open_with }
+import ../helpers { click_beside_dialog, open_with, save_text_elsewhere, saved_text }
 import ../rules/example
 import ../rules/fixtures { second_day }
 
@@ -49,9 +49,9 @@ test "no button in any dialog acts on an area that has taken its own one's lette
   tab.click(opener)
   tab.type(field, "2")
   expect not tab.is_disabled(button)
-  tab.store(:local, "exercise", other, is_heard: each(true, false))
+  save_text_elsewhere(tab, other, is_heard: each(true, false))
   if tab.is_visible(button) { tab.click(button) }
-  expect tab.stored(:local, "exercise") == other and not tab.is_visible(button)
+  expect saved_text(tab) == other and not tab.is_visible(button)
 }
 
 test "each dialog shows what its change would do, and Cancel changes nothing" {
@@ -75,5 +75,5 @@ test "each dialog shows what its change would do, and Cancel changes nothing" {
   expect tab.texts(css(".preview div > *"))[2..]
     == ["Its likelihood in the plan", "31.7%", "Outside every area", "29.6% → 26.4%"]
   tab.click("Cancel")
-  expect tab.stored(:local, "exercise") == json.encode(second_day()) and tab.is_disabled("Undo")
+  expect saved_text(tab) == json.encode(second_day()) and tab.is_disabled("Undo")
 }

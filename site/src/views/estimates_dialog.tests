@@ -1,6 +1,5 @@
-import json
 import test_tabs { css, open_tab }
-import ../helpers { likelihoods }
+import ../helpers { likelihoods, save_elsewhere }
 import ../rules/example
 import ../rules/fixtures { hut }
 
@@ -23,9 +22,9 @@ test "an estimate that's typed for an area isn't saved to the one that gets its 
   tab.type("Estimate for Boulder field", "40")
   is_heard = each(true, false)
   other.return_area(:e)
-  tab.store(:local, "exercise", json.encode(other), is_heard: is_heard)
+  save_elsewhere(tab, other, is_heard: is_heard)
   other.take_area(hut)
-  tab.store(:local, "exercise", json.encode(other), is_heard: is_heard)
+  save_elsewhere(tab, other, is_heard: is_heard)
   if is_heard { expect tab.value("Estimate for Alpine hut") == "6" }
   tab.click("Save estimates")
   expect likelihoods(tab) == ["32.0%", "22.0%", "16.0%", "12.0%", "6.0%"]
@@ -39,10 +38,10 @@ test "what's typed for an area goes with it for good, and the rest stays" {
   tab.type("Estimate for Larch forest", "30")
   tab.type("Estimate for Boulder field", each("40", "0"))
   other.remove_area(:e)
-  tab.store(:local, "exercise", json.encode(other))
+  save_elsewhere(tab, other)
   expect tab.texts(css("dialog .alert"))
     == ["These add up to 90, so each will be scaled to make 100."]
-  tab.store(:local, "exercise", json.encode(example.lost_walker()))
+  save_elsewhere(tab, example.lost_walker())
   expect tab.value("Estimate for Boulder field") == "8"
   tab.click("Save estimates")
   expect likelihoods(tab) == ["30.6%", "22.4%", "16.3%", "12.2%", "8.2%"]

@@ -1,6 +1,9 @@
 import json
 import test_tabs { css, open_tab, role }
-import ../helpers { choose, headline, hours, names, open_with, rota_rows, search }
+import ../helpers {
+  choose, headline, hours, names, open_with, rota_rows, save_elsewhere, save_text_elsewhere,
+  saved_text, search,
+}
 import ../rules/example
 import ../rules/exercise { Exercise }
 import ../rules/fixtures { walked_example }
@@ -41,8 +44,8 @@ test "Undo never erases another tab's work" {
 test "nor does it erase work that this tab hasn't heard of yet" {
   tab = open_tab("/")
   tab.click("More teams")
-  saved = tab.stored(:local, "exercise") else ""
-  tab.store(:local, "exercise", saved.replace(`"daylight":4`, `"daylight":5`), is_heard: false)
+  saved = saved_text(tab)
+  save_text_elsewhere(tab, saved.replace(`"daylight":4`, `"daylight":5`), is_heard: false)
   tab.click("Undo")
   expect headline(tab)[0] == "35 of 35" and tab.is_disabled("Undo")
 }
@@ -67,12 +70,12 @@ test "nothing in the menu changes a saved exercise at one press, even one that's
   tab.click("Exercise")
   items = tab.texts(role(:menuitem))
   for item in items {
-    tab.store(:local, "exercise", json.encode(example.lost_walker()))
+    save_elsewhere(tab, example.lost_walker())
     tab.reload()
-    tab.store(:local, "exercise", saved, is_heard: is_heard)
+    save_text_elsewhere(tab, saved, is_heard: is_heard)
     choose(tab, item)
     if tab.is_visible("Choose a file") { tab.type("Choose a file", "blank.json") }
-    expect (item, tab.stored(:local, "exercise") == saved) == (item, true)
+    expect (item, saved_text(tab) == saved) == (item, true)
   }
 
   expect items.size >= 6

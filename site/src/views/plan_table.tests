@@ -1,4 +1,3 @@
-import json
 import test_tabs { BrowserTab, css, open_tab, wait }
 import ../helpers { headline, hours, likelihoods, names, open_with, rota_rows, search, set_walk }
 import ../rules/example
@@ -81,8 +80,7 @@ test "if every area is fixed, the hours that are over are shown as unused" {
 test "the last day doesn't offer another" {
   var late = example.lost_walker()
   for _ in 1..98 { late.start_next_day() }
-  tab = open_tab("/")
-  tab.store(:local, "exercise", json.encode(late))
+  tab = open_with(late)
   search(tab, "Larch forest", 1)
   tab.click("Start day 99")
   search(tab, "Larch forest", 24)

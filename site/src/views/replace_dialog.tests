@@ -1,6 +1,8 @@
 import json
 import test_tabs { BrowserTab, css, open_tab, role }
-import ../helpers { choose, headline, names, search_as_planned }
+import ../helpers {
+  choose, headline, names, open_with, save_elsewhere, saved_text, search_as_planned,
+}
 import ../rules/example
 
 with test_tabs
@@ -30,17 +32,17 @@ test "Escape and Enter change nothing, and saving first leaves the question open
   set_time_limit(2m)
   tab = open_tab("/")
   search_as_planned(tab, "Summit trail")
-  saved = tab.stored(:local, "exercise") else panic("a search was recorded")
+  saved = saved_text(tab)
   for key in ["escape", "enter"] {
     choose(tab, "Start again from day 1")
     expect at_stake(tab) == ["Its 1 search would go, and its 5 areas would stay."]
     tab.press(key)
-    expect tab.count(role(:dialog)) == 0 and tab.stored(:local, "exercise") == saved
+    expect tab.count(role(:dialog)) == 0 and saved_text(tab) == saved
   }
 
   choose(tab, "New, with no areas")
   tab.click("Save to a file first")
-  expect tab.downloads()[0].body == saved.bytes and tab.stored(:local, "exercise") == saved
+  expect tab.downloads()[0].body == saved.bytes and saved_text(tab) == saved
   tab.click("Replace")
   expect names(tab).is_empty()
 }
@@ -62,7 +64,7 @@ test "a file is asked about, unless it's refused or is the same as what's open" 
   set_time_limit(2m)
   tab = open_tab("/")
   search_as_planned(tab, "Summit trail")
-  tab.add_file("same.json", "application/json", (tab.stored(:local, "exercise") else "").bytes)
+  tab.add_file("same.json", "application/json", saved_text(tab).bytes)
   tab.add_file("shopping.json", "application/json", `["milk"]`.bytes)
   tab.add_file("blank.json", "application/json", json.encode(Exercise.blank()).bytes)
   choose(tab, "Open a file…")
@@ -80,13 +82,12 @@ test "a file is asked about, unless it's refused or is the same as what's open" 
 test "an answer doesn't cover a search that another tab has only just recorded" {
   var work = example.lost_walker()
   work.mark_searched(:b, [1])
-  tab = open_tab("/")
-  tab.store(:local, "exercise", json.encode(work))
+  tab = open_with(work)
   choose(tab, "Load the example")
   work.mark_searched(:a, [1])
-  tab.store(:local, "exercise", json.encode(work), is_heard: false)
+  save_elsewhere(tab, work, is_heard: false)
   tab.click("Replace")
-  expect tab.stored(:local, "exercise") == json.encode(work)
+  expect saved_text(tab) == json.encode(work)
   expect tab.is_visible("Another tab has changed the exercise, so nothing was replaced.")
   expect at_stake(tab) == ["Its 5 areas and 2 searches would go."]
 }

@@ -1,8 +1,8 @@
 import json
 import test_tabs { BrowserTab, css, open_tab, role }
 import ../helpers {
-  headline, hours, likelihoods, open_empty_report, open_with, rota_rows, search, search_as_planned,
-  set_walk,
+  headline, hours, likelihoods, open_empty_report, open_with, rota_rows, save_elsewhere, saved_text,
+  search, search_as_planned, set_walk,
 }
 import ../rules/example
 import ../rules/fixtures { walked_example }
@@ -91,8 +91,7 @@ test "hours that aren't whole, or that the team doesn't have, can't be recorded"
 test "with 20 teams on a phone, the usual report needs no scrolling" {
   var crowd = example.lost_walker()
   crowd.set_resources(Resources { teams: 20 })
-  tab = open_tab("/")
-  tab.store(:local, "exercise", json.encode(crowd))
+  tab = open_with(crowd)
   tab.resize(340, 560)
   tab.click("No find in Boulder field")
   (frame, button) = (tab.bounding_box(css("dialog")), tab.bounding_box("Record the search"))
@@ -147,10 +146,10 @@ test "a report stays open if another tab has just used its team's hours, or sent
 
   tab = open_tab("/")
   tab.click("No find in High pasture")
-  tab.store(:local, "exercise", json.encode(other), is_heard: false)
+  save_elsewhere(tab, other, is_heard: false)
   tab.click("Record the search")
   expect tab.is_visible("Team 6 has 0 hours left today.") and tab.value("Hours for Team 6") == "4"
-  expect tab.stored(:local, "exercise") == json.encode(other)
+  expect saved_text(tab) == json.encode(other)
 }
 
 test "an area that has been searched for days is as easy to search as ever, and isn't hopeless" {
@@ -194,7 +193,7 @@ test "a report adds the walk once, and striking it out passes the walk to the ne
   expect rota_rows(tab) == "-AAA -AAA -AAA ==bb -CCC -DDD"
   expect tab.texts(css("#log .who")) == ["Team 4: 1 h", "Team 4: 1 h after 2 h walking"]
 
-  tab.click(css("#log li:last-child button:last-child"))
+  tab.click(css("#log li:last-child [aria-label^='Strike out']"))
   tab.click("Strike out")
   expect_one_hour_on_the_trail(tab)
 }

@@ -66,7 +66,7 @@ test "of two searches that are alike, the one that was picked is struck out" {
     search(tab, name, spent)
   }
 
-  tab.click(css("#log li:last-child button:last-child"))
+  tab.click(css("#log li:last-child [aria-label^='Strike out']"))
   tab.click("Strike out")
   expect tab.texts(css("#log strong")) == ["Larch forest", "Summit trail"]
   expect tab.texts(css("#log .effect span")) == ["37.8% → 34.7%", "22.0% → 7.8%"]
@@ -76,7 +76,10 @@ test "two tabs that strike out the same search don't take its twin too" {
   set_time_limit(2m)
   (first, second) = (open_tab("/"), open_tab("/"))
   for _ in 0..2 { search(first, "Larch forest", 1) }
-  for tab in [first, second] { tab.click(css("#log li:last-child button:last-child")) }
+  for tab in [first, second] {
+    tab.click(css("#log li:last-child [aria-label^='Strike out']"))
+  }
+
   for tab in [first, second] { tab.click("Strike out") }
   expect second.is_visible("Another tab has changed the exercise, so nothing was struck out.")
   expect headline(first)[0] == "23 of 24"

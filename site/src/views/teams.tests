@@ -1,5 +1,8 @@
 import test_tabs { BrowserTab, css, open_tab }
-import ../helpers { choose, headline, hours, open_with, rota_rows, search, search_as_planned }
+import ../helpers {
+  choose, headline, hours, open_with, open_with_text, rota_rows, save_text_elsewhere, search,
+  search_as_planned,
+}
 import ../rules/fixtures { walked_example }
 
 with test_tabs
@@ -77,7 +80,7 @@ test "an older save or file gives today's searches to the first teams, where the
   set_time_limit(2m)
   tab = open_tab("/")
   if each(true, false) {
-    tab.store(:local, "exercise", older_save)
+    save_text_elsewhere(tab, older_save)
     tab.reload()
   } else {
     tab.add_file("older.json", "application/json", older_save.bytes)
@@ -94,8 +97,7 @@ test "an older save or file gives today's searches to the first teams, where the
 }
 
 test "an older save's earlier days name no team" {
-  tab = open_tab("/")
-  tab.store(:local, "exercise", older_save.replace(`],"day":1}`, `],"day":2}`))
+  tab = open_with_text(older_save.replace(`],"day":1}`, `],"day":2}`))
   expect tab.count(css("#log li")) == 2 and tab.count(css("#log .who")) == 0
   expect headline(tab)[0] == "24 of 24" and letters(tab, ".spent") == ""
 }
@@ -112,8 +114,7 @@ test "a save from just before walks opens with none, and with its figures and ro
     .replace(`{"resources"`, `{"stet_version":2,"resources"`)
     .replace(`342953180,`, `342953180,"by_team":[0,0,0,0,1,3],`)
     .replace(`124826681,`, `124826681,"by_team":[2,2,2],`)
-  tab = open_tab("/")
-  tab.store(:local, "exercise", before_walks)
+  tab = open_with_text(before_walks)
   expect headline(tab) == ["14 of 24", "53.4%", "13.8%"]
   expect rota_rows(tab) == "aaAA aaAA aaAB BBBC dCCC dddC"
   expect tab.texts(css("#plan .walk")) == List.filled(5, "No walk")

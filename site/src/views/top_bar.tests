@@ -1,8 +1,7 @@
 // The outside chance always stays visible. Being in the right place isn't enough for that, so these
 // tests also ask the browser what's on top there.
-import json
 import test_tabs { BrowserTab, css, open_tab, role }
-import ../helpers { choose, click_beside_dialog }
+import ../helpers { choose, click_beside_dialog, open_with, save_text_elsewhere, saved_text }
 import ../rules/area { Details, Identity }
 import ../rules/fixtures { largest_exercise }
 import ../rules/picked_line { PickedLine }
@@ -26,8 +25,7 @@ fn open_crowded(screen: Screen) -> BrowserTab {
   crowded.change_area(:a, Details { ..crowded.areas[0].details, name: "Ridge" })
   crowded.change_area(:b, Details { ..crowded.areas[1].details, name: "Cave" })
   crowded.mark_searched(:a, [1])
-  tab = open_tab("/")
-  tab.store(:local, "exercise", json.encode(crowded))
+  tab = open_with(crowded)
   tab.resize(screen.width, screen.height)
   tab
 }
@@ -141,10 +139,10 @@ test "a pile of notices doesn't cover the outside chance" {
   tab = open_crowded(screen)
 
   // Only errors pile up. Each press is refused, since another tab has just started the last day.
-  last_day = tab.stored(:local, "exercise") else panic("it was just stored")
+  last_day = saved_text(tab)
   for _ in 0..16 {
-    tab.store(:local, "exercise", last_day.replace(`"day":99`, `"day":98`))
-    tab.store(:local, "exercise", last_day, is_heard: false)
+    save_text_elsewhere(tab, last_day.replace(`"day":99`, `"day":98`))
+    save_text_elsewhere(tab, last_day, is_heard: false)
     tab.press_in("Start day 99", "enter")
   }
 
