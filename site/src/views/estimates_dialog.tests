@@ -1,9 +1,35 @@
 import test_tabs { css, open_tab }
-import ../helpers { likelihoods, save_elsewhere }
+import ../helpers { headline, hours, likelihoods, save_elsewhere }
 import ../rules/example
 import ../rules/fixtures { hut }
 
 with test_tabs
+
+test "new first estimates give a new plan" {
+  tab = open_tab("/")
+  tab.click("First estimates")
+  tab.type("Estimate for Larch forest", "10")
+  expect tab.is_visible("These add up to 78, so each will be scaled to make 100.")
+  tab.type("Estimate for Boulder field", "30")
+  expect tab.is_visible("These add up to 100.")
+  tab.click("Save estimates")
+  expect likelihoods(tab) == ["10.0%", "22.0%", "16.0%", "12.0%", "30.0%"]
+  expect hours(tab) == ["2", "4", "6", "4", "8"]
+}
+
+test "the outside can be made likelier, but not ruled out" {
+  tab = open_tab("/")
+  tab.click("First estimates")
+  for mistake in ["0", "", "101"] {
+    tab.type("Estimate for outside", mistake)
+    expect tab.is_disabled("Save estimates")
+  }
+
+  tab.type("Estimate for outside", "35")
+  tab.click("Save estimates")
+  expect headline(tab) == ["24 of 24", "52.9%", "28.0%"]
+  expect tab.is_visible("They add up to 125, and are scaled to 100.")
+}
 
 test "saving the first estimates keeps one that another tab has changed" {
   (first, second) = (open_tab("/"), open_tab("/"))
