@@ -61,8 +61,56 @@ export async function click(selector) {
   await inPage((it) => document.querySelector(it).click(), selector);
 }
 
-export async function pressEscape() {
+export async function typeOver(selector, text) {
+  await inPage((it) => document.querySelector(it).select(), selector);
+  await send("Input.insertText", { text });
+}
+
+// Presses Escape, and waits until what was open has gone.
+export async function dismiss(selector) {
   await send("Input.dispatchKeyEvent", { type: "keyDown", key: "Escape", windowsVirtualKeyCode: 27 });
+  await waitFor(`body:not(:has(${selector}))`);
+}
+
+export function texts(selector) {
+  return inPage((it) => [...document.querySelectorAll(it)].map((each) => each.textContent), selector);
+}
+
+// Waits until the page has been drawn.
+export function nextFrame() {
+  return inPage(() => new Promise((resolve) => requestAnimationFrame(() => setTimeout(resolve))));
+}
+
+export function finishAnimations() {
+  return inPage(() => document.getAnimations().forEach((animation) => animation.finish()));
+}
+
+export function resize(width, height) {
+  return send("Emulation.setDeviceMetricsOverride", { width, height, deviceScaleFactor: 1, mobile: false });
+}
+
+export function setColorScheme(value) {
+  return send("Emulation.setEmulatedMedia", { features: [{ name: "prefers-color-scheme", value }] });
+}
+
+export const papers = {
+  A4: { paperWidth: 8.27, paperHeight: 11.69 },
+  "A4 on its side": { paperWidth: 8.27, paperHeight: 11.69, landscape: true },
+  Letter: { paperWidth: 8.5, paperHeight: 11 },
+  A5: { paperWidth: 5.83, paperHeight: 8.27 },
+};
+
+// Prints as Ctrl+P does, and returns the PDF. Backgrounds are left off unless the options ask for them.
+export async function print(options) {
+  const { data } = await send("Page.printToPDF", { printBackground: false, ...options });
+  return Buffer.from(data, "base64");
+}
+
+// Reloads the page with this exercise saved. It has to have a search, which shows when it has loaded.
+export async function openSaved(exercise) {
+  await inPage((text) => localStorage.setItem("exercise", text), JSON.stringify(exercise));
+  await send("Page.navigate", { url: await inPage(() => location.href) });
+  await waitFor("#log li");
 }
 
 // Opens the page, runs the checks, and stops Chromium and the server.

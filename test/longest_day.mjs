@@ -1,8 +1,11 @@
 #!/usr/bin/env node
 // Opens the built page on a day with every area, team and hour, and 40 reports that took no notice
-// of their orders. It times presses, and reads the rota on a phone and on paper.
+// of their orders. It times each press as it returns an area to the outside and takes it again,
+// corrects a search, edits an estimate, overrules the plan and records a search. Then it reads the
+// rota on screens of three widths, and on paper.
 import assert from "node:assert/strict";
-import { inPage, send, waitFor, withPage } from "./chromium.mjs";
+import { click, inPage, nextFrame, openSaved, papers, print, resize, send, texts, typeOver, waitFor, withPage } from "./chromium.mjs";
+import { accept, addArea, labeled, oldestLine, pencil, returnToOutside } from "./controls.mjs";
 import { readSheets } from "./pdf.mjs";
 
 // A press takes about 200 ms. This leaves room for a slow machine that's running other scripts too.
@@ -21,12 +24,10 @@ const exercise = { stet_version: 2, resources, areas, outside: 4, searches, day:
 
 async function timePress(selector) {
   await waitFor(selector);
-  const wait = await inPage(async (it) => {
-    const start = performance.now();
-    document.querySelector(it).click();
-    await new Promise((resolve) => requestAnimationFrame(() => setTimeout(resolve)));
-    return performance.now() - start;
-  }, selector);
+  const start = performance.now();
+  await click(selector);
+  await nextFrame();
+  const wait = performance.now() - start;
   assert(wait < longestWait, `${selector} took ${Math.round(wait)} ms`);
 }
 
@@ -43,79 +44,75 @@ function isLegible(tile) {
     && boxes.every((box) => box.top > frame.top - 2 && box.bottom < frame.bottom + 2);
 }
 
-async function open(saved) {
-  await inPage((text) => localStorage.setItem("exercise", text), JSON.stringify(saved));
-  await send("Page.navigate", { url: await inPage(() => location.href) });
-  await waitFor("#log li");
-}
-
-const texts = (selector) => inPage((it) => [...document.querySelectorAll(it)].map((each) => each.textContent), selector);
-
 // Returns the last area to the outside and takes it again, on a day when nobody has searched it.
 async function returnAndTakeAgain() {
-  await open({ ...exercise, searches: searches.map((it) => (it.letter === "l" ? { ...it, letter: "f" } : it)) });
+  await openSaved({ ...exercise, searches: searches.map((it) => (it.letter === "l" ? { ...it, letter: "f" } : it)) });
   const figures = "#plan .likelihood, #log .effect span";
   const before = await texts(figures);
-  await timePress("[aria-label='Edit Slope l']");
-  await timePress("dialog .row button:not(.danger)");
+  await timePress(labeled("Edit Slope l"));
+  await timePress(returnToOutside);
   assert.deepEqual(await texts(figures), before.toSpliced(11, 1));
 
-  await timePress("#plan header button");
+  await timePress(addArea);
   const { name, size, estimate, speed, width, walk } = areas[11].details;
   for (const [at, typed] of [name, size, estimate, speed, width, walk].entries()) {
     await inPage((it) => document.querySelectorAll("dialog input")[it].select(), at);
     await send("Input.insertText", { text: `${typed}` });
   }
 
-  await timePress("dialog .primary");
+  await timePress(accept);
   assert.deepEqual(await texts(figures), before);
-}
-
-async function typeOver(selector, text) {
-  await inPage((it) => document.querySelector(it).select(), selector);
-  await send("Input.insertText", { text });
 }
 
 // Corrects the day's first report, which every later order follows from, and edits an estimate.
 async function correctAndEdit() {
-  await open(exercise);
-  await timePress("#log li:last-child button");
-  await typeOver("[aria-label='Hours for Team 1']", "2");
-  await timePress("dialog .primary");
+  await openSaved(exercise);
+  await timePress(`${oldestLine} ${pencil}`);
+  await typeOver(labeled("Hours for Team 1"), "2");
+  await timePress(accept);
   assert.equal((await texts("#log .who")).at(-1), "Team 1: 2 h");
 
-  await timePress("[aria-label='Edit Slope a']");
+  await timePress(labeled("Edit Slope a"));
   await typeOver("dialog input[inputmode=numeric]", "40");
   const [, likelihood, outside] = await texts(".preview dd");
-  await timePress("dialog .primary");
+  await timePress(accept);
   assert.deepEqual([(await texts("#plan .likelihood"))[0], ...(await texts("#outside"))], [likelihood, outside.split(" → ")[1]]);
+}
+
+async function overruleAndRecord() {
+  await openSaved(exercise);
+  await timePress(labeled("More searchers in a team"));
+  await timePress(labeled("More hours in Slope f"));
+  await timePress(labeled("Fewer hours in Slope g"));
+  await timePress(labeled("No find in Slope g"));
+  await timePress(accept);
+  assert.equal((await texts("#log li")).length, 41);
+}
+
+async function readRotaOnScreen() {
+  for (const width of [360, 800, 1280]) {
+    await resize(width, 800);
+    const tiles = await inPage(`() => [...document.querySelectorAll("#teams .tile:not(.free)")].map(${isLegible})`);
+    assert(tiles.length > 300 && tiles.every(Boolean), `Some tiles aren't legible in a window of ${width}`);
+  }
+}
+
+async function readRotaOnPaper() {
+  const rows = await inPage(() =>
+    [...document.querySelectorAll("#teams li")].map((row) => [...row.querySelectorAll("b")].map((it) => it.textContent).join("")));
+  for (const paper of ["A4", "A5"]) {
+    const letters = readSheets(await print(papers[paper])).flat().filter((letter) => letter.size >= 7);
+    const text = letters.map((letter) => letter.text).join("").replace(/\s/g, "");
+    for (const [team, row] of rows.entries()) {
+      assert(text.includes(`Team${team + 1}${row}`), `Team ${team + 1}'s row is missing on ${paper}`);
+    }
+  }
 }
 
 await withPage(async () => {
   await returnAndTakeAgain();
   await correctAndEdit();
-  await open(exercise);
-  await timePress("[aria-label='More searchers in a team']");
-  await timePress("[aria-label='More hours in Slope f']");
-  await timePress("[aria-label='Fewer hours in Slope g']");
-  await timePress("[aria-label='No find in Slope g']");
-  await timePress("dialog .primary");
-  assert.equal(await inPage(() => document.querySelectorAll("#log li").length), 41);
-
-  for (const width of [360, 800, 1280]) {
-    await send("Emulation.setDeviceMetricsOverride", { width, height: 800, deviceScaleFactor: 1, mobile: false });
-    const tiles = await inPage(`() => [...document.querySelectorAll("#teams .tile:not(.free)")].map(${isLegible})`);
-    assert(tiles.length > 300 && tiles.every(Boolean), `Some tiles aren't legible in a window of ${width}`);
-  }
-
-  const rows = await inPage(() =>
-    [...document.querySelectorAll("#teams li")].map((row) => [...row.querySelectorAll("b")].map((it) => it.textContent).join("")));
-  for (const paper of [{ paperWidth: 8.27, paperHeight: 11.69 }, { paperWidth: 5.83, paperHeight: 8.27 }]) {
-    const { data } = await send("Page.printToPDF", { ...paper, printBackground: false });
-    const letters = readSheets(Buffer.from(data, "base64")).flat().filter((letter) => letter.size >= 7);
-    const text = letters.map((letter) => letter.text).join("").replace(/\s/g, "");
-    for (const [team, row] of rows.entries()) {
-      assert(text.includes(`Team${team + 1}${row}`), `Team ${team + 1}'s row is missing on paper ${paper.paperWidth} in wide`);
-    }
-  }
+  await overruleAndRecord();
+  await readRotaOnScreen();
+  await readRotaOnPaper();
 });

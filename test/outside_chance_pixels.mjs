@@ -2,11 +2,12 @@
 // Looks at the outside chance in the built page, as a person would. A page test can't read pixels, so
 // it would miss a figure that's faint, a bar that's see-through, or a question's backdrop.
 import assert from "node:assert/strict";
-import { click, inPage, pressEscape, send, waitFor, withPage } from "./chromium.mjs";
+import { click, dismiss, finishAnimations, inPage, resize, send, setColorScheme, waitFor, withPage } from "./chromium.mjs";
+import { accept, addArea, cross, exerciseMenu, firstEstimates, labeled, pencil, startAgain } from "./controls.mjs";
 
 // The luminance of each pixel in the figure's box, from 0 to 1, once nothing is fading in or out.
 async function look() {
-  await inPage(() => document.getAnimations().forEach((animation) => animation.finish()));
+  await finishAnimations();
   const { data } = await send("Page.captureScreenshot");
   return inPage(async (png) => {
     const picture = await createImageBitmap(new Blob([Uint8Array.from(atob(png), (it) => it.charCodeAt(0))]));
@@ -23,8 +24,8 @@ async function look() {
 async function check(width, height, scheme, textSize = 16) {
   const where = `at ${width} px, ${scheme}, with ${textSize} px text`;
   await send("Page.setFontSizes", { fontSizes: { standard: textSize } });
-  await send("Emulation.setDeviceMetricsOverride", { width, height, deviceScaleFactor: 1, mobile: false });
-  await send("Emulation.setEmulatedMedia", { features: [{ name: "prefers-color-scheme", value: scheme }] });
+  await resize(width, height);
+  await setColorScheme(scheme);
   await inPage(() => scrollTo(0, 0));
 
   const isWhole = await inPage(() => {
@@ -55,26 +56,24 @@ async function check(width, height, scheme, textSize = 16) {
   await expectUnchanged("when the page is scrolled sideways");
 
   // With its button at the foot of the window, the menu opens upward.
-  await inPage(() => document.querySelector(".tools [aria-haspopup]").scrollIntoView({ block: "end" }));
-  await click(".tools [aria-haspopup]");
+  await inPage((it) => document.querySelector(it).scrollIntoView({ block: "end" }), exerciseMenu);
+  await click(exerciseMenu);
   await waitFor("[role=menu]");
   await expectUnchanged("by the menu");
-  await pressEscape();
-  await waitFor("body:not(:has([role=menu]))");
+  await dismiss("[role=menu]");
 
-  for (const opener of [".hero button", "#plan header button", "#log li button", "#log li button:last-child", "[role=menuitem]"]) {
-    if (opener === "[role=menuitem]") await click(".tools [aria-haspopup]");
+  for (const opener of [firstEstimates, addArea, pencil, cross, startAgain]) {
+    if (opener === startAgain) await click(exerciseMenu);
     await click(opener);
     await waitFor("dialog[open]");
     await expectUnchanged(`by the dialog of ${opener}`);
-    await pressEscape();
-    await waitFor("body:not(:has(dialog[open]))");
+    await dismiss("dialog[open]");
   }
 }
 
 await withPage(async () => {
-  await click("[aria-label='No find in Larch forest']");
-  await click("dialog button.primary");
+  await click(labeled("No find in Larch forest"));
+  await click(accept);
   await waitFor("body:not(:has(dialog[open])) #log li");
   for (const scheme of ["light", "dark"]) {
     await check(1280, 800, scheme);

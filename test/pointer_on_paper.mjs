@@ -2,21 +2,19 @@
 // Where the pointer rests changes nothing on paper. This prints the built page as Ctrl+P does, and
 // compares the whole PDF with one that was printed with the pointer off the page.
 import assert from "node:assert/strict";
-import { inPage, send, withPage } from "./chromium.mjs";
+import { finishAnimations, inPage, nextFrame, print, resize, send, withPage } from "./chromium.mjs";
+import { accept, labeled } from "./controls.mjs";
 
 // Returns the PDF, without the time that it was printed at.
-async function print() {
-  const { data } = await send("Page.printToPDF", { printBackground: true, generateTaggedPDF: false });
-  return Buffer.from(data, "base64").toString("latin1").replace(/\(D:\d+.*?\)/g, "");
+async function printUndated() {
+  const pdf = await print({ printBackground: true, generateTaggedPDF: false });
+  return pdf.toString("latin1").replace(/\(D:\d+.*?\)/g, "");
 }
 
-// It waits until the page has been drawn, and nothing is fading in or out.
 async function moveTo(point) {
   await send("Input.dispatchMouseEvent", { type: "mouseMoved", ...point });
-  await inPage(async () => {
-    await new Promise((resolve) => requestAnimationFrame(() => setTimeout(resolve)));
-    document.getAnimations().forEach((animation) => animation.finish());
-  });
+  await nextFrame();
+  await finishAnimations();
 }
 
 const offThePage = { x: -1, y: -1 };
@@ -60,10 +58,10 @@ function oneOfEachKind(within) {
 
 async function tryEverywhere(within) {
   await moveTo(offThePage);
-  const plain = await print(), kinds = await oneOfEachKind(within), differing = [];
+  const plain = await printUndated(), kinds = await oneOfEachKind(within), differing = [];
   for (const [kind, selector] of kinds) {
     await moveTo(await middleOf(selector));
-    if ((await print()) !== plain) differing.push(kind);
+    if ((await printUndated()) !== plain) differing.push(kind);
     await moveTo(offThePage);
   }
 
@@ -72,15 +70,15 @@ async function tryEverywhere(within) {
 }
 
 await withPage(async () => {
-  await send("Emulation.setDeviceMetricsOverride", { width: 1280, height: 800, deviceScaleFactor: 1, mobile: false });
-  await press("[aria-label='More hours in Boulder field']");
+  await resize(1280, 800);
+  await press(labeled("More hours in Boulder field"));
   assert.deepEqual(await opacitiesOf("#teams .tile"), [...Array(23).fill("0.25"), "1"], "Boulder field doesn't stand out on the screen");
-  const pointedAt = await print();
+  const pointedAt = await printUndated();
   await moveTo(offThePage);
-  assert(pointedAt === (await print()), "The sheets differ while the pointer is on Boulder field's +");
+  assert(pointedAt === (await printUndated()), "The sheets differ while the pointer is on Boulder field's +");
 
-  await press("[aria-label='No find in Larch forest']");
-  await press("dialog .primary");
+  await press(labeled("No find in Larch forest"));
+  await press(accept);
   await press("#plan th:nth-child(2) button");
   await tryEverywhere("body");
   await press("#charts [role=tab]:last-of-type");

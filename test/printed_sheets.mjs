@@ -1,15 +1,9 @@
 #!/usr/bin/env node
 // Prints the built page, and reads each sheet. A page test has the print styles, but no sheets.
 import assert from "node:assert/strict";
-import { click, inPage, pressEscape, send, waitFor, withPage } from "./chromium.mjs";
+import { click, dismiss, openSaved, papers, print, setColorScheme, waitFor, withPage } from "./chromium.mjs";
+import { exerciseMenu, labeled } from "./controls.mjs";
 import { readSheets } from "./pdf.mjs";
-
-const papers = {
-  A4: { paperWidth: 8.27, paperHeight: 11.69 },
-  "A4 on its side": { paperWidth: 8.27, paperHeight: 11.69, landscape: true },
-  Letter: { paperWidth: 8.5, paperHeight: 11 },
-  A5: { paperWidth: 5.83, paperHeight: 8.27 },
-};
 
 // Every area and team, and a log that runs over several sheets.
 const largest = {
@@ -36,8 +30,7 @@ const textOf = (letters) => squeezed(letters.map((letter) => letter.text).join("
 
 // `lines` are what has to be somewhere on the sheets, under the heading.
 async function check(paper, when, { day, outside, lines }) {
-  const { data } = await send("Page.printToPDF", { ...papers[paper], printBackground: false });
-  const sheets = readSheets(Buffer.from(data, "base64"));
+  const sheets = readSheets(await print(papers[paper]));
   assert(sheets.length > 1, `The page isn't printed on ${paper} ${when}`);
   let rest = "";
   for (const [at, sheet] of sheets.entries()) {
@@ -64,18 +57,15 @@ await withPage(async () => {
   for (const paper in papers) await check(paper, "for the example", example);
 
   // The browser's own Print works whatever is open.
-  for (const [opener, opened] of [[".tools [aria-haspopup]", "[role=menu]"], ["#plan .actions button", "dialog[open]"]]) {
+  for (const [opener, opened] of [[exerciseMenu, "[role=menu]"], [labeled("No find in Larch forest"), "dialog[open]"]]) {
     await click(opener);
     await waitFor(opened);
     await check("A4", `with ${opened}`, example);
-    await pressEscape();
-    await waitFor(`body:not(:has(${opened}))`);
+    await dismiss(opened);
   }
 
-  await send("Emulation.setEmulatedMedia", { features: [{ name: "prefers-color-scheme", value: "dark" }] });
-  await inPage((text) => localStorage.setItem("exercise", text), JSON.stringify(largest));
-  await send("Page.navigate", { url: await inPage(() => location.href) });
-  await waitFor("#log li");
+  await setColorScheme("dark");
+  await openSaved(largest);
 
   // Each area keeps 0.99^120 of its 8 points, beside the outside's 4.
   const everything = {
