@@ -1,11 +1,34 @@
 import test_tabs { css, open_tab }
 import ./helpers {
-  headline, hours, open_with, open_with_text, save_elsewhere, save_text_elsewhere, saved_text,
-  search,
+  headline, hours, likelihoods, open_with, open_with_text, rota_rows, save_elsewhere,
+  save_text_elsewhere, saved_text, search,
 }
 import ./rules/fixtures { largest_exercise }
 
 with test_tabs
+
+test "README.md's example runs as shown" {
+  set_time_limit(2m)
+  tab = open_tab("/")
+  expect headline(tab) == ["24 of 24", "66.2%", "10.0%"]
+  expect likelihoods(tab) == ["32.0%", "22.0%", "16.0%", "12.0%", "8.0%"]
+  expect hours(tab) == ["11", "4", "5", "4", "0"]
+  expect tab.texts(css(".find")) == ["24.6%", "20.0%", "11.8%", "9.8%", "0.0%"]
+  expect rota_rows(tab) == "AAAA AAAA AAAB BBBC CCCC DDDD"
+
+  tab.click("No find in Larch forest")
+  expect [1, 2, 3].map(team => tab.value("Hours for Team {team}")) == ["4", "4", "3"]
+  expect tab.texts(css(".preview dd"))[0] == "76.9%"
+  tab.click("Record the search")
+  expect rota_rows(tab) == "aaaa aaaa aaaB BBBC CCCC DDDD"
+  expect headline(tab) == ["13 of 24", "55.1%", "13.3%"]
+  expect likelihoods(tab) == ["9.8%", "29.2%", "21.2%", "15.9%", "10.6%"]
+  expect hours(tab) == ["0", "4", "5", "4", "0"]
+  expect tab.texts(css(".find")) == ["0.0%", "26.5%", "15.6%", "13.0%", "0.0%"]
+
+  tab.click("Start day 2")
+  expect hours(tab) == ["5", "5", "8", "6", "0"] and headline(tab) == ["24 of 24", "65.8%", "13.3%"]
+}
 
 test "the largest exercise hands out all its hours, and fits any screen" {
   tab = open_with(largest_exercise())
